@@ -1,4 +1,4 @@
-fn hour(n: Int) -> Moment { Moment.epoch() + 1h * n }
+import ./samples { hour }
 
 const slow = Period { from: hour(10), until: hour(18), ahead_by: -3h }
 const fast = Period { from: hour(10), until: hour(18), ahead_by: 3h }

@@ -1,15 +1,6 @@
-fn hour(n: Int) -> Moment { Moment.epoch() + 1h * n }
+import ./samples { hour, leeds, network, paris, seen, york }
 
-const leeds = 1
-const york = 2
-const paris = 3
 const untimed = 4
-
-const network = Network {
-  least_times: Map.of_pairs([((leeds, york), 1h), ((leeds, paris), 6h), ((york, paris), 7h)]),
-}
-
-fn seen(depot_id: Int, n: Int) -> Sighting { Sighting { depot_id, at: hour(n) } }
 
 test "two sightings need the travel time between them, in either order" {
   expect network.allows(seen(leeds, 0), seen(paris, 6))

@@ -1,0 +1,44 @@
+import ./samples { first, hour, leeds, network, paris, scan_at, second, seen, york }
+
+fn first_journey(scans: [Scan]) -> Journey { trace(first, [first, second], scans, network) }
+
+test "a trail starts at the origin, and has the shipment's own dated scans in order" {
+  scans = [scan_at(york, [9]), scan_at(paris, [210]), scan_at(york, []), scan_at(leeds, [2])]
+  expect first_journey(scans).trail == [seen(leeds, 0), seen(leeds, 2), seen(york, 9)]
+  expect first_journey(scans).until == first.expires_at
+}
+
+test "a lifetime ends at the last delivery" {
+  scans = [scan_at(york, [9], :delivered), scan_at(york, [5], :delivered), scan_at(leeds, [20])]
+  expect first_journey(scans).until == hour(9)
+  expect first_journey(scans).trail == [seen(leeds, 0), seen(york, 5), seen(york, 9)]
+}
+
+test "sightings that contradict each other are both disputed, and neither ends the lifetime" {
+  journey = first_journey([scan_at(york, [9], :delivered), scan_at(paris, [10])])
+  expect journey.disputed == [seen(york, 9), seen(paris, 10)]
+  expect journey.trail == [seen(leeds, 0)] and journey.until == first.expires_at
+}
+
+test "a sighting that's too far from the origin disputes nothing" {
+  journey = first_journey([scan_at(york, [2]), scan_at(paris, [3])])
+  expect journey.trail == [seen(leeds, 0), seen(york, 2)] and journey.disputed.is_empty()
+}
+
+test "a scan with two times is evidence only if the labels or a supervisor rule one out" {
+  expect first_journey([scan_at(york, [9, each(12, 250)])]).trail == [seen(leeds, 0)]
+  expect first_journey([scan_at(york, [9, 150])]).trail.has(seen(york, 9))
+  assigned = Scan { ..scan_at(york, [9, 250]), ruling: :assigned(first.id) }
+  expect first_journey([assigned]).trail.has(seen(york, 9))
+}
+
+test "a scan that's held, or assigned to another shipment, isn't evidence" {
+  ruling = each(Ruling.held, Ruling.assigned(second.id))
+  expect first_journey([Scan { ..scan_at(york, [9]), ruling }]).trail == [seen(leeds, 0)]
+}
+
+test "an undated scan fits only if the parcel could have got there before the upload" {
+  journey = first_journey([])
+  expect journey.fits(Scan { ..scan_at(paris, []), received_at: hour(6) }, network)
+  expect not journey.fits(Scan { ..scan_at(paris, []), received_at: hour(5) }, network)
+}

@@ -1,0 +1,29 @@
+// A small carrier, and a number that it has used twice, for the tests of the rules.
+import ./journeys { Kind, Label, Scan }
+import ./travel { Network, Sighting }
+
+pub fn hour(n: Int) -> Moment { Moment.epoch() + 1h * n }
+
+pub const leeds = 1
+pub const york = 2
+pub const paris = 3
+
+pub const network = Network {
+  least_times: Map.of_pairs([((leeds, york), 1h), ((leeds, paris), 6h), ((york, paris), 7h)]),
+}
+
+pub const first = Label { id: 1, origin_id: leeds, registered_at: hour(0), expires_at: hour(100) }
+
+pub const second = Label {
+  id: 2,
+  origin_id: paris,
+  registered_at: hour(200),
+  expires_at: hour(300),
+}
+
+pub fn seen(depot_id: Int, n: Int) -> Sighting { Sighting { depot_id, at: hour(n) } }
+
+// A scan that was uploaded after both labels had expired.
+pub fn scan_at(depot_id: Int, hours: [Int], kind: Kind = :arrived) -> Scan {
+  Scan { depot_id, kind, times: hours.map(n => hour(n)), received_at: hour(400) }
+}
