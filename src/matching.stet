@@ -1,0 +1,106 @@
+// Gives each scan of a tracking number to one shipment, or to the review list.
+import json { Json }
+import sql { Row }
+import ./journeys { Journey, Label, Scan }
+import ./travel { Network }
+
+// Why a scan is on the review list.
+pub type Reason = ambiguous | no_fit | conflicting | held
+pub Reason is Json
+pub Reason is Row
+
+pub type Outcome = shipment(id: Int) | review(Reason)
+
+pub fn decide(scan: Scan, known: [Journey], network: Network) -> Outcome {
+  spec fit_count = known.count(journey => journey.fits(scan, network))
+
+  // A supervisor's ruling stands.
+  claim if scan.ruling is some(:assigned(id)) { result == :shipment(id) }
+  claim (result == :review(:held)) == (scan.ruling is some(:held))
+
+  // Otherwise a scan goes to the only shipment that it fits, unless another scan contradicts it.
+  claim if scan.ruling is none {
+    match result {
+      :shipment(id) => fit_count == 1 and any journey in known {
+        journey.shipment_id == id and journey.fits(scan, network) and not journey.disputes(scan)
+      }
+      :review(:ambiguous) => fit_count > 1
+      :review(:no_fit) => fit_count == 0
+      :review(:conflicting) => fit_count == 1
+        and any journey in known { journey.fits(scan, network) and journey.disputes(scan) }
+      :review(:held) => false
+    }
+  }
+
+  // The harm: a scan that could be one parcel's is never given to another.
+  claim if scan.ruling is none and result is :shipment(id) {
+    every journey in known {
+      if journey.fits(scan, network) { journey.shipment_id == id }
+    }
+  }
+
+  match scan.ruling {
+    some(:assigned(id)) => :shipment(id)
+    some(:held) => :review(:held)
+    none => match known.filter(journey => journey.fits(scan, network)) {
+      [] => :review(:no_fit)
+      [only] => if only.disputes(scan) {
+        :review(:conflicting)
+      } else {
+        :shipment(only.shipment_id)
+      }
+      else => :review(:ambiguous)
+    }
+  }
+}
+
+// `candidate_ids` are the shipments that the scan fits. `happened_at` is the time for its
+// customers.
+pub data Match { outcome: Outcome, candidate_ids: List<Int>, happened_at: Moment? }
+
+// A time is shown only if there's no doubt about it. A scan that a supervisor assigned may have
+// none that fits, as when the parcel outlived its label.
+fn time_on(journey: Journey, scan: Scan, network: Network) -> Moment? {
+  if scan.times.filter(at => at >= journey.from) is [at] { return at }
+  if scan.times.filter(at => journey.allows(scan.depot_id, at, network)) is [at] { return at }
+  none
+}
+
+fn match_one(scan: Scan, known: [Journey], network: Network) -> Match {
+  claim result.outcome == decide(scan, known, network)
+
+  outcome = decide(scan, known, network)
+  owner = known.first_where(journey => outcome == :shipment(journey.shipment_id))
+  Match {
+    outcome,
+    candidate_ids: known.filter(journey => journey.fits(scan, network)).map(fit => fit.shipment_id),
+    happened_at: if owner is some(journey) { time_on(journey, scan, network) } else { none },
+  }
+}
+
+fn trace_all(labels: [Label], scans: [Scan], network: Network) -> List<Journey> {
+  labels.map(label => journeys.trace(label, labels, scans, network))
+}
+
+// Takes all of one number's labels and scans, and returns a match for each scan.
+pub fn match_all(labels: [Label], scans: [Scan], network: Network) -> List<Match> {
+  claim result.size == scans.size
+  claim every i, scan in scans {
+    result[i].outcome == decide(scan, trace_all(labels, scans, network), network)
+  }
+
+  // The harm: nobody is given a scan from before their label was registered or after it expired.
+  claim every i, scan in scans {
+    if scan.ruling is none and result[i].outcome is :shipment(id) {
+      any label in labels {
+        label.id == id
+          and label.registered_at <= scan.received_at
+          and (scan.times.is_empty()
+            or scan.times.any(at => label.registered_at <= at <= label.expires_at))
+      }
+    }
+  }
+
+  known = trace_all(labels, scans, network)
+  scans.map(scan => match_one(scan, known, network))
+}
