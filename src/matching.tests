@@ -1,3 +1,6 @@
+import random
+import ./journeys { Kind }
+import ./clocks { Period }
 import ./samples { first, hour, leeds, network, paris, scan_at, second, york }
 
 fn matches(scans: [Scan]) -> List<Match> { match_all([first, second], scans, network) }
@@ -44,4 +47,101 @@ test "a time is shown only if it's the one possible on that shipment" {
   expect matches([Scan { ..scan_at(york, [120]), ruling: :assigned(1) }])[0].happened_at
     == hour(120)
   expect matches([Scan { ..scan_at(york, [9]), ruling: :assigned(2) }])[0].happened_at is none
+}
+
+// ## Against the truth
+// These move real parcels, so the test knows which one each scan was of, and when it happened.
+
+type Depot = Int where leeds <= it <= paris
+type Pause = Int where 0 <= it <= 8
+type Hours = Int where 0 <= it <= 600
+type Offset = Int where -8 <= it <= 8
+
+data Stop { depot_id: Depot, pause: Pause, is_dated: Bool, upload_delay: Hours }
+data Trip { origin_id: Depot, stops: List<Stop>, is_delivered: Bool } where stops.size <= 6
+type Trips = List<Trip> where it.size <= 3
+
+// The clock is off by some hours, plus or minus the time from one use of the number to the next.
+data Fault { from: Hours, length: Hours, offset: Offset, skip: Skip }
+
+table Skip | hours: Int {
+  back     | -200
+  stay     | 0
+  forward  | 200
+}
+
+data Truth { scan: Scan, shipment_id: Int, at: Moment }
+
+fn Fault.period(self) -> Period {
+  Period { from: hour(@from), until: hour(@from + @length), ahead_by: 1h * (@offset + @skip.hours) }
+}
+
+fn Trip.truths(self, label: Label, periods: [Period]) -> List<Truth> {
+  var truths = List<Truth>(), at = label.registered_at, depot_id: Int = @origin_id
+  for index, stop in @stops {
+    at += network.least_time(depot_id, stop.depot_id) + 1h * stop.pause
+    depot_id = stop.depot_id
+    drift = periods.first_where(period => period.from <= at < period.until)?.ahead_by else 0s
+    reading: Moment? = if stop.is_dated { at + drift } else { none }
+    received_at = at + 1h * stop.upload_delay
+    scan = Scan {
+      depot_id,
+      kind: if @is_delivered and index == @stops.size - 1 { :delivered } else { :arrived },
+      times: clocks.possible_times(reading, received_at, periods),
+      received_at,
+    }
+
+    truths.push(Truth { scan, shipment_id: label.id, at })
+  }
+
+  truths
+}
+
+test "if every fault is recorded, no scan gets the wrong shipment or time" (
+  trips: Trips,
+  fault: Fault?,
+) {
+  periods: List<Period> = if fault is some(recorded) { [recorded.period()] } else { [] }
+  var labels = List<Label>(), truths = List<Truth>()
+  for id, trip in trips {
+    label = Label {
+      id,
+      origin_id: trip.origin_id,
+      registered_at: hour(200 * id),
+      expires_at: hour(200 * id + 100),
+    }
+
+    labels.push(label)
+    truths.append(trip.truths(label, periods))
+  }
+
+  scans = truths.map(truth => truth.scan)
+  found = match_all(labels, scans, network)
+  for index, truth in truths {
+    expect found[index].candidate_ids.has(truth.shipment_id)
+    if found[index].candidate_ids.size > 1 {
+      expect found[index].outcome == :review(:ambiguous)
+      expect truth.scan.times.size != 1
+    } else {
+      expect found[index].outcome == :shipment(truth.shipment_id)
+    }
+
+    if found[index].happened_at is some(at) { expect at == truth.at }
+  }
+}
+
+// These scans needn't make sense together.
+data Stray { depot_id: Depot, hours: List<Pause>, is_second: Bool, kind: Kind, is_held: Bool }
+
+test "the order of the scans makes no difference" (strays: List<Stray>, seed: u64) {
+  scans = strays.map(stray => Scan {
+    ..scan_at(stray.depot_id, stray.hours.map(n => 2 * n + if stray.is_second { 200 } else { 0 })),
+    kind: stray.kind,
+    ruling: if stray.is_held { :held } else { none },
+  })
+
+  var order = List.filled_by(scans.size, i => i), rng = random.new(seed)
+  rng.shuffle(edit order)
+  found = matches(scans)
+  expect matches(order.map(i => scans[i])) == order.map(i => found[i])
 }
