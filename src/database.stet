@@ -14,5 +14,18 @@ pub Migrations is db.Schema {
       "create_depot",
       "create table depot (id bigserial primary key, name text not null unique)",
     ),
+    db.step(
+      "create_account",
+      """
+        create table account (
+          id bigserial primary key,
+          name text not null,
+          role text not null check (role in ('shipper', 'depot', 'supervisor')),
+          depot_id bigint references depot,
+          token_hash bytea unique,
+          check ((role = 'depot') = (depot_id is not null)));
+        insert into account (name, role) values ('admin', 'supervisor')
+        """,
+    ),
   ]
 }

@@ -9,10 +9,12 @@ import server/config
 import server/db { Db }
 import server/http
 import ./access { Role }
+import ./accounts
 import ./database
 import ./depots
 
 fn add_routes(edit router: http.Router<Text>) {
+  accounts.add_routes(edit router)
   depots.add_routes(edit router)
   router.health("/healthz", () => true)
 }
