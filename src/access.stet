@@ -1,12 +1,14 @@
 // Who is calling, and which rows they may reach.
 
+import error
 import json { Json }
 import keys
 import sql { Row }
 import server/auth
-import server/http { Staff }
+import server/http { SignedIn, Staff }
 import server/row_ids
 import server/tables
+import server/verbs { NoDatabase }
 
 // ## Callers
 
@@ -38,6 +40,36 @@ pub fn sign_in(request: http.SignInRequest, admin_token: keys.Key) -> auth.SignI
   })
 }
 
+// Returns the `checks` of a caller who has to have one of these roles.
+fn refused_unless(allowed: [Role]) -> List<Str> {
+  Role.all.filter(role => not allowed.has(role)).map(role => role.name)
+}
+
+// Fails with 403 unless the caller has the role. Returns the id that `sign_in` found.
+fn id_as(by: SignedIn<Text>, role: Role) -> Int {
+  if by.role != Int(role) { fail error.forbidden() }
+  by.id.to_int() else panic("sign_in gives each caller a number")
+}
+
+pub check Shipper { pub readonly id: Int }
+
+pub Shipper is verbs.Caller<Text> {
+  checks = refused_unless([:shipper])
+  fn admit(take by: SignedIn<Text>, _given: (), edit _tx: NoDatabase) -> Shipper {
+    Shipper { id: id_as(by, :shipper) }
+  }
+}
+
+pub check ShipperOrSupervisor { shipper: Shipper? }
+
+pub ShipperOrSupervisor is verbs.Caller<Text> {
+  checks = refused_unless([:shipper, :supervisor])
+  fn admit(take by: SignedIn<Text>, _given: (), edit _tx: NoDatabase) -> ShipperOrSupervisor {
+    if by.role == Int(Role.supervisor) { return ShipperOrSupervisor { shipper: none } }
+    ShipperOrSupervisor { shipper: Shipper { id: id_as(by, :shipper) } }
+  }
+}
+
 // ## Tables
 
 pub type Depots {}
@@ -61,3 +93,26 @@ Accounts is tables.Shared {
 }
 
 pub fn accounts_for(_: Supervisor) -> sql.Writable<Accounts, sql.Everyone> { Accounts.rows() }
+
+pub type Shipments {}
+
+Shipments is tables.Shared {
+  name = "shipment"
+  fixed = ["number", "shipper_id"]
+}
+
+pub Shipments is row_ids.Table {
+  Key = Int
+  fn column() -> row_ids.Column { Shipments.whole().ids_in("id") }
+}
+
+pub fn own_shipments(shipper: Shipper) -> sql.Writable<Shipments, sql.Everyone> {
+  Shipments.rows().restrict_to("shipper_id = {shipper.id}")
+}
+
+pub fn visible_shipments(caller: ShipperOrSupervisor) -> sql.Rows<Shipments> {
+  if caller.shipper is some(shipper) { own_shipments(shipper).read_only() } else { all_shipments() }
+}
+
+// package.stet lets only ledger.stet call this.
+pub fn all_shipments() -> sql.Rows<Shipments> { Shipments.rows().read_only() }

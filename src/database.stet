@@ -27,5 +27,25 @@ pub Migrations is db.Schema {
         insert into account (name, role) values ('admin', 'supervisor')
         """,
     ),
+    db.step(
+      "create_shipment",
+      """
+        create table tracking_number (
+          number text collate "C" primary key,
+          free_at timestamptz);
+        create index number_by_free_at on tracking_number (free_at, number);
+        create table shipment (
+          id bigserial primary key,
+          number text collate "C" not null references tracking_number,
+          shipper_id bigint not null references account,
+          origin_id bigint not null references depot,
+          destination_id bigint not null references depot,
+          registered_at timestamptz not null,
+          expires_at timestamptz not null,
+          quiet_period interval not null,
+          unique (number, id));
+        create index shipment_by_shipper on shipment (shipper_id, id)
+        """,
+    ),
   ]
 }

@@ -12,10 +12,12 @@ import ./access { Role }
 import ./accounts
 import ./database
 import ./depots
+import ./shipments
 
 fn add_routes(edit router: http.Router<Text>) {
   accounts.add_routes(edit router)
   depots.add_routes(edit router)
+  shipments.add_routes(edit router)
   router.health("/healthz", () => true)
 }
 
@@ -29,18 +31,19 @@ fn main() {
     fail config.invalid("ADMIN_TOKEN", "it's under 16 bytes, so it could be guessed")
   }
 
+  terms = shipments.terms_from_settings()
   http_config = http.Config { max_body: 65_536, staff_role: Int(Role.supervisor) }
 
   // Check the settings first, since a migration can't be undone.
   http_config.validate(host)
 
   // An upload reads hundreds of numbers, so at the serializable level nearly any two would
-  // conflict. Writers take locks instead.
+  // conflict. Writers take locks instead (ledger.stet).
   var opened = db.open_from_settings(db.all_read_committed())
   opened.migrate<database.Migrations>()
 
   cores.each(config.core_count(port), _ => {
-    with Db = opened {
+    with Db = opened, settings.Given = settings.give(terms) {
       http.serve(
         host,
         port,

@@ -1,0 +1,84 @@
+// Shippers register labels.
+import json { Json }
+import settings
+import sql { Row }
+import server/config
+import server/db { Page, Tx }
+import server/http { Created }
+import server/row
+import server/row_ids { Id }
+import server/verbs { Verbs }
+import ./access { Shipments, Shipper, ShipperOrSupervisor, Supervisor }
+import ./depots
+import ./inputs { Number, Paging }
+import ./ledger
+
+pub fn add_routes(edit router: http.Router<Text>) {
+  router.change("POST /shipments", register)
+  router.read("GET /shipments", list_shipments)
+  router.read("GET /unsafe-numbers", list_unsafe_numbers)
+}
+
+// Each label keeps the terms that it was registered under.
+pub data Terms { lifetime: Duration, quiet_period: Duration }
+
+pub fn terms_from_settings() -> Terms {
+  Terms {
+    lifetime: check_term("LABEL_LIFETIME", settings.duration("LABEL_LIFETIME") else (24h * 30)),
+    quiet_period: check_term("QUIET_PERIOD", settings.duration("QUIET_PERIOD") else (24h * 45)),
+  }
+}
+
+fn check_term(name: Literal, term: Duration) -> Duration {
+  if not (1s <= term <= 24h * 3650) { fail config.invalid(name, "it has to be from 1s to 3650d") }
+  term
+}
+
+data NewShipment is Json { number: Number, origin_id: Int, destination_id: Int }
+
+data Shipment is Json, Row {
+  id: Id<Shipments>,
+  number: Text,
+  shipper_id: Int,
+  origin_id: Int,
+  destination_id: Int,
+  registered_at: Moment,
+  expires_at: Moment,
+}
+
+fn register(shipper: Shipper, edit tx: Tx, new: NewShipment) -> Created<Shipment> {
+  depots.check_exists(edit tx, "origin_id", new.origin_id)
+  depots.check_exists(edit tx, "destination_id", new.destination_id)
+  terms = settings.Given<Terms>.get()
+  locked = ledger.lock(edit tx, [new.number])
+  now = Clock.now()
+  ledger.check_free(edit tx, locked, now)
+  shipment = row.required(tx.execute_one<Shipment>("""
+    insert into {access.own_shipments(shipper)}
+      (number, shipper_id, origin_id, destination_id, registered_at, expires_at, quiet_period)
+    values (
+      {new.number}, {shipper.id}, {new.origin_id}, {new.destination_id},
+      {now}, {now + terms.lifetime}, {terms.quiet_period})
+    returning *
+    """))
+  ledger.rematch(edit tx, locked)
+  Created(shipment)
+}
+
+data Filter is http.Query { number: Number? = none }
+
+fn list_shipments(caller: ShipperOrSupervisor, filter: Filter, paging: Paging) -> Page<Shipment> {
+  var rows = access.visible_shipments(caller)
+  if filter.number is some(number) { rows = rows.where("number = {number}") }
+  db.page<Shipment>(rows, "id", paging.page())
+}
+
+data UnsafeNumber is Json, Row { number: Text, free_at: Moment }
+
+// The numbers that are in use or in their quiet period, with the soonest to be free first.
+fn list_unsafe_numbers(_: Supervisor, filter: Filter, paging: Paging) -> Page<UnsafeNumber> {
+  var rows: sql.Rows<UnsafeNumber> =
+    "select number, free_at from tracking_number where free_at > {Clock.now()}"
+  if filter.number is some(number) { rows = rows.where("number = {number}") }
+  db.page<UnsafeNumber>(rows, "free_at, number", paging.page())
+}
