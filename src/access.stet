@@ -116,3 +116,17 @@ pub fn visible_shipments(caller: ShipperOrSupervisor) -> sql.Rows<Shipments> {
 
 // package.stet lets only ledger.stet call this.
 pub fn all_shipments() -> sql.Rows<Shipments> { Shipments.rows().read_only() }
+
+pub type Scanners {}
+
+Scanners is tables.Shared {
+  name = "scanner"
+  fixed = ["depot_id"]
+}
+
+pub Scanners is row_ids.Table {
+  Key = Int
+  fn column() -> row_ids.Column { Scanners.whole().ids_in("id") }
+}
+
+pub fn scanners_for(_: Supervisor) -> sql.Writable<Scanners, sql.Everyone> { Scanners.rows() }

@@ -47,5 +47,16 @@ pub Migrations is db.Schema {
         create index shipment_by_shipper on shipment (shipper_id, id)
         """,
     ),
+    db.step(
+      "create_scanner",
+      """
+        create table scanner (
+          id bigserial primary key,
+          depot_id bigint not null references depot,
+          name text not null,
+          unique (depot_id, name),
+          unique (id, depot_id))
+        """,
+    ),
   ]
 }

@@ -12,11 +12,13 @@ import ./access { Role }
 import ./accounts
 import ./database
 import ./depots
+import ./scanners
 import ./shipments
 
 fn add_routes(edit router: http.Router<Text>) {
   accounts.add_routes(edit router)
   depots.add_routes(edit router)
+  scanners.add_routes(edit router)
   shipments.add_routes(edit router)
   router.health("/healthz", () => true)
 }

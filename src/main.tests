@@ -64,6 +64,18 @@ test "a depot's account has to name a depot, and no other may" {
   })
 }
 
+fn add_scanner(depot_id: Int, name: Str = "dock") -> Reply {
+  admin().post("/scanners", json.object().put("depot_id", depot_id).put("name", name).finish())
+}
+
+test "a scanner belongs to a depot, and its name is its own there" {
+  with_server(() => {
+    (leeds, york) = (add_depot("Leeds"), add_depot("York"))
+    expect [leeds, york, leeds, 9].map(id => add_scanner(id).status()) == [201, 201, 409, 400]
+    expect admin().get("/scanners").int_at("items.size") == 2
+  })
+}
+
 // ## Labels
 
 // Time passes quickest while the server is off.

@@ -1,0 +1,35 @@
+// Supervisors list each depot's scanners.
+import error
+import json { Json }
+import sql { Row }
+import server/db { Page, Tx }
+import server/http { Created }
+import server/row_ids { Id }
+import server/verbs { Verbs }
+import ./access { Scanners, Supervisor }
+import ./depots
+import ./inputs { Name, Paging }
+
+pub fn add_routes(edit router: http.Router<Text>) {
+  router.change("POST /scanners", add_scanner)
+  router.read("GET /scanners", list_scanners)
+}
+
+data NewScanner is Json { depot_id: Int, name: Name }
+data Scanner is Json, Row { id: Id<Scanners>, depot_id: Int, name: Text }
+
+fn add_scanner(supervisor: Supervisor, edit tx: Tx, new: NewScanner) -> Created<Scanner> {
+  depots.check_exists(edit tx, "depot_id", new.depot_id)
+  added = tx.execute_one<Scanner>("""
+    insert into {access.scanners_for(supervisor)} (depot_id, name)
+    values ({new.depot_id}, {new.name})
+    on conflict (depot_id, name) do nothing returning *
+    """)
+  Created(
+    added else fail error.conflict("The depot has a scanner of that name.", code: "name_taken")
+  )
+}
+
+fn list_scanners(supervisor: Supervisor, paging: Paging) -> Page<Scanner> {
+  db.page<Scanner>(access.scanners_for(supervisor), "id", paging.page())
+}
