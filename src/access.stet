@@ -5,6 +5,7 @@ import json { Json }
 import keys
 import sql { Row }
 import server/auth
+import server/db { Tx }
 import server/http { SignedIn, Staff }
 import server/row_ids
 import server/tables
@@ -22,7 +23,7 @@ pub type Supervisor = Staff<Text>
 // The migrations add this account, which is a supervisor's.
 const admin_id: Str = "1"
 
-data Account is Row { id: Int, role: Role }
+data Account is Row { id: Int, role: Role, depot_id: Int? }
 
 // The admin's token is a setting. Every other is stored, as its hash.
 pub fn sign_in(request: http.SignInRequest, admin_token: keys.Key) -> auth.SignIn<Text> {
@@ -70,6 +71,17 @@ pub ShipperOrSupervisor is verbs.Caller<Text> {
   }
 }
 
+// A depot's account. `id` is the depot's.
+pub check Depot { pub readonly id: Int }
+
+pub Depot is verbs.Caller<Text> {
+  checks = refused_unless([:depot])
+  fn admit(take by: SignedIn<Text>, _given: (), edit tx: Tx) -> Depot {
+    account = error.found(tx.find<Account>(Accounts.rows(), id_as(by, :depot)))
+    Depot { id: account.depot_id else panic("the table gives each depot's account a depot") }
+  }
+}
+
 // ## Tables
 
 pub type Depots {}
@@ -114,9 +126,6 @@ pub fn visible_shipments(caller: ShipperOrSupervisor) -> sql.Rows<Shipments> {
   if caller.shipper is some(shipper) { own_shipments(shipper).read_only() } else { all_shipments() }
 }
 
-// package.stet lets only ledger.stet call this.
-pub fn all_shipments() -> sql.Rows<Shipments> { Shipments.rows().read_only() }
-
 pub type Scanners {}
 
 Scanners is tables.Shared {
@@ -130,3 +139,27 @@ pub Scanners is row_ids.Table {
 }
 
 pub fn scanners_for(_: Supervisor) -> sql.Writable<Scanners, sql.Everyone> { Scanners.rows() }
+
+pub fn own_scanners(depot: Depot) -> sql.Rows<Scanners> {
+  Scanners.rows().where("depot_id = {depot.id}").read_only()
+}
+
+pub type Scans {}
+
+Scans is tables.Shared {
+  name = "scan"
+  fixed = ["scanner_id", "depot_id", "key", "number", "kind", "scanned_at", "received_at"]
+}
+
+pub fn own_scans(depot: Depot) -> sql.Writable<Scans, sql.Everyone> {
+  Scans.rows().restrict_to("depot_id = {depot.id}")
+}
+
+pub fn scans_for(_: Supervisor) -> sql.Writable<Scans, sql.Everyone> { Scans.rows() }
+
+// ## Rows with no caller
+// Matching needs all of a number's rows. package.stet lets only ledger.stet call these.
+
+pub fn all_depots() -> sql.Writable<Depots, sql.Everyone> { Depots.rows() }
+pub fn all_shipments() -> sql.Rows<Shipments> { Shipments.rows().read_only() }
+pub fn all_scans() -> sql.Writable<Scans, sql.Everyone> { Scans.rows() }

@@ -58,5 +58,32 @@ pub Migrations is db.Schema {
           unique (id, depot_id))
         """,
     ),
+    // A scan has a shipment of its own number or a reason for review, and never both. It starts on
+    // the review list, and is matched before its upload commits.
+    db.step(
+      "create_scan",
+      """
+        create table scan (
+          id bigserial primary key,
+          scanner_id bigint not null,
+          depot_id bigint not null,
+          key text not null,
+          number text collate "C" not null references tracking_number,
+          kind text not null,
+          scanned_at timestamptz,
+          received_at timestamptz not null,
+          possible_times timestamptz[] not null default '\{}',
+          candidate_ids bigint[] not null default '\{}',
+          happened_at timestamptz,
+          shipment_id bigint,
+          review_reason text default 'no_fit',
+          unique (scanner_id, key),
+          foreign key (scanner_id, depot_id) references scanner (id, depot_id),
+          foreign key (number, shipment_id) references shipment (number, id),
+          constraint in_one_place check ((shipment_id is null) <> (review_reason is null)));
+        create index scan_by_number on scan (number, id);
+        create index scan_in_review on scan (id) where review_reason is not null
+        """,
+    ),
   ]
 }

@@ -6,6 +6,7 @@ import ./travel { Network, Sighting }
 
 // One use of a tracking number.
 pub data Label { id: Int, origin_id: Int, registered_at: Moment, expires_at: Moment }
+pub Label is Row
 
 fn Label.covers(self, at: Moment) -> Bool { @registered_at <= at <= @expires_at }
 

@@ -3,7 +3,18 @@ import error
 import sql { Row }
 import server/db { Tx }
 import ./access
+import ./clocks
+import ./journeys { Kind, Label, Scan }
+import ./matching { Match, Reason }
 import ./reuse { LastUse }
+import ./travel { Network }
+
+// Keeps these depots from uploading until the commit. Lock depots before numbers.
+pub fn lock_depots(edit tx: Tx, ids: [Int]) {
+  _ = tx.all<Int>(
+    "select id from {access.all_depots()} where id = any({ids}) order by id for no key update"
+  )
+}
 
 // Numbers whose rows this transaction has locked. Whatever writes a number's labels or scans takes
 // that lock first, and ends with `rematch`.
@@ -33,28 +44,97 @@ pub fn check_free(edit tx: Tx, locked: Locked, now: Moment) {
   }
 }
 
-data StoredLabel is Row {
-  number: Text,
-  registered_at: Moment,
-  expires_at: Moment,
-  quiet_period: Duration,
+data StoredLabel is Row { label: Label, number: Text, quiet_period: Duration }
+
+// What `rematch` works out about a scan.
+data Placement is Row {
+  possible_times: List<Moment>,
+  candidate_ids: List<Int>,
+  happened_at: Moment?,
+  shipment_id: Int?,
+  review_reason: Reason?,
 }
 
-// Works out again when each number is free.
-pub fn rematch(edit tx: Tx, locked: Locked) {
-  labels = tx.all<StoredLabel>("""
-    select * from {access.all_shipments()} where number = any({locked.numbers}) order by id
-    """)
-  for number, uses in labels.group_by(label => copy label.number) {
-    latest = uses.last() else continue
-    free_at = LastUse {
-      registered_at: latest.registered_at,
-      expires_at: latest.expires_at,
-      quiet_period: latest.quiet_period,
-      is_delivered: false,
-      uploads: [],
-    }.free_at()
-
-    tx.execute("update tracking_number set free_at = {free_at} where number = {number}")
+fn Placement.of(scan: Scan, found: Match) -> Placement {
+  claim match found.outcome {
+    :shipment(id) => result.shipment_id == id and result.review_reason is none
+    :review(reason) => result.review_reason == reason and result.shipment_id is none
   }
+
+  Placement {
+    possible_times: scan.times,
+    candidate_ids: found.candidate_ids,
+    happened_at: found.happened_at,
+    shipment_id: if found.outcome is :shipment(id) { id } else { none },
+    review_reason: if found.outcome is :review(reason) { reason } else { none },
+  }
+}
+
+data StoredScan is Row {
+  id: Int,
+  number: Text,
+  depot_id: Int,
+  kind: Kind,
+  scanned_at: Moment?,
+  received_at: Moment,
+  placement: Placement,
+}
+
+fn StoredScan.corrected(self) -> Scan {
+  Scan {
+    depot_id: @depot_id,
+    kind: @kind,
+    times: clocks.possible_times(@scanned_at, @received_at, []),
+    received_at: @received_at,
+  }
+}
+
+// Matches all of these numbers' scans afresh, and works out again when each number is free.
+pub fn rematch(edit tx: Tx, locked: Locked) {
+  numbers = locked.numbers
+  labels = tx.all<StoredLabel>(
+    "select * from {access.all_shipments()} where number = any({numbers}) order by id"
+  ).group_by(stored => copy stored.number)
+  scans = tx.all<StoredScan>("select * from {access.all_scans()} where number = any({numbers})")
+    .group_by(stored => copy stored.number)
+
+  for number in numbers {
+    rematch_number(edit tx, labels.get(number) else [], scans.get(number) else [], Network {})
+  }
+}
+
+fn rematch_number(edit tx: Tx, labels: [StoredLabel], stored: [StoredScan], network: Network) {
+  scans = stored.map(scan => scan.corrected())
+  matches = matching.match_all(labels.map(each => each.label), scans, network)
+  var delivered_ids = List<Int>()
+  for index, found in matches {
+    placement = Placement.of(scans[index], found)
+    if placement != stored[index].placement { save(edit tx, stored[index].id, placement) }
+    if scans[index].kind == :delivered and found.outcome is :shipment(id) { delivered_ids.push(id) }
+  }
+
+  latest = labels.last() else return
+  last_use = LastUse {
+    registered_at: latest.label.registered_at,
+    expires_at: latest.label.expires_at,
+    quiet_period: latest.quiet_period,
+    is_delivered: delivered_ids.has(latest.label.id),
+    uploads: scans.map(scan => scan.received_at),
+  }
+
+  tx.execute(
+    "update tracking_number set free_at = {last_use.free_at()} where number = {latest.number}"
+  )
+}
+
+fn save(edit tx: Tx, scan_id: Int, placement: Placement) {
+  tx.execute("""
+    update {access.all_scans()} set
+      possible_times = {placement.possible_times}::timestamptz[],
+      candidate_ids = {placement.candidate_ids}::int8[],
+      happened_at = {placement.happened_at},
+      shipment_id = {placement.shipment_id},
+      review_reason = {placement.review_reason}
+    where id = {scan_id}
+    """)
 }

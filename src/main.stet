@@ -12,14 +12,18 @@ import ./access { Role }
 import ./accounts
 import ./database
 import ./depots
+import ./review
 import ./scanners
 import ./shipments
+import ./uploads
 
 fn add_routes(edit router: http.Router<Text>) {
   accounts.add_routes(edit router)
   depots.add_routes(edit router)
   scanners.add_routes(edit router)
   shipments.add_routes(edit router)
+  uploads.add_routes(edit router)
+  review.add_routes(edit router)
   router.health("/healthz", () => true)
 }
 

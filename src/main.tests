@@ -1,7 +1,8 @@
 // These tests run the real server beside an empty database, on a simulated network and clock.
-import json
+import json { Json }
 import keys { FakeKeys }
 import tasks
+import time
 import server/db { Schema }
 import server/scenarios { Reply, TestClient, anonymous, as_user, day, kill, start, wait }
 import server/test_db
@@ -79,9 +80,9 @@ test "a scanner belongs to a depot, and its name is its own there" {
 // ## Labels
 
 // Time passes quickest while the server is off.
-fn pass(time: Duration) {
+fn pass(length: Duration) {
   kill()
-  wait(time)
+  wait(length)
   start([])
 }
 
@@ -149,5 +150,110 @@ test "when two shippers register a number at once, only one gets it" {
       expect tasks.map_index(2, i => register(shippers[i], "A1").status()).sorted() == [201, 409]
       pass(day * 76)
     }
+  })
+}
+
+// ## Scans
+
+// A depot with one scanner.
+data Site { client: TestClient, depot_id: Int, scanner_id: Int }
+
+fn add_site(name: Str) -> Site {
+  depot_id = add_depot(name)
+  scanner_id = add_scanner(depot_id).int_at("id")
+  Site { client: add_account(name, "depot", depot_id), depot_id, scanner_id }
+}
+
+data Sent is Json { key: Text, number: Text = "A1", kind: Text = "arrived", scanned_at: Moment? }
+
+fn Site.upload(self, scans: [Sent]) -> Reply {
+  @client.post("/scanners/{@scanner_id}/scans", json.object().put("scans", scans).finish())
+}
+
+// Uploads one scan of A1.
+fn Site.scan(self, key: Str, scanned_at: Moment?, kind: Str = "arrived") {
+  expect @upload([Sent { key, kind, scanned_at }]).text_at("results.0") == "saved"
+}
+
+// Hours since 10:00 on the scene's first day, which begins just after 09:00.
+fn hour(n: Int) -> Moment {
+  (time.parse("2027-03-01T10:00:00Z") else panic("it's a time")) + 1h * n
+}
+
+// Each scan of the number, in order of upload, as its shipment's id or its reason for review.
+fn places(number: Str = "A1") -> List<Text> {
+  listed = admin().get("/numbers/{number}/scans")
+  List.filled_by(listed.int_at("items.size"), i => {
+    field = if listed.json_at("items.{i}.shipment_id") == "null" {
+      "review_reason"
+    } else {
+      "shipment_id"
+    }
+
+    listed.text_at("items.{i}.{field}")
+  })
+}
+
+// The hour at which `reuse_number` registers the second label, give or take one.
+const reused = 24 * 50
+
+data World { leeds: Site, paris: Site, acme: TestClient, bolt: TestClient }
+
+// Acme's A1 is shipment 1, and is delivered in Leeds at hour 4. Bolt's is shipment 2, and starts in
+// Paris on day 50. This returns two days after that.
+fn reuse_number() -> World {
+  (leeds, paris) = (add_site("Leeds"), add_site("Paris"))
+  (acme, bolt) = (add_account("acme", "shipper"), add_account("bolt", "shipper"))
+  expect register(acme, "A1", leeds.depot_id).int_at("id") == 1
+  pass(day)
+  leeds.scan("delivery", hour(4), "delivered")
+  pass(day * 49)
+  expect register(bolt, "A1", paris.depot_id).int_at("id") == 2
+  pass(day * 2)
+  World { leeds, paris, acme, bolt }
+}
+
+test "a late scan goes to the earlier shipment, and one that fits both or neither to review" {
+  with_server(() => {
+    leeds = reuse_number().leeds
+    leeds.scan("late", hour(2))
+    leeds.scan("new", hour(reused + 20))
+    leeds.scan("undated", none)
+    leeds.scan("between", hour(100))
+    expect places() == ["1", "1", "2", "ambiguous", "no_fit"]
+    expect admin().get("/review").int_at("items.size") == 2
+    expect admin().get("/review?reason=ambiguous").json_at("items.0.candidate_ids") == "[1,2]"
+  })
+}
+
+test "a scan is kept once, and only its own depot can upload it" {
+  with_server(() => {
+    (leeds, paris) = (add_site("Leeds"), add_site("Paris"))
+    sent = Sent { key: "k", scanned_at: hour(-5) }
+    other = Sent { ..sent, number: "B2" }
+    expect leeds.upload([sent, sent, other]).json_at("results") == `["saved","repeat","key_reused"]`
+    expect leeds.upload([other, sent]).json_at("results") == `["key_reused","repeat"]`
+    expect places() == ["no_fit"] and places("B2").is_empty()
+    expect Site { ..leeds, client: paris.client }.upload([sent]).status() == 404
+    expect Site { ..leeds, client: admin() }.upload([sent]).status() == 403
+  })
+}
+
+test "a delivery starts the quiet period, a late scan starts it again, and a repeat doesn't" {
+  with_server(() => {
+    (leeds, acme) = (add_site("Leeds"), add_account("acme", "shipper"))
+    _ = register(acme, "A1")
+    pass(day)
+    leeds.scan("delivery", hour(4), "delivered")
+    expect admin().get("/unsafe-numbers").text_at("items.0.free_at").starts_with("2027-04-16T09:")
+
+    pass(day * 44)
+    leeds.scan("late", hour(2))
+    pass(day * 45 - 1m)
+    expect leeds.upload([Sent { key: "late", scanned_at: hour(2) }]).text_at("results.0")
+      == "repeat"
+    expect register(acme, "A1").status() == 409
+    pass(1m)
+    expect register(acme, "A1").status() == 201
   })
 }

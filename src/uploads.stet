@@ -1,0 +1,60 @@
+// Depots upload their scanners' scans.
+import error
+import json { Json }
+import sql { Row }
+import server/db { Tx }
+import server/http
+import server/verbs { Verbs }
+import ./access { Depot }
+import ./inputs { Name, Number }
+import ./journeys { Kind }
+import ./ledger
+
+pub fn add_routes(edit router: http.Router<Text>) {
+  router.with(http.Options { max_body: 1 << 20, time_limit: 5m, cpu: 5s }, group => {
+    // Each scan has a key of its own, which lasts for good.
+    group.change("POST /scanners/:id/scans", upload, key: :ignored)
+  })
+}
+
+// `key` is the scanner's own name for the scan, and `scanned_at` is what its clock showed.
+data Sent is Json, Row { key: Name, number: Number, kind: Kind, scanned_at: Moment? }
+
+type Batch = List<Sent> where it.size <= 500, "can have at most 500 scans"
+data Upload is Json { scans: Batch }
+
+// A scan that's refused doesn't hold up the rest. Nothing here says where a scan was matched.
+type Status = saved | repeat | key_reused
+data Receipt is Json { results: List<Status> }
+
+data NewScan is Row { sent: Sent, scanner_id: Int, depot_id: Int, received_at: Moment }
+data Scanner is Row { id: Int }
+
+fn upload(depot: Depot, edit tx: Tx, id: Int, body: Upload) -> Receipt {
+  scanner = error.found(tx.find<Scanner>(access.own_scanners(depot), id))
+  ledger.lock_depots(edit tx, [depot.id])
+
+  scans = access.own_scans(depot)
+  keys = body.scans.map(sent => copy sent.key)
+  earlier = tx.all<Sent>("select * from {scans} where scanner_id = {id} and key = any({keys})")
+  var known = Map.of(earlier, sent => (copy sent.key, copy sent))
+
+  unseen = body.scans.filter(sent => not known.has(sent.key))
+  locked = ledger.lock(edit tx, unseen.map(sent => copy sent.number))
+  received_at = Clock.now()
+
+  var results = List<Status>(), added = List<NewScan>()
+  for sent in body.scans {
+    if known.get(sent.key) is some(first) {
+      results.push(if first == sent { :repeat } else { :key_reused })
+    } else {
+      known[sent.key] = sent
+      added.push(NewScan { sent, scanner_id: scanner.id, depot_id: depot.id, received_at })
+      results.push(:saved)
+    }
+  }
+
+  _ = tx.insert_all(scans, added)
+  ledger.rematch(edit tx, locked)
+  Receipt { results }
+}
