@@ -23,7 +23,11 @@ pub type Supervisor = Staff<Text>
 // The migrations add this account, which is a supervisor's.
 const admin_id: Str = "1"
 
+// A recipient goes by their shipment's id, after this, so that they aren't taken for an account.
+const recipient_prefix: Str = "shipment:"
+
 data Account is Row { id: Int, role: Role, depot_id: Int? }
+data Shipment is Row { id: Int }
 
 // The admin's token is a setting. Every other is stored, as its hash.
 pub fn sign_in(request: http.SignInRequest, admin_token: keys.Key) -> auth.SignIn<Text> {
@@ -36,8 +40,12 @@ pub fn sign_in(request: http.SignInRequest, admin_token: keys.Key) -> auth.SignI
   }
 
   auth.by_hash(request.bearer(), hash => {
-    account = Accounts.whole().find_by_token<Account>("token_hash", hash) else return :unknown
-    :found("{account.id}", Int(account.role))
+    if Accounts.whole().find_by_token<Account>("token_hash", hash) is some(account) {
+      return :found("{account.id}", Int(account.role))
+    }
+
+    shipment = Shipments.whole().find_by_token<Shipment>("token_hash", hash) else return :unknown
+    :found("{recipient_prefix}{shipment.id}", Int(Role.recipient))
   })
 }
 
@@ -49,7 +57,7 @@ fn refused_unless(allowed: [Role]) -> List<Str> {
 // Fails with 403 unless the caller has the role. Returns the id that `sign_in` found.
 fn id_as(by: SignedIn<Text>, role: Role) -> Int {
   if by.role != Int(role) { fail error.forbidden() }
-  by.id.to_int() else panic("sign_in gives each caller a number")
+  by.id.trim_prefix(recipient_prefix).to_int() else panic("sign_in gives each caller a number")
 }
 
 pub check Shipper { pub readonly id: Int }
@@ -79,6 +87,16 @@ pub Depot is verbs.Caller<Text> {
   fn admit(take by: SignedIn<Text>, _given: (), edit tx: Tx) -> Depot {
     account = error.found(tx.find<Account>(Accounts.rows(), id_as(by, :depot)))
     Depot { id: account.depot_id else panic("the table gives each depot's account a depot") }
+  }
+}
+
+// Whoever has one shipment's token.
+pub check Recipient { pub readonly shipment_id: Int }
+
+pub Recipient is verbs.Caller<Text> {
+  checks = refused_unless([:recipient])
+  fn admit(take by: SignedIn<Text>, _given: (), edit _tx: NoDatabase) -> Recipient {
+    Recipient { shipment_id: id_as(by, :recipient) }
   }
 }
 
@@ -126,6 +144,10 @@ pub fn visible_shipments(caller: ShipperOrSupervisor) -> sql.Rows<Shipments> {
   if caller.shipper is some(shipper) { own_shipments(shipper).read_only() } else { all_shipments() }
 }
 
+pub fn shipment_of(recipient: Recipient) -> sql.Rows<Shipments> {
+  Shipments.rows().where("id = {recipient.shipment_id}").read_only()
+}
+
 pub type Scanners {}
 
 Scanners is tables.Shared {
@@ -153,6 +175,14 @@ Scans is tables.Shared {
 
 pub fn own_scans(depot: Depot) -> sql.Writable<Scans, sql.Everyone> {
   Scans.rows().restrict_to("depot_id = {depot.id}")
+}
+
+// The scans of one shipment, if it's among those that the caller can see. The number is there only
+// for its index.
+pub fn scans_of(shipments: sql.Rows<Shipments>, id: Int) -> sql.Rows<Scans> {
+  Scans.rows()
+    .where("(number, shipment_id) in (select s.number, s.id from {shipments} s where s.id = {id})")
+    .read_only()
 }
 
 pub fn scans_for(_: Supervisor) -> sql.Writable<Scans, sql.Everyone> { Scans.rows() }

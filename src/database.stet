@@ -85,5 +85,6 @@ pub Migrations is db.Schema {
         create index scan_in_review on scan (id) where review_reason is not null
         """,
     ),
+    db.step("add_recipient_token", "alter table shipment add token_hash bytea unique"),
   ]
 }

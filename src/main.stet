@@ -12,6 +12,7 @@ import ./access { Role }
 import ./accounts
 import ./database
 import ./depots
+import ./histories
 import ./review
 import ./scanners
 import ./shipments
@@ -22,6 +23,7 @@ fn add_routes(edit router: http.Router<Text>) {
   depots.add_routes(edit router)
   scanners.add_routes(edit router)
   shipments.add_routes(edit router)
+  histories.add_routes(edit router)
   uploads.add_routes(edit router)
   review.add_routes(edit router)
   router.health("/healthz", () => true)

@@ -257,3 +257,60 @@ test "a delivery starts the quiet period, a late scan starts it again, and a rep
     expect register(acme, "A1").status() == 201
   })
 }
+
+// ## Histories
+
+fn recipient_of(shipper: TestClient, shipment_id: Int) -> TestClient {
+  reply = shipper.post("/shipments/{shipment_id}/recipient-token", "")
+  with_token("recipient {shipment_id}", reply.text_at("token"))
+}
+
+fn events(history: Reply) -> List<Text> {
+  List.filled_by(history.int_at("events.size"), i => {
+    at = if history.json_at("events.{i}.happened_at") == "null" {
+      "an unknown hour"
+    } else {
+      moment = time.parse(history.text_at("events.{i}.happened_at")) else panic("it's a time")
+      "{(moment - hour(0)) / 1h}"
+    }
+
+    "{history.text_at("events.{i}.kind")} in {history.text_at("events.{i}.depot")} at {at}"
+  })
+}
+
+test "a recipient sees their own shipment's scans, and nothing of an earlier or later one's" {
+  with_server(() => {
+    World { leeds, paris, acme, bolt } = reuse_number()
+    (ann, bo) = (recipient_of(acme, 1), recipient_of(bolt, 2))
+    expect bo.get("/parcel").text_at("status") == "registered"
+    paris.scan("new", hour(reused + 1), "departed")
+    leeds.scan("late", hour(2))
+    leeds.scan("ambiguous", none)
+
+    expect events(ann.get("/parcel")) == ["arrived in Leeds at 2", "delivered in Leeds at 4"]
+    expect events(bo.get("/parcel")) == ["departed in Paris at {reused + 1}"]
+    expect ann.get("/parcel").text_at("status") == "delivered"
+    expect bo.get("/parcel").text_at("status") == "in_transit"
+    expect bo.get("/parcel").text_at("origin") == "Paris"
+
+    for path in ["/shipments", "/shipments/1", "/shipments/2", "/numbers/A1/scans", "/review"] {
+      expect bo.get(path).status() == 403
+    }
+
+    // Shipment 1's recipient mustn't pass for account 1, nor an account for a shipment.
+    expect ann.get("/accounts").status() == 403 and admin().get("/parcel").status() == 403
+  })
+}
+
+test "a shipper sees and shares only their own shipment, and a new token ends the last" {
+  with_server(() => {
+    World { acme, bolt, .. } = reuse_number()
+    ann = recipient_of(acme, 1)
+    expect acme.get("/shipments/1").body == ann.get("/parcel").body
+    expect admin().get("/shipments/1").body == ann.get("/parcel").body
+    expect bolt.get("/shipments/1").status() == 404
+    expect bolt.post("/shipments/1/recipient-token", "").status() == 404
+    expect recipient_of(acme, 1).get("/parcel").status() == 200
+    expect ann.get("/parcel").status() == 401
+  })
+}
