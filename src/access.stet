@@ -144,6 +144,8 @@ pub fn visible_shipments(caller: ShipperOrSupervisor) -> sql.Rows<Shipments> {
   if caller.shipper is some(shipper) { own_shipments(shipper).read_only() } else { all_shipments() }
 }
 
+pub fn shipments_for(_: Supervisor) -> sql.Rows<Shipments> { all_shipments() }
+
 pub fn shipment_of(recipient: Recipient) -> sql.Rows<Shipments> {
   Shipments.rows().where("id = {recipient.shipment_id}").read_only()
 }

@@ -86,5 +86,17 @@ pub Migrations is db.Schema {
         """,
     ),
     db.step("add_recipient_token", "alter table shipment add token_hash bytea unique"),
+    db.step(
+      "create_travel_time",
+      """
+        create table travel_time (
+          low_id bigint not null references depot,
+          high_id bigint not null references depot,
+          minutes bigint not null check (minutes >= 0),
+          primary key (low_id, high_id),
+          check (low_id < high_id));
+        create index scan_by_depot on scan (depot_id, number)
+        """,
+    ),
   ]
 }

@@ -1,4 +1,4 @@
-// The carrier's depots.
+// The carrier's depots, and how long it takes to travel between them.
 import error
 import json { Json }
 import sql { Row }
@@ -8,10 +8,13 @@ import server/row_ids { Id }
 import server/verbs { Verbs }
 import ./access { Depots, Supervisor }
 import ./inputs { Name, Paging }
+import ./ledger
 
 pub fn add_routes(edit router: http.Router<Text>) {
   router.change("POST /depots", add_depot)
   router.read("GET /depots", list_depots)
+  router.read("GET /travel-times", list_travel_times)
+  router.with(ledger.correction_limits, group => group.change("PUT /travel-times", set_travel_time))
 }
 
 data NewDepot is Json { name: Name }
@@ -32,4 +35,41 @@ fn list_depots(_: SignedIn<Text>, paging: Paging) -> Page<Depot> {
 // Fails with 400 unless there's such a depot. None is ever deleted.
 pub fn check_exists(edit tx: Tx, field: Str, id: Int) {
   _ = error.check_field(field, tx.find<Depot>(access.depots(), id), "isn't a depot")
+}
+
+// Up to a year. With 0, the pair rules nothing out.
+type Minutes = Int where 0 <= it <= 525_600
+
+data TravelTime is Json, Row { from_id: Int, to_id: Int, minutes: Minutes }
+
+fn list_travel_times(_: Supervisor, paging: Paging) -> Page<TravelTime> {
+  rows: sql.Rows<TravelTime> =
+    "select low_id as from_id, high_id as to_id, minutes from travel_time"
+  db.page<TravelTime>(rows, "from_id, to_id", paging.page())
+}
+
+fn set_travel_time(supervisor: Supervisor, edit tx: Tx, new: TravelTime) {
+  check_exists(edit tx, "from_id", new.from_id)
+  check_exists(edit tx, "to_id", new.to_id)
+  error.check(new.from_id != new.to_id, "A travel time is between two different depots.")
+  (low, high) = (min(new.from_id, new.to_id), max(new.from_id, new.to_id))
+  ledger.lock_depots(edit tx, [low, high])
+  tx.execute("""
+    insert into travel_time (low_id, high_id, minutes) values ({low}, {high}, {new.minutes})
+    on conflict (low_id, high_id) do update set minutes = excluded.minutes
+    """)
+
+  // It matters to a number that was scanned at one end, and was scanned or began at the other.
+  scans = access.scans_for(supervisor)
+  numbers = tx.all<Text>("""
+    select number from (
+      select number, depot_id, true as is_scan from {scans} where depot_id in ({low}, {high})
+      union all
+      select number, origin_id, false from {access.shipments_for(supervisor)}
+      where origin_id in ({low}, {high})
+    ) visit
+    group by number having min(depot_id) <> max(depot_id) and bool_or(is_scan)
+    """)
+  locked = ledger.lock(edit tx, numbers)
+  ledger.rematch(edit tx, locked)
 }

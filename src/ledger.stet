@@ -2,6 +2,7 @@
 import error
 import sql { Row }
 import server/db { Tx }
+import server/http
 import ./access
 import ./clocks
 import ./journeys { Kind, Label, Scan }
@@ -9,7 +10,11 @@ import ./matching { Match, Reason }
 import ./reuse { LastUse }
 import ./travel { Network }
 
-// Keeps these depots from uploading until the commit. Lock depots before numbers.
+// A correction matches again every number that it affects, in its own transaction.
+pub const correction_limits = http.Options { time_limit: 30m, cpu: 5s }
+
+// Keeps these depots from uploading until the commit, so that a correction can't miss a scan that's
+// on its way in. Lock depots before numbers.
 pub fn lock_depots(edit tx: Tx, ids: [Int]) {
   _ = tx.all<Int>(
     "select id from {access.all_depots()} where id = any({ids}) order by id for no key update"
@@ -98,9 +103,27 @@ pub fn rematch(edit tx: Tx, locked: Locked) {
   scans = tx.all<StoredScan>("select * from {access.all_scans()} where number = any({numbers})")
     .group_by(stored => copy stored.number)
 
+  network = load_network(edit tx, labels, scans)
   for number in numbers {
-    rematch_number(edit tx, labels.get(number) else [], scans.get(number) else [], Network {})
+    rematch_number(edit tx, labels.get(number) else [], scans.get(number) else [], network)
   }
+}
+
+data TravelTime is Row { low_id: Int, high_id: Int, minutes: Int }
+
+fn load_network(
+  edit tx: Tx,
+  labels: Map<Text, List<StoredLabel>>,
+  scans: Map<Text, List<StoredScan>>,
+) -> Network {
+  var depots = Set<Int>()
+  for _, uses in labels { depots.extend(uses.map(stored => stored.label.origin_id)) }
+  for _, each in scans { depots.extend(each.map(scan => scan.depot_id)) }
+  ids = depots.keys()
+  times = tx.all<TravelTime>(
+    "select * from travel_time where low_id = any({ids}) and high_id = any({ids})"
+  )
+  Network { least_times: Map.of(times, time => ((time.low_id, time.high_id), 1m * time.minutes)) }
 }
 
 fn rematch_number(edit tx: Tx, labels: [StoredLabel], stored: [StoredScan], network: Network) {

@@ -314,3 +314,52 @@ test "a shipper sees and shares only their own shipment, and a new token ends th
     expect ann.get("/parcel").status() == 401
   })
 }
+
+// ## Travel times
+
+fn set_travel_time(from_id: Int, to_id: Int, length: Duration) -> Reply {
+  body = json.object().put("from_id", from_id).put("to_id", to_id).put("minutes", length / 1m)
+  admin().put("/travel-times", body.finish())
+}
+
+test "a travel time settles an undated scan, and a shorter one sends it back to review" {
+  with_server(() => {
+    World { leeds, paris, bolt, .. } = reuse_number()
+    paris.scan("undated", none)
+    expect places() == ["1", "ambiguous"]
+
+    // The first parcel began in Leeds, and was delivered there five hours later.
+    expect set_travel_time(paris.depot_id, leeds.depot_id, 3h).status() == 204
+    expect events(bolt.get("/shipments/2")) == ["arrived in Paris at an unknown hour"]
+    expect set_travel_time(leeds.depot_id, paris.depot_id, 2h).status() == 204
+    expect places() == ["1", "ambiguous"]
+    expect admin().get("/travel-times").json_at("items")
+      == `[{"from_id":1,"to_id":2,"minutes":120}]`
+  })
+}
+
+test "a late scan can settle an undated one that was waiting" {
+  with_server(() => {
+    World { leeds, paris, .. } = reuse_number()
+    _ = set_travel_time(leeds.depot_id, paris.depot_id, 2h)
+    paris.scan("undated", none)
+    expect places() == ["1", "ambiguous"]
+    leeds.scan("late", hour(2))
+    expect places() == ["1", "2", "1"]
+  })
+}
+
+test "a travel time applies to a parcel that began at one end and was only scanned at the other" {
+  with_server(() => {
+    (leeds, paris) = (add_site("Leeds"), add_site("Paris"))
+    _ = register(add_account("acme", "shipper"), "A1", leeds.depot_id)
+    pass(day)
+    paris.scan("early", hour(1))
+    expect places() == ["1"]
+    _ = set_travel_time(leeds.depot_id, paris.depot_id, 6h)
+    expect places() == ["no_fit"]
+    for (to_id, length) in [(1, 1h), (9, 1h), (2, -1h)] {
+      expect set_travel_time(1, to_id, length).status() == 400
+    }
+  })
+}
