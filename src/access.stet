@@ -60,6 +60,10 @@ fn id_as(by: SignedIn<Text>, role: Role) -> Int {
   by.id.trim_prefix(recipient_prefix).to_int() else panic("sign_in gives each caller a number")
 }
 
+pub fn account_id(supervisor: Supervisor) -> Int {
+  supervisor.id.to_int() else panic("sign_in gives each caller a number")
+}
+
 pub check Shipper { pub readonly id: Int }
 
 pub Shipper is verbs.Caller<Text> {

@@ -98,5 +98,20 @@ pub Migrations is db.Schema {
         create index scan_by_depot on scan (depot_id, number)
         """,
     ),
+    db.step(
+      "create_clock_period",
+      """
+        create table clock_period (
+          id bigserial primary key,
+          scanner_id bigint not null references scanner,
+          starts_at timestamptz not null,
+          ends_at timestamptz not null,
+          ahead_by_seconds bigint not null,
+          recorded_by bigint not null references account,
+          check (starts_at < ends_at));
+        create index period_by_scanner on clock_period (scanner_id, starts_at);
+        create index scan_by_reading on scan (scanner_id, scanned_at)
+        """,
+    ),
   ]
 }

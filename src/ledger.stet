@@ -4,7 +4,7 @@ import sql { Row }
 import server/db { Tx }
 import server/http
 import ./access
-import ./clocks
+import ./clocks { Period }
 import ./journeys { Kind, Label, Scan }
 import ./matching { Match, Reason }
 import ./reuse { LastUse }
@@ -78,6 +78,7 @@ fn Placement.of(scan: Scan, found: Match) -> Placement {
 data StoredScan is Row {
   id: Int,
   number: Text,
+  scanner_id: Int,
   depot_id: Int,
   kind: Kind,
   scanned_at: Moment?,
@@ -85,11 +86,11 @@ data StoredScan is Row {
   placement: Placement,
 }
 
-fn StoredScan.corrected(self) -> Scan {
+fn StoredScan.corrected(self, periods: Map<Int, List<Period>>) -> Scan {
   Scan {
     depot_id: @depot_id,
     kind: @kind,
-    times: clocks.possible_times(@scanned_at, @received_at, []),
+    times: clocks.possible_times(@scanned_at, @received_at, periods.get(@scanner_id) else []),
     received_at: @received_at,
   }
 }
@@ -104,9 +105,34 @@ pub fn rematch(edit tx: Tx, locked: Locked) {
     .group_by(stored => copy stored.number)
 
   network = load_network(edit tx, labels, scans)
+  periods = load_periods(edit tx, scans)
   for number in numbers {
-    rematch_number(edit tx, labels.get(number) else [], scans.get(number) else [], network)
+    rematch_number(edit tx, labels.get(number) else [], scans.get(number) else [], periods, network)
   }
+}
+
+data StoredPeriod is Row {
+  scanner_id: Int,
+  starts_at: Moment,
+  ends_at: Moment,
+  ahead_by_seconds: Int,
+}
+
+// Returns the periods of these scans' scanners, by the scanner's id.
+fn load_periods(edit tx: Tx, scans: Map<Text, List<StoredScan>>) -> Map<Int, List<Period>> {
+  var scanners = Set<Int>(), periods = Map<Int, List<Period>>()
+  for _, each in scans { scanners.extend(each.map(scan => scan.scanner_id)) }
+  for stored in tx.all<StoredPeriod>(
+    "select * from clock_period where scanner_id = any({scanners.keys()}) order by id"
+  ) {
+    periods.get_or_insert(stored.scanner_id, []).push(Period {
+      from: stored.starts_at,
+      until: stored.ends_at,
+      ahead_by: 1s * stored.ahead_by_seconds,
+    })
+  }
+
+  periods
 }
 
 data TravelTime is Row { low_id: Int, high_id: Int, minutes: Int }
@@ -126,8 +152,14 @@ fn load_network(
   Network { least_times: Map.of(times, time => ((time.low_id, time.high_id), 1m * time.minutes)) }
 }
 
-fn rematch_number(edit tx: Tx, labels: [StoredLabel], stored: [StoredScan], network: Network) {
-  scans = stored.map(scan => scan.corrected())
+fn rematch_number(
+  edit tx: Tx,
+  labels: [StoredLabel],
+  stored: [StoredScan],
+  periods: Map<Int, List<Period>>,
+  network: Network,
+) {
+  scans = stored.map(scan => scan.corrected(periods))
   matches = matching.match_all(labels.map(each => each.label), scans, network)
   var delivered_ids = List<Int>()
   for index, found in matches {

@@ -10,6 +10,7 @@ import server/db { Db }
 import server/http
 import ./access { Role }
 import ./accounts
+import ./clock_periods
 import ./database
 import ./depots
 import ./histories
@@ -22,6 +23,7 @@ fn add_routes(edit router: http.Router<Text>) {
   accounts.add_routes(edit router)
   depots.add_routes(edit router)
   scanners.add_routes(edit router)
+  clock_periods.add_routes(edit router)
   shipments.add_routes(edit router)
   histories.add_routes(edit router)
   uploads.add_routes(edit router)

@@ -363,3 +363,82 @@ test "a travel time applies to a parcel that began at one end and was only scann
     }
   })
 }
+
+// ## Clock periods
+
+fn Site.add_period(self, starts_at: Moment, ends_at: Moment, ahead_by: Duration) -> Reply {
+  body = json.object()
+    .put("starts_at", starts_at)
+    .put("ends_at", ends_at)
+    .put("ahead_by_seconds", ahead_by.seconds())
+  admin().post("/scanners/{@scanner_id}/clock-periods", body.finish())
+}
+
+test "a period corrects scans from before and after it's recorded, until it's removed" {
+  with_server(() => {
+    World { paris, leeds, bolt, .. } = reuse_number()
+    paris.scan("before", hour(reused + 2) - day * 20)
+    leeds.scan("another scanner's", hour(reused + 9) - day * 20)
+    expect places() == ["1", "no_fit", "no_fit"]
+
+    id = paris.add_period(hour(reused), hour(reused + 10), day * -20).int_at("id")
+    paris.scan("after", hour(reused + 3) - day * 20, "departed")
+    expect events(bolt.get("/shipments/2"))
+      == ["arrived in Paris at {reused + 2}", "departed in Paris at {reused + 3}"]
+    expect admin().get("/scanners/{paris.scanner_id}/clock-periods").int_at("items.0.id") == id
+
+    expect admin().delete("/clock-periods/{id}").status() == 204
+    expect places() == ["1", "no_fit", "no_fit", "no_fit"]
+    expect admin().delete("/clock-periods/{id}").status() == 404
+  })
+}
+
+test "a period takes a scan off the earlier shipment, and travel gives it to the later one" {
+  with_server(() => {
+    World { leeds, paris, acme, bolt } = reuse_number()
+    paris.scan("slow", hour(2))
+    expect places() == ["1", "1"]
+
+    // The clock showed that time twice, once in each shipment's life.
+    _ = paris.add_period(hour(reused), hour(reused + 10), -1h * reused)
+    expect places() == ["1", "ambiguous"]
+    expect events(acme.get("/shipments/1")) == ["delivered in Leeds at 4"]
+
+    _ = set_travel_time(leeds.depot_id, paris.depot_id, 6h)
+    expect events(bolt.get("/shipments/2")) == ["arrived in Paris at {reused + 2}"]
+  })
+}
+
+test "a reading that the clock can't have shown becomes undated" {
+  with_server(() => {
+    paris = reuse_number().paris
+    paris.scan("skipped", hour(reused + 1))
+    _ = paris.add_period(hour(reused), hour(reused + 10), day * 20)
+    expect places() == ["1", "ambiguous"]
+  })
+}
+
+test "a scanner's periods may touch but not overlap, even if they're sent at once" {
+  with_server(() => {
+    leeds = add_site("Leeds")
+    statuses = tasks.map_index(2, i => leeds.add_period(hour(i), hour(5), 1h).status())
+    expect statuses.sorted() == [201, 409]
+    expect leeds.add_period(hour(5), hour(6), 1h).status() == 201
+    expect leeds.add_period(hour(9), hour(9), 1h).status() == 400
+    expect Site { ..leeds, scanner_id: 9 }.add_period(hour(0), hour(1), 1h).status() == 404
+  })
+}
+
+test "the earliest and latest times and the largest errors are all handled" {
+  with_server(() => {
+    leeds = add_site("Leeds")
+    earliest = time.parse("0000-01-01T00:00:00Z") else panic("it's a time")
+    latest = time.parse("9999-12-31T23:59:59Z") else panic("it's a time")
+    leeds.scan("earliest", earliest)
+    leeds.scan("latest", latest)
+    expect leeds.add_period(earliest, latest, 1s * each(-1, 1) * 10_000_000_000).status() == 201
+    expect places() == ["no_fit", "no_fit"]
+    expect admin().get("/review").text_at("items.0.scanned_at").starts_with("0000-01-01")
+    expect admin().delete("/clock-periods/1").status() == 204
+  })
+}
