@@ -113,5 +113,15 @@ pub Migrations is db.Schema {
         create index scan_by_reading on scan (scanner_id, scanned_at)
         """,
     ),
+    // A ruling with no shipment holds the scan on the review list.
+    db.step(
+      "add_ruling",
+      """
+        alter table scan
+          add ruled_by bigint references account,
+          add ruled_shipment_id bigint,
+          add check (ruled_by is not null or ruled_shipment_id is null)
+        """,
+    ),
   ]
 }

@@ -5,7 +5,7 @@ import server/db { Tx }
 import server/http
 import ./access
 import ./clocks { Period }
-import ./journeys { Kind, Label, Scan }
+import ./journeys { Kind, Label, Ruling, Scan }
 import ./matching { Match, Reason }
 import ./reuse { LastUse }
 import ./travel { Network }
@@ -83,7 +83,14 @@ data StoredScan is Row {
   kind: Kind,
   scanned_at: Moment?,
   received_at: Moment,
+  ruled_by: Int?,
+  ruled_shipment_id: Int?,
   placement: Placement,
+}
+
+fn StoredScan.ruling(self) -> Ruling? {
+  _ = try @ruled_by
+  if @ruled_shipment_id is some(id) { :assigned(id) } else { :held }
 }
 
 fn StoredScan.corrected(self, periods: Map<Int, List<Period>>) -> Scan {
@@ -92,6 +99,7 @@ fn StoredScan.corrected(self, periods: Map<Int, List<Period>>) -> Scan {
     kind: @kind,
     times: clocks.possible_times(@scanned_at, @received_at, periods.get(@scanner_id) else []),
     received_at: @received_at,
+    ruling: @ruling(),
   }
 }
 

@@ -442,3 +442,62 @@ test "the earliest and latest times and the largest errors are all handled" {
     expect admin().delete("/clock-periods/1").status() == 204
   })
 }
+
+// ## Rulings
+
+fn assign(scan_id: Int, shipment_id: Int) -> Reply {
+  admin().post("/scans/{scan_id}/assign", json.object().put("shipment_id", shipment_id).finish())
+}
+
+test "a ruling outlasts later corrections, until it's withdrawn" {
+  with_server(() => {
+    World { leeds, paris, acme, .. } = reuse_number()
+    paris.scan("undated", none)
+    expect acme.post("/scans/2/assign", `{"shipment_id":1}`).status() == 403
+    expect assign(2, 1).status() == 204
+    _ = set_travel_time(leeds.depot_id, paris.depot_id, 6h)
+    expect places() == ["1", "1"]
+    expect admin().get("/numbers/A1/scans").int_at("items.1.ruled_by") == 1
+
+    expect admin().delete("/scans/2/ruling").status() == 204
+    expect places() == ["1", "2"]
+  })
+}
+
+test "holding one of two conflicting scans releases the other" {
+  with_server(() => {
+    World { leeds, paris, .. } = reuse_number()
+    _ = set_travel_time(leeds.depot_id, paris.depot_id, 6h)
+    leeds.scan("here", hour(reused + 20))
+    paris.scan("there", hour(reused + 21))
+    expect places() == ["1", "conflicting", "conflicting"]
+    expect admin().post("/scans/3/hold", "").status() == 204
+    expect places() == ["1", "2", "held"]
+  })
+}
+
+test "holding a false delivery keeps the number for longer" {
+  with_server(() => {
+    leeds = add_site("Leeds")
+    _ = register(add_account("acme", "shipper"), "A1")
+    leeds.scan("false", none, "delivered")
+    expect admin().get("/unsafe-numbers").text_at("items.0.free_at").starts_with("2027-04-15")
+    _ = admin().post("/scans/1/hold", "")
+    expect admin().get("/unsafe-numbers").text_at("items.0.free_at").starts_with("2027-05-15")
+  })
+}
+
+test "a scan can't be assigned to another number, or to a reuse that came after its upload" {
+  with_server(() => {
+    World { leeds, acme, .. } = reuse_number()
+    _ = leeds.upload([Sent { key: "early", number: "B2", scanned_at: none }])
+    pass(1h)
+    expect register(acme, "B2").int_at("id") == 3
+    expect assign(1, 2).text_at("code") == "before_reuse"
+    expect assign(1, 3).status() == 400 and assign(9, 1).status() == 404
+
+    // A first label may be late.
+    expect places("B2") == ["no_fit"]
+    expect assign(2, 3).status() == 204 and places("B2") == ["3"]
+  })
+}
