@@ -1,5 +1,6 @@
 // The tables, and the rules that the database keeps.
 import server/db
+import server/db_rules
 import server/idempotency_sql
 
 pub type Migrations {}
@@ -123,5 +124,31 @@ pub Migrations is db.Schema {
           add check (ruled_by is not null or ruled_shipment_id is null)
         """,
     ),
+    // This says in SQL what reuse.stet does, from the labels and scans and not from `free_at`.
+    db_rules.on_insert(
+      "reused_after_quiet_period",
+      "shipment",
+      """
+        not exists (
+          select 1 from shipment previous
+          where previous.number = new.number and previous.id < new.id
+            and not exists (
+              select 1 from shipment later
+              where later.number = new.number and later.id > previous.id and later.id < new.id)
+            and (
+              new.registered_at < previous.expires_at
+              or exists (
+                select 1 from scan
+                where scan.number = new.number
+                  and new.registered_at < scan.received_at + previous.quiet_period)
+              or (
+                new.registered_at < previous.expires_at + previous.quiet_period
+                and not exists (
+                  select 1 from scan
+                  where scan.number = new.number
+                    and scan.shipment_id = previous.id and scan.kind = 'delivered'))))
+        """,
+    ),
+    db_rules.on_delete("scans_are_kept", "scan", "false"),
   ]
 }

@@ -1,6 +1,7 @@
 // These tests run the real server beside an empty database, on a simulated network and clock.
 import json { Json }
 import keys { FakeKeys }
+import sql
 import tasks
 import time
 import server/db { Schema }
@@ -499,5 +500,42 @@ test "a scan can't be assigned to another number, or to a reuse that came after 
     // A first label may be late.
     expect places("B2") == ["no_fit"]
     expect assign(2, 3).status() == 204 and places("B2") == ["3"]
+  })
+}
+
+// ## What the database refuses
+
+// Sends a statement that no route would.
+fn is_refused(statement: sql.Statement) -> Bool {
+  with db.Pool = db.new_pool(), db.Db = test_db.of_scene() {
+    _ = db.execute(statement) catch _ { return true }
+  }
+
+  false
+}
+
+test "the database keeps each scan on one shipment of its number, or on the review list" {
+  with_server(() => {
+    World { acme, .. } = reuse_number()
+    expect register(acme, "B2").int_at("id") == 3
+    scans = access.all_scans()
+    expect is_refused("update {scans} set shipment_id = null")
+    expect is_refused("update {scans} set review_reason = 'held'")
+    expect is_refused("update {scans} set shipment_id = 3")
+    expect is_refused("delete from {scans}")
+    expect not is_refused("update {scans} set shipment_id = null, review_reason = 'held'")
+  })
+}
+
+test "the database refuses an early reuse, even if a number is wrongly marked as free" {
+  with_server(() => {
+    (leeds, acme) = (add_site("Leeds"), add_account("acme", "shipper"))
+    for number in ["A1", "LOST"] { _ = register(acme, number) }
+    leeds.scan("delivery", none, "delivered")
+    pass(day * 44)
+    expect not is_refused("update tracking_number set free_at = null")
+    expect register(acme, "A1").status() == 500
+    pass(day * 2)
+    expect register(acme, "A1").status() == 201 and register(acme, "LOST").status() == 500
   })
 }
