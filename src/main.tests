@@ -4,6 +4,7 @@ import keys { FakeKeys }
 import sql
 import tasks
 import time
+import server/access_test { Customer }
 import server/db { Schema }
 import server/scenarios { Reply, TestClient, anonymous, as_user, day, kill, start, wait }
 import server/test_db
@@ -538,4 +539,151 @@ test "the database refuses an early reuse, even if a number is wrongly marked as
     pass(day * 2)
     expect register(acme, "A1").status() == 201 and register(acme, "LOST").status() == 500
   })
+}
+
+// ## The whole server
+
+type Place = leeds | paris
+type Slot = Int where 0 <= it <= 5
+
+type Action =
+  | dated(Place, Slot, is_second_use: Bool)
+  | undated(Place)
+  | period(Place, Slot, is_far_behind: Bool)
+  | remove_period(Slot)
+  | travel(Slot)
+
+type Actions = List<Action> where it.size <= 8
+
+fn World.site(self, place: Place) -> Site {
+  if place == :leeds { @leeds } else { @paris }
+}
+
+fn World.act(self, key: Str, action: Action) {
+  match action {
+    :dated(place, slot, is_second_use) =>
+      @site(place).scan(key, hour(slot + if is_second_use { reused } else { 0 }))
+    :undated(place) => @site(place).scan(key, none)
+    :period(place, slot, is_far_behind) => {
+      ahead_by = if is_far_behind { -1h * reused } else { 2h }
+      reply = @site(place).add_period(hour(reused + slot), hour(reused + slot + 3), ahead_by)
+      expect reply.status() == 201 or reply.text_at("code") == "periods_overlap"
+    }
+    :remove_period(id) => expect admin().delete("/clock-periods/{id}").status() is 204 | 404
+    :travel(slot) =>
+      expect set_travel_time(@leeds.depot_id, @paris.depot_id, 1h * slot).status() == 204
+  }
+}
+
+// Withdrawing a ruling that was never made only matches the number afresh.
+fn expect_up_to_date() {
+  before = (admin().get("/numbers/A1/scans").body, admin().get("/unsafe-numbers").body)
+  expect admin().delete("/scans/1/ruling").status() == 204
+  expect (admin().get("/numbers/A1/scans").body, admin().get("/unsafe-numbers").body) == before
+}
+
+test "whatever is done, in turn or at once, no match is left out of date" (
+  actions: Actions,
+  is_at_once: Bool,
+) {
+  set_time_limit(5m)
+  with_server(() => {
+    world = reuse_number()
+    if is_at_once {
+      _ = tasks.map_index(actions.size, i => world.act("{i}", actions[i]))
+    } else {
+      for i, action in actions { world.act("{i}", action) }
+    }
+
+    expect places().size == 1 + actions.count(action => action is :dated(..) | :undated(_))
+    expect_up_to_date()
+  })
+}
+
+test "a correction doesn't miss a scan that's being uploaded" {
+  set_time_limit(5m)
+  with_server(() => {
+    paris = reuse_number().paris
+    sent = Sent { key: "slow", scanned_at: hour(reused + 2) - day * 20 }
+    _ = simulate(only: [:slow], () => tasks.map_index(2, i => if i == 0 {
+      paris.upload([sent])
+    } else {
+      paris.add_period(hour(reused), hour(reused + 10), day * -20)
+    }))
+
+    // Either may have been held up past its time limit, and a repeat of either changes nothing.
+    _ = paris.upload([sent])
+    _ = paris.add_period(hour(reused), hour(reused + 10), day * -20)
+    expect places() == ["1", "2"]
+  })
+}
+
+test "uploads that race from two depots are each kept once, and see each other" {
+  with_server(() => {
+    World { leeds, paris, .. } = reuse_number()
+    _ = set_travel_time(leeds.depot_id, paris.depot_id, 6h)
+    sites = [leeds, paris, leeds, paris]
+    sent = Sent { key: "k", scanned_at: hour(reused + 20) }
+    results = tasks.map_index(4, i => sites[i].upload([sent]).text_at("results.0"))
+    expect results.sorted() == ["repeat", "repeat", "saved", "saved"]
+    expect places() == ["1", "conflicting", "conflicting"]
+  })
+}
+
+test "an upload that's sent again after any fault is kept once, and matched" {
+  set_time_limit(5m)
+  with_server(() => {
+    leeds = add_site("Leeds")
+    _ = register(add_account("acme", "shipper"), "A1")
+    batch = [Sent { key: "a", scanned_at: none }, Sent { key: "b", scanned_at: none }]
+    _ = simulate(() => leeds.upload(batch))
+    start([])
+    expect leeds.upload(batch).json_at("results") is `["saved","saved"]` | `["repeat","repeat"]`
+    expect places() == ["1", "1"]
+  })
+}
+
+test "a label that's sent again under its idempotency key is registered once" {
+  with_server(() => {
+    _ = add_depot("Leeds")
+    acme = add_account("acme", "shipper").with_header("idempotency-key", "k")
+    _ = simulate(only: [:lost_reply], () => register(acme, "A1"))
+    expect register(acme, "A1").status() == 201
+    expect acme.get("/shipments").int_at("items.size") == 1
+  })
+}
+
+// A shipper, with a recipient and a depot of their own.
+fn set_up_customer(name: Str) -> Customer {
+  (site, shipper) = (add_site("depot {Random.below(1_000_000)}"), add_account(name, "shipper"))
+  number = name.upper_ascii()
+  _ = add_account("supervisor", "supervisor")
+  id = register(shipper, number).int_at("id")
+  _ = register(shipper, "{number}2")
+  _ = shipper.get("/shipments?after={shipper.get("/shipments?limit=1").text_at("next")}")
+  _ = site.upload([Sent { key: name, number, scanned_at: none }])
+  Customer {
+    people: [shipper, recipient_of(shipper, id), site.client],
+    staff: [admin()],
+    staff_only: [
+      "/accounts/*", "POST /depots", "/travel-times", "GET /scanners", "POST /scanners",
+      "/scanners/:id/clock-periods", "/clock-periods/*", "/unsafe-numbers", "/review", "/numbers/*",
+      "/scans/*",
+    ],
+  }
+}
+
+// This finds each route by itself, and fails if one customer can see or change another's data, or
+// use a supervisor's route.
+test "each route keeps customers apart" {
+  set_time_limit(10m)
+  access_test.run(with_server, set_up_customer, [
+    // This would sign the recipient out. "a shipper sees and shares only their own…" tests it.
+    :untested("POST /shipments/:id/recipient-token"),
+    // This needs a supervisor to add the scanner first. "a scan is kept once…" tests it.
+    :untested("POST /scanners/:id/scans"),
+    // This works once for each number. The tests of labels and histories cover it.
+    :untested("POST /shipments"),
+    :shared("GET /depots"),
+  ])
 }
