@@ -150,5 +150,6 @@ pub Migrations is db.Schema {
         """,
     ),
     db_rules.on_delete("scans_are_kept", "scan", "false"),
+    db.step("add_refused_at", "alter table tracking_number add refused_at timestamptz"),
   ]
 }

@@ -49,7 +49,26 @@ pub fn check_free(edit tx: Tx, locked: Locked, now: Moment) {
   }
 }
 
-data StoredLabel is Row { label: Label, number: Text, quiet_period: Duration }
+data Count is Row { number: Text, scans: Int }
+
+// Returns how many scans each number has had since its latest label, unless that's none.
+pub fn count_recent_scans(edit tx: Tx, locked: Locked) -> Map<Text, Int> {
+  counts = tx.all<Count>("""
+    select number, count(*) as scans from {access.all_scans()}
+    where number = any({locked.numbers}) and not exists (
+      select 1 from {access.all_shipments()}
+      where shipment.number = scan.number and shipment.registered_at > scan.received_at)
+    group by number
+    """)
+  Map.of(counts, count => (copy count.number, count.scans))
+}
+
+// A scan that there was no room for still shows that its number isn't quiet.
+pub fn note_refusals(edit tx: Tx, numbers: [Text], now: Moment) {
+  tx.execute("update tracking_number set refused_at = {now} where number = any({numbers})")
+}
+
+data StoredLabel is Row { label: Label, number: Text, quiet_period: Duration, refused_at: Moment? }
 
 // What `rematch` works out about a scan.
 data Placement is Row {
@@ -106,9 +125,11 @@ fn StoredScan.corrected(self, periods: Map<Int, List<Period>>) -> Scan {
 // Matches all of these numbers' scans afresh, and works out again when each number is free.
 pub fn rematch(edit tx: Tx, locked: Locked) {
   numbers = locked.numbers
-  labels = tx.all<StoredLabel>(
-    "select * from {access.all_shipments()} where number = any({numbers}) order by id"
-  ).group_by(stored => copy stored.number)
+  labels = tx.all<StoredLabel>("""
+    select shipment.*, refused_at from {access.all_shipments()} join tracking_number using (number)
+    where number = any({numbers}) order by id
+    """)
+    .group_by(stored => copy stored.number)
   scans = tx.all<StoredScan>("select * from {access.all_scans()} where number = any({numbers})")
     .group_by(stored => copy stored.number)
 
@@ -177,12 +198,14 @@ fn rematch_number(
   }
 
   latest = labels.last() else return
+  var uploads = scans.map(scan => scan.received_at)
+  if latest.refused_at is some(at) { uploads.push(at) }
   last_use = LastUse {
     registered_at: latest.label.registered_at,
     expires_at: latest.label.expires_at,
     quiet_period: latest.quiet_period,
     is_delivered: delivered_ids.has(latest.label.id),
-    uploads: scans.map(scan => scan.received_at),
+    uploads,
   }
 
   tx.execute(

@@ -260,6 +260,28 @@ test "a delivery starts the quiet period, a late scan starts it again, and a rep
   })
 }
 
+test "one use of a number has room for 1,000 scans, and one that's refused keeps it from reuse" {
+  set_time_limit(2m)
+  with_server(() => {
+    (leeds, acme) = (add_site("Leeds"), add_account("acme", "shipper"))
+    _ = register(acme, "A1")
+    leeds.scan("first", none)
+    _ = leeds.upload(List.filled_by(500, i => Sent { key: "a{i}", scanned_at: none }))
+    filled = leeds.upload(List.filled_by(500, i => Sent { key: "b{i}", scanned_at: none }))
+    expect filled.text_at("results.498") == "saved"
+      and filled.text_at("results.499") == "number_full"
+
+    pass(day * 70)
+    batch = [Sent { key: "c", scanned_at: none }, Sent { key: "d", number: "B2", scanned_at: none }]
+    expect leeds.upload(batch).json_at("results") == `["number_full","saved"]`
+    pass(day * 44)
+    expect register(acme, "A1").status() == 409
+    pass(day * 2)
+    expect register(acme, "A1").status() == 201
+    leeds.scan("c", none)
+  })
+}
+
 // ## Histories
 
 fn recipient_of(shipper: TestClient, shipment_id: Int) -> TestClient {

@@ -24,11 +24,14 @@ type Batch = List<Sent> where it.size <= 500, "can have at most 500 scans"
 data Upload is Json { scans: Batch }
 
 // A scan that's refused doesn't hold up the rest. Nothing here says where a scan was matched.
-type Status = saved | repeat | key_reused
+type Status = saved | repeat | key_reused | number_full
 data Receipt is Json { results: List<Status> }
 
 data NewScan is Row { sent: Sent, scanner_id: Int, depot_id: Int, received_at: Moment }
 data Scanner is Row { id: Int }
+
+// For one use of a number. A label that's stuck under a scanner mustn't slow every match of it.
+const max_scans_per_use = 1000
 
 fn upload(depot: Depot, edit tx: Tx, id: Int, body: Upload) -> Receipt {
   scanner = error.found(tx.find<Scanner>(access.own_scanners(depot), id))
@@ -42,12 +45,17 @@ fn upload(depot: Depot, edit tx: Tx, id: Int, body: Upload) -> Receipt {
   unseen = body.scans.filter(sent => not known.has(sent.key))
   locked = ledger.lock(edit tx, unseen.map(sent => copy sent.number))
   received_at = Clock.now()
+  var counts = ledger.count_recent_scans(edit tx, locked)
 
-  var results = List<Status>(), added = List<NewScan>()
+  var results = List<Status>(), added = List<NewScan>(), full = List<Text>()
   for sent in body.scans {
     if known.get(sent.key) is some(first) {
       results.push(if first == sent { :repeat } else { :key_reused })
+    } else if (counts.get(sent.number) else 0) >= max_scans_per_use {
+      full.push(sent.number)
+      results.push(:number_full)
     } else {
+      counts.increment(sent.number)
       known[sent.key] = sent
       added.push(NewScan { sent, scanner_id: scanner.id, depot_id: depot.id, received_at })
       results.push(:saved)
@@ -55,6 +63,7 @@ fn upload(depot: Depot, edit tx: Tx, id: Int, body: Upload) -> Receipt {
   }
 
   _ = tx.insert_all(scans, added)
+  if not full.is_empty() { ledger.note_refusals(edit tx, full, received_at) }
   ledger.rematch(edit tx, locked)
   Receipt { results }
 }
