@@ -124,7 +124,34 @@ fn StoredScan.corrected(self, periods: Map<Int, List<Period>>) -> Scan {
 
 // Matches all of these numbers' scans afresh, and works out again when each number is free.
 pub fn rematch(edit tx: Tx, locked: Locked) {
-  numbers = locked.numbers
+  for numbers in locked.numbers.chunks(500) {
+    counts = tx.all<Count>("""
+      select number, (select count(*) from {access.all_scans()} where scan.number = wanted.number) as scans
+      from unnest({numbers}::text[]) wanted (number)
+      """)
+    for batch in batches(counts, max_scans: 2000) { rematch_batch(edit tx, batch) }
+  }
+}
+
+// Splits the numbers so that only a few thousand scans are loaded, or matched without a wait, at a
+// time. A number that has more than `max_scans` is a batch by itself.
+fn batches(counts: [Count], max_scans: Int) -> List<List<Text>> {
+  var done = List<List<Text>>(), batch = List<Text>(), scans = 0
+  for count in counts {
+    if not batch.is_empty() and scans + count.scans > max_scans {
+      done.push(replace(edit batch, []))
+      scans = 0
+    }
+
+    batch.push(count.number)
+    scans += count.scans
+  }
+
+  if not batch.is_empty() { done.push(batch) }
+  done
+}
+
+fn rematch_batch(edit tx: Tx, numbers: [Text]) {
   labels = tx.all<StoredLabel>("""
     select shipment.*, refused_at from {access.all_shipments()} join tracking_number using (number)
     where number = any({numbers}) order by id

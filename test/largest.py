@@ -1,0 +1,179 @@
+#!/usr/bin/env python3
+"""Runs the built server with its largest requests, racing uploads and a real reuse.
+
+NUMBERS and FULL_NUMBERS make it larger, for timing by hand."""
+import json
+import os
+import random
+import subprocess
+import time
+import urllib.error
+import urllib.request
+from concurrent.futures import ThreadPoolExecutor
+from contextlib import contextmanager
+from datetime import datetime, timedelta, timezone
+
+ADMIN = "a-token-that-only-this-script-uses"
+NUMBERS = int(os.environ.get("NUMBERS", 3000))
+FULL_NUMBERS = int(os.environ.get("FULL_NUMBERS", 5))
+BATCH = 500
+FULL = 1000
+
+
+def call(token, method, path, body=None, expected=(200, 201, 204)):
+    request = urllib.request.Request(
+        os.environ["URL"] + path,
+        data=None if body is None else json.dumps(body).encode(),
+        method=method,
+        headers={"authorization": f"Bearer {token}", "content-type": "application/json"},
+    )
+    try:
+        reply = urllib.request.urlopen(request, timeout=900)
+    except urllib.error.HTTPError as error:
+        reply = error
+    text = reply.read()
+    assert reply.status in expected, (method, path, reply.status, text)
+    return json.loads(text) if text else None
+
+
+@contextmanager
+def server(**settings):
+    process = subprocess.Popen(
+        [os.environ["PROGRAM"]], env={**os.environ, "ADMIN_TOKEN": ADMIN, **settings}
+    )
+    try:
+        for _ in range(600):
+            assert process.poll() is None, "the server stopped"
+            try:
+                urllib.request.urlopen(os.environ["URL"] + "/healthz")
+                break
+            except OSError:
+                time.sleep(0.1)
+        yield
+    finally:
+        process.terminate()
+        process.wait()
+
+
+@contextmanager
+def timed(what):
+    began = time.monotonic()
+    yield
+    print(f"{what}: {time.monotonic() - began:.2f} s", flush=True)
+
+
+def account(role, **more):
+    id = call(ADMIN, "POST", "/accounts", {"name": role, "role": role, **more})["id"]
+    return call(ADMIN, "POST", f"/accounts/{id}/token")["token"]
+
+
+class Site:
+    def __init__(self, name):
+        self.id = call(ADMIN, "POST", "/depots", {"name": name})["id"]
+        self.scanner = call(ADMIN, "POST", "/scanners", {"depot_id": self.id, "name": name})["id"]
+        self.token = account("depot", depot_id=self.id)
+
+    def upload(self, scans):
+        for at in range(0, len(scans), BATCH):
+            batch = scans[at : at + BATCH]
+            reply = call(self.token, "POST", f"/scanners/{self.scanner}/scans", {"scans": batch})
+            assert reply["results"] == ["saved"] * len(batch), reply
+
+
+def register(shipper, number, site, expected=(201,)):
+    body = {"number": number, "origin_id": site.id, "destination_id": site.id}
+    return call(shipper, "POST", "/shipments", body, expected)
+
+
+def scan(key, number, at):
+    return {"key": key, "number": number, "kind": "arrived", "scanned_at": at and at.isoformat()}
+
+
+def now():
+    return datetime.now(timezone.utc)
+
+
+def review_size():
+    size, after = 0, ""
+    while after is not None:
+        page = call(ADMIN, "GET", f"/review?after={after}")
+        size, after = size + len(page["items"]), page.get("next")
+    return size
+
+
+def many_numbers(shipper, sites):
+    numbers = [f"N{n:039}" for n in range(NUMBERS)]
+    with timed(f"{NUMBERS} labels"), ThreadPoolExecutor(4) as pool:
+        list(pool.map(lambda number: register(shipper, number, sites[0]), numbers))
+
+    # The first depot's clock is a day slow. Each depot has the numbers in an order of its own.
+    at, day = now(), timedelta(days=1)
+
+    def upload_all(site):
+        reading = at - day if site is sites[0] else at
+        mixed = random.Random(site.id).sample(numbers, NUMBERS)
+        site.upload([scan(number.ljust(100, "\U0001f4e6"), number, reading) for number in mixed])
+
+    with timed(f"{NUMBERS * len(sites)} racing scans"), ThreadPoolExecutor(len(sites)) as pool:
+        list(pool.map(upload_all, sites))
+    assert review_size() == NUMBERS
+
+    period = {
+        "starts_at": at.isoformat(),
+        "ends_at": (at + day).isoformat(),
+        "ahead_by_seconds": -86400,
+    }
+    with timed("a clock period over all of them"):
+        call(ADMIN, "POST", f"/scanners/{sites[0].scanner}/clock-periods", period)
+    assert review_size() == 0
+
+    pair = {"from_id": sites[0].id, "to_id": sites[1].id}
+    with timed("a travel time over all of them"):
+        call(ADMIN, "PUT", "/travel-times", {**pair, "minutes": 600})
+    assert review_size() == NUMBERS
+    call(ADMIN, "PUT", "/travel-times", {**pair, "minutes": 0})
+    assert review_size() == 0
+
+
+def full_numbers(shipper, sites):
+    site = sites[0]
+    numbers = [f"FULL{n}" for n in range(FULL_NUMBERS)]
+    ids = [register(shipper, number, site)["id"] for number in numbers]
+    for number in numbers:
+        scans = [scan(f"{number} {n}", number, now() if n % 5 else None) for n in range(1, FULL)]
+        for index, each in enumerate(sites):
+            each.upload(scans[index :: len(sites)])
+    with timed(f"one upload that fills {FULL_NUMBERS} numbers"):
+        site.upload([scan(number, number, None) for number in numbers])
+    assert len(call(shipper, "GET", f"/shipments/{ids[0]}")["events"]) == FULL
+
+    too_many = {"scans": [scan("k", "A1", None)] * (BATCH + 1)}
+    call(site.token, "POST", f"/scanners/{site.scanner}/scans", too_many, expected=(400,))
+
+
+def reuse(shipper, site):
+    first = register(shipper, "AGAIN", site)
+    deadline = time.monotonic() + 60
+    while "id" not in (second := register(shipper, "AGAIN", site, expected=(201, 409))):
+        assert time.monotonic() < deadline
+        time.sleep(0.2)
+
+    began = [datetime.fromisoformat(label["registered_at"]) for label in (first, second)]
+    assert began[1] - began[0] >= timedelta(seconds=2)
+    site.upload([scan("late", "AGAIN", began[0]), scan("undated", "AGAIN", None)])
+    tokens = [
+        call(shipper, "POST", f"/shipments/{label['id']}/recipient-token")["token"]
+        for label in (first, second)
+    ]
+    assert [len(call(token, "GET", "/parcel")["events"]) for token in tokens] == [1, 0]
+    assert review_size() == 1
+
+
+with server():
+    shipper = account("shipper")
+    sites = [Site(name) for name in ("Leeds", "York", "Paris", "Lyon")]
+    many_numbers(shipper, sites)
+    full_numbers(shipper, sites)
+
+with server(LABEL_LIFETIME="1s", QUIET_PERIOD="1s"):
+    reuse(shipper, sites[2])
