@@ -11,8 +11,8 @@ import ./access { Recipient, Shipments, Shipper, ShipperOrSupervisor }
 import ./journeys { Kind }
 
 pub fn add_routes(edit router: http.Router<Text>) {
-  router.query("GET /shipments/:id", show_shipment)
-  router.query("GET /parcel", show_parcel)
+  router.read("GET /shipments/:id", show_shipment)
+  router.read("GET /parcel", show_parcel)
   router.change("POST /shipments/:id/recipient-token", replace_token, key: :ignored)
 }
 
@@ -30,16 +30,18 @@ fn status_after(events: [Event]) -> Status {
   if events.any(event => event.kind == :delivered) { :delivered } else { :in_transit }
 }
 
-// Fails with 404 unless the shipment is one of `shipments`.
-fn history(edit tx: Tx, shipments: sql.Rows<Shipments>, id: Int) -> History {
-  parcel = error.found(tx.one<Parcel>("""
+// Fails with 404 unless the shipment is one of `shipments`. A Parcel never changes, so this needs
+// no transaction, and can use the connections that are kept for reads while uploads wait for a
+// lock.
+fn history(shipments: sql.Rows<Shipments>, id: Int) -> History {
+  parcel = error.found(db.one<Parcel>("""
     select number, registered_at, origin.name as origin, destination.name as destination
     from {shipments}
     join {access.depots()} origin on origin.id = shipment.origin_id
     join {access.depots()} destination on destination.id = shipment.destination_id
     where shipment.id = {id}
     """))
-  events = tx.all<Event>("""
+  events = db.all<Event>("""
     select kind, happened_at, depot.name as depot
     from {access.scans_of(shipments, id)} join {access.depots()} on depot.id = scan.depot_id
     order by happened_at nulls last, scan.id
@@ -47,12 +49,12 @@ fn history(edit tx: Tx, shipments: sql.Rows<Shipments>, id: Int) -> History {
   History { parcel: format.Flat(parcel), status: status_after(events), events }
 }
 
-fn show_shipment(caller: ShipperOrSupervisor, edit tx: Tx, id: Int) -> History {
-  history(edit tx, access.visible_shipments(caller), id)
+fn show_shipment(caller: ShipperOrSupervisor, id: Int) -> History {
+  history(access.visible_shipments(caller), id)
 }
 
-fn show_parcel(recipient: Recipient, edit tx: Tx) -> History {
-  history(edit tx, access.shipment_of(recipient), recipient.shipment_id)
+fn show_parcel(recipient: Recipient) -> History {
+  history(access.shipment_of(recipient), recipient.shipment_id)
 }
 
 // The shipper passes this on to the recipient. The shipment's last token stops working.
