@@ -52,6 +52,9 @@ fn main() {
   var opened = db.open_from_settings(db.all_read_committed())
   opened.migrate<database.Migrations>()
 
+  // Uploads that wait behind a long correction mustn't keep every connection from other depots.
+  opened.lock_timeout = 10s
+
   cores.each(config.core_count(port), _ => {
     with Db = opened, settings.Given = settings.give(terms) {
       http.serve(
