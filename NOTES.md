@@ -16,3 +16,17 @@ SPEC.md is a brief, so these were decided without the owner.
 4. A recipient never sees an earlier or later shipment with the same number, and a shipper never sees another's.
 5. A late scan or a late correction gives the same matches as if it had been known first.
 6. A scan that's uploaded twice is kept once.
+
+## Other rules
+- A reading up to five minutes after its upload is taken as the upload's time. One that's later is impossible.
+- A scanner's clock periods can't overlap. A period has its start and not its end.
+- A pair of depots with no travel time rules nothing out. A new travel time applies to past scans too.
+- A label's destination is only shown. It plays no part in matching, since parcels are redirected.
+- A dated scan after the last dated delivery fits nothing. An undated delivery doesn't shorten a lifetime, but does count as a delivery for the status and the quiet period.
+- A history has a null time for a scan that's undated or has more than one possible time, and lists those last.
+- A supervisor may assign a scan to a shipment that it doesn't fit, but not to a reuse that was registered after the scan's upload.
+- A held scan isn't evidence about any other. An assigned one is, so scans that contradict it stay in review.
+- Scans of a number that has no label wait in review, and don't stop its first label. A supervisor can then assign them.
+- Scans on the review list don't keep a number from reuse once it has been quiet. A repeated upload doesn't restart the quiet period.
+- A shipper who's refused a number isn't told when it will be free, and a depot isn't told where its scans were matched.
+- A recipient's token lasts until the shipper replaces it. To shut an account out, replace its token.

@@ -1,3 +1,98 @@
 # Tracking Numbers Used Again
 
-A parcel tracking service, on Postgres, that gives late and undated scans to the right shipment when a tracking number has been used more than once.
+A parcel tracking service, on Postgres, that gives late and undated scans to the right shipment when a tracking number has been used more than once. Shippers register labels, depots upload scans, and supervisors record when a scanner's clock was off. Customers see their own parcel's history. Supervisors see the scans that couldn't be matched, and the numbers that aren't yet safe to reuse.
+
+## Running it
+Postgres 14 or later has to be installed. This starts a development database, with terms short enough to watch a number being reused:
+
+    stet build
+    export ADMIN_TOKEN=choose-a-long-secret
+    LABEL_LIFETIME=2s QUIET_PERIOD=2s kit/bin/with-database tmp/main
+
+For production, build with `stet release`, and run what it writes to out/. Several copies can share a database, if their clocks agree.
+
+| Setting | Meaning |
+|-|-|
+| `DATABASE_URL` | The Postgres database |
+| `ADMIN_TOKEN` | The first supervisor's token, of 16 bytes or more |
+| `LABEL_LIFETIME`, `QUIET_PERIOD` | `30d` and `45d` by default. A label keeps the terms that it was registered under |
+| `HOST`, `PORT`, `HOSTS` | Where it listens (127.0.0.1:8080), and the names that it answers to |
+
+Then, in another shell:
+
+    admin=choose-a-long-secret
+    get() { curl -s "127.0.0.1:8080$2" -H "Authorization: Bearer $1"; echo; }
+    post() { curl -s "127.0.0.1:8080$2" -H "Authorization: Bearer $1" --json "$3"; echo; }
+
+    post $admin /depots '{"name": "Leeds"}'
+    post $admin /scanners '{"depot_id": 1, "name": "Dock 1"}'
+    post $admin /accounts '{"name": "Acme", "role": "shipper"}'
+    post $admin /accounts '{"name": "Leeds", "role": "depot", "depot_id": 1}'
+    shipper=$(post $admin /accounts/2/token '' | jq -r .token)
+    depot=$(post $admin /accounts/3/token '' | jq -r .token)
+
+    label='{"number": "AB123", "origin_id": 1, "destination_id": 1}'
+    first=$(post $shipper /shipments "$label" | jq .registered_at)
+    post $shipper /shipments "$label"    # refused, since the number isn't free
+    sleep 5
+    post $shipper /shipments "$label"    # shipment 2
+
+    post $depot /scanners/1/scans '{"scans": [
+      {"key": "1", "number": "AB123", "kind": "collected", "scanned_at": '$first'},
+      {"key": "2", "number": "AB123", "kind": "arrived"}]}'
+    get $shipper /shipments/1            # has the late scan
+    get $admin /review                   # has the undated one, which fits both
+    post $admin /scans/2/assign '{"shipment_id": 2}'
+    recipient=$(post $shipper /shipments/2/recipient-token '' | jq -r .token)
+    get $recipient /parcel               # has only the undated one
+
+## How a scan is matched
+1. **Its time is corrected** by its scanner's clock periods. A clock that was set back showed some readings twice, so a scan can have several possible times. A scan with no reading, or an impossible one, is undated, and may be from any time before its upload.
+2. **Each shipment gets a lifetime and a trail.** It lives from its registration to its last dated delivery, or else until its label expires. Its trail is its origin, and the scans that have just one possible time and contradict no other.
+3. **A scan fits a shipment** if, at one of its possible times in that lifetime, the parcel could have been at its depot, given the travel time to and from each point on the trail.
+4. **If it fits exactly one, it goes there.** Otherwise it's on the review list as `ambiguous` or `no_fit`. Scans that put one parcel in two places are `conflicting`, and one that a supervisor has set aside is `held`.
+
+A number is matched afresh whenever something about it changes. It's free again once its label has expired, and a quiet period has passed since its registration and its last upload. If its parcel was never delivered, the quiet period can't start before the label expires.
+
+## Routes
+Send `Authorization: Bearer TOKEN`. Times are RFC 3339. A list is `{items, next}`, and takes `?limit=` (up to 100) and `?after=`. An error is `{error}`, and may have a `code` or a `field`. A write may have an `Idempotency-Key` header, but uploads and new tokens ignore it.
+
+| Who | Route | Body, or what it does |
+|-|-|-|
+| Shipper | `POST /shipments` | `{number, origin_id, destination_id}`. A number is 1 to 40 capital letters and digits |
+| | `POST /shipments/:id/recipient-token` | Makes the recipient's token, and ends the last one |
+| Shipper or supervisor | `GET /shipments?number=`, `GET /shipments/:id` | The list, and one history. A shipper sees only their own |
+| Recipient | `GET /parcel` | The history of the token's shipment |
+| Depot | `POST /scanners/:id/scans` | `{scans: [{key, number, kind, scanned_at?}]}`, up to 500 |
+| Supervisor | `GET /review?reason=`, `GET /numbers/:number/scans` | Scans, with their possible times and the shipments that they fit |
+| | `POST /scans/:id/assign`, `POST /scans/:id/hold`, `DELETE /scans/:id/ruling` | The first takes `{shipment_id}` |
+| | `GET /unsafe-numbers?number=` | Each number that isn't free, and when it will be |
+| | `POST`, `GET /scanners/:id/clock-periods`, `DELETE /clock-periods/:id` | `{starts_at, ends_at, ahead_by_seconds}`, in real time. It's negative for a slow clock |
+| | `PUT`, `GET /travel-times` | `{from_id, to_id, minutes}`: the least time by any route, in either direction |
+| | `POST /depots`, and `POST`, `GET /scanners` | `{name}`, and `{depot_id, name}` |
+| | `POST`, `GET /accounts`, `POST /accounts/:id/token` | `{name, role, depot_id?}`. A role is `shipper`, `depot` or `supervisor` |
+| Any of those | `GET /depots` | |
+| Anyone | `GET /healthz` | |
+
+A scan's `kind` is `collected`, `arrived`, `departed`, `out_for_delivery` or `delivered`, and its `key` is the scanner's own name for it. An upload's `results` has a word for each scan: `saved`, `repeat`, `key_reused` if another scan has that key, or `number_full` after 1,000 scans in one use of the number. The last two aren't saved.
+
+A clock period or a travel time takes effect before its reply. On four cores, one that affected 500,000 numbers took about 90 seconds. Meanwhile, uploads from the depots that it names, and writes to those numbers, wait up to ten seconds for it and then get 503, so send them again.
+
+## What's proved, and what isn't
+**Proved, for every input**
+- Unless a supervisor has ruled on it, a scan goes only to a shipment that it alone fits, and one that fits two goes to review. One that fits just one goes there, unless it's marked as conflicting. A ruling always stands.
+- "Fits" means just what step 3 says, for a given lifetime, trail and travel times.
+- Without a ruling, a scan never goes to a label that was registered after its upload, nor a dated scan to a label whose dates cover none of its possible times.
+- A scan's possible times before its upload are exactly those at which its clock showed its reading, and none is after its upload.
+- The time at which a number is free is exactly as described above, given its uploads and whether it was delivered.
+
+**Checked by the database on every write**
+- A scan is on one shipment of its own number or on the review list, and is never deleted or stored twice.
+- A label can't be added during the last one's lifetime or quiet period. Only the server, and not this check, counts scans that were refused as `number_full`.
+
+**Only tested**
+- Building the lifetimes and trails, finding conflicts, and choosing the time to show. Generated parcels, whose true movements are known, check that no scan gets the wrong shipment or time if each clock fault is recorded.
+- Loading and saving, and that matches stay up to date through corrections, races and crashes.
+- Who may see what, including that a recipient sees only their own shipment.
+
+NOTES.md has the rules, and the questions that the spec leaves open.
