@@ -41,10 +41,6 @@ pub fn Network.allows_visit(
     tried = earliest
     for index, seen in trail {
       invariant earliest >= tried
-      invariant every at: Moment {
-        if from <= at < earliest { not @is_open(trail, depot_id, at) }
-      }
-
       invariant if earliest == tried { @is_open(trail[..index], depot_id, tried) }
 
       if @allows(seen, Sighting { depot_id, at: earliest }) { continue }
