@@ -88,7 +88,7 @@ A clock period or a travel time takes effect before its reply. On four cores, on
 
 **Checked by the database on every write**
 - A scan is on one shipment of its own number or on the review list, and is never deleted or stored twice.
-- A label can't be added during the last one's lifetime or quiet period. Only the server, and not this check, counts scans that were refused as `number_full`.
+- A label can't be added during the last one's lifetime or quiet period.
 
 **Only tested**
 - Building the lifetimes and trails, finding conflicts, and choosing the time to show. Generated parcels, whose true movements are known, check that no scan gets the wrong shipment or time if each clock fault is recorded.

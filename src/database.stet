@@ -124,7 +124,7 @@ pub Migrations is db.Schema {
           add check (ruled_by is not null or ruled_shipment_id is null)
         """,
     ),
-    // This says in SQL what reuse.stet does, from the labels and scans and not from `free_at`.
+    // `reused_when_free` replaces this.
     db_rules.on_insert(
       "reused_after_quiet_period",
       "shipment",
@@ -151,5 +151,36 @@ pub Migrations is db.Schema {
     ),
     db_rules.on_delete("scans_are_kept", "scan", "false"),
     db.step("add_refused_at", "alter table tracking_number add refused_at timestamptz"),
+    // This says in SQL what reuse.stet does, from the labels and uploads and not from `free_at`.
+    db_rules.on_insert(
+      "reused_when_free",
+      "shipment",
+      """
+        not exists (
+          select 1 from shipment previous
+          where previous.number = new.number and previous.id < new.id
+            and not exists (
+              select 1 from shipment later
+              where later.number = new.number and later.id > previous.id and later.id < new.id)
+            and (
+              new.registered_at < previous.expires_at
+              or new.registered_at < previous.registered_at + previous.quiet_period
+              or exists (
+                select 1 from scan
+                where scan.number = new.number
+                  and new.registered_at < scan.received_at + previous.quiet_period)
+              or exists (
+                select 1 from tracking_number
+                where tracking_number.number = new.number
+                  and new.registered_at < tracking_number.refused_at + previous.quiet_period)
+              or (
+                new.registered_at < previous.expires_at + previous.quiet_period
+                and not exists (
+                  select 1 from scan
+                  where scan.number = new.number
+                    and scan.shipment_id = previous.id and scan.kind = 'delivered'))))
+        """,
+    ),
+    db_rules.drop("reused_after_quiet_period"),
   ]
 }

@@ -6,7 +6,9 @@ import tasks
 import time
 import server/access_test { Customer }
 import server/db { Schema }
-import server/scenarios { Reply, TestClient, anonymous, as_user, day, kill, start, wait }
+import server/scenarios {
+  Reply, TestClient, anonymous, as_user, checkpoint, day, kill, move_clock, start, wait,
+}
 import server/test_db
 
 with scenarios
@@ -560,6 +562,63 @@ test "the database refuses an early reuse, even if a number is wrongly marked as
     expect register(acme, "A1").status() == 500
     pass(day * 2)
     expect register(acme, "A1").status() == 201 and register(acme, "LOST").status() == 500
+  })
+}
+
+// Sets the server's date, to the millisecond.
+fn set_clock(to: Moment) { move_clock(to - Moment.from_ms(checkpoint().at)) }
+
+// What a number is waiting for last.
+type Wait =
+  | expiry
+  | quiet_since_label
+  | quiet_since_expiry
+  | quiet_since_upload
+  | quiet_since_refusal
+
+// Gives A1 a label at hour 0, which lasts 30 days. Returns the day on which the number is free.
+fn use_until(last: Wait, leeds: Site, acme: TestClient) -> Int {
+  // This delivery comes before the label, so that its own quiet period is the first to end.
+  set_clock(hour(0) - day * 20)
+  leeds.scan("early", none, "delivered")
+  set_clock(hour(0))
+  expect register(acme, "A1").status() == 201
+  if last != :quiet_since_expiry { expect assign(1, 1).status() == 204 }
+
+  set_clock(hour(0) + day * 10)
+  match last {
+    :expiry => 30
+    :quiet_since_label => 45
+    :quiet_since_expiry => 75
+    :quiet_since_upload => {
+      leeds.scan("fits nothing", hour(-1))
+      55
+    }
+    :quiet_since_refusal => {
+      // This stands in for a 1,001st scan. The ruling has the number's date worked out again.
+      expect not is_refused("update tracking_number set refused_at = {hour(0) + day * 10}")
+      expect assign(1, 1).status() == 204
+      55
+    }
+  }
+}
+
+test "the server and the database each keep a number until the same time, whatever it waits for" {
+  last = each(Wait.all)
+  quiet_period = if last == :expiry { "QUIET_PERIOD=5d" } else { "QUIET_PERIOD=45d" }
+  test_db.run(main, database.Migrations.steps, settings: [quiet_period], () => {
+    (leeds, acme) = (add_site("Leeds"), add_account("acme", "shipper"))
+    free_at = hour(0) + day * use_until(last, leeds, acme)
+
+    // The last label's terms count, and not the next one's.
+    kill()
+    start(["LABEL_LIFETIME=1s", "QUIET_PERIOD=1s"])
+    set_clock(free_at - 1s)
+    expect register(acme, "A1").status() == 409
+    expect not is_refused("update tracking_number set free_at = null")
+    expect register(acme, "A1").status() == 500
+    set_clock(free_at + 1s)
+    expect register(acme, "A1").status() == 201
   })
 }
 
