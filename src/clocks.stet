@@ -42,8 +42,22 @@ pub fn possible_times(reading: Moment?, received_at: Moment, periods: [Period]) 
     }
   }
 
+  // The upload's own time also stands for the five minutes after it.
+  claim if reading is some(shown) {
+    result.has(received_at) == any at: Moment {
+      received_at <= at <= received_at + 5m and showed(periods, shown, at)
+    }
+  }
+
+  // Matching counts a scan's times, so one that was listed twice would pass for a doubt.
+  claim every at in result { result.count_of(at) == 1 }
+
+  real = real_times(reading else return [], periods)
   var times = List<Moment>()
-  for at in real_times(reading else return [], periods) {
+  for index, at in real {
+    invariant times.has(received_at)
+      == real[..index].any(each => received_at <= each <= received_at + tolerance)
+
     if at <= received_at + tolerance { times.push_unique(min(at, received_at)) }
   }
 

@@ -103,6 +103,10 @@ pub fn Journey.fits(self, scan: Scan, network: Network) -> Bool {
   }
 }
 
+// Whether the scan may be one of the sightings that contradict each other.
 pub fn Journey.disputes(self, scan: Scan) -> Bool {
+  claim result
+    == any seen in @disputed { seen.depot_id == scan.depot_id and scan.times.has(seen.at) }
+
   scan.times.any(at => @disputed.has(Sighting { depot_id: scan.depot_id, at }))
 }

@@ -8,6 +8,9 @@ pub data Network { least_times: Map<(Int, Int), Duration> = Map() }
 
 // A pair of depots that nobody has timed rules nothing out.
 pub fn Network.least_time(self, one: Int, other: Int) -> Duration {
+  claim if one <= other { result == (@least_times.get((one, other)) else 0s) }
+  claim if other <= one { result == (@least_times.get((other, one)) else 0s) }
+
   @least_times.get((min(one, other), max(one, other))) else 0s
 }
 
