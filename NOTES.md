@@ -7,6 +7,7 @@ SPEC.md is a brief, so these were decided without the owner.
 - **Does a late scan restart the quiet period?** Yes. It's counted from uploads and not from scanners' clocks, so no later correction of a clock can show that a number was reused too soon.
 - **Is there a limit on how late an upload can be?** None is assumed. So an undated scan on a reused number goes to review unless travel times rule out every shipment but one. A limit would shorten the review list, but would give a scan that broke it to the wrong recipient.
 - **Is a scanner believed until a supervisor says otherwise?** Yes, unless its time is impossible. A clock that's wrong by more than the quiet period can therefore put a scan on an earlier shipment, until the period is recorded or the scan is held.
+- **Is a delivery final?** Yes, until a dated scan shows that there may have been a later one. So if a parcel comes back, and its second delivery is undated or not yet uploaded, an undated scan from in between can go to the number's next shipment. Otherwise travel times would settle almost no undated scan.
 - **Who is a recipient?** Whoever has the token that the shipper got for that one shipment. Knowing a tracking number shows nothing.
 
 ## Rules that must always hold
@@ -22,7 +23,7 @@ SPEC.md is a brief, so these were decided without the owner.
 - A scanner's clock periods can't overlap. A period has its start and not its end.
 - A pair of depots with no travel time rules nothing out. A new travel time applies to past scans too.
 - A label's destination is only shown. It plays no part in matching, since parcels are redirected.
-- A dated scan after the last dated delivery fits nothing. An undated delivery doesn't shorten a lifetime, but does count as a delivery for the status and the quiet period.
+- A dated scan after a lifetime fits nothing. A delivery that's disputed, or has several possible times, can lengthen a lifetime and never shortens it. An undated delivery does neither, but does count as a delivery for the status and the quiet period.
 - A history has a null time for a scan that's undated or has more than one possible time, and lists those last.
 - A supervisor may assign a scan to a shipment that it doesn't fit, but not to a reuse that was registered after the scan's upload.
 - A held scan isn't evidence about any other. An assigned one is, so scans that contradict it stay in review.

@@ -48,7 +48,7 @@ Then, in another shell:
 
 ## How a scan is matched
 1. **Its time is corrected** by its scanner's clock periods. A clock that was set back showed some readings twice, so a scan can have several possible times. A scan with no reading, or an impossible one, is undated, and may be from any time before its upload.
-2. **Each shipment gets a lifetime and a trail.** It lives from its registration to its last dated delivery, or else until its label expires. Its trail is its origin, and the scans that have just one possible time and contradict no other.
+2. **Each shipment gets a lifetime and a trail.** Its trail is its origin, and the scans that have just one possible time and contradict no other. It lives from its registration until its label expires. If a delivery is on its trail, it lives only until the last time at which a dated scan may show it being delivered.
 3. **A scan fits a shipment** if, at one of its possible times in that lifetime, the parcel could have been at its depot, given the travel time to and from each point on the trail.
 4. **If it fits exactly one, it goes there.** Otherwise it's on the review list as `ambiguous` or `no_fit`. Scans that put one parcel in two places are `conflicting`, and one that a supervisor has set aside is `held`.
 

@@ -9,6 +9,7 @@ pub data Label { id: Int, origin_id: Int, registered_at: Moment, expires_at: Mom
 pub Label is Row
 
 fn Label.covers(self, at: Moment) -> Bool { @registered_at <= at <= @expires_at }
+fn Label.start(self) -> Sighting { Sighting { depot_id: @origin_id, at: @registered_at } }
 
 pub type Kind = collected | arrived | departed | out_for_delivery | delivered
 pub Kind is Json
@@ -58,13 +59,22 @@ fn Report.agrees_with(self, reports: [Report], network: Network) -> Bool {
   reports.all(other => network.allows(@seen, other.seen))
 }
 
+// Returns each time at which a dated scan may show this label's parcel being delivered.
+fn possible_deliveries(label: Label, scans: [Scan], network: Network) -> List<Moment> {
+  scans.filter(scan => scan.kind == :delivered and scan.may_join(label)).flat_map(scan => {
+    scan.times.filter(at => {
+      label.covers(at) and network.allows(label.start(), Sighting { depot_id: scan.depot_id, at })
+    })
+  })
+}
+
 // Only scans with a sure time count as evidence. So no match rests on another that was inferred,
 // and the order of the scans makes no difference.
 pub fn trace(label: Label, labels: [Label], scans: [Scan], network: Network) -> Journey {
   claim result.shipment_id == label.id
   claim result.from == label.registered_at and result.until <= label.expires_at
 
-  start = Sighting { depot_id: label.origin_id, at: label.registered_at }
+  start = label.start()
   reports = scans.filter_map(scan => {
     seen = Sighting { depot_id: scan.depot_id, at: try scan.sure_time(label, labels) }
     if network.allows(start, seen) { Report { seen, kind: scan.kind } } else { none }
@@ -73,8 +83,11 @@ pub fn trace(label: Label, labels: [Label], scans: [Scan], network: Network) -> 
   agreed = reports.filter(report => report.agrees_with(reports, network))
   disputed =
     reports.filter(report => not report.agrees_with(reports, network)).map(each => each.seen)
-  deliveries = agreed.filter(report => report.kind == :delivered).map(report => report.seen.at)
-  until = deliveries.max() else label.expires_at
+
+  // It takes a sure delivery to end a lifetime, but a later one that's in doubt may be real too.
+  is_delivered = agreed.any(report => report.kind == :delivered)
+  last_delivery = possible_deliveries(label, scans, network).max()
+  until = if is_delivered and last_delivery is some(at) { at } else { label.expires_at }
   var trail = agreed.map(report => report.seen).filter(seen => seen.at <= until)
   trail.push(start)
   trail.sort_by(seen => seen.at)

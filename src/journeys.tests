@@ -14,6 +14,16 @@ test "a lifetime ends at the last delivery" {
   expect first_journey(scans).trail == [seen(leeds, 0), seen(york, 5), seen(york, 9)]
 }
 
+test "a delivery that's in doubt can lengthen a lifetime, and never shortens it" {
+  (sure, unsure) = (scan_at(york, [2], :delivered), scan_at(york, [9, 12, 250], :delivered))
+  expect first_journey([sure, unsure]).until == hour(12)
+  expect first_journey([unsure]).until == first.expires_at
+
+  // These can't be this parcel's.
+  expect first_journey([sure, Scan { ..unsure, ruling: :held }]).until == hour(2)
+  expect first_journey([sure, scan_at(paris, [4, 5], :delivered)]).until == hour(2)
+}
+
 test "sightings that contradict each other are both disputed, and neither ends the lifetime" {
   journey = first_journey([scan_at(york, [9], :delivered), scan_at(paris, [10])])
   expect journey.disputed == [seen(york, 9), seen(paris, 10)]

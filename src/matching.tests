@@ -28,6 +28,23 @@ test "travel settles an undated scan, since the first parcel had no time to visi
   expect outcomes([scan_at(paris, []), scan_at(york, [13], :delivered)])[0] == :review(:ambiguous)
 }
 
+test "a doubt about a second delivery doesn't hand a scan to the later shipment" {
+  (undated, delivery) = (scan_at(paris, []), scan_at(york, [5], :delivered))
+  again = scan_at(york, [20], :delivered)
+  expect outcomes([undated, delivery, again])[0] == :review(:ambiguous)
+  expect outcomes([undated, delivery, again, scan_at(paris, [19])])
+    == [:review(:ambiguous), :shipment(1), :review(:conflicting), :review(:conflicting)]
+  expect outcomes([undated, delivery, scan_at(york, [20, 21], :delivered)])
+    == [:review(:ambiguous), :shipment(1), :shipment(1)]
+}
+
+test "a delivery that either shipment would take, at one of its two times, goes to review" {
+  delivery = scan_at(york, [5], :delivered)
+  expect outcomes([delivery, scan_at(york, [20], :delivered)])[1] == :shipment(1)
+  expect outcomes([delivery, scan_at(york, [220], :delivered)])[1] == :shipment(2)
+  expect outcomes([delivery, scan_at(york, [20, 220], :delivered)])[1] == :review(:ambiguous)
+}
+
 test "an undated scan isn't a candidate for a label that was registered after its upload" {
   expect outcomes([Scan { ..scan_at(paris, []), received_at: hour(199) }]) == [:shipment(1)]
 }
@@ -57,7 +74,14 @@ type Pause = Int where 0 <= it <= 8
 type Hours = Int where 0 <= it <= 600
 type Offset = Int where -8 <= it <= 8
 
-data Stop { depot_id: Depot, pause: Pause, is_dated: Bool, upload_delay: Hours }
+data Stop {
+  depot_id: Depot,
+  pause: Pause,
+  is_dated: Bool,
+  is_misdelivery: Bool,
+  upload_delay: Hours,
+}
+
 data Trip { origin_id: Depot, stops: List<Stop>, is_delivered: Bool } where stops.size <= 6
 type Trips = List<Trip> where it.size <= 3
 
@@ -78,7 +102,16 @@ fn Fault.period(self) -> Period {
 
 fn Trip.truths(self, label: Label, periods: [Period]) -> List<Truth> {
   var truths = List<Truth>(), at = label.registered_at, depot_id: Int = @origin_id
+
+  // A parcel may come back from a delivery, if a dated scan shows it being delivered again.
+  may_come_back = @is_delivered and (@stops.last()?.is_dated else false)
   for index, stop in @stops {
+    is_delivery = if index == @stops.size - 1 {
+      @is_delivered
+    } else {
+      may_come_back and stop.is_misdelivery
+    }
+
     at += network.least_time(depot_id, stop.depot_id) + 1h * stop.pause
     depot_id = stop.depot_id
     drift = periods.first_where(period => period.from <= at < period.until)?.ahead_by else 0s
@@ -86,7 +119,7 @@ fn Trip.truths(self, label: Label, periods: [Period]) -> List<Truth> {
     received_at = at + 1h * stop.upload_delay
     scan = Scan {
       depot_id,
-      kind: if @is_delivered and index == @stops.size - 1 { :delivered } else { :arrived },
+      kind: if is_delivery { :delivered } else { :arrived },
       times: clocks.possible_times(reading, received_at, periods),
       received_at,
     }
