@@ -37,6 +37,11 @@ fn Scan.may_join(self, label: Label) -> Bool {
 // Returns the scan's time, if the labels' dates alone leave it only one, and that's in this
 // label's.
 fn Scan.sure_time(self, label: Label, labels: [Label]) -> Moment? {
+  proved require labels.has(label)
+  claim every at: Moment {
+    (result == some(at)) == is_sure_time(at, self, label, labels)
+  }
+
   [at] =
     @times.filter(at => labels.any(each => @may_join(each) and each.covers(at))) else return none
 
@@ -53,14 +58,24 @@ pub data Journey {
   disputed: List<Sighting>,
 }
 
-data Report { seen: Sighting, kind: Kind }
+// Returns where and when the scans with a sure time saw this label's parcel.
+fn find_reports(label: Label, labels: [Label], scans: [Scan], network: Network) -> List<Sighting> {
+  proved require labels.has(label)
+  spec facts = Facts { label, labels, scans, network }
+  claim every seen: Sighting { result.has(seen) == facts.is_reported(seen) }
 
-fn Report.agrees_with(self, reports: [Report], network: Network) -> Bool {
-  reports.all(other => network.allows(@seen, other.seen))
+  scans.filter_map(scan => {
+    seen = Sighting { depot_id: scan.depot_id, at: try scan.sure_time(label, labels) }
+    if network.allows(label.start(), seen) { seen } else { none }
+  })
 }
 
 // Returns each time at which a dated scan may show this label's parcel being delivered.
 fn possible_deliveries(label: Label, scans: [Scan], network: Network) -> List<Moment> {
+  claim every at: Moment {
+    result.has(at) == may_be_delivered(at, label, scans, network)
+  }
+
   scans.filter(scan => scan.kind == :delivered and scan.may_join(label)).flat_map(scan => {
     scan.times.filter(at => {
       label.covers(at) and network.allows(label.start(), Sighting { depot_id: scan.depot_id, at })
@@ -71,25 +86,38 @@ fn possible_deliveries(label: Label, scans: [Scan], network: Network) -> List<Mo
 // Only scans with a sure time count as evidence. So no match rests on another that was inferred,
 // and the order of the scans makes no difference.
 pub fn trace(label: Label, labels: [Label], scans: [Scan], network: Network) -> Journey {
+  proved require labels.has(label)
+  spec facts = Facts { label, labels, scans, network }
   claim result.shipment_id == label.id
   claim result.from == label.registered_at and result.until <= label.expires_at
+  claim facts.ends_life_at(result.until)
+  claim every seen: Sighting {
+    result.trail.has(seen)
+      == (seen == origin(label) or (facts.is_agreed(seen) and seen.at <= result.until))
+  }
 
-  start = label.start()
-  reports = scans.filter_map(scan => {
-    seen = Sighting { depot_id: scan.depot_id, at: try scan.sure_time(label, labels) }
-    if network.allows(start, seen) { Report { seen, kind: scan.kind } } else { none }
-  })
+  claim every seen: Sighting {
+    result.disputed.has(seen) == (facts.is_reported(seen) and not facts.is_agreed(seen))
+  }
 
-  agreed = reports.filter(report => report.agrees_with(reports, network))
-  disputed =
-    reports.filter(report => not report.agrees_with(reports, network)).map(each => each.seen)
+  reports = find_reports(label, labels, scans, network)
+  agreed = reports.filter(seen => reports.all(other => network.allows(seen, other)))
+  disputed = reports.filter(seen => not reports.all(other => network.allows(seen, other)))
+  prove every seen: Sighting { agreed.has(seen) == facts.is_agreed(seen) }
 
   // It takes a sure delivery to end a lifetime, but a later one that's in doubt may be real too.
-  is_delivered = agreed.any(report => report.kind == :delivered)
+  is_delivered = scans.any(scan => {
+    scan.kind == :delivered
+      and scan.sure_time(label, labels) is some(at)
+      and agreed.has(Sighting { depot_id: scan.depot_id, at })
+  })
+
+  prove is_delivered == facts.is_surely_delivered()
   last_delivery = possible_deliveries(label, scans, network).max()
+  prove if is_delivered { last_delivery is not none }
   until = if is_delivered and last_delivery is some(at) { at } else { label.expires_at }
-  var trail = agreed.map(report => report.seen).filter(seen => seen.at <= until)
-  trail.push(start)
+  var trail = agreed.filter(seen => seen.at <= until)
+  trail.push(label.start())
   trail.sort_by(seen => seen.at)
   Journey { shipment_id: label.id, from: label.registered_at, until, trail, disputed }
 }
@@ -122,4 +150,69 @@ pub fn Journey.disputes(self, scan: Scan) -> Bool {
     == any seen in @disputed { seen.depot_id == scan.depot_id and scan.times.has(seen.at) }
 
   scan.times.any(at => @disputed.has(Sighting { depot_id: scan.depot_id, at }))
+}
+
+// ## The claims' terms
+// These share no helper with the code above, so that one slip can't change both.
+
+pub spec fn origin(label: Label) -> Sighting {
+  Sighting { depot_id: label.origin_id, at: label.registered_at }
+}
+
+// Whether the label's dates, and any ruling, let the scan be of its parcel at that time.
+pub spec fn admits(label: Label, scan: Scan, at: Moment) -> Bool {
+  label.registered_at <= at <= label.expires_at
+    and (scan.ruling is none or scan.ruling == some(:assigned(label.id)))
+}
+
+// The label admits this time of the scan's, and no label admits another.
+pub spec fn is_sure_time(at: Moment, scan: Scan, label: Label, labels: [Label]) -> Bool {
+  scan.times.has(at)
+    and admits(label, scan, at)
+    and scan.times.count(time => labels.any(each => admits(each, scan, time))) == 1
+}
+
+// Whether a dated scan may show the label's parcel being delivered then.
+pub spec fn may_be_delivered(at: Moment, label: Label, scans: [Scan], network: Network) -> Bool {
+  any scan in scans {
+    scan.kind == :delivered
+      and scan.times.has(at)
+      and admits(label, scan, at)
+      and network.allows(origin(label), Sighting { depot_id: scan.depot_id, at })
+  }
+}
+
+// One label, and all that's known of its number.
+pub spec data Facts { label: Label, labels: [Label], scans: [Scan], network: Network }
+
+// Whether a scan with a sure time saw the parcel there, within reach of its origin.
+pub spec fn Facts.is_reported(self, seen: Sighting) -> Bool {
+  @network.allows(origin(@label), seen) and any scan in @scans {
+    scan.depot_id == seen.depot_id and is_sure_time(seen.at, scan, @label, @labels)
+  }
+}
+
+// It's reported, and nothing that's reported contradicts it.
+pub spec fn Facts.is_agreed(self, seen: Sighting) -> Bool {
+  @is_reported(seen) and every other: Sighting {
+    if @is_reported(other) { @network.allows(seen, other) }
+  }
+}
+
+pub spec fn Facts.is_surely_delivered(self) -> Bool {
+  any scan in @scans {
+    scan.kind == :delivered and any at in scan.times {
+      is_sure_time(at, scan, @label, @labels)
+        and @is_agreed(Sighting { depot_id: scan.depot_id, at })
+    }
+  }
+}
+
+// A parcel that was surely delivered lives until the last time at which it may have been. Any other
+// lives until its label expires.
+pub spec fn Facts.ends_life_at(self, until: Moment) -> Bool {
+  if not @is_surely_delivered() { return until == @label.expires_at }
+  may_be_delivered(until, @label, @scans, @network) and every at: Moment {
+    if may_be_delivered(at, @label, @scans, @network) { at <= until }
+  }
 }
