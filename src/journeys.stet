@@ -88,17 +88,7 @@ fn possible_deliveries(label: Label, scans: [Scan], network: Network) -> List<Mo
 pub fn trace(label: Label, labels: [Label], scans: [Scan], network: Network) -> Journey {
   proved require labels.has(label)
   spec facts = Facts { label, labels, scans, network }
-  claim result.shipment_id == label.id
-  claim result.from == label.registered_at and result.until <= label.expires_at
-  claim facts.ends_life_at(result.until)
-  claim every seen: Sighting {
-    result.trail.has(seen)
-      == (seen == origin(label) or (facts.is_agreed(seen) and seen.at <= result.until))
-  }
-
-  claim every seen: Sighting {
-    result.disputed.has(seen) == (facts.is_reported(seen) and not facts.is_agreed(seen))
-  }
+  claim facts.lead_to(result)
 
   reports = find_reports(label, labels, scans, network)
   agreed = reports.filter(seen => reports.all(other => network.allows(seen, other)))
@@ -215,4 +205,23 @@ pub spec fn Facts.ends_life_at(self, until: Moment) -> Bool {
   may_be_delivered(until, @label, @scans, @network) and every at: Moment {
     if may_be_delivered(at, @label, @scans, @network) { at <= until }
   }
+}
+
+// Whether the journey has just the lifetime, the trail and the disputes that these facts give it.
+pub spec fn Facts.lead_to(self, journey: Journey) -> Bool {
+  has_trail = every seen: Sighting {
+    journey.trail.has(seen)
+      == (seen == origin(@label) or (@is_agreed(seen) and seen.at <= journey.until))
+  }
+
+  has_disputes = every seen: Sighting {
+    journey.disputed.has(seen) == (@is_reported(seen) and not @is_agreed(seen))
+  }
+
+  journey.shipment_id == @label.id
+    and journey.from == @label.registered_at
+    and journey.until <= @label.expires_at
+    and @ends_life_at(journey.until)
+    and has_trail
+    and has_disputes
 }

@@ -80,6 +80,8 @@ data Placement is Row {
 }
 
 fn Placement.of(scan: Scan, found: Match) -> Placement {
+  claim result.happened_at == found.happened_at
+  claim result.possible_times == scan.times and result.candidate_ids == found.candidate_ids
   claim match found.outcome {
     :shipment(id) => result.shipment_id == id and result.review_reason is none
     :review(reason) => result.review_reason == reason and result.shipment_id is none

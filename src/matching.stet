@@ -1,7 +1,7 @@
 // Gives each scan of a tracking number to one shipment, or to the review list.
 import json { Json }
 import sql { Row }
-import ./journeys { Journey, Label, Scan }
+import ./journeys { Facts, Journey, Label, Scan }
 import ./travel { Network }
 
 // Why a scan is on the review list.
@@ -61,6 +61,18 @@ pub data Match { outcome: Outcome, candidate_ids: List<Int>, happened_at: Moment
 // A time is shown only if there's no doubt about it. A scan that a supervisor assigned may have
 // none that fits, as when the parcel outlived its label.
 fn time_on(journey: Journey, scan: Scan, network: Network) -> Moment? {
+  spec since_label = scan.times.count(at => at >= journey.from)
+  spec fitting = scan.times.count(at => journey.allows(scan.depot_id, at, network))
+  claim (result is not none) == (since_label == 1 or fitting == 1)
+  claim if result is some(shown) { scan.times.has(shown) and shown >= journey.from }
+
+  // The harm: a customer is told one time, when their parcel could have been there at another.
+  claim if result is some(shown) {
+    every at in scan.times {
+      if journey.allows(scan.depot_id, at, network) { at == shown }
+    }
+  }
+
   if scan.times.filter(at => at >= journey.from) is [at] { return at }
   if scan.times.filter(at => journey.allows(scan.depot_id, at, network)) is [at] { return at }
   none
@@ -68,6 +80,20 @@ fn time_on(journey: Journey, scan: Scan, network: Network) -> Moment? {
 
 fn match_one(scan: Scan, known: [Journey], network: Network) -> Match {
   claim result.outcome == decide(scan, known, network)
+  claim every id: Int {
+    result.candidate_ids.has(id)
+      == any journey in known { journey.shipment_id == id and journey.fits(scan, network) }
+  }
+
+  // The time is the one on the shipment that has the scan.
+  spec owners = known.filter(journey => result.outcome == :shipment(journey.shipment_id))
+  claim result.happened_at
+    == if owners.is_empty() { none } else { time_on(owners[0], scan, network) }
+  claim if result.happened_at is some(at) {
+    scan.times.has(at) and any journey in known {
+      result.outcome == :shipment(journey.shipment_id) and journey.from <= at
+    }
+  }
 
   outcome = decide(scan, known, network)
   owner = known.first_where(journey => outcome == :shipment(journey.shipment_id))
@@ -79,6 +105,9 @@ fn match_one(scan: Scan, known: [Journey], network: Network) -> Match {
 }
 
 fn trace_all(labels: [Label], scans: [Scan], network: Network) -> List<Journey> {
+  claim result.size == labels.size
+  claim every i, label in labels { Facts { label, labels, scans, network }.lead_to(result[i]) }
+
   labels.map(label => journeys.trace(label, labels, scans, network))
 }
 
@@ -86,7 +115,7 @@ fn trace_all(labels: [Label], scans: [Scan], network: Network) -> List<Journey> 
 pub fn match_all(labels: [Label], scans: [Scan], network: Network) -> List<Match> {
   claim result.size == scans.size
   claim every i, scan in scans {
-    result[i].outcome == decide(scan, trace_all(labels, scans, network), network)
+    result[i] == match_one(scan, trace_all(labels, scans, network), network)
   }
 
   // The harm: nobody is given a scan from before their label was registered or after it expired.
@@ -97,6 +126,15 @@ pub fn match_all(labels: [Label], scans: [Scan], network: Network) -> List<Match
           and label.registered_at <= scan.received_at
           and (scan.times.is_empty()
             or scan.times.any(at => label.registered_at <= at <= label.expires_at))
+      }
+    }
+  }
+
+  // Nor is anyone shown a time from before their label, even on a supervisor's ruling.
+  claim every i, scan in scans {
+    if result[i].happened_at is some(at) {
+      scan.times.has(at) and any label in labels {
+        result[i].outcome == :shipment(label.id) and label.registered_at <= at
       }
     }
   }
