@@ -1,8 +1,10 @@
 // Gives each scan of a tracking number to one shipment, or to the review list.
+part truth
+
 import json { Json }
 import sql { Row }
 import ./journeys { Facts, Journey, Label, Scan }
-import ./travel { Network }
+import ./travel { Network, Sighting }
 
 // Why a scan is on the review list.
 pub type Reason = ambiguous | no_fit | conflicting | held

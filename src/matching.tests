@@ -94,8 +94,6 @@ table Skip | hours: Int {
   forward  | 200
 }
 
-data Truth { scan: Scan, shipment_id: Int, at: Moment }
-
 fn Fault.period(self) -> Period {
   Period { from: hour(@from), until: hour(@from + @length), ahead_by: 1h * (@offset + @skip.hours) }
 }
@@ -124,7 +122,7 @@ fn Trip.truths(self, label: Label, periods: [Period]) -> List<Truth> {
       received_at,
     }
 
-    truths.push(Truth { scan, shipment_id: label.id, at })
+    truths.push(Truth { scan, label, at })
   }
 
   truths
@@ -149,14 +147,15 @@ test "if every fault is recorded, no scan gets the wrong shipment or time" (
   }
 
   scans = truths.map(truth => truth.scan)
+  expect Reality { labels, scans, truths, network }.is_as_told()
   found = match_all(labels, scans, network)
   for index, truth in truths {
-    expect found[index].candidate_ids.has(truth.shipment_id)
+    expect found[index].candidate_ids.has(truth.label.id)
     if found[index].candidate_ids.size > 1 {
       expect found[index].outcome == :review(:ambiguous)
       expect truth.scan.times.size != 1
     } else {
-      expect found[index].outcome == :shipment(truth.shipment_id)
+      expect found[index].outcome == :shipment(truth.label.id)
     }
 
     if found[index].happened_at is some(at) { expect at == truth.at }

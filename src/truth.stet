@@ -1,0 +1,180 @@
+// Proves that matching agrees with what really happened, if the service was told the truth. The
+// other claims say that the code follows README.md's steps, and these say that the steps are safe.
+part of matching
+
+// A scan, and what it really saw: this label's parcel, at this time.
+pub data Truth { scan: Scan, label: Label, at: Moment }
+
+fn Truth.seen(self) -> Sighting { Sighting { depot_id: @scan.depot_id, at: @at } }
+
+fn Truth.is_dated_delivery(self) -> Bool {
+  @scan.kind == :delivered and not @scan.times.is_empty() and @scan.ruling != some(:held)
+}
+
+// The scan was made within its label's dates, any fault of its clock is recorded, and no supervisor
+// has given it to another shipment.
+fn Truth.is_recorded(self) -> Bool {
+  @label.registered_at <= @at <= @label.expires_at
+    and @at <= @scan.received_at
+    and (@scan.times.is_empty() or @scan.times.has(@at))
+    and not (@scan.ruling is some(:assigned(id)) and id != @label.id)
+}
+
+// Each label has an id and dates of its own.
+fn are_apart(labels: [Label]) -> Bool {
+  labels.all(one => labels.all(other => {
+    has_gap = one.expires_at < other.registered_at or other.expires_at < one.registered_at
+    one == other or (one.id != other.id and has_gap)
+  }))
+}
+
+// All of a number's labels and scans, and the truth about each scan.
+pub data Reality { labels: List<Label>, scans: List<Scan>, truths: List<Truth>, network: Network }
+
+fn Reality.is_recorded(self) -> Bool {
+  @scans.all(scan => @truths.any(truth => truth.scan == scan))
+    and @truths.all(
+      truth => @scans.has(truth.scan) and @labels.has(truth.label) and truth.is_recorded()
+    )
+}
+
+// No parcel went faster than the travel times say.
+fn Reality.keeps_travel_times(self) -> Bool {
+  @truths.all(one => {
+    origin = Sighting { depot_id: one.label.origin_id, at: one.label.registered_at }
+    @network.allows(origin, one.seen())
+      and @truths.all(
+        other => other.label != one.label or @network.allows(one.seen(), other.seen())
+      )
+  })
+}
+
+// No parcel was scanned after its last dated delivery.
+fn Reality.ends_at_deliveries(self) -> Bool {
+  @truths.all(one => {
+    not @truths.any(other => other.label == one.label and other.is_dated_delivery())
+      or @truths.any(
+        last => last.label == one.label and last.is_dated_delivery() and one.at <= last.at
+      )
+  })
+}
+
+// What the proof assumes. It's ordinary code, so that a test can show that real parcels meet it.
+pub fn Reality.is_as_told(self) -> Bool {
+  are_apart(@labels) and @is_recorded() and @keeps_travel_times() and @ends_at_deliveries()
+}
+
+// The scan went to its own shipment, unless it's held or fits another too. Any time shown is right.
+pub spec fn Truth.agrees_with(self, found: Match) -> Bool {
+  found.candidate_ids.has(@label.id)
+    and (found.outcome == :shipment(@label.id) or found.outcome is :review(:ambiguous | :held))
+    and (found.happened_at is none or found.happened_at == @at)
+}
+
+// The harm: a scan goes to a parcel that it wasn't of, or shows a time at which it wasn't made.
+pub proof fn no_match_is_wrong(real: Reality, index: Size, truth: Truth) {
+  require real.is_as_told(), real.truths.has(truth)
+  require index < real.scans.size, real.scans[index] == truth.scan
+
+  spec found = match_all(real.labels, real.scans, real.network)[index]
+  claim truth.agrees_with(found)
+
+  known = trace_all(real.labels, real.scans, real.network)
+  own = real.labels.find(truth.label) else 0
+  journey_allows_the_truth(real, truth, known[own])
+  prove known[own].fits(truth.scan, real.network)
+  prove every i, journey in known {
+    if journey.shipment_id == truth.label.id {
+      journey.allows(truth.scan.depot_id, truth.at, real.network)
+        and not journey.disputes(truth.scan)
+    }
+  } by {
+    prove real.labels[i] == truth.label
+    journey_allows_the_truth(real, truth, journey)
+  }
+
+  prove found == match_one(truth.scan, known, real.network)
+  match_is_right(truth, known, known[own], real.network)
+}
+
+// ## Lemmas
+
+spec fn Reality.facts(self, label: Label) -> Facts {
+  Facts { label, labels: @labels, scans: @scans, network: @network }
+}
+
+proof fn match_is_right(truth: Truth, known: [Journey], own: Journey, network: Network) {
+  require known.has(own),
+    own.shipment_id == truth.label.id,
+    own.fits(truth.scan, network),
+    truth.is_recorded()
+  require every journey in known {
+    if journey.shipment_id == truth.label.id {
+      journey.allows(truth.scan.depot_id, truth.at, network) and not journey.disputes(truth.scan)
+    }
+  }
+
+  claim truth.agrees_with(match_one(truth.scan, known, network))
+}
+
+// A lifetime never ends too soon, and a trail never has a sighting too many.
+proof fn journey_allows_the_truth(real: Reality, truth: Truth, journey: Journey) {
+  spec facts = real.facts(truth.label)
+
+  require real.is_as_told(), real.truths.has(truth), facts.lead_to(journey)
+
+  claim journey.from <= truth.at <= journey.until
+  claim real.network.is_open(journey.trail, truth.scan.depot_id, truth.at)
+  claim every seen: Sighting { not journey.disputed.has(seen) }
+
+  prove every seen: Sighting {
+    if facts.is_reported(seen) {
+      any other in real.truths { other.label == truth.label and other.seen() == seen }
+    }
+  } by {
+    report_is_true(real, truth.label, seen)
+  }
+
+  if facts.is_surely_delivered() {
+    prove any other in real.truths { other.label == truth.label and other.is_dated_delivery() } by {
+      prove every other in real.truths {
+        every at in other.scan.times {
+          if journeys.is_sure_time(at, other.scan, truth.label, real.labels) {
+            other.label == truth.label
+          }
+        }
+      } by {
+        sure_time_is_true(other, at, truth.label, real.labels)
+      }
+    }
+
+    prove every last in real.truths {
+      if last.label == truth.label and last.is_dated_delivery() {
+        journeys.may_be_delivered(last.at, truth.label, real.scans, real.network)
+      }
+    }
+  }
+}
+
+proof fn report_is_true(real: Reality, label: Label, seen: Sighting) {
+  require are_apart(real.labels), real.is_recorded(), real.labels.has(label)
+  require real.facts(label).is_reported(seen)
+
+  claim any truth in real.truths { truth.label == label and truth.seen() == seen }
+
+  prove every truth in real.truths {
+    if journeys.is_sure_time(seen.at, truth.scan, label, real.labels) {
+      truth.label == label and truth.at == seen.at
+    }
+  } by {
+    sure_time_is_true(truth, seen.at, label, real.labels)
+  }
+}
+
+proof fn sure_time_is_true(truth: Truth, at: Moment, label: Label, labels: [Label]) {
+  require are_apart(labels), labels.has(label), labels.has(truth.label), truth.is_recorded()
+  require journeys.is_sure_time(at, truth.scan, label, labels)
+  claim truth.at == at and truth.label == label
+
+  prove journeys.admits(truth.label, truth.scan, truth.at)
+}
