@@ -1,5 +1,5 @@
 // Gives each scan of a tracking number to one shipment, or to the review list.
-part truth
+part independence, truth
 
 import json { Json }
 import sql { Row }
@@ -88,9 +88,9 @@ fn match_one(scan: Scan, known: [Journey], network: Network) -> Match {
   }
 
   // The time is the one on the shipment that has the scan.
-  spec owners = known.filter(journey => result.outcome == :shipment(journey.shipment_id))
+  spec owner_at = known.find_where(journey => result.outcome == :shipment(journey.shipment_id))
   claim result.happened_at
-    == if owners.is_empty() { none } else { time_on(owners[0], scan, network) }
+    == if owner_at is some(at) { time_on(known[at], scan, network) } else { none }
   claim if result.happened_at is some(at) {
     scan.times.has(at) and any journey in known {
       result.outcome == :shipment(journey.shipment_id) and journey.from <= at

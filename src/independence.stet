@@ -1,0 +1,202 @@
+// Proves what a match doesn't depend on: the order of the scans, and the number's other uses.
+part of matching
+
+// Rule 5: a scan has the same match in any list of the same scans.
+pub proof fn order_is_ignored(
+  labels: [Label],
+  one: [Scan],
+  other: [Scan],
+  network: Network,
+  i: Size,
+  j: Size,
+) {
+  require every scan in one { other.has(scan) }, every scan in other { one.has(scan) }
+  require i < one.size, j < other.size, one[i] == other[j]
+  claim match_all(labels, one, network)[i] == match_all(labels, other, network)[j]
+
+  (first, second) = (trace_all(labels, one, network), trace_all(labels, other, network))
+  prove every k in 0..labels.size { are_alike(first[k], second[k]) } by {
+    same_evidence_gives_alike(
+      Facts { label: labels[k], labels, scans: one, network },
+      Facts { label: labels[k], labels, scans: other, network },
+      first[k],
+      second[k],
+    )
+  }
+
+  alike_give_same_match(one[i], first, second, network)
+}
+
+// Whether the scan has a possible time in the label's dates.
+spec fn touches(scan: Scan, label: Label) -> Bool {
+  any at in scan.times { label.registered_at <= at <= label.expires_at }
+}
+
+// Rule 4: a label's dated scans are matched just as they would be if its number had never had
+// another label, or any other scan. That's so unless one of them may be from another label's dates.
+pub proof fn other_uses_are_ignored(
+  labels: [Label],
+  scans: [Scan],
+  network: Network,
+  own: Size,
+  own_scans: [Scan],
+  i: Size,
+  j: Size,
+) {
+  require own < labels.size
+  require every scan in scans {
+    if touches(scan, labels[own]) { own_scans.has(scan) }
+  }
+
+  require every scan in own_scans { scans.has(scan) and touches(scan, labels[own]) }
+  require every k, label in labels {
+    if k != own {
+      label.id != labels[own].id and every scan in own_scans { not touches(scan, label) }
+    }
+  }
+
+  require i < scans.size, j < own_scans.size, scans[i] == own_scans[j]
+  require if scans[i].ruling is some(:assigned(id)) { id == labels[own].id }
+  claim match_all(labels, scans, network)[i] == match_all([labels[own]], own_scans, network)[j]
+
+  label = labels[own]
+  (known, alone) = (trace_all(labels, scans, network), trace_all([label], own_scans, network))
+  prove every scan in own_scans {
+    admitted_times(scan, labels) == admitted_times(scan, [label])
+  } by {
+    prove every at in scan.times {
+      labels.any(each => journeys.admits(each, scan, at))
+        == [label].any(each => journeys.admits(each, scan, at))
+    }
+  }
+
+  same_evidence_gives_alike(
+    Facts { label, labels, scans, network },
+    Facts { label, labels: [label], scans: own_scans, network },
+    known[own],
+    alone[0],
+  )
+  prove every k, journey in known {
+    if k != own {
+      not journey.fits(scans[i], network) and journey.shipment_id != label.id
+    }
+  }
+
+  misfits_are_ignored(scans[i], known, own, network)
+  alike_give_same_match(scans[i], [known[own]], alone, network)
+}
+
+// ## Lemmas
+
+// Whether they differ only in the order of their sightings, or in repeats.
+spec fn are_alike(one: Journey, other: Journey) -> Bool {
+  one.shipment_id == other.shipment_id
+    and one.from == other.from
+    and one.until == other.until
+    and every seen: Sighting {
+      one.trail.has(seen) == other.trail.has(seen)
+        and one.disputed.has(seen) == other.disputed.has(seen)
+    }
+}
+
+spec fn admitted_times(scan: Scan, labels: [Label]) -> Int {
+  scan.times.count(time => labels.any(each => journeys.admits(each, scan, time)))
+}
+
+// Whether `other` has each scan that bears on `one`'s label, and is as sure of its time.
+spec fn has_evidence_of(one: Facts, other: Facts) -> Bool {
+  one.label == other.label and identical(one.network, other.network) and every scan in one.scans {
+    if any at in scan.times { journeys.admits(one.label, scan, at) } {
+      other.scans.has(scan)
+        and admitted_times(scan, one.labels) == admitted_times(scan, other.labels)
+    }
+  }
+}
+
+proof fn same_evidence_gives_alike(one: Facts, other: Facts, first: Journey, second: Journey) {
+  require has_evidence_of(one, other), has_evidence_of(other, one)
+  require one.lead_to(first), other.lead_to(second)
+  claim are_alike(first, second)
+
+  prove every seen: Sighting { one.is_reported(seen) == other.is_reported(seen) }
+  prove every seen: Sighting { one.is_agreed(seen) == other.is_agreed(seen) }
+  prove one.is_surely_delivered() == other.is_surely_delivered()
+  prove every at: Moment {
+    journeys.may_be_delivered(at, one.label, one.scans, one.network)
+      == journeys.may_be_delivered(at, other.label, other.scans, other.network)
+  }
+
+  prove first.until == second.until
+}
+
+proof fn alike_answer_alike(scan: Scan, one: Journey, other: Journey, network: Network) {
+  require are_alike(one, other)
+  claim one.fits(scan, network) == other.fits(scan, network)
+  claim one.disputes(scan) == other.disputes(scan)
+  claim time_on(one, scan, network) == time_on(other, scan, network)
+
+  prove every at: Moment {
+    network.is_open(one.trail, scan.depot_id, at) == network.is_open(other.trail, scan.depot_id, at)
+  }
+
+  prove every at: Moment {
+    one.allows(scan.depot_id, at, network) == other.allows(scan.depot_id, at, network)
+  }
+}
+
+proof fn alike_have_same_candidates(
+  scan: Scan,
+  one: [Journey],
+  other: [Journey],
+  network: Network,
+) {
+  require one.size == other.size, every k in 0..one.size { are_alike(one[k], other[k]) }
+  claim one.filter(journey => journey.fits(scan, network)).map(fit => fit.shipment_id)
+    == other.filter(journey => journey.fits(scan, network)).map(fit => fit.shipment_id)
+
+  if not one.is_empty() {
+    last = one.size - 1
+    alike_answer_alike(scan, one[last], other[last], network)
+    alike_have_same_candidates(scan, one[..last], other[..last], network)
+  }
+}
+
+proof fn alike_give_same_match(scan: Scan, one: [Journey], other: [Journey], network: Network) {
+  require one.size == other.size, every k in 0..one.size { are_alike(one[k], other[k]) }
+  claim match_one(scan, one, network) == match_one(scan, other, network)
+
+  prove every k in 0..one.size {
+    one[k].fits(scan, network) == other[k].fits(scan, network)
+      and one[k].disputes(scan) == other[k].disputes(scan)
+      and time_on(one[k], scan, network) == time_on(other[k], scan, network)
+  } by {
+    alike_answer_alike(scan, one[k], other[k], network)
+  }
+
+  prove one.count(journey => journey.fits(scan, network))
+    == other.count(journey => journey.fits(scan, network))
+  prove decide(scan, one, network) == decide(scan, other, network)
+
+  alike_have_same_candidates(scan, one, other, network)
+  outcome = decide(scan, one, network)
+  prove one.find_where(journey => outcome == :shipment(journey.shipment_id))
+    == other.find_where(journey => outcome == :shipment(journey.shipment_id))
+  prove match_one(scan, one, network).candidate_ids == match_one(scan, other, network).candidate_ids
+  prove match_one(scan, one, network).happened_at == match_one(scan, other, network).happened_at
+}
+
+proof fn misfits_are_ignored(scan: Scan, known: [Journey], own: Size, network: Network) {
+  require own < known.size
+  require if scan.ruling is some(:assigned(id)) { id == known[own].shipment_id }
+  require every k, journey in known {
+    if k != own {
+      not journey.fits(scan, network) and journey.shipment_id != known[own].shipment_id
+    }
+  }
+
+  claim match_one(scan, known, network) == match_one(scan, [known[own]], network)
+
+  prove known.filter(journey => journey.fits(scan, network))
+    == [known[own]].filter(journey => journey.fits(scan, network))
+  prove decide(scan, known, network) == decide(scan, [known[own]], network)
+}
