@@ -115,6 +115,15 @@ fn StoredScan.ruling(self) -> Ruling? {
 }
 
 fn StoredScan.corrected(self, periods: Map<Int, List<Period>>) -> Scan {
+  claim result.depot_id == @depot_id and result.kind == @kind and result.received_at == @received_at
+  claim result.times
+    == clocks.possible_times(@scanned_at, @received_at, periods.get(@scanner_id) else [])
+  claim match result.ruling {
+    none => @ruled_by is none
+    some(:held) => @ruled_by is not none and @ruled_shipment_id is none
+    some(:assigned(id)) => @ruled_by is not none and @ruled_shipment_id == id
+  }
+
   Scan {
     depot_id: @depot_id,
     kind: @kind,
@@ -219,27 +228,45 @@ fn rematch_number(
 ) {
   scans = stored.map(scan => scan.corrected(periods))
   matches = matching.match_all(labels.map(each => each.label), scans, network)
-  var delivered_ids = List<Int>()
   for index, found in matches {
     placement = Placement.of(scans[index], found)
     if placement != stored[index].placement { save(edit tx, stored[index].id, placement) }
-    if scans[index].kind == :delivered and found.outcome is :shipment(id) { delivered_ids.push(id) }
   }
 
   latest = labels.last() else return
+  free_at = latest.free_at(scans, matches)
+  tx.execute("update tracking_number set free_at = {free_at} where number = {latest.number}")
+}
+
+// Takes all of the number's scans, each with its match.
+fn StoredLabel.free_at(self, scans: [Scan], matches: [Match]) -> Moment {
+  proved require matches.size == scans.size
+  spec is_delivered = any i, scan in scans {
+    scan.kind == :delivered and matches[i].outcome == :shipment(@label.id)
+  }
+
+  claim every now: Moment {
+    (now >= result)
+      == (now >= @label.expires_at
+        and now >= @label.registered_at + @quiet_period
+        and (is_delivered or now >= @label.expires_at + @quiet_period)
+        and (every scan in scans { now >= scan.received_at + @quiet_period })
+        and if @refused_at is some(at) { now >= at + @quiet_period })
+  }
+
   var uploads = scans.map(scan => scan.received_at)
-  if latest.refused_at is some(at) { uploads.push(at) }
+  if @refused_at is some(at) { uploads.push(at) }
   last_use = LastUse {
-    registered_at: latest.label.registered_at,
-    expires_at: latest.label.expires_at,
-    quiet_period: latest.quiet_period,
-    is_delivered: delivered_ids.has(latest.label.id),
+    registered_at: @label.registered_at,
+    expires_at: @label.expires_at,
+    quiet_period: @quiet_period,
+    is_delivered: any i, found in matches {
+      found.outcome == :shipment(@label.id) and scans[i].kind == :delivered
+    },
     uploads,
   }
 
-  tx.execute(
-    "update tracking_number set free_at = {last_use.free_at()} where number = {latest.number}"
-  )
+  last_use.free_at()
 }
 
 fn save(edit tx: Tx, scan_id: Int, placement: Placement) {
