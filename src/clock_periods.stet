@@ -46,6 +46,12 @@ fn list_periods(supervisor: Supervisor, edit tx: Tx, id: Int, paging: Paging) ->
 }
 
 fn add_period(supervisor: Supervisor, edit tx: Tx, id: Int, new: NewPeriod) -> Created<Period> {
+  claim before rematch_affected {
+    any find_scanner returned found { ledger.has_locked_depot(found.depot_id) }
+  }
+
+  claim if succeeds { ledger.has_rematched() }
+
   error.check(new.starts_at < new.ends_at, "A period has to end after it starts.")
   scanner = find_scanner(supervisor, edit tx, id)
   ledger.lock_depots(edit tx, [scanner.depot_id])
@@ -68,6 +74,12 @@ fn add_period(supervisor: Supervisor, edit tx: Tx, id: Int, new: NewPeriod) -> C
 }
 
 fn remove_period(supervisor: Supervisor, edit tx: Tx, id: Int) {
+  claim before rematch_affected {
+    any find_scanner returned found { ledger.has_locked_depot(found.depot_id) }
+  }
+
+  claim if succeeds { ledger.has_rematched() }
+
   period = error.found(tx.one<Period>("select * from clock_period where id = {id}"))
   scanner = find_scanner(supervisor, edit tx, period.scanner_id)
   ledger.lock_depots(edit tx, [scanner.depot_id])

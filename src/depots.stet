@@ -49,6 +49,12 @@ fn list_travel_times(_: Supervisor, paging: Paging) -> Page<TravelTime> {
 }
 
 fn set_travel_time(supervisor: Supervisor, edit tx: Tx, new: TravelTime) {
+  claim before ledger.lock {
+    ledger.has_locked_depot(new.from_id) and ledger.has_locked_depot(new.to_id)
+  }
+
+  claim if succeeds { ledger.has_rematched() }
+
   check_exists(edit tx, "from_id", new.from_id)
   check_exists(edit tx, "to_id", new.to_id)
   error.check(new.from_id != new.to_id, "A travel time is between two different depots.")

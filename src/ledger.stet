@@ -21,9 +21,18 @@ pub fn lock_depots(edit tx: Tx, ids: [Int]) {
   )
 }
 
+pub spec fn has_locked_depot(id: Int) -> Bool {
+  any lock_depots(_, ids) returned _ { ids.has(id) }
+}
+
 // Numbers whose rows this transaction has locked. Whatever writes a number's labels or scans takes
 // that lock first, and ends with `rematch`.
 pub check Locked { pub readonly numbers: List<Text> }
+
+// Whether a change has locked some numbers, and then matched them afresh.
+pub spec fn has_rematched() -> Bool {
+  lock returned _ and after lock(_, _) returned locked { rematch(_, locked) returned _ }
+}
 
 // Adds the numbers that are new. They're locked in order, so that two callers can't deadlock.
 pub fn lock(edit tx: Tx, numbers: [Text]) -> Locked {

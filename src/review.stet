@@ -93,6 +93,8 @@ fn withdraw_ruling(supervisor: Supervisor, edit tx: Tx, id: Int) {
 }
 
 fn rule(supervisor: Supervisor, edit tx: Tx, scan: Scan, ruled_by: Int?, shipment_id: Int?) {
+  claim if succeeds { ledger.has_rematched() }
+
   locked = ledger.lock(edit tx, [scan.number])
   tx.must_change("""
     update {access.scans_for(supervisor)}

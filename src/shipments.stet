@@ -47,6 +47,12 @@ data Shipment is Json, Row {
 }
 
 fn register(shipper: Shipper, edit tx: Tx, new: NewShipment) -> Created<Shipment> {
+  claim before Tx.execute_one<Shipment> {
+    any ledger.lock returned held { ledger.check_free(_, held) returned _ }
+  }
+
+  claim if succeeds { ledger.has_rematched() }
+
   depots.check_exists(edit tx, "origin_id", new.origin_id)
   depots.check_exists(edit tx, "destination_id", new.destination_id)
   terms = settings.Given<Terms>.get()

@@ -34,6 +34,10 @@ data Scanner is Row { id: Int }
 const max_scans_per_use = 1000
 
 fn upload(depot: Depot, edit tx: Tx, id: Int, body: Upload) -> Receipt {
+  claim before Tx.all<Sent> { ledger.has_locked_depot(depot.id) }
+  claim before ledger.lock { ledger.has_locked_depot(depot.id) }
+  claim if succeeds { ledger.has_rematched() }
+
   scanner = error.found(tx.find<Scanner>(access.own_scanners(depot), id))
   ledger.lock_depots(edit tx, [depot.id])
 
