@@ -1,41 +1,17 @@
 // These tests run the real server beside an empty database, on a simulated network and clock.
-import json { Json }
-import keys { FakeKeys }
 import sql
 import tasks
 import time
 import server/access_test { Customer }
 import server/db { Schema }
-import server/scenarios {
-  Reply, TestClient, anonymous, as_user, checkpoint, day, kill, move_clock, start, wait,
-}
+import server/scenarios { TestClient, anonymous, day, kill, start }
 import server/test_db
-
-with scenarios
-
-const admin_token: Str = "the admin's token for tests"
-
-// The test database accepts any client, so its password is empty.
-with Keys, KeyChecks =
-  FakeKeys.with_keys([("DATABASE_URL", "".bytes), ("ADMIN_TOKEN", admin_token.bytes)])
-
-fn with_server(scene: fn()) { test_db.run(main, database.Migrations.steps, scene) }
-
-fn with_token(name: Str, token: Str) -> TestClient {
-  as_user(name).with_header("authorization", "Bearer {token}")
+import ./scenes {
+  Sent, Site, add_account, add_depot, add_scanner, add_site, admin, assign, events, hour, pass,
+  places, recipient_of, register, set_clock, set_travel_time, with_server,
 }
 
-fn admin() -> TestClient { with_token("admin", admin_token) }
-
-fn add_depot(name: Str) -> Int {
-  admin().post("/depots", json.object().put("name", name).finish()).int_at("id")
-}
-
-fn add_account(name: Str, role: Str, depot_id: Int? = none) -> TestClient {
-  body = json.object().put("name", name).put("role", role).put("depot_id", depot_id).finish()
-  id = admin().post("/accounts", body).int_at("id")
-  with_token(name, admin().post("/accounts/{id}/token", "").text_at("token"))
-}
+with scenarios, Keys, KeyChecks = scenes.fake_keys()
 
 test "a supervisor adds depots, each with a name of its own" {
   with_server(() => {
@@ -69,10 +45,6 @@ test "a depot's account has to name a depot, and no other may" {
   })
 }
 
-fn add_scanner(depot_id: Int, name: Str = "dock") -> Reply {
-  admin().post("/scanners", json.object().put("depot_id", depot_id).put("name", name).finish())
-}
-
 test "a scanner belongs to a depot, and its name is its own there" {
   with_server(() => {
     (leeds, york) = (add_depot("Leeds"), add_depot("York"))
@@ -82,18 +54,6 @@ test "a scanner belongs to a depot, and its name is its own there" {
 }
 
 // ## Labels
-
-// Time passes quickest while the server is off.
-fn pass(length: Duration) {
-  kill()
-  wait(length)
-  start([])
-}
-
-fn register(shipper: TestClient, number: Str, origin_id: Int = 1) -> Reply {
-  body = json.object().put("number", number).put("origin_id", origin_id).put("destination_id", 1)
-  shipper.post("/shipments", body.finish())
-}
 
 test "a label needs a shipper, a well-formed number and known depots" {
   with_server(() => {
@@ -158,45 +118,6 @@ test "when two shippers register a number at once, only one gets it" {
 }
 
 // ## Scans
-
-// A depot with one scanner.
-data Site { client: TestClient, depot_id: Int, scanner_id: Int }
-
-fn add_site(name: Str) -> Site {
-  depot_id = add_depot(name)
-  scanner_id = add_scanner(depot_id).int_at("id")
-  Site { client: add_account(name, "depot", depot_id), depot_id, scanner_id }
-}
-
-data Sent is Json { key: Text, number: Text = "A1", kind: Text = "arrived", scanned_at: Moment? }
-
-fn Site.upload(self, scans: [Sent]) -> Reply {
-  @client.post("/scanners/{@scanner_id}/scans", json.object().put("scans", scans).finish())
-}
-
-// Uploads one scan of A1.
-fn Site.scan(self, key: Str, scanned_at: Moment?, kind: Str = "arrived") {
-  expect @upload([Sent { key, kind, scanned_at }]).text_at("results.0") == "saved"
-}
-
-// Hours since 10:00 on the scene's first day, which begins just after 09:00.
-fn hour(n: Int) -> Moment {
-  (time.parse("2027-03-01T10:00:00Z") else panic("it's a time")) + 1h * n
-}
-
-// Each scan of the number, in order of upload, as its shipment's id or its reason for review.
-fn places(number: Str = "A1") -> List<Text> {
-  listed = admin().get("/numbers/{number}/scans")
-  List.filled_by(listed.int_at("items.size"), i => {
-    field = if listed.json_at("items.{i}.shipment_id") == "null" {
-      "review_reason"
-    } else {
-      "shipment_id"
-    }
-
-    listed.text_at("items.{i}.{field}")
-  })
-}
 
 // The hour at which `reuse_number` registers the second label, give or take one.
 const reused = 24 * 50
@@ -286,24 +207,6 @@ test "one use of a number has room for 1,000 scans, and one that's refused keeps
 
 // ## Histories
 
-fn recipient_of(shipper: TestClient, shipment_id: Int) -> TestClient {
-  reply = shipper.post("/shipments/{shipment_id}/recipient-token", "")
-  with_token("recipient {shipment_id}", reply.text_at("token"))
-}
-
-fn events(history: Reply) -> List<Text> {
-  List.filled_by(history.int_at("events.size"), i => {
-    at = if history.json_at("events.{i}.happened_at") == "null" {
-      "an unknown hour"
-    } else {
-      moment = time.parse(history.text_at("events.{i}.happened_at")) else panic("it's a time")
-      "{(moment - hour(0)) / 1h}"
-    }
-
-    "{history.text_at("events.{i}.kind")} in {history.text_at("events.{i}.depot")} at {at}"
-  })
-}
-
 test "a recipient sees their own shipment's scans, and nothing of an earlier or later one's" {
   with_server(() => {
     World { leeds, paris, acme, bolt } = reuse_number()
@@ -342,11 +245,6 @@ test "a shipper sees and shares only their own shipment, and a new token ends th
 }
 
 // ## Travel times
-
-fn set_travel_time(from_id: Int, to_id: Int, length: Duration) -> Reply {
-  body = json.object().put("from_id", from_id).put("to_id", to_id).put("minutes", length / 1m)
-  admin().put("/travel-times", body.finish())
-}
 
 test "a travel time settles an undated scan, and a shorter one sends it back to review" {
   with_server(() => {
@@ -391,14 +289,6 @@ test "a travel time applies to a parcel that began at one end and was only scann
 }
 
 // ## Clock periods
-
-fn Site.add_period(self, starts_at: Moment, ends_at: Moment, ahead_by: Duration) -> Reply {
-  body = json.object()
-    .put("starts_at", starts_at)
-    .put("ends_at", ends_at)
-    .put("ahead_by_seconds", ahead_by.seconds())
-  admin().post("/scanners/{@scanner_id}/clock-periods", body.finish())
-}
 
 test "a period corrects scans from before and after it's recorded, until it's removed" {
   with_server(() => {
@@ -470,10 +360,6 @@ test "the earliest and latest times and the largest errors are all handled" {
 }
 
 // ## Rulings
-
-fn assign(scan_id: Int, shipment_id: Int) -> Reply {
-  admin().post("/scans/{scan_id}/assign", json.object().put("shipment_id", shipment_id).finish())
-}
 
 test "a ruling outlasts later corrections, until it's withdrawn" {
   with_server(() => {
@@ -564,9 +450,6 @@ test "the database refuses an early reuse, even if a number is wrongly marked as
     expect register(acme, "A1").status() == 201 and register(acme, "LOST").status() == 500
   })
 }
-
-// Sets the server's date, to the millisecond.
-fn set_clock(to: Moment) { move_clock(to - Moment.from_ms(checkpoint().at)) }
 
 // What a number is waiting for last.
 type Wait =

@@ -1,0 +1,132 @@
+// Helpers for the tests that run the whole server.
+import json { Json }
+import keys { FakeKeys }
+import time
+import server/db { Schema }
+import server/scenarios { Reply, TestClient, as_user, checkpoint, kill, move_clock, start, wait }
+import server/test_db
+import ./database
+import ./main
+
+pub const admin_token: Str = "the admin's token for tests"
+
+// The test database accepts any client, so its password is empty.
+pub fn fake_keys() -> FakeKeys {
+  FakeKeys.with_keys([("DATABASE_URL", "".bytes), ("ADMIN_TOKEN", admin_token.bytes)])
+}
+
+pub fn with_server(scene: fn()) { test_db.run(main.main, database.Migrations.steps, scene) }
+
+pub fn with_token(name: Str, token: Str) -> TestClient {
+  as_user(name).with_header("authorization", "Bearer {token}")
+}
+
+pub fn admin() -> TestClient { with_token("admin", admin_token) }
+
+pub fn add_depot(name: Str) -> Int {
+  admin().post("/depots", json.object().put("name", name).finish()).int_at("id")
+}
+
+pub fn add_account(name: Str, role: Str, depot_id: Int? = none) -> TestClient {
+  body = json.object().put("name", name).put("role", role).put("depot_id", depot_id).finish()
+  id = admin().post("/accounts", body).int_at("id")
+  with_token(name, admin().post("/accounts/{id}/token", "").text_at("token"))
+}
+
+pub fn add_scanner(depot_id: Int, name: Str = "dock") -> Reply {
+  admin().post("/scanners", json.object().put("depot_id", depot_id).put("name", name).finish())
+}
+
+// Hours since 10:00 on the scene's first day, which begins just after 09:00.
+pub fn hour(n: Int) -> Moment {
+  (time.parse("2027-03-01T10:00:00Z") else panic("it's a time")) + 1h * n
+}
+
+// Time passes quickest while the server is off.
+pub fn pass(length: Duration) {
+  kill()
+  wait(length)
+  start([])
+}
+
+// Sets the server's date, to the millisecond.
+pub fn set_clock(to: Moment) { move_clock(to - Moment.from_ms(checkpoint().at)) }
+
+pub fn register(shipper: TestClient, number: Str, origin_id: Int = 1) -> Reply {
+  body = json.object().put("number", number).put("origin_id", origin_id).put("destination_id", 1)
+  shipper.post("/shipments", body.finish())
+}
+
+// A depot with one scanner.
+pub data Site { client: TestClient, depot_id: Int, scanner_id: Int }
+
+pub fn add_site(name: Str) -> Site {
+  depot_id = add_depot(name)
+  scanner_id = add_scanner(depot_id).int_at("id")
+  Site { client: add_account(name, "depot", depot_id), depot_id, scanner_id }
+}
+
+pub data Sent is Json {
+  key: Text,
+  number: Text = "A1",
+  kind: Text = "arrived",
+  scanned_at: Moment?,
+}
+
+pub fn Site.upload(self, scans: [Sent]) -> Reply {
+  @client.post("/scanners/{@scanner_id}/scans", json.object().put("scans", scans).finish())
+}
+
+// Uploads one scan of A1.
+pub fn Site.scan(self, key: Str, scanned_at: Moment?, kind: Str = "arrived") {
+  expect @upload([Sent { key, kind, scanned_at }]).text_at("results.0") == "saved"
+}
+
+pub fn Site.add_period(self, starts_at: Moment, ends_at: Moment, ahead_by: Duration) -> Reply {
+  body = json.object()
+    .put("starts_at", starts_at)
+    .put("ends_at", ends_at)
+    .put("ahead_by_seconds", ahead_by.seconds())
+  admin().post("/scanners/{@scanner_id}/clock-periods", body.finish())
+}
+
+pub fn set_travel_time(from_id: Int, to_id: Int, length: Duration) -> Reply {
+  body = json.object().put("from_id", from_id).put("to_id", to_id).put("minutes", length / 1m)
+  admin().put("/travel-times", body.finish())
+}
+
+pub fn assign(scan_id: Int, shipment_id: Int) -> Reply {
+  admin().post("/scans/{scan_id}/assign", json.object().put("shipment_id", shipment_id).finish())
+}
+
+// Each scan of the number, in order of upload, as its shipment's id or its reason for review.
+pub fn places(number: Str = "A1") -> List<Text> {
+  listed = admin().get("/numbers/{number}/scans")
+  List.filled_by(listed.int_at("items.size"), i => {
+    field = if listed.json_at("items.{i}.shipment_id") == "null" {
+      "review_reason"
+    } else {
+      "shipment_id"
+    }
+
+    listed.text_at("items.{i}.{field}")
+  })
+}
+
+pub fn recipient_of(shipper: TestClient, shipment_id: Int) -> TestClient {
+  reply = shipper.post("/shipments/{shipment_id}/recipient-token", "")
+  with_token("recipient {shipment_id}", reply.text_at("token"))
+}
+
+pub fn events(history: Reply) -> List<Text> {
+  List.filled_by(history.int_at("events.size"), i => {
+    at = if history.json_at("events.{i}.happened_at") == "null" {
+      "an unknown hour"
+    } else {
+      moment = time.parse(history.text_at("events.{i}.happened_at")) else panic("it's a time")
+      "{(moment - hour(0)) / 1h}"
+    }
+
+    "{history.text_at("events.{i}.kind")} in {history.text_at("events.{i}.depot")} at {at}"
+  })
+}
