@@ -1,0 +1,280 @@
+// Rule 5. A story is a set of labels, scans, corrections and rulings. One server is told it
+// promptly, and another late, out of order, and with repeats and with mistakes that are put right.
+import json { Json }
+import keys
+import random { Rng }
+import server/scenarios { TestClient, day }
+import ./clocks { Period }
+import ./journeys { Kind, Label, Ruling, Scan }
+import ./matching { Match, Reason }
+import ./scenes {
+  Sent, Site, add_account, add_site, admin, assign, events, hour, recipient_of, register, set_clock,
+  set_travel_time, with_server,
+}
+import ./travel { Network }
+
+with scenarios, Keys, keys.KeyChecks = scenes.fake_keys()
+
+const numbers: List<Text> = ["A1", "B2"]
+const depot_names: List<Text> = ["Leeds", "York", "Paris"]
+
+// A story has three eras, and every number is free by the start of each. An era's labels come
+// first, its parcels move in the next twelve hours, and the server is told the rest two days later.
+const eras = 3
+const era_hours = 24 * 100
+
+fn uploaded_in(era: Int) -> Moment { hour(era * era_hours + 48) }
+
+data Upload { key: Int, number: Text, depot_id: Int, kind: Kind, reading: Moment? }
+
+type Step =
+  | label(number: Text, label: Label)
+  | upload(Upload)
+  | rule(key: Int, ruling: Ruling?)
+  | add_period(depot_id: Int, period: Period)
+  | remove_period(depot_id: Int, period: Period)
+  | travel(low_id: Int, high_id: Int, length: Duration)
+
+// ## Drawing a story
+
+// Steps are taken in order of era, and then of turn.
+data Planned { era: Int, turn: Int, step: Step }
+
+data Story { rng: Rng, prompt: List<Planned> = [], muddled: List<Planned> = [] }
+
+fn Story.pick<T: Copy>(edit self, choices: [T]) -> T { copy choices[@rng.below(choices.size)] }
+
+// Tells the second server these steps in order, at any times from that era on.
+fn Story.scatter(edit self, from_era: Int, steps: [Step]) {
+  var times = List<(Int, Int)>()
+  for _ in steps {
+    times.push((from_era + @rng.below(eras - from_era), @rng.below(1000)))
+  }
+
+  for i, (era, turn) in times.sorted() { @muddled.push(Planned { era, turn, step: steps[i] }) }
+}
+
+fn Story.add_labels(edit self) {
+  var id = 0
+  for era in 0..eras {
+    for number in numbers {
+      if @rng.below(5) == 0 { continue }
+      id += 1
+      at = hour(era * era_hours) - 30m
+      label = Label {
+        id,
+        origin_id: @pick([1, 2, 3]),
+        registered_at: at,
+        expires_at: at + day * 30,
+      }
+
+      planned = Planned { era, turn: -1, step: :label(number, label) }
+      @prompt.push(planned)
+      @muddled.push(planned)
+    }
+  }
+}
+
+// The first server knows every correction before anything else.
+fn Story.add_correction(edit self, mistakes: List<Step>, right: List<Step>) {
+  for step in right { @prompt.push(Planned { era: -1, turn: 0, step }) }
+  @scatter(0, if @rng.below(3) == 0 { mistakes + right } else { right })
+}
+
+fn Story.draw_period(edit self, era: Int) -> Period {
+  from = hour(era * era_hours + @rng.below(8))
+  Period { from, until: from + 5h, ahead_by: 1h * @pick([-2, 2, -era_hours, era_hours]) }
+}
+
+fn Story.add_corrections(edit self) {
+  for (low, high) in [(1, 2), (1, 3), (2, 3)] {
+    (wrong, right) = (1h * @rng.below(9), 1h * @rng.below(5))
+    @add_correction([:travel(low, high, wrong)], [:travel(low, high, right)])
+  }
+
+  for depot_id in 1..=3 {
+    era = @rng.below(2)
+    (wrong, right) = (@draw_period(era), @draw_period(era))
+    @add_correction(
+      [:add_period(depot_id, wrong), :remove_period(depot_id, wrong)],
+      [:add_period(depot_id, right)],
+    )
+  }
+}
+
+fn Story.add_scan(edit self, key: Int) {
+  era = @pick([0, 1, 1])
+  at = hour(@rng.below(era + 1) * era_hours + @rng.below(12))
+  upload = Upload {
+    key,
+    number: @pick(numbers),
+    depot_id: @pick([1, 2, 3]),
+    kind: @pick([Kind.arrived, :departed, :delivered]),
+    reading: if @rng.below(5) == 0 { none } else { at },
+  }
+
+  var rulings: List<Ruling> = [:held], periods = List<Period>()
+  for planned in @prompt {
+    if planned.step is :label(number, label) and number == upload.number and planned.era <= era {
+      rulings.push(:assigned(label.id))
+    }
+
+    if planned.step is :add_period(depot_id, period) and depot_id == upload.depot_id {
+      periods.push(period)
+    }
+  }
+
+  // An upload's time is itself evidence, since the scan came before it. So a scan only moves to a
+  // later era if that leaves it with the same possible times.
+  times = clocks.possible_times(upload.reading, uploaded_in(era), periods)
+  may_wait = not times.is_empty()
+    and times == clocks.possible_times(upload.reading, uploaded_in(eras), periods)
+  late_era = if may_wait { era + @rng.below(eras - era) } else { era }
+  @prompt.push(Planned { era, turn: key, step: :upload(upload) })
+  @muddled.push(Planned { era: late_era, turn: @rng.below(1000), step: :upload(upload) })
+  if @rng.below(3) > 0 { return }
+
+  wrong = @pick(rulings)
+  right: Ruling? = if @rng.below(3) == 0 { none } else { @pick(rulings) }
+  if right is not none {
+    @prompt.push(Planned { era, turn: key, step: :rule(key, right) })
+  }
+
+  @scatter(late_era, [:upload(upload), :rule(key, wrong), :rule(key, right)])
+}
+
+fn Story.new(seed: u64) -> Story {
+  var story = Story { rng: random.new(seed) }
+  story.add_labels()
+  story.add_corrections()
+
+  // With few scans, a correction that misses one isn't saved by another of the same number.
+  for key in 0..story.pick([3, 6, 12]) { story.add_scan(key) }
+  story
+}
+
+// ## Telling a server
+
+data Shipment { number: Text, label: Label, recipient: TestClient }
+data Saved { upload: Upload, received_at: Moment, ruling: Ruling? = none }
+data Recorded { id: Int, depot_id: Int, period: Period }
+
+// A server, and plain lists of what it has been told.
+data Listener {
+  sites: List<Site>,
+  shipper: TestClient,
+  shipments: List<Shipment> = [],
+  saved: List<Saved> = [],
+  periods: List<Recorded> = [],
+  network: Network = Network {},
+}
+
+data Placed is Json {
+  possible_times: List<Moment>,
+  candidate_ids: List<Int>,
+  shipment_id: Int?,
+  review_reason: Reason?,
+}
+
+fn Listener.saved_of(self, number: Str) -> List<Saved> {
+  @saved.filter(each => each.upload.number == number)
+}
+
+fn Listener.rule(edit self, key: Int, ruling: Ruling?) {
+  at = @saved.find_where(each => each.upload.key == key) else panic("a ruling follows its upload")
+  @saved[at].ruling = ruling
+  number = @saved[at].upload.number
+  position = @saved[..at].count(each => each.upload.number == number)
+  id = admin().get("/numbers/{number}/scans").int_at("items.{position}.id")
+  reply = match ruling {
+    some(:assigned(shipment_id)) => assign(id, shipment_id)
+    some(:held) => admin().post("/scans/{id}/hold", "")
+    none => admin().delete("/scans/{id}/ruling")
+  }
+
+  expect reply.status() == 204
+}
+
+fn Listener.tell(edit self, era: Int, step: Step) {
+  set_clock(if step is :label(_, label) { label.registered_at } else { uploaded_in(era) })
+  match step {
+    :label(number, label) => {
+      expect register(@shipper, number, label.origin_id).int_at("id") == label.id
+      @shipments.push(Shipment { number, label, recipient: recipient_of(@shipper, label.id) })
+    }
+    :upload(upload) => {
+      is_new = not @saved.any(each => each.upload == upload)
+      sent = Sent {
+        key: "{upload.key}",
+        number: upload.number,
+        kind: upload.kind.name,
+        scanned_at: upload.reading,
+      }
+
+      result = @sites[upload.depot_id - 1].upload([sent]).text_at("results.0")
+      expect result == if is_new { "saved" } else { "repeat" }
+      if is_new { @saved.push(Saved { upload, received_at: uploaded_in(era) }) }
+    }
+    :rule(key, ruling) => @rule(key, ruling)
+    :add_period(depot_id, period) => {
+      id = @sites[depot_id - 1].add_period(period.from, period.until, period.ahead_by).int_at("id")
+      @periods.push(Recorded { id, depot_id, period })
+    }
+    :remove_period(depot_id, period) => {
+      at = @periods.find_where(each => each.depot_id == depot_id and each.period == period)
+        else panic("it was added first")
+      expect admin().delete("/clock-periods/{@periods.remove(at).id}").status() == 204
+    }
+    :travel(low_id, high_id, length) => {
+      expect set_travel_time(high_id, low_id, length).status() == 204
+      @network.least_times[(low_id, high_id)] = length
+    }
+  }
+}
+
+// What supervisors see of each scan, by its key, and what each shipment's recipient sees.
+data View { scans: Map<Int, Placed> = Map(), histories: Map<Int, List<Text>> = Map() }
+
+fn Listener.view(self) -> View {
+  var view = View {}
+  for number in numbers {
+    listed = json.decode<List<Placed>>(admin().get("/numbers/{number}/scans").json_at("items"))
+    saved = @saved_of(number)
+    expect listed.size == saved.size
+    for i, placed in listed { view.scans[saved[i].upload.key] = placed }
+  }
+
+  // Events at the same time are listed in order of upload, so they're sorted here.
+  for shipment in @shipments {
+    view.histories[shipment.label.id] = events(shipment.recipient.get("/parcel")).sorted()
+  }
+
+  view
+}
+
+// Tells a new server, and returns what it shows at the end.
+fn play(plan: [Planned]) -> View {
+  var view = View {}
+  with_server(() => {
+    var listener = Listener {
+      sites: depot_names.map(name => add_site(name)),
+      shipper: add_account("acme", "shipper"),
+    }
+
+    for planned in plan.sorted_by(each => (each.era, each.turn)) {
+      listener.tell(planned.era, planned.step)
+    }
+
+    view = listener.view()
+  })
+
+  view
+}
+
+test "the same story gives the same matches and histories, in whatever order it's told" (
+  seed: u64,
+) {
+  set_time_limit(5m)
+  story = Story(seed)
+  expect play(story.muddled) == play(story.prompt)
+}
