@@ -49,8 +49,9 @@ pub fn pass(length: Duration) {
   start([])
 }
 
-// Sets the server's date, to the millisecond.
-pub fn set_clock(to: Moment) { move_clock(to - Moment.from_ms(checkpoint().at)) }
+// The server's date, to the millisecond.
+pub fn now() -> Moment { Moment.from_ms(checkpoint().at) }
+pub fn set_clock(to: Moment) { move_clock(to - now()) }
 
 pub fn register(shipper: TestClient, number: Str, origin_id: Int = 1) -> Reply {
   body = json.object().put("number", number).put("origin_id", origin_id).put("destination_id", 1)

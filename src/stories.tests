@@ -253,7 +253,7 @@ fn Listener.view(self) -> View {
 }
 
 // Tells a new server, and returns what it shows at the end.
-fn play(plan: [Planned]) -> View {
+fn play(plan: [Planned], after_each_step: fn(Listener)) -> View {
   var view = View {}
   with_server(() => {
     var listener = Listener {
@@ -263,6 +263,7 @@ fn play(plan: [Planned]) -> View {
 
     for planned in plan.sorted_by(each => (each.era, each.turn)) {
       listener.tell(planned.era, planned.step)
+      after_each_step(listener)
     }
 
     view = listener.view()
@@ -276,5 +277,78 @@ test "the same story gives the same matches and histories, in whatever order it'
 ) {
   set_time_limit(5m)
   story = Story(seed)
-  expect play(story.muddled) == play(story.prompt)
+  expect play(story.muddled, _ => {}) == play(story.prompt, _ => {})
+}
+
+// ## Against plain lists
+// Two orders could both be wrong, or a later step could repair an earlier one's damage. So this
+// works out each answer from the listener's lists, with the proved rules and none of the ledger.
+
+fn Listener.scan_of(self, saved: Saved) -> Scan {
+  Upload { depot_id, kind, reading, .. } = saved.upload
+  periods = @periods.filter(each => each.depot_id == depot_id).map(each => each.period)
+  times = clocks.possible_times(reading, saved.received_at, periods)
+  Scan { depot_id, kind, times, received_at: saved.received_at, ruling: saved.ruling }
+}
+
+fn Listener.labels_of(self, number: Str) -> List<Label> {
+  @shipments.filter(each => each.number == number).map(each => each.label)
+}
+
+fn Listener.matches_of(self, number: Str) -> List<(Saved, Match)> {
+  saved = @saved_of(number)
+  matches = matching.match_all(@labels_of(number), saved.map(each => @scan_of(each)), @network)
+  List.filled_by(saved.size, i => (saved[i], matches[i]))
+}
+
+fn Listener.expected_view(self) -> View {
+  var view = View {}
+  for shipment in @shipments { view.histories[shipment.label.id] = [] }
+  for (saved, found) in numbers.flat_map(number => @matches_of(number)) {
+    view.scans[saved.upload.key] = Placed {
+      possible_times: @scan_of(saved).times,
+      candidate_ids: found.candidate_ids,
+      shipment_id: if found.outcome is :shipment(id) { id } else { none },
+      review_reason: if found.outcome is :review(reason) { reason } else { none },
+    }
+
+    :shipment(id) = found.outcome else continue
+    at = if found.happened_at is some(time) { "{(time - hour(0)) / 1h}" } else { "an unknown hour" }
+    edit history = view.histories.get(id) else panic("each shipment has a history")
+    history.push("{saved.upload.kind.name} in {depot_names[saved.upload.depot_id - 1]} at {at}")
+    history.sort()
+  }
+
+  view
+}
+
+fn Listener.expected_free_at(self, number: Str) -> Moment? {
+  latest = try @labels_of(number).last()
+  matches = @matches_of(number)
+  is_delivered = matches.any(
+    ((saved, found)) => saved.upload.kind == :delivered and found.outcome == :shipment(latest.id)
+  )
+  var quiet_from = if is_delivered { latest.registered_at } else { latest.expires_at }
+  for (saved, _) in matches { quiet_from = max(quiet_from, saved.received_at) }
+  quiet_from + day * 45
+}
+
+data Unsafe is Json { number: Text, free_at: Moment }
+
+test "after each step of a story, the server shows just what the facts so far give" (seed: u64) {
+  set_time_limit(5m)
+  _ = play(Story(seed).muddled, listener => {
+    expect listener.view() == listener.expected_view()
+
+    // A request takes a moment, so the server's times are a little after the story's.
+    listed = json.decode<List<Unsafe>>(admin().get("/unsafe-numbers").json_at("items"))
+    for number in numbers {
+      shown = listed.first_where(each => each.number == number)?.free_at
+      if listener.expected_free_at(number) is some(at) and at > scenes.now() {
+        expect shown is some(free_at) and at <= free_at < at + 1s
+      } else {
+        expect shown is none
+      }
+    }
+  })
 }
