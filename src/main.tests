@@ -6,6 +6,8 @@ import server/access_test { Customer }
 import server/db { Schema }
 import server/scenarios { TestClient, anonymous, day, kill, start }
 import server/test_db
+import ./journeys { Kind }
+import ./ledger
 import ./scenes {
   Sent, Site, add_account, add_depot, add_scanner, add_site, admin, assign, events, hour, pass,
   places, recipient_of, register, set_clock, set_travel_time, with_server,
@@ -510,12 +512,20 @@ test "the server and the database each keep a number until the same time, whatev
 type Place = leeds | paris
 type Slot = Int where 0 <= it <= 5
 
+table Number | code: Str {
+  reused     | "A1"
+  spare      | "B2"
+}
+
 type Action =
-  | dated(Place, Slot, is_second_use: Bool)
-  | undated(Place)
+  | dated(Number, Place, Slot, Kind, is_second_use: Bool)
+  | undated(Number, Place, Kind)
   | period(Place, Slot, is_far_behind: Bool)
   | remove_period(Slot)
   | travel(Slot)
+  | assign(scan_id: Slot, shipment_id: Slot)
+  | hold(scan_id: Slot)
+  | register_spare(Place)
 
 type Actions = List<Action> where it.size <= 8
 
@@ -525,9 +535,9 @@ fn World.site(self, place: Place) -> Site {
 
 fn World.act(self, key: Str, action: Action) {
   match action {
-    :dated(place, slot, is_second_use) =>
-      @site(place).scan(key, hour(slot + if is_second_use { reused } else { 0 }))
-    :undated(place) => @site(place).scan(key, none)
+    :dated(number, place, slot, kind, is_second_use) => @site(place)
+      .scan(key, hour(slot + if is_second_use { reused } else { 0 }), kind.name, number.code)
+    :undated(number, place, kind) => @site(place).scan(key, none, kind.name, number.code)
     :period(place, slot, is_far_behind) => {
       ahead_by = if is_far_behind { -1h * reused } else { 2h }
       reply = @site(place).add_period(hour(reused + slot), hour(reused + slot + 3), ahead_by)
@@ -536,14 +546,27 @@ fn World.act(self, key: Str, action: Action) {
     :remove_period(id) => expect admin().delete("/clock-periods/{id}").status() is 204 | 404
     :travel(slot) =>
       expect set_travel_time(@leeds.depot_id, @paris.depot_id, 1h * slot).status() == 204
+    :assign(scan_id, shipment_id) =>
+      expect assign(scan_id, shipment_id).status() is 204 | 400 | 404 | 409
+    :hold(scan_id) => expect admin().post("/scans/{scan_id}/hold", "").status() is 204 | 404
+    :register_spare(place) => {
+      reply = register(@bolt, "B2", @site(place).depot_id)
+      expect reply.status() == 201 or reply.text_at("code") == "number_not_free"
+    }
   }
 }
 
-// Withdrawing a ruling that was never made only matches the number afresh.
 fn expect_up_to_date() {
-  before = (admin().get("/numbers/A1/scans").body, admin().get("/unsafe-numbers").body)
-  expect admin().delete("/scans/1/ruling").status() == 204
-  expect (admin().get("/numbers/A1/scans").body, admin().get("/unsafe-numbers").body) == before
+  paths = ["/numbers/A1/scans", "/numbers/B2/scans", "/unsafe-numbers"]
+  before = paths.map(path => admin().get(path).body)
+  with db.Pool = db.new_pool(), db.Db = test_db.of_scene() {
+    db.transaction(tx => {
+      locked = ledger.lock(edit tx, ["A1", "B2"])
+      ledger.rematch(edit tx, locked)
+    })
+  }
+
+  expect paths.map(path => admin().get(path).body) == before
 }
 
 test "whatever is done, in turn or at once, no match is left out of date" (
@@ -559,8 +582,55 @@ test "whatever is done, in turn or at once, no match is left out of date" (
       for i, action in actions { world.act("{i}", action) }
     }
 
-    expect places().size == 1 + actions.count(action => action is :dated(..) | :undated(_))
+    expect places().size + places("B2").size
+      == 1 + actions.count(action => action is :dated(..) | :undated(..))
+    expect admin().get("/shipments?number=B2").int_at("items.size")
+      == min(1, actions.count(action => action is :register_spare(_)))
     expect_up_to_date()
+  })
+}
+
+test "a travel time doesn't miss a scan that's being uploaded" {
+  set_time_limit(5m)
+  with_server(() => {
+    (leeds, paris) = (add_site("Leeds"), add_site("Paris"))
+    _ = register(add_account("acme", "shipper"), "A1", leeds.depot_id)
+    set_clock(hour(2))
+    sent = Sent { key: "too soon", scanned_at: hour(1) }
+    replies = simulate(only: [:slow], () => tasks.map_index(2, i => if i == 0 {
+      paris.upload([sent])
+    } else {
+      set_travel_time(leeds.depot_id, paris.depot_id, 6h)
+    }))
+
+    // Setting the time again would repair a miss, so that's only done if it was held up too long.
+    _ = paris.upload([sent])
+    if replies[1].end is not :status(204) {
+      _ = set_travel_time(leeds.depot_id, paris.depot_id, 6h)
+    }
+
+    expect places() == ["no_fit"]
+  })
+}
+
+test "when a late scan races a reuse, either the label is refused or the scan came after it" {
+  set_time_limit(5m)
+  with_server(() => {
+    (leeds, acme) = (add_site("Leeds"), add_account("acme", "shipper"))
+    _ = register(acme, "A1")
+    set_clock(hour(0) + day * 76)
+    sent = Sent { key: "late", scanned_at: none }
+    _ = simulate(only: [:slow], () => tasks.map_index(2, i => if i == 0 {
+      leeds.upload([sent])
+    } else {
+      register(acme, "A1")
+    }))
+
+    _ = leeds.upload([sent])
+
+    // An undated scan fits just the labels that were registered before its upload.
+    is_reused = acme.get("/shipments").int_at("items.size") == 2
+    expect places() == [if is_reused { "ambiguous" } else { "1" }]
   })
 }
 

@@ -78,9 +78,8 @@ pub fn Site.upload(self, scans: [Sent]) -> Reply {
   @client.post("/scanners/{@scanner_id}/scans", json.object().put("scans", scans).finish())
 }
 
-// Uploads one scan of A1.
-pub fn Site.scan(self, key: Str, scanned_at: Moment?, kind: Str = "arrived") {
-  expect @upload([Sent { key, kind, scanned_at }]).text_at("results.0") == "saved"
+pub fn Site.scan(self, key: Str, scanned_at: Moment?, kind: Str = "arrived", number: Str = "A1") {
+  expect @upload([Sent { key, number, kind, scanned_at }]).text_at("results.0") == "saved"
 }
 
 pub fn Site.add_period(self, starts_at: Moment, ends_at: Moment, ahead_by: Duration) -> Reply {
