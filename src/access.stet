@@ -132,7 +132,7 @@ pub type Shipments {}
 
 Shipments is tables.Shared {
   name = "shipment"
-  fixed = ["number", "shipper_id"]
+  fixed = ["number", "shipper_id", "origin_id", "registered_at", "expires_at", "quiet_period"]
 }
 
 pub Shipments is row_ids.Table {

@@ -1,4 +1,5 @@
 // These tests run the real server beside an empty database, on a simulated network and clock.
+import json
 import sql
 import tasks
 import time
@@ -163,6 +164,29 @@ test "a scan is kept once, and only its own depot can upload it" {
     expect places() == ["no_fit"] and places("B2").is_empty()
     expect Site { ..leeds, client: paris.client }.upload([sent]).status() == 404
     expect Site { ..leeds, client: admin() }.upload([sent]).status() == 403
+  })
+}
+
+test "a repeat is known by its scanner and key, however its time is written" {
+  with_server(() => {
+    leeds = add_site("Leeds")
+    gate = Site { ..leeds, scanner_id: add_scanner(leeds.depot_id, "gate").int_at("id") }
+    for (site, kind, at, result) in [
+      (leeds, "arrived", "2027-03-01T08:00:00.1234567Z", "saved"),
+      (leeds, "arrived", "2027-03-01T08:00:00.1234567Z", "repeat"),
+      (leeds, "arrived", "2027-03-01T09:00:00.1234567+01:00", "repeat"),
+      (leeds, "arrived", "2027-03-01T08:00:01Z", "key_reused"),
+      (leeds, "departed", "2027-03-01T08:00:00.1234567Z", "key_reused"),
+      (gate, "arrived", "2027-03-01T08:00:00.1234567Z", "saved"),
+    ] {
+      scan =
+        json.object().put("key", "k").put("number", "A1").put("kind", kind).put("scanned_at", at)
+      reply =
+        site.client.post("/scanners/{site.scanner_id}/scans", `{"scans":[` + scan.finish() + "]\}")
+      expect reply.text_at("results.0") == result
+    }
+
+    expect places().size == 2
   })
 }
 
@@ -437,6 +461,18 @@ test "the database keeps each scan on one shipment of its number, or on the revi
     expect is_refused("update {scans} set shipment_id = 3")
     expect is_refused("delete from {scans}")
     expect not is_refused("update {scans} set shipment_id = null, review_reason = 'held'")
+  })
+}
+
+test "the database refuses a second scan with the same scanner and key" {
+  with_server(() => {
+    add_site("Leeds").scan("k", none)
+    key = each("k", "another")
+    expect is_refused("""
+      insert into {access.all_scans()} (scanner_id, depot_id, key, number, kind, received_at)
+      values (1, 1, {key}, 'A1', 'departed', now())
+      """)
+      == (key == "k")
   })
 }
 
