@@ -302,9 +302,10 @@ test "a late scan can settle an undated one that was waiting" {
 test "a travel time applies to a parcel that began at one end and was only scanned at the other" {
   with_server(() => {
     (leeds, paris) = (add_site("Leeds"), add_site("Paris"))
-    _ = register(add_account("acme", "shipper"), "A1", leeds.depot_id)
+    (origin, far_end) = if each(true, false) { (leeds, paris) } else { (paris, leeds) }
+    _ = register(add_account("acme", "shipper"), "A1", origin.depot_id)
     pass(day)
-    paris.scan("early", hour(1))
+    far_end.scan("early", hour(1))
     expect places() == ["1"]
     _ = set_travel_time(leeds.depot_id, paris.depot_id, 6h)
     expect places() == ["no_fit"]
@@ -348,6 +349,19 @@ test "a period takes a scan off the earlier shipment, and travel gives it to the
 
     _ = set_travel_time(leeds.depot_id, paris.depot_id, 6h)
     expect events(bolt.get("/shipments/2")) == ["arrived in Paris at {reused + 2}"]
+  })
+}
+
+test "a correction changes the time in a history, even if the scan stays where it is" {
+  with_server(() => {
+    World { paris, leeds, bolt, .. } = reuse_number()
+    leeds.scan("twice shown", hour(reused + 1))
+    _ = leeds.add_period(hour(reused + 5), hour(reused + 10), -6h)
+    expect events(bolt.get("/shipments/2")) == ["arrived in Leeds at an unknown hour"]
+
+    // This changes nothing about the scan but which of its times is shown.
+    _ = set_travel_time(leeds.depot_id, paris.depot_id, 6h)
+    expect events(bolt.get("/shipments/2")) == ["arrived in Leeds at {reused + 7}"]
   })
 }
 
