@@ -63,11 +63,6 @@ pub proof fn other_uses_are_ignored(
   (known, alone) = (trace_all(labels, scans, network), trace_all([label], own_scans, network))
   prove every scan in own_scans {
     admitted_times(scan, labels) == admitted_times(scan, [label])
-  } by {
-    prove every at in scan.times {
-      labels.any(each => journeys.admits(each, scan, at))
-        == [label].any(each => journeys.admits(each, scan, at))
-    }
   }
 
   same_evidence_gives_alike(
@@ -76,11 +71,6 @@ pub proof fn other_uses_are_ignored(
     known[own],
     alone[0],
   )
-  prove every k, journey in known {
-    if k != own {
-      not journey.fits(scans[i], network) and journey.shipment_id != label.id
-    }
-  }
 
   misfits_are_ignored(scans[i], known, own, network)
   alike_give_same_match(scans[i], [known[own]], alone, network)
@@ -125,8 +115,6 @@ proof fn same_evidence_gives_alike(one: Facts, other: Facts, first: Journey, sec
     journeys.may_be_delivered(at, one.label, one.scans, one.network)
       == journeys.may_be_delivered(at, other.label, other.scans, other.network)
   }
-
-  prove first.until == second.until
 }
 
 proof fn alike_answer_alike(scan: Scan, one: Journey, other: Journey, network: Network) {
@@ -137,10 +125,6 @@ proof fn alike_answer_alike(scan: Scan, one: Journey, other: Journey, network: N
 
   prove every at: Moment {
     network.is_open(one.trail, scan.depot_id, at) == network.is_open(other.trail, scan.depot_id, at)
-  }
-
-  prove every at: Moment {
-    one.allows(scan.depot_id, at, network) == other.allows(scan.depot_id, at, network)
   }
 }
 
@@ -198,5 +182,4 @@ proof fn misfits_are_ignored(scan: Scan, known: [Journey], own: Size, network: N
 
   prove known.filter(journey => journey.fits(scan, network))
     == [known[own]].filter(journey => journey.fits(scan, network))
-  prove decide(scan, known, network) == decide(scan, [known[own]], network)
 }

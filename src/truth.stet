@@ -82,7 +82,6 @@ pub proof fn no_match_is_wrong(real: Reality, index: Size, truth: Truth) {
   known = trace_all(real.labels, real.scans, real.network)
   own = real.labels.find(truth.label) else 0
   journey_allows_the_truth(real, truth, known[own])
-  prove known[own].fits(truth.scan, real.network)
   prove every i, journey in known {
     if journey.shipment_id == truth.label.id {
       journey.allows(truth.scan.depot_id, truth.at, real.network)
@@ -93,7 +92,6 @@ pub proof fn no_match_is_wrong(real: Reality, index: Size, truth: Truth) {
     journey_allows_the_truth(real, truth, journey)
   }
 
-  prove found == match_one(truth.scan, known, real.network)
   match_is_right(truth, known, known[own], real.network)
 }
 
@@ -161,20 +159,10 @@ proof fn report_is_true(real: Reality, label: Label, seen: Sighting) {
   require real.facts(label).is_reported(seen)
 
   claim any truth in real.truths { truth.label == label and truth.seen() == seen }
-
-  prove every truth in real.truths {
-    if journeys.is_sure_time(seen.at, truth.scan, label, real.labels) {
-      truth.label == label and truth.at == seen.at
-    }
-  } by {
-    sure_time_is_true(truth, seen.at, label, real.labels)
-  }
 }
 
 proof fn sure_time_is_true(truth: Truth, at: Moment, label: Label, labels: [Label]) {
   require are_apart(labels), labels.has(label), labels.has(truth.label), truth.is_recorded()
   require journeys.is_sure_time(at, truth.scan, label, labels)
   claim truth.at == at and truth.label == label
-
-  prove journeys.admits(truth.label, truth.scan, truth.at)
 }
