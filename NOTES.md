@@ -9,6 +9,8 @@ SPEC.md is a brief, so these were decided without the owner.
 - **Is a scanner believed until a supervisor says otherwise?** Yes, unless its time is impossible. A clock that's wrong by more than the quiet period can therefore put a scan on an earlier shipment, until the period is recorded or the scan is held.
 - **Is a delivery final?** Yes, until a dated scan shows that there may have been a later one. So if a parcel comes back, and its second delivery is undated or not yet uploaded, an undated scan from in between can go to the number's next shipment. Otherwise travel times would settle almost no undated scan.
 - **Who is a recipient?** Whoever has the token that the shipper got for that one shipment. Knowing a tracking number shows nothing.
+- **May a customer infer that a number has another use?** Yes, where rules 2 and 3 force it. A shipper who tries a number learns whether it's free, and a scan that fits two shipments is missing from both histories. Shipments' ids also count up, so a shipper can tell how many labels the carrier has.
+- **Does rule 5 cover a scan whose upload slips past a reuse?** Only if it has the same possible times either way. An upload's time is evidence, so an undated scan that would have been matched before the reuse can be ambiguous after it.
 
 ## Rules that must always hold
 1. Every scan is on exactly one shipment or on the review list.

@@ -48,7 +48,7 @@ Then, in another shell:
 
 ## How a scan is matched
 1. **Its time is corrected** by its scanner's clock periods. A clock that was set back showed some readings twice, so a scan can have several possible times. A scan with no reading, or an impossible one, is undated, and may be from any time before its upload.
-2. **Each shipment gets a lifetime and a trail.** Its trail is its origin, and the scans that have just one possible time and contradict no other. It lives from its registration until its label expires. If a delivery is on its trail, it lives only until the last time at which a dated scan may show it being delivered.
+2. **Each shipment gets a lifetime and a trail.** A scan is a sighting of it if the labels' dates and any ruling leave the scan just one possible time, that's in this label's dates, and the parcel could have got there from its origin. It lives from its registration until its label expires. But if a delivery is among the sightings that contradict no other, it lives only until the last time at which a dated scan may show it being delivered. Its trail is its origin, and the sightings in that lifetime that contradict no other.
 3. **A scan fits a shipment** if, at one of its possible times in that lifetime, the parcel could have been at its depot, given the travel time to and from each point on the trail.
 4. **If it fits exactly one, it goes there.** Otherwise it's on the review list as `ambiguous` or `no_fit`. Scans that put one parcel in two places are `conflicting`, and one that a supervisor has set aside is `held`.
 
@@ -80,19 +80,28 @@ A clock period or a travel time takes effect before its reply. On four cores, on
 
 ## What's proved, and what isn't
 **Proved, for every input**
-- Unless a supervisor has ruled on it, a scan goes only to a shipment that it alone fits, and one that fits two goes to review. One that fits just one goes there, unless it's marked as conflicting. A ruling always stands.
-- "Fits" means just what step 3 says, for a given lifetime, trail and travel times.
+- A scan's possible times are exactly those at which its clock showed its reading, up to its upload. One in the next five minutes counts as the upload's time.
+- Each lifetime and trail is just what step 2 says, and so are the sightings that conflict. "Fits" means just what step 3 says.
+- Unless a supervisor has ruled on it, a scan goes only to a shipment that it alone fits, and one that fits two goes to review. One that fits just one goes there, unless it's one of the conflicting sightings. A ruling always stands.
 - Without a ruling, a scan never goes to a label that was registered after its upload, nor a dated scan to a label whose dates cover none of its possible times.
-- A scan's possible times before its upload are exactly those at which its clock showed its reading, and none is after its upload.
-- The time at which a number is free is exactly as described above, given its uploads and whether it was delivered.
+- The time that's chosen for a history is one of the scan's possible times, isn't before the label, and is never chosen over another that fits the shipment. If just one fits, that's the one.
+- The order of a number's scans makes no difference to their matches.
+- The time at which a number is free is exactly as described above, given its latest label, its scans and their matches.
+- Each route that registers, uploads, corrects or rules calls for a lock on its numbers, and succeeds only after a call to match them afresh. An upload or a correction calls for its depots' locks first.
 
-**Checked by the database on every write**
-- A scan is on one shipment of its own number or on the review list, and is never deleted or stored twice.
-- A label can't be added during the last one's lifetime or quiet period.
+**Proved, under conditions**
+- No scan goes to the wrong parcel or gets a wrong time, and each goes to its own unless it's ambiguous or held (src/truth.stet). This assumes that each clock fault is recorded, no assignment is wrong, no parcel beats a travel time, and none is scanned outside its label's dates or after its last dated delivery that isn't held. It also assumes that no two of the number's labels share a moment.
+- A shipment's dated scans get the matches and times that they would if its number had no other label and no other scan (src/independence.stet). This assumes that none of them has a possible time in another label's dates, and leaves out one that's assigned to another shipment.
+
+The proofs stop at SQL. They don't show which rows a statement reads, locks or writes, or what a reply holds.
+
+**Checked by the database**
+- A scan is on one shipment of its own number or on the review list, and is never deleted, or stored twice under one scanner and key.
+- A label can't be added until its number is free. The database works that out for itself, and is tested to agree with the server.
 
 **Only tested**
-- Building the lifetimes and trails, finding conflicts, and choosing the time to show. Generated parcels, whose true movements are known, check that no scan gets the wrong shipment or time if each clock fault is recorded.
-- Loading and saving, and that matches stay up to date through corrections, races and crashes.
-- Who may see what, including that a recipient sees only their own shipment.
+- Loading and saving, and finding the numbers that a correction affects. Drawn stories of labels, scans, deliveries, corrections and rulings are told to two servers in different orders, and checked against plain lists after each step (src/stories.tests).
+- That matches stay up to date, and a repeated scan is kept once, through races and crashes.
+- Who may see what. A shipper and a recipient try every route, and get the same replies and refusals whether or not their number has an earlier or a later use (src/privacy.tests). NOTES.md's questions say what they can still infer.
 
 NOTES.md has the rules, and the questions that the spec leaves open.
