@@ -299,6 +299,22 @@ test "a late scan can settle an undated one that was waiting" {
   })
 }
 
+test "a parcel that's seen after its delivery isn't ruled out by that delivery" {
+  with_server(() => {
+    World { leeds, paris, bolt, .. } = reuse_number()
+    _ = set_travel_time(leeds.depot_id, paris.depot_id, 6h)
+    paris.scan("came back", hour(48))
+    if each(false, true) { expect assign(2, 1).status() == 204 }
+    paris.scan("undated", none, "departed")
+    expect places()[2] == "ambiguous"
+    expect events(recipient_of(bolt, 2).get("/parcel")).is_empty()
+
+    // If that sighting was a mistake, the delivery stands.
+    expect admin().post("/scans/2/hold", "").status() == 204
+    expect places() == ["1", "held", "2"]
+  })
+}
+
 test "a travel time applies to a parcel that began at one end and was only scanned at the other" {
   with_server(() => {
     (leeds, paris) = (add_site("Leeds"), add_site("Paris"))
