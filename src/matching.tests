@@ -98,6 +98,15 @@ fn Fault.period(self) -> Period {
   Period { from: hour(@from), until: hour(@from + @length), ahead_by: 1h * (@offset + @skip.hours) }
 }
 
+fn Trip.label(self, id: Int) -> Label {
+  Label {
+    id,
+    origin_id: @origin_id,
+    registered_at: hour(200 * id),
+    expires_at: hour(200 * id + 100),
+  }
+}
+
 fn Trip.truths(self, label: Label, periods: [Period]) -> List<Truth> {
   var truths = List<Truth>(), at = label.registered_at, depot_id: Int = @origin_id
 
@@ -135,13 +144,7 @@ test "if every fault is recorded, no scan gets the wrong shipment or time" (
   periods: List<Period> = if fault is some(recorded) { [recorded.period()] } else { [] }
   var labels = List<Label>(), truths = List<Truth>()
   for id, trip in trips {
-    label = Label {
-      id,
-      origin_id: trip.origin_id,
-      registered_at: hour(200 * id),
-      expires_at: hour(200 * id + 100),
-    }
-
+    label = trip.label(id)
     labels.push(label)
     truths.append(trip.truths(label, periods))
   }
@@ -159,6 +162,32 @@ test "if every fault is recorded, no scan gets the wrong shipment or time" (
     }
 
     if found[index].happened_at is some(at) { expect at == truth.at }
+  }
+}
+
+// Each trip's scans may be deliveries, in any order. Then the parcel is seen once more, at its
+// label's last hour.
+fn Trip.truths_of_return(self, label: Label) -> List<Truth> {
+  var truths = @truths(label, [])
+  for index, stop in @stops {
+    if stop.is_misdelivery { truths[index].scan.kind = :delivered }
+  }
+
+  at = label.expires_at
+  scan = Scan { depot_id: @origin_id, kind: :arrived, times: [at], received_at: at }
+  truths.push(Truth { scan, label, at })
+  truths
+}
+
+test "if a parcel is known to have come back, none of its scans goes to another" (trips: Trips) {
+  labels = List.filled_by(trips.size, id => trips[id].label(id))
+  truths = labels.flat_map(label => trips[label.id].truths_of_return(label))
+  scans = truths.map(truth => truth.scan)
+  expect Reality { labels, scans, truths, network }.is_as_told()
+  for index, found in match_all(labels, scans, network) {
+    truth = truths[index]
+    if found.outcome is :shipment(id) { expect id == truth.label.id }
+    expect found.candidate_ids.has(truth.label.id)
   }
 }
 

@@ -49,10 +49,28 @@ fn Reality.keeps_travel_times(self) -> Bool {
   })
 }
 
-// No parcel was scanned after its last dated delivery.
+fn Reality.has_dated_delivery(self, label: Label) -> Bool {
+  @truths.any(truth => truth.label == label and truth.is_dated_delivery())
+}
+
+// Whether a scan that isn't held shows, with no doubt about its time, that the parcel was still on
+// its way after every delivery that the scans could mean.
+fn Reality.shows_return(self, label: Label) -> Bool {
+  @has_dated_delivery(label) and @truths.any(back => {
+    back.label == label
+      and back.scan.times.size == 1
+      and back.scan.ruling != some(:held)
+      and @scans.all(scan => {
+        scan.kind != :delivered or scan.times.all(at => at < back.at or at > label.expires_at)
+      })
+  })
+}
+
+// No parcel was scanned after its last dated delivery, unless a scan shows that it came back.
 fn Reality.ends_at_deliveries(self) -> Bool {
   @truths.all(one => {
-    not @truths.any(other => other.label == one.label and other.is_dated_delivery())
+    not @has_dated_delivery(one.label)
+      or @shows_return(one.label)
       or @truths.any(
         last => last.label == one.label and last.is_dated_delivery() and one.at <= last.at
       )
@@ -64,10 +82,13 @@ pub fn Reality.is_as_told(self) -> Bool {
   are_apart(@labels) and @is_recorded() and @keeps_travel_times() and @ends_at_deliveries()
 }
 
-// The scan went to its own shipment, unless it's held or fits another too. Any time shown is right.
-pub spec fn Truth.agrees_with(self, found: Match) -> Bool {
+// The scan went to its own shipment, unless it's held, it fits another too, or its parcel came
+// back. Any time shown is right.
+pub spec fn Truth.agrees_with(self, found: Match, has_come_back: Bool) -> Bool {
   found.candidate_ids.has(@label.id)
-    and (found.outcome == :shipment(@label.id) or found.outcome is :review(:ambiguous | :held))
+    and (found.outcome == :shipment(@label.id)
+      or found.outcome is :review(:ambiguous | :held)
+      or (has_come_back and found.outcome is :review(:conflicting)))
     and (found.happened_at is none or found.happened_at == @at)
 }
 
@@ -77,7 +98,7 @@ pub proof fn no_match_is_wrong(real: Reality, index: Size, truth: Truth) {
   require index < real.scans.size, real.scans[index] == truth.scan
 
   spec found = match_all(real.labels, real.scans, real.network)[index]
-  claim truth.agrees_with(found)
+  claim truth.agrees_with(found, real.shows_return(truth.label))
 
   known = trace_all(real.labels, real.scans, real.network)
   own = real.labels.find(truth.label) else 0
@@ -112,7 +133,7 @@ proof fn match_is_right(truth: Truth, known: [Journey], own: Journey, network: N
     }
   }
 
-  claim truth.agrees_with(match_one(truth.scan, known, network))
+  claim truth.agrees_with(match_one(truth.scan, known, network), false)
 }
 
 // A lifetime never ends too soon, and a trail never has a sighting too many.
