@@ -7,7 +7,7 @@ SPEC.md is a brief, so these were decided without the owner.
 - **Does a late scan restart the quiet period?** Yes. It's counted from uploads and not from scanners' clocks, so no later correction of a clock can show that a number was reused too soon.
 - **Is there a limit on how late an upload can be?** None is assumed. So an undated scan on a reused number goes to review unless travel times rule out every shipment but one. A limit would shorten the review list, but would give a scan that broke it to the wrong recipient.
 - **Is a scanner believed until a supervisor says otherwise?** Yes, unless its time is impossible. A clock that's wrong by more than the quiet period can therefore put a scan on an earlier shipment, until the period is recorded or the scan is held.
-- **Is a delivery final?** Yes, until a dated scan shows that there may have been a later one. So if a parcel comes back, and its second delivery is undated or not yet uploaded, an undated scan from in between can go to the number's next shipment. Otherwise travel times would settle almost no undated scan.
+- **Is a delivery final?** Yes, until a dated scan within the label's dates shows the parcel after it. So if a parcel comes back, and every such scan is undated or not yet uploaded, an undated one can go to the number's next shipment. Otherwise travel times would settle almost no undated scan.
 - **Who is a recipient?** Whoever has the token that the shipper got for that one shipment. Knowing a tracking number shows nothing.
 - **May a customer infer that a number has another use?** Yes, where rules 2 and 3 force it. A shipper who tries a number learns whether it's free, and a scan that fits two shipments is missing from both histories. Shipments' ids also count up, so a shipper can tell how many labels the carrier has.
 - **Does rule 5 cover a scan whose upload slips past a reuse?** Only if it has the same possible times either way. An upload's time is evidence, so an undated scan that would have been matched before the reuse can be ambiguous after it.
@@ -28,7 +28,7 @@ SPEC.md is a brief, so these were decided without the owner.
 - A dated scan after a lifetime fits nothing. A delivery that's disputed, or has several possible times, can lengthen a lifetime and never shortens it. An undated delivery does neither, but does count as a delivery for the status and the quiet period.
 - A history has a null time for a scan that's undated or has more than one possible time, and lists those last.
 - A supervisor may assign a scan to a shipment that it doesn't fit, but not to a reuse that was registered after the scan's upload.
-- A held scan isn't evidence about any other. An assigned one is, so scans that contradict it stay in review.
+- A held scan isn't evidence about any other. An assigned one is, if it's a sighting, so other sightings that contradict it stay in review.
 - Scans of a number that has no label wait in review, and don't stop its first label. A supervisor can then assign them.
 - Scans on the review list don't keep a number from reuse once it has been quiet. A repeated upload doesn't restart the quiet period.
 - A shipper who's refused a number isn't told when it will be free, and a depot isn't told where its scans were matched.

@@ -48,9 +48,9 @@ Then, in another shell:
 
 ## How a scan is matched
 1. **Its time is corrected** by its scanner's clock periods. A clock that was set back showed some readings twice, so a scan can have several possible times. A scan with no reading, or an impossible one, is undated, and may be from any time before its upload.
-2. **Each shipment gets a lifetime and a trail.** A scan is a sighting of it if the labels' dates and any ruling leave the scan just one possible time, that's in this label's dates, and the parcel could have got there from its origin. It lives from its registration until its label expires. But if a delivery is among the sightings that contradict no other, it lives only until the last time at which a dated scan may show it being delivered. Its trail is its origin, and the sightings in that lifetime that contradict no other.
+2. **Each shipment gets a lifetime and a trail.** A scan is a sighting of it if the labels' dates and any ruling leave the scan just one possible time, that's in this label's dates, and the parcel could have got there from its origin. It lives from its registration until its label expires. But if a delivery is among the sightings that contradict no other, it lives only until the last time at which a dated scan may show it being delivered. A sighting after that shows that it may have come back, so it then lives until its label expires after all. Its trail is its origin, and the sightings up to that delivery that contradict no other.
 3. **A scan fits a shipment** if, at one of its possible times in that lifetime, the parcel could have been at its depot, given the travel time to and from each point on the trail.
-4. **If it fits exactly one, it goes there.** Otherwise it's on the review list as `ambiguous` or `no_fit`. Scans that put one parcel in two places are `conflicting`, and one that a supervisor has set aside is `held`.
+4. **If it fits exactly one, it goes there.** Otherwise it's on the review list as `ambiguous` or `no_fit`. Scans that put one parcel in two places, or that only fit it after its delivery, are `conflicting`, and one that a supervisor has set aside is `held`.
 
 A number is matched afresh whenever something about it changes. It's free again once its label has expired, and a quiet period has passed since its registration and its last upload. If its parcel was never delivered, the quiet period can't start before the label expires.
 
@@ -81,8 +81,8 @@ A clock period or a travel time takes effect before its reply. On four cores, on
 ## What's proved, and what isn't
 **Proved, for every input**
 - A scan's possible times are exactly those at which its clock showed its reading, up to its upload. One in the next five minutes counts as the upload's time.
-- Each lifetime and trail is just what step 2 says, and so are the sightings that conflict. "Fits" means just what step 3 says.
-- Unless a supervisor has ruled on it, a scan goes only to a shipment that it alone fits, and one that fits two goes to review. One that fits just one goes there, unless it's one of the conflicting sightings. A ruling always stands.
+- Each lifetime and trail is just what step 2 says, and which scans conflict is just what step 4 says. "Fits" means just what step 3 says.
+- Unless a supervisor has ruled on it, a scan goes only to a shipment that it alone fits, and one that fits two goes to review. One that fits just one goes there, unless it's conflicting. A ruling always stands.
 - Without a ruling, a scan never goes to a label that was registered after its upload, nor a dated scan to a label whose dates cover none of its possible times.
 - The time that's chosen for a history is one of the scan's possible times, isn't before the label, and is never chosen over another that fits the shipment. If just one fits, that's the one.
 - The order of a number's scans makes no difference to their matches.
@@ -90,7 +90,7 @@ A clock period or a travel time takes effect before its reply. On four cores, on
 - Each route that registers, uploads, corrects or rules calls for a lock on its numbers, and succeeds only after a call to match them afresh. An upload or a correction calls for its depots' locks first.
 
 **Proved, under conditions**
-- No scan goes to the wrong parcel or gets a wrong time, and each goes to its own unless it's ambiguous or held (src/truth.stet). This assumes that each clock fault is recorded, no assignment is wrong, no parcel beats a travel time, and none is scanned outside its label's dates or after its last dated delivery that isn't held. It also assumes that no two of the number's labels share a moment.
+- No scan goes to the wrong parcel or gets a wrong time, and each goes to its own unless it's ambiguous, it's held or its parcel came back (src/truth.stet). This assumes that each clock fault is recorded, no assignment is wrong, no parcel beats a travel time, and none is scanned outside its label's dates. If one is scanned after its last dated delivery, a scan with one possible time has to show it, and not be held. It also assumes that no two of the number's labels share a moment.
 - A shipment's dated scans get the matches and times that they would if its number had no other label and no other scan (src/independence.stet). This assumes that none of them has a possible time in another label's dates, and leaves out one that's assigned to another shipment.
 
 The proofs stop at SQL. They don't show which rows a statement reads, locks or writes, or what a reply holds.

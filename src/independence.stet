@@ -83,6 +83,7 @@ spec fn are_alike(one: Journey, other: Journey) -> Bool {
   one.shipment_id == other.shipment_id
     and one.from == other.from
     and one.until == other.until
+    and one.sure_until == other.sure_until
     and every seen: Sighting {
       one.trail.has(seen) == other.trail.has(seen)
         and one.disputed.has(seen) == other.disputed.has(seen)
@@ -120,7 +121,7 @@ proof fn same_evidence_gives_alike(one: Facts, other: Facts, first: Journey, sec
 proof fn alike_answer_alike(scan: Scan, one: Journey, other: Journey, network: Network) {
   require are_alike(one, other)
   claim one.fits(scan, network) == other.fits(scan, network)
-  claim one.disputes(scan) == other.disputes(scan)
+  claim one.disputes(scan, network) == other.disputes(scan, network)
   claim time_on(one, scan, network) == time_on(other, scan, network)
 
   prove every at: Moment {
@@ -151,7 +152,7 @@ proof fn alike_give_same_match(scan: Scan, one: [Journey], other: [Journey], net
 
   prove every k in 0..one.size {
     one[k].fits(scan, network) == other[k].fits(scan, network)
-      and one[k].disputes(scan) == other[k].disputes(scan)
+      and one[k].disputes(scan, network) == other[k].disputes(scan, network)
       and time_on(one[k], scan, network) == time_on(other[k], scan, network)
   } by {
     alike_answer_alike(scan, one[k], other[k], network)

@@ -48,12 +48,15 @@ fn Scan.sure_time(self, label: Label, labels: [Label]) -> Moment? {
   if @may_join(label) and label.covers(at) { at } else { none }
 }
 
-// What's known of one shipment. It lives from `from` to `until`. `disputed` has the sightings that
-// contradict each other, which are kept out of `trail` because nothing says which is wrong.
+// What's known of one shipment. It lives from `from` to `until`. `sure_until` is the same, unless
+// the parcel was seen after its delivery, and is then that delivery's time. `disputed` has the
+// sightings that contradict each other, which are kept out of `trail` because nothing says which is
+// wrong.
 pub data Journey {
   shipment_id: Int,
   from: Moment,
   until: Moment,
+  sure_until: Moment,
   trail: List<Sighting>,
   disputed: List<Sighting>,
 }
@@ -105,11 +108,14 @@ pub fn trace(label: Label, labels: [Label], scans: [Scan], network: Network) -> 
   prove is_delivered == facts.is_surely_delivered()
   last_delivery = possible_deliveries(label, scans, network).max()
   prove if is_delivered { last_delivery is not none }
-  until = if is_delivered and last_delivery is some(at) { at } else { label.expires_at }
-  var trail = agreed.filter(seen => seen.at <= until)
+  sure_until = if is_delivered and last_delivery is some(at) { at } else { label.expires_at }
+
+  // A parcel that's seen after its delivery may have come back, and gone anywhere since.
+  until = if reports.any(seen => seen.at > sure_until) { label.expires_at } else { sure_until }
+  var trail = agreed.filter(seen => seen.at <= sure_until)
   trail.push(label.start())
   trail.sort_by(seen => seen.at)
-  Journey { shipment_id: label.id, from: label.registered_at, until, trail, disputed }
+  Journey { shipment_id: label.id, from: label.registered_at, until, sure_until, trail, disputed }
 }
 
 // Whether the parcel could have been at the depot at that time.
@@ -127,19 +133,33 @@ pub fn Journey.fits(self, scan: Scan, network: Network) -> Bool {
       and network.is_open(@trail, scan.depot_id, at)
   }
 
+  @fits_by(@until, scan, network)
+}
+
+// Whether it fits at some time up to `last`.
+pub fn Journey.fits_by(self, last: Moment, scan: Scan, network: Network) -> Bool {
+  claim result == any at: Moment {
+    (if scan.times.is_empty() { at <= scan.received_at } else { scan.times.has(at) })
+      and @from <= at <= min(last, @until)
+      and network.is_open(@trail, scan.depot_id, at)
+  }
+
   if scan.times.is_empty() {
-    network.allows_visit(@trail, scan.depot_id, @from, min(@until, scan.received_at))
+    network.allows_visit(@trail, scan.depot_id, @from, min(min(last, @until), scan.received_at))
   } else {
-    scan.times.any(at => @allows(scan.depot_id, at, network))
+    scan.times.any(at => at <= last and @allows(scan.depot_id, at, network))
   }
 }
 
-// Whether the scan may be one of the sightings that contradict each other.
-pub fn Journey.disputes(self, scan: Scan) -> Bool {
+// Whether the scan may be one of the sightings that contradict each other, or can only be of this
+// parcel if it came back from its delivery.
+pub fn Journey.disputes(self, scan: Scan, network: Network) -> Bool {
   claim result
-    == any seen in @disputed { seen.depot_id == scan.depot_id and scan.times.has(seen.at) }
+    == ((any seen in @disputed { seen.depot_id == scan.depot_id and scan.times.has(seen.at) })
+      or (@sure_until < @until and not @fits_by(@sure_until, scan, network)))
 
   scan.times.any(at => @disputed.has(Sighting { depot_id: scan.depot_id, at }))
+    or (@sure_until < @until and not @fits_by(@sure_until, scan, network))
 }
 
 // ## The claims' terms
@@ -198,20 +218,24 @@ pub spec fn Facts.is_surely_delivered(self) -> Bool {
   }
 }
 
-// A parcel that was surely delivered lives until the last time at which it may have been. Any other
-// lives until its label expires.
-pub spec fn Facts.ends_life_at(self, until: Moment) -> Bool {
+// A parcel that was surely delivered is on its way until the last time at which it may have been.
+// Any other is until its label expires.
+pub spec fn Facts.ends_way_at(self, until: Moment) -> Bool {
   if not @is_surely_delivered() { return until == @label.expires_at }
   may_be_delivered(until, @label, @scans, @network) and every at: Moment {
     if may_be_delivered(at, @label, @scans, @network) { at <= until }
   }
 }
 
+pub spec fn Facts.is_seen_after(self, at: Moment) -> Bool {
+  any seen: Sighting { @is_reported(seen) and seen.at > at }
+}
+
 // Whether the journey has just the lifetime, the trail and the disputes that these facts give it.
 pub spec fn Facts.lead_to(self, journey: Journey) -> Bool {
   has_trail = every seen: Sighting {
     journey.trail.has(seen)
-      == (seen == origin(@label) or (@is_agreed(seen) and seen.at <= journey.until))
+      == (seen == origin(@label) or (@is_agreed(seen) and seen.at <= journey.sure_until))
   }
 
   has_disputes = every seen: Sighting {
@@ -220,8 +244,10 @@ pub spec fn Facts.lead_to(self, journey: Journey) -> Bool {
 
   journey.shipment_id == @label.id
     and journey.from == @label.registered_at
-    and journey.until <= @label.expires_at
-    and @ends_life_at(journey.until)
+    and journey.sure_until <= journey.until <= @label.expires_at
+    and @ends_way_at(journey.sure_until)
+    and journey.until
+      == (if @is_seen_after(journey.sure_until) { @label.expires_at } else { journey.sure_until })
     and has_trail
     and has_disputes
 }

@@ -8,9 +8,11 @@ test "a trail starts at the origin, and has the shipment's own dated scans in or
   expect first_journey(scans).until == first.expires_at
 }
 
-test "a lifetime ends at the last delivery" {
+test "a lifetime ends at the last delivery, unless the parcel is seen after it" {
   scans = [scan_at(york, [9], :delivered), scan_at(york, [5], :delivered), scan_at(leeds, [20])]
-  expect first_journey(scans).until == hour(9)
+  expect first_journey(scans[..2]).until == hour(9)
+  expect first_journey(scans).sure_until == hour(9)
+  expect first_journey(scans).until == first.expires_at
   expect first_journey(scans).trail == [seen(leeds, 0), seen(york, 5), seen(york, 9)]
 }
 

@@ -147,9 +147,10 @@ test "a late scan goes to the earlier shipment, and one that fits both or neithe
     leeds.scan("late", hour(2))
     leeds.scan("new", hour(reused + 20))
     leeds.scan("undated", none)
-    leeds.scan("between", hour(100))
-    expect places() == ["1", "1", "2", "ambiguous", "no_fit"]
-    expect admin().get("/review").int_at("items.size") == 2
+    leeds.scan("after the delivery", hour(100))
+    leeds.scan("between", hour(24 * 40))
+    expect places() == ["1", "1", "2", "ambiguous", "conflicting", "no_fit"]
+    expect admin().get("/review").int_at("items.size") == 3
     expect admin().get("/review?reason=ambiguous").json_at("items.0.candidate_ids") == "[1,2]"
   })
 }

@@ -24,12 +24,15 @@ pub fn decide(scan: Scan, known: [Journey], network: Network) -> Outcome {
   claim if scan.ruling is none {
     match result {
       :shipment(id) => fit_count == 1 and any journey in known {
-        journey.shipment_id == id and journey.fits(scan, network) and not journey.disputes(scan)
+        journey.shipment_id == id
+          and journey.fits(scan, network)
+          and not journey.disputes(scan, network)
       }
       :review(:ambiguous) => fit_count > 1
       :review(:no_fit) => fit_count == 0
-      :review(:conflicting) => fit_count == 1
-        and any journey in known { journey.fits(scan, network) and journey.disputes(scan) }
+      :review(:conflicting) => fit_count == 1 and any journey in known {
+        journey.fits(scan, network) and journey.disputes(scan, network)
+      }
       :review(:held) => false
     }
   }
@@ -46,7 +49,7 @@ pub fn decide(scan: Scan, known: [Journey], network: Network) -> Outcome {
     some(:held) => :review(:held)
     none => match known.filter(journey => journey.fits(scan, network)) {
       [] => :review(:no_fit)
-      [only] => if only.disputes(scan) {
+      [only] => if only.disputes(scan, network) {
         :review(:conflicting)
       } else {
         :shipment(only.shipment_id)

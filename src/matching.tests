@@ -12,9 +12,21 @@ test "a late scan goes to the shipment that was alive at its time" {
   expect outcomes([scan_at(leeds, [each(-1, 101, 199, 301)])]) == [:review(:no_fit)]
 }
 
-test "a scan after the delivery fits nothing" {
+test "a scan after the delivery waits in review" {
   expect outcomes([scan_at(york, [5], :delivered), scan_at(york, [6])])
+    == [:shipment(1), :review(:conflicting)]
+  expect outcomes([scan_at(york, [5], :delivered), scan_at(york, [6, 7])])
     == [:shipment(1), :review(:no_fit)]
+}
+
+test "a parcel's return can put a scan in review, but never gives it one" {
+  known = [scan_at(york, [5], :delivered), scan_at(leeds, [20])]
+  before_reuse = Scan { ..scan_at(paris, []), received_at: hour(199) }
+  expect outcomes(known + [each(scan_at(paris, []), scan_at(paris, [30, 230]))])[2]
+    == :review(:ambiguous)
+  expect outcomes(known + [each(before_reuse, scan_at(paris, [30, 31]))])[2]
+    == :review(:conflicting)
+  expect outcomes(known + [scan_at(york, [2])])[2] == :shipment(1)
 }
 
 test "a scan that fits both shipments goes to review, with both as candidates" {

@@ -98,7 +98,8 @@ pub proof fn no_match_is_wrong(real: Reality, index: Size, truth: Truth) {
   require index < real.scans.size, real.scans[index] == truth.scan
 
   spec found = match_all(real.labels, real.scans, real.network)[index]
-  claim truth.agrees_with(found, real.shows_return(truth.label))
+  spec has_come_back = real.shows_return(truth.label)
+  claim truth.agrees_with(found, has_come_back)
 
   known = trace_all(real.labels, real.scans, real.network)
   own = real.labels.find(truth.label) else 0
@@ -106,14 +107,14 @@ pub proof fn no_match_is_wrong(real: Reality, index: Size, truth: Truth) {
   prove every i, journey in known {
     if journey.shipment_id == truth.label.id {
       journey.allows(truth.scan.depot_id, truth.at, real.network)
-        and not journey.disputes(truth.scan)
+        and (has_come_back or not journey.disputes(truth.scan, real.network))
     }
   } by {
     prove real.labels[i] == truth.label
     journey_allows_the_truth(real, truth, journey)
   }
 
-  match_is_right(truth, known, known[own], real.network)
+  match_is_right(truth, known, known[own], real.network, has_come_back)
 }
 
 // ## Lemmas
@@ -122,18 +123,25 @@ spec fn Reality.facts(self, label: Label) -> Facts {
   Facts { label, labels: @labels, scans: @scans, network: @network }
 }
 
-proof fn match_is_right(truth: Truth, known: [Journey], own: Journey, network: Network) {
+proof fn match_is_right(
+  truth: Truth,
+  known: [Journey],
+  own: Journey,
+  network: Network,
+  has_come_back: Bool,
+) {
   require known.has(own),
     own.shipment_id == truth.label.id,
     own.fits(truth.scan, network),
     truth.is_recorded()
   require every journey in known {
     if journey.shipment_id == truth.label.id {
-      journey.allows(truth.scan.depot_id, truth.at, network) and not journey.disputes(truth.scan)
+      journey.allows(truth.scan.depot_id, truth.at, network)
+        and (has_come_back or not journey.disputes(truth.scan, network))
     }
   }
 
-  claim truth.agrees_with(match_one(truth.scan, known, network), false)
+  claim truth.agrees_with(match_one(truth.scan, known, network), has_come_back)
 }
 
 // A lifetime never ends too soon, and a trail never has a sighting too many.
@@ -145,6 +153,7 @@ proof fn journey_allows_the_truth(real: Reality, truth: Truth, journey: Journey)
   claim journey.from <= truth.at <= journey.until
   claim real.network.is_open(journey.trail, truth.scan.depot_id, truth.at)
   claim every seen: Sighting { not journey.disputed.has(seen) }
+  claim real.shows_return(truth.label) or journey.sure_until == journey.until
 
   prove every seen: Sighting {
     if facts.is_reported(seen) {
@@ -172,6 +181,22 @@ proof fn journey_allows_the_truth(real: Reality, truth: Truth, journey: Journey)
         journeys.may_be_delivered(last.at, truth.label, real.scans, real.network)
       }
     }
+
+    if real.shows_return(truth.label) { return_is_seen(real, truth.label, journey.sure_until) }
+  }
+}
+
+proof fn return_is_seen(real: Reality, label: Label, delivered_at: Moment) {
+  require real.is_recorded(), real.keeps_travel_times(), real.shows_return(label)
+  require journeys.may_be_delivered(delivered_at, label, real.scans, real.network)
+  claim real.facts(label).is_seen_after(delivered_at)
+
+  prove every back in real.truths {
+    if back.label == label and back.scan.times.size == 1 and back.scan.ruling != some(:held) {
+      real.facts(label).is_reported(back.seen())
+    }
+  } by {
+    prove journeys.is_sure_time(back.at, back.scan, label, real.labels)
   }
 }
 
