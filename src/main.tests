@@ -574,6 +574,37 @@ test "the server and the database each keep a number until the same time, whatev
   })
 }
 
+// ## Upgrades
+
+// An earlier build gave the last scan to shipment 2, though shipment 1's parcel had come back.
+const old_rows: List<Sql> = [
+  """
+    insert into depot (name) values ('Leeds'), ('Paris');
+    insert into scanner (depot_id, name) values (1, 'dock'), (2, 'dock');
+    insert into travel_time values (1, 2, 360);
+    insert into tracking_number (number) values ('A1');
+    insert into shipment
+      (number, shipper_id, origin_id, destination_id, registered_at, expires_at, quiet_period)
+    values
+      ('A1', 1, 1, 1, '2026-12-01Z', '2026-12-31Z', '45 days'),
+      ('A1', 1, 2, 1, '2027-02-20Z', '2027-03-22Z', '45 days')
+    """,
+  """
+    insert into scan
+      (scanner_id, depot_id, key, number, kind, scanned_at, received_at, shipment_id, review_reason)
+    values
+      (1, 1, 'a', 'A1', 'delivered', '2026-12-01 04:00Z', '2026-12-02Z', 1, null),
+      (2, 2, 'b', 'A1', 'arrived', '2026-12-03Z', '2026-12-04Z', null, 'no_fit'),
+      (2, 2, 'c', 'A1', 'departed', null, '2027-02-22Z', 2, null)
+    """,
+]
+
+test "matches that were stored under older rules are redone before anyone sees them" {
+  test_db.run(main, database.Migrations.steps[..16], inserts: old_rows, () => {
+    expect places() == ["1", "conflicting", "ambiguous"]
+  })
+}
+
 // ## The whole server
 
 type Place = leeds | paris
