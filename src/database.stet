@@ -182,5 +182,19 @@ pub Migrations is db.Schema {
         """,
     ),
     db_rules.drop("reused_after_quiet_period"),
+    // A step that comes with a change to the rules lists the numbers that it may affect here, and
+    // they're matched afresh before the server starts.
+    db.step(
+      "create_stale_number",
+      `create table stale_number (number text collate "C" primary key references tracking_number)`,
+    ),
+    db.step(
+      "rematch_after_deliveries",
+      """
+        insert into stale_number
+        select distinct number from scan
+        where (review_reason is not null or ruled_by is not null or cardinality(possible_times) > 1)
+        """,
+    ),
   ]
 }

@@ -153,6 +153,19 @@ pub fn rematch(edit tx: Tx, locked: Locked) {
   }
 }
 
+// Matches afresh the numbers that a migration listed. If it's stopped, the next start carries on.
+pub fn rematch_stale() {
+  loop {
+    numbers = db.all<Text>("select number from stale_number order by number limit 500")
+    if numbers.is_empty() { return }
+    db.transaction(tx => {
+      locked = lock(edit tx, numbers)
+      rematch(edit tx, locked)
+      tx.execute("delete from stale_number where number = any({numbers})")
+    })
+  }
+}
+
 // Splits the numbers so that only a few thousand scans are loaded, or matched without a wait, at a
 // time. A number that has more than `max_scans` is a batch by itself.
 fn batches(counts: [Count], max_scans: Int) -> List<List<Text>> {

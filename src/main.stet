@@ -14,6 +14,7 @@ import ./clock_periods
 import ./database
 import ./depots
 import ./histories
+import ./ledger
 import ./review
 import ./scanners
 import ./shipments
@@ -51,6 +52,7 @@ pub fn main() {
   // conflict. Writers take locks instead (ledger.stet).
   var opened = db.open_from_settings(db.all_read_committed())
   opened.migrate<database.Migrations>()
+  with Db = opened { ledger.rematch_stale() }
 
   // Uploads that wait behind a long correction mustn't keep every connection from other depots.
   opened.lock_timeout = 10s

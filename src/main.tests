@@ -602,6 +602,7 @@ const old_rows: List<Sql> = [
 test "matches that were stored under older rules are redone before anyone sees them" {
   test_db.run(main, database.Migrations.steps[..16], inserts: old_rows, () => {
     expect places() == ["1", "conflicting", "ambiguous"]
+    expect test_db.rows("select number from stale_number").is_empty()
   })
 }
 
