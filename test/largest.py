@@ -169,11 +169,12 @@ def reuse(shipper, site):
     assert review_size() == 1
 
 
-with server():
-    shipper = account("shipper")
-    sites = [Site(name) for name in ("Leeds", "York", "Paris", "Lyon")]
-    many_numbers(shipper, sites)
-    full_numbers(shipper, sites)
+if __name__ == "__main__":
+    with server():
+        shipper = account("shipper")
+        sites = [Site(name) for name in ("Leeds", "York", "Paris", "Lyon")]
+        many_numbers(shipper, sites)
+        full_numbers(shipper, sites)
 
-with server(LABEL_LIFETIME="1s", QUIET_PERIOD="1s"):
-    reuse(shipper, sites[2])
+    with server(LABEL_LIFETIME="1s", QUIET_PERIOD="1s"):
+        reuse(shipper, sites[2])
