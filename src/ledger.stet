@@ -34,8 +34,13 @@ pub spec fn has_rematched() -> Bool {
   lock returned _ and after lock(_, _) returned locked { rematch(_, locked) returned _ }
 }
 
+// However many numbers a change affects, it only works on this many at a time.
+const batch_size = 500
+
 // Adds the numbers that are new. They're locked in order, so that two callers can't deadlock.
 pub fn lock(edit tx: Tx, numbers: [Text]) -> Locked {
+  proved require numbers.size <= batch_size
+
   sorted = Set.of(numbers).keys().sorted()
   tx.execute("""
     insert into tracking_number (number) select unnest({sorted}::text[]) on conflict do nothing
