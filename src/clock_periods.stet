@@ -50,7 +50,7 @@ fn add_period(supervisor: Supervisor, edit tx: Tx, id: Int, new: NewPeriod) -> C
     any find_scanner returned found { ledger.has_locked_depot(found.depot_id) }
   }
 
-  claim if succeeds { ledger.has_rematched() }
+  claim if succeeds { ledger.rematch_all returned _ }
 
   error.check(new.starts_at < new.ends_at, "A period has to end after it starts.")
   scanner = find_scanner(supervisor, edit tx, id)
@@ -78,7 +78,7 @@ fn remove_period(supervisor: Supervisor, edit tx: Tx, id: Int) {
     any find_scanner returned found { ledger.has_locked_depot(found.depot_id) }
   }
 
-  claim if succeeds { ledger.has_rematched() }
+  claim if succeeds { ledger.rematch_all returned _ }
 
   period = error.found(tx.one<Period>("select * from clock_period where id = {id}"))
   scanner = find_scanner(supervisor, edit tx, period.scanner_id)
@@ -91,12 +91,11 @@ fn remove_period(supervisor: Supervisor, edit tx: Tx, id: Int) {
 // right clock would have shown.
 fn rematch_affected(supervisor: Supervisor, edit tx: Tx, period: Period) {
   ahead_by = 1s * period.ahead_by_seconds
-  numbers = tx.all<Text>("""
+  affected: sql.Rows<ledger.Affected> = """
     select distinct number from {access.scans_for(supervisor)}
     where scanner_id = {period.scanner_id} and (
       scanned_at between {period.starts_at} and {period.ends_at}
       or scanned_at between {period.starts_at + ahead_by} and {period.ends_at + ahead_by})
-    """)
-  locked = ledger.lock(edit tx, numbers)
-  ledger.rematch(edit tx, locked)
+    """
+  ledger.rematch_all(edit tx, affected)
 }

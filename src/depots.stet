@@ -49,11 +49,11 @@ fn list_travel_times(_: Supervisor, paging: Paging) -> Page<TravelTime> {
 }
 
 fn set_travel_time(supervisor: Supervisor, edit tx: Tx, new: TravelTime) {
-  claim before ledger.lock {
+  claim before ledger.rematch_all {
     ledger.has_locked_depot(new.from_id) and ledger.has_locked_depot(new.to_id)
   }
 
-  claim if succeeds { ledger.has_rematched() }
+  claim if succeeds { ledger.rematch_all returned _ }
 
   check_exists(edit tx, "from_id", new.from_id)
   check_exists(edit tx, "to_id", new.to_id)
@@ -67,7 +67,7 @@ fn set_travel_time(supervisor: Supervisor, edit tx: Tx, new: TravelTime) {
 
   // It matters to a number that was scanned at one end, and was scanned or began at the other.
   scans = access.scans_for(supervisor)
-  numbers = tx.all<Text>("""
+  affected: sql.Rows<ledger.Affected> = """
     select number from (
       select number, depot_id, true as is_scan from {scans} where depot_id in ({low}, {high})
       union all
@@ -75,7 +75,6 @@ fn set_travel_time(supervisor: Supervisor, edit tx: Tx, new: TravelTime) {
       where origin_id in ({low}, {high})
     ) visit
     group by number having min(depot_id) <> max(depot_id) and bool_or(is_scan)
-    """)
-  locked = ledger.lock(edit tx, numbers)
-  ledger.rematch(edit tx, locked)
+    """
+  ledger.rematch_all(edit tx, affected)
 }

@@ -29,17 +29,20 @@ pub spec fn has_locked_depot(id: Int) -> Bool {
 // that lock first, and ends with `rematch`.
 pub check Locked { pub readonly numbers: List<Text> }
 
-// Whether a change has locked some numbers, and then matched them afresh.
-pub spec fn has_rematched() -> Bool {
-  lock returned _ and after lock(_, _) returned locked { rematch(_, locked) returned _ }
+// Whether a change has matched afresh whatever numbers it locked.
+spec fn has_rematched_each() -> Bool {
+  after lock(_, _) returned locked { rematch(_, locked) returned _ }
 }
 
+// Whether a change has locked some numbers, and then matched them afresh.
+pub spec fn has_rematched() -> Bool { lock returned _ and has_rematched_each() }
+
 // However many numbers a change affects, it only works on this many at a time.
-const batch_size = 500
+const max_locked = 500
 
 // Adds the numbers that are new. They're locked in order, so that two callers can't deadlock.
 pub fn lock(edit tx: Tx, numbers: [Text]) -> Locked {
-  proved require numbers.size <= batch_size
+  proved require numbers.size <= max_locked
 
   sorted = Set.of(numbers).keys().sorted()
   tx.execute("""
@@ -149,25 +152,48 @@ fn StoredScan.corrected(self, periods: Map<Int, List<Period>>) -> Scan {
 
 // Matches all of these numbers' scans afresh, and works out again when each number is free.
 pub fn rematch(edit tx: Tx, locked: Locked) {
-  for numbers in locked.numbers.chunks(500) {
-    counts = tx.all<Count>("""
-      select number, (select count(*) from {access.all_scans()} where scan.number = wanted.number) as scans
-      from unnest({numbers}::text[]) wanted (number)
-      """)
-    for batch in batches(counts, max_scans: 2000) { rematch_batch(edit tx, batch) }
+  counts = tx.all<Count>("""
+    select number, (select count(*) from {access.all_scans()} where scan.number = wanted.number) as scans
+    from unnest({locked.numbers}::text[]) wanted (number)
+    """)
+  for batch in batches(counts, max_scans: 2000) { rematch_batch(edit tx, batch) }
+}
+
+// A number that a correction affects.
+pub data Affected is Row { number: Text }
+
+// Locks the numbers and matches them afresh. There may be more than fit in memory, so they're read
+// a page at a time. The pages are in order, and so the locks are too.
+pub fn rematch_all(edit tx: Tx, affected: sql.Rows<Affected>, page_size: Int = 50_000) {
+  claim if succeeds { has_rematched_each() }
+
+  var done_to = ""
+  loop {
+    page = tx.all<Text>(
+      "select number from {affected} where number > {done_to} order by number limit {page_size}"
+    )
+    for numbers in page.chunks(max_locked) {
+      locked = lock(edit tx, numbers)
+      rematch(edit tx, locked)
+    }
+
+    if page.size < page_size { return }
+    done_to = page.last() else return
   }
 }
 
 // Matches afresh the numbers that a migration listed. If it's stopped, the next start carries on.
 pub fn rematch_stale() {
   loop {
-    numbers = db.all<Text>("select number from stale_number order by number limit 500")
-    if numbers.is_empty() { return }
-    db.transaction(tx => {
-      locked = lock(edit tx, numbers)
-      rematch(edit tx, locked)
-      tx.execute("delete from stale_number where number = any({numbers})")
-    })
+    page = db.all<Text>("select number from stale_number order by number limit 50000")
+    if page.is_empty() { return }
+    for numbers in page.chunks(max_locked) {
+      db.transaction(tx => {
+        locked = lock(edit tx, numbers)
+        rematch(edit tx, locked)
+        tx.execute("delete from stale_number where number = any({numbers})")
+      })
+    }
   }
 }
 
