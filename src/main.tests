@@ -34,6 +34,14 @@ test "only supervisors hand out tokens, and a new token ends the last one" {
   })
 }
 
+test "the admin's token is a setting, and no route can replace it" {
+  with_server(() => {
+    refusal = admin().post("/accounts/1/token", "")
+    expect refusal.status() == 409 and refusal.text_at("code") == "admin_token"
+    expect admin().get("/accounts").status() == 200
+  })
+}
+
 test "a depot's account has to name a depot, and no other may" {
   with_server(() => {
     expect add_account("leeds", "depot", add_depot("Leeds")).get("/depots").status() == 200
