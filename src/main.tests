@@ -42,6 +42,28 @@ test "the admin's token is a setting, and no route can replace it" {
   })
 }
 
+test "no account ever has two tokens that work" {
+  with_server(() => {
+    clients = [
+      admin(),
+      add_account("acme", "shipper"),
+      add_site("Leeds").client,
+      add_account("sue", "supervisor"),
+    ]
+
+    boss = add_account("boss", "supervisor")
+    for index, last in clients {
+      reply = boss.post("/accounts/{index + 1}/token", "")
+      var tokens: List<TestClient> = [last]
+      if reply.status() == 201 {
+        tokens.push(scenes.with_token("new", reply.text_at("token")))
+      }
+
+      expect tokens.count(client => client.get("/depots").status() == 200) == 1
+    }
+  })
+}
+
 test "a depot's account has to name a depot, and no other may" {
   with_server(() => {
     expect add_account("leeds", "depot", add_depot("Leeds")).get("/depots").status() == 200
