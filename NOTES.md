@@ -32,4 +32,4 @@ SPEC.md is a brief, so these were decided without the owner.
 - Scans of a number that has no label wait in review, and don't stop its first label. A supervisor can then assign them.
 - Scans on the review list don't keep a number from reuse once it has been quiet. A repeated upload doesn't restart the quiet period.
 - A shipper who's refused a number isn't told when it will be free, and a depot isn't told where its scans were matched.
-- A recipient's token lasts until the shipper replaces it. To shut an account out, replace its token.
+- A recipient's token lasts until the shipper replaces it. To shut an account out, replace its token. The admin's can only be replaced by changing `ADMIN_TOKEN`.

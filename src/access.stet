@@ -21,7 +21,7 @@ pub Role is Row
 pub type Supervisor = Staff<Text>
 
 // The migrations add this account, which is a supervisor's.
-const admin_id: Str = "1"
+pub const admin_id = 1
 
 // A recipient goes by their shipment's id, after this, so that they aren't taken for an account.
 const recipient_prefix: Str = "shipment:"
@@ -36,7 +36,7 @@ pub fn sign_in(request: http.SignInRequest, admin_token: keys.Key) -> auth.SignI
   }
 
   if proof is not none {
-    return auth.by_proof_lookup(proof, _ => :found(copy admin_id, Int(Role.supervisor)))
+    return auth.by_proof_lookup(proof, _ => :found("{admin_id}", Int(Role.supervisor)))
   }
 
   auth.by_hash(request.bearer(), hash => {

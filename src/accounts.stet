@@ -44,6 +44,10 @@ fn list_accounts(supervisor: Supervisor, paging: Paging) -> Page<Account> {
 
 // The account's last token stops working.
 fn replace_token(supervisor: Supervisor, edit tx: Tx, id: Int) -> http.Response {
+  if id == access.admin_id {
+    fail error.conflict("To replace the admin's token, change ADMIN_TOKEN.", code: "admin_token")
+  }
+
   token = auth.new_token()
   tx.must_change(
     "update {access.accounts_for(supervisor)} set token_hash = {token.hash} where id = {id}"

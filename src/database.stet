@@ -196,5 +196,13 @@ pub Migrations is db.Schema {
         where (review_reason is not null or ruled_by is not null or cardinality(possible_times) > 1)
         """,
     ),
+    // The admin's token is a setting, and a stored one would outlast a change of it.
+    db.step(
+      "admin_has_no_stored_token",
+      """
+        update account set token_hash = null where id = 1;
+        alter table account add check (id <> 1 or token_hash is null)
+        """,
+    ),
   ]
 }

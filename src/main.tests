@@ -636,6 +636,13 @@ test "matches that were stored under older rules are redone before anyone sees t
   })
 }
 
+test "a token that an older build stored for the admin is ended" {
+  inserts: List<Sql> = ["update account set token_hash = sha256('old')"]
+  test_db.run(main, database.Migrations.steps[..18], inserts: inserts, () => {
+    expect test_db.rows("select id from account where token_hash is not null").is_empty()
+  })
+}
+
 // ## The whole server
 
 type Place = leeds | paris
