@@ -27,4 +27,19 @@ with server(LABEL_LIFETIME="1s", QUIET_PERIOD="1s"):
         leeds.upload([scan(f"{use} {n}", "BUSY", at) for n, at in enumerate(times)])
 
     with timed(f"a label after {USES} full uses"):
-        label = register_when_free(shipper, leeds)
+        register_when_free(shipper, leeds)
+
+    period = {
+        "starts_at": began.isoformat(),
+        "ends_at": (began + timedelta(seconds=1)).isoformat(),
+        "ahead_by_seconds": 0,
+    }
+    with timed("each other route that matches it"):
+        leeds.upload([scan("last", "BUSY", None)])
+        call(ADMIN, "POST", "/scans/1/assign", {"shipment_id": 1})
+        call(ADMIN, "POST", "/scans/1/hold")
+        call(ADMIN, "DELETE", "/scans/1/ruling")
+        call(ADMIN, "POST", f"/scanners/{leeds.scanner}/clock-periods", period)
+        call(ADMIN, "DELETE", "/clock-periods/1")
+        call(ADMIN, "PUT", "/travel-times", {**travel, "minutes": 2})
+    assert len(call(shipper, "GET", f"/shipments/{USES}")["events"]) == FULL
