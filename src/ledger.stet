@@ -10,8 +10,11 @@ import ./matching { Match, Reason }
 import ./reuse { LastUse }
 import ./travel { Network }
 
+// For each route that calls `rematch`. One busy number can take longer than a route usually may.
+pub const matching_cpu = 5s
+
 // A correction matches again every number that it affects, in its own transaction.
-pub const correction_limits = http.Options { time_limit: 30m, cpu: 5s }
+pub const correction_limits = http.Options { time_limit: 30m, cpu: matching_cpu }
 
 // Keeps these depots from uploading until the commit, so that a correction can't miss a scan that's
 // on its way in. Lock depots before numbers.

@@ -14,7 +14,10 @@ import ./inputs { Number, Paging }
 import ./ledger
 
 pub fn add_routes(edit router: http.Router<Text>) {
-  router.change("POST /shipments", register)
+  router.with(http.Options { cpu: ledger.matching_cpu }, group => {
+    group.change("POST /shipments", register)
+  })
+
   router.read("GET /shipments", list_shipments)
   router.read("GET /unsafe-numbers", list_unsafe_numbers)
 }

@@ -11,10 +11,13 @@ import ./journeys { Kind }
 import ./ledger
 
 pub fn add_routes(edit router: http.Router<Text>) {
-  router.with(http.Options { max_body: 1 << 20, time_limit: 5m, cpu: 5s }, group => {
-    // Each scan has a key of its own, which lasts for good.
-    group.change("POST /scanners/:id/scans", upload, key: :ignored)
-  })
+  router.with(
+    http.Options { max_body: 1 << 20, time_limit: 5m, cpu: ledger.matching_cpu },
+    group => {
+      // Each scan has a key of its own, which lasts for good.
+      group.change("POST /scanners/:id/scans", upload, key: :ignored)
+    },
+  )
 }
 
 // `key` is the scanner's own name for the scan, and `scanned_at` is what its clock showed.
