@@ -32,6 +32,10 @@ pub spec fn has_locked_depot(id: Int) -> Bool {
 // that lock first, and ends with `rematch`.
 pub check Locked { pub readonly numbers: List<Text> }
 
+pub spec fn has_locked(number: Str) -> Bool {
+  any lock(_, numbers) returned _ { numbers.has(number) }
+}
+
 // Whether a change has matched afresh whatever numbers it locked.
 spec fn has_rematched_each() -> Bool {
   after lock(_, _) returned locked { rematch(_, locked) returned _ }

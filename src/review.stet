@@ -59,6 +59,8 @@ data Use is Row { id: Int, registered_at: Moment }
 
 // The scan needn't fit the shipment, since the supervisor may know what the scanners didn't.
 fn assign(supervisor: Supervisor, edit tx: Tx, id: Int, wanted: Assignment) {
+  claim if succeeds { ledger.has_rematched() }
+
   scan = find_scan(supervisor, edit tx, id)
   uses = tx.all<Use>(
     "select * from {access.shipments_for(supervisor)} where number = {scan.number} order by id"
@@ -83,16 +85,21 @@ fn assign(supervisor: Supervisor, edit tx: Tx, id: Int, wanted: Assignment) {
 
 // Keeps a scan on the review list, and stops it from counting as evidence about others.
 fn hold(supervisor: Supervisor, edit tx: Tx, id: Int) {
+  claim if succeeds { ledger.has_rematched() }
+
   scan = find_scan(supervisor, edit tx, id)
   rule(supervisor, edit tx, scan, access.account_id(supervisor), none)
 }
 
 fn withdraw_ruling(supervisor: Supervisor, edit tx: Tx, id: Int) {
+  claim if succeeds { ledger.has_rematched() }
+
   scan = find_scan(supervisor, edit tx, id)
   rule(supervisor, edit tx, scan, none, none)
 }
 
 fn rule(supervisor: Supervisor, edit tx: Tx, scan: Scan, ruled_by: Int?, shipment_id: Int?) {
+  claim before Tx.must_change { ledger.has_locked(scan.number) }
   claim if succeeds { ledger.has_rematched() }
 
   locked = ledger.lock(edit tx, [scan.number])

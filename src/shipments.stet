@@ -54,6 +54,7 @@ fn register(shipper: Shipper, edit tx: Tx, new: NewShipment) -> Created<Shipment
     any ledger.lock returned held { ledger.check_free(_, held) returned _ }
   }
 
+  claim before ledger.check_free { ledger.has_locked(new.number) }
   claim if succeeds { ledger.has_rematched() }
 
   depots.check_exists(edit tx, "origin_id", new.origin_id)
