@@ -3,6 +3,12 @@
 ## Open questions
 SPEC.md is a brief, so these were decided without the owner.
 
+- **Can a label's origin be trusted?** It is. The parcel is taken to be there when its label is registered. So if it's handed in far away, an undated scan that's uploaded straight away doesn't fit it, and can go to the number's earlier recipient. Ignoring origins would close that, and send more scans to review.
+- **May a scan be refused, though every scan has to be somewhere?** Yes, and only its depot is told. One with `number_full` is lost even if it's the delivery. One with `key_reused`, as from a scanner whose counter was reset, is lost unless it's sent under a new key, and doesn't restart the quiet period. Both could go on the review list instead, which would then have no limit.
+- **Should one malformed scan stop its upload?** It does, with 400. That includes a misread number, and a reading that isn't a date, such as `0000-00-00`. The error names the scan, except for a NUL in a key or a time before the year 0. Each could get a result of its own instead.
+- **Who hands out numbers?** Nobody. Any shipper may register any free number, and as many as they like. A number that has scans but no label counts as free, so whoever labels it sees that parcel's later scans. That matters if parcels are on their way when the service starts.
+- **Does a correction have to take effect all at once?** Yes, so a wide one slows every write while it runs, and one that needs over 30 minutes fails. Scans are kept for good, so that limit gets nearer. Matching in the background, or retiring old scans, would lift it.
+- **May a supervisor give a scan to an earlier shipment, when it's dated in a later one's life?** Yes, in case the clock was wrong, and the earlier recipient then sees its depot and time. Refusing that would stop a slip, and mean recording the clock's fault first.
 - **How long are a label's lifetime and the quiet period?** 30 and 45 days, and both are settings.
 - **Does a late scan restart the quiet period?** Yes. It's counted from uploads and not from scanners' clocks, so no later correction of a clock can show that a number was reused too soon.
 - **Is there a limit on how late an upload can be?** None is assumed. So an undated scan on a reused number goes to review unless travel times rule out every shipment but one. A limit would shorten the review list, but would give a scan that broke it to the wrong recipient.
@@ -30,6 +36,6 @@ SPEC.md is a brief, so these were decided without the owner.
 - A supervisor may assign a scan to a shipment that it doesn't fit, but not to a reuse that was registered after the scan's upload.
 - A held scan isn't evidence about any other. An assigned one is, if it's a sighting, so other sightings that contradict it stay in review.
 - Scans of a number that has no label wait in review, and don't stop its first label. A supervisor can then assign them.
-- Scans on the review list don't keep a number from reuse once it has been quiet. A repeated upload doesn't restart the quiet period.
+- Scans on the review list don't keep a number from reuse once it has been quiet. Repeating a saved scan doesn't restart the quiet period, but each `number_full` does.
 - A shipper who's refused a number isn't told when it will be free, and a depot isn't told where its scans were matched.
 - A recipient's token lasts until the shipper replaces it. To shut an account out, replace its token. The admin's can only be replaced by changing `ADMIN_TOKEN`.

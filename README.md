@@ -70,13 +70,13 @@ Send `Authorization: Bearer TOKEN`. Times are RFC 3339. A list is `{items, next}
 | | `POST`, `GET /scanners/:id/clock-periods`, `DELETE /clock-periods/:id` | `{starts_at, ends_at, ahead_by_seconds}`, in real time. It's negative for a slow clock |
 | | `PUT`, `GET /travel-times` | `{from_id, to_id, minutes}`: the least time by any route, in either direction |
 | | `POST /depots`, and `POST`, `GET /scanners` | `{name}`, and `{depot_id, name}` |
-| | `POST`, `GET /accounts`, `POST /accounts/:id/token` | `{name, role, depot_id?}`. A role is `shipper`, `depot` or `supervisor` |
+| | `POST`, `GET /accounts`, `POST /accounts/:id/token` | `{name, role, depot_id?}`. A role is `shipper`, `depot` or `supervisor`. The last makes a token and ends the old one, for any account but the admin's |
 | Any of those | `GET /depots` | |
 | Anyone | `GET /healthz` | |
 
 A scan's `kind` is `collected`, `arrived`, `departed`, `out_for_delivery` or `delivered`, and its `key` is the scanner's own name for it. An upload's `results` has a word for each scan: `saved`, `repeat`, `key_reused` if another scan has that key, or `number_full` after 1,000 scans in one use of the number. The last two aren't saved.
 
-A clock period or a travel time takes effect before its reply. On four cores, one that affected 500,000 numbers took about 90 seconds. Meanwhile, uploads from the depots that it names, and writes to those numbers, wait up to ten seconds for it and then get 503, so send them again.
+A clock period or a travel time takes effect before its reply. On four cores, one that affected 500,000 numbers took about 90 seconds. Meanwhile, uploads from the depots that it names, and writes to those numbers, wait for it and may get 503, so send them again. Each waits for ten seconds, and longer if many are queued. They hold database connections meanwhile, so any other write can be held up too.
 
 ## What's proved, and what isn't
 **Proved, for every input**
@@ -87,10 +87,14 @@ A clock period or a travel time takes effect before its reply. On four cores, on
 - The time that's chosen for a history is one of the scan's possible times, isn't before the label, and is never chosen over another that fits the shipment. If just one fits, that's the one.
 - The order of a number's scans makes no difference to their matches.
 - The time at which a number is free is exactly as described above, given its latest label, its scans and their matches.
-- Each route that registers, uploads, corrects or rules calls for a lock on its numbers, and succeeds only after a call to match them afresh. An upload or a correction calls for its depots' locks first.
+- Each route that registers, uploads, corrects or rules succeeds only after a call to match afresh the numbers that it locked, and it locks at most 500 at a time. A label or a ruling locks its own number first, and an upload or a correction its depots. That an upload or a correction locks the right numbers, and that a change is saved before it's matched, is only tested.
 
 **Proved, under conditions**
-- No scan goes to the wrong parcel or gets a wrong time, and each goes to its own unless it's ambiguous, it's held or its parcel came back (src/truth.stet). This assumes that each clock fault is recorded, no assignment is wrong, no parcel beats a travel time, and none is scanned outside its label's dates. If one is scanned after its last dated delivery, a scan with one possible time has to show it, and not be held. It also assumes that no two of the number's labels share a moment.
+- No scan goes to the wrong parcel or gets a wrong time, and each goes to its own unless it's ambiguous, it's held or its parcel came back (src/truth.stet). This assumes that:
+  - each clock fault is recorded, and no assignment is wrong
+  - each parcel is at its label's origin when that's registered, never beats a travel time, and is only scanned within its label's dates
+  - if a parcel is scanned after its last dated delivery, one of those scans has just one possible time, isn't held, and is later than any time that a delivery could have
+  - no two of the number's labels share a moment
 - A shipment's dated scans get the matches and times that they would if its number had no other label and no other scan (src/independence.stet). This assumes that none of them has a possible time in another label's dates, and leaves out one that's assigned to another shipment.
 
 The proofs stop at SQL. They don't show which rows a statement reads, locks or writes, or what a reply holds.
