@@ -195,8 +195,6 @@ proof fn return_is_seen(real: Reality, label: Label, delivered_at: Moment) {
     if back.label == label and back.scan.times.size == 1 and back.scan.ruling != some(:held) {
       real.facts(label).is_reported(back.seen())
     }
-  } by {
-    prove journeys.is_sure_time(back.at, back.scan, label, real.labels)
   }
 }
 
