@@ -362,6 +362,88 @@ test "a travel time applies to a parcel that began at one end and was only scann
   })
 }
 
+// ## Origins
+
+data Triangle { leeds: Site, york: Site, hull: Site, acme: TestClient }
+
+// Each depot is four hours from the others. This returns at hour 0.
+fn triangle() -> Triangle {
+  (leeds, york, hull) = (add_site("Leeds"), add_site("York"), add_site("Hull"))
+  for (one, other) in [(1, 2), (1, 3), (2, 3)] {
+    expect set_travel_time(one, other, 4h).status() == 204
+  }
+
+  acme = add_account("acme", "shipper")
+  set_clock(hour(0))
+  Triangle { leeds, york, hull, acme }
+}
+
+// Uploads a scan at its own time.
+fn scan_on_time(site: Site, n: Int, kind: Str) {
+  set_clock(hour(n))
+  site.scan("{n}", hour(n), kind)
+}
+
+const day_48 = 24 * 48
+
+// Labels A1 again on day 48, from Leeds. An hour later, the parcel is handed in at York.
+fn Triangle.hand_in_at_york(self, scanned_at: Moment?) {
+  set_clock(hour(day_48))
+  expect register(@acme, "A1", @leeds.depot_id).int_at("id") == 2
+  set_clock(hour(day_48 + 1))
+  @york.scan("handed in", scanned_at, "collected")
+}
+
+test "an undated scan far from the new label's origin isn't given to the earlier recipient" {
+  with_server(() => {
+    world = triangle()
+    _ = register(world.acme, "A1", world.york.depot_id)
+    scan_on_time(world.hull, 48, "delivered")
+    world.hand_in_at_york(none)
+    expect places() == ["1", "ambiguous"]
+    expect admin().get("/review").json_at("items.0.candidate_ids") == "[1,2]"
+    expect events(recipient_of(world.acme, 1).get("/parcel")) == ["delivered in Hull at 48"]
+    expect events(recipient_of(world.acme, 2).get("/parcel")).is_empty()
+  })
+}
+
+test "a dated scan far from the origin goes to its shipment, which still shows that origin" {
+  with_server(() => {
+    world = triangle()
+    _ = register(world.acme, "A1", world.york.depot_id)
+    scan_on_time(world.hull, 48, "delivered")
+    world.hand_in_at_york(hour(day_48 + 1))
+    parcel = recipient_of(world.acme, 2).get("/parcel")
+    expect events(parcel) == ["collected in York at {day_48 + 1}"]
+    expect parcel.text_at("origin") == "Leeds"
+    expect admin().get("/review").int_at("items.size") == 0
+  })
+}
+
+test "a parcel's scans can rule out a visit to its own label's origin" {
+  with_server(() => {
+    world = triangle()
+    _ = register(world.acme, "A1", world.york.depot_id)
+    scan_on_time(world.leeds, 1, "collected")
+    scan_on_time(world.leeds, 3, "delivered")
+    expect places() == ["1", "1"]
+    world.hand_in_at_york(none)
+    expect places() == ["1", "1", "2"]
+  })
+}
+
+test "the origin doesn't settle which of two conflicting scans is right" {
+  with_server(() => {
+    Triangle { leeds, york, acme, .. } = triangle()
+    _ = register(acme, "A1", leeds.depot_id)
+    scan_on_time(leeds, 1, "collected")
+    scan_on_time(york, 2, "arrived")
+    expect places() == ["conflicting", "conflicting"]
+    expect admin().post("/scans/1/hold", "").status() == 204
+    expect places() == ["held", "1"]
+  })
+}
+
 // ## Clock periods
 
 test "a period corrects scans from before and after it's recorded, until it's removed" {
@@ -633,6 +715,58 @@ test "matches that were stored under older rules are redone before anyone sees t
   test_db.run(main, database.Migrations.steps[..16], inserts: old_rows, () => {
     expect places() == ["1", "conflicting", "ambiguous"]
     expect test_db.rows("select number from stale_number").is_empty()
+  })
+}
+
+// An earlier build trusted shipment 2's origin, and so gave the scan in York to shipment 1.
+const rows_that_trust_origins: List<Sql> = [
+  """
+    insert into depot (name) values ('Leeds'), ('York'), ('Hull');
+    insert into scanner (depot_id, name) values (1, 'dock'), (2, 'dock'), (3, 'dock');
+    insert into travel_time values (1, 2, 240), (1, 3, 240), (2, 3, 240);
+    insert into account (name, role, depot_id, token_hash)
+    values ('York', 'depot', 2, sha256('york'));
+    insert into tracking_number (number) values ('A1');
+    insert into shipment
+      (number, shipper_id, origin_id, destination_id, registered_at, expires_at, quiet_period)
+    values ('A1', 1, 2, 3, '2027-01-01Z', '2027-01-31Z', '45 days');
+    update shipment set token_hash = sha256('ann');
+    insert into scan (
+      scanner_id, depot_id, key, number, kind, scanned_at, received_at,
+      possible_times, candidate_ids, happened_at, shipment_id, review_reason)
+    values (
+      3, 3, 'a', 'A1', 'delivered', '2027-01-03Z', '2027-01-03Z',
+      '\{2027-01-03Z}', '\{1}', '2027-01-03Z', 1, null)
+    """,
+  """
+    insert into shipment
+      (number, shipper_id, origin_id, destination_id, registered_at, expires_at, quiet_period)
+    values ('A1', 1, 1, 3, '2027-02-18Z', '2027-03-20Z', '45 days')
+    """,
+  """
+    insert into scan (
+      scanner_id, depot_id, key, number, kind, received_at,
+      candidate_ids, shipment_id, review_reason)
+    values (2, 2, 'b', 'A1', 'collected', '2027-02-18 01:00Z', '\{1}', 1, null)
+    """,
+]
+
+test "an upgrade redoes the matches that rested on an origin, and leaves a ruling" {
+  is_assigned = each(false, true)
+  var inserts = copy rows_that_trust_origins
+  if is_assigned {
+    inserts.push("update scan set ruled_by = 1, ruled_shipment_id = 1 where id = 2")
+  }
+
+  test_db.run(main, database.Migrations.steps[..19], inserts: inserts, () => {
+    expect places() == ["1", if is_assigned { "1" } else { "ambiguous" }]
+    history = scenes.with_token("ann", "ann").get("/parcel")
+    expect history.int_at("events.size") == if is_assigned { 2 } else { 1 }
+    expect history.text_at("events.0.kind") == "delivered"
+
+    york = Site { client: scenes.with_token("York", "york"), depot_id: 2, scanner_id: 2 }
+    again = york.upload([Sent { key: "b", kind: "collected", scanned_at: none }])
+    expect again.text_at("results.0") == "repeat"
   })
 }
 
