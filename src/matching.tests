@@ -94,7 +94,9 @@ data Stop {
   upload_delay: Hours,
 }
 
-data Trip { origin_id: Depot, stops: List<Stop>, is_delivered: Bool } where stops.size <= 6
+data Trip { origin_id: Depot, start_id: Depot, stops: List<Stop>, is_delivered: Bool }
+  where stops.size <= 6
+
 type Trips = List<Trip> where it.size <= 3
 
 // The clock is off by some hours, plus or minus the time from one use of the number to the next.
@@ -120,7 +122,7 @@ fn Trip.label(self, id: Int) -> Label {
 }
 
 fn Trip.truths(self, label: Label, periods: [Period]) -> List<Truth> {
-  var truths = List<Truth>(), at = label.registered_at, depot_id: Int = @origin_id
+  var truths = List<Truth>(), at = label.registered_at, depot_id: Int = @start_id
 
   // A parcel may come back from a delivery, if a dated scan shows it being delivered again.
   may_come_back = @is_delivered and (@stops.last()?.is_dated else false)
@@ -186,7 +188,7 @@ fn Trip.truths_of_return(self, label: Label) -> List<Truth> {
   }
 
   at = label.expires_at
-  scan = Scan { depot_id: @origin_id, kind: :arrived, times: [at], received_at: at }
+  scan = Scan { depot_id: @start_id, kind: :arrived, times: [at], received_at: at }
   truths.push(Truth { scan, label, at })
   truths
 }

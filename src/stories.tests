@@ -1,5 +1,6 @@
 // Rule 5. A story is a set of labels, scans, corrections and rulings. One server is told it
 // promptly, and another late, out of order, and with repeats and with mistakes that are put right.
+// Each server's labels have origins of their own, which mustn't matter either.
 import json { Json }
 import keys
 import random { Rng }
@@ -68,9 +69,9 @@ fn Story.add_labels(edit self) {
         expires_at: at + day * 30,
       }
 
-      planned = Planned { era, turn: -1, step: :label(number, label) }
-      @prompt.push(planned)
-      @muddled.push(planned)
+      elsewhere = Label { ..label, origin_id: @pick([1, 2, 3]) }
+      @prompt.push(Planned { era, turn: -1, step: :label(number, label) })
+      @muddled.push(Planned { era, turn: -1, step: :label(number, elsewhere) })
     }
   }
 }
@@ -272,7 +273,7 @@ fn play(plan: [Planned], after_each_step: fn(Listener)) -> View {
   view
 }
 
-test "the same story gives the same matches and histories, in whatever order it's told" (
+test "the same story gives the same matches and histories, whatever its order and origins" (
   seed: u64,
 ) {
   set_time_limit(5m)

@@ -41,11 +41,7 @@ fn Reality.is_recorded(self) -> Bool {
 // No parcel went faster than the travel times say.
 fn Reality.keeps_travel_times(self) -> Bool {
   @truths.all(one => {
-    origin = Sighting { depot_id: one.label.origin_id, at: one.label.registered_at }
-    @network.allows(origin, one.seen())
-      and @truths.all(
-        other => other.label != one.label or @network.allows(one.seen(), other.seen())
-      )
+    @truths.all(other => other.label != one.label or @network.allows(one.seen(), other.seen()))
   })
 }
 
