@@ -3,7 +3,6 @@
 ## Open questions
 SPEC.md is a brief, so these were decided without the owner.
 
-- **Can a label's origin be trusted?** It is. The parcel is taken to be there when its label is registered. So if it's handed in far away, an undated scan that's uploaded straight away doesn't fit it, and can go to the number's earlier recipient. Ignoring origins would close that, and send more scans to review.
 - **May a scan be refused, though every scan has to be somewhere?** Yes, and only its depot is told. One with `number_full` is lost even if it's the delivery. One with `key_reused`, as from a scanner whose counter was reset, is lost unless it's sent under a new key, and doesn't restart the quiet period. Both could go on the review list instead, which would then have no limit.
 - **Should one malformed scan stop its upload?** It does, with 400. That includes a misread number, and a reading that isn't a date, such as `0000-00-00`. The error names the scan, except for a NUL in a key or a time before the year 0. Each could get a result of its own instead.
 - **Who hands out numbers?** Nobody. Any shipper may register any free number, and as many as they like. A number that has scans but no label counts as free, so whoever labels it sees that parcel's later scans. That matters if parcels are on their way when the service starts.
@@ -25,12 +24,12 @@ SPEC.md is a brief, so these were decided without the owner.
 4. A recipient never sees an earlier or later shipment with the same number, and a shipper never sees another's.
 5. A late scan or a late correction gives the same matches as if it had been known first.
 6. A scan that's uploaded twice is kept once.
+7. Whatever origin a label names, every scan goes to the same place.
 
 ## Other rules
 - A reading up to five minutes after its upload is taken as the upload's time. One that's later is impossible.
 - A scanner's clock periods can't overlap. A period has its start and not its end.
 - A pair of depots with no travel time rules nothing out. A new travel time applies to past scans too.
-- A label's destination is only shown. It plays no part in matching, since parcels are redirected.
 - A dated scan after a lifetime fits nothing. A delivery that's disputed, or has several possible times, can lengthen a lifetime and never shortens it. An undated delivery does neither, but does count as a delivery for the status and the quiet period.
 - A history has a null time for a scan that's undated or has more than one possible time, and lists those last.
 - A supervisor may assign a scan to a shipment that it doesn't fit, but not to a reuse that was registered after the scan's upload.

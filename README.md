@@ -48,7 +48,7 @@ Then, in another shell:
 
 ## How a scan is matched
 1. **Its time is corrected** by its scanner's clock periods. A clock that was set back showed some readings twice, so a scan can have several possible times. A scan with no reading, or an impossible one, is undated, and may be from any time before its upload.
-2. **Each shipment gets a lifetime and a trail.** A scan is a sighting of it if the labels' dates and any ruling leave the scan just one possible time, that's in this label's dates, and the parcel could have got there from its origin. It lives from its registration until its label expires. But if a delivery is among the sightings that contradict no other, it lives only until the last time at which a dated scan may show it being delivered. A sighting after that shows that it may have come back, so it then lives until its label expires after all. Its trail is its origin, and the sightings up to that delivery that contradict no other.
+2. **Each shipment gets a lifetime and a trail.** A scan is a sighting of it if the labels' dates and any ruling leave the scan just one possible time, and that's in this label's dates. It lives from its registration until its label expires. But if a delivery is among the sightings that contradict no other, it lives only until the last time at which a dated scan may show it being delivered. A sighting after that shows that it may have come back, so it then lives until its label expires after all. Its trail is the sightings up to that delivery that contradict no other. A label's origin and destination are only shown, and play no part.
 3. **A scan fits a shipment** if, at one of its possible times in that lifetime, the parcel could have been at its depot, given the travel time to and from each point on the trail.
 4. **If it fits exactly one, it goes there.** Otherwise it's on the review list as `ambiguous` or `no_fit`. Scans that put one parcel in two places, or that only fit it after its delivery, are `conflicting`, and one that a supervisor has set aside is `held`.
 
@@ -92,7 +92,7 @@ A clock period or a travel time takes effect before its reply. On four cores, on
 **Proved, under conditions**
 - No scan goes to the wrong parcel or gets a wrong time, and each goes to its own unless it's ambiguous, it's held or its parcel came back (src/truth.stet). This assumes that:
   - each clock fault is recorded, and no assignment is wrong
-  - each parcel is at its label's origin when that's registered, never beats a travel time, and is only scanned within its label's dates
+  - each parcel, wherever it starts, never beats a travel time between two scans, and is only scanned within its label's dates
   - if a parcel is scanned after its last dated delivery, one of those scans has just one possible time, isn't held, and is later than any time that a delivery could have
   - no two of the number's labels share a moment
 - A shipment's dated scans get the matches and times that they would if its number had no other label and no other scan (src/independence.stet). This assumes that none of them has a possible time in another label's dates, and leaves out one that's assigned to another shipment.
@@ -104,7 +104,7 @@ The proofs stop at SQL. They don't show which rows a statement reads, locks or w
 - A label can't be added until its number is free. The database works that out for itself, and is tested to agree with the server.
 
 **Only tested**
-- Loading and saving, and finding the numbers that a correction affects. Drawn stories of labels, scans, deliveries, corrections and rulings are told to two servers in different orders, and checked against plain lists after each step (src/stories.tests).
+- Loading and saving, and finding the numbers that a correction affects. Drawn stories of labels, scans, deliveries, corrections and rulings are told to two servers in different orders and with different origins, and checked against plain lists after each step (src/stories.tests).
 - That matches stay up to date, and a repeated scan is kept once, through races and crashes.
 - Who may see what. A shipper and a recipient try every route, and get the same replies and refusals whether or not their number has an earlier or a later use (src/privacy.tests). NOTES.md's questions say what they can still infer.
 

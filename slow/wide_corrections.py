@@ -51,4 +51,4 @@ with server(STET_MEMORY="64M"):
     travel = {"from_id": sites[0].id, "to_id": sites[1].id, "minutes": 600}
     with timed("a travel time over all of them"):
         call(ADMIN, "PUT", "/travel-times", travel)
-    assert reasons() == {("", "no_fit")}
+    assert reasons() == {("conflicting", "conflicting")}

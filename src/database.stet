@@ -204,5 +204,16 @@ pub Migrations is db.Schema {
         alter table account add check (id <> 1 or token_hash is null)
         """,
     ),
+    // An origin could only rule out a scan at another depot. An earlier step's list may still be
+    // waiting.
+    db.step(
+      "rematch_without_origins",
+      """
+        insert into stale_number
+        select distinct number from scan join shipment using (number)
+        where scan.depot_id <> shipment.origin_id
+        on conflict do nothing
+        """,
+    ),
   ]
 }

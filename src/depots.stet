@@ -65,16 +65,10 @@ fn set_travel_time(supervisor: Supervisor, edit tx: Tx, new: TravelTime) {
     on conflict (low_id, high_id) do update set minutes = excluded.minutes
     """)
 
-  // It matters to a number that was scanned at one end, and was scanned or began at the other.
-  scans = access.scans_for(supervisor)
+  // It matters to a number that was scanned at both ends.
   affected: sql.Rows<ledger.Affected> = """
-    select number from (
-      select number, depot_id, true as is_scan from {scans} where depot_id in ({low}, {high})
-      union all
-      select number, origin_id, false from {access.shipments_for(supervisor)}
-      where origin_id in ({low}, {high})
-    ) visit
-    group by number having min(depot_id) <> max(depot_id) and bool_or(is_scan)
+    select number from {access.scans_for(supervisor)} where depot_id in ({low}, {high})
+    group by number having min(depot_id) <> max(depot_id)
     """
   ledger.rematch_all(edit tx, affected)
 }

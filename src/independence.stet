@@ -113,8 +113,8 @@ proof fn same_evidence_gives_alike(one: Facts, other: Facts, first: Journey, sec
   prove every seen: Sighting { one.is_agreed(seen) == other.is_agreed(seen) }
   prove one.is_surely_delivered() == other.is_surely_delivered()
   prove every at: Moment {
-    journeys.may_be_delivered(at, one.label, one.scans, one.network)
-      == journeys.may_be_delivered(at, other.label, other.scans, other.network)
+    journeys.may_be_delivered(at, one.label, one.scans)
+      == journeys.may_be_delivered(at, other.label, other.scans)
   }
 }
 

@@ -4,12 +4,11 @@ import json { Json }
 import sql { Row }
 import ./travel { Network, Sighting }
 
-// One use of a tracking number.
-pub data Label { id: Int, origin_id: Int, registered_at: Moment, expires_at: Moment }
+// One use of a tracking number. Its origin isn't here, since a parcel may be handed in anywhere.
+pub data Label { id: Int, registered_at: Moment, expires_at: Moment }
 pub Label is Row
 
 fn Label.covers(self, at: Moment) -> Bool { @registered_at <= at <= @expires_at }
-fn Label.start(self) -> Sighting { Sighting { depot_id: @origin_id, at: @registered_at } }
 
 pub type Kind = collected | arrived | departed | out_for_delivery | delivered
 pub Kind is Json
@@ -62,28 +61,22 @@ pub data Journey {
 }
 
 // Returns where and when the scans with a sure time saw this label's parcel.
-fn find_reports(label: Label, labels: [Label], scans: [Scan], network: Network) -> List<Sighting> {
+fn find_reports(label: Label, labels: [Label], scans: [Scan]) -> List<Sighting> {
   proved require labels.has(label)
-  spec facts = Facts { label, labels, scans, network }
-  claim every seen: Sighting { result.has(seen) == facts.is_reported(seen) }
+  claim every seen: Sighting { result.has(seen) == is_sighting(seen, label, labels, scans) }
 
   scans.filter_map(scan => {
-    seen = Sighting { depot_id: scan.depot_id, at: try scan.sure_time(label, labels) }
-    if network.allows(label.start(), seen) { seen } else { none }
+    Sighting { depot_id: scan.depot_id, at: try scan.sure_time(label, labels) }
   })
 }
 
 // Returns each time at which a dated scan may show this label's parcel being delivered.
-fn possible_deliveries(label: Label, scans: [Scan], network: Network) -> List<Moment> {
-  claim every at: Moment {
-    result.has(at) == may_be_delivered(at, label, scans, network)
-  }
+fn possible_deliveries(label: Label, scans: [Scan]) -> List<Moment> {
+  claim every at: Moment { result.has(at) == may_be_delivered(at, label, scans) }
 
-  scans.filter(scan => scan.kind == :delivered and scan.may_join(label)).flat_map(scan => {
-    scan.times.filter(at => {
-      label.covers(at) and network.allows(label.start(), Sighting { depot_id: scan.depot_id, at })
-    })
-  })
+  scans
+    .filter(scan => scan.kind == :delivered and scan.may_join(label))
+    .flat_map(scan => scan.times.filter(at => label.covers(at)))
 }
 
 // Only scans with a sure time count as evidence. So no match rests on another that was inferred,
@@ -93,7 +86,7 @@ pub fn trace(label: Label, labels: [Label], scans: [Scan], network: Network) -> 
   spec facts = Facts { label, labels, scans, network }
   claim facts.lead_to(result)
 
-  reports = find_reports(label, labels, scans, network)
+  reports = find_reports(label, labels, scans)
   agreed = reports.filter(seen => reports.all(other => network.allows(seen, other)))
   disputed = reports.filter(seen => not reports.all(other => network.allows(seen, other)))
   prove every seen: Sighting { agreed.has(seen) == facts.is_agreed(seen) }
@@ -106,14 +99,13 @@ pub fn trace(label: Label, labels: [Label], scans: [Scan], network: Network) -> 
   })
 
   prove is_delivered == facts.is_surely_delivered()
-  last_delivery = possible_deliveries(label, scans, network).max()
+  last_delivery = possible_deliveries(label, scans).max()
   prove if is_delivered { last_delivery is not none }
   sure_until = if is_delivered and last_delivery is some(at) { at } else { label.expires_at }
 
   // A parcel that's seen after its delivery may have come back, and gone anywhere since.
   until = if reports.any(seen => seen.at > sure_until) { label.expires_at } else { sure_until }
   var trail = agreed.filter(seen => seen.at <= sure_until)
-  trail.push(label.start())
   trail.sort_by(seen => seen.at)
   Journey { shipment_id: label.id, from: label.registered_at, until, sure_until, trail, disputed }
 }
@@ -165,10 +157,6 @@ pub fn Journey.disputes(self, scan: Scan, network: Network) -> Bool {
 // ## The claims' terms
 // These share no helper with the code above, so that one slip can't change both.
 
-pub spec fn origin(label: Label) -> Sighting {
-  Sighting { depot_id: label.origin_id, at: label.registered_at }
-}
-
 // Whether the label's dates, and any ruling, let the scan be of its parcel at that time.
 pub spec fn admits(label: Label, scan: Scan, at: Moment) -> Bool {
   label.registered_at <= at <= label.expires_at
@@ -182,24 +170,25 @@ pub spec fn is_sure_time(at: Moment, scan: Scan, label: Label, labels: [Label]) 
     and scan.times.count(time => labels.any(each => admits(each, scan, time))) == 1
 }
 
-// Whether a dated scan may show the label's parcel being delivered then.
-pub spec fn may_be_delivered(at: Moment, label: Label, scans: [Scan], network: Network) -> Bool {
+// Whether a scan with a sure time saw the label's parcel there.
+spec fn is_sighting(seen: Sighting, label: Label, labels: [Label], scans: [Scan]) -> Bool {
   any scan in scans {
-    scan.kind == :delivered
-      and scan.times.has(at)
-      and admits(label, scan, at)
-      and network.allows(origin(label), Sighting { depot_id: scan.depot_id, at })
+    scan.depot_id == seen.depot_id and is_sure_time(seen.at, scan, label, labels)
+  }
+}
+
+// Whether a dated scan may show the label's parcel being delivered then.
+pub spec fn may_be_delivered(at: Moment, label: Label, scans: [Scan]) -> Bool {
+  any scan in scans {
+    scan.kind == :delivered and scan.times.has(at) and admits(label, scan, at)
   }
 }
 
 // One label, and all that's known of its number.
 pub spec data Facts { label: Label, labels: [Label], scans: [Scan], network: Network }
 
-// Whether a scan with a sure time saw the parcel there, within reach of its origin.
 pub spec fn Facts.is_reported(self, seen: Sighting) -> Bool {
-  @network.allows(origin(@label), seen) and any scan in @scans {
-    scan.depot_id == seen.depot_id and is_sure_time(seen.at, scan, @label, @labels)
-  }
+  is_sighting(seen, @label, @labels, @scans)
 }
 
 // It's reported, and nothing that's reported contradicts it.
@@ -222,8 +211,8 @@ pub spec fn Facts.is_surely_delivered(self) -> Bool {
 // Any other is until its label expires.
 pub spec fn Facts.ends_way_at(self, until: Moment) -> Bool {
   if not @is_surely_delivered() { return until == @label.expires_at }
-  may_be_delivered(until, @label, @scans, @network) and every at: Moment {
-    if may_be_delivered(at, @label, @scans, @network) { at <= until }
+  may_be_delivered(until, @label, @scans) and every at: Moment {
+    if may_be_delivered(at, @label, @scans) { at <= until }
   }
 }
 
@@ -234,8 +223,7 @@ pub spec fn Facts.is_seen_after(self, at: Moment) -> Bool {
 // Whether the journey has just the lifetime, the trail and the disputes that these facts give it.
 pub spec fn Facts.lead_to(self, journey: Journey) -> Bool {
   has_trail = every seen: Sighting {
-    journey.trail.has(seen)
-      == (seen == origin(@label) or (@is_agreed(seen) and seen.at <= journey.sure_until))
+    journey.trail.has(seen) == (@is_agreed(seen) and seen.at <= journey.sure_until)
   }
 
   has_disputes = every seen: Sighting {

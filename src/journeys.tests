@@ -2,9 +2,9 @@ import ./samples { first, hour, leeds, network, paris, scan_at, second, seen, yo
 
 fn first_journey(scans: [Scan]) -> Journey { trace(first, [first, second], scans, network) }
 
-test "a trail starts at the origin, and has the shipment's own dated scans in order" {
+test "a trail has the shipment's own dated scans in order" {
   scans = [scan_at(york, [9]), scan_at(paris, [210]), scan_at(york, []), scan_at(leeds, [2])]
-  expect first_journey(scans).trail == [seen(leeds, 0), seen(leeds, 2), seen(york, 9)]
+  expect first_journey(scans).trail == [seen(leeds, 2), seen(york, 9)]
   expect first_journey(scans).until == first.expires_at
 }
 
@@ -13,32 +13,35 @@ test "a lifetime ends at the last delivery, unless the parcel is seen after it" 
   expect first_journey(scans[..2]).until == hour(9)
   expect first_journey(scans).sure_until == hour(9)
   expect first_journey(scans).until == first.expires_at
-  expect first_journey(scans).trail == [seen(leeds, 0), seen(york, 5), seen(york, 9)]
+  expect first_journey(scans).trail == [seen(york, 5), seen(york, 9)]
 }
 
 test "a delivery that's in doubt can lengthen a lifetime, and never shortens it" {
   (sure, unsure) = (scan_at(york, [2], :delivered), scan_at(york, [9, 12, 250], :delivered))
   expect first_journey([sure, unsure]).until == hour(12)
+  expect first_journey([sure, scan_at(paris, [4, 5], :delivered)]).until == hour(5)
   expect first_journey([unsure]).until == first.expires_at
 
   // These can't be this parcel's.
   expect first_journey([sure, Scan { ..unsure, ruling: :held }]).until == hour(2)
-  expect first_journey([sure, scan_at(paris, [4, 5], :delivered)]).until == hour(2)
+  expect first_journey([sure, scan_at(paris, [-1, 101], :delivered)]).until == hour(2)
 }
 
 test "sightings that contradict each other are both disputed, and neither ends the lifetime" {
   journey = first_journey([scan_at(york, [9], :delivered), scan_at(paris, [10])])
   expect journey.disputed == [seen(york, 9), seen(paris, 10)]
-  expect journey.trail == [seen(leeds, 0)] and journey.until == first.expires_at
+  expect journey.trail.is_empty() and journey.until == first.expires_at
 }
 
-test "a sighting that's too far from the origin disputes nothing" {
-  journey = first_journey([scan_at(york, [2]), scan_at(paris, [3])])
-  expect journey.trail == [seen(leeds, 0), seen(york, 2)] and journey.disputed.is_empty()
+test "a parcel's first scan may be at any depot, as soon as it's registered" {
+  depot_id = each(leeds, york, paris)
+  journey = first_journey([scan_at(depot_id, [0])])
+  expect journey.trail == [seen(depot_id, 0)] and journey.disputed.is_empty()
+  expect first_journey([]).fits(Scan { ..scan_at(depot_id, []), received_at: hour(0) }, network)
 }
 
 test "a scan with two times is evidence only if the labels or a supervisor rule one out" {
-  expect first_journey([scan_at(york, [9, each(12, 250)])]).trail == [seen(leeds, 0)]
+  expect first_journey([scan_at(york, [9, each(12, 250)])]).trail.is_empty()
   expect first_journey([scan_at(york, [9, 150])]).trail.has(seen(york, 9))
   assigned = Scan { ..scan_at(york, [9, 250]), ruling: :assigned(first.id) }
   expect first_journey([assigned]).trail.has(seen(york, 9))
@@ -46,11 +49,11 @@ test "a scan with two times is evidence only if the labels or a supervisor rule 
 
 test "a scan that's held, or assigned to another shipment, isn't evidence" {
   ruling = each(Ruling.held, Ruling.assigned(second.id))
-  expect first_journey([Scan { ..scan_at(york, [9]), ruling }]).trail == [seen(leeds, 0)]
+  expect first_journey([Scan { ..scan_at(york, [9]), ruling }]).trail.is_empty()
 }
 
 test "an undated scan fits only if the parcel could have got there before the upload" {
-  journey = first_journey([])
+  journey = first_journey([scan_at(leeds, [0])])
   expect journey.fits(Scan { ..scan_at(paris, []), received_at: hour(6) }, network)
   expect not journey.fits(Scan { ..scan_at(paris, []), received_at: hour(5) }, network)
 }

@@ -231,7 +231,7 @@ fn rematch_batch(edit tx: Tx, numbers: [Text]) {
   scans = tx.all<StoredScan>("select * from {access.all_scans()} where number = any({numbers})")
     .group_by(stored => copy stored.number)
 
-  network = load_network(edit tx, labels, scans)
+  network = load_network(edit tx, scans)
   periods = load_periods(edit tx, scans)
   for number in numbers {
     rematch_number(edit tx, labels.get(number) else [], scans.get(number) else [], periods, network)
@@ -264,13 +264,8 @@ fn load_periods(edit tx: Tx, scans: Map<Text, List<StoredScan>>) -> Map<Int, Lis
 
 data TravelTime is Row { low_id: Int, high_id: Int, minutes: Int }
 
-fn load_network(
-  edit tx: Tx,
-  labels: Map<Text, List<StoredLabel>>,
-  scans: Map<Text, List<StoredScan>>,
-) -> Network {
+fn load_network(edit tx: Tx, scans: Map<Text, List<StoredScan>>) -> Network {
   var depots = Set<Int>()
-  for _, uses in labels { depots.extend(uses.map(stored => stored.label.origin_id)) }
   for _, each in scans { depots.extend(each.map(scan => scan.depot_id)) }
   ids = depots.keys()
   times = tx.all<TravelTime>(

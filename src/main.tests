@@ -157,8 +157,8 @@ const reused = 24 * 50
 
 data World { leeds: Site, paris: Site, acme: TestClient, bolt: TestClient }
 
-// Acme's A1 is shipment 1, and is delivered in Leeds at hour 4. Bolt's is shipment 2, and starts in
-// Paris on day 50. This returns two days after that.
+// Acme's A1 is shipment 1, and is delivered in Leeds at hour 4. Bolt's is shipment 2, and is
+// labeled from Paris on day 50. This returns two days after that.
 fn reuse_number() -> World {
   (leeds, paris) = (add_site("Leeds"), add_site("Paris"))
   (acme, bolt) = (add_account("acme", "shipper"), add_account("bolt", "shipper"))
@@ -309,8 +309,8 @@ test "a travel time settles an undated scan, and a shorter one sends it back to 
     paris.scan("undated", none)
     expect places() == ["1", "ambiguous"]
 
-    // The first parcel began in Leeds, and was delivered there five hours later.
-    expect set_travel_time(paris.depot_id, leeds.depot_id, 3h).status() == 204
+    // The first parcel was delivered in Leeds five hours after it was registered.
+    expect set_travel_time(paris.depot_id, leeds.depot_id, 6h).status() == 204
     expect events(bolt.get("/shipments/2")) == ["arrived in Paris at an unknown hour"]
     expect set_travel_time(leeds.depot_id, paris.depot_id, 2h).status() == 204
     expect places() == ["1", "ambiguous"]
@@ -322,7 +322,7 @@ test "a travel time settles an undated scan, and a shorter one sends it back to 
 test "a late scan can settle an undated one that was waiting" {
   with_server(() => {
     World { leeds, paris, .. } = reuse_number()
-    _ = set_travel_time(leeds.depot_id, paris.depot_id, 2h)
+    _ = set_travel_time(leeds.depot_id, paris.depot_id, 4h)
     paris.scan("undated", none)
     expect places() == ["1", "ambiguous"]
     leeds.scan("late", hour(2))
@@ -346,7 +346,7 @@ test "a parcel that's seen after its delivery isn't ruled out by that delivery" 
   })
 }
 
-test "a travel time applies to a parcel that began at one end and was only scanned at the other" {
+test "a travel time applies between scans, and not from the origin" {
   with_server(() => {
     (leeds, paris) = (add_site("Leeds"), add_site("Paris"))
     (origin, far_end) = if each(true, false) { (leeds, paris) } else { (paris, leeds) }
@@ -355,7 +355,11 @@ test "a travel time applies to a parcel that began at one end and was only scann
     far_end.scan("early", hour(1))
     expect places() == ["1"]
     _ = set_travel_time(leeds.depot_id, paris.depot_id, 6h)
-    expect places() == ["no_fit"]
+    expect places() == ["1"]
+    origin.scan("too soon after", hour(2))
+    expect places() == ["conflicting", "conflicting"]
+    _ = set_travel_time(leeds.depot_id, paris.depot_id, 1h)
+    expect places() == ["1", "1"]
     for (to_id, length) in [(1, 1h), (9, 1h), (2, -1h)] {
       expect set_travel_time(1, to_id, length).status() == 400
     }
@@ -484,13 +488,15 @@ test "a period takes a scan off the earlier shipment, and travel gives it to the
 test "a correction changes the time in a history, even if the scan stays where it is" {
   with_server(() => {
     World { paris, leeds, bolt, .. } = reuse_number()
+    paris.scan("first", hour(reused))
     leeds.scan("twice shown", hour(reused + 1))
     _ = leeds.add_period(hour(reused + 5), hour(reused + 10), -6h)
-    expect events(bolt.get("/shipments/2")) == ["arrived in Leeds at an unknown hour"]
+    first = "arrived in Paris at {reused}"
+    expect events(bolt.get("/shipments/2")) == [first, "arrived in Leeds at an unknown hour"]
 
     // This changes nothing about the scan but which of its times is shown.
     _ = set_travel_time(leeds.depot_id, paris.depot_id, 6h)
-    expect events(bolt.get("/shipments/2")) == ["arrived in Leeds at {reused + 7}"]
+    expect events(bolt.get("/shipments/2")) == [first, "arrived in Leeds at {reused + 7}"]
   })
 }
 
@@ -883,6 +889,7 @@ test "a travel time doesn't miss a scan that's being uploaded" {
     (leeds, paris) = (add_site("Leeds"), add_site("Paris"))
     _ = register(add_account("acme", "shipper"), "A1", leeds.depot_id)
     set_clock(hour(2))
+    leeds.scan("first", hour(0))
     sent = Sent { key: "too soon", scanned_at: hour(1) }
     replies = simulate(only: [:slow], () => tasks.map_index(2, i => if i == 0 {
       paris.upload([sent])
@@ -896,7 +903,7 @@ test "a travel time doesn't miss a scan that's being uploaded" {
       _ = set_travel_time(leeds.depot_id, paris.depot_id, 6h)
     }
 
-    expect places() == ["no_fit"]
+    expect places() == ["conflicting", "conflicting"]
   })
 }
 

@@ -36,8 +36,9 @@ test "a scan that fits both shipments goes to review, with both as candidates" {
 }
 
 test "travel settles an undated scan, since the first parcel had no time to visit Paris" {
-  expect outcomes([scan_at(paris, []), scan_at(york, [12], :delivered)])[0] == :shipment(2)
-  expect outcomes([scan_at(paris, []), scan_at(york, [13], :delivered)])[0] == :review(:ambiguous)
+  known = [scan_at(paris, []), scan_at(leeds, [0])]
+  expect outcomes(known + [scan_at(york, [12], :delivered)])[0] == :shipment(2)
+  expect outcomes(known + [scan_at(york, [13], :delivered)])[0] == :review(:ambiguous)
 }
 
 test "a doubt about a second delivery doesn't hand a scan to the later shipment" {
@@ -94,8 +95,7 @@ data Stop {
   upload_delay: Hours,
 }
 
-data Trip { origin_id: Depot, start_id: Depot, stops: List<Stop>, is_delivered: Bool }
-  where stops.size <= 6
+data Trip { start_id: Depot, stops: List<Stop>, is_delivered: Bool } where stops.size <= 6
 
 type Trips = List<Trip> where it.size <= 3
 
@@ -112,13 +112,8 @@ fn Fault.period(self) -> Period {
   Period { from: hour(@from), until: hour(@from + @length), ahead_by: 1h * (@offset + @skip.hours) }
 }
 
-fn Trip.label(self, id: Int) -> Label {
-  Label {
-    id,
-    origin_id: @origin_id,
-    registered_at: hour(200 * id),
-    expires_at: hour(200 * id + 100),
-  }
+fn nth_label(id: Int) -> Label {
+  Label { id, registered_at: hour(200 * id), expires_at: hour(200 * id + 100) }
 }
 
 fn Trip.truths(self, label: Label, periods: [Period]) -> List<Truth> {
@@ -158,7 +153,7 @@ test "if every fault is recorded, no scan gets the wrong shipment or time" (
   periods: List<Period> = if fault is some(recorded) { [recorded.period()] } else { [] }
   var labels = List<Label>(), truths = List<Truth>()
   for id, trip in trips {
-    label = trip.label(id)
+    label = nth_label(id)
     labels.push(label)
     truths.append(trip.truths(label, periods))
   }
@@ -194,7 +189,7 @@ fn Trip.truths_of_return(self, label: Label) -> List<Truth> {
 }
 
 test "if a parcel is known to have come back, none of its scans goes to another" (trips: Trips) {
-  labels = List.filled_by(trips.size, id => trips[id].label(id))
+  labels = List.filled_by(trips.size, id => nth_label(id))
   truths = labels.flat_map(label => trips[label.id].truths_of_return(label))
   scans = truths.map(truth => truth.scan)
   expect Reality { labels, scans, truths, network }.is_as_told()

@@ -12,14 +12,8 @@ pub const network = Network {
   least_times: Map.of_pairs([((leeds, york), 1h), ((leeds, paris), 6h), ((york, paris), 7h)]),
 }
 
-pub const first = Label { id: 1, origin_id: leeds, registered_at: hour(0), expires_at: hour(100) }
-
-pub const second = Label {
-  id: 2,
-  origin_id: paris,
-  registered_at: hour(200),
-  expires_at: hour(300),
-}
+pub const first = Label { id: 1, registered_at: hour(0), expires_at: hour(100) }
+pub const second = Label { id: 2, registered_at: hour(200), expires_at: hour(300) }
 
 pub fn seen(depot_id: Int, n: Int) -> Sighting { Sighting { depot_id, at: hour(n) } }
 

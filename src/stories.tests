@@ -29,7 +29,7 @@ fn uploaded_in(era: Int) -> Moment { hour(era * era_hours + 48) }
 data Upload { key: Int, number: Text, depot_id: Int, kind: Kind, reading: Moment? }
 
 type Step =
-  | label(number: Text, label: Label)
+  | label(number: Text, label: Label, origin_id: Int)
   | upload(Upload)
   | rule(key: Int, ruling: Ruling?)
   | add_period(depot_id: Int, period: Period)
@@ -62,16 +62,10 @@ fn Story.add_labels(edit self) {
       if @rng.below(5) == 0 { continue }
       id += 1
       at = hour(era * era_hours) - 30m
-      label = Label {
-        id,
-        origin_id: @pick([1, 2, 3]),
-        registered_at: at,
-        expires_at: at + day * 30,
-      }
-
-      elsewhere = Label { ..label, origin_id: @pick([1, 2, 3]) }
-      @prompt.push(Planned { era, turn: -1, step: :label(number, label) })
-      @muddled.push(Planned { era, turn: -1, step: :label(number, elsewhere) })
+      label = Label { id, registered_at: at, expires_at: at + day * 30 }
+      (origin_id, other_id) = (@pick([1, 2, 3]), @pick([1, 2, 3]))
+      @prompt.push(Planned { era, turn: -1, step: :label(number, label, origin_id) })
+      @muddled.push(Planned { era, turn: -1, step: :label(number, label, other_id) })
     }
   }
 }
@@ -116,7 +110,7 @@ fn Story.add_scan(edit self, key: Int) {
 
   var rulings: List<Ruling> = [:held], periods = List<Period>()
   for planned in @prompt {
-    if planned.step is :label(number, label) and number == upload.number and planned.era <= era {
+    if planned.step is :label(number, label, _) and number == upload.number and planned.era <= era {
       rulings.push(:assigned(label.id))
     }
 
@@ -197,10 +191,10 @@ fn Listener.rule(edit self, key: Int, ruling: Ruling?) {
 }
 
 fn Listener.tell(edit self, era: Int, step: Step) {
-  set_clock(if step is :label(_, label) { label.registered_at } else { uploaded_in(era) })
+  set_clock(if step is :label(_, label, _) { label.registered_at } else { uploaded_in(era) })
   match step {
-    :label(number, label) => {
-      expect register(@shipper, number, label.origin_id).int_at("id") == label.id
+    :label(number, label, origin_id) => {
+      expect register(@shipper, number, origin_id).int_at("id") == label.id
       @shipments.push(Shipment { number, label, recipient: recipient_of(@shipper, label.id) })
     }
     :upload(upload) => {

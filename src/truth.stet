@@ -174,7 +174,7 @@ proof fn journey_allows_the_truth(real: Reality, truth: Truth, journey: Journey)
 
     prove every last in real.truths {
       if last.label == truth.label and last.is_dated_delivery() {
-        journeys.may_be_delivered(last.at, truth.label, real.scans, real.network)
+        journeys.may_be_delivered(last.at, truth.label, real.scans)
       }
     }
 
@@ -183,8 +183,8 @@ proof fn journey_allows_the_truth(real: Reality, truth: Truth, journey: Journey)
 }
 
 proof fn return_is_seen(real: Reality, label: Label, delivered_at: Moment) {
-  require real.is_recorded(), real.keeps_travel_times(), real.shows_return(label)
-  require journeys.may_be_delivered(delivered_at, label, real.scans, real.network)
+  require real.is_recorded(), real.shows_return(label)
+  require journeys.may_be_delivered(delivered_at, label, real.scans)
   claim real.facts(label).is_seen_after(delivered_at)
 
   prove every back in real.truths {

@@ -130,7 +130,7 @@ def many_numbers(shipper, sites):
     pair = {"from_id": sites[0].id, "to_id": sites[1].id}
     with timed("a travel time over all of them"):
         call(ADMIN, "PUT", "/travel-times", {**pair, "minutes": 600})
-    assert review_size() == NUMBERS
+    assert review_size() == 2 * NUMBERS
     call(ADMIN, "PUT", "/travel-times", {**pair, "minutes": 0})
     assert review_size() == 0
 
