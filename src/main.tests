@@ -221,6 +221,31 @@ test "a repeat is known by its scanner and key, however its time is written" {
   })
 }
 
+test "a key that comes round again doesn't lose a scan, and each is still kept once" {
+  with_server(() => {
+    Triangle { leeds, acme, .. } = triangle()
+    for number in ["A1", "B2"] { _ = register(acme, number) }
+    scans = [
+      Sent { key: "1", number: "A1", kind: "collected", scanned_at: hour(1) },
+      Sent { key: "1", number: "B2", kind: "delivered", scanned_at: hour(2) },
+      Sent { key: "1", number: "A1", kind: "departed", scanned_at: hour(3) },
+    ]
+
+    for index, sent in scans {
+      set_clock(hour(index + 1))
+      expect leeds.upload([sent]).json_at("results") == `["saved"]`
+    }
+
+    set_clock(hour(10))
+    expect leeds.upload(scans).json_at("results") == `["repeat","repeat","repeat"]`
+    expect events(acme.get("/shipments/1")) == ["collected in Leeds at 1", "departed in Leeds at 3"]
+    expect events(acme.get("/shipments/2")) == ["delivered in Leeds at 2"]
+    expect acme.get("/shipments/2").text_at("status") == "delivered"
+    free_at = admin().get("/unsafe-numbers?number=B2").text_at("items.0.free_at")
+    expect free_at.starts_with("2027-04-15T12:00:00")
+  })
+}
+
 test "a delivery starts the quiet period, a late scan starts it again, and a repeat doesn't" {
   with_server(() => {
     (leeds, acme) = (add_site("Leeds"), add_account("acme", "shipper"))
