@@ -3,7 +3,7 @@
 ## Open questions
 SPEC.md is a brief, so these were decided without the owner.
 
-- **May a scan be refused, though every scan has to be somewhere?** Yes, and only its depot is told. One with `number_full` is lost even if it's the delivery. One with `key_reused`, as from a scanner whose counter was reset, is lost unless it's sent under a new key, and doesn't restart the quiet period. Both could go on the review list instead, which would then have no limit.
+- **May a scan be refused, though every scan has to be somewhere?** Yes, and only its depot is told. One with `number_full` is lost even if it's the delivery. It could go on the review list instead, which would then have no limit.
 - **Should one malformed scan stop its upload?** It does, with 400. That includes a misread number, and a reading that isn't a date, such as `0000-00-00`. The error names the scan, except for a NUL in a key or a time before the year 0. Each could get a result of its own instead.
 - **Who hands out numbers?** Nobody. Any shipper may register any free number, and as many as they like. A number that has scans but no label counts as free, so whoever labels it sees that parcel's later scans. That matters if parcels are on their way when the service starts.
 - **Does a correction have to take effect all at once?** Yes, so a wide one slows every write while it runs, and one that needs over 30 minutes fails. Scans are kept for good, so that limit gets nearer. Matching in the background, or retiring old scans, would lift it.
@@ -23,7 +23,7 @@ SPEC.md is a brief, so these were decided without the owner.
 3. A number isn't reused until its quiet period ends.
 4. A recipient never sees an earlier or later shipment with the same number, and a shipper never sees another's.
 5. A late scan or a late correction gives the same matches as if it had been known first.
-6. A scan that's uploaded twice is kept once.
+6. Every well-formed scan that its number has room for is kept exactly once, whatever key it has and however often it's sent.
 7. Whatever origin a label names, every scan goes to the same place.
 
 ## Other rules

@@ -74,7 +74,7 @@ Send `Authorization: Bearer TOKEN`. Times are RFC 3339. A list is `{items, next}
 | Any of those | `GET /depots` | |
 | Anyone | `GET /healthz` | |
 
-A scan's `kind` is `collected`, `arrived`, `departed`, `out_for_delivery` or `delivered`, and its `key` is the scanner's own name for it. An upload's `results` has a word for each scan: `saved`, `repeat`, `key_reused` if another scan has that key, or `number_full` after 1,000 scans in one use of the number. The last two aren't saved.
+A scan's `kind` is `collected`, `arrived`, `departed`, `out_for_delivery` or `delivered`, and its `key` is the scanner's own name for it. An upload's `results` has a word for each scan: `saved`, `repeat` if its scanner already has one with the same key, number, kind and reading, or `number_full` after 1,000 scans in one use of the number. The last isn't saved. Readings are compared as times, to the microsecond, and two scans with none have the same. So two real scans that are alike in all of these count as one.
 
 A clock period or a travel time takes effect before its reply. On four cores, one that affected 500,000 numbers took about 90 seconds. Meanwhile, uploads from the depots that it names, and writes to those numbers, wait for it and may get 503, so send them again. Each waits for ten seconds, and longer if many are queued. They hold database connections meanwhile, so any other write can be held up too.
 
@@ -100,11 +100,12 @@ A clock period or a travel time takes effect before its reply. On four cores, on
 The proofs stop at SQL. They don't show which rows a statement reads, locks or writes, or what a reply holds.
 
 **Checked by the database**
-- A scan is on one shipment of its own number or on the review list, and is never deleted, or stored twice under one scanner and key.
+- A scan is on one shipment of its own number or on the review list, and is never deleted, or stored twice with the same scanner, key, number, kind and reading.
 - A label can't be added until its number is free. The database works that out for itself, and is tested to agree with the server.
 
 **Only tested**
 - Loading and saving, and finding the numbers that a correction affects. Drawn stories of labels, scans, deliveries, corrections and rulings are told to two servers in different orders and with different origins, and checked against plain lists after each step (src/stories.tests).
+- Which scans are repeats. Drawn uploads are checked against a plain list (src/uploads.tests).
 - That matches stay up to date, and a repeated scan is kept once, through races and crashes.
 - Who may see what. A shipper and a recipient try every route, and get the same replies and refusals whether or not their number has an earlier or a later use (src/privacy.tests). NOTES.md's questions say what they can still infer.
 

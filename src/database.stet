@@ -215,5 +215,14 @@ pub Migrations is db.Schema {
         on conflict do nothing
         """,
     ),
+    // A scanner's keys can come round again. Two scans with no reading have the same one.
+    db.step(
+      "index_scan_is_kept_once",
+      """
+        create unique index concurrently if not exists scan_is_kept_once
+        on scan (scanner_id, key, number, kind, coalesce(scanned_at, '-infinity'))
+        """,
+    ),
+    db.step("keys_come_round", "alter table scan drop constraint scan_scanner_id_key_key"),
   ]
 }

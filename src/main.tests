@@ -190,15 +190,15 @@ test "a scan is kept once, and only its own depot can upload it" {
     (leeds, paris) = (add_site("Leeds"), add_site("Paris"))
     sent = Sent { key: "k", scanned_at: hour(-5) }
     other = Sent { ..sent, number: "B2" }
-    expect leeds.upload([sent, sent, other]).json_at("results") == `["saved","repeat","key_reused"]`
-    expect leeds.upload([other, sent]).json_at("results") == `["key_reused","repeat"]`
-    expect places() == ["no_fit"] and places("B2").is_empty()
+    expect leeds.upload([sent, sent, other]).json_at("results") == `["saved","repeat","saved"]`
+    expect leeds.upload([other, sent]).json_at("results") == `["repeat","repeat"]`
+    expect places() == ["no_fit"] and places("B2") == ["no_fit"]
     expect Site { ..leeds, client: paris.client }.upload([sent]).status() == 404
     expect Site { ..leeds, client: admin() }.upload([sent]).status() == 403
   })
 }
 
-test "a repeat is known by its scanner and key, however its time is written" {
+test "a repeat has the same scanner, key, kind and reading, however its time is written" {
   with_server(() => {
     leeds = add_site("Leeds")
     gate = Site { ..leeds, scanner_id: add_scanner(leeds.depot_id, "gate").int_at("id") }
@@ -206,9 +206,15 @@ test "a repeat is known by its scanner and key, however its time is written" {
       (leeds, "arrived", "2027-03-01T08:00:00.1234567Z", "saved"),
       (leeds, "arrived", "2027-03-01T08:00:00.1234567Z", "repeat"),
       (leeds, "arrived", "2027-03-01T09:00:00.1234567+01:00", "repeat"),
-      (leeds, "arrived", "2027-03-01T08:00:01Z", "key_reused"),
-      (leeds, "departed", "2027-03-01T08:00:00.1234567Z", "key_reused"),
+      (leeds, "arrived", "2027-03-01T08:00:01Z", "saved"),
+      (leeds, "departed", "2027-03-01T08:00:00.1234567Z", "saved"),
       (gate, "arrived", "2027-03-01T08:00:00.1234567Z", "saved"),
+      (leeds, "arrived", "2027-03-01T08:00:00.1234569Z", "repeat"),
+      (leeds, "arrived", "2027-03-01T08:00:00.123457Z", "saved"),
+      (leeds, "arrived", "0000-01-01T00:00:00Z", "saved"),
+      (leeds, "arrived", "0000-01-01T01:00:00+01:00", "repeat"),
+      (leeds, "arrived", "9999-12-31T23:59:59-23:59", "saved"),
+      (leeds, "arrived", "9999-12-31T23:59:59-23:59", "repeat"),
     ] {
       scan =
         json.object().put("key", "k").put("number", "A1").put("kind", kind).put("scanned_at", at)
@@ -217,7 +223,7 @@ test "a repeat is known by its scanner and key, however its time is written" {
       expect reply.text_at("results.0") == result
     }
 
-    expect places().size == 2
+    expect places().size == 7
   })
 }
 
@@ -638,15 +644,28 @@ test "the database keeps each scan on one shipment of its number, or on the revi
   })
 }
 
-test "the database refuses a second scan with the same scanner and key" {
+test "the database refuses a second copy of a scan, and takes one that differs in any way" {
   with_server(() => {
-    add_site("Leeds").scan("k", none)
-    key = each("k", "another")
-    expect is_refused("""
-      insert into {access.all_scans()} (scanner_id, depot_id, key, number, kind, received_at)
-      values (1, 1, {key}, 'A1', 'departed', now())
-      """)
-      == (key == "k")
+    leeds = add_site("Leeds")
+    _ = add_scanner(leeds.depot_id, "gate")
+    leeds.scan("for its number", none, number: "B2")
+    reading: Moment? = each(none, some(hour(-2)))
+    leeds.scan("k", reading)
+    for index, (scanner_id, key, number, kind, at) in [
+      (1, "k", "A1", "arrived", reading),
+      (2, "k", "A1", "arrived", reading),
+      (1, "another", "A1", "arrived", reading),
+      (1, "k", "B2", "arrived", reading),
+      (1, "k", "A1", "departed", reading),
+      (1, "k", "A1", "arrived", some(hour(-3))),
+    ] {
+      expect is_refused("""
+        insert into {access.all_scans()}
+          (scanner_id, depot_id, key, number, kind, scanned_at, received_at)
+        values ({scanner_id}, 1, {key}, {number}, {kind}, {at}, now())
+        """)
+        == (index == 0)
+    }
   })
 }
 

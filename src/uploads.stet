@@ -14,20 +14,21 @@ pub fn add_routes(edit router: http.Router<Text>) {
   router.with(
     http.Options { max_body: 1 << 20, time_limit: 5m, cpu: ledger.matching_cpu },
     group => {
-      // Each scan has a key of its own, which lasts for good.
+      // A scan that's sent again is known by what it says, for good.
       group.change("POST /scanners/:id/scans", upload, key: :ignored)
     },
   )
 }
 
-// `key` is the scanner's own name for the scan, and `scanned_at` is what its clock showed.
+// `key` is the scanner's own name for the scan, and `scanned_at` is what its clock showed. A key
+// can come round again, so a scan only repeats another if they're alike in every field.
 data Sent is Json, Row { key: Name, number: Number, kind: Kind, scanned_at: Moment? }
 
 type Batch = List<Sent> where it.size <= 500, "can have at most 500 scans"
 data Upload is Json { scans: Batch }
 
 // A scan that's refused doesn't hold up the rest. Nothing here says where a scan was matched.
-type Status = saved | repeat | key_reused | number_full
+type Status = saved | repeat | number_full
 data Receipt is Json { results: List<Status> }
 
 data NewScan is Row { sent: Sent, scanner_id: Int, depot_id: Int, received_at: Moment }
@@ -35,6 +36,26 @@ data Scanner is Row { id: Int }
 
 // For one use of a number. A label that's stuck under a scanner mustn't slow every match of it.
 const max_scans_per_use = 1000
+
+// Returns those of `batch` that the scanner has already saved. Any number of scans may share a key,
+// so this looks up each one's exact copy, by the index scan_is_kept_once.
+fn find_saved(depot: Depot, edit tx: Tx, scanner_id: Int, batch: [Sent]) -> List<Sent> {
+  // A reading can be in the year 10000, which a list of Moments can't send.
+  since_epoch = batch.map(sent => sent.scanned_at.map(at => at - Moment.epoch()))
+  tx.all<Sent>("""
+    select saved.* from unnest(
+      {batch.map(sent => copy sent.key)}::text[],
+      {batch.map(sent => copy sent.number)}::text[],
+      {batch.map(sent => sent.kind)}::text[],
+      {since_epoch}::interval[]
+    ) sent (key, number, kind, since), lateral (
+      select * from {access.own_scans(depot)}
+      where (scanner_id, key, number, kind) = ({scanner_id}, sent.key, sent.number, sent.kind)
+        and coalesce(scanned_at, '-infinity') = coalesce(to_timestamp(0) + sent.since, '-infinity')
+      limit 1
+    ) saved
+    """)
+}
 
 fn upload(depot: Depot, edit tx: Tx, id: Int, body: Upload) -> Receipt {
   claim before Tx.all<Sent> { ledger.has_locked_depot(depot.id) }
@@ -44,32 +65,28 @@ fn upload(depot: Depot, edit tx: Tx, id: Int, body: Upload) -> Receipt {
   scanner = error.found(tx.find<Scanner>(access.own_scanners(depot), id))
   ledger.lock_depots(edit tx, [depot.id])
 
-  scans = access.own_scans(depot)
-  keys = body.scans.map(sent => copy sent.key)
-  earlier = tx.all<Sent>("select * from {scans} where scanner_id = {id} and key = any({keys})")
-  var known = Map.of(earlier, sent => (copy sent.key, copy sent))
-
-  unseen = body.scans.filter(sent => not known.has(sent.key))
+  var known = Set.of(find_saved(depot, edit tx, scanner.id, body.scans))
+  unseen = body.scans.filter(sent => not known.has(sent))
   locked = ledger.lock(edit tx, unseen.map(sent => copy sent.number))
   received_at = Clock.now()
   var counts = ledger.count_recent_scans(edit tx, locked)
 
   var results = List<Status>(), added = List<NewScan>(), full = List<Text>()
   for sent in body.scans {
-    if known.get(sent.key) is some(first) {
-      results.push(if first == sent { :repeat } else { :key_reused })
+    if known.has(sent) {
+      results.push(:repeat)
     } else if (counts.get(sent.number) else 0) >= max_scans_per_use {
       full.push(sent.number)
       results.push(:number_full)
     } else {
       counts.increment(sent.number)
-      known[sent.key] = sent
+      known.add(sent)
       added.push(NewScan { sent, scanner_id: scanner.id, depot_id: depot.id, received_at })
       results.push(:saved)
     }
   }
 
-  _ = tx.insert_all(scans, added)
+  _ = tx.insert_all(access.own_scans(depot), added)
   if not full.is_empty() { ledger.note_refusals(edit tx, full, received_at) }
   ledger.rematch(edit tx, locked)
   Receipt { results }
