@@ -252,6 +252,47 @@ test "a key that comes round again doesn't lose a scan, and each is still kept o
   })
 }
 
+test "a bad entry gets a result of its own, and the scans beside it are saved" {
+  with_server(() => {
+    Triangle { leeds, acme, .. } = triangle()
+    _ = register(acme, "A1")
+    entries: List<Text> = [
+      `{"key":"1","number":"A1","kind":"collected"}`,
+      `{"key":"2","number":"ab 12?","kind":"arrived"}`,
+      `{"key":"3","number":"A1","kind":"weighed"}`,
+      `{"key":"4\u0000","number":"A1","kind":"arrived"}`,
+      `7`,
+      `{"key":"6","number":"A1","kind":"departed"}`,
+    ]
+
+    for good in ["saved", "repeat"] {
+      reply = leeds.upload_raw(entries)
+      expect reply.status() == 200
+      expect reply.json_at("results")
+        == json.encode([good, "invalid", "invalid", "invalid", "invalid", good])
+    }
+
+    expect acme.get("/shipments/1").int_at("events.size") == 2
+    expect admin().get("/review").int_at("items.size") == 0
+  })
+}
+
+test "a scan whose reading isn't a time is saved as undated" {
+  with_server(() => {
+    Triangle { leeds, acme, .. } = triangle()
+    _ = register(acme, "A1")
+    set_clock(hour(1))
+    reply = leeds.upload_raw([
+      `{"key":"1","number":"A1","kind":"arrived","scanned_at":"0000-00-00"}`,
+      `{"key":"2","number":"A1","kind":"arrived","scanned_at":0}`,
+      `{"key":"3","number":"A1","kind":"arrived","scanned_at":"0000-01-01T00:00:00+01:00"}`,
+      `{"key":"1","number":"A1","kind":"arrived"}`,
+    ])
+    expect reply.json_at("results") == `["saved_undated","saved_undated","saved_undated","repeat"]`
+    expect events(acme.get("/shipments/1")) == List.filled(3, "arrived in Leeds at an unknown hour")
+  })
+}
+
 test "a delivery starts the quiet period, a late scan starts it again, and a repeat doesn't" {
   with_server(() => {
     (leeds, acme) = (add_site("Leeds"), add_account("acme", "shipper"))

@@ -78,6 +78,11 @@ pub fn Site.upload(self, scans: [Sent]) -> Reply {
   @client.post("/scanners/{@scanner_id}/scans", json.object().put("scans", scans).finish())
 }
 
+// Each entry is JSON, and needn't be a scan.
+pub fn Site.upload_raw(self, entries: [Text]) -> Reply {
+  @client.post("/scanners/{@scanner_id}/scans", `{"scans":[` + entries.join(",") + `]}`)
+}
+
 pub fn Site.scan(self, key: Str, scanned_at: Moment?, kind: Str = "arrived", number: Str = "A1") {
   expect @upload([Sent { key, number, kind, scanned_at }]).text_at("results.0") == "saved"
 }
