@@ -1,6 +1,7 @@
 // Drawn uploads, against a plain list of what each scanner has sent.
 import keys
 import server/scenarios
+import server/test_db
 import ./scenes { Site, add_scanner, add_site, admin, hour, with_server }
 
 with scenarios, Keys, keys.KeyChecks = scenes.fake_keys()
@@ -17,12 +18,155 @@ fn Drawn.sent(self) -> scenes.Sent {
   }
 }
 
-data DrawnUpload { is_gate: Bool, entries: List<Drawn> } where entries.size <= 12
+// ## What can be wrong with an entry
+
+// Values that no field takes. Some are JSON that a strict reader refuses, wherever it's found.
+const junk: List<Text> = [
+  `7`,
+  `1e999`,
+  `true`,
+  `""`,
+  `[]`,
+  `{}`,
+  `["1","A1","arrived"]`,
+  `"\u0000"`,
+  `"1\ud800"`,
+  `{"a":1,"a":2}`,
+  `{"\ud800":1}`,
+  "[".repeat(200) + "]".repeat(200),
+  json.quote("A".repeat(101)),
+]
+
+// Returns the entry with the field `name` last, and its value written as given.
+fn with_field(sent: scenes.Sent, name: Str, value: Str?) -> Text {
+  var tree = json.parse(json.encode(sent)).tree()
+  _ = tree.remove(name)
+  with_extra(tree.json(), name, value else return tree.json())
+}
+
+fn with_extra(entry: Str, name: Str, value: Str) -> Text {
+  "{entry.trim_suffix(`}`)},\"{name}\":{value}\}"
+}
+
+fn invalid_forms(sent: scenes.Sent) -> List<Text> {
+  var forms = junk + [`null`]
+  for name in ["key", "number", "kind"] {
+    forms.push(with_field(sent, name, none))
+    for value in junk + [`null`] { forms.push(with_field(sent, name, value)) }
+  }
+
+  for number in [`"a1"`, `"ab 12?"`, json.quote("A".repeat(41))] {
+    forms.push(with_field(sent, "number", number))
+  }
+
+  for name in ["weight", "Key", `\ud800`] {
+    forms.push(with_extra(json.encode(sent), name, "null"))
+  }
+
+  for (name, value) in [("key", `"3"`), ("number", `"C3"`), ("kind", `"departed"`)] {
+    forms.push(with_extra(json.encode(sent), name, value))
+  }
+
+  forms + [
+    with_field(sent, "kind", `"weighed"`),
+    with_extra(with_field(sent, "scanned_at", "0"), "weight", "1"),
+  ]
+}
+
+fn forms_with_bad_reading(sent: scenes.Sent) -> List<Text> {
+  readings = junk + [
+    `0`,
+    `"0000-00-00"`,
+    `"2027-03-01"`,
+    `"2027-03-01T08:00:00"`,
+    `"2027-02-30T08:00:00Z"`,
+    `"0000-01-01T00:00:59.999999+00:01"`,
+    `"+10000-01-01T00:00:00Z"`,
+  ]
+
+  twice = with_extra(with_field(sent, "scanned_at", json.encode(hour(-4))), "scanned_at", "null")
+  readings.map(reading => with_field(sent, "scanned_at", reading)) + [twice]
+}
+
+test "no fault in an entry reaches the scans beside it, and an invalid one leaves no trace" {
+  with_server(() => {
+    leeds = add_site("Leeds")
+    good = scenes.Sent { key: "good", scanned_at: hour(-2) }
+    invalid = invalid_forms(scenes.Sent { ..good, number: "B2" })
+    undated = forms_with_bad_reading(good)
+    for index, entry in invalid + undated {
+      first = json.encode(scenes.Sent { ..good, key: "before {index}" })
+      last = with_field(scenes.Sent { ..good, key: "after {index}" }, "scanned_at", "null")
+      own = if index < invalid.size { "invalid" } else { "saved_undated" }
+      reply = leeds.upload_raw([first, entry.replace("good", "{index}"), last])
+      expect reply.json_at("results") == json.encode(["saved", own, "saved"])
+    }
+
+    expect test_db.rows("select id from scan").size == 2 * invalid.size + 3 * undated.size
+    expect test_db.rows("select number from tracking_number") == [[some("A1")]]
+  })
+}
+
+test "a body that isn't a list of up to 500 entries is refused whole" {
+  with_server(() => {
+    leeds = add_site("Leeds")
+    good = json.encode(scenes.Sent { key: "good", scanned_at: none })
+    for body in [
+      "",
+      good,
+      "[{good}]",
+      `{}`,
+      `{"scans":null}`,
+      "\{\"scans\":{good}\}",
+      "\{\"scans\":[{good},\{,\}]\}",
+      "\{\"scans\":[{good}],\"more\":1\}",
+      "\{\"scans\":[{good}],\"scans\":[]\}",
+    ] {
+      expect leeds.client.post("/scanners/{leeds.scanner_id}/scans", body).status() == 400
+    }
+
+    too_many = leeds.upload_raw(List.filled(501, good))
+    expect too_many.body == `{"error":"scans: can have at most 500 scans","field":"scans"}`
+    expect leeds.upload_raw(List.filled(500, "7") + [good]).status() == 400
+    expect scenes.places().is_empty()
+    expect leeds.upload_raw(List.filled(499, "7") + [good]).text_at("results.499") == "saved"
+  })
+}
+
+// ## Drawn uploads
+
+// A faulty entry picks one of the forms above.
+type Entry = good(Drawn) | bad_reading(Drawn, form: u8) | invalid(Drawn, form: u8)
+
+fn pick(forms: [Text], form: u8) -> Text { forms[Int(form) % forms.size] }
+
+fn Entry.written(self) -> Text {
+  match self {
+    :good(drawn) => json.encode(drawn.sent())
+    :bad_reading(drawn, form) => pick(forms_with_bad_reading(drawn.sent()), form)
+    :invalid(drawn, form) => pick(invalid_forms(drawn.sent()), form)
+  }
+}
+
+// Returns the result that the entry should get, and lists its scan if that's new.
+fn Entry.expected(self, scanner_id: Int, edit saved: List<(Int, scenes.Sent)>) -> Text {
+  (sent, if_new) = match self {
+    :good(drawn) => (drawn.sent(), "saved")
+    :bad_reading(drawn, _) => (scenes.Sent { ..drawn.sent(), scanned_at: none }, "saved_undated")
+    :invalid(..) => return "invalid"
+  }
+
+  if saved.has((scanner_id, sent)) { return "repeat" }
+  saved.push((scanner_id, sent))
+  if_new
+}
+
+data DrawnUpload { is_gate: Bool, entries: List<Entry> } where entries.size <= 20
 type DrawnUploads = List<DrawnUpload> where it.size <= 5
 
 data Kept is Json { scanner_id: Int, number: Text, kind: Text, scanned_at: Moment? }
 
-test "each scan is kept exactly once, whatever its key and however often it's sent" (
+test "each scan is kept exactly once, whatever its key, its neighbors and how often it's sent" (
   uploads: DrawnUploads,
 ) {
   set_time_limit(5m)
@@ -32,14 +176,9 @@ test "each scan is kept exactly once, whatever its key and however often it's se
     var saved = List<(Int, scenes.Sent)>()
     for drawn in uploads + uploads {
       site = if drawn.is_gate { gate } else { dock }
-      scans = drawn.entries.map(entry => entry.sent())
-      var expected = List<Text>()
-      for sent in scans {
-        expected.push(if saved.has((site.scanner_id, sent)) { "repeat" } else { "saved" })
-        saved.push_unique((site.scanner_id, sent))
-      }
-
-      expect site.upload(scans).json_at("results") == json.encode(expected)
+      expected = drawn.entries.map(entry => entry.expected(site.scanner_id, edit saved))
+      reply = site.upload_raw(drawn.entries.map(entry => entry.written()))
+      expect reply.json_at("results") == json.encode(expected)
     }
 
     // With no label, each of them is in review.
