@@ -4,7 +4,6 @@
 SPEC.md is a brief, so these were decided without the owner.
 
 - **May a scan be refused, though every scan has to be somewhere?** Yes, and only its depot is told. One with `number_full` is lost even if it's the delivery. It could go on the review list instead, which would then have no limit.
-- **Should one malformed scan stop its upload?** It does, with 400. That includes a misread number, and a reading that isn't a date, such as `0000-00-00`. The error names the scan, except for a NUL in a key or a time before the year 0. Each could get a result of its own instead.
 - **Who hands out numbers?** Nobody. Any shipper may register any free number, and as many as they like. A number that has scans but no label counts as free, so whoever labels it sees that parcel's later scans. That matters if parcels are on their way when the service starts.
 - **Does a correction have to take effect all at once?** Yes, so a wide one slows every write while it runs, and one that needs over 30 minutes fails. Scans are kept for good, so that limit gets nearer. Matching in the background, or retiring old scans, would lift it.
 - **May a supervisor give a scan to an earlier shipment, when it's dated in a later one's life?** Yes, in case the clock was wrong, and the earlier recipient then sees its depot and time. Refusing that would stop a slip, and mean recording the clock's fault first.
@@ -25,9 +24,12 @@ SPEC.md is a brief, so these were decided without the owner.
 5. A late scan or a late correction gives the same matches as if it had been known first.
 6. Every well-formed scan that its number has room for is kept exactly once, whatever key it has and however often it's sent.
 7. Whatever origin a label names, every scan goes to the same place.
+8. A bad entry never changes what happens to the other scans in its upload.
 
 ## Other rules
 - A reading up to five minutes after its upload is taken as the upload's time. One that's later is impossible.
+- An entry that gives its key, number or kind twice is `invalid`. One that gives `scanned_at` twice has no reading. A bad reading's text isn't kept.
+- A body that isn't UTF-8 isn't JSON, so it's refused whole. So is one with a field beside `scans`.
 - A scanner's clock periods can't overlap. A period has its start and not its end.
 - A pair of depots with no travel time rules nothing out. A new travel time applies to past scans too.
 - A dated scan after a lifetime fits nothing. A delivery that's disputed, or has several possible times, can lengthen a lifetime and never shortens it. An undated delivery does neither, but does count as a delivery for the status and the quiet period.

@@ -74,7 +74,15 @@ Send `Authorization: Bearer TOKEN`. Times are RFC 3339. A list is `{items, next}
 | Any of those | `GET /depots` | |
 | Anyone | `GET /healthz` | |
 
-A scan's `kind` is `collected`, `arrived`, `departed`, `out_for_delivery` or `delivered`, and its `key` is the scanner's own name for it. An upload's `results` has a word for each scan: `saved`, `repeat` if its scanner already has one with the same key, number, kind and reading, or `number_full` after 1,000 scans in one use of the number. The last isn't saved. Readings are compared as times, to the microsecond, and two scans with none have the same. So two real scans that are alike in all of these count as one.
+A scan's `kind` is `collected`, `arrived`, `departed`, `out_for_delivery` or `delivered`, and its `key` is the scanner's own name for it, of 1 to 100 characters with no NUL. An upload is refused whole, with 400, if its body isn't JSON of that shape or has over 500 entries. Otherwise its `results` has a word for each entry, in order:
+
+| Result | Meaning |
+|-|-|
+| `saved` | It's kept, with its reading if it had one. A null is no reading |
+| `saved_undated` | It's kept with no reading, because its `scanned_at` isn't a time, or is before the year 0 |
+| `repeat` | Its scanner already has a scan with the same key, number, kind and reading. Readings are compared as times, to the microsecond, and two scans with none have the same. So two real scans that are alike in all of these count as one |
+| `number_full` | It isn't kept, because this use of its number already has 1,000 scans |
+| `invalid` | It isn't an object, has an unknown field, or has a key, number or kind that's missing or malformed. It changes nothing |
 
 A clock period or a travel time takes effect before its reply. On four cores, one that affected 500,000 numbers took about 90 seconds. Meanwhile, uploads from the depots that it names, and writes to those numbers, wait for it and may get 503, so send them again. Each waits for ten seconds, and longer if many are queued. They hold database connections meanwhile, so any other write can be held up too.
 
@@ -105,7 +113,7 @@ The proofs stop at SQL. They don't show which rows a statement reads, locks or w
 
 **Only tested**
 - Loading and saving, and finding the numbers that a correction affects. Drawn stories of labels, scans, deliveries, corrections and rulings are told to two servers in different orders and with different origins, and checked against plain lists after each step (src/stories.tests).
-- Which scans are repeats. Drawn uploads are checked against a plain list (src/uploads.tests).
+- Which scans are repeats, and that a bad entry doesn't affect the others. Drawn uploads are checked against a plain list (src/uploads.tests).
 - That matches stay up to date, and a repeated scan is kept once, through races and crashes.
 - Who may see what. A shipper and a recipient try every route, and get the same replies and refusals whether or not their number has an earlier or a later use (src/privacy.tests). NOTES.md's questions say what they can still infer.
 

@@ -6,8 +6,7 @@ import server/db { Tx }
 import server/http
 import server/verbs { Verbs }
 import ./access { Depot }
-import ./inputs { Name, Number }
-import ./journeys { Kind }
+import ./entries { Sent }
 import ./ledger
 
 pub fn add_routes(edit router: http.Router<Text>) {
@@ -20,15 +19,8 @@ pub fn add_routes(edit router: http.Router<Text>) {
   )
 }
 
-// `key` is the scanner's own name for the scan, and `scanned_at` is what its clock showed. A key
-// can come round again, so a scan only repeats another if they're alike in every field.
-data Sent is Json, Row { key: Name, number: Number, kind: Kind, scanned_at: Moment? }
-
-type Batch = List<Sent> where it.size <= 500, "can have at most 500 scans"
-data Upload is Json { scans: Batch }
-
 // A scan that's refused doesn't hold up the rest. Nothing here says where a scan was matched.
-type Status = saved | repeat | number_full
+type Status = saved | saved_undated | repeat | number_full | invalid
 data Receipt is Json { results: List<Status> }
 
 data NewScan is Row { sent: Sent, scanner_id: Int, depot_id: Int, received_at: Moment }
@@ -57,22 +49,29 @@ fn find_saved(depot: Depot, edit tx: Tx, scanner_id: Int, batch: [Sent]) -> List
     """)
 }
 
-fn upload(depot: Depot, edit tx: Tx, id: Int, body: Upload) -> Receipt {
+fn upload(depot: Depot, edit tx: Tx, id: Int, body: http.Body) -> Receipt {
   claim before Tx.all<Sent> { ledger.has_locked_depot(depot.id) }
   claim before ledger.lock { ledger.has_locked_depot(depot.id) }
   claim if succeeds { ledger.has_rematched() }
 
+  batch = entries.read(body.bytes)
   scanner = error.found(tx.find<Scanner>(access.own_scanners(depot), id))
   ledger.lock_depots(edit tx, [depot.id])
 
-  var known = Set.of(find_saved(depot, edit tx, scanner.id, body.scans))
-  unseen = body.scans.filter(sent => not known.has(sent))
+  scans = batch.filter_map(entry => if entry is :scan(sent, _) { copy sent } else { none })
+  var known = Set.of(find_saved(depot, edit tx, scanner.id, scans))
+  unseen = scans.filter(sent => not known.has(sent))
   locked = ledger.lock(edit tx, unseen.map(sent => copy sent.number))
   received_at = Clock.now()
   var counts = ledger.count_recent_scans(edit tx, locked)
 
   var results = List<Status>(), added = List<NewScan>(), full = List<Text>()
-  for sent in body.scans {
+  for entry in batch {
+    :scan(sent, has_bad_reading) = entry else {
+      results.push(:invalid)
+      continue
+    }
+
     if known.has(sent) {
       results.push(:repeat)
     } else if (counts.get(sent.number) else 0) >= max_scans_per_use {
@@ -82,7 +81,7 @@ fn upload(depot: Depot, edit tx: Tx, id: Int, body: Upload) -> Receipt {
       counts.increment(sent.number)
       known.add(sent)
       added.push(NewScan { sent, scanner_id: scanner.id, depot_id: depot.id, received_at })
-      results.push(:saved)
+      results.push(if has_bad_reading { :saved_undated } else { :saved })
     }
   }
 

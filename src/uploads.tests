@@ -125,6 +125,8 @@ test "a body that isn't a list of up to 500 entries is refused whole" {
       expect leeds.client.post("/scanners/{leeds.scanner_id}/scans", body).status() == 400
     }
 
+    unknown = leeds.client.post("/scanners/{leeds.scanner_id}/scans", `{"scans":[],"more":1}`)
+    expect unknown.text_at("code") == "unknown_name" and unknown.text_at("field") == "more"
     too_many = leeds.upload_raw(List.filled(501, good))
     expect too_many.body == `{"error":"scans: can have at most 500 scans","field":"scans"}`
     expect leeds.upload_raw(List.filled(500, "7") + [good]).status() == 400
