@@ -326,8 +326,17 @@ test "one use of a number has room for 1,000 scans, and one that's refused keeps
     pass(day * 70)
     batch = [Sent { key: "c", scanned_at: none }, Sent { key: "d", number: "B2", scanned_at: none }]
     expect leeds.upload(batch).json_at("results") == `["number_full","saved"]`
+    misdated = `{"key":"c","number":"A1","kind":"arrived","scanned_at":0}`
+    expect leeds.upload_raw([misdated]).text_at("results.0") == "number_full"
     pass(day * 44)
     expect register(acme, "A1").status() == 409
+
+    // Neither of these starts the quiet period again.
+    reply = leeds.upload_raw([
+      `{"key":"first","number":"A1","kind":"arrived","scanned_at":0}`,
+      `{"key":"e","number":"A1","kind":"weighed"}`,
+    ])
+    expect reply.json_at("results") == `["repeat","invalid"]`
     pass(day * 2)
     expect register(acme, "A1").status() == 201
     leeds.scan("c", none)

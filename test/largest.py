@@ -151,6 +151,24 @@ def full_numbers(shipper, sites):
     call(site.token, "POST", f"/scanners/{site.scanner}/scans", too_many, expected=(400,))
 
 
+def odd_entries(site):
+    def results(entries):
+        path = f"/scanners/{site.scanner}/scans"
+        return call(site.token, "POST", path, {"scans": entries})["results"]
+
+    # These have to reach the database unchanged, or a repeat wouldn't be known.
+    keys = ["NULL", " a ", '"', "\\", "{a,b}", "\n"]
+    good = [scan(key, "ODD", None) for key in keys]
+    junk = [[0]] * 400  # This nearly fills the largest body.
+    undated = [{**scan(f"{n}", "ODD", None), "scanned_at": junk} for n in range(BATCH // 2)]
+    invalid = [junk] * (BATCH // 2 - len(good))
+    entries, refused = invalid + undated + good, ["invalid"] * len(invalid)
+    kept = ["saved_undated"] * len(undated) + ["saved"] * len(good)
+    with timed("the largest upload of bad entries"):
+        assert results(entries) == refused + kept
+    assert results(entries) == refused + ["repeat"] * len(kept)
+
+
 def reuse(shipper, site):
     first = register(shipper, "AGAIN", site)
     deadline = time.monotonic() + 60
@@ -178,3 +196,4 @@ if __name__ == "__main__":
 
     with server(LABEL_LIFETIME="1s", QUIET_PERIOD="1s"):
         reuse(shipper, sites[2])
+        odd_entries(sites[3])
