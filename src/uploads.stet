@@ -29,23 +29,26 @@ data Scanner is Row { id: Int }
 // For one use of a number. A label that's stuck under a scanner mustn't slow every match of it.
 const max_scans_per_use = 1000
 
-// Returns those of `batch` that the scanner has already saved. Any number of scans may share a key,
-// so this looks up each one's exact copy, by the index scan_is_kept_once.
+// Returns those of `batch` that the scanner has already saved. They're found by number, since any
+// number of scans may share a key. With `is true`, Postgres makes one pass and not a join, which is
+// far slower while it has no statistics.
 fn find_saved(depot: Depot, edit tx: Tx, scanner_id: Int, batch: [Sent]) -> List<Sent> {
+  numbers = batch.map(sent => copy sent.number)
+
   // A reading can be in the year 10000, which a list of Moments can't send.
   since_epoch = batch.map(sent => sent.scanned_at.map(at => at - Moment.epoch()))
   tx.all<Sent>("""
-    select saved.* from unnest(
-      {batch.map(sent => copy sent.key)}::text[],
-      {batch.map(sent => copy sent.number)}::text[],
-      {batch.map(sent => sent.kind)}::text[],
-      {since_epoch}::interval[]
-    ) sent (key, number, kind, since), lateral (
-      select * from {access.own_scans(depot)}
-      where (scanner_id, key, number, kind) = ({scanner_id}, sent.key, sent.number, sent.kind)
-        and coalesce(scanned_at, '-infinity') = coalesce(to_timestamp(0) + sent.since, '-infinity')
-      limit 1
-    ) saved
+    select * from {access.own_scans(depot)}
+    where scanner_id = {scanner_id} and number = any({numbers}) and (
+      (key, number, kind, coalesce(scanned_at, '-infinity')) in (
+        select sent.key, sent.number, sent.kind, coalesce(to_timestamp(0) + sent.since, '-infinity')
+        from unnest(
+          {batch.map(sent => copy sent.key)}::text[],
+          {numbers}::text[],
+          {batch.map(sent => sent.kind)}::text[],
+          {since_epoch}::interval[]
+        ) sent (key, number, kind, since))
+    ) is true
     """)
 }
 
