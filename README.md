@@ -9,7 +9,7 @@ Postgres 14 or later has to be installed. This starts a development database, wi
     export ADMIN_TOKEN=choose-a-long-secret
     LABEL_LIFETIME=2s QUIET_PERIOD=2s kit/bin/with-database tmp/main
 
-For production, build with `stet release`, and run what it writes to out/. Several copies can share a database, if their clocks agree. Stop them all before an upgrade that changes the rules, since the new build redoes the stored matches once, as it starts.
+For production, build with `stet release`, and run what it writes to out/. Several copies can share a database, if their clocks agree. Stop them all before an upgrade that changes the rules, since the new build redoes the stored matches once, as it starts. On four cores that takes about a minute for each 200,000 numbers.
 
 | Setting | Meaning |
 |-|-|
@@ -86,6 +86,13 @@ A scan's `kind` is `collected`, `arrived`, `departed`, `out_for_delivery` or `de
 
 A clock period or a travel time takes effect before its reply. On four cores, one that affected 500,000 numbers took about 90 seconds. Meanwhile, uploads from the depots that it names, and writes to those numbers, wait for it and may get 503, so send them again. Each waits for ten seconds, and longer if many are queued. They hold database connections meanwhile, so any other write can be held up too.
 
+## Limits
+- **A scan that's `number_full` isn't kept,** even if it's the delivery. Only its depot is told.
+- **Whoever first labels a number gets its later scans,** even if it had scans before. That matters if parcels are on their way when the service starts.
+- **A supervisor's assignment is believed,** even to an earlier shipment, when the scan is dated in a later one's life. The earlier recipient then sees its depot and time.
+- **A scan can go to the wrong shipment if a parcel comes back and no dated scan shows it.** Until one does, its delivery is final, so an undated scan can go to the number's next shipment.
+- **It can also go to the wrong shipment while a clock's fault is unrecorded.** That lasts until the period is recorded or the scan is held.
+
 ## What's proved, and what isn't
 **Proved, for every input**
 - A scan's possible times are exactly those at which its clock showed its reading, up to its upload. One in the next five minutes counts as the upload's time.
@@ -105,7 +112,7 @@ A clock period or a travel time takes effect before its reply. On four cores, on
   - no two of the number's labels share a moment
 - A shipment's dated scans get the matches and times that they would if its number had no other label and no other scan (src/independence.stet). This assumes that none of them has a possible time in another label's dates, and leaves out one that's assigned to another shipment.
 
-The proofs stop at SQL. They don't show which rows a statement reads, locks or writes, or what a reply holds.
+Matching is never given a label's origin, so these hold whatever that is. The proofs stop at SQL. They don't show which rows a statement reads, locks or writes, or what a reply holds.
 
 **Checked by the database**
 - A scan is on one shipment of its own number or on the review list, and is never deleted, or stored twice with the same scanner, key, number, kind and reading.
@@ -115,6 +122,6 @@ The proofs stop at SQL. They don't show which rows a statement reads, locks or w
 - Loading and saving, and finding the numbers that a correction affects. Drawn stories of labels, scans, deliveries, corrections and rulings are told to two servers in different orders and with different origins, and checked against plain lists after each step (src/stories.tests).
 - Which scans are repeats, and that a bad entry doesn't affect the others. Drawn uploads are checked against a plain list (src/uploads.tests).
 - That matches stay up to date, and a repeated scan is kept once, through races and crashes.
-- Who may see what. A shipper and a recipient try every route, and get the same replies and refusals whether or not their number has an earlier or a later use (src/privacy.tests). NOTES.md's questions say what they can still infer.
+- Who may see what. A shipper and a recipient try every route, and get the same replies and refusals whether or not their number has an earlier or a later use (src/privacy.tests). NOTES.md says what they can still infer.
 
-NOTES.md has the rules, and the questions that the spec leaves open.
+NOTES.md has the rules.
