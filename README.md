@@ -9,7 +9,7 @@ Postgres 14 or later has to be installed. This starts a development database, wi
     export ADMIN_TOKEN=choose-a-long-secret
     LABEL_LIFETIME=2s QUIET_PERIOD=2s kit/bin/with-database tmp/main
 
-For production, build with `stet release`, and run what it writes to out/. Several copies can share a database, if their clocks agree. Stop them all before an upgrade that changes the rules, since the new build redoes the stored matches once, as it starts. On four cores that takes about a minute for each 200,000 numbers.
+For production, build with `stet release`, and run what it writes to out/. Several copies can share a database, if their clocks agree. Stop them all before an upgrade that changes the rules, since the new build redoes the stored matches once, as it starts. On four cores, that took 7 seconds for 20,000 numbers.
 
 | Setting | Meaning |
 |-|-|
