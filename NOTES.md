@@ -10,29 +10,37 @@ The limits in README.md are the owner's exceptions to these.
 2. A scan that fits two shipments is never guessed.
 3. A number isn't reused until its quiet period ends.
 4. A recipient never sees an earlier or later shipment with the same number, and a shipper never sees another's.
-5. A late scan or a late correction gives the same matches as if it had been known first. An upload's time is evidence, so this covers a scan whose upload slips past a reuse only if it has the same possible times either way.
+5. A late scan or a late correction gives the same matches as if it had been known first. An upload's time is evidence, so this covers a scan whose upload slips past a reuse only if it has the same possible times either way, and no scan whose upload slips past a check-in of its scanner.
 6. Every well-formed scan that its number has room for is kept exactly once, whatever key it has and however often it's sent.
 7. Whatever origin a label names, every scan goes to the same place.
 8. A bad entry never changes what happens to the other scans in its upload.
+9. While check-ins are true, they never send a scan to a wrong shipment or give it a wrong time, on the assumptions that README.md lists.
+10. A check-in never changes anything about a scan that was saved before it.
+11. After a withdrawal, every match, history and free date is as if those check-ins had never been made.
 
 ## Other rules
 - Any shipper may register any free number, and as many as they like.
 - A recipient is whoever has the token that the shipper got for that one shipment. Knowing a tracking number shows nothing.
 - A customer may infer that a number has another use, where rules 2 and 3 force it. A shipper who tries a number learns whether it's free, and a scan that fits two shipments is missing from both histories. Shipments' ids also count up, so a shipper can tell how many labels the carrier has.
-- An upload may be any amount late. So an undated scan on a reused number goes to review unless travel times rule out every shipment but one.
+- An upload may be any amount late. So an undated scan on a reused number goes to review unless its `not_before` and travel times rule out every shipment but one.
+- A scan's `not_before` is an hour before its own scanner's last check-in ahead of the upload that saved it. An undated scan is from then or later, and a dated one loses its earlier times. One that loses them all is `before_check_in`, unless it has a ruling, and is no evidence either way.
+- A reading that's impossible anyway makes a scan undated, and never `before_check_in`.
+- "Last", "oldest" and "ahead of" go by the order in which check-ins and uploads were saved, even if the service's clock stood still or was set back. A withdrawal's span goes by `at`.
+- A check-in's `clock` is read as a scan's reading is, so one that's given twice, or is before the year 0, is unreadable. A body that isn't a JSON object, or has another field, gets 400 and doesn't count.
+- A withdrawal doesn't undo a label that was registered, or a ruling that was made, while its check-ins were believed.
 - A scanner is believed until a supervisor says otherwise, unless its time is impossible.
-- A correction takes effect all at once. One that needs over 30 minutes fails, and changes nothing.
+- A correction or a withdrawal takes effect all at once. One that needs over 30 minutes fails, and changes nothing.
 - A reading up to five minutes after its upload is taken as the upload's time. One that's later is impossible.
 - An entry that gives its key, number or kind twice is `invalid`. One that gives `scanned_at` twice is treated as having no reading. A bad reading's text isn't kept.
 - A body that isn't UTF-8 isn't JSON, so it's refused whole. So is one with a field beside `scans`.
 - A scanner's clock periods can't overlap. A period has its start and not its end.
 - A pair of depots with no travel time rules nothing out. A new travel time applies to past scans too.
 - A dated scan after a lifetime fits nothing. A delivery that's disputed, or has several possible times, can lengthen a lifetime and never shortens it. An undated delivery does neither, but does count as a delivery for the status and the quiet period.
-- A history has a null time for a scan that's undated or has more than one possible time, and lists those last.
+- A history has a null time for a scan that has no possible time or more than one, and lists those last.
 - A supervisor may assign a scan to a shipment that it doesn't fit, but not to a reuse that was registered after the scan's upload.
 - A held scan isn't evidence about any other. An assigned one is, if it's a sighting, so other sightings that contradict it stay in review.
 - Scans of a number that has no label wait in review, and don't stop its first label. A supervisor can then assign them.
-- The quiet period is counted from uploads and not from scanners' clocks. A late scan restarts it, and so does each `number_full`, but a `repeat` or an `invalid` entry doesn't.
+- The quiet period is counted from uploads and not from scanners' clocks. A late scan restarts it, and so does each `number_full`, but a `repeat`, an `invalid` entry or a check-in doesn't.
 - Scans on the review list don't keep a number from reuse once it has been quiet.
 - A shipper who's refused a number isn't told when it will be free, and a depot isn't told where its scans were matched.
 - A recipient's token lasts until the shipper replaces it. To shut an account out, replace its token. The admin's can only be replaced by changing `ADMIN_TOKEN`.
