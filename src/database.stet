@@ -224,5 +224,17 @@ pub Migrations is db.Schema {
         """,
     ),
     db.step("keys_come_round", "alter table scan drop constraint scan_scanner_id_key_key"),
+    // With no index on `id` alone, a search for one scanner's last can't wander through another's.
+    db.step(
+      "create_check_in",
+      """
+        create table check_in (
+          scanner_id bigint not null references scanner,
+          id bigserial,
+          at timestamptz not null,
+          ahead_by_seconds bigint,
+          primary key (scanner_id, id))
+        """,
+    ),
   ]
 }

@@ -1,4 +1,5 @@
 // Reads an upload's body one entry at a time, so that a fault in one can't reach the others.
+// A check-in's body is read here too, since its clock is a reading like a scan's.
 import error
 import json { Json }
 import sql { Row }
@@ -16,19 +17,31 @@ pub type Entry = scan(Sent, has_bad_reading: Bool) | invalid
 type Batch = List<json.RawJson> where it.size <= 500, "can have at most 500 scans"
 data Upload is Json { scans: Batch? }
 
+// A strict reader would refuse the whole body for one part that has a name twice.
+const lenient = json.Options { from_request: true, allow_duplicates: true, keep_deeper_raw: true }
+
 // Fails with 400 unless the body is JSON with a list of scans, whatever those are like.
 pub fn read(body: [u8]) -> List<Entry> {
   claim if succeeds { result.size <= 500 }
 
-  // A strict reader would refuse the whole body for one entry that has a name twice.
-  options = json.Options { from_request: true, allow_duplicates: true, keep_deeper_raw: true }
-  upload = json.parse_with(body, options)
+  upload = json.parse_with(body, lenient)
   scans = error.check_field("scans", upload.root().decode<Upload>().scans, "is needed")
-  upload.deny_unknown_names(["scans"]) catch e {
+  check_only_field(upload, "scans")
+  scans.map(entry => read_entry(entry.text()) catch _ { :invalid })
+}
+
+// Fails with 400 unless the body is a JSON object with nothing but a clock, whatever that's like.
+pub fn read_clock(body: [u8]) -> Moment? {
+  check_in = json.parse_with(body, lenient)
+  clocks = check_in.root().entries().filter(member => member.name == "clock")
+  check_only_field(check_in, "clock")
+  if clocks is [only] { read_time(only.value) } else { none }
+}
+
+fn check_only_field(body: json.Doc, name: Str) {
+  body.deny_unknown_names([name]) catch e {
     fail e.copy_path_to(error.bad_request("isn't a known field", code: "unknown_name"))
   }
-
-  scans.map(entry => read_entry(entry.text()) catch _ { :invalid })
 }
 
 // The database can't store a NUL.

@@ -10,6 +10,7 @@ import server/db { Db }
 import server/http
 import ./access { Role }
 import ./accounts
+import ./check_ins
 import ./clock_periods
 import ./database
 import ./depots
@@ -25,6 +26,7 @@ fn add_routes(edit router: http.Router<Text>) {
   depots.add_routes(edit router)
   scanners.add_routes(edit router)
   clock_periods.add_routes(edit router)
+  check_ins.add_routes(edit router)
   shipments.add_routes(edit router)
   histories.add_routes(edit router)
   uploads.add_routes(edit router)

@@ -10,8 +10,8 @@ import server/test_db
 import ./journeys { Kind }
 import ./ledger
 import ./scenes {
-  Sent, Site, add_account, add_depot, add_scanner, add_site, admin, assign, events, hour, pass,
-  places, recipient_of, register, set_clock, set_travel_time, with_server,
+  Sent, Site, Triangle, add_account, add_depot, add_scanner, add_site, admin, assign, events, hour,
+  pass, places, recipient_of, register, set_clock, set_travel_time, triangle, with_server,
 }
 
 with scenarios, Keys, KeyChecks = scenes.fake_keys()
@@ -448,20 +448,6 @@ test "a travel time applies between scans, and not from the origin" {
 }
 
 // ## Origins
-
-data Triangle { leeds: Site, york: Site, hull: Site, acme: TestClient }
-
-// Each depot is four hours from the others. This returns at hour 0.
-fn triangle() -> Triangle {
-  (leeds, york, hull) = (add_site("Leeds"), add_site("York"), add_site("Hull"))
-  for (one, other) in [(1, 2), (1, 3), (2, 3)] {
-    expect set_travel_time(one, other, 4h).status() == 204
-  }
-
-  acme = add_account("acme", "shipper")
-  set_clock(hour(0))
-  Triangle { leeds, york, hull, acme }
-}
 
 // Uploads a scan at its own time.
 fn scan_on_time(site: Site, n: Int, kind: Str) {
@@ -1084,12 +1070,22 @@ fn set_up_customer(name: Str) -> Customer {
   _ = register(shipper, "{number}2")
   _ = shipper.get("/shipments?after={shipper.get("/shipments?limit=1").text_at("next")}")
   _ = site.upload([Sent { key: name, number, scanned_at: none }])
+  _ = site.client.post("/scanners/{site.scanner_id}/check-ins", `{}`)
   Customer {
     people: [shipper, recipient_of(shipper, id), site.client],
     staff: [admin()],
     staff_only: [
-      "/accounts/*", "POST /depots", "/travel-times", "GET /scanners", "POST /scanners",
-      "/scanners/:id/clock-periods", "/clock-periods/*", "/unsafe-numbers", "/review", "/numbers/*",
+      "/accounts/*",
+      "POST /depots",
+      "/travel-times",
+      "GET /scanners",
+      "POST /scanners",
+      "/scanners/:id/clock-periods",
+      "GET /scanners/:id/check-ins",
+      "/clock-periods/*",
+      "/unsafe-numbers",
+      "/review",
+      "/numbers/*",
       "/scans/*",
     ],
   }

@@ -30,6 +30,15 @@ fn add_scanner(supervisor: Supervisor, edit tx: Tx, new: NewScanner) -> Created<
   )
 }
 
-fn list_scanners(supervisor: Supervisor, paging: Paging) -> Page<Scanner> {
-  db.page<Scanner>(access.scanners_for(supervisor), "id", paging.page())
+data Listed is Row { id: Id<Scanners>, depot_id: Int, name: Text, checked_in_at: Moment? }
+Listed is Json { writes_null = true }
+
+fn list_scanners(supervisor: Supervisor, paging: Paging) -> Page<Listed> {
+  rows: sql.Rows<Listed> = """
+    select scanner.*, (
+      select at from check_in where scanner_id = scanner.id order by check_in.id desc limit 1
+    ) as checked_in_at
+    from {access.scanners_for(supervisor)}
+    """
+  db.page<Listed>(rows, "id", paging.page())
 }

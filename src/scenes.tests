@@ -87,6 +87,12 @@ pub fn Site.scan(self, key: Str, scanned_at: Moment?, kind: Str = "arrived", num
   expect @upload([Sent { key, number, kind, scanned_at }]).text_at("results.0") == "saved"
 }
 
+// Returns the check-in's time, which is a moment after `at`.
+pub fn Site.check_in(self, at: Moment) -> Moment {
+  set_clock(at)
+  json.decode<Moment>(@client.post("/scanners/{@scanner_id}/check-ins", `{}`).json_at("at"))
+}
+
 pub fn Site.add_period(self, starts_at: Moment, ends_at: Moment, ahead_by: Duration) -> Reply {
   body = json.object()
     .put("starts_at", starts_at)
@@ -98,6 +104,20 @@ pub fn Site.add_period(self, starts_at: Moment, ends_at: Moment, ahead_by: Durat
 pub fn set_travel_time(from_id: Int, to_id: Int, length: Duration) -> Reply {
   body = json.object().put("from_id", from_id).put("to_id", to_id).put("minutes", length / 1m)
   admin().put("/travel-times", body.finish())
+}
+
+pub data Triangle { leeds: Site, york: Site, hull: Site, acme: TestClient }
+
+// Each depot is four hours from the others. This returns at hour 0.
+pub fn triangle() -> Triangle {
+  (leeds, york, hull) = (add_site("Leeds"), add_site("York"), add_site("Hull"))
+  for (one, other) in [(1, 2), (1, 3), (2, 3)] {
+    expect set_travel_time(one, other, 4h).status() == 204
+  }
+
+  acme = add_account("acme", "shipper")
+  set_clock(hour(0))
+  Triangle { leeds, york, hull, acme }
 }
 
 pub fn assign(scan_id: Int, shipment_id: Int) -> Reply {
