@@ -17,14 +17,42 @@ pub Kind is Row
 // A supervisor's decision about a scan.
 pub type Ruling = assigned(shipment_id: Int) | held
 
-// `times` has each time at which the scan may have happened, and is empty if it's undated.
+// `times` has each time at which the scan may have happened. It's empty if the scan is undated, or
+// if it `is_before_check_in`, which means that all of its times were earlier than `not_before`.
 pub data Scan {
   depot_id: Int,
   kind: Kind,
   times: List<Moment>,
   received_at: Moment,
   ruling: Ruling? = none,
-} where times.all(at => at <= received_at)
+  not_before: Moment? = none,
+  is_before_check_in: Bool = false,
+} where times.all(at => at <= received_at) and (times.is_empty() or not is_before_check_in)
+
+// Rules out the times that a check-in says are too early.
+pub fn Scan.since(self, not_before: Moment?) -> Scan {
+  proved require @not_before is none and not @is_before_check_in
+  spec is_too_early = not_before is some(earliest) and every at in @times { at < earliest }
+  claim result.is_before_check_in == (not @times.is_empty() and is_too_early)
+  claim result.times == if not_before is some(earliest) {
+    @times.filter(at => at >= earliest)
+  } else {
+    @times
+  }
+
+  claim result.not_before == not_before and result.received_at == @received_at
+  claim result.depot_id == @depot_id and result.kind == @kind and result.ruling == @ruling
+
+  // The harm: a scan loses a time that the check-in allows, or gains one, as it would if it passed
+  // for undated.
+  claim every at: Moment {
+    may_be_from(at, result) == (may_be_from(at, self) and at >= (not_before else at))
+  }
+
+  earliest = not_before else return self
+  times = @times.filter(at => at >= earliest)
+  Scan { ..self, times, not_before, is_before_check_in: times.is_empty() and not @times.is_empty() }
+}
 
 fn Scan.may_join(self, label: Label) -> Bool {
   match @ruling else return true {
@@ -120,7 +148,7 @@ pub fn Journey.allows(self, depot_id: Int, at: Moment, network: Network) -> Bool
 // A scan fits if the parcel could have been at its depot at a time when it may have been made.
 pub fn Journey.fits(self, scan: Scan, network: Network) -> Bool {
   claim result == any at: Moment {
-    (if scan.times.is_empty() { at <= scan.received_at } else { scan.times.has(at) })
+    may_be_from(at, scan)
       and @from <= at <= @until
       and network.is_open(@trail, scan.depot_id, at)
   }
@@ -131,13 +159,14 @@ pub fn Journey.fits(self, scan: Scan, network: Network) -> Bool {
 // Whether it fits at some time up to `last`.
 pub fn Journey.fits_by(self, last: Moment, scan: Scan, network: Network) -> Bool {
   claim result == any at: Moment {
-    (if scan.times.is_empty() { at <= scan.received_at } else { scan.times.has(at) })
+    may_be_from(at, scan)
       and @from <= at <= min(last, @until)
       and network.is_open(@trail, scan.depot_id, at)
   }
 
-  if scan.times.is_empty() {
-    network.allows_visit(@trail, scan.depot_id, @from, min(min(last, @until), scan.received_at))
+  if scan.times.is_empty() and not scan.is_before_check_in {
+    from = max(@from, scan.not_before else @from)
+    network.allows_visit(@trail, scan.depot_id, from, min(min(last, @until), scan.received_at))
   } else {
     scan.times.any(at => at <= last and @allows(scan.depot_id, at, network))
   }
@@ -156,6 +185,13 @@ pub fn Journey.disputes(self, scan: Scan, network: Network) -> Bool {
 
 // ## The claims' terms
 // These share no helper with the code above, so that one slip can't change both.
+
+// Whether the scan may have been made then.
+pub spec fn may_be_from(at: Moment, scan: Scan) -> Bool {
+  if scan.is_before_check_in { return false }
+  if not scan.times.is_empty() { return scan.times.has(at) }
+  at <= scan.received_at and if scan.not_before is some(earliest) { earliest <= at }
+}
 
 // Whether the label's dates, and any ruling, let the scan be of its parcel at that time.
 pub spec fn admits(label: Label, scan: Scan, at: Moment) -> Bool {

@@ -7,7 +7,7 @@ import ./journeys { Facts, Journey, Label, Scan }
 import ./travel { Network, Sighting }
 
 // Why a scan is on the review list.
-pub type Reason = ambiguous | no_fit | conflicting | held
+pub type Reason = ambiguous | no_fit | conflicting | held | before_check_in
 pub Reason is Json
 pub Reason is Row
 
@@ -19,6 +19,9 @@ pub fn decide(scan: Scan, known: [Journey], network: Network) -> Outcome {
   // A supervisor's ruling stands.
   claim if scan.ruling is some(:assigned(id)) { result == :shipment(id) }
   claim (result == :review(:held)) == (scan.ruling is some(:held))
+
+  // Without one, nobody guesses whether a clock or a check-in is wrong.
+  claim (result == :review(:before_check_in)) == (scan.ruling is none and scan.is_before_check_in)
 
   // Otherwise a scan goes to the only shipment that it fits, unless another scan contradicts it.
   claim if scan.ruling is none {
@@ -33,6 +36,7 @@ pub fn decide(scan: Scan, known: [Journey], network: Network) -> Outcome {
       :review(:conflicting) => fit_count == 1 and any journey in known {
         journey.fits(scan, network) and journey.disputes(scan, network)
       }
+      :review(:before_check_in) => fit_count == 0
       :review(:held) => false
     }
   }
@@ -47,6 +51,7 @@ pub fn decide(scan: Scan, known: [Journey], network: Network) -> Outcome {
   match scan.ruling {
     some(:assigned(id)) => :shipment(id)
     some(:held) => :review(:held)
+    none if scan.is_before_check_in => :review(:before_check_in)
     none => match known.filter(journey => journey.fits(scan, network)) {
       [] => :review(:no_fit)
       [only] => if only.disputes(scan, network) {
@@ -135,7 +140,23 @@ pub fn match_all(labels: [Label], scans: [Scan], network: Network) -> List<Match
     }
   }
 
-  // Nor is anyone shown a time from before their label, even on a supervisor's ruling.
+  // Nor an undated one whose earliest time is after their label expired.
+  claim every i, scan in scans {
+    if scan.ruling is none and scan.times.is_empty() and result[i].outcome is :shipment(id) {
+      any label in labels {
+        label.id == id and if scan.not_before is some(earliest) { earliest <= label.expires_at }
+      }
+    }
+  }
+
+  // A scan that's from before a check-in fits nothing, and has no time to show.
+  claim every i, scan in scans {
+    if scan.is_before_check_in {
+      result[i].candidate_ids.is_empty() and result[i].happened_at is none
+    }
+  }
+
+  // Nobody is shown a time from before their label, even on a supervisor's ruling.
   claim every i, scan in scans {
     if result[i].happened_at is some(at) {
       scan.times.has(at) and any label in labels {

@@ -1,5 +1,5 @@
 import random
-import ./journeys { Kind }
+import ./journeys { Kind, Ruling }
 import ./clocks { Period }
 import ./samples { first, hour, leeds, network, paris, scan_at, second, york }
 
@@ -79,6 +79,43 @@ test "a time is shown only if it's the one possible on that shipment" {
   expect matches([Scan { ..scan_at(york, [9]), ruling: :assigned(2) }])[0].happened_at is none
 }
 
+// ## Check-ins
+
+test "an undated scan may be from its earliest time to its upload, both included" {
+  undated = scan_at(york, [])
+  expect outcomes([undated.since(hour(100))]) == [:review(:ambiguous)]
+  expect outcomes([undated.since(hour(100) + 1us)]) == [:shipment(2)]
+  expect outcomes([undated.since(hour(300) + 1us)]) == [:review(:no_fit)]
+  expect matches([Scan { ..undated, received_at: hour(250) }.since(hour(250))])
+    == [Match { outcome: :shipment(2), candidate_ids: [2], happened_at: none }]
+}
+
+test "an undated scan that can only be from after a return is conflicting" {
+  known = [scan_at(york, [5], :delivered), scan_at(leeds, [20])]
+  undated = Scan { ..scan_at(york, []), received_at: hour(50) }
+  expect outcomes(known + [undated.since(hour(5))])[2] == :shipment(1)
+  expect outcomes(known + [undated.since(hour(6))])[2] == :review(:conflicting)
+}
+
+test "a dated scan loses its earlier times, and the one that's left is evidence" {
+  twice = scan_at(york, [5, 250])
+  expect outcomes([twice.since(hour(5))]) == [:review(:ambiguous)]
+  expect matches([twice.since(hour(5) + 1us)])
+    == [Match { outcome: :shipment(2), candidate_ids: [2], happened_at: hour(250) }]
+  expect outcomes([twice.since(hour(6)), scan_at(paris, [251])])[1] == :review(:conflicting)
+}
+
+test "a scan that loses all of its times fits nothing and is no evidence, whatever its ruling" {
+  (ruling, outcome): (Ruling?, Outcome) = each(
+    (none, Outcome.review(:before_check_in)),
+    (some(Ruling.held), Outcome.review(:held)),
+    (some(Ruling.assigned(1)), Outcome.shipment(1)),
+  )
+  early = Scan { ..scan_at(york, [9], :delivered), ruling }.since(hour(20))
+  expect matches([early]) == [Match { outcome, candidate_ids: [], happened_at: none }]
+  expect outcomes([early, scan_at(paris, [10])])[1] == :shipment(1)
+}
+
 // ## Against the truth
 // These move real parcels, so the test knows which one each scan was of, and when it happened.
 
@@ -93,6 +130,9 @@ data Stop {
   is_dated: Bool,
   is_misdelivery: Bool,
   upload_delay: Hours,
+
+  // How long before the scan its earliest time is, if its scanner has checked in.
+  leeway: Hours?,
 }
 
 data Trip { start_id: Depot, stops: List<Stop>, is_delivered: Bool } where stops.size <= 6
@@ -140,13 +180,14 @@ fn Trip.truths(self, label: Label, periods: [Period]) -> List<Truth> {
       received_at,
     }
 
-    truths.push(Truth { scan, label, at })
+    not_before = stop.leeway.map(hours => at - 1h * hours)
+    truths.push(Truth { scan: scan.since(not_before), label, at })
   }
 
   truths
 }
 
-test "if every fault is recorded, no scan gets the wrong shipment or time" (
+test "if every fault is recorded and each check-in is true, no scan gets the wrong shipment or time" (
   trips: Trips,
   fault: Fault?,
 ) {

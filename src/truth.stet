@@ -11,12 +11,14 @@ fn Truth.is_dated_delivery(self) -> Bool {
   @scan.kind == :delivered and not @scan.times.is_empty() and @scan.ruling != some(:held)
 }
 
-// The scan was made within its label's dates, any fault of its clock is recorded, and no supervisor
-// has given it to another shipment.
+// The scan was made within its label's dates, any fault of its clock is recorded, any check-in
+// ahead of it is true, and no supervisor has given it to another shipment.
 fn Truth.is_recorded(self) -> Bool {
   @label.registered_at <= @at <= @label.expires_at
     and @at <= @scan.received_at
     and (@scan.times.is_empty() or @scan.times.has(@at))
+    and @at >= (@scan.not_before else @at)
+    and not @scan.is_before_check_in
     and not (@scan.ruling is some(:assigned(id)) and id != @label.id)
 }
 
