@@ -7,6 +7,7 @@ import server/http { Created }
 import server/row
 import server/verbs { Verbs }
 import ./access { Depot, Supervisor }
+import ./clocks
 import ./entries
 import ./inputs { Paging }
 import ./ledger
@@ -46,6 +47,23 @@ fn seconds_ahead(clock: Moment, at: Moment) -> Int { (clock - at) / 1s }
 expect seconds_ahead(Moment.epoch() + each(-999ms, 0s, 999ms), Moment.epoch()) == 0
 expect seconds_ahead(Moment.epoch() - each(1s, 1999ms), Moment.epoch()) == -1
 expect seconds_ahead(Moment.epoch() + each(1s, 1999ms), Moment.epoch()) == 1
+
+// What a scan keeps of the check-in that it rests on, if there is one.
+pub data Bound { check_in_id: Int?, not_before: Moment? }
+pub Bound is Row
+
+fn Bound.of(basis: CheckIn?) -> Bound {
+  Bound { check_in_id: basis?.id, not_before: basis.map(made => clocks.not_before(made.at)) }
+}
+
+// For the scans that a scanner is uploading. Lock its depot first.
+pub fn latest_bound(edit tx: Tx, scanner_id: Int) -> Bound {
+  Bound.of(
+    tx.one<CheckIn>(
+      "select * from check_in where scanner_id = {scanner_id} order by id desc limit 1"
+    )
+  )
+}
 
 fn list_check_ins(supervisor: Supervisor, edit tx: Tx, id: Int, paging: Paging) -> Page<CheckIn> {
   _ = find_scanner(supervisor, edit tx, id)

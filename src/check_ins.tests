@@ -2,8 +2,8 @@
 import keys
 import server/scenarios { anonymous, day }
 import ./scenes {
-  Site, Triangle, add_scanner, admin, hour, recipient_of, register, set_clock, triangle,
-  with_server,
+  Sent, Site, Triangle, add_scanner, admin, events, hour, places, recipient_of, register, set_clock,
+  triangle, with_server,
 }
 
 with scenarios, Keys, keys.KeyChecks = scenes.fake_keys()
@@ -106,5 +106,150 @@ test "a check-in that's sent again under its idempotency key keeps its first tim
     keyed = Site { ..york, client: york.client.with_header("idempotency-key", "k") }
     at = keyed.check_in(hour(1))
     expect keyed.check_in(hour(5)) == at and listed_times(york) == [at]
+  })
+}
+
+// ## Matching
+
+const day_50 = 24 * 50
+
+data Listed is Json { not_before: Moment?, possible_times: List<Moment>, candidate_ids: List<Int> }
+
+fn listed_scans(path: Str = "/numbers/A1/scans") -> List<Listed> {
+  json.decode<List<Listed>>(admin().get(path).json_at("items"))
+}
+
+fn not_befores() -> List<Moment?> { listed_scans().map(scan => scan.not_before) }
+
+fn free_at() -> Moment {
+  json.decode<Moment>(admin().get("/unsafe-numbers?number=A1").json_at("items.0.free_at"))
+}
+
+// A request takes a moment, so the server's times are a little after the test's.
+fn is_about(at: Moment, n: Int) -> Bool { hour(n) <= at < hour(n) + 1s }
+
+fn start_a1() -> Triangle {
+  world = triangle()
+  expect register(world.acme, "A1").status() == 201
+  world
+}
+
+// Hull delivers A1, and it's registered again on day 50.
+fn Triangle.reuse_a1(self, delivered_at: Moment = hour(48)) {
+  set_clock(delivered_at)
+  @hull.scan("delivery", delivered_at, "delivered")
+  set_clock(hour(day_50))
+  expect register(@acme, "A1").int_at("id") == 2
+}
+
+// York checks in at 09:00 on day 50. An hour later it and Leeds each upload an undated scan.
+fn Triangle.upload_after_check_in(self) -> Moment {
+  at = @york.check_in(hour(day_50 + 9))
+  set_clock(hour(day_50 + 10))
+  @york.scan("undated", none, "delivered")
+  @leeds.scan("undated", none)
+  at
+}
+
+test "a check-in gives its scanner's undated scan to the later shipment, and not another's" {
+  with_server(() => {
+    world = start_a1()
+    world.reuse_a1()
+    at = world.upload_after_check_in()
+    expect is_about(at - 1h, day_50 + 8) and not_befores() == [none, at - 1h, none]
+    expect admin().get("/review").json_at("items.0.not_before") == "null"
+    expect places() == ["1", "2", "ambiguous"]
+    second = recipient_of(world.acme, 2).get("/parcel")
+    expect second.text_at("status") == "delivered" and not second.contains("not_before")
+    expect events(second) == ["delivered in York at an unknown hour"]
+    expect events(recipient_of(world.acme, 1).get("/parcel")) == ["delivered in Hull at 48"]
+    expect is_about(free_at(), 24 * 95 + 10)
+
+    // Nor does it count for the depot's other scanner.
+    add_gate(world.york).scan("undated", none)
+    expect places()[3] == "ambiguous" and not_befores()[3] is none
+  })
+}
+
+test "a later check-in changes nothing about a saved scan, even if that's sent again" {
+  with_server(() => {
+    world = start_a1()
+    at = world.york.check_in(hour(24))
+    world.reuse_a1()
+    set_clock(hour(day_50 + 10))
+    world.york.scan("undated", none)
+    (before, was_free_at) = (admin().get("/review").body, free_at())
+    expect places() == ["1", "ambiguous"] and listed_scans("/review")[0].not_before == at - 1h
+
+    _ = world.york.check_in(hour(day_50 + 11))
+    set_clock(hour(day_50 + 12))
+    expect world.york.upload([Sent { key: "undated", scanned_at: none }]).text_at("results.0")
+      == "repeat"
+    expect admin().get("/review").body == before and free_at() == was_free_at
+
+    // This has the number matched afresh.
+    expect admin().delete("/scans/2/ruling").status() == 204
+    expect admin().get("/review").body == before
+  })
+}
+
+test "an undated scan may be from its earliest time, and not from a second before" {
+  with_server(() => {
+    world = start_a1()
+    at = world.york.check_in(hour(45))
+    _ = world.leeds.check_in(hour(45) + 1s)
+    world.reuse_a1(delivered_at: at + 3h)
+    set_clock(hour(day_50 + 10))
+    for site in [world.york, world.leeds] { site.scan("undated", none) }
+    expect places() == ["1", "ambiguous", "2"]
+  })
+}
+
+test "a scan from before a check-in waits in review, until a clock period explains it" {
+  with_server(() => {
+    world = start_a1()
+    world.reuse_a1()
+    set_clock(hour(day_50 + 9))
+    body = json.object().put("clock", hour(24 + 9)).finish()
+    ahead_by = world.york.client.post(path_of(world.york), body).int_at("ahead_by_seconds")
+    expect ahead_by == -4_233_600
+
+    set_clock(hour(day_50 + 10))
+    world.york.scan("slow", hour(24 + 10))
+    (ann, bo) = (recipient_of(world.acme, 1), recipient_of(world.acme, 2))
+    expect places() == ["1", "before_check_in"]
+    [waiting] = listed_scans("/review?reason=before_check_in") else panic("it's listed")
+    expect waiting.possible_times.is_empty() and waiting.candidate_ids.is_empty()
+    expect listed_scans("/review?reason=no_fit").is_empty()
+    expect events(ann.get("/parcel")) == ["delivered in Hull at 48"]
+    expect events(bo.get("/parcel")).is_empty()
+
+    expect world.york.add_period(hour(day_50), hour(day_50 + 24), 1s * ahead_by).status() == 201
+    expect listed_scans()[1].possible_times == [hour(day_50 + 10)]
+    expect events(bo.get("/parcel")) == ["arrived in York at {day_50 + 10}"]
+  })
+}
+
+test "a reading that's impossible anyway is undated, and is bounded by the check-in" {
+  with_server(() => {
+    world = start_a1()
+    world.reuse_a1()
+    _ = world.york.check_in(hour(day_50 + 9))
+    _ = world.york.add_period(hour(0), hour(10), 20h)
+    world.york.scan("skipped", hour(5))
+    world.york.scan("in the future", hour(day_50 + 20))
+    expect places() == ["1", "2", "2"]
+  })
+}
+
+test "an undated scan doesn't fit a shipment that ended before its earliest time" {
+  with_server(() => {
+    Triangle { hull, acme, .. } = start_a1()
+    set_clock(hour(5))
+    hull.scan("delivery", hour(5), "delivered")
+    _ = hull.check_in(hour(10))
+    set_clock(hour(11))
+    hull.scan("undated", none)
+    expect places() == ["1", "no_fit"] and acme.get("/shipments/1").int_at("events.size") == 1
   })
 }

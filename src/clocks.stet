@@ -8,6 +8,10 @@ fn Period.covers(self, at: Moment) -> Bool { @from <= at < @until }
 // A clock that's a little fast is ordinary, and nobody records it.
 const tolerance = 5m
 
+// The earliest time of a scan that's uploaded after its scanner checked in. The hour allows for
+// delays and ordinary drift.
+pub fn not_before(checked_in_at: Moment) -> Moment { checked_in_at - 1h }
+
 // Whether the clock showed `reading` at the real time `at`.
 spec fn showed(periods: [Period], reading: Moment, at: Moment) -> Bool {
   is_off = any period in periods { period.from <= at < period.until }

@@ -236,5 +236,11 @@ pub Migrations is db.Schema {
           primary key (scanner_id, id))
         """,
     ),
+    // These come from the scanner's last check-in ahead of the upload. Stored scans have none, so
+    // their matches stand.
+    db.step(
+      "add_not_before",
+      "alter table scan add check_in_id bigint, add not_before timestamptz",
+    ),
   ]
 }

@@ -34,11 +34,8 @@ pub fn Scan.since(self, not_before: Moment?) -> Scan {
   proved require @not_before is none and not @is_before_check_in
   spec is_too_early = not_before is some(earliest) and every at in @times { at < earliest }
   claim result.is_before_check_in == (not @times.is_empty() and is_too_early)
-  claim result.times == if not_before is some(earliest) {
-    @times.filter(at => at >= earliest)
-  } else {
-    @times
-  }
+  claim result.times
+    == if not_before is some(earliest) { @times.filter(at => at >= earliest) } else { @times }
 
   claim result.not_before == not_before and result.received_at == @received_at
   claim result.depot_id == @depot_id and result.kind == @kind and result.ruling == @ruling
@@ -148,9 +145,7 @@ pub fn Journey.allows(self, depot_id: Int, at: Moment, network: Network) -> Bool
 // A scan fits if the parcel could have been at its depot at a time when it may have been made.
 pub fn Journey.fits(self, scan: Scan, network: Network) -> Bool {
   claim result == any at: Moment {
-    may_be_from(at, scan)
-      and @from <= at <= @until
-      and network.is_open(@trail, scan.depot_id, at)
+    may_be_from(at, scan) and @from <= at <= @until and network.is_open(@trail, scan.depot_id, at)
   }
 
   @fits_by(@until, scan, network)

@@ -128,6 +128,7 @@ data StoredScan is Row {
   kind: Kind,
   scanned_at: Moment?,
   received_at: Moment,
+  not_before: Moment?,
   ruled_by: Int?,
   ruled_shipment_id: Int?,
   placement: Placement,
@@ -140,8 +141,11 @@ fn StoredScan.ruling(self) -> Ruling? {
 
 fn StoredScan.corrected(self, periods: Map<Int, List<Period>>) -> Scan {
   claim result.depot_id == @depot_id and result.kind == @kind and result.received_at == @received_at
+  spec times = clocks.possible_times(@scanned_at, @received_at, periods.get(@scanner_id) else [])
   claim result.times
-    == clocks.possible_times(@scanned_at, @received_at, periods.get(@scanner_id) else [])
+    == if @not_before is some(earliest) { times.filter(at => at >= earliest) } else { times }
+  claim result.not_before == @not_before
+  claim result.is_before_check_in == (result.times.is_empty() and not times.is_empty())
   claim match result.ruling {
     none => @ruled_by is none
     some(:held) => @ruled_by is not none and @ruled_shipment_id is none
@@ -154,7 +158,7 @@ fn StoredScan.corrected(self, periods: Map<Int, List<Period>>) -> Scan {
     times: clocks.possible_times(@scanned_at, @received_at, periods.get(@scanner_id) else []),
     received_at: @received_at,
     ruling: @ruling(),
-  }
+  }.since(@not_before)
 }
 
 // Matches all of these numbers' scans afresh, and works out again when each number is free.

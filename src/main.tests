@@ -856,6 +856,21 @@ test "an upgrade redoes the matches that rested on an origin, and leaves a rulin
   })
 }
 
+test "scans that were stored before there were check-ins keep their matches" {
+  test_db.run(main, database.Migrations.steps[..22], inserts: rows_that_trust_origins, () => {
+    before = admin().get("/numbers/A1/scans")
+    expect places() == ["1", "1"] and before.json_at("items.1.not_before") == "null"
+
+    york = Site { client: scenes.with_token("York", "york"), depot_id: 2, scanner_id: 2 }
+    _ = york.check_in(hour(0))
+    expect admin().get("/numbers/A1/scans").body == before.body
+
+    // This has the number matched afresh, and the old scan still has no earliest time.
+    york.scan("c", none)
+    expect places() == ["1", "ambiguous", "2"]
+  })
+}
+
 test "a token that an older build stored for the admin is ended" {
   inserts: List<Sql> = ["update account set token_hash = sha256('old')"]
   test_db.run(main, database.Migrations.steps[..18], inserts: inserts, () => {

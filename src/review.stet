@@ -29,6 +29,7 @@ data Scan is Row {
   scanner_id: Int,
   scanned_at: Moment?,
   received_at: Moment,
+  not_before: Moment?,
   possible_times: List<Moment>,
   candidate_ids: List<Int>,
   shipment_id: Int?,

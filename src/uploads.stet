@@ -6,6 +6,7 @@ import server/db { Tx }
 import server/http
 import server/verbs { Verbs }
 import ./access { Depot }
+import ./check_ins { Bound }
 import ./entries { Sent }
 import ./ledger
 
@@ -23,7 +24,14 @@ pub fn add_routes(edit router: http.Router<Text>) {
 type Status = saved | saved_undated | repeat | number_full | invalid
 data Receipt is Json { results: List<Status> }
 
-data NewScan is Row { sent: Sent, scanner_id: Int, depot_id: Int, received_at: Moment }
+data NewScan is Row {
+  sent: Sent,
+  scanner_id: Int,
+  depot_id: Int,
+  received_at: Moment,
+  bound: Bound,
+}
+
 data Scanner is Row { id: Int }
 
 // For one use of a number. A label that's stuck under a scanner mustn't slow every match of it.
@@ -54,12 +62,14 @@ fn find_saved(depot: Depot, edit tx: Tx, scanner_id: Int, batch: [Sent]) -> List
 
 fn upload(depot: Depot, edit tx: Tx, id: Int, body: http.Body) -> Receipt {
   claim before Tx.all<Sent> { ledger.has_locked_depot(depot.id) }
+  claim before check_ins.latest_bound { ledger.has_locked_depot(depot.id) }
   claim before ledger.lock { ledger.has_locked_depot(depot.id) }
   claim if succeeds { ledger.has_rematched() }
 
   batch = entries.read(body.bytes)
   scanner = error.found(tx.find<Scanner>(access.own_scanners(depot), id))
   ledger.lock_depots(edit tx, [depot.id])
+  bound = check_ins.latest_bound(edit tx, scanner.id)
 
   scans = batch.filter_map(entry => if entry is :scan(sent, _) { copy sent } else { none })
   var known = Set.of(find_saved(depot, edit tx, scanner.id, scans))
@@ -83,7 +93,7 @@ fn upload(depot: Depot, edit tx: Tx, id: Int, body: http.Body) -> Receipt {
     } else {
       counts.increment(sent.number)
       known.add(sent)
-      added.push(NewScan { sent, scanner_id: scanner.id, depot_id: depot.id, received_at })
+      added.push(NewScan { sent, scanner_id: scanner.id, depot_id: depot.id, received_at, bound })
       results.push(if has_bad_reading { :saved_undated } else { :saved })
     }
   }
