@@ -2,8 +2,8 @@
 import keys
 import server/scenarios { anonymous, day }
 import ./scenes {
-  Sent, Site, Triangle, add_scanner, admin, events, hour, places, recipient_of, register, set_clock,
-  triangle, with_server,
+  Sent, Site, Triangle, add_scanner, admin, assign, events, hour, places, recipient_of, register,
+  set_clock, triangle, with_server,
 }
 
 with scenarios, Keys, keys.KeyChecks = scenes.fake_keys()
@@ -251,5 +251,102 @@ test "an undated scan doesn't fit a shipment that ended before its earliest time
     set_clock(hour(11))
     hull.scan("undated", none)
     expect places() == ["1", "no_fit"] and acme.get("/shipments/1").int_at("events.size") == 1
+  })
+}
+
+// ## Withdrawals
+
+test "a withdrawal puts a scan back on the check-in before, with its match and its free date" {
+  with_server(() => {
+    world = start_a1()
+    earlier = world.york.check_in(hour(24))
+    world.reuse_a1()
+    _ = world.upload_after_check_in()
+    set_clock(hour(day_50 + 11))
+    expect world.york.withdraw(hour(day_50 + 9), hour(day_50 + 10)).body == `{"withdrawn":1}`
+    expect not_befores() == [none, earlier - 1h, none]
+    expect places() == ["1", "ambiguous", "ambiguous"]
+    second = world.acme.get("/shipments/2")
+    expect second.text_at("status") == "registered" and events(second).is_empty()
+    expect is_about(free_at(), 24 * 125)
+    expect checked_in_at(world.york) == earlier and listed_times(world.york) == [earlier]
+    expect world.york.withdraw(hour(day_50 + 9), hour(day_50 + 10)).body == `{"withdrawn":0}`
+  })
+}
+
+test "an assigned scan from before a check-in has no time, until the check-in is withdrawn" {
+  with_server(() => {
+    Triangle { york, acme, .. } = start_a1()
+    earliest = york.check_in(hour(10)) - 1h
+    set_clock(hour(11))
+    york.scan("just in time", earliest)
+    york.scan("too early", earliest - 1s, "collected")
+    expect places() == ["1", "before_check_in"]
+    expect assign(2, 1).status() == 204
+    expect events(acme.get("/shipments/1"))
+      == ["arrived in York at 9", "collected in York at an unknown hour"]
+
+    expect york.withdraw(hour(10), hour(11)).int_at("withdrawn") == 1
+    expect acme.get("/shipments/1").json_at("events.0.happened_at") == json.encode(earliest - 1s)
+    expect not_befores() == [none, none] and checked_in_at(york) is none
+  })
+}
+
+test "only supervisors withdraw, from a scanner that exists and in a span that has some length" {
+  with_server(() => {
+    Triangle { york, acme, .. } = triangle()
+    times = [york.check_in(hour(1)), york.check_in(hour(2))]
+    for caller in [york.client, acme] {
+      expect york.withdraw(hour(0), hour(9), by: caller).status() == 403
+    }
+
+    for end in [times[0], hour(0)] { expect york.withdraw(times[0], end).status() == 400 }
+    expect Site { ..york, scanner_id: 9 }.withdraw(hour(0), hour(9)).status() == 404
+    expect listed_times(york) == times
+  })
+}
+
+test "a span has its start and not its end, and leaves other scanners alone" {
+  with_server(() => {
+    york = triangle().york
+    gate = add_gate(york)
+    var times = List<Moment>(), gate_times = List<Moment>()
+    for n in 1..=4 {
+      times.push(york.check_in(hour(n)))
+      gate_times.push(gate.check_in(hour(n) + 1m))
+      for site in [york, gate] { site.scan("{n}", none) }
+    }
+
+    expect york.withdraw(times[1], times[3]).int_at("withdrawn") == 2
+    expect listed_times(york) == [times[0], times[3]] and listed_times(gate) == gate_times
+    expect not_befores() == [0, 1, 2, 3].flat_map(i => {
+      [some(times[if i < 3 { 0 } else { 3 }] - 1h), some(gate_times[i] - 1h)]
+    })
+  })
+}
+
+test "a scan never falls back on a later check-in, even if the service's clock was set back" {
+  with_server(() => {
+    york = triangle().york
+    var times = List<Moment>()
+    for n in [5, 2, 6, 9, 5, 3] {
+      times.push(york.check_in(hour(n)))
+      york.scan("{times.size}", none)
+    }
+
+    expect listed_times(york) == times and checked_in_at(york) == times[5]
+    expect york.withdraw(hour(5), hour(7)).int_at("withdrawn") == 3
+    expect not_befores() == [none] + [1, 1, 3, 3, 5].map(i => some(times[i] - 1h))
+  })
+}
+
+test "a span may reach from the earliest time to the latest" {
+  with_server(() => {
+    york = triangle().york
+    _ = york.check_in(hour(1))
+    body = json.object()
+      .put("starts_at", each("0000-01-01T00:00:00Z", "0000-01-01T00:00:00+23:59"))
+      .put("ends_at", "9999-12-31T23:59:59-23:59")
+    expect admin().post("{path_of(york)}/withdraw", body.finish()).body == `{"withdrawn":1}`
   })
 }

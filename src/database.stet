@@ -242,5 +242,12 @@ pub Migrations is db.Schema {
       "add_not_before",
       "alter table scan add check_in_id bigint, add not_before timestamptz",
     ),
+    db.step(
+      "index_scan_by_check_in",
+      """
+        create index concurrently if not exists scan_by_check_in
+        on scan (scanner_id, check_in_id) where check_in_id is not null
+        """,
+    ),
   ]
 }

@@ -173,9 +173,24 @@ pub fn rematch(edit tx: Tx, locked: Locked) {
 // A number that a correction affects.
 pub data Affected is Row { number: Text }
 
-// Locks the numbers and matches them afresh. There may be more than fit in memory, so they're read
-// a page at a time. The pages are in order, and so the locks are too.
-pub fn rematch_all(edit tx: Tx, affected: sql.Rows<Affected>, page_size: Int = 50_000) {
+// Locks the numbers and matches them afresh.
+pub fn rematch_all(edit tx: Tx, affected: sql.Rows<Affected>, page_size: Int = max_page_size) {
+  claim if succeeds { has_rematched_each() }
+
+  change_all(edit tx, affected, (_, _) => {}, page_size)
+}
+
+const max_page_size = 50_000
+
+// Locks the numbers, lets `change` write their scans, and matches them afresh. There may be more
+// than fit in memory, so they're read a page at a time. The pages are in order, and so the locks
+// are too.
+pub fn change_all(
+  edit tx: Tx,
+  affected: sql.Rows<Affected>,
+  change: fn(edit Tx, Locked),
+  page_size: Int = max_page_size,
+) {
   claim if succeeds { has_rematched_each() }
 
   var done_to = ""
@@ -185,6 +200,7 @@ pub fn rematch_all(edit tx: Tx, affected: sql.Rows<Affected>, page_size: Int = 5
     )
     for numbers in page.chunks(max_locked) {
       locked = lock(edit tx, numbers)
+      change(edit tx, locked)
       rematch(edit tx, locked)
     }
 

@@ -1097,6 +1097,7 @@ fn set_up_customer(name: Str) -> Customer {
       "POST /scanners",
       "/scanners/:id/clock-periods",
       "GET /scanners/:id/check-ins",
+      "/scanners/:id/check-ins/withdraw",
       "/clock-periods/*",
       "/unsafe-numbers",
       "/review",

@@ -93,6 +93,11 @@ pub fn Site.check_in(self, at: Moment) -> Moment {
   json.decode<Moment>(@client.post("/scanners/{@scanner_id}/check-ins", `{}`).json_at("at"))
 }
 
+pub fn Site.withdraw(self, starts_at: Moment, ends_at: Moment, by: TestClient = admin()) -> Reply {
+  body = json.object().put("starts_at", starts_at).put("ends_at", ends_at)
+  by.post("/scanners/{@scanner_id}/check-ins/withdraw", body.finish())
+}
+
 pub fn Site.add_period(self, starts_at: Moment, ends_at: Moment, ahead_by: Duration) -> Reply {
   body = json.object()
     .put("starts_at", starts_at)
