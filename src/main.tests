@@ -897,6 +897,8 @@ type Action =
   | assign(scan_id: Slot, shipment_id: Slot)
   | hold(scan_id: Slot)
   | register_spare(Place)
+  | check_in(Place)
+  | withdraw(Place)
 
 type Actions = List<Action> where it.size <= 8
 
@@ -924,6 +926,11 @@ fn World.act(self, key: Str, action: Action) {
       reply = register(@bolt, "B2", @site(place).depot_id)
       expect reply.status() == 201 or reply.text_at("code") == "number_not_free"
     }
+    :check_in(place) => {
+      site = @site(place)
+      expect site.client.post("/scanners/{site.scanner_id}/check-ins", `{}`).status() == 201
+    }
+    :withdraw(place) => expect @site(place).withdraw(hour(0), hour(2 * reused)).status() == 200
   }
 }
 
@@ -938,6 +945,14 @@ fn expect_up_to_date() {
   }
 
   expect paths.map(path => admin().get(path).body) == before
+
+  // Each scan rests on its own scanner's last check-in ahead of it, and not on one that's gone.
+  expect test_db.rows("""
+    select id from scan where not_before is distinct from (
+      select max(at) - interval '1 hour' from check_in
+      where check_in.scanner_id = scan.scanner_id and at < scan.received_at)
+    """)
+    .is_empty()
 }
 
 test "whatever is done, in turn or at once, no match is left out of date" (
@@ -1038,6 +1053,42 @@ test "a correction doesn't miss a scan that's being uploaded" {
     _ = paris.upload([sent])
     _ = paris.add_period(hour(reused), hour(reused + 10), day * -20)
     expect places() == ["1", "2"]
+  })
+}
+
+test "a withdrawal doesn't miss a scan that's being uploaded, or lose another depot's" {
+  set_time_limit(5m)
+  with_server(() => {
+    World { leeds, paris, .. } = reuse_number()
+    _ = paris.check_in(hour(reused + 48))
+    paris.scan("waiting", hour(reused + 2))
+    (uploader, sent) = (each(leeds, paris), Sent { key: "late", scanned_at: hour(reused + 3) })
+    replies = simulate(only: [:slow], () => tasks.map_index(2, i => if i == 0 {
+      uploader.upload([sent])
+    } else {
+      paris.withdraw(hour(reused), hour(reused + 50))
+    }))
+
+    // Either may have been held up past its time limit.
+    _ = uploader.upload([sent])
+    if replies[1].end is not :status(200) { _ = paris.withdraw(hour(reused), hour(reused + 50)) }
+    expect places() == ["1", "2", "2"]
+    expect_up_to_date()
+  })
+}
+
+test "after any fault, a withdrawal has taken effect for every number or for none" {
+  set_time_limit(5m)
+  with_server(() => {
+    leeds = add_site("Leeds")
+    _ = leeds.check_in(hour(5))
+    for number in ["A1", "B2"] { leeds.scan("k", hour(1), number: number) }
+    reply = simulate(() => leeds.withdraw(hour(0), hour(9)))
+    start([])
+    left = admin().get("/scanners/1/check-ins").int_at("items.size")
+    if reply.end is :status(200) { expect left == 0 }
+    expect places() + places("B2")
+      == List.filled(2, if left == 0 { "no_fit" } else { "before_check_in" })
   })
 }
 

@@ -1,5 +1,6 @@
-// Rule 5. A story is a set of labels, scans, corrections and rulings. One server is told it
-// promptly, and another late, out of order, and with repeats and with mistakes that are put right.
+// Rules 5, 10 and 11. A story is a set of labels, scans, check-ins, corrections and rulings. One
+// server is told it promptly, and another late, out of order, and with repeats and with mistakes
+// that are put right.
 // Each server's labels have origins of their own, which mustn't matter either.
 import json { Json }
 import keys
@@ -35,6 +36,8 @@ type Step =
   | add_period(depot_id: Int, period: Period)
   | remove_period(depot_id: Int, period: Period)
   | travel(low_id: Int, high_id: Int, length: Duration)
+  | check_in(depot_id: Int, at: Moment)
+  | withdraw(depot_id: Int, from: Moment, until: Moment)
 
 // ## Drawing a story
 
@@ -97,6 +100,28 @@ fn Story.add_corrections(edit self) {
   }
 }
 
+// A check-in that stands is ahead of its era's uploads. The second server also gets some false
+// ones, among its uploads, and they're withdrawn.
+fn Story.add_check_ins(edit self) {
+  for depot_id in 1..=3 {
+    for era in 0..eras {
+      if @rng.below(4) > 0 { continue }
+      step: Step = :check_in(depot_id, hour(era * era_hours + @rng.below(6)) + 20m)
+      @prompt.push(Planned { era, turn: -1, step })
+      @muddled.push(Planned { era, turn: -1, step })
+    }
+
+    era = @rng.below(2)
+    from = hour(era * era_hours + 6)
+    var mistakes = List<Step>()
+    for _ in 0..@rng.below(4) {
+      mistakes.push(:check_in(depot_id, from + 1h * @rng.below(6) + 20m))
+    }
+
+    @scatter(0, mistakes + [:withdraw(depot_id, from, from + 6h)])
+  }
+}
+
 fn Story.add_scan(edit self, key: Int) {
   era = @pick([0, 1, 1])
   at = hour(@rng.below(era + 1) * era_hours + @rng.below(12))
@@ -120,10 +145,14 @@ fn Story.add_scan(edit self, key: Int) {
   }
 
   // An upload's time is itself evidence, since the scan came before it. So a scan only moves to a
-  // later era if that leaves it with the same possible times.
+  // later era if that leaves it with the same possible times, and behind the same check-ins.
   times = clocks.possible_times(upload.reading, uploaded_in(era), periods)
   may_wait = not times.is_empty()
     and times == clocks.possible_times(upload.reading, uploaded_in(eras), periods)
+    and not @prompt.any(planned => {
+      planned.era > era and planned.step is :check_in(depot_id, _) and depot_id == upload.depot_id
+    })
+
   late_era = if may_wait { era + @rng.below(eras - era) } else { era }
   @prompt.push(Planned { era, turn: key, step: :upload(upload) })
   @muddled.push(Planned { era: late_era, turn: @rng.below(1000), step: :upload(upload) })
@@ -142,6 +171,7 @@ fn Story.new(seed: u64) -> Story {
   var story = Story { rng: random.new(seed) }
   story.add_labels()
   story.add_corrections()
+  story.add_check_ins()
 
   // With few scans, a correction that misses one isn't saved by another of the same number.
   for key in 0..story.pick([3, 6, 12]) { story.add_scan(key) }
@@ -154,6 +184,9 @@ data Shipment { number: Text, label: Label, recipient: TestClient }
 data Saved { upload: Upload, received_at: Moment, ruling: Ruling? = none }
 data Recorded { id: Int, depot_id: Int, period: Period }
 
+// `after` has the keys of the scans that were saved before it.
+data CheckIn { depot_id: Int, at: Moment, after: List<Int> }
+
 // A server, and plain lists of what it has been told.
 data Listener {
   sites: List<Site>,
@@ -161,10 +194,12 @@ data Listener {
   shipments: List<Shipment> = [],
   saved: List<Saved> = [],
   periods: List<Recorded> = [],
+  check_ins: List<CheckIn> = [],
   network: Network = Network {},
 }
 
 data Placed is Json {
+  not_before: Moment?,
   possible_times: List<Moment>,
   candidate_ids: List<Int>,
   shipment_id: Int?,
@@ -224,6 +259,16 @@ fn Listener.tell(edit self, era: Int, step: Step) {
       expect set_travel_time(high_id, low_id, length).status() == 204
       @network.least_times[(low_id, high_id)] = length
     }
+    :check_in(depot_id, at) => {
+      _ = @sites[depot_id - 1].check_in(at)
+      @check_ins.push(CheckIn { depot_id, at, after: @saved.map(each => each.upload.key) })
+    }
+    :withdraw(depot_id, from, until) => {
+      before = @check_ins.size
+      @check_ins.retain(each => each.depot_id != depot_id or not (from <= each.at < until))
+      expect @sites[depot_id - 1].withdraw(from, until).int_at("withdrawn")
+        == before - @check_ins.size
+    }
   }
 }
 
@@ -236,7 +281,11 @@ fn Listener.view(self) -> View {
     listed = json.decode<List<Placed>>(admin().get("/numbers/{number}/scans").json_at("items"))
     saved = @saved_of(number)
     expect listed.size == saved.size
-    for i, placed in listed { view.scans[saved[i].upload.key] = placed }
+    for i, placed in listed {
+      // A check-in's time is a moment after the story's.
+      not_before = placed.not_before.map(at => Moment.from_seconds(at.seconds()))
+      view.scans[saved[i].upload.key] = Placed { ..placed, not_before }
+    }
   }
 
   // Events at the same time are listed in order of upload, so they're sorted here.
@@ -280,10 +329,21 @@ test "the same story gives the same matches and histories, whatever its order an
 // works out each answer from the listener's lists, with the proved rules and none of the ledger.
 
 fn Listener.scan_of(self, saved: Saved) -> Scan {
-  Upload { depot_id, kind, reading, .. } = saved.upload
+  Upload { key, depot_id, kind, reading, .. } = saved.upload
   periods = @periods.filter(each => each.depot_id == depot_id).map(each => each.period)
-  times = clocks.possible_times(reading, saved.received_at, periods)
-  Scan { depot_id, kind, times, received_at: saved.received_at, ruling: saved.ruling }
+  corrected = clocks.possible_times(reading, saved.received_at, periods)
+  ahead = @check_ins.filter(each => each.depot_id == depot_id and not each.after.has(key))
+  not_before = ahead.last().map(last => last.at - 1h)
+  times = corrected.filter(at => at >= (not_before else at))
+  Scan {
+    depot_id,
+    kind,
+    times,
+    received_at: saved.received_at,
+    ruling: saved.ruling,
+    not_before,
+    is_before_check_in: times.is_empty() and not corrected.is_empty(),
+  }
 }
 
 fn Listener.labels_of(self, number: Str) -> List<Label> {
@@ -301,6 +361,7 @@ fn Listener.expected_view(self) -> View {
   for shipment in @shipments { view.histories[shipment.label.id] = [] }
   for (saved, found) in numbers.flat_map(number => @matches_of(number)) {
     view.scans[saved.upload.key] = Placed {
+      not_before: @scan_of(saved).not_before,
       possible_times: @scan_of(saved).times,
       candidate_ids: found.candidate_ids,
       shipment_id: if found.outcome is :shipment(id) { id } else { none },
