@@ -79,6 +79,13 @@ class Site:
             reply = call(self.token, "POST", f"/scanners/{self.scanner}/scans", {"scans": batch})
             assert reply["results"] == ["saved"] * len(batch), reply
 
+    def check_in(self, clock=None):
+        return call(self.token, "POST", f"/scanners/{self.scanner}/check-ins", {"clock": clock})
+
+    def withdraw_all(self):
+        span = {"starts_at": "0000-01-01T00:00:00Z", "ends_at": "9999-12-31T23:59:59Z"}
+        return call(ADMIN, "POST", f"/scanners/{self.scanner}/check-ins/withdraw", span)["withdrawn"]
+
 
 def register(shipper, number, site, expected=(201,)):
     body = {"number": number, "origin_id": site.id, "destination_id": site.id}
@@ -93,10 +100,10 @@ def now():
     return datetime.now(timezone.utc)
 
 
-def review_size():
+def review_size(reason=""):
     size, after = 0, ""
     while after is not None:
-        page = call(ADMIN, "GET", f"/review?after={after}")
+        page = call(ADMIN, "GET", f"/review?reason={reason}&after={after}")
         size, after = size + len(page["items"]), page.get("next")
     return size
 
@@ -151,6 +158,26 @@ def full_numbers(shipper, sites):
     call(site.token, "POST", f"/scanners/{site.scanner}/scans", too_many, expected=(400,))
 
 
+def false_check_ins(sites):
+    held_back, other = sites
+    numbers = [f"HELD{n}" for n in range(NUMBERS)]
+    old = [scan("k", number, now() - timedelta(days=1)) for number in numbers]
+    for at in range(0, NUMBERS, 100):
+        held_back.check_in()
+        held_back.upload(old[at : at + 100])
+    assert review_size("before_check_in") == NUMBERS
+
+    # The other depot's uploads match the same numbers, in another order.
+    with timed("a withdrawal over all of them"), ThreadPoolExecutor(1) as pool:
+        racing = pool.submit(other.upload, old[::-1])
+        assert held_back.withdraw_all() == len(range(0, NUMBERS, 100))
+        racing.result()
+    assert review_size("before_check_in") == 0
+
+    with timed("the largest check-in"):
+        assert held_back.check_in([[0]] * 13_000)["ahead_by_seconds"] is None
+
+
 def odd_entries(site):
     def results(entries):
         path = f"/scanners/{site.scanner}/scans"
@@ -197,3 +224,4 @@ if __name__ == "__main__":
     with server(LABEL_LIFETIME="1s", QUIET_PERIOD="1s"):
         reuse(shipper, sites[2])
         odd_entries(sites[3])
+        false_check_ins(sites[1:3])
