@@ -1,7 +1,9 @@
-// Proves what a match doesn't depend on: the order of the scans, and the number's other uses.
+// Proves what a match doesn't depend on: the order of the scans, the scans that have no time, and
+// the number's other uses.
 part of matching
 
-// Rule 5: a scan has the same match in any list of the same scans.
+// Rule 5: a scan has the same match in any list of the same scans. Those with no possible times
+// needn't be the same, so one that's undated or from before a check-in is no evidence.
 pub proof fn order_is_ignored(
   labels: [Label],
   one: [Scan],
@@ -10,7 +12,8 @@ pub proof fn order_is_ignored(
   i: Size,
   j: Size,
 ) {
-  require every scan in one { other.has(scan) }, every scan in other { one.has(scan) }
+  require every scan in one { scan.times.is_empty() or other.has(scan) }
+  require every scan in other { scan.times.is_empty() or one.has(scan) }
   require i < one.size, j < other.size, one[i] == other[j]
   claim match_all(labels, one, network)[i] == match_all(labels, other, network)[j]
 

@@ -115,6 +115,31 @@ pub proof fn no_match_is_wrong(real: Reality, index: Size, truth: Truth) {
   match_is_right(truth, known, known[own], real.network, has_come_back)
 }
 
+// Rule 9: true check-ins add no assumption. If those above hold with no check-ins, they still do
+// once each scan has an earliest time that's no later than it was really made.
+pub proof fn true_check_ins_are_safe(plain: Reality, bounded: Reality) {
+  require plain.is_as_told()
+  require bounded.labels == plain.labels, identical(bounded.network, plain.network)
+  require every scan in bounded.scans {
+    any truth in bounded.truths { truth.scan == scan }
+  }
+
+  require every truth in bounded.truths { bounded.scans.has(truth.scan) }
+  require every truth in plain.truths {
+    truth.scan.not_before is none and not truth.scan.is_before_check_in
+  }
+
+  require bounded.truths.size == plain.truths.size,
+    every i, truth in bounded.truths {
+      truth.label == plain.truths[i].label
+        and truth.at == plain.truths[i].at
+        and truth.scan == plain.truths[i].scan.since(truth.scan.not_before)
+        and truth.at >= (truth.scan.not_before else truth.at)
+    }
+
+  claim bounded.is_as_told()
+}
+
 // ## Lemmas
 
 spec fn Reality.facts(self, label: Label) -> Facts {
