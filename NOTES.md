@@ -10,7 +10,7 @@ The limits in README.md are the owner's exceptions to these.
 2. A scan that fits two shipments is never guessed.
 3. A number isn't reused until its quiet period ends.
 4. A recipient never sees an earlier or later shipment with the same number, and a shipper never sees another's.
-5. A late scan or a late correction gives the same matches as if it had been known first. An upload's time is evidence, so this covers a scan whose upload slips past a reuse only if it has the same possible times either way, and no scan whose upload slips past a check-in of its scanner.
+5. A late scan or a late correction gives the same matches as if it had been known first. An upload's time is evidence, so this covers a scan whose upload slips past a reuse only if it has the same possible times either way, and doesn't cover one whose upload slips past a check-in of its scanner.
 6. Every well-formed scan that its number has room for is kept exactly once, whatever key it has and however often it's sent.
 7. Whatever origin a label names, every scan goes to the same place.
 8. A bad entry never changes what happens to the other scans in its upload.

@@ -1,6 +1,6 @@
 # Tracking Numbers Used Again
 
-A parcel tracking service, on Postgres, that gives late and undated scans to the right shipment when a tracking number has been used more than once. Shippers register labels, depots upload scans, and supervisors record when a scanner's clock was off. Customers see their own parcel's history. Supervisors see the scans that couldn't be matched, and the numbers that aren't yet safe to reuse.
+A parcel tracking service, on Postgres, that gives late and undated scans to the right shipment when a tracking number has been used more than once. Shippers register labels, depots upload scans and say when a scanner has none left, and supervisors record when a scanner's clock was off. Customers see their own parcel's history. Supervisors see the scans that couldn't be matched, and the numbers that aren't yet safe to reuse.
 
 ## Running it
 Postgres 14 or later has to be installed. This starts a development database, with terms short enough to watch a number being reused:
@@ -47,12 +47,20 @@ Then, in another shell:
     get $recipient /parcel               # has only the undated one
 
 ## How a scan is matched
-1. **Its time is corrected** by its scanner's clock periods. A clock that was set back showed some readings twice, so a scan can have several possible times. A scan with no reading, or an impossible one, is undated, and may be from any time before its upload.
+1. **Its time is corrected** by its scanner's clock periods. A clock that was set back showed some readings twice, so a scan can have several possible times. A scan with no reading, or an impossible one, is undated, and may be from any time before its upload. If its scanner had checked in, no time before its `not_before` is possible, whether it's dated or not.
 2. **Each shipment gets a lifetime and a trail.** A scan is a sighting of it if the labels' dates and any ruling leave the scan just one possible time, and that's in this label's dates. It lives from its registration until its label expires. But if a delivery is among the sightings that contradict no other, it lives only until the last time at which a dated scan may show it being delivered. A sighting after that shows that it may have come back, so it then lives until its label expires after all. Its trail is the sightings up to that delivery that contradict no other. A label's origin and destination are only shown, and play no part.
 3. **A scan fits a shipment** if, at one of its possible times in that lifetime, the parcel could have been at its depot, given the travel time to and from each point on the trail.
-4. **If it fits exactly one, it goes there.** Otherwise it's on the review list as `ambiguous` or `no_fit`. Scans that put one parcel in two places, or that only fit it after its delivery, are `conflicting`, and one that a supervisor has set aside is `held`.
+4. **If it fits exactly one, it goes there.** Otherwise it's on the review list as `ambiguous` or `no_fit`. Scans that put one parcel in two places, or that only fit it after its delivery, are `conflicting`. A dated scan whose times are all before its `not_before` is `before_check_in`, until a clock period or a withdrawal releases it. One that a supervisor has set aside is `held`.
 
 A number is matched afresh whenever something about it changes. It's free again once its label has expired, and a quiet period has passed since its registration and its last upload. If its parcel was never delivered, the quiet period can't start before the label expires.
+
+## Check-ins
+A scan's `not_before` is an hour before its scanner's last check-in ahead of the upload that saved it, or null if there's none. Without one, an undated scan could be months old, so on a reused number it nearly always goes to review.
+
+**Depots: check a scanner in only when every scan that it has made has been uploaded and answered.** Do that each time its queue empties, and every few minutes while it stays empty, if you like.
+- Don't check in while an upload is unanswered or has failed, or while you mean to send an `invalid` or `number_full` entry again.
+- Never queue a check-in to send later. If one fails, look at the scanner's queue again before you send another.
+- If a scanner turns out to have held scans back, have a supervisor withdraw its check-ins from the oldest of those scans to their upload. Do that before the upload if you can, so that no customer sees a wrong match.
 
 ## Routes
 Send `Authorization: Bearer TOKEN`. Times are RFC 3339. A list is `{items, next}`, and takes `?limit=` (up to 100) and `?after=`. An error is `{error}`, and may have a `code` or a `field`. A write may have an `Idempotency-Key` header, but uploads and new tokens ignore it.
@@ -64,12 +72,15 @@ Send `Authorization: Bearer TOKEN`. Times are RFC 3339. A list is `{items, next}
 | Shipper or supervisor | `GET /shipments?number=`, `GET /shipments/:id` | The list, and one history. A shipper sees only their own |
 | Recipient | `GET /parcel` | The history of the token's shipment |
 | Depot | `POST /scanners/:id/scans` | `{scans: [{key, number, kind, scanned_at?}]}`, up to 500 |
-| Supervisor | `GET /review?reason=`, `GET /numbers/:number/scans` | Scans, with their possible times and the shipments that they fit |
+| | `POST /scanners/:id/check-ins` | `{clock?}`, which is what the scanner's clock shows now. It gives `{id, at, ahead_by_seconds}`. The last is only shown, and is null with no readable `clock` |
+| Supervisor | `GET /review?reason=`, `GET /numbers/:number/scans` | Scans, with their `not_before`, their possible times and the shipments that they fit |
 | | `POST /scans/:id/assign`, `POST /scans/:id/hold`, `DELETE /scans/:id/ruling` | The first takes `{shipment_id}` |
 | | `GET /unsafe-numbers?number=` | Each number that isn't free, and when it will be |
 | | `POST`, `GET /scanners/:id/clock-periods`, `DELETE /clock-periods/:id` | `{starts_at, ends_at, ahead_by_seconds}`, in real time. It's negative for a slow clock |
+| | `GET /scanners/:id/check-ins` | Oldest first |
+| | `POST /scanners/:id/check-ins/withdraw` | `{starts_at, ends_at}`. Removes for good those from the start to just before the end, and gives `{withdrawn}`, their count. Scans fall back on the last that remains ahead of their upload |
 | | `PUT`, `GET /travel-times` | `{from_id, to_id, minutes}`: the least time by any route, in either direction |
-| | `POST /depots`, and `POST`, `GET /scanners` | `{name}`, and `{depot_id, name}` |
+| | `POST /depots`, and `POST`, `GET /scanners` | `{name}`, and `{depot_id, name}`. The list has each scanner's last check-in, as `checked_in_at` |
 | | `POST`, `GET /accounts`, `POST /accounts/:id/token` | `{name, role, depot_id?}`. A role is `shipper`, `depot` or `supervisor`. The last makes a token and ends the old one, for any account but the admin's |
 | Any of those | `GET /depots` | |
 | Anyone | `GET /healthz` | |
@@ -84,7 +95,7 @@ A scan's `kind` is `collected`, `arrived`, `departed`, `out_for_delivery` or `de
 | `number_full` | It isn't kept, because this use of its number already has 1,000 scans |
 | `invalid` | It isn't an object, has an unknown field, or has a key, number or kind that's missing or malformed. It changes nothing |
 
-A clock period or a travel time takes effect before its reply. On four cores, one that affected 500,000 numbers took about 90 seconds. Meanwhile, uploads from the depots that it names, and writes to those numbers, wait for it and may get 503, so send them again. Each waits for ten seconds, and longer if many are queued. They hold database connections meanwhile, so any other write can be held up too.
+A clock period, a travel time or a withdrawal takes effect before its reply. On four cores, a correction that affected 500,000 numbers took about 90 seconds, and a withdrawal of a million check-ins that affected 200,000 took about 60. Meanwhile, uploads and check-ins from the depots that it names, and writes to those numbers, wait for it and may get 503, so send them again. Each waits for ten seconds, and longer if many are queued. They hold database connections meanwhile, so any other write can be held up too.
 
 ## Limits
 - **A scan that's `number_full` isn't kept,** even if it's the delivery. Only its depot is told.
@@ -92,17 +103,19 @@ A clock period or a travel time takes effect before its reply. On four cores, on
 - **A supervisor's assignment is believed,** even to an earlier shipment, when the scan is dated in a later one's life. The earlier recipient then sees its depot and time.
 - **A scan can go to the wrong shipment if a parcel comes back and no dated scan shows it.** Until one does, its delivery is final, so an undated scan can go to the number's next shipment.
 - **It can also go to the wrong shipment while a clock's fault is unrecorded.** That lasts until the period is recorded or the scan is held.
+- **A check-in is believed until it's withdrawn,** so a false one can send an undated scan to the wrong shipment, as it can a scan whose clock showed its reading twice. If that's a delivery, the number may be freed early, and a withdrawal doesn't undo a reuse.
 
 ## What's proved, and what isn't
 **Proved, for every input**
 - A scan's possible times are exactly those at which its clock showed its reading, up to its upload. One in the next five minutes counts as the upload's time.
+- A `not_before` rules out just the times before it, for dated and undated scans alike. A dated scan that's left with none fits nothing and shows no time, and is `before_check_in` unless it has a ruling.
 - Each lifetime and trail is just what step 2 says, and which scans conflict is just what step 4 says. "Fits" means just what step 3 says.
 - Unless a supervisor has ruled on it, a scan goes only to a shipment that it alone fits, and one that fits two goes to review. One that fits just one goes there, unless it's conflicting. A ruling always stands.
-- Without a ruling, a scan never goes to a label that was registered after its upload, nor a dated scan to a label whose dates cover none of its possible times.
+- Without a ruling, a scan never goes to a label that was registered after its upload, nor a dated scan to a label whose dates cover none of its possible times, nor an undated one to a label that expired before its `not_before`.
 - The time that's chosen for a history is one of the scan's possible times, isn't before the label, and is never chosen over another that fits the shipment. If just one fits, that's the one.
-- The order of a number's scans makes no difference to their matches.
+- The order of a number's scans makes no difference to their matches. Nor does a scan that's undated or from before a check-in make any to the others'.
 - The time at which a number is free is exactly as described above, given its latest label, its scans and their matches.
-- Each route that registers, uploads, corrects or rules succeeds only after a call to match afresh the numbers that it locked, and it locks at most 500 at a time. A label or a ruling locks its own number first, and an upload or a correction its depots. That an upload or a correction locks the right numbers, and that a change is saved before it's matched, is only tested.
+- Each route that registers, uploads, corrects, rules or withdraws any check-ins succeeds only after a call to match afresh the numbers that it locked, and it locks at most 500 at a time. A label or a ruling locks its own number first, and an upload, a check-in, a correction or a withdrawal its depots. That an upload, a correction or a withdrawal locks the right numbers, and that a change is saved before it's matched, is only tested.
 
 **Proved, under conditions**
 - No scan goes to the wrong parcel or gets a wrong time, and each goes to its own unless it's ambiguous, it's held or its parcel came back (src/truth.stet). This assumes that:
@@ -110,6 +123,7 @@ A clock period or a travel time takes effect before its reply. On four cores, on
   - each parcel, wherever it starts, never beats a travel time between two scans, and is only scanned within its label's dates
   - if a parcel is scanned after its last dated delivery, one of those scans has just one possible time, isn't held, and is later than any time that a delivery could have
   - no two of the number's labels share a moment
+  - no scan was made before its `not_before`, which is so if check-ins are true. If the other assumptions hold without check-ins, they then hold with them
 - A shipment's dated scans get the matches and times that they would if its number had no other label and no other scan (src/independence.stet). This assumes that none of them has a possible time in another label's dates, and leaves out one that's assigned to another shipment.
 
 Matching is never given a label's origin, so these hold whatever that is. The proofs stop at SQL. They don't show which rows a statement reads, locks or writes, or what a reply holds.
@@ -119,9 +133,10 @@ Matching is never given a label's origin, so these hold whatever that is. The pr
 - A label can't be added until its number is free. The database works that out for itself, and is tested to agree with the server.
 
 **Only tested**
-- Loading and saving, and finding the numbers that a correction affects. Drawn stories of labels, scans, deliveries, corrections and rulings are told to two servers in different orders and with different origins, and checked against plain lists after each step (src/stories.tests).
+- Loading and saving, and finding the numbers that a correction affects. Drawn stories of labels, scans, deliveries, check-ins, withdrawals, corrections and rulings are told to two servers in different orders and with different origins, and checked against plain lists after each step (src/stories.tests).
+- Which check-in gives a scan its `not_before`, and the hour between them. That a check-in leaves saved scans alone, and that a withdrawal leaves things as if its check-ins had never been made (those stories, and src/check_ins.tests).
 - Which scans are repeats, and that a bad entry doesn't affect the others. Drawn uploads are checked against a plain list (src/uploads.tests).
-- That matches stay up to date, and a repeated scan is kept once, through races and crashes.
+- That matches stay up to date, a withdrawal happens whole or not at all, and a repeated scan is kept once, through races and crashes.
 - Who may see what. A shipper and a recipient try every route, and get the same replies and refusals whether or not their number has an earlier or a later use (src/privacy.tests). NOTES.md says what they can still infer.
 
 NOTES.md has the rules.
