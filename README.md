@@ -107,7 +107,7 @@ A clock period, a travel time or a withdrawal takes effect before its reply. On 
 
 ## What's proved, and what isn't
 **Proved, for every input**
-- A scan's possible times are exactly those at which its clock showed its reading, up to its upload. One in the next five minutes counts as the upload's time.
+- Before any check-in is applied, a scan's possible times are exactly those at which its clock showed its reading, up to its upload. One in the next five minutes counts as the upload's time.
 - A `not_before` rules out just the times before it, for dated and undated scans alike. A dated scan that's left with none fits nothing and shows no time, and is `before_check_in` unless it has a ruling.
 - Each lifetime and trail is just what step 2 says, and which scans conflict is just what step 4 says. "Fits" means just what step 3 says.
 - Unless a supervisor has ruled on it, a scan goes only to a shipment that it alone fits, and one that fits two goes to review. One that fits just one goes there, unless it's conflicting. A ruling always stands.

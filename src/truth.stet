@@ -109,6 +109,8 @@ pub proof fn no_match_is_wrong(real: Reality, index: Size, truth: Truth) {
     }
   } by {
     prove real.labels[i] == truth.label
+
+    // So this is the parcel's own journey, which can't rule out where it really was.
     journey_allows_the_truth(real, truth, journey)
   }
 
