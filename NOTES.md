@@ -1,7 +1,7 @@
 # Notes
 
 ## Open questions
-None.
+- **Should a delivery settle a scan that's in one label's dates and the next one's grace?** It can only come up if a number is reused within five minutes of its label's expiry, which the default terms don't allow. The scan may show that the first parcel came back, so giving it to the second could break rule 4. For now it's `ambiguous`.
 
 ## Rules that must always hold
 The limits in README.md are the owner's exceptions to these.
@@ -10,13 +10,15 @@ The limits in README.md are the owner's exceptions to these.
 2. A scan that fits two shipments is never guessed.
 3. A number isn't reused until its quiet period ends.
 4. A recipient never sees an earlier or later shipment with the same number, and a shipper never sees another's.
-5. A late scan or a late correction gives the same matches as if it had been known first. An upload's time is evidence, so this covers a scan whose upload slips past a reuse only if it has the same possible times either way, and doesn't cover one whose upload slips past a check-in of its scanner.
+5. A late scan or a late correction gives the same matches as if it had been known first. An upload's time is evidence, so this covers a scan whose upload slips past a reuse only if it has the same possible times either way, and doesn't cover one whose upload slips past a check-in of its scanner, or past a registration that then gives it the grace.
 6. Every well-formed scan that its number has room for is kept exactly once, whatever key it has and however often it's sent.
 7. Whatever origin a label names, every scan goes to the same place.
 8. A bad entry never changes what happens to the other scans in its upload.
 9. While check-ins are true, they never send a scan to a wrong shipment or give it a wrong time, on the assumptions that README.md lists.
 10. A check-in never changes anything about a scan that was saved before it.
 11. After a withdrawal, every match, history and free date is as if those check-ins had never been made.
+12. No history shows a time from before its label was registered.
+13. Without a ruling, a dated scan never goes to a label if all of its possible times are more than five minutes before that label.
 
 ## Other rules
 - Any shipper may register any free number, and as many as they like.
@@ -31,15 +33,17 @@ The limits in README.md are the owner's exceptions to these.
 - A scanner is believed until a supervisor says otherwise, unless its time is impossible.
 - A correction or a withdrawal takes effect all at once. One that needs over 30 minutes fails, and changes nothing.
 - A reading up to five minutes after its upload is taken as the upload's time. One that's later is impossible.
+- A possible time up to five minutes before a label counts as its `registered_at`, unless the scan was uploaded before then. That's the grace. It's for that label alone, so a scan that also fits an earlier shipment is `ambiguous`, and shows its own time if it's assigned there.
+- Several of a scan's times that count as the same registration are one time. Scans that count as the same moment are listed in order of upload, whatever they read.
 - An entry that gives its key, number or kind twice is `invalid`. One that gives `scanned_at` twice is treated as having no reading. A bad reading's text isn't kept.
 - A body that isn't UTF-8 isn't JSON, so it's refused whole. So is one with a field beside `scans`.
 - A scanner's clock periods can't overlap. A period has its start and not its end.
 - A pair of depots with no travel time rules nothing out. A new travel time applies to past scans too.
 - A dated scan after a lifetime fits nothing. A delivery that's disputed, or has several possible times, can lengthen a lifetime and never shortens it. An undated delivery does neither, but does count as a delivery for the status and the quiet period.
-- A history has a null time for a scan that has no possible time or more than one, and lists those last.
+- A history has a null time for a scan that has no possible time, or more than one after the grace, and lists those last.
 - A supervisor may assign a scan to a shipment that it doesn't fit, but not to a reuse that was registered after the scan's upload.
 - A held scan isn't evidence about any other. An assigned one is, if it's a sighting, so other sightings that contradict it stay in review.
-- Scans of a number that has no label wait in review, and don't stop its first label. A supervisor can then assign them.
+- Scans of a number that has no label wait in review, and don't stop its first label, which gives them no grace. A supervisor can then assign them.
 - The quiet period is counted from uploads and not from scanners' clocks. A late scan restarts it, and so does each `number_full`, but a `repeat`, an `invalid` entry or a check-in doesn't.
 - Scans on the review list don't keep a number from reuse once it has been quiet.
 - A shipper who's refused a number isn't told when it will be free, and a depot isn't told where its scans were matched.
