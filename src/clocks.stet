@@ -53,7 +53,7 @@ pub fn possible_times(reading: Moment?, received_at: Moment, periods: [Period]) 
     }
   }
 
-  // Matching counts a scan's times, so one that was listed twice would pass for a doubt.
+  // Supervisors see these times, so one that was listed twice would pass for a doubt.
   claim every at in result { result.count_of(at) == 1 }
 
   real = real_times(reading else return [], periods)

@@ -18,7 +18,7 @@ pub fn add_routes(edit router: http.Router<Text>) {
 
 data Parcel is Json, Row { number: Text, origin: Text, destination: Text, registered_at: Moment }
 
-// `happened_at` is null if the scan has no possible time, or more than one.
+// `happened_at` is null if the scan has no possible time, or more than one after the grace.
 data Event is Row { kind: Kind, depot: Text, happened_at: Moment? }
 Event is Json { writes_null = true }
 

@@ -51,11 +51,33 @@ pub fn Scan.since(self, not_before: Moment?) -> Scan {
   Scan { ..self, times, not_before, is_before_check_in: times.is_empty() and not @times.is_empty() }
 }
 
+// A clock that's a little slow is ordinary, and makes a parcel's first scans seem to come before
+// its label.
+const grace = 5m
+
+// Returns what one of the scan's times counts as, for a label that was registered at that moment.
+// It's never later than the upload.
+pub fn Scan.with_grace(self, time: Moment, registered_at: Moment) -> Moment {
+  claim result == counted_time(time, self, registered_at)
+
+  has_grace = time < registered_at <= @received_at and registered_at - time <= grace
+  if has_grace { registered_at } else { time }
+}
+
 fn Scan.may_join(self, label: Label) -> Bool {
   match @ruling else return true {
     :assigned(shipment_id) => shipment_id == label.id
     :held => false
   }
+}
+
+// Returns what one of the scan's times counts as, if the scan could then be of this label's parcel.
+fn Scan.time_in(self, label: Label, time: Moment) -> Moment? {
+  spec counted = counted_time(time, self, label.registered_at)
+  claim result == if admits(label, self, counted) { some(counted) } else { none }
+
+  at = @with_grace(time, label.registered_at)
+  if label.covers(at) and @may_join(label) { at } else { none }
 }
 
 // Returns the scan's time, if the labels' dates alone leave it only one, and that's in this
@@ -66,10 +88,10 @@ fn Scan.sure_time(self, label: Label, labels: [Label]) -> Moment? {
     (result == some(at)) == is_sure_time(at, self, label, labels)
   }
 
-  [at] =
-    @times.filter(at => labels.any(each => @may_join(each) and each.covers(at))) else return none
-
-  if @may_join(label) and label.covers(at) { at } else { none }
+  first = try @times.first_where(time => @time_in(label, time) is not none)
+  at = try @time_in(label, first)
+  is_only = @times.all(time => labels.all(each => (@time_in(each, time) else at) == at))
+  if is_only { at } else { none }
 }
 
 // What's known of one shipment. It lives from `from` to `until`. `sure_until` is the same, unless
@@ -100,8 +122,8 @@ fn possible_deliveries(label: Label, scans: [Scan]) -> List<Moment> {
   claim every at: Moment { result.has(at) == may_be_delivered(at, label, scans) }
 
   scans
-    .filter(scan => scan.kind == :delivered and scan.may_join(label))
-    .flat_map(scan => scan.times.filter(at => label.covers(at)))
+    .filter(scan => scan.kind == :delivered)
+    .flat_map(scan => scan.times.filter_map(time => scan.time_in(label, time)))
 }
 
 // Only scans with a sure time count as evidence. So no match rests on another that was inferred,
@@ -142,10 +164,12 @@ pub fn Journey.allows(self, depot_id: Int, at: Moment, network: Network) -> Bool
   @from <= at <= @until and @trail.all(seen => network.allows(seen, Sighting { depot_id, at }))
 }
 
-// A scan fits if the parcel could have been at its depot at a time when it may have been made.
+// A scan fits if the parcel could have been at its depot at a time that the scan may count as.
 pub fn Journey.fits(self, scan: Scan, network: Network) -> Bool {
   claim result == any at: Moment {
-    may_be_from(at, scan) and @from <= at <= @until and network.is_open(@trail, scan.depot_id, at)
+    may_count_as(at, scan, @from)
+      and @from <= at <= @until
+      and network.is_open(@trail, scan.depot_id, at)
   }
 
   @fits_by(@until, scan, network)
@@ -154,7 +178,7 @@ pub fn Journey.fits(self, scan: Scan, network: Network) -> Bool {
 // Whether it fits at some time up to `last`.
 pub fn Journey.fits_by(self, last: Moment, scan: Scan, network: Network) -> Bool {
   claim result == any at: Moment {
-    may_be_from(at, scan)
+    may_count_as(at, scan, @from)
       and @from <= at <= min(last, @until)
       and network.is_open(@trail, scan.depot_id, at)
   }
@@ -163,7 +187,10 @@ pub fn Journey.fits_by(self, last: Moment, scan: Scan, network: Network) -> Bool
     from = max(@from, scan.not_before else @from)
     network.allows_visit(@trail, scan.depot_id, from, min(min(last, @until), scan.received_at))
   } else {
-    scan.times.any(at => at <= last and @allows(scan.depot_id, at, network))
+    scan.times.any(time => {
+      at = scan.with_grace(time, @from)
+      at <= last and @allows(scan.depot_id, at, network)
+    })
   }
 }
 
@@ -171,11 +198,15 @@ pub fn Journey.fits_by(self, last: Moment, scan: Scan, network: Network) -> Bool
 // parcel if it came back from its delivery.
 pub fn Journey.disputes(self, scan: Scan, network: Network) -> Bool {
   claim result
-    == ((any seen in @disputed { seen.depot_id == scan.depot_id and scan.times.has(seen.at) })
-      or (@sure_until < @until and not @fits_by(@sure_until, scan, network)))
+    == ((any seen in @disputed {
+      seen.depot_id == scan.depot_id and is_dated(seen.at, scan, @from)
+    }) or (@sure_until < @until and not @fits_by(@sure_until, scan, network)))
 
-  scan.times.any(at => @disputed.has(Sighting { depot_id: scan.depot_id, at }))
-    or (@sure_until < @until and not @fits_by(@sure_until, scan, network))
+  is_disputed = scan.times.any(time => {
+    @disputed.has(Sighting { depot_id: scan.depot_id, at: scan.with_grace(time, @from) })
+  })
+
+  is_disputed or (@sure_until < @until and not @fits_by(@sure_until, scan, network))
 }
 
 // ## The claims' terms
@@ -188,6 +219,23 @@ pub spec fn may_be_from(at: Moment, scan: Scan) -> Bool {
   at <= scan.received_at and if scan.not_before is some(earliest) { earliest <= at }
 }
 
+// A time up to five minutes before a registration counts as that moment, unless the scan was
+// uploaded before it.
+pub spec fn counted_time(time: Moment, scan: Scan, registered_at: Moment) -> Moment {
+  if scan.received_at < registered_at { return time }
+  if 0 <= registered_at.micros() - time.micros() <= 300_000_000 { registered_at } else { time }
+}
+
+// Whether one of the scan's possible times counts as `at`, for a label with that registration.
+pub spec fn is_dated(at: Moment, scan: Scan, registered_at: Moment) -> Bool {
+  any time in scan.times { counted_time(time, scan, registered_at) == at }
+}
+
+// An undated scan has no grace.
+pub spec fn may_count_as(at: Moment, scan: Scan, registered_at: Moment) -> Bool {
+  if scan.times.is_empty() { may_be_from(at, scan) } else { is_dated(at, scan, registered_at) }
+}
+
 // Whether the label's dates, and any ruling, let the scan be of its parcel at that time.
 pub spec fn admits(label: Label, scan: Scan, at: Moment) -> Bool {
   label.registered_at <= at <= label.expires_at
@@ -196,9 +244,12 @@ pub spec fn admits(label: Label, scan: Scan, at: Moment) -> Bool {
 
 // The label admits this time of the scan's, and no label admits another.
 pub spec fn is_sure_time(at: Moment, scan: Scan, label: Label, labels: [Label]) -> Bool {
-  scan.times.has(at)
-    and admits(label, scan, at)
-    and scan.times.count(time => labels.any(each => admits(each, scan, time))) == 1
+  is_dated(at, scan, label.registered_at) and admits(label, scan, at) and every time in scan.times {
+    every each in labels {
+      counted = counted_time(time, scan, each.registered_at)
+      if admits(each, scan, counted) { counted == at }
+    }
+  }
 }
 
 // Whether a scan with a sure time saw the label's parcel there.
@@ -211,7 +262,7 @@ spec fn is_sighting(seen: Sighting, label: Label, labels: [Label], scans: [Scan]
 // Whether a dated scan may show the label's parcel being delivered then.
 pub spec fn may_be_delivered(at: Moment, label: Label, scans: [Scan]) -> Bool {
   any scan in scans {
-    scan.kind == :delivered and scan.times.has(at) and admits(label, scan, at)
+    scan.kind == :delivered and is_dated(at, scan, label.registered_at) and admits(label, scan, at)
   }
 }
 
@@ -231,7 +282,7 @@ pub spec fn Facts.is_agreed(self, seen: Sighting) -> Bool {
 
 pub spec fn Facts.is_surely_delivered(self) -> Bool {
   any scan in @scans {
-    scan.kind == :delivered and any at in scan.times {
+    scan.kind == :delivered and any at: Moment {
       is_sure_time(at, scan, @label, @labels)
         and @is_agreed(Sighting { depot_id: scan.depot_id, at })
     }

@@ -68,13 +68,37 @@ pub fn decide(scan: Scan, known: [Journey], network: Network) -> Outcome {
 // customers.
 pub data Match { outcome: Outcome, candidate_ids: List<Int>, happened_at: Moment? }
 
+// Returns the time that they all are, if there is one.
+fn only_time(times: [Moment]) -> Moment? {
+  claim every at: Moment {
+    (result == some(at)) == (times.has(at) and every other in times { other == at })
+  }
+
+  first = try times.first()
+  if times.all(at => at == first) { first } else { none }
+}
+
 // A time is shown only if there's no doubt about it. A scan that a supervisor assigned may have
 // none that fits, as when the parcel outlived its label.
 fn time_on(journey: Journey, scan: Scan, network: Network) -> Moment? {
-  spec since_label = scan.times.count(at => at >= journey.from)
-  spec fitting = scan.times.count(at => journey.allows(scan.depot_id, at, network))
-  claim (result is not none) == (since_label == 1 or fitting == 1)
-  claim if result is some(shown) { scan.times.has(shown) and shown >= journey.from }
+  claim every shown: Moment {
+    is_only_since_label = shown >= journey.from and every at: Moment {
+      if journeys.is_dated(at, scan, journey.from) and at >= journey.from { at == shown }
+    }
+
+    is_only_fit = journey.allows(scan.depot_id, shown, network) and every at: Moment {
+      if journeys.is_dated(at, scan, journey.from) and journey.allows(scan.depot_id, at, network) {
+        at == shown
+      }
+    }
+
+    (result == some(shown))
+      == (journeys.is_dated(shown, scan, journey.from) and (is_only_since_label or is_only_fit))
+  }
+
+  claim if result is some(shown) {
+    journeys.is_dated(shown, scan, journey.from) and shown >= journey.from
+  }
 
   // The harm: a customer is told one time, when their parcel could have been there at another.
   claim if result is some(shown) {
@@ -83,9 +107,9 @@ fn time_on(journey: Journey, scan: Scan, network: Network) -> Moment? {
     }
   }
 
-  if scan.times.filter(at => at >= journey.from) is [at] { return at }
-  if scan.times.filter(at => journey.allows(scan.depot_id, at, network)) is [at] { return at }
-  none
+  times = scan.times.map(time => scan.with_grace(time, journey.from))
+  only_time(times.filter(at => at >= journey.from))
+    else only_time(times.filter(at => journey.allows(scan.depot_id, at, network)))
 }
 
 fn match_one(scan: Scan, known: [Journey], network: Network) -> Match {
@@ -100,8 +124,10 @@ fn match_one(scan: Scan, known: [Journey], network: Network) -> Match {
   claim result.happened_at
     == if owner_at is some(at) { time_on(known[at], scan, network) } else { none }
   claim if result.happened_at is some(at) {
-    scan.times.has(at) and any journey in known {
-      result.outcome == :shipment(journey.shipment_id) and journey.from <= at
+    any journey in known {
+      result.outcome == :shipment(journey.shipment_id)
+        and journey.from <= at
+        and journeys.is_dated(at, scan, journey.from)
     }
   }
 
@@ -128,14 +154,15 @@ pub fn match_all(labels: [Label], scans: [Scan], network: Network) -> List<Match
     result[i] == match_one(scan, trace_all(labels, scans, network), network)
   }
 
-  // The harm: nobody is given a scan from before their label was registered or after it expired.
+  // The harm: nobody is given a scan that was uploaded before their label was registered, or is
+  // from over five minutes before that, or from after it expired.
   claim every i, scan in scans {
     if scan.ruling is none and result[i].outcome is :shipment(id) {
       any label in labels {
         label.id == id
           and label.registered_at <= scan.received_at
           and (scan.times.is_empty()
-            or scan.times.any(at => label.registered_at <= at <= label.expires_at))
+            or scan.times.any(at => label.registered_at - at <= 5m and at <= label.expires_at))
       }
     }
   }
@@ -156,11 +183,15 @@ pub fn match_all(labels: [Label], scans: [Scan], network: Network) -> List<Match
     }
   }
 
-  // Nobody is shown a time from before their label, even on a supervisor's ruling.
+  // Nobody is shown a time from before their label or after the upload, even on a supervisor's
+  // ruling. Nor is a time made up, unless it's their own registration and within five minutes.
   claim every i, scan in scans {
     if result[i].happened_at is some(at) {
-      scan.times.has(at) and any label in labels {
-        result[i].outcome == :shipment(label.id) and label.registered_at <= at
+      any label in labels {
+        result[i].outcome == :shipment(label.id)
+          and label.registered_at <= at <= scan.received_at
+          and (scan.times.has(at)
+            or (at == label.registered_at and scan.times.any(time => 0s < at - time <= 5m)))
       }
     }
   }

@@ -116,6 +116,83 @@ test "a scan that loses all of its times fits nothing and is no evidence, whatev
   expect outcomes([early, scan_at(paris, [10])])[1] == :shipment(1)
 }
 
+// ## Grace
+
+fn scan_before(label: Label, leads: [Duration], kind: Kind = :arrived) -> Scan {
+  Scan { ..scan_at(leeds, [], kind), times: leads.map(lead => label.registered_at - lead) }
+}
+
+fn shown_at_registration(label: Label) -> Match {
+  Match {
+    outcome: :shipment(label.id),
+    candidate_ids: [label.id],
+    happened_at: label.registered_at,
+  }
+}
+
+const unmatched = Match { outcome: :review(:no_fit), candidate_ids: [], happened_at: none }
+
+test "any kind of scan has five minutes' grace, before any label" {
+  (label, kind) = (each(first, second), each(Kind.all))
+  expect matches([scan_before(label, [each(1us, 5m)], kind)]) == [shown_at_registration(label)]
+  expect matches([scan_before(label, [5m + 1us], kind)]) == [unmatched]
+}
+
+test "a scan that was uploaded before the label has no grace, even if it's assigned" {
+  at_once = Scan { ..scan_before(first, [1m]), received_at: first.registered_at }
+  early = Scan { ..at_once, received_at: first.registered_at - 1us }
+  expect matches([at_once, early]) == [shown_at_registration(first), unmatched]
+  expect matches([Scan { ..early, ruling: :assigned(1) }])[0].happened_at is none
+  expect outcomes([early, scan_at(paris, [1])])[1] == :shipment(1)
+}
+
+test "times that count as the same registration are one time, and so are evidence" {
+  twice = scan_before(first, [2m, each(1m, 0s, 6m)])
+  expect matches([twice]) == [shown_at_registration(first)]
+  expect outcomes([twice, scan_at(paris, [1])]) == [:review(:conflicting), :review(:conflicting)]
+}
+
+test "a time in the grace is a doubt beside a later one, or one on another label" {
+  expect matches([scan_before(first, [1m, -1h])])
+    == [Match { outcome: :shipment(1), candidate_ids: [1], happened_at: none }]
+  expect matches([scan_before(first, [1m, -10h]), scan_at(paris, [10])])[0]
+    == shown_at_registration(first)
+  expect outcomes([scan_before(second, [1m, 150h])]) == [:review(:ambiguous)]
+}
+
+test "a delivery in the grace ends the lifetime at the registration" {
+  known = [scan_before(first, [1m], :delivered), scan_before(first, [each(2m, 30s)])]
+  expect outcomes(known + [scan_at(york, [])]) == [:shipment(1), :shipment(1), :shipment(2)]
+}
+
+test "a time that a check-in rules out gets no grace" {
+  slow = scan_before(first, [2m])
+  expect matches([slow.since(hour(0) - 2m)]) == [shown_at_registration(first)]
+  expect outcomes([slow.since(hour(0) - 1m)]) == [:review(:before_check_in)]
+}
+
+// Short quiet periods let a number be reused as its label expires.
+const next = Label { id: 2, registered_at: hour(100) + 1m, expires_at: hour(200) }
+
+test "a scan in one label's dates and the next one's grace is neither guessed nor evidence" {
+  either = scan_before(next, [2m])
+  found = match_all([first, next], [either], network)
+  expect found == [Match { outcome: :review(:ambiguous), candidate_ids: [1, 2], happened_at: none }]
+
+  // The other scan puts one of the parcels too far away.
+  for (n, ids) in [(99, [2, 1]), (101, [1, 2])] {
+    settled = match_all([first, next], [either, scan_at(paris, [n])], network)
+    expect settled.map(each => each.outcome) == [:shipment(ids[0]), :shipment(ids[1])]
+  }
+}
+
+test "a scan that's assigned to the earlier shipment doesn't show when the next was registered" {
+  for (id, at) in [(1, hour(100) - 1m), (2, next.registered_at)] {
+    assigned = Scan { ..scan_before(next, [2m]), ruling: :assigned(id) }
+    expect match_all([first, next], [assigned], network)[0].happened_at == at
+  }
+}
+
 // ## Against the truth
 // These move real parcels, so the test knows which one each scan was of, and when it happened.
 

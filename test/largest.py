@@ -196,7 +196,7 @@ def odd_entries(site):
     assert results(entries) == refused + ["repeat"] * len(kept)
 
 
-def reuse(shipper, site):
+def reuse(shipper, site, far):
     first = register(shipper, "AGAIN", site)
     deadline = time.monotonic() + 60
     while "id" not in (second := register(shipper, "AGAIN", site, expected=(201, 409))):
@@ -205,12 +205,22 @@ def reuse(shipper, site):
 
     began = [datetime.fromisoformat(label["registered_at"]) for label in (first, second)]
     assert began[1] - began[0] >= timedelta(seconds=2)
-    site.upload([scan("late", "AGAIN", began[0]), scan("undated", "AGAIN", None)])
+    site.upload([scan("late", "AGAIN", began[0])])
+    far.upload([scan("undated", "AGAIN", None)])
     tokens = [
         call(shipper, "POST", f"/shipments/{label['id']}/recipient-token")["token"]
         for label in (first, second)
     ]
-    assert [len(call(token, "GET", "/parcel")["events"]) for token in tokens] == [1, 0]
+
+    def times():
+        histories = [call(token, "GET", "/parcel")["events"] for token in tokens]
+        return [[event["happened_at"] for event in events] for events in histories]
+
+    # With such short terms the late scan is in the second label's grace, until travel rules that out.
+    assert times() == [[], []] and review_size("ambiguous") == 2
+    call(ADMIN, "PUT", "/travel-times", {"from_id": site.id, "to_id": far.id, "minutes": 60})
+    far.upload([scan("second's", "AGAIN", began[1])])
+    assert times() == [[first["registered_at"]], [second["registered_at"]]]
     assert review_size() == 1
 
 
@@ -222,6 +232,6 @@ if __name__ == "__main__":
         full_numbers(shipper, sites)
 
     with server(LABEL_LIFETIME="1s", QUIET_PERIOD="1s"):
-        reuse(shipper, sites[2])
+        reuse(shipper, sites[2], Site("Hull"))
         odd_entries(sites[3])
         false_check_ins(sites[1:3])
