@@ -1,7 +1,7 @@
 # Notes
 
 ## Open questions
-- **Should a delivery settle a scan that's in one label's dates and the next one's grace?** It can only come up if a number is reused within five minutes of its label's expiry, which the default terms don't allow. The scan may show that the first parcel came back, so giving it to the second could break rule 4. For now it's `ambiguous`.
+- **Should a delivery settle a scan that's in one label's dates and the next one's grace?** It can only come up if a number is reused within five minutes of its label's expiry, which the default terms don't allow. The scan may show that the first parcel came back, so giving it to the second could break rule 4. For now, if that's its only possible time, it counts as a possible return, and so is `ambiguous` unless travel times settle it.
 
 ## Rules that must always hold
 The limits in README.md are the owner's exceptions to these.

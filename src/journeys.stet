@@ -95,9 +95,9 @@ fn Scan.sure_time(self, label: Label, labels: [Label]) -> Moment? {
 }
 
 // What's known of one shipment. It lives from `from` to `until`. `sure_until` is the same, unless
-// the parcel was seen after its delivery, and is then that delivery's time. `disputed` has the
-// sightings that contradict each other, which are kept out of `trail` because nothing says which is
-// wrong.
+// the parcel may have been seen after its delivery, and is then that delivery's time. `disputed`
+// has the sightings that contradict each other, which are kept out of `trail` because nothing says
+// which is wrong.
 pub data Journey {
   shipment_id: Int,
   from: Moment,
@@ -150,8 +150,14 @@ pub fn trace(label: Label, labels: [Label], scans: [Scan], network: Network) -> 
   prove if is_delivered { last_delivery is not none }
   sure_until = if is_delivered and last_delivery is some(at) { at } else { label.expires_at }
 
-  // A parcel that's seen after its delivery may have come back, and gone anywhere since.
-  until = if reports.any(seen => seen.at > sure_until) { label.expires_at } else { sure_until }
+  // A parcel that's seen after its delivery may have come back, and gone anywhere since. A scan
+  // with one time still suggests that, even if the next label's grace keeps it from being sure.
+  may_be_back = reports.any(seen => seen.at > sure_until)
+    or scans.any(
+      scan => scan.times is [at] and at > sure_until and label.covers(at) and scan.may_join(label)
+    )
+
+  until = if may_be_back { label.expires_at } else { sure_until }
   var trail = agreed.filter(seen => seen.at <= sure_until)
   trail.sort_by(seen => seen.at)
   Journey { shipment_id: label.id, from: label.registered_at, until, sure_until, trail, disputed }
@@ -299,7 +305,9 @@ pub spec fn Facts.ends_way_at(self, until: Moment) -> Bool {
 }
 
 pub spec fn Facts.is_seen_after(self, at: Moment) -> Bool {
-  any seen: Sighting { @is_reported(seen) and seen.at > at }
+  (any seen: Sighting { @is_reported(seen) and seen.at > at }) or any scan in @scans {
+    scan.times.size == 1 and scan.times[0] > at and admits(@label, scan, scan.times[0])
+  }
 }
 
 // Whether the journey has just the lifetime, the trail and the disputes that these facts give it.

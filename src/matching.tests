@@ -186,6 +186,17 @@ test "a scan in one label's dates and the next one's grace is neither guessed no
   }
 }
 
+test "a parcel that may have come back doesn't lose its scans to the next label's grace" {
+  (delivery, back) = (scan_at(york, [5], :delivered), scan_before(next, [2m]))
+  found = match_all([first, next], [delivery, back, scan_at(paris, [])], network)
+  expect found.map(each => each.outcome) == [:shipment(1), :review(:ambiguous), :review(:ambiguous)]
+
+  // These can't be the first parcel's, and so don't show that it came back.
+  other = each(Scan { ..back, ruling: :assigned(2) }, scan_before(next, [30s]))
+  expect match_all([first, next], [delivery, other, scan_at(paris, [])], network)[1..]
+    .all(each => each.outcome == :shipment(2))
+}
+
 test "a scan that's assigned to the earlier shipment doesn't show when the next was registered" {
   for (id, at) in [(1, hour(100) - 1m), (2, next.registered_at)] {
     assigned = Scan { ..scan_before(next, [2m]), ruling: :assigned(id) }
