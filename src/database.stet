@@ -249,5 +249,17 @@ pub Migrations is db.Schema {
         on scan (scanner_id, check_in_id) where check_in_id is not null
         """,
     ),
+    // A scan that gains the grace can move others, even if it isn't in review itself.
+    db.step(
+      "rematch_with_grace",
+      """
+        insert into stale_number
+        select distinct number from scan join shipment using (number)
+        where received_at >= registered_at and exists (
+          select 1 from unnest(possible_times) possible (at)
+          where at < registered_at and at >= registered_at - interval '5 minutes')
+        on conflict do nothing
+        """,
+    ),
   ]
 }
