@@ -80,7 +80,7 @@ fn Story.add_correction(edit self, mistakes: List<Step>, right: List<Step>) {
 }
 
 fn Story.draw_period(edit self, era: Int) -> Period {
-  from = hour(era * era_hours + @rng.below(8))
+  from = hour(era * era_hours + @rng.below(9) - 1)
   Period { from, until: from + 5h, ahead_by: 1h * @pick([-2, 2, -era_hours, era_hours]) }
 }
 
@@ -122,9 +122,16 @@ fn Story.add_check_ins(edit self) {
   }
 }
 
+// Some readings are just inside or outside a label's grace, or are once they're corrected.
+fn Story.draw_reading(edit self, era: Int) -> Moment {
+  if @rng.below(3) > 0 { return hour(era * era_hours + @rng.below(12)) }
+  hour(era * era_hours + @pick([0, 0, 0, -2, 2])) - 30m - @pick([1m, 4m, 6m])
+}
+
 fn Story.add_scan(edit self, key: Int) {
   era = @pick([0, 1, 1])
-  at = hour(@rng.below(era + 1) * era_hours + @rng.below(12))
+  read_in = @rng.below(era + 1)
+  at = @draw_reading(read_in)
   upload = Upload {
     key,
     number: @pick(numbers),
