@@ -30,13 +30,18 @@ pub proof fn order_is_ignored(
   alike_give_same_match(one[i], first, second, network)
 }
 
-// Whether the scan has a possible time in the label's dates.
+// Whether the scan has a possible time in the label's dates, or in its grace.
 spec fn touches(scan: Scan, label: Label) -> Bool {
-  any at in scan.times { label.registered_at <= at <= label.expires_at }
+  any time in scan.times {
+    label.registered_at
+      <= journeys.counted_time(time, scan, label.registered_at)
+      <= label.expires_at
+  }
 }
 
 // Rule 4: a label's dated scans are matched just as they would be if its number had never had
-// another label, or any other scan. That's so unless one of them may be from another label's dates.
+// another label, or any other scan. That's so unless one of them may be from another label's dates
+// or its grace.
 pub proof fn other_uses_are_ignored(
   labels: [Label],
   scans: [Scan],
@@ -64,9 +69,7 @@ pub proof fn other_uses_are_ignored(
 
   label = labels[own]
   (known, alone) = (trace_all(labels, scans, network), trace_all([label], own_scans, network))
-  prove every scan in own_scans {
-    admitted_times(scan, labels) == admitted_times(scan, [label])
-  }
+  prove every scan in own_scans { is_as_sure(scan, label, labels, [label]) }
 
   same_evidence_gives_alike(
     Facts { label, labels, scans, network },
@@ -93,16 +96,17 @@ spec fn are_alike(one: Journey, other: Journey) -> Bool {
     }
 }
 
-spec fn admitted_times(scan: Scan, labels: [Label]) -> Int {
-  scan.times.count(time => labels.any(each => journeys.admits(each, scan, time)))
+spec fn is_as_sure(scan: Scan, label: Label, one: [Label], other: [Label]) -> Bool {
+  every at: Moment {
+    journeys.is_sure_time(at, scan, label, one) == journeys.is_sure_time(at, scan, label, other)
+  }
 }
 
 // Whether `other` has each scan that bears on `one`'s label, and is as sure of its time.
 spec fn has_evidence_of(one: Facts, other: Facts) -> Bool {
   one.label == other.label and identical(one.network, other.network) and every scan in one.scans {
-    if any at in scan.times { journeys.admits(one.label, scan, at) } {
-      other.scans.has(scan)
-        and admitted_times(scan, one.labels) == admitted_times(scan, other.labels)
+    if touches(scan, one.label) {
+      other.scans.has(scan) and is_as_sure(scan, one.label, one.labels, other.labels)
     }
   }
 }

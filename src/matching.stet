@@ -102,7 +102,8 @@ fn time_on(journey: Journey, scan: Scan, network: Network) -> Moment? {
 
   // The harm: a customer is told one time, when their parcel could have been there at another.
   claim if result is some(shown) {
-    every at in scan.times {
+    every time in scan.times {
+      at = journeys.counted_time(time, scan, journey.from)
       if journey.allows(scan.depot_id, at, network) { at == shown }
     }
   }

@@ -210,6 +210,7 @@ test "a scan that's assigned to the earlier shipment doesn't show when the next 
 type Depot = Int where leeds <= it <= paris
 type Pause = Int where 0 <= it <= 8
 type Hours = Int where 0 <= it <= 600
+type Seconds = Int where 0 <= it <= 300
 type Offset = Int where -8 <= it <= 8
 
 data Stop {
@@ -219,8 +220,11 @@ data Stop {
   is_misdelivery: Bool,
   upload_delay: Hours,
 
-  // How long before the scan its earliest time is, if its scanner has checked in.
+  // How long before the scan's reading its earliest time is, if its scanner has checked in.
   leeway: Hours?,
+
+  // How slow its clock is, with no period to say so, if the parcel has only just been labelled.
+  lag: Seconds,
 }
 
 data Trip { start_id: Depot, stops: List<Stop>, is_delivered: Bool } where stops.size <= 6
@@ -258,8 +262,9 @@ fn Trip.truths(self, label: Label, periods: [Period]) -> List<Truth> {
 
     at += network.least_time(depot_id, stop.depot_id) + 1h * stop.pause
     depot_id = stop.depot_id
-    drift = periods.first_where(period => period.from <= at < period.until)?.ahead_by else 0s
-    reading: Moment? = if stop.is_dated { at + drift } else { none }
+    seems = if at == label.registered_at { at - 1s * stop.lag } else { at }
+    drift = periods.first_where(period => period.from <= seems < period.until)?.ahead_by else 0s
+    reading: Moment? = if stop.is_dated { seems + drift } else { none }
     received_at = at + 1h * stop.upload_delay
     scan = Scan {
       depot_id,
@@ -268,14 +273,14 @@ fn Trip.truths(self, label: Label, periods: [Period]) -> List<Truth> {
       received_at,
     }
 
-    not_before = stop.leeway.map(hours => at - 1h * hours)
+    not_before = stop.leeway.map(hours => seems - 1h * hours)
     truths.push(Truth { scan: scan.since(not_before), label, at })
   }
 
   truths
 }
 
-test "if every fault is recorded and each check-in is true, no scan gets the wrong shipment or time" (
+test "if every fault is recorded or in the grace, and each check-in is true, no scan gets the wrong shipment or time" (
   trips: Trips,
   fault: Fault?,
 ) {

@@ -11,12 +11,17 @@ fn Truth.is_dated_delivery(self) -> Bool {
   @scan.kind == :delivered and not @scan.times.is_empty() and @scan.ruling != some(:held)
 }
 
-// The scan was made within its label's dates, any fault of its clock is recorded, any check-in
-// ahead of it is true, and no supervisor has given it to another shipment.
+// Whether the scan has that time, or one that the label's grace moves there.
+fn may_mean(scan: Scan, at: Moment, label: Label) -> Bool {
+  scan.times.any(time => scan.with_grace(time, label.registered_at) == at)
+}
+
+// The scan was made within its label's dates, any fault of its clock is recorded or made good by
+// the grace, any check-in ahead of it is true, and no supervisor has given it to another shipment.
 fn Truth.is_recorded(self) -> Bool {
   @label.registered_at <= @at <= @label.expires_at
     and @at <= @scan.received_at
-    and (@scan.times.is_empty() or @scan.times.has(@at))
+    and (@scan.times.is_empty() or may_mean(@scan, @at, @label))
     and @at >= (@scan.not_before else @at)
     and not @scan.is_before_check_in
     and not (@scan.ruling is some(:assigned(id)) and id != @label.id)
@@ -59,7 +64,10 @@ fn Reality.shows_return(self, label: Label) -> Bool {
       and back.scan.times.size == 1
       and back.scan.ruling != some(:held)
       and @scans.all(scan => {
-        scan.kind != :delivered or scan.times.all(at => at < back.at or at > label.expires_at)
+        scan.kind != :delivered or scan.times.all(time => {
+          at = scan.with_grace(time, label.registered_at)
+          at < back.at or at > label.expires_at
+        })
       })
   })
 }
@@ -104,7 +112,8 @@ pub proof fn no_match_is_wrong(real: Reality, index: Size, truth: Truth) {
   journey_allows_the_truth(real, truth, known[own])
   prove every i, journey in known {
     if journey.shipment_id == truth.label.id {
-      journey.allows(truth.scan.depot_id, truth.at, real.network)
+      journey.from == truth.label.registered_at
+        and journey.allows(truth.scan.depot_id, truth.at, real.network)
         and (has_come_back or not journey.disputes(truth.scan, real.network))
     }
   } by {
@@ -115,6 +124,13 @@ pub proof fn no_match_is_wrong(real: Reality, index: Size, truth: Truth) {
   }
 
   match_is_right(truth, known, known[own], real.network, has_come_back)
+}
+
+// A scan that needs the grace takes five minutes of the hour that a true check-in leaves to spare.
+spec fn Truth.is_no_earlier_than(self, not_before: Moment?) -> Bool {
+  earliest = not_before else return true
+  needs_grace = not @scan.times.is_empty() and not @scan.times.has(@at)
+  @at - earliest >= if needs_grace { 5m } else { 0s }
 }
 
 // Rule 9: true check-ins add no assumption. If those above hold with no check-ins, they still do
@@ -136,16 +152,55 @@ pub proof fn true_check_ins_are_safe(plain: Reality, bounded: Reality) {
       truth.label == plain.truths[i].label
         and truth.at == plain.truths[i].at
         and truth.scan == plain.truths[i].scan.since(truth.scan.not_before)
-        and truth.at >= (truth.scan.not_before else truth.at)
+        and plain.truths[i].is_no_earlier_than(truth.scan.not_before)
     }
 
   claim bounded.is_as_told()
+
+  prove every i, truth in bounded.truths {
+    was = plain.truths[i]
+    truth.is_recorded()
+      and truth.seen() == was.seen()
+      and truth.is_dated_delivery() == was.is_dated_delivery()
+      and (was.scan.times.size != 1 or truth.scan.times.size == 1)
+  } by {
+    check_in_keeps_the_truth(plain.truths[i], truth)
+  }
+
+  prove every scan in bounded.scans {
+    any was in plain.scans {
+      was.kind == scan.kind
+        and was.received_at == scan.received_at
+        and every time in scan.times { was.times.has(time) }
+    }
+  }
+
+  prove bounded.is_recorded()
+  prove bounded.keeps_travel_times()
+  prove every label in plain.labels {
+    bounded.has_dated_delivery(label) == plain.has_dated_delivery(label)
+  }
+
+  prove every label in plain.labels {
+    if plain.shows_return(label) { bounded.shows_return(label) }
+  }
+
+  prove bounded.ends_at_deliveries()
 }
 
 // ## Lemmas
 
 spec fn Reality.facts(self, label: Label) -> Facts {
   Facts { label, labels: @labels, scans: @scans, network: @network }
+}
+
+proof fn check_in_keeps_the_truth(plain: Truth, bounded: Truth) {
+  require plain.is_recorded(), plain.scan.not_before is none
+  require bounded.label == plain.label, bounded.at == plain.at
+  require bounded.scan == plain.scan.since(bounded.scan.not_before)
+  require plain.is_no_earlier_than(bounded.scan.not_before)
+  claim bounded.is_recorded()
+  claim bounded.scan.times.is_empty() == plain.scan.times.is_empty()
 }
 
 proof fn match_is_right(
@@ -161,7 +216,8 @@ proof fn match_is_right(
     truth.is_recorded()
   require every journey in known {
     if journey.shipment_id == truth.label.id {
-      journey.allows(truth.scan.depot_id, truth.at, network)
+      journey.from == truth.label.registered_at
+        and journey.allows(truth.scan.depot_id, truth.at, network)
         and (has_come_back or not journey.disputes(truth.scan, network))
     }
   }
@@ -178,7 +234,7 @@ proof fn journey_allows_the_truth(real: Reality, truth: Truth, journey: Journey)
   claim journey.from <= truth.at <= journey.until
   claim real.network.is_open(journey.trail, truth.scan.depot_id, truth.at)
   claim every seen: Sighting { not journey.disputed.has(seen) }
-  claim real.shows_return(truth.label) or journey.sure_until == journey.until
+  claim real.shows_return(truth.label) or truth.at <= journey.sure_until
 
   prove every seen: Sighting {
     if facts.is_reported(seen) {
@@ -191,7 +247,7 @@ proof fn journey_allows_the_truth(real: Reality, truth: Truth, journey: Journey)
   if facts.is_surely_delivered() {
     prove any other in real.truths { other.label == truth.label and other.is_dated_delivery() } by {
       prove every other in real.truths {
-        every at in other.scan.times {
+        every at: Moment {
           if journeys.is_sure_time(at, other.scan, truth.label, real.labels) {
             other.label == truth.label
           }
@@ -216,9 +272,10 @@ proof fn return_is_seen(real: Reality, label: Label, delivered_at: Moment) {
   require journeys.may_be_delivered(delivered_at, label, real.scans)
   claim real.facts(label).is_seen_after(delivered_at)
 
+  // A scan that's later than a delivery is later than the registration, so it had no grace.
   prove every back in real.truths {
-    if back.label == label and back.scan.times.size == 1 and back.scan.ruling != some(:held) {
-      real.facts(label).is_reported(back.seen())
+    if back.label == label and back.scan.times.size == 1 and back.at > delivered_at {
+      back.scan.times[0] == back.at
     }
   }
 }
