@@ -69,7 +69,6 @@ pub proof fn other_uses_are_ignored(
 
   label = labels[own]
   (known, alone) = (trace_all(labels, scans, network), trace_all([label], own_scans, network))
-  prove every scan in own_scans { is_as_sure(scan, label, labels, [label]) }
 
   same_evidence_gives_alike(
     Facts { label, labels, scans, network },

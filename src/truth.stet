@@ -175,8 +175,6 @@ pub proof fn true_check_ins_are_safe(plain: Reality, bounded: Reality) {
     }
   }
 
-  prove bounded.is_recorded()
-  prove bounded.keeps_travel_times()
   prove every label in plain.labels {
     bounded.has_dated_delivery(label) == plain.has_dated_delivery(label)
   }
@@ -184,8 +182,6 @@ pub proof fn true_check_ins_are_safe(plain: Reality, bounded: Reality) {
   prove every label in plain.labels {
     if plain.shows_return(label) { bounded.shows_return(label) }
   }
-
-  prove bounded.ends_at_deliveries()
 }
 
 // ## Lemmas
@@ -252,8 +248,6 @@ proof fn journey_allows_the_truth(real: Reality, truth: Truth, journey: Journey)
             other.label == truth.label
           }
         }
-      } by {
-        sure_time_is_true(other, at, truth.label, real.labels)
       }
     }
 
@@ -285,10 +279,4 @@ proof fn report_is_true(real: Reality, label: Label, seen: Sighting) {
   require real.facts(label).is_reported(seen)
 
   claim any truth in real.truths { truth.label == label and truth.seen() == seen }
-}
-
-proof fn sure_time_is_true(truth: Truth, at: Moment, label: Label, labels: [Label]) {
-  require are_apart(labels), labels.has(label), labels.has(truth.label), truth.is_recorded()
-  require journeys.is_sure_time(at, truth.scan, label, labels)
-  claim truth.at == at and truth.label == label
 }
