@@ -158,6 +158,16 @@ def full_numbers(shipper, sites):
     call(site.token, "POST", f"/scanners/{site.scanner}/scans", too_many, expected=(400,))
 
 
+def slow_clock(shipper, site):
+    label = register(shipper, "SLOW", site)
+    began = datetime.fromisoformat(label["registered_at"])
+    readings = [began - timedelta(minutes=5) * n / FULL for n in range(1, FULL + 1)]
+    with timed("a full number of scans in the grace"):
+        site.upload([scan("k", "SLOW", at) for at in readings])
+    events = call(shipper, "GET", f"/shipments/{label['id']}")["events"]
+    assert [event["happened_at"] for event in events] == [label["registered_at"]] * FULL
+
+
 def false_check_ins(sites):
     held_back, other = sites
     numbers = [f"HELD{n}" for n in range(NUMBERS)]
@@ -230,6 +240,7 @@ if __name__ == "__main__":
         sites = [Site(name) for name in ("Leeds", "York", "Paris", "Lyon")]
         many_numbers(shipper, sites)
         full_numbers(shipper, sites)
+        slow_clock(shipper, sites[1])
 
     with server(LABEL_LIFETIME="1s", QUIET_PERIOD="1s"):
         reuse(shipper, sites[2], Site("Hull"))
