@@ -34,7 +34,7 @@ Then, in another shell:
     label='{"number": "AB123", "origin_id": 1, "destination_id": 1}'
     first=$(post $shipper /shipments "$label" | jq .registered_at)
     post $shipper /shipments "$label"    # refused, since the number isn't free
-    sleep 5
+    sleep 305                            # past the next label's five minutes' grace
     post $shipper /shipments "$label"    # shipment 2
 
     post $depot /scanners/1/scans '{"scans": [
@@ -47,12 +47,19 @@ Then, in another shell:
     get $recipient /parcel               # has only the undated one
 
 ## How a scan is matched
-1. **Its time is corrected** by its scanner's clock periods. A clock that was set back showed some readings twice, so a scan can have several possible times. A scan with no reading, or an impossible one, is undated, and may be from any time before its upload. If its scanner had checked in, no time before its `not_before` is possible, whether it's dated or not.
-2. **Each shipment gets a lifetime and a trail.** A scan is a sighting of it if the labels' dates and any ruling leave the scan just one possible time, and that's in this label's dates. It lives from its registration until its label expires. But if a delivery is among the sightings that contradict no other, it lives only until the last time at which a dated scan may show it being delivered. A sighting after that shows that it may have come back, so it then lives until its label expires after all. Its trail is the sightings up to that delivery that contradict no other. A label's origin and destination are only shown, and play no part.
+1. **Its time is corrected** by its scanner's clock periods. A clock that was set back showed some readings twice, so a scan can have several possible times. A scan with no reading, or an impossible one, is undated, and may be from any time before its upload. If its scanner had checked in, no time before its `not_before` is possible, whether it's dated or not. For each label, a possible time in its grace (below) then counts as its registration.
+2. **Each shipment gets a lifetime and a trail.** A scan is a sighting of it if the labels' dates and any ruling leave the scan just one possible time, and that's in this label's dates. It lives from its registration until its label expires. But if a delivery is among the sightings that contradict no other, it lives only until the last time at which a dated scan may show it being delivered. A sighting after that shows that it may have come back, and so does any scan whose only possible time is after that and in the label's dates, unless a ruling keeps it from this shipment. It then lives until its label expires after all. Its trail is the sightings up to that delivery that contradict no other. A label's origin and destination are only shown, and play no part.
 3. **A scan fits a shipment** if, at one of its possible times in that lifetime, the parcel could have been at its depot, given the travel time to and from each point on the trail.
 4. **If it fits exactly one, it goes there.** Otherwise it's on the review list as `ambiguous` or `no_fit`. Scans that put one parcel in two places, or that only fit it after its delivery, are `conflicting`. A dated scan whose times are all before its `not_before` is `before_check_in`, until a clock period or a withdrawal releases it. One that a supervisor has set aside is `held`.
 
 A number is matched afresh whenever something about it changes. It's free again once its label has expired, and a quiet period has passed since its registration and its last upload. If its parcel was never delivered, the quiet period can't start before the label expires.
+
+## Five minutes' grace
+A parcel is often scanned within seconds of being labelled, so on a clock that's a little slow the scan seems to come first. A dated scan whose time is up to five minutes before a label's `registered_at`, or exactly five, is treated for that label as if it was made at the registration. It counts for the status and as evidence, and travel times run from then. That goes for every kind of scan and every label, and for scans that were stored before there was a grace.
+- Customers see `registered_at` as its time. Supervisors see its own `scanned_at` and `possible_times`.
+- The grace comes after clock periods and `not_before`, so a time that a check-in rules out stays ruled out.
+- A scan that was uploaded before the label was registered gets none, and nor does an undated one. Rulings stand.
+- If a number is reused within five minutes of its label's expiry, which takes a `QUIET_PERIOD` far below the default, a scan can fit both shipments. It's then `ambiguous`.
 
 ## Check-ins
 A scan's `not_before` is an hour before its scanner's last check-in ahead of the upload that saved it, or null if there's none. Without one, an undated scan could be months old, so on a reused number it nearly always goes to review.
@@ -103,28 +110,30 @@ A clock period, a travel time or a withdrawal takes effect before its reply. On 
 - **A supervisor's assignment is believed,** even to an earlier shipment, when the scan is dated in a later one's life. The earlier recipient then sees its depot and time.
 - **A scan can go to the wrong shipment if a parcel comes back and no dated scan shows it.** Until one does, its delivery is final, so an undated scan can go to the number's next shipment.
 - **It can also go to the wrong shipment while a clock's fault is unrecorded.** That lasts until the period is recorded or the scan is held.
+- **The grace can't tell a slow clock from an earlier parcel.** If one outlives its label, is scanned in the five minutes before its number is reused, and that's uploaded after the reuse, the scan can go to the new shipment.
 - **A check-in is believed until it's withdrawn,** so a false one can send an undated scan to the wrong shipment, as it can a scan whose clock showed its reading twice. If that's a delivery, the number may be freed early, and a withdrawal doesn't undo a reuse.
 
 ## What's proved, and what isn't
 **Proved, for every input**
 - Before any check-in is applied, a scan's possible times are exactly those at which its clock showed its reading, up to its upload. One in the next five minutes counts as the upload's time.
 - A `not_before` rules out just the times before it, for dated and undated scans alike. A dated scan that's left with none fits nothing and shows no time, and is `before_check_in` unless it has a ruling.
+- The grace moves just the times that are up to five minutes before a label, in a dated scan that wasn't uploaded before it, and moves them to its registration.
 - Each lifetime and trail is just what step 2 says, and which scans conflict is just what step 4 says. "Fits" means just what step 3 says.
 - Unless a supervisor has ruled on it, a scan goes only to a shipment that it alone fits, and one that fits two goes to review. One that fits just one goes there, unless it's conflicting. A ruling always stands.
-- Without a ruling, a scan never goes to a label that was registered after its upload, nor a dated scan to a label whose dates cover none of its possible times, nor an undated one to a label that expired before its `not_before`.
-- The time that's chosen for a history is one of the scan's possible times, isn't before the label, and is never chosen over another that fits the shipment. If just one fits, that's the one.
+- Without a ruling, a scan never goes to a label that was registered after its upload, nor a dated scan to a label if each of its possible times is over five minutes before that label or after its expiry, nor an undated one to a label that expired before its `not_before`.
+- The time that's chosen for a history is one of the scan's possible times, or its own label's registration if one of them is in the grace. Even with a ruling, it isn't before the label or after the upload, and is never chosen over another that fits the shipment. If just one fits, that's the one.
 - The order of a number's scans makes no difference to their matches. Nor does a scan that's undated or from before a check-in make any to the others'.
 - The time at which a number is free is exactly as described above, given its latest label, its scans and their matches.
 - Each route that registers, uploads, corrects, rules or withdraws any check-ins succeeds only after a call to match afresh the numbers that it locked, and it locks at most 500 at a time. A label or a ruling locks its own number first, and an upload, a check-in, a correction or a withdrawal its depots. That an upload, a correction or a withdrawal locks the right numbers, and that a change is saved before it's matched, is only tested.
 
 **Proved, under conditions**
 - No scan goes to the wrong parcel or gets a wrong time, and each goes to its own unless it's ambiguous, it's held or its parcel came back (src/truth.stet). This assumes that:
-  - each clock fault is recorded, and no assignment is wrong
+  - each clock fault is recorded, and no assignment is wrong. A clock that's up to five minutes slow needs no record for a scan that's made at the very moment of registration. One that's made a little later and gets the grace is shown that much too early, and isn't covered
   - each parcel, wherever it starts, never beats a travel time between two scans, and is only scanned within its label's dates
-  - if a parcel is scanned after its last dated delivery, one of those scans has just one possible time, isn't held, and is later than any time that a delivery could have
+  - if a parcel is scanned after its last dated delivery, one of those scans has just one possible time, isn't held, and is later than any time that a delivery could count as
   - no two of the number's labels share a moment
-  - no scan was made before its `not_before`, which is so if check-ins are true. If the other assumptions hold without check-ins, they then hold with them
-- A shipment's dated scans get the matches and times that they would if its number had no other label and no other scan (src/independence.stet). This assumes that none of them has a possible time in another label's dates, and leaves out one that's assigned to another shipment.
+  - no scan was made before its `not_before`, which is so if check-ins are true. If the other assumptions hold without check-ins, they then hold with them, so long as a scan that needs the grace was made at least five minutes after its `not_before`, as a true check-in ensures
+- A shipment's dated scans get the matches and times that they would if its number had no other label and no other scan (src/independence.stet). This assumes that none of them has a possible time in another label's dates or grace, and leaves out one that's assigned to another shipment.
 
 Matching is never given a label's origin, so these hold whatever that is. The proofs stop at SQL. They don't show which rows a statement reads, locks or writes, or what a reply holds.
 
@@ -135,6 +144,7 @@ Matching is never given a label's origin, so these hold whatever that is. The pr
 **Only tested**
 - Loading and saving, and finding the numbers that a correction affects. Drawn stories of labels, scans, deliveries, check-ins, withdrawals, corrections and rulings are told to two servers in different orders and with different origins, and checked against plain lists after each step (src/stories.tests).
 - Which check-in gives a scan its `not_before`, and the hour between them. That a check-in leaves saved scans alone, and that a withdrawal leaves things as if its check-ins had never been made (those stories, and src/check_ins.tests).
+- That the upgrade finds the stored scans that get the grace, and that the routes show them as described (src/grace.tests).
 - Which scans are repeats, and that a bad entry doesn't affect the others. Drawn uploads are checked against a plain list (src/uploads.tests).
 - That matches stay up to date, a withdrawal happens whole or not at all, and a repeated scan is kept once, through races and crashes.
 - Who may see what. A shipper and a recipient try every route, and get the same replies and refusals whether or not their number has an earlier or a later use (src/privacy.tests). NOTES.md says what they can still infer.
