@@ -59,7 +59,7 @@ A parcel is often scanned within seconds of being labelled, so on a clock that's
 - Customers see `registered_at` as its time. Supervisors see its own `scanned_at` and `possible_times`.
 - The grace comes after clock periods and `not_before`, so a time that a check-in rules out stays ruled out.
 - A scan that was uploaded before the label was registered gets none, and nor does an undated one. Rulings stand.
-- If a number is reused within five minutes of its label's expiry, which takes a `QUIET_PERIOD` far below the default, a scan can fit both shipments. It's then `ambiguous`.
+- If a number is reused within five minutes of its label's expiry, which the default terms don't allow, a scan can fit both shipments. It's then `ambiguous`.
 
 ## Check-ins
 A scan's `not_before` is an hour before its scanner's last check-in ahead of the upload that saved it, or null if there's none. Without one, an undated scan could be months old, so on a reused number it nearly always goes to review.
