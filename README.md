@@ -50,9 +50,9 @@ Then, in another shell:
 1. **Its time is corrected** by its scanner's clock periods. A clock that was set back showed some readings twice, so a scan can have several possible times. A scan with no reading, or an impossible one, is undated, and may be from any time before its upload. If its scanner had checked in, no time before its `not_before` is possible, whether it's dated or not. For each label, a possible time in its grace (below) then counts as its registration.
 2. **Each shipment gets a lifetime and a trail.** A scan is a sighting of it if the labels' dates and any ruling leave the scan just one possible time, and that's in this label's dates. It lives from its registration until its label expires. But if a delivery is among the sightings that contradict no other, it lives only until the last time at which a dated scan may show it being delivered. A sighting after that shows that it may have come back, and so does any scan whose only possible time is after that and in the label's dates, unless a ruling keeps it from this shipment. It then lives until its label expires after all. Its trail is the sightings up to that delivery that contradict no other. A label's origin and destination are only shown, and play no part.
 3. **A scan fits a shipment** if, at one of its possible times in that lifetime, the parcel could have been at its depot, given the travel time to and from each point on the trail.
-4. **If it fits exactly one, it goes there.** Otherwise it's on the review list as `ambiguous` or `no_fit`. Scans that put one parcel in two places, or that only fit it after its delivery, are `conflicting`. A dated scan whose times are all before its `not_before` is `before_check_in`, until a clock period or a withdrawal releases it. One that a supervisor has set aside is `held`.
+4. **If it fits exactly one, it goes there.** Otherwise it's on the review list as `ambiguous` or `no_fit`. But sightings that put one parcel in two places are `conflicting`, and so are scans that only fit it after its delivery. Scans that aren't sightings, such as undated ones, aren't checked against each other. A dated scan whose times are all before its `not_before` is `before_check_in`, until a clock period or a withdrawal releases it. One that a supervisor has set aside is `held`.
 
-A number is matched afresh whenever something about it changes. It's free again once its label has expired, and a quiet period has passed since its registration and its last upload. If its parcel was never delivered, the quiet period can't start before the label expires.
+A number is matched afresh whenever something about it changes. It's free again once its label has expired, and a quiet period has passed since its registration and its last upload that was saved or `number_full`. If no delivery is matched to its shipment, the quiet period can't start before the label expires.
 
 ## Five minutes' grace
 A parcel is often scanned within seconds of being labelled, so on a clock that's a little slow the scan seems to come first. A dated scan whose time is up to five minutes before a label's `registered_at`, or exactly five, is treated for that label as if it was made at the registration. It counts for the status and as evidence, and travel times run from then. That goes for every kind of scan and every label, and for scans that were stored before there was a grace.
@@ -121,21 +121,23 @@ A clock period, a travel time or a withdrawal takes effect before its reply. On 
 - Each lifetime and trail is just what step 2 says, and which scans conflict is just what step 4 says. "Fits" means just what step 3 says.
 - Unless a supervisor has ruled on it, a scan goes only to a shipment that it alone fits, and one that fits two goes to review. One that fits just one goes there, unless it's conflicting. A ruling always stands.
 - Without a ruling, a scan never goes to a label that was registered after its upload, nor a dated scan to a label if each of its possible times is over five minutes before that label or after its expiry, nor an undated one to a label that expired before its `not_before`.
-- The time that's chosen for a history is one of the scan's possible times, or its own label's registration if one of them is in the grace. Even with a ruling, it isn't before the label or after the upload, and is never chosen over another that fits the shipment. If just one fits, that's the one.
-- The order of a number's scans makes no difference to their matches. Nor does a scan that's undated or from before a check-in make any to the others'.
+- A history's time is one of the scan's possible times, after the grace. Even with a ruling, it isn't before the label or after the upload. If just one time fits the shipment, that's the one, and if several do, none is chosen.
+- The order in which a number's scans are matched makes no difference, though the time of a scan's upload can. A scan that's undated or `before_check_in` makes no difference to any other.
 - The time at which a number is free is exactly as described above, given its latest label, its scans and their matches.
-- Each route that registers, uploads, corrects, rules or withdraws any check-ins succeeds only after a call to match afresh the numbers that it locked, and it locks at most 500 at a time. A label or a ruling locks its own number first, and an upload, a check-in, a correction or a withdrawal its depots. That an upload, a correction or a withdrawal locks the right numbers, and that a change is saved before it's matched, is only tested.
+- A label, an upload, a ruling, a correction or a withdrawal succeeds only after it has asked for the numbers that it locked to be matched afresh. A label or a ruling locks its own number, and the others lock their depots first, as does a check-in. Numbers are locked in batches of at most 500, but all stay locked until the change ends.
 
 **Proved, under conditions**
-- No scan goes to the wrong parcel or gets a wrong time, and each goes to its own unless it's ambiguous, it's held or its parcel came back (src/truth.stet). This assumes that:
-  - each clock fault is recorded, and no assignment is wrong. A clock that's up to five minutes slow needs no record for a scan that's made at the very moment of registration. One that's made a little later and gets the grace is shown that much too early, and isn't covered
-  - each parcel, wherever it starts, never beats a travel time between two scans, and is only scanned within its label's dates
-  - if a parcel is scanned after its last dated delivery, one of those scans has just one possible time, isn't held, and is later than any time that a delivery could count as
-  - no two of the number's labels share a moment
-  - no scan was made before its `not_before`, which is so if check-ins are true. If the other assumptions hold without check-ins, they then hold with them, so long as a scan that needs the grace was made at least five minutes after its `not_before`, as a true check-in ensures
-- A shipment's dated scans get the matches and times that they would if its number had no other label and no other scan (src/independence.stet). This assumes that none of them has a possible time in another label's dates or grace, and leaves out one that's assigned to another shipment.
 
-Matching is never given a label's origin, so these hold whatever that is. The proofs stop at SQL. They don't show which rows a statement reads, locks or writes, or what a reply holds.
+No scan goes to the wrong parcel or gets a wrong time. Each goes to its own, unless it's ambiguous, it's held or its parcel came back (src/truth.stet). This assumes all of the following, for every scan of the number, even one that's held. If one scan breaks an assumption, none of that number's scans is covered.
+- The scan is really of a parcel with this number, and was made within the dates of that parcel's label. No two of the number's labels share a moment.
+- Its clock's fault, if any, is recorded, however small it is. The one exception is a scan that's made at the very moment of registration, and gets the grace. So ordinary drift isn't covered, though the service accepts it.
+- No assignment is wrong, and no parcel beats a travel time between two scans.
+- If a parcel is scanned after its last dated delivery, an uploaded scan shows that beyond doubt. That scan isn't held, and has just one possible time, which is later than any time that a delivery could count as.
+- The scan wasn't made before its `not_before`, or within five minutes after that if it needs the grace. True check-ins ensure this, and it's proved that they then break no other assumption.
+
+The scans that have a possible time in a label's dates or grace are matched as if the number had no other label and no other scan (src/independence.stet). This assumes that none of them also has a time in another label's dates or grace, and leaves out any that's assigned to another shipment.
+
+**Where all the proofs stop.** They cover the rules, given a number's labels, scans, clock periods and travel times. They don't show that the server gives the rules the right rows, saves their answers or puts them in a reply. Nor do they show that an upload, a correction or a withdrawal picks the right numbers, or that a change is saved before it's matched. Those are only tested.
 
 **Checked by the database**
 - A scan is on one shipment of its own number or on the review list, and is never deleted, or stored twice with the same scanner, key, number, kind and reading.
