@@ -43,3 +43,37 @@ I saw each of these. They follow the rules as written, but could hurt a user. Th
 7. **Scans in the grace can be shown out of order.** If a `departed` that reads 10 s before the label is uploaded ahead of a `collected` that reads 50 s before it, the recipient sees `departed` first. NOTES.md chooses this.
 
 NOTES.md says that a history has a null time for a scan with more than one possible time. The program shows a time if just one of them fits the shipment, as README.md says.
+
+## 2027-01-08, at f54aee9
+A second review of the same code, which looked where the first didn't. One new bug, and more gaps for the owner to decide. The bug above is still open.
+
+### What I tried
+All of this was against the built server on Postgres. To make days pass, I moved the stored times. The large networks and the long runs of clock periods were loaded by SQL.
+- Replacing an account's token while that account is busy. That found the bug.
+- An upgrade straight from the first release (1debe04), with 15,000 random scans, reuses, clock periods and rulings. I killed it partway, and then started three copies at once. It gave the same as matching afresh.
+- Networks of up to 2,500 depots with every pair timed, and 1,000 scanners with two years of daily clock periods. An upload of 500 took about a second at most.
+- Clock periods and withdrawals that reach the years 0 and 10000, `scans` given twice, lone surrogates, odd names, odd query strings, and a repeated idempotency key on seven routes. No good scan was lost, and nothing got 500.
+- The example in README.md, which works as written.
+
+### Bug: a supervisor who keeps recording clock periods can't be shut out
+**Input**
+1. Leeds and York each upload one scan of each of 20,000 numbers of their own, all with the same reading R, from two days ago. No labels are needed.
+2. The admin adds a supervisor, and gives them a token.
+3. That token records clock periods in two loops, one for each depot's scanner, with the second loop starting 1.5 s after the first. A loop's nth period starts at R plus n minutes, lasts a second, and has an `ahead_by_seconds` of -60n. Each call takes 3 to 5 s, so one is always running.
+4. The admin sends `POST /accounts/:id/token` for that supervisor, and sends it again each time it fails.
+
+**The right answer:** 201 within seconds, and then 401 for the old token. NOTES.md says "To shut an account out, replace its token", and there's no other way. Whoever has a leaked token, or is being dismissed, mustn't be able to prevent that. README.md warns that a correction can hold up other writes while uploads queue behind it, but none were queued here.
+
+**What it did:** each try waited 30 s and got 503, and the old token went on working. In one run, three tries failed, and the fourth only succeeded once the loops had stopped, after 100 s. In another, four failed, and the token lasted 145 s. Meanwhile it recorded about 70 more periods, and could still read the review list. The server wasn't overloaded: between tries, another account's new token, a label and an upload took 0.04 s together.
+
+A shipper can delay theirs too. With 32 connections registering labels, the replacement took up to 12 s, and the old token registered some 10,000 more.
+
+### Gaps for the owner to decide
+I saw each of these, and the limits in README.md don't warn of them. The terms are 30 and 45 days, Leeds and York are four hours apart, and nobody checks in.
+
+1. **Holding a returned parcel's scan can send another of its scans to the next recipient.** A1 is delivered in Leeds, and York scans it two days later, which is `conflicting`. After a reuse, York's undated `delivered` is `ambiguous`. A supervisor holds the `conflicting` scan to look into it. The undated one then leaves review, and the new recipient sees `delivered`. NOTES.md says that a held scan isn't evidence, but the limit on returns only covers one that no dated scan shows.
+2. **If the service's own clock is set back just after a reuse, the earlier recipient can get the new parcel's scan.** Set it back 30 s, and upload the new parcel's undated `collected`. It goes to the first shipment, and a dated scan in that upload is `no_fit`. A supervisor can't assign either to the second, and gets 409 `before_reuse`. README.md only asks that several copies' clocks agree.
+3. **An old recipient can see a new parcel that's scanned before it has a label.** E1 was delivered 400 days ago. A parcel with that number is handed in, and an undated `collected` is uploaded before its shipper registers it. The old recipient sees that scan, with nothing in review, and the shipper is refused the number for 45 days.
+4. **Going back to an older build, and then upgrading again, leaves its matches as they were.** The build before the grace starts on an upgraded database. A `collected` that it takes, 30 s before its label, is `no_fit`, and still is once today's build is back. README.md says that matches are redone once, but not that going back is unsafe.
+5. **A clock that restarts from the same time each day makes each day's correction slower.** Such a scanner, with a dead battery, makes 2,000 scans a day, and a supervisor records a period for each day. That took 18 s on day 90 and 97 s on day 365, though each changed only that day's 2,000 scans. A correction holds up its depot's uploads meanwhile.
+6. **A scan that's sent again with its reading mended shows twice.** A `delivered` that reads `2027-01-08 10:00` is `saved_undated`. Sent again under the same key with a good reading, it's `saved`, and the history has two deliveries. README.md's rule for a `repeat` allows this, but doesn't tell depots not to resend.
