@@ -2,8 +2,8 @@
 import keys
 import server/scenarios { anonymous, day }
 import ./scenes {
-  Sent, Site, Triangle, add_scanner, admin, assign, events, hour, places, recipient_of, register,
-  set_clock, triangle, with_server,
+  Sent, Site, Triangle, add_scanner, admin, assign, events, free_at, hour, is_about, places,
+  recipient_of, register, set_clock, triangle, with_server,
 }
 
 with scenarios, Keys, keys.KeyChecks = scenes.fake_keys()
@@ -120,13 +120,6 @@ fn listed_scans(path: Str = "/numbers/A1/scans") -> List<Listed> {
 }
 
 fn not_befores() -> List<Moment?> { listed_scans().map(scan => scan.not_before) }
-
-fn free_at() -> Moment {
-  json.decode<Moment>(admin().get("/unsafe-numbers?number=A1").json_at("items.0.free_at"))
-}
-
-// A request takes a moment, so the server's times are a little after the test's.
-fn is_about(at: Moment, n: Int) -> Bool { hour(n) <= at < hour(n) + 1s }
 
 fn start_a1() -> Triangle {
   world = triangle()

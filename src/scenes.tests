@@ -125,6 +125,28 @@ pub fn triangle() -> Triangle {
   Triangle { leeds, york, hull, acme }
 }
 
+// Uploads a scan of A1 as it's made.
+pub fn Site.scan_at(self, at: Moment, kind: Str) {
+  set_clock(at)
+  @scan(kind, at, kind)
+}
+
+// A1 is registered at hour 0, and Leeds collects it at hour 1 and delivers it at hour 3.
+pub fn first_trip() -> Triangle {
+  world = triangle()
+  expect register(world.acme, "A1").status() == 201
+  world.leeds.scan_at(hour(1), "collected")
+  world.leeds.scan_at(hour(3), "delivered")
+  world
+}
+
+pub fn Triangle.reuse_at(self, at: Moment) {
+  set_clock(at)
+  expect register(@acme, "A1").status() == 201
+}
+
+pub fn hold(scan_id: Int) -> Reply { admin().post("/scans/{scan_id}/hold", "") }
+
 pub fn assign(scan_id: Int, shipment_id: Int) -> Reply {
   admin().post("/scans/{scan_id}/assign", json.object().put("shipment_id", shipment_id).finish())
 }
@@ -142,6 +164,18 @@ pub fn places(number: Str = "A1") -> List<Text> {
     listed.text_at("items.{i}.{field}")
   })
 }
+
+// The shipments that A1's scan fits. Its scans are counted from 0, in order of upload.
+pub fn candidates(index: Int) -> List<Int> {
+  json.decode<List<Int>>(admin().get("/numbers/A1/scans").json_at("items.{index}.candidate_ids"))
+}
+
+pub fn free_at() -> Moment {
+  json.decode<Moment>(admin().get("/unsafe-numbers?number=A1").json_at("items.0.free_at"))
+}
+
+// A request takes a moment, so the server's times are a little after the test's.
+pub fn is_about(at: Moment, n: Int) -> Bool { hour(n) <= at < hour(n) + 1s }
 
 pub fn recipient_of(shipper: TestClient, shipment_id: Int) -> TestClient {
   reply = shipper.post("/shipments/{shipment_id}/recipient-token", "")
