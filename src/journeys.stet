@@ -304,10 +304,35 @@ pub spec fn Facts.ends_way_at(self, until: Moment) -> Bool {
   }
 }
 
-pub spec fn Facts.is_seen_after(self, at: Moment) -> Bool {
-  (any seen: Sighting { @is_reported(seen) and seen.at > at }) or any scan in @scans {
-    scan.times.size == 1 and scan.times[0] > at and admits(@label, scan, scan.times[0])
+// Whether the time is before each label that came after this one, even with the grace.
+pub spec fn precedes_reuse(time: Moment, scan: Scan, label: Label, labels: [Label]) -> Bool {
+  every later in labels {
+    if later.registered_at > label.registered_at {
+      counted_time(time, scan, later.registered_at) < later.registered_at
+    }
   }
+}
+
+// Whether the scan shows the label's parcel coming back from a delivery at that time.
+pub spec fn shows_return(scan: Scan, delivered_at: Moment, label: Label, labels: [Label]) -> Bool {
+  if scan.ruling is some(:assigned(id)) and id != label.id { return false }
+  unheld = if scan.ruling is some(:held) { Scan { ..scan, ruling: none } } else { scan }
+  is_sighted = any at: Moment {
+    at > delivered_at and is_sure_time(at, unheld, label, labels)
+  }
+
+  is_in_dates = scan.times.size == 1
+    and scan.times[0] > delivered_at
+    and label.registered_at <= scan.times[0] <= label.expires_at
+  is_before_reuse = not scan.times.is_empty() and every time in scan.times {
+    time > delivered_at and precedes_reuse(time, scan, label, labels)
+  }
+
+  is_sighted or is_in_dates or is_before_reuse
+}
+
+pub spec fn Facts.is_seen_after(self, at: Moment) -> Bool {
+  any scan in @scans { shows_return(scan, at, @label, @labels) }
 }
 
 // Whether the journey has just the lifetime, the trail and the disputes that these facts give it.

@@ -308,29 +308,46 @@ test "if every fault is recorded or in the grace, and each check-in is true, no 
   }
 }
 
+// Hours since a label, after any trip has ended and before the next label's grace.
+type Later = Int where 91 <= it <= 199
+
+// The scan that shows a return. Its clock may have shown its reading at other times too.
+data Return { others: List<Later>, is_after_expiry: Bool, is_held: Bool? } where others.size <= 2
+
 // Each trip's scans may be deliveries, in any order. Then the parcel is seen once more, at its
-// label's last hour.
-fn Trip.truths_of_return(self, label: Label) -> List<Truth> {
+// label's last hour or after that.
+fn Trip.truths_of_return(self, label: Label, back: Return) -> List<Truth> {
   var truths = @truths(label, [])
   for index, stop in @stops {
     if stop.is_misdelivery { truths[index].scan.kind = :delivered }
   }
 
-  at = label.expires_at
-  scan = Scan { depot_id: @start_id, kind: :arrived, times: [at], received_at: at }
+  at = label.expires_at + if back.is_after_expiry { 50h } else { 0s }
+  times = back.others.map(hours => label.registered_at + 1h * hours) + [at]
+  scan = Scan {
+    depot_id: @start_id,
+    kind: :arrived,
+    times,
+    received_at: times.max() else at,
+    ruling: back.is_held.map(is_held => if is_held { Ruling.held } else { :assigned(label.id) }),
+  }
+
   truths.push(Truth { scan, label, at })
   truths
 }
 
-test "if a parcel is known to have come back, none of its scans goes to another" (trips: Trips) {
+test "if a parcel is known to have come back, none of its scans goes to another" (
+  trips: Trips,
+  back: Return,
+) {
   labels = List.filled_by(trips.size, id => nth_label(id))
-  truths = labels.flat_map(label => trips[label.id].truths_of_return(label))
+  truths = labels.flat_map(label => trips[label.id].truths_of_return(label, back))
   scans = truths.map(truth => truth.scan)
-  expect Reality { labels, scans, truths, network }.is_as_told()
+  expect back.is_after_expiry or Reality { labels, scans, truths, network }.is_as_told()
   for index, found in match_all(labels, scans, network) {
     truth = truths[index]
     if found.outcome is :shipment(id) { expect id == truth.label.id }
-    expect found.candidate_ids.has(truth.label.id)
+    if truth.at <= truth.label.expires_at { expect found.candidate_ids.has(truth.label.id) }
   }
 }
 

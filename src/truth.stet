@@ -56,19 +56,33 @@ fn Reality.has_dated_delivery(self, label: Label) -> Bool {
   @truths.any(truth => truth.label == label and truth.is_dated_delivery())
 }
 
-// Whether a scan that isn't held shows, with no doubt about its time, that the parcel was still on
-// its way after every delivery that the scans could mean.
+// Whether none of the scan's times is in the dates or the grace of a label after this one.
+fn Reality.is_before_reuse(self, scan: Scan, label: Label) -> Bool {
+  @labels.all(
+    later => later.registered_at <= label.registered_at or scan.times.all(time => {
+      scan.with_grace(time, later.registered_at) < later.registered_at
+    })
+  )
+}
+
+// Whether the time is after every delivery of this parcel that the scans could mean.
+fn Reality.is_after_deliveries(self, seen_at: Moment, label: Label) -> Bool {
+  @scans.all(scan => {
+    scan.kind != :delivered or scan.ruling == some(:held) or scan.times.all(time => {
+      at = scan.with_grace(time, label.registered_at)
+      at < seen_at or at > label.expires_at
+    })
+  })
+}
+
+// Whether a dated scan, held or not, shows that the parcel was still on its way after its
+// deliveries, whichever of its times is right.
 fn Reality.shows_return(self, label: Label) -> Bool {
   @has_dated_delivery(label) and @truths.any(back => {
     back.label == label
-      and back.scan.times.size == 1
-      and back.scan.ruling != some(:held)
-      and @scans.all(scan => {
-        scan.kind != :delivered or scan.times.all(time => {
-          at = scan.with_grace(time, label.registered_at)
-          at < back.at or at > label.expires_at
-        })
-      })
+      and not back.scan.times.is_empty()
+      and (back.scan.times.size == 1 or @is_before_reuse(back.scan, label))
+      and back.scan.times.all(time => @is_after_deliveries(time, label))
   })
 }
 
