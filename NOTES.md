@@ -1,7 +1,7 @@
 # Notes
 
 ## Open questions
-- **Should a delivery settle a scan that's in one label's dates and the next one's grace?** It can only come up if a number is reused within five minutes of its label's expiry, which the default terms don't allow. The scan may show that the first parcel came back, so giving it to the second could break rule 4. For now, if that's its only possible time, it counts as a possible return, and so is `ambiguous` unless travel times settle it.
+None.
 
 ## Rules that must always hold
 The limits in README.md are the owner's exceptions to these.
@@ -19,6 +19,7 @@ The limits in README.md are the owner's exceptions to these.
 11. After a withdrawal, every match, history and free date is as if those check-ins had never been made.
 12. No history shows a time from before its label was registered.
 13. Without a ruling, a dated scan never goes to a label if all of its possible times are more than five minutes before that label.
+14. Once a scan shows a return, the delivery no longer ends that shipment's lifetime.
 
 ## Other rules
 - Any shipper may register any free number, and as many as they like.
@@ -34,6 +35,7 @@ The limits in README.md are the owner's exceptions to these.
 - A correction or a withdrawal takes effect all at once. One that needs over 30 minutes fails, and changes nothing.
 - A reading up to five minutes after its upload is taken as the upload's time. One that's later is impossible.
 - A possible time up to five minutes before a label counts as its `registered_at`, unless the scan was uploaded before then. That's the grace. It's for that label alone, so a scan that also fits an earlier shipment is `ambiguous`, and shows its own time if it's assigned there.
+- A scan whose only possible time is in one label's dates and the next one's grace shows a return, if it's after the first one's delivery. So the delivery doesn't settle it, and it's `ambiguous` unless travel times do.
 - Several of a scan's times that count as the same registration are one time. Scans that count as the same moment are listed in order of upload, whatever they read.
 - An entry that gives its key, number or kind twice is `invalid`. One that gives `scanned_at` twice is treated as having no reading. A bad reading's text isn't kept.
 - A body that isn't UTF-8 isn't JSON, so it's refused whole. So is one with a field beside `scans`.
@@ -42,7 +44,7 @@ The limits in README.md are the owner's exceptions to these.
 - A dated scan after a lifetime fits nothing. A delivery that's disputed, or has several possible times, can lengthen a lifetime and never shortens it. An undated delivery does neither, but does count as a delivery for the status and the quiet period.
 - A history has a null time for a scan that has no possible time, or more than one after the grace, and lists those last.
 - A supervisor may assign a scan to a shipment that it doesn't fit, but not to a reuse that was registered after the scan's upload.
-- A held scan isn't evidence about any other. An assigned one is, if it's a sighting, so other sightings that contradict it stay in review.
+- A held scan shows a return whenever it would with no ruling, and so does a held `delivered` after the last delivery that isn't held. Otherwise it's no evidence about any other. An assigned one is, if it's a sighting, so other sightings that contradict it stay in review.
 - Scans of a number that has no label wait in review, and don't stop its first label, which gives them no grace. A supervisor can then assign them.
 - The quiet period is counted from uploads and not from scanners' clocks. A late scan restarts it, and so does each `number_full`, but a `repeat`, an `invalid` entry or a check-in doesn't.
 - Scans on the review list don't keep a number from reuse once it has been quiet.

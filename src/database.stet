@@ -261,5 +261,15 @@ pub Migrations is db.Schema {
         on conflict do nothing
         """,
     ),
+    // A scan that newly shows a return fitted no shipment, or has a ruling.
+    db.step(
+      "rematch_with_wider_returns",
+      """
+        insert into stale_number
+        select distinct number from scan join shipment using (number)
+        where cardinality(possible_times) > 0 and (review_reason is not null or ruled_by is not null)
+        on conflict do nothing
+        """,
+    ),
   ]
 }

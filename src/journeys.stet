@@ -126,8 +126,34 @@ fn possible_deliveries(label: Label, scans: [Scan]) -> List<Moment> {
     .flat_map(scan => scan.times.filter_map(time => scan.time_in(label, time)))
 }
 
-// Only scans with a sure time count as evidence. So no match rests on another that was inferred,
-// and the order of the scans makes no difference.
+// Whether the scan suggests that this label's parcel came back from a delivery at that time. That
+// takes less than a sighting does, since a return only ever sends scans to review.
+fn Scan.is_return(self, delivered_at: Moment, label: Label, labels: [Label]) -> Bool {
+  proved require labels.has(label)
+  claim result == shows_return(self, delivered_at, label, labels)
+
+  sighted_at = match @ruling {
+    some(:assigned(id)) if id != label.id => return false
+    some(:held) => Scan { ..self, ruling: none }.sure_time(label, labels)
+    else => @sure_time(label, labels)
+  }
+
+  if sighted_at is some(at) and at > delivered_at { return true }
+
+  // The next label's grace may be all that keeps this from being a sighting.
+  if @times is [at] and at > delivered_at and label.covers(at) { return true }
+
+  not @times.is_empty()
+    and @times.all(
+      time => time > delivered_at and labels.all(each => {
+        each.registered_at <= label.registered_at
+          or @with_grace(time, each.registered_at) < each.registered_at
+      })
+    )
+}
+
+// Only the scans' own times and rulings count as evidence. So no match rests on another that was
+// inferred, and the order of the scans makes no difference.
 pub fn trace(label: Label, labels: [Label], scans: [Scan], network: Network) -> Journey {
   proved require labels.has(label)
   spec facts = Facts { label, labels, scans, network }
@@ -150,13 +176,8 @@ pub fn trace(label: Label, labels: [Label], scans: [Scan], network: Network) -> 
   prove if is_delivered { last_delivery is not none }
   sure_until = if is_delivered and last_delivery is some(at) { at } else { label.expires_at }
 
-  // A parcel that's seen after its delivery may have come back, and gone anywhere since. A scan
-  // with one time still suggests that, even if the next label's grace keeps it from being sure.
-  may_be_back = reports.any(seen => seen.at > sure_until)
-    or scans.any(
-      scan => scan.times is [at] and at > sure_until and label.covers(at) and scan.may_join(label)
-    )
-
+  // A parcel that's seen after its delivery may have come back, and gone anywhere since.
+  may_be_back = scans.any(scan => scan.is_return(sure_until, label, labels))
   until = if may_be_back { label.expires_at } else { sure_until }
   var trail = agreed.filter(seen => seen.at <= sure_until)
   trail.sort_by(seen => seen.at)

@@ -16,6 +16,29 @@ test "a lifetime ends at the last delivery, unless the parcel is seen after it" 
   expect first_journey(scans).trail == [seen(york, 5), seen(york, 9)]
 }
 
+fn is_back(scan: Scan) -> Bool {
+  first_journey([scan_at(york, [5], :delivered), scan]).until == first.expires_at
+}
+
+test "a scan shows a return if all of its times are between the delivery and the next grace" {
+  ruling = each(none, some(Ruling.held), some(Ruling.assigned(first.id)))
+  scan = Scan { ..scan_at(york, []), ruling }
+  expect is_back(Scan { ..scan, times: [hour(5) + 1us, hour(9), hour(200) - 5m - 1us] })
+  expect not is_back(Scan { ..scan, times: [hour(5), hour(9)] })
+  expect not is_back(Scan { ..scan, times: [hour(150), hour(200) - 5m] })
+  expect not is_back(Scan { ..scan, times: [hour(each(250, 350))] })
+  expect not is_back(scan)
+
+  // This was uploaded too soon for the grace.
+  expect is_back(Scan { ..scan, times: [hour(200) - 1m], received_at: hour(200) - 1us })
+}
+
+test "a held sighting shows a return, and one that's assigned to another shipment doesn't" {
+  sighting = scan_at(york, [9, each(-1, 150, 350)])
+  expect is_back(sighting) and is_back(Scan { ..sighting, ruling: :held })
+  expect not is_back(Scan { ..sighting, ruling: :assigned(second.id) })
+}
+
 test "a delivery that's in doubt can lengthen a lifetime, and never shortens it" {
   (sure, unsure) = (scan_at(york, [2], :delivered), scan_at(york, [9, 12, 250], :delivered))
   expect first_journey([sure, unsure]).until == hour(12)
@@ -47,7 +70,7 @@ test "a scan with two times is evidence only if the labels or a supervisor rule 
   expect first_journey([assigned]).trail.has(seen(york, 9))
 }
 
-test "a scan that's held, or assigned to another shipment, isn't evidence" {
+test "a scan that's held, or assigned to another shipment, isn't on the trail" {
   ruling = each(Ruling.held, Ruling.assigned(second.id))
   expect first_journey([Scan { ..scan_at(york, [9]), ruling }]).trail.is_empty()
 }

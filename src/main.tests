@@ -421,9 +421,8 @@ test "a parcel that's seen after its delivery isn't ruled out by that delivery" 
     expect places()[2] == "ambiguous"
     expect events(recipient_of(bolt, 2).get("/parcel")).is_empty()
 
-    // If that sighting was a mistake, the delivery stands.
     expect admin().post("/scans/2/hold", "").status() == 204
-    expect places() == ["1", "held", "2"]
+    expect places() == ["1", "held", "ambiguous"]
   })
 }
 

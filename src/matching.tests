@@ -13,10 +13,10 @@ test "a late scan goes to the shipment that was alive at its time" {
 }
 
 test "a scan after the delivery waits in review" {
-  expect outcomes([scan_at(york, [5], :delivered), scan_at(york, [6])])
+  delivery = scan_at(york, [5], :delivered)
+  expect outcomes([delivery, each(scan_at(york, [6]), scan_at(york, [6, 7]))])
     == [:shipment(1), :review(:conflicting)]
-  expect outcomes([scan_at(york, [5], :delivered), scan_at(york, [6, 7])])
-    == [:shipment(1), :review(:no_fit)]
+  expect outcomes([delivery, scan_at(york, [-1, 6, 7])]) == [:shipment(1), :review(:no_fit)]
 }
 
 test "a parcel's return can put a scan in review, but never gives it one" {

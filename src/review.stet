@@ -84,7 +84,7 @@ fn assign(supervisor: Supervisor, edit tx: Tx, id: Int, wanted: Assignment) {
   rule(supervisor, edit tx, scan, access.account_id(supervisor), wanted.shipment_id)
 }
 
-// Keeps a scan on the review list, and stops it from counting as evidence about others.
+// Keeps a scan on the review list. It's then no evidence about others, except of a return.
 fn hold(supervisor: Supervisor, edit tx: Tx, id: Int) {
   claim if succeeds { ledger.has_rematched() }
 
