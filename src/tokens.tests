@@ -1,0 +1,43 @@
+// Replacing a token while it's in use.
+import keys
+import tasks
+import server/db
+import server/scenarios
+import server/test_db
+import ./scenes { add_account, admin, first_trip, recipient_of, with_server }
+
+with scenarios, Keys, keys.KeyChecks = scenes.fake_keys()
+
+// The database keeps a row from being deleted while a write that refers to it is under way. This
+// does that to every account and shipment, as if each kind of write were running.
+fn refer_to_all(length: Duration) {
+  with db.Pool = db.new_pool(), db.Db = test_db.of_scene() {
+    db.transaction(tx => {
+      until = Clock.now() + length
+      while Clock.now() < until {  // A transaction can't sleep.
+        _ = tx.all<Int>("select account.id from account, shipment for key share")
+      }
+    })
+  }
+}
+
+test "no write that refers to an account or a shipment holds up the replacement of its token" {
+  with_server(() => {
+    world = first_trip()
+    (sue, ann) = (add_account("sue", "supervisor"), recipient_of(world.acme, 1))
+    (holder, replacer, path) = each(
+      (world.leeds.client, admin(), "/accounts/2/token"),
+      (world.acme, admin(), "/accounts/5/token"),
+      (sue, admin(), "/accounts/6/token"),
+      (ann, world.acme, "/shipments/1/recipient-token"),
+    )
+    _ = tasks.all(
+      () => refer_to_all(2s),
+      () => {
+        _ = tasks.sleep(500ms)
+        expect replacer.with_timeout(1s).post(path, "").end is :status(201)
+        expect holder.get("/depots").status() == 401
+      },
+    )
+  })
+}
