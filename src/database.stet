@@ -271,5 +271,26 @@ pub Migrations is db.Schema {
         on conflict do nothing
         """,
     ),
+    // Postgres takes a column with a full unique index for a key, and a change to a key waits for
+    // every write that refers to its row. With a partial index, a new token waits for none of them.
+    db.step(
+      "index_account_by_token",
+      """
+        create unique index concurrently if not exists account_by_token
+        on account (token_hash) where token_hash is not null
+        """,
+    ),
+    db.step("account_token_is_no_key", "alter table account drop constraint account_token_hash_key"),
+    db.step(
+      "index_shipment_by_token",
+      """
+        create unique index concurrently if not exists shipment_by_token
+        on shipment (token_hash) where token_hash is not null
+        """,
+    ),
+    db.step(
+      "shipment_token_is_no_key",
+      "alter table shipment drop constraint shipment_token_hash_key",
+    ),
   ]
 }
