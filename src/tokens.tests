@@ -2,9 +2,9 @@
 import keys
 import tasks
 import server/db
-import server/scenarios
+import server/scenarios { TestClient }
 import server/test_db
-import ./scenes { add_account, admin, first_trip, recipient_of, with_server }
+import ./scenes { add_account, admin, first_trip, recipient_of, with_server, with_token }
 
 with scenarios, Keys, keys.KeyChecks = scenes.fake_keys()
 
@@ -39,5 +39,32 @@ test "no write that refers to an account or a shipment holds up the replacement 
         expect holder.get("/depots").status() == 401
       },
     )
+  })
+}
+
+// Each call has the token that the last one gave. Returns the last that was given.
+fn renew(first: TestClient, times: Int) -> TestClient {
+  var client = copy first
+  for _ in 0..times {
+    reply = client.post("/accounts/2/token", "")
+    if reply.status() == 401 { break }
+    client = with_token("sue", reply.text_at("token"))
+  }
+
+  client
+}
+
+test "a supervisor who keeps renewing their own token can be shut out at any moment" {
+  with_server(() => {
+    first = add_account("sue", "supervisor")
+    delay = 1ms * each(0..30)
+    (last, given) = tasks.all(
+      () => renew(first, times: 5),
+      () => {
+        _ = tasks.sleep(delay)
+        with_token("next", admin().post("/accounts/2/token", "").text_at("token"))
+      },
+    )
+    expect last.get("/review").status() == 401 and given.get("/review").status() == 200
   })
 }
