@@ -50,4 +50,4 @@ The limits in README.md are the owner's exceptions to these.
 - The quiet period is counted from uploads and not from scanners' clocks. A late scan restarts it, and so does each `number_full`, but a `repeat`, an `invalid` entry or a check-in doesn't.
 - Scans on the review list don't keep a number from reuse once it has been quiet.
 - A shipper who's refused a number isn't told when it will be free, and a depot isn't told where its scans were matched.
-- A recipient's token lasts until the shipper replaces it. To shut an account out, replace its token. Calls that it has already begun may finish. The admin's can only be replaced by changing `ADMIN_TOKEN`.
+- A recipient's token lasts until the shipper replaces it. To shut an account out, replace its token. Calls that it has already begun may finish, but one for its own new token gets 401. The admin's can only be replaced by changing `ADMIN_TOKEN`.

@@ -18,7 +18,10 @@ pub type Role = recipient | shipper | depot | supervisor
 pub Role is Json
 pub Role is Row
 
-pub type Supervisor = Staff<Text>
+// Whoever sent a token. `token_hash` is that token's, unless it's the admin's.
+pub type Bearer { name: Text, pub readonly token_hash: [u8; 32]? = none }
+
+pub type Supervisor = Staff<Bearer>
 
 // The migrations add this account, which is a supervisor's.
 pub const admin_id = 1
@@ -30,23 +33,30 @@ data Account is Row { id: Int, role: Role, depot_id: Int? }
 data Shipment is Row { id: Int }
 
 // The admin's token is a setting. Every other is stored, as its hash.
-pub fn sign_in(request: http.SignInRequest, admin_token: keys.Key) -> auth.SignIn<Text> {
+pub fn sign_in(request: http.SignInRequest, admin_token: keys.Key) -> auth.SignIn<Bearer> {
   proof = auth.verify_key("ADMIN_TOKEN", request.bearer(), admin_token) catch e {
     return auth.key_unavailable(e)
   }
 
   if proof is not none {
-    return auth.by_proof_lookup(proof, _ => :found("{admin_id}", Int(Role.supervisor)))
+    return auth.by_proof_lookup_with_id(
+      proof,
+      _ => :found(Bearer { name: "{admin_id}" }, Int(Role.supervisor)),
+      bearer => bearer.name,
+    )
   }
 
-  auth.by_hash(request.bearer(), hash => {
-    if Accounts.whole().find_by_token<Account>("token_hash", hash) is some(account) {
-      return :found("{account.id}", Int(account.role))
-    }
+  auth.by_hash_with_id(request.bearer(), hash => find_bearer(hash), bearer => bearer.name)
+}
 
-    shipment = Shipments.whole().find_by_token<Shipment>("token_hash", hash) else return :unknown
-    :found("{recipient_prefix}{shipment.id}", Int(Role.recipient))
-  })
+fn find_bearer(token_hash: [u8; 32]) -> auth.LookupResult<Bearer> {
+  if Accounts.whole().find_by_token<Account>("token_hash", token_hash) is some(account) {
+    return :found(Bearer { name: "{account.id}", token_hash }, Int(account.role))
+  }
+
+  shipment =
+    Shipments.whole().find_by_token<Shipment>("token_hash", token_hash) else return :unknown
+  :found(Bearer { name: "{recipient_prefix}{shipment.id}", token_hash }, Int(Role.recipient))
 }
 
 // Returns the `checks` of a caller who has to have one of these roles.
@@ -55,29 +65,29 @@ fn refused_unless(allowed: [Role]) -> List<Str> {
 }
 
 // Fails with 403 unless the caller has the role. Returns the id that `sign_in` found.
-fn id_as(by: SignedIn<Text>, role: Role) -> Int {
+fn id_as(by: SignedIn<Bearer>, role: Role) -> Int {
   if by.role != Int(role) { fail error.forbidden() }
-  by.id.trim_prefix(recipient_prefix).to_int() else panic("sign_in gives each caller a number")
+  by.id.name.trim_prefix(recipient_prefix).to_int() else panic("sign_in gives each caller a number")
 }
 
 pub fn account_id(supervisor: Supervisor) -> Int {
-  supervisor.id.to_int() else panic("sign_in gives each caller a number")
+  supervisor.id.name.to_int() else panic("sign_in gives each caller a number")
 }
 
 pub check Shipper { pub readonly id: Int }
 
-pub Shipper is verbs.Caller<Text> {
+pub Shipper is verbs.Caller<Bearer> {
   checks = refused_unless([:shipper])
-  fn admit(take by: SignedIn<Text>, _given: (), edit _tx: NoDatabase) -> Shipper {
+  fn admit(take by: SignedIn<Bearer>, _given: (), edit _tx: NoDatabase) -> Shipper {
     Shipper { id: id_as(by, :shipper) }
   }
 }
 
 pub check ShipperOrSupervisor { shipper: Shipper? }
 
-pub ShipperOrSupervisor is verbs.Caller<Text> {
+pub ShipperOrSupervisor is verbs.Caller<Bearer> {
   checks = refused_unless([:shipper, :supervisor])
-  fn admit(take by: SignedIn<Text>, _given: (), edit _tx: NoDatabase) -> ShipperOrSupervisor {
+  fn admit(take by: SignedIn<Bearer>, _given: (), edit _tx: NoDatabase) -> ShipperOrSupervisor {
     if by.role == Int(Role.supervisor) { return ShipperOrSupervisor { shipper: none } }
     ShipperOrSupervisor { shipper: Shipper { id: id_as(by, :shipper) } }
   }
@@ -86,9 +96,9 @@ pub ShipperOrSupervisor is verbs.Caller<Text> {
 // A depot's account. `id` is the depot's.
 pub check Depot { pub readonly id: Int }
 
-pub Depot is verbs.Caller<Text> {
+pub Depot is verbs.Caller<Bearer> {
   checks = refused_unless([:depot])
-  fn admit(take by: SignedIn<Text>, _given: (), edit tx: Tx) -> Depot {
+  fn admit(take by: SignedIn<Bearer>, _given: (), edit tx: Tx) -> Depot {
     account = error.found(tx.find<Account>(Accounts.rows(), id_as(by, :depot)))
     Depot { id: account.depot_id else panic("the table gives each depot's account a depot") }
   }
@@ -97,9 +107,9 @@ pub Depot is verbs.Caller<Text> {
 // Whoever has one shipment's token.
 pub check Recipient { pub readonly shipment_id: Int }
 
-pub Recipient is verbs.Caller<Text> {
+pub Recipient is verbs.Caller<Bearer> {
   checks = refused_unless([:recipient])
-  fn admit(take by: SignedIn<Text>, _given: (), edit _tx: NoDatabase) -> Recipient {
+  fn admit(take by: SignedIn<Bearer>, _given: (), edit _tx: NoDatabase) -> Recipient {
     Recipient { shipment_id: id_as(by, :recipient) }
   }
 }

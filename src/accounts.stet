@@ -7,11 +7,11 @@ import server/db { Page, Tx }
 import server/http { Created }
 import server/row
 import server/verbs { Verbs }
-import ./access { Role, Supervisor }
+import ./access { Bearer, Role, Supervisor }
 import ./depots
 import ./inputs { Name, Paging }
 
-pub fn add_routes(edit router: http.Router<Text>) {
+pub fn add_routes(edit router: http.Router<Bearer>) {
   router.change("POST /accounts", add_account)
   router.read("GET /accounts", list_accounts)
 
@@ -48,9 +48,18 @@ fn replace_token(supervisor: Supervisor, edit tx: Tx, id: Int) -> http.Response 
     fail error.conflict("To replace the admin's token, change ADMIN_TOKEN.", code: "admin_token")
   }
 
+  accounts = access.accounts_for(supervisor)
+
+  // A call that was under way as its own token was replaced mustn't win the account back.
+  if id == access.account_id(supervisor) {
+    current = tx.one<Int>("""
+      select id from {accounts} where id = {id} and token_hash = {supervisor.id.token_hash}
+      for no key update
+      """)
+    if current is none { fail error.new(401, "That token has been replaced.") }
+  }
+
   token = auth.new_token()
-  tx.must_change(
-    "update {access.accounts_for(supervisor)} set token_hash = {token.hash} where id = {id}"
-  )
+  tx.must_change("update {accounts} set token_hash = {token.hash} where id = {id}")
   http.json_with_token(201, "token", token)
 }

@@ -7,13 +7,13 @@ import server/db { Page, Tx }
 import server/http { Created }
 import server/row
 import server/verbs { Verbs }
-import ./access { Depot, Supervisor }
+import ./access { Bearer, Depot, Supervisor }
 import ./clocks
 import ./entries
 import ./inputs { Paging }
 import ./ledger { Locked }
 
-pub fn add_routes(edit router: http.Router<Text>) {
+pub fn add_routes(edit router: http.Router<Bearer>) {
   router.change("POST /scanners/:id/check-ins", check_in)
   router.query("GET /scanners/:id/check-ins", list_check_ins)
   router.with(ledger.correction_limits, group => {

@@ -6,11 +6,11 @@ import server/db { Page, Tx }
 import server/http { Created }
 import server/row
 import server/verbs { Verbs }
-import ./access { Supervisor }
+import ./access { Bearer, Supervisor }
 import ./inputs { Paging }
 import ./ledger
 
-pub fn add_routes(edit router: http.Router<Text>) {
+pub fn add_routes(edit router: http.Router<Bearer>) {
   router.query("GET /scanners/:id/clock-periods", list_periods)
   router.with(ledger.correction_limits, group => {
     group.change("POST /scanners/:id/clock-periods", add_period)

@@ -280,7 +280,10 @@ pub Migrations is db.Schema {
         on account (token_hash) where token_hash is not null
         """,
     ),
-    db.step("account_token_is_no_key", "alter table account drop constraint account_token_hash_key"),
+    db.step(
+      "account_token_is_no_key",
+      "alter table account drop constraint account_token_hash_key",
+    ),
     db.step(
       "index_shipment_by_token",
       """

@@ -6,11 +6,11 @@ import server/db { Page, Tx }
 import server/http { Created, SignedIn }
 import server/row_ids { Id }
 import server/verbs { Verbs }
-import ./access { Depots, Supervisor }
+import ./access { Bearer, Depots, Supervisor }
 import ./inputs { Name, Paging }
 import ./ledger
 
-pub fn add_routes(edit router: http.Router<Text>) {
+pub fn add_routes(edit router: http.Router<Bearer>) {
   router.change("POST /depots", add_depot)
   router.read("GET /depots", list_depots)
   router.read("GET /travel-times", list_travel_times)
@@ -28,7 +28,7 @@ fn add_depot(supervisor: Supervisor, edit tx: Tx, new: NewDepot) -> Created<Depo
   Created(added else fail error.conflict("Another depot has that name.", code: "name_taken"))
 }
 
-fn list_depots(_: SignedIn<Text>, paging: Paging) -> Page<Depot> {
+fn list_depots(_: SignedIn<Bearer>, paging: Paging) -> Page<Depot> {
   db.page<Depot>(access.depots(), "id", paging.page())
 }
 

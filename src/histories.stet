@@ -7,10 +7,10 @@ import server/auth
 import server/db { Tx }
 import server/http
 import server/verbs { Verbs }
-import ./access { Recipient, Shipments, Shipper, ShipperOrSupervisor }
+import ./access { Bearer, Recipient, Shipments, Shipper, ShipperOrSupervisor }
 import ./journeys { Kind }
 
-pub fn add_routes(edit router: http.Router<Text>) {
+pub fn add_routes(edit router: http.Router<Bearer>) {
   router.read("GET /shipments/:id", show_shipment)
   router.read("GET /parcel", show_parcel)
   router.change("POST /shipments/:id/recipient-token", replace_token, key: :ignored)

@@ -8,7 +8,7 @@ import system
 import server/config
 import server/db { Db }
 import server/http
-import ./access { Role }
+import ./access { Bearer, Role }
 import ./accounts
 import ./check_ins
 import ./clock_periods
@@ -21,7 +21,7 @@ import ./scanners
 import ./shipments
 import ./uploads
 
-fn add_routes(edit router: http.Router<Text>) {
+fn add_routes(edit router: http.Router<Bearer>) {
   accounts.add_routes(edit router)
   depots.add_routes(edit router)
   scanners.add_routes(edit router)

@@ -5,13 +5,13 @@ import sql { Row }
 import server/db { Page, Tx }
 import server/http
 import server/verbs { Verbs }
-import ./access { Supervisor }
+import ./access { Bearer, Supervisor }
 import ./inputs { Number, Paging }
 import ./journeys { Kind }
 import ./ledger
 import ./matching { Reason }
 
-pub fn add_routes(edit router: http.Router<Text>) {
+pub fn add_routes(edit router: http.Router<Bearer>) {
   router.read("GET /review", list_review)
   router.read("GET /numbers/:number/scans", list_scans)
   router.with(ledger.correction_limits, group => {

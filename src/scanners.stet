@@ -6,11 +6,11 @@ import server/db { Page, Tx }
 import server/http { Created }
 import server/row_ids { Id }
 import server/verbs { Verbs }
-import ./access { Scanners, Supervisor }
+import ./access { Bearer, Scanners, Supervisor }
 import ./depots
 import ./inputs { Name, Paging }
 
-pub fn add_routes(edit router: http.Router<Text>) {
+pub fn add_routes(edit router: http.Router<Bearer>) {
   router.change("POST /scanners", add_scanner)
   router.read("GET /scanners", list_scanners)
 }

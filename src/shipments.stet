@@ -8,12 +8,12 @@ import server/http { Created }
 import server/row
 import server/row_ids { Id }
 import server/verbs { Verbs }
-import ./access { Shipments, Shipper, ShipperOrSupervisor, Supervisor }
+import ./access { Bearer, Shipments, Shipper, ShipperOrSupervisor, Supervisor }
 import ./depots
 import ./inputs { Number, Paging }
 import ./ledger
 
-pub fn add_routes(edit router: http.Router<Text>) {
+pub fn add_routes(edit router: http.Router<Bearer>) {
   router.with(http.Options { cpu: ledger.matching_cpu }, group => {
     group.change("POST /shipments", register)
   })

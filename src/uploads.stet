@@ -5,12 +5,12 @@ import sql { Row }
 import server/db { Tx }
 import server/http
 import server/verbs { Verbs }
-import ./access { Depot }
+import ./access { Bearer, Depot }
 import ./check_ins { Bound }
 import ./entries { Sent }
 import ./ledger
 
-pub fn add_routes(edit router: http.Router<Text>) {
+pub fn add_routes(edit router: http.Router<Bearer>) {
   router.with(
     http.Options { max_body: 1 << 20, time_limit: 5m, cpu: ledger.matching_cpu },
     group => {
