@@ -5,7 +5,7 @@ import sql { Row }
 import ./travel { Network, Sighting }
 
 // One use of a tracking number. Its origin isn't here, since a parcel may be handed in anywhere.
-pub data Label { id: Int, registered_at: Moment, expires_at: Moment }
+pub data Label { id: Int, registered_at: Moment, expires_at: Moment, quiet_period: Duration }
 pub Label is Row
 
 fn Label.covers(self, at: Moment) -> Bool { @registered_at <= at <= @expires_at }

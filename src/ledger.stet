@@ -92,7 +92,7 @@ pub fn note_refusals(edit tx: Tx, numbers: [Text], now: Moment) {
   tx.execute("update tracking_number set refused_at = {now} where number = any({numbers})")
 }
 
-data StoredLabel is Row { label: Label, number: Text, quiet_period: Duration, refused_at: Moment? }
+data StoredLabel is Row { label: Label, number: Text, refused_at: Moment? }
 
 // What `rematch` works out about a scan.
 data Placement is Row {
@@ -323,10 +323,10 @@ fn StoredLabel.free_at(self, scans: [Scan], matches: [Match]) -> Moment {
   claim every now: Moment {
     (now >= result)
       == (now >= @label.expires_at
-        and now >= @label.registered_at + @quiet_period
-        and (is_delivered or now >= @label.expires_at + @quiet_period)
-        and (every scan in scans { now >= scan.received_at + @quiet_period })
-        and if @refused_at is some(at) { now >= at + @quiet_period })
+        and now >= @label.registered_at + @label.quiet_period
+        and (is_delivered or now >= @label.expires_at + @label.quiet_period)
+        and (every scan in scans { now >= scan.received_at + @label.quiet_period })
+        and if @refused_at is some(at) { now >= at + @label.quiet_period })
   }
 
   var uploads = scans.map(scan => scan.received_at)
@@ -334,7 +334,7 @@ fn StoredLabel.free_at(self, scans: [Scan], matches: [Match]) -> Moment {
   last_use = LastUse {
     registered_at: @label.registered_at,
     expires_at: @label.expires_at,
-    quiet_period: @quiet_period,
+    quiet_period: @label.quiet_period,
     is_delivered: any i, found in matches {
       found.outcome == :shipment(@label.id) and scans[i].kind == :delivered
     },

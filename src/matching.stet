@@ -4,6 +4,7 @@ part independence, truth
 import json { Json }
 import sql { Row }
 import ./journeys { Facts, Journey, Label, Scan }
+import ./reuse { LastUse }
 import ./travel { Network, Sighting }
 
 // Why a scan is on the review list.

@@ -172,7 +172,7 @@ test "a time that a check-in rules out gets no grace" {
 }
 
 // Short quiet periods let a number be reused as its label expires.
-const next = Label { id: 2, registered_at: hour(100) + 1m, expires_at: hour(200) }
+const next = Label { id: 2, registered_at: hour(100) + 1m, expires_at: hour(200), quiet_period: 500h }
 
 test "a scan in one label's dates and the next one's grace is neither guessed nor evidence" {
   either = scan_before(next, [2m])
@@ -245,7 +245,7 @@ fn Fault.period(self) -> Period {
 }
 
 fn nth_label(id: Int) -> Label {
-  Label { id, registered_at: hour(200 * id), expires_at: hour(200 * id + 100) }
+  Label { id, registered_at: hour(200 * id), expires_at: hour(200 * id + 100), quiet_period: 150h }
 }
 
 fn Trip.truths(self, label: Label, periods: [Period]) -> List<Truth> {

@@ -12,12 +12,13 @@ pub const network = Network {
   least_times: Map.of_pairs([((leeds, york), 1h), ((leeds, paris), 6h), ((york, paris), 7h)]),
 }
 
-pub const first = Label { id: 1, registered_at: hour(0), expires_at: hour(100) }
-pub const second = Label { id: 2, registered_at: hour(200), expires_at: hour(300) }
+pub const first = Label { id: 1, registered_at: hour(0), expires_at: hour(100), quiet_period: 250h }
+pub const second = Label { id: 2, registered_at: hour(200), expires_at: hour(300), quiet_period: 250h }
 
 pub fn seen(depot_id: Int, n: Int) -> Sighting { Sighting { depot_id, at: hour(n) } }
 
-// A scan that was uploaded after both labels had expired.
+// A scan that was uploaded after both labels had expired, and before the second was its quiet
+// period old.
 pub fn scan_at(depot_id: Int, hours: [Int], kind: Kind = :arrived) -> Scan {
   Scan { depot_id, kind, times: hours.map(n => hour(n)), received_at: hour(400) }
 }

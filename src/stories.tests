@@ -65,7 +65,7 @@ fn Story.add_labels(edit self) {
       if @rng.below(5) == 0 { continue }
       id += 1
       at = hour(era * era_hours) - 30m
-      label = Label { id, registered_at: at, expires_at: at + day * 30 }
+      label = Label { id, registered_at: at, expires_at: at + day * 30, quiet_period: day * 45 }
       (origin_id, other_id) = (@pick([1, 2, 3]), @pick([1, 2, 3]))
       @prompt.push(Planned { era, turn: -1, step: :label(number, label, origin_id) })
       @muddled.push(Planned { era, turn: -1, step: :label(number, label, other_id) })
