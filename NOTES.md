@@ -10,7 +10,7 @@ The limits in README.md are the owner's exceptions to these.
 2. A scan that fits two shipments is never guessed.
 3. A number isn't reused until its quiet period ends.
 4. A recipient never sees an earlier or later shipment with the same number, and a shipper never sees another's.
-5. A late scan or a late correction gives the same matches as if it had been known first. An upload's time is evidence, so this covers a scan whose upload slips past a reuse only if it has the same possible times either way, and doesn't cover one whose upload slips past a check-in of its scanner, or past a registration that then gives it the grace.
+5. A late scan or a late correction gives the same matches as if it had been known first. An upload's time is evidence, so this covers a scan whose upload slips past a reuse only if it has the same possible times either way, and doesn't cover one whose upload slips past a check-in of its scanner, past a registration that then gives it the grace, or past the moment that puts it in doubt.
 6. Every well-formed scan that its number has room for is kept exactly once, whatever key it has and however often it's sent.
 7. Whatever origin a label names, every scan goes to the same place.
 8. A bad entry never changes what happens to the other scans in its upload.
@@ -21,6 +21,7 @@ The limits in README.md are the owner's exceptions to these.
 13. Without a ruling, a dated scan never goes to a label if all of its possible times are more than five minutes before that label.
 14. Once a scan shows a return, the delivery no longer ends that shipment's lifetime.
 15. An account can't stop its token being replaced, short of holding up every write.
+16. Without a ruling, a scan in doubt is in no customer's history.
 
 ## Other rules
 - Any shipper may register any free number, and as many as they like.
@@ -32,6 +33,7 @@ The limits in README.md are the owner's exceptions to these.
 - "Last", "oldest" and "ahead of" go by the order in which check-ins and uploads were saved, even if the service's clock stood still or was set back. A withdrawal's span goes by `at`.
 - A check-in's `clock` is read as a scan's reading is, so one that's given twice, or is before the year 0, is unreadable. A body that isn't a JSON object, or has another field, gets 400 and doesn't count.
 - A withdrawal doesn't undo a label that was registered, or a ruling that was made, while its check-ins were believed.
+- For doubt, a label has expired from its `expires_at` on, and the latest label goes by the times of registration and upload. A scan with an impossible reading is undated, so it can be in doubt, and a clock period can change that.
 - A scanner is believed until a supervisor says otherwise, unless its time is impossible.
 - A correction or a withdrawal takes effect all at once. One that needs over 30 minutes fails, and changes nothing.
 - A reading up to five minutes after its upload is taken as the upload's time. One that's later is impossible.

@@ -50,7 +50,7 @@ Then, in another shell:
 1. **Its time is corrected** by its scanner's clock periods. A clock that was set back showed some readings twice, so a scan can have several possible times. A scan with no reading, or an impossible one, is undated, and may be from any time before its upload. If its scanner had checked in, no time before its `not_before` is possible, whether it's dated or not. For each label, a possible time in its grace (below) then counts as its registration.
 2. **Each shipment gets a lifetime and a trail.** A scan is a sighting of it if the labels' dates and any ruling leave the scan just one possible time, and that's in this label's dates. It lives from its registration until its label expires. But if a delivery is among the sightings that contradict no other, it lives only until the last time at which a dated scan may show it being delivered. If a scan shows a return (below), it lives until its label expires after all. Its trail is the sightings up to that delivery that contradict no other. A label's origin and destination are only shown, and play no part.
 3. **A scan fits a shipment** if, at one of its possible times in that lifetime, the parcel could have been at its depot, given the travel time to and from each point on the trail.
-4. **If it fits exactly one, it goes there.** Otherwise it's on the review list as `ambiguous` or `no_fit`. But sightings that put one parcel in two places are `conflicting`, and so are scans that only fit it after its delivery. Scans that aren't sightings, such as undated ones, aren't checked against each other. A dated scan whose times are all before its `not_before` is `before_check_in`, until a clock period or a withdrawal releases it. One that a supervisor has set aside is `held`.
+4. **If it fits exactly one, it goes there.** Otherwise it's on the review list as `ambiguous` or `no_fit`. But sightings that put one parcel in two places are `conflicting`, and so are scans that only fit it after its delivery. Scans that aren't sightings, such as undated ones, aren't checked against each other. A dated scan whose times are all before its `not_before` is `before_check_in`, until a clock period or a withdrawal releases it. A scan in doubt (below) that would have gone to a shipment is `unconfirmed`. One that a supervisor has set aside is `held`.
 
 A number is matched afresh whenever something about it changes. It's free again once its label has expired, and a quiet period has passed since its registration and its last upload that was saved or `number_full`. If no delivery is matched to its shipment, the quiet period can't start before the label expires.
 
@@ -61,6 +61,11 @@ A parcel may have come back after its delivery, and gone anywhere since. A dated
 - It has possible times, and all are after the delivery and, even with the grace, before any later label. They may be after the label expired.
 
 Holding a scan doesn't stop it from showing a return, but assigning it to another shipment does.
+
+## Scans in doubt
+An undated scan is in doubt if, at its upload, its number's latest label had expired and was at least its quiet period old. It may be late, or of a new parcel that has no label yet.
+
+Where such a scan would have gone to a shipment without a ruling, it's `unconfirmed`, with that shipment as its candidate, until a supervisor rules on it. In all else it's an ordinary undated scan.
 
 ## Five minutes' grace
 A parcel is often scanned within seconds of being labelled, so on a clock that's a little slow the scan seems to come first. A dated scan whose time is up to five minutes before a label's `registered_at`, or exactly five, is treated for that label as if it was made at the registration. It counts for the status and as evidence, and travel times run from then. That goes for every kind of scan and every label, and for scans that were stored before there was a grace.
@@ -118,7 +123,8 @@ A clock period, a travel time or a withdrawal takes effect before its reply. On 
 - **A supervisor's assignment is believed,** even to an earlier shipment, when the scan is dated in a later one's life. The earlier recipient then sees its depot and time.
 - **A scan can go to the wrong shipment if a parcel comes back and no dated scan shows it.** Until one does, its delivery is final, so an undated scan can go to another of the number's shipments. A scan doesn't show it just by being assigned to that shipment, as when it's dated in the next label's grace or later.
 - **A false return is believed too,** such as a misread number, or the next parcel's dated scan from before its label. The next shipment's undated scans may then be `ambiguous`. Holding the scan doesn't release them, so assign them, or assign the scan to the shipment that it's of.
-- **It can also go to the wrong shipment while a clock's fault is unrecorded.** That lasts until the period is recorded or the scan is held.
+- **A parcel with no label is only doubted once the last label has expired and is its quiet period old.** Before that, which is day 45 on the default terms, its undated scan can go to the last recipient. After it, even the old parcel's late scan waits for a supervisor. Either upload restarts the quiet period, so the new parcel's shipper is refused the number, and the scan can't be assigned to a later label.
+- **A scan can go to the wrong shipment while a clock's fault is unrecorded.** That lasts until the period is recorded or the scan is held.
 - **The grace can't tell a slow clock from an earlier parcel.** If one outlives its label, is scanned in the five minutes before its number is reused, and that's uploaded after the reuse, the scan can go to the new shipment.
 - **A check-in is believed until it's withdrawn,** so a false one can send an undated scan to the wrong shipment, as it can a scan whose clock showed its reading twice. If that's a delivery, the number may be freed early, and a withdrawal doesn't undo a reuse.
 

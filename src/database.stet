@@ -295,5 +295,17 @@ pub Migrations is db.Schema {
       "shipment_token_is_no_key",
       "alter table shipment drop constraint shipment_token_hash_key",
     ),
+    db.step(
+      "rematch_scans_in_doubt",
+      """
+        insert into stale_number
+        select distinct number from scan
+        where cardinality(possible_times) = 0 and shipment_id is not null and (
+          select scan.received_at >= greatest(expires_at, registered_at + quiet_period) from shipment
+          where shipment.number = scan.number and registered_at <= scan.received_at
+          order by shipment.id desc limit 1)
+        on conflict do nothing
+        """,
+    ),
   ]
 }

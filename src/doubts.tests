@@ -1,6 +1,11 @@
 // Undated scans that are in doubt, through the whole server.
 import keys
+import sql
+import server/db { Schema }
 import server/scenarios
+import server/test_db
+import ./database
+import ./main
 import ./scenes {
   Triangle, admin, assign, candidates, events, first_trip, free_at, hour, is_about, places,
   recipient_of, set_clock, with_server,
@@ -58,5 +63,41 @@ test "a scan is in doubt while its reading is impossible, and not while it's dat
     expect places() == ["1", "1", "1"]
     expect leeds.add_period(hour(2), hour(2) + 1m, 1h * 24).status() == 201
     expect places() == ["1", "1", "unconfirmed"]
+  })
+}
+
+// ## The upgrade
+
+// What an earlier build stored for the first trip, and for two undated scans on day 400. A
+// supervisor assigned the second.
+const stored_hand_in: Sql = """
+  insert into depot (name) values ('Leeds');
+  insert into scanner (depot_id, name) values (1, 'dock');
+  insert into tracking_number (number) values ('A1');
+  insert into shipment
+    (number, shipper_id, origin_id, destination_id, registered_at, expires_at, quiet_period)
+  values ('A1', 1, 1, 1, '2026-01-01Z', '2026-01-31Z', '45 days');
+  insert into scan (
+    scanner_id, depot_id, key, number, kind, scanned_at, received_at, possible_times,
+    candidate_ids, happened_at, shipment_id, review_reason, ruled_by, ruled_shipment_id)
+  values
+    (1, 1, 'a', 'A1', 'collected', '2026-01-01 01:00Z', '2026-01-01 01:00Z',
+      '\{2026-01-01 01:00Z}', '\{1}', '2026-01-01 01:00Z', 1, null, null, null),
+    (1, 1, 'b', 'A1', 'delivered', '2026-01-01 03:00Z', '2026-01-01 03:00Z',
+      '\{2026-01-01 03:00Z}', '\{1}', '2026-01-01 03:00Z', 1, null, null, null),
+    (1, 1, '1', 'A1', 'collected', null, '2027-02-05Z', '\{}', '\{1}', null, 1, null, null, null),
+    (1, 1, '2', 'A1', 'departed', null, '2027-02-05 01:00Z', '\{}', '\{1}', null, 1, null, 1, 1)
+  """
+
+test "the upgrade finds a stored scan that's in doubt, and leaves a ruling" {
+  change: Sql = each(
+    "select 1",
+    // These are on day 45 exactly, and one has a reading that's impossible.
+    "update scan set received_at = '2026-02-15Z' where id > 2",
+    "update scan set received_at = '2026-02-15Z', scanned_at = '2030-01-01Z' where id > 2",
+  )
+  test_db.run(main.main, database.Migrations.steps[..26], inserts: [stored_hand_in, change], () => {
+    expect places() == ["1", "1", "unconfirmed", "1"]
+    expect admin().get("/shipments/1").int_at("events.size") == 3
   })
 }

@@ -27,7 +27,7 @@ pub proof fn order_is_ignored(
     )
   }
 
-  alike_give_same_match(one[i], first, second, network)
+  alike_give_same_match(one[i], one[i].is_in_doubt(labels), first, second, network)
 }
 
 // Whether the scan has a possible time in the label's dates, or in its grace.
@@ -78,7 +78,7 @@ pub proof fn other_uses_are_ignored(
   )
 
   misfits_are_ignored(scans[i], known, own, network)
-  alike_give_same_match(scans[i], [known[own]], alone, network)
+  alike_give_same_match(scans[i], false, [known[own]], alone, network)
 }
 
 // ## Lemmas
@@ -152,9 +152,15 @@ proof fn alike_have_same_candidates(
   }
 }
 
-proof fn alike_give_same_match(scan: Scan, one: [Journey], other: [Journey], network: Network) {
+proof fn alike_give_same_match(
+  scan: Scan,
+  is_in_doubt: Bool,
+  one: [Journey],
+  other: [Journey],
+  network: Network,
+) {
   require one.size == other.size, every k in 0..one.size { are_alike(one[k], other[k]) }
-  claim match_one(scan, one, network) == match_one(scan, other, network)
+  claim match_one(scan, is_in_doubt, one, network) == match_one(scan, is_in_doubt, other, network)
 
   prove every k in 0..one.size {
     one[k].fits(scan, network) == other[k].fits(scan, network)
@@ -166,14 +172,16 @@ proof fn alike_give_same_match(scan: Scan, one: [Journey], other: [Journey], net
 
   prove one.count(journey => journey.fits(scan, network))
     == other.count(journey => journey.fits(scan, network))
-  prove decide(scan, one, network) == decide(scan, other, network)
+  prove decide(scan, is_in_doubt, one, network) == decide(scan, is_in_doubt, other, network)
 
   alike_have_same_candidates(scan, one, other, network)
-  outcome = decide(scan, one, network)
+  outcome = decide(scan, is_in_doubt, one, network)
   prove one.find_where(journey => outcome == :shipment(journey.shipment_id))
     == other.find_where(journey => outcome == :shipment(journey.shipment_id))
-  prove match_one(scan, one, network).candidate_ids == match_one(scan, other, network).candidate_ids
-  prove match_one(scan, one, network).happened_at == match_one(scan, other, network).happened_at
+  prove match_one(scan, is_in_doubt, one, network).candidate_ids
+    == match_one(scan, is_in_doubt, other, network).candidate_ids
+  prove match_one(scan, is_in_doubt, one, network).happened_at
+    == match_one(scan, is_in_doubt, other, network).happened_at
 }
 
 proof fn misfits_are_ignored(scan: Scan, known: [Journey], own: Size, network: Network) {
@@ -185,7 +193,7 @@ proof fn misfits_are_ignored(scan: Scan, known: [Journey], own: Size, network: N
     }
   }
 
-  claim match_one(scan, known, network) == match_one(scan, [known[own]], network)
+  claim match_one(scan, false, known, network) == match_one(scan, false, [known[own]], network)
 
   prove known.filter(journey => journey.fits(scan, network))
     == [known[own]].filter(journey => journey.fits(scan, network))

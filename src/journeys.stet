@@ -64,6 +64,19 @@ pub fn Scan.with_grace(self, time: Moment, registered_at: Moment) -> Moment {
   if has_grace { registered_at } else { time }
 }
 
+// Whether an undated scan may be of a parcel that has no label yet. That's so once the latest label
+// is old enough that its number could be free.
+pub fn Scan.is_in_doubt(self, labels: [Label]) -> Bool {
+  claim result == is_doubtful(self, labels)
+
+  if not @times.is_empty() or @is_before_check_in { return false }
+  latest = labels.map(label => label.registered_at).filter(at => at <= @received_at).max()
+  labels.any(label => {
+    label.registered_at == latest
+      and @received_at >= max(label.expires_at, label.registered_at + label.quiet_period)
+  })
+}
+
 fn Scan.may_join(self, label: Label) -> Bool {
   match @ruling else return true {
     :assigned(shipment_id) => shipment_id == label.id
@@ -261,6 +274,18 @@ pub spec fn is_dated(at: Moment, scan: Scan, registered_at: Moment) -> Bool {
 // An undated scan has no grace.
 pub spec fn may_count_as(at: Moment, scan: Scan, registered_at: Moment) -> Bool {
   if scan.times.is_empty() { may_be_from(at, scan) } else { is_dated(at, scan, registered_at) }
+}
+
+// It's undated, and at its upload the latest label had expired and was its quiet period old.
+pub spec fn is_doubtful(scan: Scan, labels: [Label]) -> Bool {
+  scan.times.is_empty() and not scan.is_before_check_in and any label in labels {
+    label.registered_at <= scan.received_at
+      and label.expires_at <= scan.received_at
+      and label.registered_at + label.quiet_period <= scan.received_at
+      and every other in labels {
+        other.registered_at <= label.registered_at or other.registered_at > scan.received_at
+      }
+  }
 }
 
 // Whether the label's dates, and any ruling, let the scan be of its parcel at that time.

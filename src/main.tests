@@ -1031,9 +1031,10 @@ test "when a late scan races a reuse, either the label is refused or the scan ca
 
     _ = leeds.upload([sent])
 
-    // An undated scan fits just the labels that were registered before its upload.
+    // An undated scan fits just the labels that were registered before its upload. With no
+    // new label, it's in doubt.
     is_reused = acme.get("/shipments").int_at("items.size") == 2
-    expect places() == [if is_reused { "ambiguous" } else { "1" }]
+    expect places() == [if is_reused { "ambiguous" } else { "unconfirmed" }]
   })
 }
 

@@ -8,13 +8,13 @@ import ./reuse { LastUse }
 import ./travel { Network, Sighting }
 
 // Why a scan is on the review list.
-pub type Reason = ambiguous | no_fit | conflicting | held | before_check_in
+pub type Reason = ambiguous | no_fit | conflicting | held | before_check_in | unconfirmed
 pub Reason is Json
 pub Reason is Row
 
 pub type Outcome = shipment(id: Int) | review(Reason)
 
-pub fn decide(scan: Scan, known: [Journey], network: Network) -> Outcome {
+pub fn decide(scan: Scan, is_in_doubt: Bool, known: [Journey], network: Network) -> Outcome {
   spec fit_count = known.count(journey => journey.fits(scan, network))
 
   // A supervisor's ruling stands.
@@ -24,13 +24,17 @@ pub fn decide(scan: Scan, known: [Journey], network: Network) -> Outcome {
   // Without one, nobody guesses whether a clock or a check-in is wrong.
   claim (result == :review(:before_check_in)) == (scan.ruling is none and scan.is_before_check_in)
 
-  // Otherwise a scan goes to the only shipment that it fits, unless another scan contradicts it.
+  // Otherwise a scan goes to the only shipment that it fits, unless another scan contradicts it or
+  // it's in doubt.
   claim if scan.ruling is none {
     match result {
-      :shipment(id) => fit_count == 1 and any journey in known {
+      :shipment(id) => not is_in_doubt and fit_count == 1 and any journey in known {
         journey.shipment_id == id
           and journey.fits(scan, network)
           and not journey.disputes(scan, network)
+      }
+      :review(:unconfirmed) => is_in_doubt and fit_count == 1 and any journey in known {
+        journey.fits(scan, network) and not journey.disputes(scan, network)
       }
       :review(:ambiguous) => fit_count > 1
       :review(:no_fit) => fit_count == 0
@@ -57,6 +61,8 @@ pub fn decide(scan: Scan, known: [Journey], network: Network) -> Outcome {
       [] => :review(:no_fit)
       [only] => if only.disputes(scan, network) {
         :review(:conflicting)
+      } else if is_in_doubt {
+        :review(:unconfirmed)
       } else {
         :shipment(only.shipment_id)
       }
@@ -114,8 +120,8 @@ fn time_on(journey: Journey, scan: Scan, network: Network) -> Moment? {
     else only_time(times.filter(at => journey.allows(scan.depot_id, at, network)))
 }
 
-fn match_one(scan: Scan, known: [Journey], network: Network) -> Match {
-  claim result.outcome == decide(scan, known, network)
+fn match_one(scan: Scan, is_in_doubt: Bool, known: [Journey], network: Network) -> Match {
+  claim result.outcome == decide(scan, is_in_doubt, known, network)
   claim every id: Int {
     result.candidate_ids.has(id)
       == any journey in known { journey.shipment_id == id and journey.fits(scan, network) }
@@ -133,7 +139,7 @@ fn match_one(scan: Scan, known: [Journey], network: Network) -> Match {
     }
   }
 
-  outcome = decide(scan, known, network)
+  outcome = decide(scan, is_in_doubt, known, network)
   owner = known.first_where(journey => outcome == :shipment(journey.shipment_id))
   Match {
     outcome,
@@ -153,7 +159,8 @@ fn trace_all(labels: [Label], scans: [Scan], network: Network) -> List<Journey> 
 pub fn match_all(labels: [Label], scans: [Scan], network: Network) -> List<Match> {
   claim result.size == scans.size
   claim every i, scan in scans {
-    result[i] == match_one(scan, trace_all(labels, scans, network), network)
+    result[i]
+      == match_one(scan, scan.is_in_doubt(labels), trace_all(labels, scans, network), network)
   }
 
   // The harm: nobody is given a scan that was uploaded before their label was registered, or is
@@ -178,6 +185,13 @@ pub fn match_all(labels: [Label], scans: [Scan], network: Network) -> List<Match
     }
   }
 
+  // Without a ruling, a scan in doubt is in nobody's history.
+  claim every i, scan in scans {
+    if scan.ruling is none and journeys.is_doubtful(scan, labels) {
+      result[i].outcome is :review(_)
+    }
+  }
+
   // A scan that's from before a check-in fits nothing, and has no time to show.
   claim every i, scan in scans {
     if scan.is_before_check_in {
@@ -199,5 +213,5 @@ pub fn match_all(labels: [Label], scans: [Scan], network: Network) -> List<Match
   }
 
   known = trace_all(labels, scans, network)
-  scans.map(scan => match_one(scan, known, network))
+  scans.map(scan => match_one(scan, scan.is_in_doubt(labels), known, network))
 }

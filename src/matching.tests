@@ -172,7 +172,12 @@ test "a time that a check-in rules out gets no grace" {
 }
 
 // Short quiet periods let a number be reused as its label expires.
-const next = Label { id: 2, registered_at: hour(100) + 1m, expires_at: hour(200), quiet_period: 500h }
+const next = Label {
+  id: 2,
+  registered_at: hour(100) + 1m,
+  expires_at: hour(200),
+  quiet_period: 500h,
+}
 
 test "a scan in one label's dates and the next one's grace is neither guessed nor evidence" {
   either = scan_before(next, [2m])
@@ -202,6 +207,39 @@ test "a scan that's assigned to the earlier shipment doesn't show when the next 
     assigned = Scan { ..scan_before(next, [2m]), ruling: :assigned(id) }
     expect match_all([first, next], [assigned], network)[0].happened_at == at
   }
+}
+
+// ## Doubt
+
+test "an undated scan is in doubt once its label has both expired and been its quiet period old" {
+  (quiet_period, from) = each((150h, hour(150)), (20h, hour(100)))
+  undated = scan_at(york, [])
+  found = match_all(
+    [Label { ..first, quiet_period }],
+    [Scan { ..undated, received_at: from - 1us }, Scan { ..undated, received_at: from }],
+    network,
+  )
+  expect found == [
+    Match { outcome: :shipment(1), candidate_ids: [1], happened_at: none },
+    Match { outcome: :review(:unconfirmed), candidate_ids: [1], happened_at: none },
+  ]
+}
+
+test "doubt goes by the latest label at the upload, and by that label's own terms" {
+  labels = [Label { ..first, quiet_period: 150h }, second]
+  for (n, expected) in [(199, true), (200, false), (449, false), (450, true)] {
+    expect Scan { ..scan_at(york, []), received_at: hour(n) }.is_in_doubt(labels) == expected
+  }
+}
+
+test "a scan in doubt is otherwise an ordinary undated scan" {
+  late = Scan { ..scan_at(york, []), received_at: hour(450) }
+  expect outcomes([late, late.since(hour(101)), late.since(hour(301))])
+    == [:review(:ambiguous), :review(:unconfirmed), :review(:no_fit)]
+  expect outcomes([Scan { ..late, ruling: :assigned(1) }, Scan { ..late, ruling: :held }])
+    == [:shipment(1), :review(:held)]
+  returned = [scan_at(york, [205], :delivered), scan_at(york, [220])]
+  expect outcomes(returned + [late.since(hour(210))])[2] == :review(:conflicting)
 }
 
 // ## Against the truth
@@ -246,6 +284,11 @@ fn Fault.period(self) -> Period {
 
 fn nth_label(id: Int) -> Label {
   Label { id, registered_at: hour(200 * id), expires_at: hour(200 * id + 100), quiet_period: 150h }
+}
+
+// Whether none of these labels was registered in the 150 hours up to then.
+fn is_number_stale(at: Moment, labels: [Label]) -> Bool {
+  not labels.any(label => 0s <= at - label.registered_at < 150h)
 }
 
 fn Trip.truths(self, label: Label, periods: [Period]) -> List<Truth> {
@@ -300,6 +343,8 @@ test "if every fault is recorded or in the grace, and each check-in is true, no 
     if found[index].candidate_ids.size > 1 {
       expect found[index].outcome == :review(:ambiguous)
       expect truth.scan.times.size != 1
+    } else if truth.scan.times.is_empty() and is_number_stale(truth.scan.received_at, labels) {
+      expect found[index].outcome == :review(:unconfirmed)
     } else {
       expect found[index].outcome == :shipment(truth.label.id)
     }

@@ -13,7 +13,13 @@ pub const network = Network {
 }
 
 pub const first = Label { id: 1, registered_at: hour(0), expires_at: hour(100), quiet_period: 250h }
-pub const second = Label { id: 2, registered_at: hour(200), expires_at: hour(300), quiet_period: 250h }
+
+pub const second = Label {
+  id: 2,
+  registered_at: hour(200),
+  expires_at: hour(300),
+  quiet_period: 250h,
+}
 
 pub fn seen(depot_id: Int, n: Int) -> Sighting { Sighting { depot_id, at: hour(n) } }
 

@@ -102,12 +102,13 @@ pub fn Reality.is_as_told(self) -> Bool {
   are_apart(@labels) and @is_recorded() and @keeps_travel_times() and @ends_at_deliveries()
 }
 
-// The scan went to its own shipment, unless it's held, it fits another too, or its parcel came
-// back. Any time shown is right.
-pub spec fn Truth.agrees_with(self, found: Match, has_come_back: Bool) -> Bool {
+// The scan went to its own shipment, unless it's held, it fits another too, it's in doubt, or
+// its parcel came back. Any time shown is right.
+pub spec fn Truth.agrees_with(self, found: Match, is_in_doubt: Bool, has_come_back: Bool) -> Bool {
   found.candidate_ids.has(@label.id)
     and (found.outcome == :shipment(@label.id)
       or found.outcome is :review(:ambiguous | :held)
+      or (is_in_doubt and found.outcome is :review(:unconfirmed))
       or (has_come_back and found.outcome is :review(:conflicting)))
     and (found.happened_at is none or found.happened_at == @at)
 }
@@ -119,7 +120,8 @@ pub proof fn no_match_is_wrong(real: Reality, index: Size, truth: Truth) {
 
   spec found = match_all(real.labels, real.scans, real.network)[index]
   spec has_come_back = real.shows_return(truth.label)
-  claim truth.agrees_with(found, has_come_back)
+  spec is_in_doubt = journeys.is_doubtful(truth.scan, real.labels)
+  claim truth.agrees_with(found, is_in_doubt, has_come_back)
 
   known = trace_all(real.labels, real.scans, real.network)
   own = real.labels.find(truth.label) else 0
@@ -137,7 +139,7 @@ pub proof fn no_match_is_wrong(real: Reality, index: Size, truth: Truth) {
     journey_allows_the_truth(real, truth, journey)
   }
 
-  match_is_right(truth, known, known[own], real.network, has_come_back)
+  match_is_right(truth, known, known[own], real.network, is_in_doubt, has_come_back)
 }
 
 // The harm: a parcel is handed in under a number that's free, before it has a label, and an earlier
@@ -241,6 +243,7 @@ proof fn match_is_right(
   known: [Journey],
   own: Journey,
   network: Network,
+  is_in_doubt: Bool,
   has_come_back: Bool,
 ) {
   require known.has(own),
@@ -255,7 +258,11 @@ proof fn match_is_right(
     }
   }
 
-  claim truth.agrees_with(match_one(truth.scan, known, network), has_come_back)
+  claim truth.agrees_with(
+    match_one(truth.scan, is_in_doubt, known, network),
+    is_in_doubt,
+    has_come_back,
+  )
 }
 
 // A lifetime never ends too soon, and a trail never has a sighting too many.
