@@ -7,8 +7,8 @@ import server/test_db
 import ./database
 import ./main
 import ./scenes {
-  Triangle, admin, assign, candidates, events, first_trip, free_at, hour, is_about, places,
-  recipient_of, set_clock, with_server,
+  Sent, Site, Triangle, admin, assign, candidates, events, first_trip, free_at, hour, is_about,
+  places, recipient_of, register, set_clock, triangle, with_server,
 }
 
 with scenarios, Keys, keys.KeyChecks = scenes.fake_keys()
@@ -63,6 +63,61 @@ test "a scan is in doubt while its reading is impossible, and not while it's dat
     expect places() == ["1", "1", "1"]
     expect leeds.add_period(hour(2), hour(2) + 1m, 1h * 24).status() == 201
     expect places() == ["1", "1", "unconfirmed"]
+  })
+}
+
+// ## An entry that may be resent
+
+const delivery = Sent { key: "1", kind: "delivered", scanned_at: none }
+
+fn result_of(site: Site, sent: Sent) -> Text { site.upload([sent]).text_at("results.0") }
+
+// Leeds sends this for the first parcel on day 1. A1 is reused on day 50, and it's then day 51.
+fn send_and_reuse(sent: Sent) -> Triangle {
+  world = triangle()
+  expect register(world.acme, "A1").status() == 201
+  set_clock(hour(24))
+  expect result_of(world.leeds, sent) == "saved"
+  world.reuse_at(hour(24 * 50))
+  set_clock(hour(24 * 51))
+  world
+}
+
+test "an entry with no reading is kept again after a reuse, and waits for a supervisor" {
+  with_server(() => {
+    Triangle { leeds, acme, .. } = send_and_reuse(delivery)
+    _ = leeds.check_in(hour(24 * 51))
+    expect [result_of(leeds, delivery), result_of(leeds, delivery)] == ["saved", "repeat"]
+    expect places() == ["1", "unconfirmed"] and candidates(1) == [2]
+    expect acme.get("/shipments/2").text_at("status") == "registered"
+
+    expect assign(2, 2).status() == 204
+    expect acme.get("/shipments/2").text_at("status") == "delivered"
+    expect events(acme.get("/shipments/1")) == ["delivered in Leeds at an unknown hour"]
+  })
+}
+
+test "with no check-in, an entry that's kept again fits both shipments" {
+  with_server(() => {
+    expect result_of(send_and_reuse(delivery).leeds, delivery) == "saved"
+    expect places() == ["1", "ambiguous"]
+  })
+}
+
+test "an entry with a reading is still a repeat after a reuse, even if that's impossible" {
+  with_server(() => {
+    dated = Sent { ..delivery, scanned_at: hour(each(24, 24 * 900)) }
+    expect result_of(send_and_reuse(dated).leeds, dated) == "repeat"
+    expect places() == ["1"]
+  })
+}
+
+test "a number's first label isn't a reuse" {
+  with_server(() => {
+    Triangle { leeds, acme, .. } = triangle()
+    expect result_of(leeds, delivery) == "saved"
+    expect register(acme, "A1").status() == 201
+    expect result_of(leeds, delivery) == "repeat"
   })
 }
 
