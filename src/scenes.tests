@@ -153,7 +153,7 @@ pub fn assign(scan_id: Int, shipment_id: Int) -> Reply {
 
 // Each scan of the number, in order of upload, as its shipment's id or its reason for review.
 pub fn places(number: Str = "A1") -> List<Text> {
-  listed = admin().get("/numbers/{number}/scans")
+  listed = admin().get("/numbers/{number}/scans?limit=100")
   List.filled_by(listed.int_at("items.size"), i => {
     field = if listed.json_at("items.{i}.shipment_id") == "null" {
       "review_reason"

@@ -1,8 +1,9 @@
 // Drawn uploads, against a plain list of what each scanner has sent.
 import keys
+import random { Rng }
 import server/scenarios
 import server/test_db
-import ./scenes { Site, add_scanner, add_site, admin, hour, with_server }
+import ./scenes { Site, add_account, add_scanner, add_site, admin, hour, register, with_server }
 
 with scenarios, Keys, keys.KeyChecks = scenes.fake_keys()
 
@@ -150,14 +151,18 @@ fn Entry.written(self) -> Text {
   }
 }
 
-// Returns the result that the entry should get, and lists its scan if that's new.
-fn Entry.expected(self, scanner_id: Int, edit saved: List<(Int, scenes.Sent)>) -> Text {
-  (sent, if_new) = match self {
+// Returns the entry's scan, and the result that it gets if that's new.
+fn Entry.read(self) -> (scenes.Sent, Text)? {
+  match self {
     :good(drawn) => (drawn.sent(), "saved")
     :bad_reading(drawn, _) => (scenes.Sent { ..drawn.sent(), scanned_at: none }, "saved_undated")
-    :invalid(..) => return "invalid"
+    :invalid(..) => none
   }
+}
 
+// Returns the result that the entry should get, and lists its scan if that's new.
+fn Entry.expected(self, scanner_id: Int, edit saved: List<(Int, scenes.Sent)>) -> Text {
+  (sent, if_new) = @read() else return "invalid"
   if saved.has((scanner_id, sent)) { return "repeat" }
   saved.push((scanner_id, sent))
   if_new
@@ -191,5 +196,80 @@ test "each scan is kept exactly once, whatever its key, its neighbors and how of
         kind: sent.kind,
         scanned_at: sent.scanned_at,
       })
+  })
+}
+
+// ## Drawn uploads and reuses
+
+// Generated lists are too short for many entries to be alike, so these are drawn from a seed.
+fn draw_entry(edit rng: Rng) -> Entry {
+  drawn = Drawn {
+    is_key_1: rng.below(2) == 0,
+    is_a1: rng.below(2) == 0,
+    is_delivery: rng.below(2) == 0,
+    is_late: if rng.below(4) == 0 { false } else { none },
+  }
+
+  if rng.below(4) == 0 { :bad_reading(drawn, u8(rng.below(256))) } else { :good(drawn) }
+}
+
+// `reuses` is how often its number had been reused, and `place` is where it should be.
+data Remembered { scanner_id: Int, sent: scenes.Sent, reuses: Int, place: Text }
+
+// `labels` has each shipment's number, in order of id.
+data Memory { labels: List<Text> = [], scans: List<Remembered> = [] }
+
+// Returns the result that the entry should get, just after a check-in.
+fn Memory.take_in(edit self, scanner_id: Int, entry: Entry) -> Text {
+  (sent, if_new) = entry.read() else return "invalid"
+  reuses = max(@labels.count(number => number == sent.number) - 1, 0)
+  alike = @scans.filter(each => each.scanner_id == scanner_id and each.sent == sent)
+  if alike.any(each => sent.scanned_at is not none or each.reuses == reuses) { return "repeat" }
+
+  place: Text = if sent.scanned_at is not none {
+    "before_check_in"
+  } else if @labels.last() != sent.number {
+    "no_fit"
+  } else if alike.is_empty() {
+    "{@labels.size}"
+  } else {
+    "unconfirmed"
+  }
+
+  @scans.push(Remembered { scanner_id, sent, reuses, place })
+  if_new
+}
+
+test "an entry with no reading is kept once for each use, and only its first is believed" (
+  seed: u64,
+) {
+  set_time_limit(5m)
+  with_server(() => {
+    (dock, acme) = (add_site("Leeds"), add_account("acme", "shipper"))
+    gate = Site { ..dock, scanner_id: add_scanner(dock.depot_id, "gate").int_at("id") }
+    var memory = Memory {}, rng = random.new(seed)
+
+    // Every number is free by the start of an era. Each but the first begins with a label for one.
+    for era in 0..6 {
+      for site in [dock, gate] { _ = site.check_in(hour(24 * 100 * era)) }
+      if era > 0 {
+        number: Text = if rng.below(3) > 0 { "A1" } else { "B2" }
+        expect register(acme, number).status() == 201
+        memory.labels.push(number)
+      }
+
+      for site in [dock, gate, dock] {
+        var entries = List<Entry>()
+        for _ in 0..5 { entries.push(draw_entry(edit rng)) }
+        expected = entries.map(entry => memory.take_in(site.scanner_id, entry))
+        reply = site.upload_raw(entries.map(entry => entry.written()))
+        expect reply.json_at("results") == json.encode(expected)
+      }
+    }
+
+    for number in ["A1", "B2"] {
+      expect scenes.places(number)
+        == memory.scans.filter(each => each.sent.number == number).map(each => each.place)
+    }
   })
 }
