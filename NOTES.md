@@ -11,7 +11,7 @@ The limits in README.md are the owner's exceptions to these.
 3. A number isn't reused until its quiet period ends.
 4. A recipient never sees an earlier or later shipment with the same number, and a shipper never sees another's.
 5. A late scan or a late correction gives the same matches as if it had been known first. An upload's time is evidence, so this covers a scan whose upload slips past a reuse only if it has the same possible times either way, and doesn't cover one whose upload slips past a check-in of its scanner, past a registration that then gives it the grace, or past the moment that puts it in doubt.
-6. Every well-formed scan that its number has room for is kept exactly once, whatever key it has and however often it's sent.
+6. Every well-formed scan that its number has room for is kept exactly once, whatever key it has and however often it's sent. One with no reading is kept again, in doubt, if it's sent after its number is next reused.
 7. Whatever origin a label names, every scan goes to the same place.
 8. A bad entry never changes what happens to the other scans in its upload.
 9. While check-ins are true, they never send a scan to a wrong shipment or give it a wrong time, on the assumptions that README.md lists.
@@ -30,7 +30,7 @@ The limits in README.md are the owner's exceptions to these.
 - An upload may be any amount late. So an undated scan on a reused number goes to review unless its `not_before` and travel times rule out every shipment but one.
 - A scan's `not_before` is an hour before its own scanner's last check-in ahead of the upload that saved it. An undated scan is from then or later, and a dated one loses its earlier times. One that loses them all is `before_check_in`, unless it has a ruling, and is no evidence either way.
 - A reading that's impossible anyway makes a scan undated, and never `before_check_in`.
-- "Last", "oldest" and "ahead of" go by the order in which check-ins and uploads were saved, even if the service's clock stood still or was set back. A withdrawal's span goes by `at`.
+- "Last", "oldest", "ahead of" and a repeat's "before a reuse" go by the order in which check-ins, labels and uploads were saved, even if the service's clock stood still or was set back. A withdrawal's span goes by `at`.
 - A check-in's `clock` is read as a scan's reading is, so one that's given twice, or is before the year 0, is unreadable. A body that isn't a JSON object, or has another field, gets 400 and doesn't count.
 - A withdrawal doesn't undo a label that was registered, or a ruling that was made, while its check-ins were believed.
 - For doubt, a label has expired from its `expires_at` on, and the latest label goes by the times of registration and upload. A scan with an impossible reading is undated, so it can be in doubt, and a clock period can change that.
@@ -40,6 +40,7 @@ The limits in README.md are the owner's exceptions to these.
 - A possible time up to five minutes before a label counts as its `registered_at`, unless the scan was uploaded before then. That's the grace. It's for that label alone, so a scan that also fits an earlier shipment is `ambiguous`, and shows its own time if it's assigned there.
 - A scan whose only possible time is in one label's dates and the next one's grace shows a return, if it's after the first one's delivery. So the delivery doesn't settle it, and it's `ambiguous` unless travel times do.
 - Several of a scan's times that count as the same registration are one time. Scans that count as the same moment are listed in order of upload, whatever they read.
+- An entry with a bad reading has none, so it's kept again after a reuse, as `saved_undated`. One whose reading is a time is still a `repeat`, even if that's impossible. A scan that's kept again counts toward its number's 1,000, and restarts its quiet period.
 - An entry that gives its key, number or kind twice is `invalid`. One that gives `scanned_at` twice is treated as having no reading. A bad reading's text isn't kept.
 - A body that isn't UTF-8 isn't JSON, so it's refused whole. So is one with a field beside `scans`.
 - A scanner's clock periods can't overlap. A period has its start and not its end.

@@ -63,7 +63,9 @@ A parcel may have come back after its delivery, and gone anywhere since. A dated
 Holding a scan doesn't stop it from showing a return, but assigning it to another shipment does.
 
 ## Scans in doubt
-An undated scan is in doubt if, at its upload, its number's latest label had expired and was at least its quiet period old. It may be late, or of a new parcel that has no label yet.
+An undated scan is in doubt in either of two cases:
+- At its upload, its number's latest label had expired and was at least its quiet period old. It may be late, or of a new parcel that has no label yet.
+- It has no reading, and its scanner had sent one just like it, but only before the number's latest reuse. It may be the new parcel's, or the old one's sent again. A number's first label isn't a reuse.
 
 Where such a scan would have gone to a shipment without a ruling, it's `unconfirmed`, with that shipment as its candidate, until a supervisor rules on it. In all else it's an ordinary undated scan.
 
@@ -111,7 +113,7 @@ A scan's `kind` is `collected`, `arrived`, `departed`, `out_for_delivery` or `de
 |-|-|
 | `saved` | It's kept, with its reading if it had one. A null is no reading |
 | `saved_undated` | It's kept with no reading, because its `scanned_at` isn't a time, or is before the year 0 |
-| `repeat` | Its scanner already has a scan with the same key, number, kind and reading. Readings are compared as times, to the microsecond, and two scans with none have the same. So two real scans that are alike in all of these count as one |
+| `repeat` | Its scanner already has a scan with the same key, number, kind and reading. Readings are compared as times, to the microsecond, and two scans with none have the same. So two real scans that are alike in all of these count as one. But an entry with no reading doesn't repeat a scan that was uploaded before its number's latest reuse |
 | `number_full` | It isn't kept, because this use of its number already has 1,000 scans |
 | `invalid` | It isn't an object, has an unknown field, or has a key, number or kind that's missing or malformed. It changes nothing |
 
@@ -124,6 +126,7 @@ A clock period, a travel time or a withdrawal takes effect before its reply. On 
 - **A scan can go to the wrong shipment if a parcel comes back and no dated scan shows it.** Until one does, its delivery is final, so an undated scan can go to another of the number's shipments. A scan doesn't show it just by being assigned to that shipment, as when it's dated in the next label's grace or later.
 - **A false return is believed too,** such as a misread number, or the next parcel's dated scan from before its label. The next shipment's undated scans may then be `ambiguous`. Holding the scan doesn't release them, so assign them, or assign the scan to the shipment that it's of.
 - **A parcel with no label is only doubted once the last label has expired and is its quiet period old.** Before that, which is day 45 on the default terms, its undated scan can go to the last recipient. After it, even the old parcel's late scan waits for a supervisor. Either upload restarts the quiet period, so the new parcel's shipper is refused the number, and the scan can't be assigned to a later label.
+- **An entry with no reading that's resent after a reuse is kept twice.** The copy waits in review, and shows as a second event if it's assigned, so hold it. Until the number is reused, a new parcel's entry that's just like the old one's is still a `repeat`, and is lost. An upgrade can't bring back an entry that an earlier build took for a repeat, so send that again.
 - **A scan can go to the wrong shipment while a clock's fault is unrecorded.** That lasts until the period is recorded or the scan is held.
 - **The grace can't tell a slow clock from an earlier parcel.** If one outlives its label, is scanned in the five minutes before its number is reused, and that's uploaded after the reuse, the scan can go to the new shipment.
 - **A check-in is believed until it's withdrawn,** so a false one can send an undated scan to the wrong shipment, as it can a scan whose clock showed its reading twice. If that's a delivery, the number may be freed early, and a withdrawal doesn't undo a reuse.
@@ -155,7 +158,7 @@ The scans that have a possible time in a label's dates or grace are matched as i
 **Where all the proofs stop.** They cover the rules, given a number's labels, scans, clock periods and travel times. They don't show that the server gives the rules the right rows, saves their answers or puts them in a reply. Nor do they show that an upload, a correction or a withdrawal picks the right numbers, or that a change is saved before it's matched. Those are only tested.
 
 **Checked by the database**
-- A scan is on one shipment of its own number or on the review list, and is never deleted, or stored twice with the same scanner, key, number, kind and reading.
+- A scan is on one shipment of its own number or on the review list, and is never deleted, or stored twice with the same scanner, key, number, kind and reading. One with no reading may be stored once more after each reuse, as the server counts those.
 - A label can't be added until its number is free. The database works that out for itself, and is tested to agree with the server.
 
 **Only tested**

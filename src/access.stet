@@ -186,7 +186,10 @@ pub type Scans {}
 
 Scans is tables.Shared {
   name = "scan"
-  fixed = ["scanner_id", "depot_id", "key", "number", "kind", "scanned_at", "received_at"]
+  fixed = [
+    "scanner_id", "depot_id", "key", "number", "kind", "scanned_at", "received_at", "reuses",
+    "may_be_resent",
+  ]
 }
 
 pub fn own_scans(depot: Depot) -> sql.Writable<Scans, sql.Everyone> {

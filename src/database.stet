@@ -307,5 +307,34 @@ pub Migrations is db.Schema {
         on conflict do nothing
         """,
     ),
+    // A scan with no reading only repeats one that was saved after as many reuses of its number.
+    db.step(
+      "add_reuses",
+      """
+        alter table scan
+          add reuses bigint not null default 0,
+          add may_be_resent boolean not null default false,
+          add check (scanned_at is null or (reuses = 0 and not may_be_resent))
+        """,
+    ),
+    db.step(
+      "count_stored_reuses",
+      """
+        update scan set reuses = counted.labels - 1
+        from (
+          select scan.id, count(*) as labels from scan join shipment using (number)
+          where scanned_at is null and registered_at <= received_at
+          group by scan.id having count(*) > 1) counted
+        where scan.id = counted.id
+        """,
+    ),
+    db.step(
+      "index_scan_is_kept_once_per_use",
+      """
+        create unique index concurrently if not exists scan_is_kept_once_per_use
+        on scan (scanner_id, key, number, kind, coalesce(scanned_at, '-infinity'), reuses)
+        """,
+    ),
+    db.step("drop_scan_is_kept_once", "drop index concurrently if exists scan_is_kept_once"),
   ]
 }

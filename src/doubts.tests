@@ -1,6 +1,7 @@
 // Undated scans that are in doubt, through the whole server.
 import keys
 import sql
+import tasks
 import server/db { Schema }
 import server/scenarios
 import server/test_db
@@ -112,6 +113,23 @@ test "an entry with a reading is still a repeat after a reuse, even if that's im
   })
 }
 
+test "an entry is kept once after a reuse, even if the service's clock is then set back" {
+  with_server(() => {
+    leeds = send_and_reuse(delivery).leeds
+    set_clock(hour(24 * 50) - 30s)
+    expect [result_of(leeds, delivery), result_of(leeds, delivery)] == ["saved", "repeat"]
+    expect places() == ["1", "unconfirmed"]
+  })
+}
+
+test "an entry that's sent several times at once after a reuse is kept once" {
+  with_server(() => {
+    leeds = send_and_reuse(delivery).leeds
+    expect tasks.map_index(3, _ => result_of(leeds, delivery)).sorted()
+      == ["repeat", "repeat", "saved"]
+  })
+}
+
 test "a number's first label isn't a reuse" {
   with_server(() => {
     Triangle { leeds, acme, .. } = triangle()
@@ -154,5 +172,37 @@ test "the upgrade finds a stored scan that's in doubt, and leaves a ruling" {
   test_db.run(main.main, database.Migrations.steps[..26], inserts: [stored_hand_in, change], () => {
     expect places() == ["1", "1", "unconfirmed", "1"]
     expect admin().get("/shipments/1").int_at("events.size") == 3
+  })
+}
+
+// A1 was reused twice. Its undated scans are from before any label, and from each use.
+const stored_uses: List<Sql> = [
+  """
+    insert into depot (name) values ('Leeds');
+    insert into scanner (depot_id, name) values (1, 'dock');
+    insert into account (name, role, depot_id, token_hash) values ('Leeds', 'depot', 1, sha256('leeds'));
+    insert into tracking_number (number) values ('A1');
+    insert into shipment
+      (number, shipper_id, origin_id, destination_id, registered_at, expires_at, quiet_period)
+    values
+      ('A1', 1, 1, 1, '2026-01-01Z', '2026-01-31Z', '45 days'),
+      ('A1', 1, 1, 1, '2026-06-01Z', '2026-07-01Z', '45 days'),
+      ('A1', 1, 1, 1, '2027-02-20Z', '2027-03-22Z', '45 days')
+    """,
+  """
+    insert into scan (scanner_id, depot_id, key, number, kind, received_at)
+    values
+      (1, 1, '0', 'A1', 'delivered', '2025-12-01Z'),
+      (1, 1, '1', 'A1', 'delivered', '2026-01-02Z'),
+      (1, 1, '2', 'A1', 'delivered', '2026-06-02Z'),
+      (1, 1, '3', 'A1', 'delivered', '2027-02-20Z')
+    """,
+]
+
+test "after the upgrade, an entry only repeats a stored scan from its number's latest use" {
+  test_db.run(main.main, database.Migrations.steps[..26], inserts: stored_uses, () => {
+    leeds = Site { client: scenes.with_token("Leeds", "leeds"), depot_id: 1, scanner_id: 1 }
+    reply = leeds.upload(List.filled_by(4, n => Sent { ..delivery, key: "{n}" }))
+    expect reply.json_at("results") == `["saved","saved","saved","repeat"]`
   })
 }

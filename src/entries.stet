@@ -7,7 +7,7 @@ import ./inputs { Name, Number }
 import ./journeys { Kind }
 
 // `key` is the scanner's own name for the scan, and `scanned_at` is what its clock showed. A key
-// can come round again, so a scan only repeats another if they're alike in every field.
+// can come round again, so a scan can only repeat another if they're alike in every field.
 pub data Sent { key: Name, number: Number, kind: Kind, scanned_at: Moment? }
 pub Sent is Row
 

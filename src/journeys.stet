@@ -19,6 +19,7 @@ pub type Ruling = assigned(shipment_id: Int) | held
 
 // `times` has each time at which the scan may have happened. It's empty if the scan is undated, or
 // if it `is_before_check_in`, which means that all of its times were earlier than `not_before`.
+// It `may_be_resent` if its scanner sent one just like it before the number was reused.
 pub data Scan {
   depot_id: Int,
   kind: Kind,
@@ -27,6 +28,7 @@ pub data Scan {
   ruling: Ruling? = none,
   not_before: Moment? = none,
   is_before_check_in: Bool = false,
+  may_be_resent: Bool = false,
 } where times.all(at => at <= received_at) and (times.is_empty() or not is_before_check_in)
 
 // Rules out the times that a check-in says are too early.
@@ -39,6 +41,7 @@ pub fn Scan.since(self, not_before: Moment?) -> Scan {
 
   claim result.not_before == not_before and result.received_at == @received_at
   claim result.depot_id == @depot_id and result.kind == @kind and result.ruling == @ruling
+  claim result.may_be_resent == @may_be_resent
 
   // The harm: a scan loses a time that the check-in allows, or gains one, as it would if it passed
   // for undated.
@@ -64,12 +67,13 @@ pub fn Scan.with_grace(self, time: Moment, registered_at: Moment) -> Moment {
   if has_grace { registered_at } else { time }
 }
 
-// Whether an undated scan may be of a parcel that has no label yet. That's so once the latest label
-// is old enough that its number could be free.
+// Whether an undated scan may be an earlier parcel's that was sent again, or of a parcel that has
+// no label yet. The second is so once the latest label is old enough that its number could be free.
 pub fn Scan.is_in_doubt(self, labels: [Label]) -> Bool {
   claim result == is_doubtful(self, labels)
 
   if not @times.is_empty() or @is_before_check_in { return false }
+  if @may_be_resent { return true }
   latest = labels.map(label => label.registered_at).filter(at => at <= @received_at).max()
   labels.any(label => {
     label.registered_at == latest
@@ -276,9 +280,10 @@ pub spec fn may_count_as(at: Moment, scan: Scan, registered_at: Moment) -> Bool 
   if scan.times.is_empty() { may_be_from(at, scan) } else { is_dated(at, scan, registered_at) }
 }
 
-// It's undated, and at its upload the latest label had expired and was its quiet period old.
+// It's undated, and either it may be resent, or at its upload the latest label had expired and was
+// its quiet period old.
 pub spec fn is_doubtful(scan: Scan, labels: [Label]) -> Bool {
-  scan.times.is_empty() and not scan.is_before_check_in and any label in labels {
+  is_late = any label in labels {
     label.registered_at <= scan.received_at
       and label.expires_at <= scan.received_at
       and label.registered_at + label.quiet_period <= scan.received_at
@@ -286,6 +291,8 @@ pub spec fn is_doubtful(scan: Scan, labels: [Label]) -> Bool {
         other.registered_at <= label.registered_at or other.registered_at > scan.received_at
       }
   }
+
+  scan.times.is_empty() and not scan.is_before_check_in and (scan.may_be_resent or is_late)
 }
 
 // Whether the label's dates, and any ruling, let the scan be of its parcel at that time.

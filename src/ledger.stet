@@ -87,6 +87,18 @@ pub fn count_recent_scans(edit tx: Tx, locked: Locked) -> Map<Text, Int> {
   Map.of(counts, count => (copy count.number, count.scans))
 }
 
+data Reused is Row { number: Text, reuses: Int }
+
+// Returns how often each number has been reused, unless that's never. A first label isn't a reuse.
+pub fn count_reuses(edit tx: Tx, numbers: [Text]) -> Map<Text, Int> {
+  if numbers.is_empty() { return Map() }
+  counts = tx.all<Reused>("""
+    select number, count(*) - 1 as reuses from {access.all_shipments()}
+    where number = any({numbers}) group by number having count(*) > 1
+    """)
+  Map.of(counts, count => (copy count.number, count.reuses))
+}
+
 // A scan that there was no room for still shows that its number isn't quiet.
 pub fn note_refusals(edit tx: Tx, numbers: [Text], now: Moment) {
   tx.execute("update tracking_number set refused_at = {now} where number = any({numbers})")
@@ -129,6 +141,7 @@ data StoredScan is Row {
   scanned_at: Moment?,
   received_at: Moment,
   not_before: Moment?,
+  may_be_resent: Bool,
   ruled_by: Int?,
   ruled_shipment_id: Int?,
   placement: Placement,
@@ -144,7 +157,7 @@ fn StoredScan.corrected(self, periods: Map<Int, List<Period>>) -> Scan {
   spec times = clocks.possible_times(@scanned_at, @received_at, periods.get(@scanner_id) else [])
   claim result.times
     == if @not_before is some(earliest) { times.filter(at => at >= earliest) } else { times }
-  claim result.not_before == @not_before
+  claim result.not_before == @not_before and result.may_be_resent == @may_be_resent
   claim result.is_before_check_in == (result.times.is_empty() and not times.is_empty())
   claim match result.ruling {
     none => @ruled_by is none
@@ -158,6 +171,7 @@ fn StoredScan.corrected(self, periods: Map<Int, List<Period>>) -> Scan {
     times: clocks.possible_times(@scanned_at, @received_at, periods.get(@scanner_id) else []),
     received_at: @received_at,
     ruling: @ruling(),
+    may_be_resent: @may_be_resent,
   }.since(@not_before)
 }
 

@@ -701,6 +701,14 @@ test "the database refuses a second copy of a scan, and takes one that differs i
         """)
         == (index == 0)
     }
+
+    // Only a scan with no reading may come again after a reuse.
+    expect is_refused("""
+      insert into {access.all_scans()}
+        (scanner_id, depot_id, key, number, kind, scanned_at, received_at, reuses)
+      values (1, 1, 'k', 'A1', 'arrived', {reading}, now(), 1)
+      """)
+      == (reading is not none)
   })
 }
 

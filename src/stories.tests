@@ -171,7 +171,17 @@ fn Story.add_scan(edit self, key: Int) {
     @prompt.push(Planned { era, turn: key, step: :rule(key, right) })
   }
 
-  @scatter(late_era, [:upload(upload), :rule(key, wrong), :rule(key, right)])
+  // After a reuse, an entry with no reading would be another scan. uploads.tests draws those.
+  is_labeled_later = @prompt.any(planned => {
+    planned.era > era and planned.step is :label(number, ..) and number == upload.number
+  })
+
+  if upload.reading is none and is_labeled_later {
+    @muddled.push(Planned { era, turn: 0, step: :upload(upload) })
+    @scatter(era, [:rule(key, wrong), :rule(key, right)])
+  } else {
+    @scatter(late_era, [:upload(upload), :rule(key, wrong), :rule(key, right)])
+  }
 }
 
 fn Story.new(seed: u64) -> Story {
