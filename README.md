@@ -122,6 +122,7 @@ A clock period, a travel time or a withdrawal takes effect before its reply. On 
 ## Limits
 - **A scan that's `number_full` isn't kept,** even if it's the delivery. Only its depot is told.
 - **Whoever first labels a number gets its later scans,** even if it had scans before. That matters if parcels are on their way when the service starts.
+- **A parcel that outlives its label is taken for the next one.** If it's lost, and turns up after its number is reused, nothing can tell the two apart. Its scans can go to the new shipment, whose recipient sees them, and nothing is put in review. A supervisor who hears of it can find them in `GET /numbers/:number/scans`, and assign each to the earlier shipment or hold it. Either takes it out of the new history.
 - **A supervisor's assignment is believed,** even to an earlier shipment, when the scan is dated in a later one's life. The earlier recipient then sees its depot and time.
 - **A scan can go to the wrong shipment if a parcel comes back and no dated scan shows it.** Until one does, its delivery is final, so an undated scan can go to another of the number's shipments. A scan doesn't show it just by being assigned to that shipment, as when it's dated in the next label's grace or later.
 - **A false return is believed too,** such as a misread number, or the next parcel's dated scan from before its label. The next shipment's undated scans may then be `ambiguous`. Holding the scan doesn't release them, so assign them, or assign the scan to the shipment that it's of.

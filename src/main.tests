@@ -617,6 +617,22 @@ test "a ruling outlasts later corrections, until it's withdrawn" {
   })
 }
 
+test "a parcel that outlives its label is taken for the next one, until a supervisor assigns it" {
+  with_server(() => {
+    world = triangle()
+    _ = register(world.acme, "A1")
+    world.leeds.scan_at(hour(1), "collected")
+    world.reuse_at(hour(24 * 76))
+    world.york.scan_at(hour(24 * 77), "delivered")
+    expect places() == ["1", "2"]
+
+    expect assign(2, 1).status() == 204
+    expect world.acme.get("/shipments/1").text_at("status") == "delivered"
+    second = world.acme.get("/shipments/2")
+    expect second.text_at("status") == "registered" and events(second).is_empty()
+  })
+}
+
 test "holding one of two conflicting scans releases the other" {
   with_server(() => {
     World { leeds, paris, .. } = reuse_number()
