@@ -39,9 +39,19 @@ spec fn touches(scan: Scan, label: Label) -> Bool {
   }
 }
 
+spec fn is_before_reuse(scan: Scan, label: Label, labels: [Label]) -> Bool {
+  every time in scan.times { journeys.precedes_reuse(time, scan, label, labels) }
+}
+
+// Whether the scan touches the label, or is from between its expiry and the next label.
+spec fn bears_on(scan: Scan, label: Label, labels: [Label]) -> Bool {
+  is_late = not scan.times.is_empty() and every time in scan.times { time > label.expires_at }
+  touches(scan, label) or (is_late and is_before_reuse(scan, label, labels))
+}
+
 // Rule 4: a label's dated scans are matched just as they would be if its number had never had
 // another label, or any other scan. That's so unless one of them may be from another label's dates
-// or its grace.
+// or its grace, or from after a later label.
 pub proof fn other_uses_are_ignored(
   labels: [Label],
   scans: [Scan],
@@ -53,10 +63,15 @@ pub proof fn other_uses_are_ignored(
 ) {
   require own < labels.size
   require every scan in scans {
-    if touches(scan, labels[own]) { own_scans.has(scan) }
+    if bears_on(scan, labels[own], labels) { own_scans.has(scan) }
   }
 
-  require every scan in own_scans { scans.has(scan) and touches(scan, labels[own]) }
+  require every scan in own_scans {
+    scans.has(scan)
+      and bears_on(scan, labels[own], labels)
+      and is_before_reuse(scan, labels[own], labels)
+  }
+
   require every k, label in labels {
     if k != own {
       label.id != labels[own].id and every scan in own_scans { not touches(scan, label) }
@@ -69,6 +84,23 @@ pub proof fn other_uses_are_ignored(
 
   label = labels[own]
   (known, alone) = (trace_all(labels, scans, network), trace_all([label], own_scans, network))
+
+  prove every scan in own_scans {
+    every at: Moment {
+      journeys.shows_return(scan, at, label, labels)
+        == journeys.shows_return(scan, at, label, [label])
+    }
+  } by {
+    return_ignores_other_uses(scan, labels, own)
+  }
+
+  prove every scan in scans {
+    every at: Moment {
+      if at >= label.registered_at and journeys.shows_return(scan, at, label, labels) {
+        bears_on(scan, label, labels)
+      }
+    }
+  }
 
   same_evidence_gives_alike(
     Facts { label, labels, scans, network },
@@ -101,13 +133,30 @@ spec fn is_as_sure(scan: Scan, label: Label, one: [Label], other: [Label]) -> Bo
   }
 }
 
-// Whether `other` has each scan that bears on `one`'s label, and is as sure of its time.
-spec fn has_evidence_of(one: Facts, other: Facts) -> Bool {
-  one.label == other.label and identical(one.network, other.network) and every scan in one.scans {
-    if touches(scan, one.label) {
-      other.scans.has(scan) and is_as_sure(scan, one.label, one.labels, other.labels)
-    }
+proof fn return_ignores_other_uses(scan: Scan, labels: [Label], own: Size) {
+  require own < labels.size, is_before_reuse(scan, labels[own], labels)
+  require every k, label in labels { k == own or not touches(scan, label) }
+  claim every at: Moment {
+    journeys.shows_return(scan, at, labels[own], labels)
+      == journeys.shows_return(scan, at, labels[own], [labels[own]])
   }
+}
+
+// Whether `other` has each scan that touches `one`'s label, and is as sure of its time, and sees
+// each return that `one` does.
+spec fn has_evidence_of(one: Facts, other: Facts) -> Bool {
+  has_returns = every at: Moment {
+    if at >= one.label.registered_at and one.is_seen_after(at) { other.is_seen_after(at) }
+  }
+
+  one.label == other.label
+    and identical(one.network, other.network)
+    and has_returns
+    and every scan in one.scans {
+      if touches(scan, one.label) {
+        other.scans.has(scan) and is_as_sure(scan, one.label, one.labels, other.labels)
+      }
+    }
 }
 
 proof fn same_evidence_gives_alike(one: Facts, other: Facts, first: Journey, second: Journey) {

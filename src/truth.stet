@@ -77,13 +77,15 @@ fn Reality.is_after_deliveries(self, seen_at: Moment, label: Label) -> Bool {
 
 // Whether a dated scan, held or not, shows that the parcel was still on its way after its
 // deliveries, whichever of its times is right.
+fn Reality.is_return(self, scan: Scan, label: Label) -> Bool {
+  not scan.times.is_empty()
+    and (scan.times.size == 1 or @is_before_reuse(scan, label))
+    and scan.times.all(time => @is_after_deliveries(time, label))
+}
+
 fn Reality.shows_return(self, label: Label) -> Bool {
-  @has_dated_delivery(label) and @truths.any(back => {
-    back.label == label
-      and not back.scan.times.is_empty()
-      and (back.scan.times.size == 1 or @is_before_reuse(back.scan, label))
-      and back.scan.times.all(time => @is_after_deliveries(time, label))
-  })
+  @has_dated_delivery(label)
+    and @truths.any(back => back.label == label and @is_return(back.scan, label))
 }
 
 // No parcel was scanned after its last dated delivery, unless a scan shows that it came back.
@@ -201,6 +203,7 @@ pub proof fn true_check_ins_are_safe(plain: Reality, bounded: Reality) {
     truth.is_recorded()
       and truth.seen() == was.seen()
       and truth.is_dated_delivery() == was.is_dated_delivery()
+      and truth.scan.times.is_empty() == was.scan.times.is_empty()
       and (was.scan.times.size != 1 or truth.scan.times.size == 1)
   } by {
     check_in_keeps_the_truth(plain.truths[i], truth)
@@ -209,6 +212,7 @@ pub proof fn true_check_ins_are_safe(plain: Reality, bounded: Reality) {
   prove every scan in bounded.scans {
     any was in plain.scans {
       was.kind == scan.kind
+        and was.ruling == scan.ruling
         and was.received_at == scan.received_at
         and every time in scan.times { was.times.has(time) }
     }
@@ -216,6 +220,18 @@ pub proof fn true_check_ins_are_safe(plain: Reality, bounded: Reality) {
 
   prove every label in plain.labels {
     bounded.has_dated_delivery(label) == plain.has_dated_delivery(label)
+  }
+
+  prove every label in plain.labels {
+    every at: Moment {
+      if plain.is_after_deliveries(at, label) { bounded.is_after_deliveries(at, label) }
+    }
+  }
+
+  prove every label in plain.labels {
+    every i, truth in bounded.truths {
+      if plain.is_return(plain.truths[i].scan, label) { bounded.is_return(truth.scan, label) }
+    }
   }
 
   prove every label in plain.labels {
