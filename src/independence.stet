@@ -90,8 +90,6 @@ pub proof fn other_uses_are_ignored(
       journeys.shows_return(scan, at, label, labels)
         == journeys.shows_return(scan, at, label, [label])
     }
-  } by {
-    return_ignores_other_uses(scan, labels, own)
   }
 
   prove every scan in scans {
@@ -130,15 +128,6 @@ spec fn are_alike(one: Journey, other: Journey) -> Bool {
 spec fn is_as_sure(scan: Scan, label: Label, one: [Label], other: [Label]) -> Bool {
   every at: Moment {
     journeys.is_sure_time(at, scan, label, one) == journeys.is_sure_time(at, scan, label, other)
-  }
-}
-
-proof fn return_ignores_other_uses(scan: Scan, labels: [Label], own: Size) {
-  require own < labels.size, is_before_reuse(scan, labels[own], labels)
-  require every k, label in labels { k == own or not touches(scan, label) }
-  claim every at: Moment {
-    journeys.shows_return(scan, at, labels[own], labels)
-      == journeys.shows_return(scan, at, labels[own], [labels[own]])
   }
 }
 

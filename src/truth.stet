@@ -301,15 +301,7 @@ proof fn journey_allows_the_truth(real: Reality, truth: Truth, journey: Journey)
   }
 
   if facts.is_surely_delivered() {
-    prove any other in real.truths { other.label == truth.label and other.is_dated_delivery() } by {
-      prove every other in real.truths {
-        every at: Moment {
-          if journeys.is_sure_time(at, other.scan, truth.label, real.labels) {
-            other.label == truth.label
-          }
-        }
-      }
-    }
+    prove any other in real.truths { other.label == truth.label and other.is_dated_delivery() }
 
     prove every last in real.truths {
       if last.label == truth.label and last.is_dated_delivery() {
