@@ -234,6 +234,19 @@ def reuse(shipper, site, far):
     assert review_size() == 1
 
 
+def resent_after_reuse(shipper, site):
+    numbers = [f"RESENT{n}" for n in range(BATCH)]
+    entries = [scan("k", number, None) for number in numbers]
+    for use in ("first", "second"):
+        with ThreadPoolExecutor(4) as pool:
+            list(pool.map(lambda number: register(shipper, number, site), numbers))
+        with timed(f"the largest upload with no readings, in its numbers' {use} use"):
+            site.upload(entries)
+        reply = call(site.token, "POST", f"/scanners/{site.scanner}/scans", {"scans": entries})
+        assert reply["results"] == ["repeat"] * BATCH
+        time.sleep(2)  # Every number is free again by then.
+
+
 if __name__ == "__main__":
     with server():
         shipper = account("shipper")
@@ -246,3 +259,4 @@ if __name__ == "__main__":
         reuse(shipper, sites[2], Site("Hull"))
         odd_entries(sites[3])
         false_check_ins(sites[1:3])
+        resent_after_reuse(shipper, sites[0])
