@@ -9,7 +9,7 @@ Postgres 14 or later has to be installed. This starts a development database, wi
     export ADMIN_TOKEN=choose-a-long-secret
     LABEL_LIFETIME=2s QUIET_PERIOD=2s kit/bin/with-database tmp/main
 
-For production, build with `stet release`, and run what it writes to out/. Several copies can share a database, if their clocks agree. Stop them all before an upgrade that changes the rules, since the new build redoes the stored matches once, as it starts. On four cores, that took 7 seconds for 20,000 numbers.
+For production, build with `stet release`, and run what it writes to out/. Several copies can share a database, if their clocks agree. Stop them all before an upgrade that changes the rules, since the new build redoes the stored matches once, as it starts. Rulings stand. On four cores, that took 7 seconds for 20,000 numbers. Don't go back to an older build, which can't read a newer one's reasons for review.
 
 | Setting | Meaning |
 |-|-|
@@ -125,10 +125,11 @@ A clock period, a travel time or a withdrawal takes effect before its reply. On 
 - **A parcel that outlives its label is taken for the next one.** If it's lost, and turns up after its number is reused, nothing can tell the two apart. Its scans can go to the new shipment, whose recipient sees them, and nothing is put in review. A supervisor who hears of it can find them in `GET /numbers/:number/scans`, and assign each to the earlier shipment or hold it. Either takes it out of the new history.
 - **A supervisor's assignment is believed,** even to an earlier shipment, when the scan is dated in a later one's life. The earlier recipient then sees its depot and time.
 - **A scan can go to the wrong shipment if a parcel comes back and no dated scan shows it.** Until one does, its delivery is final, so an undated scan can go to another of the number's shipments. A scan doesn't show it just by being assigned to that shipment, as when it's dated in the next label's grace or later.
-- **A false return is believed too,** such as a misread number, or the next parcel's dated scan from before its label. The next shipment's undated scans may then be `ambiguous`. Holding the scan doesn't release them, so assign them, or assign the scan to the shipment that it's of.
+- **A false return is believed too,** such as a misread number, or the next parcel's dated scan from before its label. The next shipment's undated scans may then be `ambiguous`. Holding the scan doesn't release them, so assign them, or correct its time with a clock period if that's the fault.
 - **A parcel with no label is only doubted once the last label has expired and is its quiet period old.** Before that, which is day 45 on the default terms, its undated scan can go to the last recipient. After it, even the old parcel's late scan waits for a supervisor. Either upload restarts the quiet period, so the new parcel's shipper is refused the number, and the scan can't be assigned to a later label.
 - **An entry with no reading that's resent after a reuse is kept twice.** The copy waits in review, and shows as a second event if it's assigned, so hold it. Until the number is reused, a new parcel's entry that's just like the old one's is still a `repeat`, and is lost. An upgrade can't bring back an entry that an earlier build took for a repeat, so send that again.
 - **A scan can go to the wrong shipment while a clock's fault is unrecorded.** That lasts until the period is recorded or the scan is held.
+- **Replacing a token doesn't stop calls that have begun,** unless one is for that account's own new token. It doesn't wait for them, but does need a database connection, so whatever holds up every write holds it up too. Nor does it undo what a supervisor did, so check the accounts and tokens that they could have made.
 - **The grace can't tell a slow clock from an earlier parcel.** If one outlives its label, is scanned in the five minutes before its number is reused, and that's uploaded after the reuse, the scan can go to the new shipment.
 - **A check-in is believed until it's withdrawn,** so a false one can send an undated scan to the wrong shipment, as it can a scan whose clock showed its reading twice. If that's a delivery, the number may be freed early, and a withdrawal doesn't undo a reuse.
 
@@ -137,24 +138,25 @@ A clock period, a travel time or a withdrawal takes effect before its reply. On 
 - Before any check-in is applied, a scan's possible times are exactly those at which its clock showed its reading, up to its upload. One in the next five minutes counts as the upload's time.
 - A `not_before` rules out just the times before it, for dated and undated scans alike. A dated scan that's left with none fits nothing and shows no time, and is `before_check_in` unless it has a ruling.
 - The grace moves just the times that are up to five minutes before a label, in a dated scan that wasn't uploaded before it, and moves them to its registration.
-- Each lifetime and trail is just what step 2 says, and which scans conflict is just what step 4 says. "Fits" means just what step 3 says.
-- Unless a supervisor has ruled on it, a scan goes only to a shipment that it alone fits, and one that fits two goes to review. One that fits just one goes there, unless it's conflicting. A ruling always stands.
+- Each lifetime and trail is just what step 2 and "Returns" say, so once a scan shows a return, the delivery no longer ends that lifetime. Which scans conflict is just what step 4 says. "Fits" means just what step 3 says.
+- Unless a supervisor has ruled on it, a scan goes only to a shipment that it alone fits, and one that fits two goes to review. One that fits just one goes there, unless it's conflicting or in doubt. A ruling always stands.
+- Without a ruling, a scan in doubt goes to no shipment, and nor does an undated one that was uploaded while its number was free. Which scans are in doubt is just what's said above, given which were kept again after a reuse. Finding those is only tested.
 - Without a ruling, a scan never goes to a label that was registered after its upload, nor a dated scan to a label if each of its possible times is over five minutes before that label or after its expiry, nor an undated one to a label that expired before its `not_before`.
 - A history's time is one of the scan's possible times, after the grace. Even with a ruling, it isn't before the label or after the upload. If just one time fits the shipment, that's the one, and if several do, none is chosen.
-- The order in which a number's scans are matched makes no difference, though the time of a scan's upload can. A scan that's undated or `before_check_in` makes no difference to any other.
+- The order in which a number's scans are matched makes no difference, though the time of a scan's upload can. Once they're saved, a scan that's undated or `before_check_in` makes no difference to any other.
 - The time at which a number is free is exactly as described above, given its latest label, its scans and their matches.
 - A label, an upload, a ruling, a correction or a withdrawal succeeds only after it has asked for the numbers that it locked to be matched afresh. A label or a ruling locks its own number, and the others lock their depots first, as does a check-in. Numbers are locked in batches of at most 500, but all stay locked until the change ends.
 
 **Proved, under conditions**
 
-No scan goes to the wrong parcel or gets a wrong time. Each goes to its own, unless it's ambiguous, it's held or its parcel came back (src/truth.stet). This assumes all of the following, for every scan of the number, even one that's held. If one scan breaks an assumption, none of that number's scans is covered.
+No scan goes to the wrong parcel or gets a wrong time. Each goes to its own, unless it's ambiguous, held or in doubt, or its parcel came back (src/truth.stet). This assumes all of the following, for every scan of the number, even one that's held. If one scan breaks an assumption, none of that number's scans is covered.
 - The scan is really of a parcel with this number, and was made within the dates of that parcel's label. No two of the number's labels share a moment.
 - Its clock's fault, if any, is recorded, however small it is. The one exception is a scan that's made at the very moment of registration, and gets the grace. So ordinary drift isn't covered, though the service accepts it.
 - No assignment is wrong, and no parcel beats a travel time between two scans.
-- If a parcel is scanned after its last dated delivery, an uploaded scan shows that beyond doubt. That scan isn't held, and has just one possible time, which is later than any time that a delivery could count as.
+- If a parcel is scanned after its last dated delivery, an uploaded scan shows that beyond doubt. Each of that scan's possible times is later than any time that a delivery could count as, leaving out held ones. If it has several, they're all before any later label, even with the grace. A return that's only shown after the label expired breaks the first assumption, so that's only tested.
 - The scan wasn't made before its `not_before`, or within five minutes after that if it needs the grace. True check-ins ensure this, and it's proved that they then break no other assumption.
 
-The scans that have a possible time in a label's dates or grace are matched as if the number had no other label and no other scan (src/independence.stet). This assumes that none of them also has a time in another label's dates or grace, and leaves out any that's assigned to another shipment.
+The scans that have a possible time in a label's dates or grace, or only have times between its expiry and any later label's grace, are matched as if the number had no other label and no other scan (src/independence.stet). This assumes that none of them also has a time in another label's dates or grace, or after a later label, and leaves out any that's assigned to another shipment.
 
 **Where all the proofs stop.** They cover the rules, given a number's labels, scans, clock periods and travel times. They don't show that the server gives the rules the right rows, saves their answers or puts them in a reply. Nor do they show that an upload, a correction or a withdrawal picks the right numbers, or that a change is saved before it's matched. Those are only tested.
 
@@ -166,7 +168,9 @@ The scans that have a possible time in a label's dates or grace are matched as i
 - Loading and saving, and finding the numbers that a correction affects. Drawn stories of labels, scans, deliveries, check-ins, withdrawals, corrections and rulings are told to two servers in different orders and with different origins, and checked against plain lists after each step (src/stories.tests).
 - Which check-in gives a scan its `not_before`, and the hour between them. That a check-in leaves saved scans alone, and that a withdrawal leaves things as if its check-ins had never been made (those stories, and src/check_ins.tests).
 - That the upgrade finds the stored scans that get the grace, and that the routes show them as described (src/grace.tests).
-- Which scans are repeats, and that a bad entry doesn't affect the others. Drawn uploads are checked against a plain list (src/uploads.tests).
+- That the upgrade finds the stored returns and scans in doubt, and knows which stored scans came before a reuse (src/returns.tests and src/doubts.tests).
+- Which scans are repeats, which are kept again after a reuse, and that a bad entry doesn't affect the others. Drawn uploads are checked against a plain list (src/uploads.tests).
+- That a busy account can't stop its token being replaced (src/tokens.tests and test/busy_supervisor.py).
 - That matches stay up to date, a withdrawal happens whole or not at all, and a repeated scan is kept once, through races and crashes.
 - Who may see what. A shipper and a recipient try every route, and get the same replies and refusals whether or not their number has an earlier or a later use (src/privacy.tests). NOTES.md says what they can still infer.
 

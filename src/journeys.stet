@@ -181,7 +181,7 @@ pub fn trace(label: Label, labels: [Label], scans: [Scan], network: Network) -> 
   disputed = reports.filter(seen => not reports.all(other => network.allows(seen, other)))
   prove every seen: Sighting { agreed.has(seen) == facts.is_agreed(seen) }
 
-  // It takes a sure delivery to end a lifetime, but a later one that's in doubt may be real too.
+  // It takes a sure delivery to end a lifetime, but a later one that's unsure may be real too.
   is_delivered = scans.any(scan => {
     scan.kind == :delivered
       and scan.sure_time(label, labels) is some(at)
