@@ -18,7 +18,8 @@ pub fn add_routes(edit router: http.Router<Bearer>) {
 
 data Parcel is Json, Row { number: Text, origin: Text, destination: Text, registered_at: Moment }
 
-// `happened_at` is null if the scan has no possible time, or more than one after the grace.
+// `happened_at` is null unless just one of the scan's possible times, after the grace, is from the
+// registration on, or just one fits the shipment.
 data Event is Row { kind: Kind, depot: Text, happened_at: Moment? }
 Event is Json { writes_null = true }
 

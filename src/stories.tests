@@ -1,7 +1,6 @@
-// Rules 5, 10 and 11. A story is a set of labels, scans, check-ins, corrections and rulings. One
+// Rules 5, 7 and 8. A story is a set of labels, scans, check-ins, corrections and rulings. One
 // server is told it promptly, and another late, out of order, and with repeats and with mistakes
-// that are put right.
-// Each server's labels have origins of their own, which mustn't matter either.
+// that are put right. Each server's labels have origins of their own, which mustn't matter either.
 import json { Json }
 import keys
 import random { Rng }

@@ -174,7 +174,7 @@ spec fn Truth.is_no_earlier_than(self, not_before: Moment?) -> Bool {
   @at - earliest >= if needs_grace { 5m } else { 0s }
 }
 
-// Rule 9: true check-ins add no assumption. If those above hold with no check-ins, they still do
+// Rule 8: true check-ins add no assumption. If those above hold with no check-ins, they still do
 // once each scan has an earliest time that's no later than it was really made.
 pub proof fn true_check_ins_are_safe(plain: Reality, bounded: Reality) {
   require plain.is_as_told()
