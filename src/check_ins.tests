@@ -1,9 +1,10 @@
 // Check-ins, through the whole server.
 import keys
 import server/scenarios { anonymous, day }
+import ./hours { day_50, hour, is_about }
 import ./scenes {
-  Sent, Site, Triangle, add_scanner, admin, assign, events, free_at, hour, is_about, places,
-  recipient_of, register, set_clock, triangle, with_server,
+  Sent, Site, Triangle, add_scanner, admin, assign, events, free_at, places, recipient_of, register,
+  set_clock, triangle, with_server,
 }
 
 with scenarios, Keys, keys.KeyChecks = scenes.fake_keys()
@@ -110,8 +111,6 @@ test "a check-in that's sent again under its idempotency key keeps its first tim
 }
 
 // ## Matching
-
-const day_50 = 24 * 50
 
 data Listed is Json { not_before: Moment?, possible_times: List<Moment>, candidate_ids: List<Int> }
 

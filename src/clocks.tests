@@ -1,4 +1,4 @@
-import ./samples { hour }
+import ./hours { hour }
 
 const slow = Period { from: hour(10), until: hour(18), ahead_by: -3h }
 const fast = Period { from: hour(10), until: hour(18), ahead_by: 3h }

@@ -6,10 +6,11 @@ import server/db { Schema }
 import server/scenarios
 import server/test_db
 import ./database
+import ./hours { hour, is_about }
 import ./main
 import ./scenes {
-  Sent, Site, Triangle, admin, assign, candidates, events, first_trip, free_at, hour, is_about,
-  places, recipient_of, register, set_clock, triangle, with_server,
+  Sent, Site, Triangle, admin, assign, candidates, events, first_trip, free_at, places,
+  recipient_of, register, set_clock, triangle, with_server,
 }
 
 with scenarios, Keys, keys.KeyChecks = scenes.fake_keys()

@@ -6,10 +6,11 @@ import server/db { Schema }
 import server/scenarios { TestClient, day }
 import server/test_db
 import ./database
+import ./hours { hour }
 import ./main
 import ./journeys { Kind }
 import ./scenes {
-  Site, Triangle, add_account, admin, hour, places, register, set_clock, triangle, with_server,
+  Site, Triangle, add_account, admin, places, register, set_clock, triangle, with_server,
 }
 
 with scenarios, Keys, keys.KeyChecks = scenes.fake_keys()

@@ -7,11 +7,12 @@ import server/access_test { Customer }
 import server/db { Schema }
 import server/scenarios { TestClient, anonymous, day, kill, start }
 import server/test_db
+import ./hours { day_50, hour }
 import ./journeys { Kind }
 import ./ledger
 import ./scenes {
-  Sent, Site, Triangle, add_account, add_depot, add_scanner, add_site, admin, assign, events, hour,
-  pass, places, recipient_of, register, set_clock, set_travel_time, triangle, with_server,
+  Sent, Site, Triangle, add_account, add_depot, add_scanner, add_site, admin, assign, events, pass,
+  places, recipient_of, register, set_clock, set_travel_time, triangle, with_server,
 }
 
 with scenarios, Keys, KeyChecks = scenes.fake_keys()
@@ -152,9 +153,6 @@ test "when two shippers register a number at once, only one gets it" {
 
 // ## Scans
 
-// The hour at which `reuse_number` registers the second label, give or take one.
-const reused = 24 * 50
-
 data World { leeds: Site, paris: Site, acme: TestClient, bolt: TestClient }
 
 // Acme's A1 is shipment 1, and is delivered in Leeds at hour 4. Bolt's is shipment 2, and is
@@ -175,7 +173,7 @@ test "a late scan goes to the earlier shipment, and one that fits both or neithe
   with_server(() => {
     leeds = reuse_number().leeds
     leeds.scan("late", hour(2))
-    leeds.scan("new", hour(reused + 20))
+    leeds.scan("new", hour(day_50 + 20))
     leeds.scan("undated", none)
     leeds.scan("after the delivery", hour(100))
     leeds.scan("between", hour(24 * 40))
@@ -350,12 +348,12 @@ test "a recipient sees their own shipment's scans, and nothing of an earlier or 
     World { leeds, paris, acme, bolt } = reuse_number()
     (ann, bo) = (recipient_of(acme, 1), recipient_of(bolt, 2))
     expect bo.get("/parcel").text_at("status") == "registered"
-    paris.scan("new", hour(reused + 1), "departed")
+    paris.scan("new", hour(day_50 + 1), "departed")
     leeds.scan("late", hour(2))
     leeds.scan("ambiguous", none)
 
     expect events(ann.get("/parcel")) == ["arrived in Leeds at 2", "delivered in Leeds at 4"]
-    expect events(bo.get("/parcel")) == ["departed in Paris at {reused + 1}"]
+    expect events(bo.get("/parcel")) == ["departed in Paris at {day_50 + 1}"]
     expect ann.get("/parcel").text_at("status") == "delivered"
     expect bo.get("/parcel").text_at("status") == "in_transit"
     expect bo.get("/parcel").text_at("origin") == "Paris"
@@ -519,14 +517,14 @@ test "the origin doesn't settle which of two conflicting scans is right" {
 test "a period corrects scans from before and after it's recorded, until it's removed" {
   with_server(() => {
     World { paris, leeds, bolt, .. } = reuse_number()
-    paris.scan("before", hour(reused + 2) - day * 20)
-    leeds.scan("another scanner's", hour(reused + 9) - day * 20)
+    paris.scan("before", hour(day_50 + 2) - day * 20)
+    leeds.scan("another scanner's", hour(day_50 + 9) - day * 20)
     expect places() == ["1", "no_fit", "no_fit"]
 
-    id = paris.add_period(hour(reused), hour(reused + 10), day * -20).int_at("id")
-    paris.scan("after", hour(reused + 3) - day * 20, "departed")
+    id = paris.add_period(hour(day_50), hour(day_50 + 10), day * -20).int_at("id")
+    paris.scan("after", hour(day_50 + 3) - day * 20, "departed")
     expect events(bolt.get("/shipments/2"))
-      == ["arrived in Paris at {reused + 2}", "departed in Paris at {reused + 3}"]
+      == ["arrived in Paris at {day_50 + 2}", "departed in Paris at {day_50 + 3}"]
     expect admin().get("/scanners/{paris.scanner_id}/clock-periods").int_at("items.0.id") == id
 
     expect admin().delete("/clock-periods/{id}").status() == 204
@@ -542,35 +540,35 @@ test "a period takes a scan off the earlier shipment, and travel gives it to the
     expect places() == ["1", "1"]
 
     // The clock showed that time twice, once in each shipment's life.
-    _ = paris.add_period(hour(reused), hour(reused + 10), -1h * reused)
+    _ = paris.add_period(hour(day_50), hour(day_50 + 10), -1h * day_50)
     expect places() == ["1", "ambiguous"]
     expect events(acme.get("/shipments/1")) == ["delivered in Leeds at 4"]
 
     _ = set_travel_time(leeds.depot_id, paris.depot_id, 6h)
-    expect events(bolt.get("/shipments/2")) == ["arrived in Paris at {reused + 2}"]
+    expect events(bolt.get("/shipments/2")) == ["arrived in Paris at {day_50 + 2}"]
   })
 }
 
 test "a correction changes the time in a history, even if the scan stays where it is" {
   with_server(() => {
     World { paris, leeds, bolt, .. } = reuse_number()
-    paris.scan("first", hour(reused))
-    leeds.scan("twice shown", hour(reused + 1))
-    _ = leeds.add_period(hour(reused + 5), hour(reused + 10), -6h)
-    first = "arrived in Paris at {reused}"
+    paris.scan("first", hour(day_50))
+    leeds.scan("twice shown", hour(day_50 + 1))
+    _ = leeds.add_period(hour(day_50 + 5), hour(day_50 + 10), -6h)
+    first = "arrived in Paris at {day_50}"
     expect events(bolt.get("/shipments/2")) == [first, "arrived in Leeds at an unknown hour"]
 
     // This changes nothing about the scan but which of its times is shown.
     _ = set_travel_time(leeds.depot_id, paris.depot_id, 6h)
-    expect events(bolt.get("/shipments/2")) == [first, "arrived in Leeds at {reused + 7}"]
+    expect events(bolt.get("/shipments/2")) == [first, "arrived in Leeds at {day_50 + 7}"]
   })
 }
 
 test "a reading that the clock can't have shown becomes undated" {
   with_server(() => {
     paris = reuse_number().paris
-    paris.scan("skipped", hour(reused + 1))
-    _ = paris.add_period(hour(reused), hour(reused + 10), day * 20)
+    paris.scan("skipped", hour(day_50 + 1))
+    _ = paris.add_period(hour(day_50), hour(day_50 + 10), day * 20)
     expect places() == ["1", "ambiguous"]
   })
 }
@@ -637,8 +635,8 @@ test "holding one of two conflicting scans releases the other" {
   with_server(() => {
     World { leeds, paris, .. } = reuse_number()
     _ = set_travel_time(leeds.depot_id, paris.depot_id, 6h)
-    leeds.scan("here", hour(reused + 20))
-    paris.scan("there", hour(reused + 21))
+    leeds.scan("here", hour(day_50 + 20))
+    paris.scan("there", hour(day_50 + 21))
     expect places() == ["1", "conflicting", "conflicting"]
     expect admin().post("/scans/3/hold", "").status() == 204
     expect places() == ["1", "2", "held"]
@@ -932,11 +930,11 @@ fn World.site(self, place: Place) -> Site {
 fn World.act(self, key: Str, action: Action) {
   match action {
     :dated(number, place, slot, kind, is_second_use) => @site(place)
-      .scan(key, hour(slot + if is_second_use { reused } else { 0 }), kind.name, number.code)
+      .scan(key, hour(slot + if is_second_use { day_50 } else { 0 }), kind.name, number.code)
     :undated(number, place, kind) => @site(place).scan(key, none, kind.name, number.code)
     :period(place, slot, is_far_behind) => {
-      ahead_by = if is_far_behind { -1h * reused } else { 2h }
-      reply = @site(place).add_period(hour(reused + slot), hour(reused + slot + 3), ahead_by)
+      ahead_by = if is_far_behind { -1h * day_50 } else { 2h }
+      reply = @site(place).add_period(hour(day_50 + slot), hour(day_50 + slot + 3), ahead_by)
       expect reply.status() == 201 or reply.text_at("code") == "periods_overlap"
     }
     :remove_period(id) => expect admin().delete("/clock-periods/{id}").status() is 204 | 404
@@ -953,7 +951,7 @@ fn World.act(self, key: Str, action: Action) {
       site = @site(place)
       expect site.client.post("/scanners/{site.scanner_id}/check-ins", `{}`).status() == 201
     }
-    :withdraw(place) => expect @site(place).withdraw(hour(0), hour(2 * reused)).status() == 200
+    :withdraw(place) => expect @site(place).withdraw(hour(0), hour(2 * day_50)).status() == 200
   }
 }
 
@@ -1066,16 +1064,16 @@ test "a correction doesn't miss a scan that's being uploaded" {
   set_time_limit(5m)
   with_server(() => {
     paris = reuse_number().paris
-    sent = Sent { key: "slow", scanned_at: hour(reused + 2) - day * 20 }
+    sent = Sent { key: "slow", scanned_at: hour(day_50 + 2) - day * 20 }
     _ = simulate(only: [:slow], () => tasks.map_index(2, i => if i == 0 {
       paris.upload([sent])
     } else {
-      paris.add_period(hour(reused), hour(reused + 10), day * -20)
+      paris.add_period(hour(day_50), hour(day_50 + 10), day * -20)
     }))
 
     // Either may have been held up past its time limit, and a repeat of either changes nothing.
     _ = paris.upload([sent])
-    _ = paris.add_period(hour(reused), hour(reused + 10), day * -20)
+    _ = paris.add_period(hour(day_50), hour(day_50 + 10), day * -20)
     expect places() == ["1", "2"]
   })
 }
@@ -1084,18 +1082,18 @@ test "a withdrawal doesn't miss a scan that's being uploaded, or lose another de
   set_time_limit(5m)
   with_server(() => {
     World { leeds, paris, .. } = reuse_number()
-    _ = paris.check_in(hour(reused + 48))
-    paris.scan("waiting", hour(reused + 2))
-    (uploader, sent) = (each(leeds, paris), Sent { key: "late", scanned_at: hour(reused + 3) })
+    _ = paris.check_in(hour(day_50 + 48))
+    paris.scan("waiting", hour(day_50 + 2))
+    (uploader, sent) = (each(leeds, paris), Sent { key: "late", scanned_at: hour(day_50 + 3) })
     replies = simulate(only: [:slow], () => tasks.map_index(2, i => if i == 0 {
       uploader.upload([sent])
     } else {
-      paris.withdraw(hour(reused), hour(reused + 50))
+      paris.withdraw(hour(day_50), hour(day_50 + 50))
     }))
 
     // Either may have been held up past its time limit.
     _ = uploader.upload([sent])
-    if replies[1].end is not :status(200) { _ = paris.withdraw(hour(reused), hour(reused + 50)) }
+    if replies[1].end is not :status(200) { _ = paris.withdraw(hour(day_50), hour(day_50 + 50)) }
     expect places() == ["1", "2", "2"]
     expect_up_to_date()
   })
@@ -1121,7 +1119,7 @@ test "uploads that race from two depots are each kept once, and see each other" 
     World { leeds, paris, .. } = reuse_number()
     _ = set_travel_time(leeds.depot_id, paris.depot_id, 6h)
     sites = [leeds, paris, leeds, paris]
-    sent = Sent { key: "k", scanned_at: hour(reused + 20) }
+    sent = Sent { key: "k", scanned_at: hour(day_50 + 20) }
     results = tasks.map_index(4, i => sites[i].upload([sent]).text_at("results.0"))
     expect results.sorted() == ["repeat", "repeat", "saved", "saved"]
     expect places() == ["1", "conflicting", "conflicting"]

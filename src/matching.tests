@@ -1,69 +1,70 @@
 import random
+import ./hours { hour }
 import ./journeys { Kind, Ruling }
 import ./clocks { Period }
-import ./samples { first, hour, leeds, network, paris, scan_at, second, york }
+import ./samples { first, leeds, network, paris, scan_in, second, york }
 
 fn matches(scans: [Scan]) -> List<Match> { match_all([first, second], scans, network) }
 fn outcomes(scans: [Scan]) -> List<Outcome> { matches(scans).map(found => found.outcome) }
 
 test "a late scan goes to the shipment that was alive at its time" {
-  expect outcomes([scan_at(york, [5]), scan_at(york, [250])]) == [:shipment(1), :shipment(2)]
-  expect outcomes([scan_at(leeds, [each(0, 100)])]) == [:shipment(1)]
-  expect outcomes([scan_at(leeds, [each(-1, 101, 199, 301)])]) == [:review(:no_fit)]
+  expect outcomes([scan_in(york, [5]), scan_in(york, [250])]) == [:shipment(1), :shipment(2)]
+  expect outcomes([scan_in(leeds, [each(0, 100)])]) == [:shipment(1)]
+  expect outcomes([scan_in(leeds, [each(-1, 101, 199, 301)])]) == [:review(:no_fit)]
 }
 
 test "a scan after the delivery waits in review" {
-  delivery = scan_at(york, [5], :delivered)
-  expect outcomes([delivery, each(scan_at(york, [6]), scan_at(york, [6, 7]))])
+  delivery = scan_in(york, [5], :delivered)
+  expect outcomes([delivery, each(scan_in(york, [6]), scan_in(york, [6, 7]))])
     == [:shipment(1), :review(:conflicting)]
-  expect outcomes([delivery, scan_at(york, [-1, 6, 7])]) == [:shipment(1), :review(:no_fit)]
+  expect outcomes([delivery, scan_in(york, [-1, 6, 7])]) == [:shipment(1), :review(:no_fit)]
 }
 
 test "a parcel's return can put a scan in review, but never gives it one" {
-  known = [scan_at(york, [5], :delivered), scan_at(leeds, [20])]
-  before_reuse = Scan { ..scan_at(paris, []), received_at: hour(199) }
-  expect outcomes(known + [each(scan_at(paris, []), scan_at(paris, [30, 230]))])[2]
+  known = [scan_in(york, [5], :delivered), scan_in(leeds, [20])]
+  before_reuse = Scan { ..scan_in(paris, []), received_at: hour(199) }
+  expect outcomes(known + [each(scan_in(paris, []), scan_in(paris, [30, 230]))])[2]
     == :review(:ambiguous)
-  expect outcomes(known + [each(before_reuse, scan_at(paris, [30, 31]))])[2]
+  expect outcomes(known + [each(before_reuse, scan_in(paris, [30, 31]))])[2]
     == :review(:conflicting)
-  expect outcomes(known + [scan_at(york, [2])])[2] == :shipment(1)
+  expect outcomes(known + [scan_in(york, [2])])[2] == :shipment(1)
 }
 
 test "a scan that fits both shipments goes to review, with both as candidates" {
-  scan = each(scan_at(york, []), scan_at(york, [5, 250]))
+  scan = each(scan_in(york, []), scan_in(york, [5, 250]))
   expect matches([scan])
     == [Match { outcome: :review(:ambiguous), candidate_ids: [1, 2], happened_at: none }]
 }
 
 test "travel settles an undated scan, since the first parcel had no time to visit Paris" {
-  known = [scan_at(paris, []), scan_at(leeds, [0])]
-  expect outcomes(known + [scan_at(york, [12], :delivered)])[0] == :shipment(2)
-  expect outcomes(known + [scan_at(york, [13], :delivered)])[0] == :review(:ambiguous)
+  known = [scan_in(paris, []), scan_in(leeds, [0])]
+  expect outcomes(known + [scan_in(york, [12], :delivered)])[0] == :shipment(2)
+  expect outcomes(known + [scan_in(york, [13], :delivered)])[0] == :review(:ambiguous)
 }
 
 test "a doubt about a second delivery doesn't hand a scan to the later shipment" {
-  (undated, delivery) = (scan_at(paris, []), scan_at(york, [5], :delivered))
-  again = scan_at(york, [20], :delivered)
+  (undated, delivery) = (scan_in(paris, []), scan_in(york, [5], :delivered))
+  again = scan_in(york, [20], :delivered)
   expect outcomes([undated, delivery, again])[0] == :review(:ambiguous)
-  expect outcomes([undated, delivery, again, scan_at(paris, [19])])
+  expect outcomes([undated, delivery, again, scan_in(paris, [19])])
     == [:review(:ambiguous), :shipment(1), :review(:conflicting), :review(:conflicting)]
-  expect outcomes([undated, delivery, scan_at(york, [20, 21], :delivered)])
+  expect outcomes([undated, delivery, scan_in(york, [20, 21], :delivered)])
     == [:review(:ambiguous), :shipment(1), :shipment(1)]
 }
 
 test "a delivery that either shipment would take, at one of its two times, goes to review" {
-  delivery = scan_at(york, [5], :delivered)
-  expect outcomes([delivery, scan_at(york, [20], :delivered)])[1] == :shipment(1)
-  expect outcomes([delivery, scan_at(york, [220], :delivered)])[1] == :shipment(2)
-  expect outcomes([delivery, scan_at(york, [20, 220], :delivered)])[1] == :review(:ambiguous)
+  delivery = scan_in(york, [5], :delivered)
+  expect outcomes([delivery, scan_in(york, [20], :delivered)])[1] == :shipment(1)
+  expect outcomes([delivery, scan_in(york, [220], :delivered)])[1] == :shipment(2)
+  expect outcomes([delivery, scan_in(york, [20, 220], :delivered)])[1] == :review(:ambiguous)
 }
 
 test "an undated scan isn't a candidate for a label that was registered after its upload" {
-  expect outcomes([Scan { ..scan_at(paris, []), received_at: hour(199) }]) == [:shipment(1)]
+  expect outcomes([Scan { ..scan_in(paris, []), received_at: hour(199) }]) == [:shipment(1)]
 }
 
 test "scans that contradict each other wait until a supervisor holds one" {
-  (in_york, in_paris) = (scan_at(york, [9]), scan_at(paris, [10]))
+  (in_york, in_paris) = (scan_in(york, [9]), scan_in(paris, [10]))
   expect outcomes([in_york, in_paris]) == [:review(:conflicting), :review(:conflicting)]
   expect outcomes([in_york, Scan { ..in_paris, ruling: :held }]) == [:shipment(1), :review(:held)]
   expect outcomes([Scan { ..in_york, ruling: :assigned(1) }, in_paris])
@@ -71,18 +72,18 @@ test "scans that contradict each other wait until a supervisor holds one" {
 }
 
 test "a time is shown only if it's the one possible on that shipment" {
-  expect matches([scan_at(york, [9, 150])])[0].happened_at == hour(9)
-  expect matches([scan_at(york, [9, 12])])[0]
+  expect matches([scan_in(york, [9, 150])])[0].happened_at == hour(9)
+  expect matches([scan_in(york, [9, 12])])[0]
     == Match { outcome: :shipment(1), candidate_ids: [1], happened_at: none }
-  expect matches([Scan { ..scan_at(york, [120]), ruling: :assigned(1) }])[0].happened_at
+  expect matches([Scan { ..scan_in(york, [120]), ruling: :assigned(1) }])[0].happened_at
     == hour(120)
-  expect matches([Scan { ..scan_at(york, [9]), ruling: :assigned(2) }])[0].happened_at is none
+  expect matches([Scan { ..scan_in(york, [9]), ruling: :assigned(2) }])[0].happened_at is none
 }
 
 // ## Check-ins
 
 test "an undated scan may be from its earliest time to its upload, both included" {
-  undated = scan_at(york, [])
+  undated = scan_in(york, [])
   expect outcomes([undated.since(hour(100))]) == [:review(:ambiguous)]
   expect outcomes([undated.since(hour(100) + 1us)]) == [:shipment(2)]
   expect outcomes([undated.since(hour(300) + 1us)]) == [:review(:no_fit)]
@@ -91,18 +92,18 @@ test "an undated scan may be from its earliest time to its upload, both included
 }
 
 test "an undated scan that can only be from after a return is conflicting" {
-  known = [scan_at(york, [5], :delivered), scan_at(leeds, [20])]
-  undated = Scan { ..scan_at(york, []), received_at: hour(50) }
+  known = [scan_in(york, [5], :delivered), scan_in(leeds, [20])]
+  undated = Scan { ..scan_in(york, []), received_at: hour(50) }
   expect outcomes(known + [undated.since(hour(5))])[2] == :shipment(1)
   expect outcomes(known + [undated.since(hour(6))])[2] == :review(:conflicting)
 }
 
 test "a dated scan loses its earlier times, and the one that's left is evidence" {
-  twice = scan_at(york, [5, 250])
+  twice = scan_in(york, [5, 250])
   expect outcomes([twice.since(hour(5))]) == [:review(:ambiguous)]
   expect matches([twice.since(hour(5) + 1us)])
     == [Match { outcome: :shipment(2), candidate_ids: [2], happened_at: hour(250) }]
-  expect outcomes([twice.since(hour(6)), scan_at(paris, [251])])[1] == :review(:conflicting)
+  expect outcomes([twice.since(hour(6)), scan_in(paris, [251])])[1] == :review(:conflicting)
 }
 
 test "a scan that loses all of its times fits nothing and is no evidence, whatever its ruling" {
@@ -111,15 +112,15 @@ test "a scan that loses all of its times fits nothing and is no evidence, whatev
     (some(Ruling.held), Outcome.review(:held)),
     (some(Ruling.assigned(1)), Outcome.shipment(1)),
   )
-  early = Scan { ..scan_at(york, [9], :delivered), ruling }.since(hour(20))
+  early = Scan { ..scan_in(york, [9], :delivered), ruling }.since(hour(20))
   expect matches([early]) == [Match { outcome, candidate_ids: [], happened_at: none }]
-  expect outcomes([early, scan_at(paris, [10])])[1] == :shipment(1)
+  expect outcomes([early, scan_in(paris, [10])])[1] == :shipment(1)
 }
 
 // ## Grace
 
 fn scan_before(label: Label, leads: [Duration], kind: Kind = :arrived) -> Scan {
-  Scan { ..scan_at(leeds, [], kind), times: leads.map(lead => label.registered_at - lead) }
+  Scan { ..scan_in(leeds, [], kind), times: leads.map(lead => label.registered_at - lead) }
 }
 
 fn shown_at_registration(label: Label) -> Match {
@@ -143,26 +144,26 @@ test "a scan that was uploaded before the label has no grace, even if it's assig
   early = Scan { ..at_once, received_at: first.registered_at - 1us }
   expect matches([at_once, early]) == [shown_at_registration(first), unmatched]
   expect matches([Scan { ..early, ruling: :assigned(1) }])[0].happened_at is none
-  expect outcomes([early, scan_at(paris, [1])])[1] == :shipment(1)
+  expect outcomes([early, scan_in(paris, [1])])[1] == :shipment(1)
 }
 
 test "times that count as the same registration are one time, and so are evidence" {
   twice = scan_before(first, [2m, each(1m, 0s, 6m)])
   expect matches([twice]) == [shown_at_registration(first)]
-  expect outcomes([twice, scan_at(paris, [1])]) == [:review(:conflicting), :review(:conflicting)]
+  expect outcomes([twice, scan_in(paris, [1])]) == [:review(:conflicting), :review(:conflicting)]
 }
 
 test "a time in the grace is a doubt beside a later one, or one on another label" {
   expect matches([scan_before(first, [1m, -1h])])
     == [Match { outcome: :shipment(1), candidate_ids: [1], happened_at: none }]
-  expect matches([scan_before(first, [1m, -10h]), scan_at(paris, [10])])[0]
+  expect matches([scan_before(first, [1m, -10h]), scan_in(paris, [10])])[0]
     == shown_at_registration(first)
   expect outcomes([scan_before(second, [1m, 150h])]) == [:review(:ambiguous)]
 }
 
 test "a delivery in the grace ends the lifetime at the registration" {
   known = [scan_before(first, [1m], :delivered), scan_before(first, [each(2m, 30s)])]
-  expect outcomes(known + [scan_at(york, [])]) == [:shipment(1), :shipment(1), :shipment(2)]
+  expect outcomes(known + [scan_in(york, [])]) == [:shipment(1), :shipment(1), :shipment(2)]
 }
 
 test "a time that a check-in rules out gets no grace" {
@@ -186,19 +187,19 @@ test "a scan in one label's dates and the next one's grace is neither guessed no
 
   // The other scan puts one of the parcels too far away.
   for (n, ids) in [(99, [2, 1]), (101, [1, 2])] {
-    settled = match_all([first, next], [either, scan_at(paris, [n])], network)
+    settled = match_all([first, next], [either, scan_in(paris, [n])], network)
     expect settled.map(each => each.outcome) == [:shipment(ids[0]), :shipment(ids[1])]
   }
 }
 
 test "a parcel that may have come back doesn't lose its scans to the next label's grace" {
-  (delivery, back) = (scan_at(york, [5], :delivered), scan_before(next, [2m]))
-  found = match_all([first, next], [delivery, back, scan_at(paris, [])], network)
+  (delivery, back) = (scan_in(york, [5], :delivered), scan_before(next, [2m]))
+  found = match_all([first, next], [delivery, back, scan_in(paris, [])], network)
   expect found.map(each => each.outcome) == [:shipment(1), :review(:ambiguous), :review(:ambiguous)]
 
   // These can't be the first parcel's, and so don't show that it came back.
   other = each(Scan { ..back, ruling: :assigned(2) }, scan_before(next, [30s]))
-  expect match_all([first, next], [delivery, other, scan_at(paris, [])], network)[1..]
+  expect match_all([first, next], [delivery, other, scan_in(paris, [])], network)[1..]
     .all(each => each.outcome == :shipment(2))
 }
 
@@ -213,7 +214,7 @@ test "a scan that's assigned to the earlier shipment doesn't show when the next 
 
 test "an undated scan is in doubt once its label has both expired and been its quiet period old" {
   (quiet_period, from) = each((150h, hour(150)), (20h, hour(100)))
-  undated = scan_at(york, [])
+  undated = scan_in(york, [])
   found = match_all(
     [Label { ..first, quiet_period }],
     [Scan { ..undated, received_at: from - 1us }, Scan { ..undated, received_at: from }],
@@ -228,17 +229,17 @@ test "an undated scan is in doubt once its label has both expired and been its q
 test "doubt goes by the latest label at the upload, and by that label's own terms" {
   labels = [Label { ..first, quiet_period: 150h }, second]
   for (n, expected) in [(199, true), (200, false), (449, false), (450, true)] {
-    expect Scan { ..scan_at(york, []), received_at: hour(n) }.is_in_doubt(labels) == expected
+    expect Scan { ..scan_in(york, []), received_at: hour(n) }.is_in_doubt(labels) == expected
   }
 }
 
 test "a scan in doubt is otherwise an ordinary undated scan" {
-  late = Scan { ..scan_at(york, []), received_at: hour(450) }
+  late = Scan { ..scan_in(york, []), received_at: hour(450) }
   expect outcomes([late, late.since(hour(101)), late.since(hour(301))])
     == [:review(:ambiguous), :review(:unconfirmed), :review(:no_fit)]
   expect outcomes([Scan { ..late, ruling: :assigned(1) }, Scan { ..late, ruling: :held }])
     == [:shipment(1), :review(:held)]
-  returned = [scan_at(york, [205], :delivered), scan_at(york, [220])]
+  returned = [scan_in(york, [205], :delivered), scan_in(york, [220])]
   expect outcomes(returned + [late.since(hour(210))])[2] == :review(:conflicting)
 }
 
@@ -401,7 +402,7 @@ data Stray { depot_id: Depot, hours: List<Pause>, is_second: Bool, kind: Kind, i
 
 test "the order of the scans makes no difference" (strays: List<Stray>, seed: u64) {
   scans = strays.map(stray => Scan {
-    ..scan_at(stray.depot_id, stray.hours.map(n => 2 * n + if stray.is_second { 200 } else { 0 })),
+    ..scan_in(stray.depot_id, stray.hours.map(n => 2 * n + if stray.is_second { 200 } else { 0 })),
     kind: stray.kind,
     ruling: if stray.is_held { :held } else { none },
   })

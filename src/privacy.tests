@@ -3,9 +3,10 @@
 import keys
 import server/scenarios { Reply, TestClient, anonymous, day }
 import server/two_worlds
+import ./hours { hour }
 import ./scenes {
-  Sent, Site, add_account, add_site, events, hour, recipient_of, register, set_clock,
-  set_travel_time, with_server,
+  Sent, Site, add_account, add_site, events, recipient_of, register, set_clock, set_travel_time,
+  with_server,
 }
 
 with scenarios, Keys, keys.KeyChecks = scenes.fake_keys()

@@ -6,10 +6,11 @@ import server/db { Schema }
 import server/scenarios
 import server/test_db
 import ./database
+import ./hours { hour, is_about }
 import ./main
 import ./scenes {
-  Triangle, assign, candidates, events, first_trip, free_at, hold, hour, is_about, places,
-  recipient_of, set_clock, with_server,
+  Triangle, assign, candidates, events, first_trip, free_at, hold, places, recipient_of, set_clock,
+  with_server,
 }
 
 with scenarios, Keys, keys.KeyChecks = scenes.fake_keys()

@@ -1,8 +1,8 @@
-import ./samples { hour }
+import ./hours { hour }
 
 const lost = LastUse {
-  registered_at: Moment.epoch(),
-  expires_at: Moment.epoch() + 100h,
+  registered_at: hour(0),
+  expires_at: hour(100),
   quiet_period: 50h,
   is_delivered: false,
   uploads: [],

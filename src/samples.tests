@@ -1,8 +1,7 @@
 // A small carrier, and a number that it has used twice, for the tests of the rules.
+import ./hours { hour }
 import ./journeys { Kind, Label, Scan }
 import ./travel { Network, Sighting }
-
-pub fn hour(n: Int) -> Moment { Moment.epoch() + 1h * n }
 
 pub const leeds = 1
 pub const york = 2
@@ -25,6 +24,6 @@ pub fn seen(depot_id: Int, n: Int) -> Sighting { Sighting { depot_id, at: hour(n
 
 // A scan that was uploaded after both labels had expired, and before the second was its quiet
 // period old.
-pub fn scan_at(depot_id: Int, hours: [Int], kind: Kind = :arrived) -> Scan {
+pub fn scan_in(depot_id: Int, hours: [Int], kind: Kind = :arrived) -> Scan {
   Scan { depot_id, kind, times: hours.map(n => hour(n)), received_at: hour(400) }
 }

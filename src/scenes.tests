@@ -6,6 +6,7 @@ import server/db { Schema }
 import server/scenarios { Reply, TestClient, as_user, checkpoint, kill, move_clock, start, wait }
 import server/test_db
 import ./database
+import ./hours { hour }
 import ./main
 
 pub const admin_token: Str = "the admin's token for tests"
@@ -35,11 +36,6 @@ pub fn add_account(name: Str, role: Str, depot_id: Int? = none) -> TestClient {
 
 pub fn add_scanner(depot_id: Int, name: Str = "dock") -> Reply {
   admin().post("/scanners", json.object().put("depot_id", depot_id).put("name", name).finish())
-}
-
-// Hours since 10:00 on the scene's first day, which begins just after 09:00.
-pub fn hour(n: Int) -> Moment {
-  (time.parse("2027-03-01T10:00:00Z") else panic("it's a time")) + 1h * n
 }
 
 // Time passes quickest while the server is off.
@@ -173,9 +169,6 @@ pub fn candidates(index: Int) -> List<Int> {
 pub fn free_at() -> Moment {
   json.decode<Moment>(admin().get("/unsafe-numbers?number=A1").json_at("items.0.free_at"))
 }
-
-// A request takes a moment, so the server's times are a little after the test's.
-pub fn is_about(at: Moment, n: Int) -> Bool { hour(n) <= at < hour(n) + 1s }
 
 pub fn recipient_of(shipper: TestClient, shipment_id: Int) -> TestClient {
   reply = shipper.post("/shipments/{shipment_id}/recipient-token", "")

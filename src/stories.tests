@@ -6,10 +6,11 @@ import keys
 import random { Rng }
 import server/scenarios { TestClient, day }
 import ./clocks { Period }
+import ./hours { hour }
 import ./journeys { Kind, Label, Ruling, Scan }
 import ./matching { Match, Reason }
 import ./scenes {
-  Sent, Site, add_account, add_site, admin, assign, events, hour, recipient_of, register, set_clock,
+  Sent, Site, add_account, add_site, admin, assign, events, recipient_of, register, set_clock,
   set_travel_time, with_server,
 }
 import ./travel { Network }

@@ -1,4 +1,5 @@
-import ./samples { hour, leeds, network, paris, seen, york }
+import ./hours { hour }
+import ./samples { leeds, network, paris, seen, york }
 
 const untimed = 4
 

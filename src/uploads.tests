@@ -3,7 +3,8 @@ import keys
 import random { Rng }
 import server/scenarios
 import server/test_db
-import ./scenes { Site, add_account, add_scanner, add_site, admin, hour, register, with_server }
+import ./hours { hour }
+import ./scenes { Site, add_account, add_scanner, add_site, admin, register, with_server }
 
 with scenarios, Keys, keys.KeyChecks = scenes.fake_keys()
 
