@@ -3,8 +3,8 @@ import keys
 import server/scenarios { anonymous, day }
 import ./hours { day_50, hour, is_about }
 import ./scenes {
-  Sent, Site, Triangle, add_scanner, admin, assign, events, free_at, places, recipient_of, register,
-  set_clock, triangle, with_server,
+  Sent, Site, Triangle, add_scanner, admin, assign, events, first_label, free_at, places,
+  recipient_of, register, reuse_at, set_clock, triangle, with_server,
 }
 
 with scenarios, Keys, keys.KeyChecks = scenes.fake_keys()
@@ -120,20 +120,6 @@ fn listed_scans(path: Str = "/numbers/A1/scans") -> List<Listed> {
 
 fn not_befores() -> List<Moment?> { listed_scans().map(scan => scan.not_before) }
 
-fn start_a1() -> Triangle {
-  world = triangle()
-  expect register(world.acme, "A1").status() == 201
-  world
-}
-
-// Hull delivers A1, and it's registered again on day 50.
-fn Triangle.reuse_a1(self, delivered_at: Moment = hour(48)) {
-  set_clock(delivered_at)
-  @hull.scan("delivery", delivered_at, "delivered")
-  set_clock(hour(day_50))
-  expect register(@acme, "A1").int_at("id") == 2
-}
-
 // York checks in at 09:00 on day 50. An hour later it and Leeds each upload an undated scan.
 fn Triangle.upload_after_check_in(self) -> Moment {
   at = @york.check_in(hour(day_50 + 9))
@@ -145,8 +131,9 @@ fn Triangle.upload_after_check_in(self) -> Moment {
 
 test "a check-in gives its scanner's undated scan to the later shipment, and not another's" {
   with_server(() => {
-    world = start_a1()
-    world.reuse_a1()
+    world = first_label()
+    world.hull.scan_at(hour(48), "delivered")
+    reuse_at(hour(day_50), world.acme)
     at = world.upload_after_check_in()
     expect is_about(at - 1h, day_50 + 8) and not_befores() == [none, at - 1h, none]
     expect admin().get("/review").json_at("items.0.not_before") == "null"
@@ -165,9 +152,10 @@ test "a check-in gives its scanner's undated scan to the later shipment, and not
 
 test "a later check-in changes nothing about a saved scan, even if that's sent again" {
   with_server(() => {
-    world = start_a1()
+    world = first_label()
     at = world.york.check_in(hour(24))
-    world.reuse_a1()
+    world.hull.scan_at(hour(48), "delivered")
+    reuse_at(hour(day_50), world.acme)
     set_clock(hour(day_50 + 10))
     world.york.scan("undated", none)
     (before, was_free_at) = (admin().get("/review").body, free_at())
@@ -187,10 +175,11 @@ test "a later check-in changes nothing about a saved scan, even if that's sent a
 
 test "an undated scan may be from its earliest time, and not from a second before" {
   with_server(() => {
-    world = start_a1()
+    world = first_label()
     at = world.york.check_in(hour(45))
     _ = world.leeds.check_in(hour(45) + 1s)
-    world.reuse_a1(delivered_at: at + 3h)
+    world.hull.scan_at(at + 3h, "delivered")
+    reuse_at(hour(day_50), world.acme)
     set_clock(hour(day_50 + 10))
     for site in [world.york, world.leeds] { site.scan("undated", none) }
     expect places() == ["1", "ambiguous", "2"]
@@ -199,8 +188,9 @@ test "an undated scan may be from its earliest time, and not from a second befor
 
 test "a scan from before a check-in waits in review, until a clock period explains it" {
   with_server(() => {
-    world = start_a1()
-    world.reuse_a1()
+    world = first_label()
+    world.hull.scan_at(hour(48), "delivered")
+    reuse_at(hour(day_50), world.acme)
     set_clock(hour(day_50 + 9))
     body = json.object().put("clock", hour(24 + 9)).finish()
     ahead_by = world.york.client.post(path_of(world.york), body).int_at("ahead_by_seconds")
@@ -224,8 +214,9 @@ test "a scan from before a check-in waits in review, until a clock period explai
 
 test "a reading that's impossible anyway is undated, and is bounded by the check-in" {
   with_server(() => {
-    world = start_a1()
-    world.reuse_a1()
+    world = first_label()
+    world.hull.scan_at(hour(48), "delivered")
+    reuse_at(hour(day_50), world.acme)
     _ = world.york.check_in(hour(day_50 + 9))
     _ = world.york.add_period(hour(0), hour(10), 20h)
     world.york.scan("skipped", hour(5))
@@ -236,9 +227,8 @@ test "a reading that's impossible anyway is undated, and is bounded by the check
 
 test "an undated scan doesn't fit a shipment that ended before its earliest time" {
   with_server(() => {
-    Triangle { hull, acme, .. } = start_a1()
-    set_clock(hour(5))
-    hull.scan("delivery", hour(5), "delivered")
+    Triangle { hull, acme, .. } = first_label()
+    hull.scan_at(hour(5), "delivered")
     _ = hull.check_in(hour(10))
     set_clock(hour(11))
     hull.scan("undated", none)
@@ -250,9 +240,10 @@ test "an undated scan doesn't fit a shipment that ended before its earliest time
 
 test "a withdrawal puts a scan back on the check-in before, with its match and its free date" {
   with_server(() => {
-    world = start_a1()
+    world = first_label()
     earlier = world.york.check_in(hour(24))
-    world.reuse_a1()
+    world.hull.scan_at(hour(48), "delivered")
+    reuse_at(hour(day_50), world.acme)
     _ = world.upload_after_check_in()
     set_clock(hour(day_50 + 11))
     expect world.york.withdraw(hour(day_50 + 9), hour(day_50 + 10)).body == `{"withdrawn":1}`
@@ -268,7 +259,7 @@ test "a withdrawal puts a scan back on the check-in before, with its match and i
 
 test "an assigned scan from before a check-in has no time, until the check-in is withdrawn" {
   with_server(() => {
-    Triangle { york, acme, .. } = start_a1()
+    Triangle { york, acme, .. } = first_label()
     earliest = york.check_in(hour(10)) - 1h
     set_clock(hour(11))
     york.scan("just in time", earliest)

@@ -6,11 +6,11 @@ import server/db { Schema }
 import server/scenarios
 import server/test_db
 import ./database
-import ./hours { hour, is_about }
+import ./hours { day_50, hour, is_about }
 import ./main
 import ./scenes {
-  Sent, Site, Triangle, admin, assign, candidates, events, first_trip, free_at, places,
-  recipient_of, register, set_clock, triangle, with_server,
+  Sent, Site, Triangle, admin, assign, candidates, events, first_label, first_trip, free_at, places,
+  recipient_of, register, reuse_at, set_clock, triangle, with_server,
 }
 
 with scenarios, Keys, keys.KeyChecks = scenes.fake_keys()
@@ -72,24 +72,20 @@ test "a scan is in doubt while its reading is impossible, and not while it's dat
 
 const delivery = Sent { key: "1", kind: "delivered", scanned_at: none }
 
-fn result_of(site: Site, sent: Sent) -> Text { site.upload([sent]).text_at("results.0") }
+fn Site.send(self, sent: Sent) -> Text { @upload([sent]).text_at("results.0") }
 
-// Leeds sends this for the first parcel on day 1. A1 is reused on day 50, and it's then day 51.
-fn send_and_reuse(sent: Sent) -> Triangle {
-  world = triangle()
-  expect register(world.acme, "A1").status() == 201
-  set_clock(hour(24))
-  expect result_of(world.leeds, sent) == "saved"
-  world.reuse_at(hour(24 * 50))
-  set_clock(hour(24 * 51))
-  world
+fn Site.send_at(self, at: Moment, sent: Sent) -> Text {
+  set_clock(at)
+  @send(sent)
 }
 
 test "an entry with no reading is kept again after a reuse, and waits for a supervisor" {
   with_server(() => {
-    Triangle { leeds, acme, .. } = send_and_reuse(delivery)
-    _ = leeds.check_in(hour(24 * 51))
-    expect [result_of(leeds, delivery), result_of(leeds, delivery)] == ["saved", "repeat"]
+    Triangle { leeds, acme, .. } = first_label()
+    expect leeds.send_at(hour(24), delivery) == "saved"
+    reuse_at(hour(day_50), acme)
+    _ = leeds.check_in(hour(day_50 + 24))
+    expect [leeds.send(delivery), leeds.send(delivery)] == ["saved", "repeat"]
     expect places() == ["1", "unconfirmed"] and candidates(1) == [2]
     expect acme.get("/shipments/2").text_at("status") == "registered"
 
@@ -101,42 +97,52 @@ test "an entry with no reading is kept again after a reuse, and waits for a supe
 
 test "with no check-in, an entry that's kept again fits both shipments" {
   with_server(() => {
-    expect result_of(send_and_reuse(delivery).leeds, delivery) == "saved"
+    Triangle { leeds, acme, .. } = first_label()
+    expect leeds.send_at(hour(24), delivery) == "saved"
+    reuse_at(hour(day_50), acme)
+    expect leeds.send_at(hour(day_50 + 24), delivery) == "saved"
     expect places() == ["1", "ambiguous"]
   })
 }
 
 test "an entry with a reading is still a repeat after a reuse, even if that's impossible" {
   with_server(() => {
+    Triangle { leeds, acme, .. } = first_label()
     dated = Sent { ..delivery, scanned_at: hour(each(24, 24 * 900)) }
-    expect result_of(send_and_reuse(dated).leeds, dated) == "repeat"
+    expect leeds.send_at(hour(24), dated) == "saved"
+    reuse_at(hour(day_50), acme)
+    expect leeds.send_at(hour(day_50 + 24), dated) == "repeat"
     expect places() == ["1"]
   })
 }
 
 test "an entry is kept once after a reuse, even if the service's clock is then set back" {
   with_server(() => {
-    leeds = send_and_reuse(delivery).leeds
-    set_clock(hour(24 * 50) - 30s)
-    expect [result_of(leeds, delivery), result_of(leeds, delivery)] == ["saved", "repeat"]
+    Triangle { leeds, acme, .. } = first_label()
+    expect leeds.send_at(hour(24), delivery) == "saved"
+    reuse_at(hour(day_50), acme)
+    set_clock(hour(day_50) - 30s)
+    expect [leeds.send(delivery), leeds.send(delivery)] == ["saved", "repeat"]
     expect places() == ["1", "unconfirmed"]
   })
 }
 
 test "an entry that's sent several times at once after a reuse is kept once" {
   with_server(() => {
-    leeds = send_and_reuse(delivery).leeds
-    expect tasks.map_index(3, _ => result_of(leeds, delivery)).sorted()
-      == ["repeat", "repeat", "saved"]
+    Triangle { leeds, acme, .. } = first_label()
+    expect leeds.send_at(hour(24), delivery) == "saved"
+    reuse_at(hour(day_50), acme)
+    set_clock(hour(day_50 + 24))
+    expect tasks.map_index(3, _ => leeds.send(delivery)).sorted() == ["repeat", "repeat", "saved"]
   })
 }
 
 test "a number's first label isn't a reuse" {
   with_server(() => {
     Triangle { leeds, acme, .. } = triangle()
-    expect result_of(leeds, delivery) == "saved"
+    expect leeds.send(delivery) == "saved"
     expect register(acme, "A1").status() == 201
-    expect result_of(leeds, delivery) == "repeat"
+    expect leeds.send(delivery) == "repeat"
   })
 }
 

@@ -11,8 +11,9 @@ import ./hours { day_50, hour }
 import ./journeys { Kind }
 import ./ledger
 import ./scenes {
-  Sent, Site, Triangle, add_account, add_depot, add_scanner, add_site, admin, assign, events, pass,
-  places, recipient_of, register, set_clock, set_travel_time, triangle, with_server,
+  Sent, Site, Triangle, TwoUses, add_account, add_depot, add_scanner, add_site, admin, assign,
+  events, first_label, pass, places, recipient_of, register, reuse_at, set_clock, set_travel_time,
+  triangle, two_uses, with_server,
 }
 
 with scenarios, Keys, KeyChecks = scenes.fake_keys()
@@ -153,25 +154,9 @@ test "when two shippers register a number at once, only one gets it" {
 
 // ## Scans
 
-data World { leeds: Site, paris: Site, acme: TestClient, bolt: TestClient }
-
-// Acme's A1 is shipment 1, and is delivered in Leeds at hour 4. Bolt's is shipment 2, and is
-// labeled from Paris on day 50. This returns two days after that.
-fn reuse_number() -> World {
-  (leeds, paris) = (add_site("Leeds"), add_site("Paris"))
-  (acme, bolt) = (add_account("acme", "shipper"), add_account("bolt", "shipper"))
-  expect register(acme, "A1", leeds.depot_id).int_at("id") == 1
-  pass(day)
-  leeds.scan("delivery", hour(4), "delivered")
-  pass(day * 49)
-  expect register(bolt, "A1", paris.depot_id).int_at("id") == 2
-  pass(day * 2)
-  World { leeds, paris, acme, bolt }
-}
-
 test "a late scan goes to the earlier shipment, and one that fits both or neither to review" {
   with_server(() => {
-    leeds = reuse_number().leeds
+    leeds = two_uses().leeds
     leeds.scan("late", hour(2))
     leeds.scan("new", hour(day_50 + 20))
     leeds.scan("undated", none)
@@ -252,8 +237,7 @@ test "a key that comes round again doesn't lose a scan, and each is still kept o
 
 test "a bad entry gets a result of its own, and the scans beside it are saved" {
   with_server(() => {
-    Triangle { leeds, acme, .. } = triangle()
-    _ = register(acme, "A1")
+    Triangle { leeds, acme, .. } = first_label()
     entries: List<Text> = [
       `{"key":"1","number":"A1","kind":"collected"}`,
       `{"key":"2","number":"ab 12?","kind":"arrived"}`,
@@ -277,8 +261,7 @@ test "a bad entry gets a result of its own, and the scans beside it are saved" {
 
 test "a scan whose reading isn't a time is saved as undated" {
   with_server(() => {
-    Triangle { leeds, acme, .. } = triangle()
-    _ = register(acme, "A1")
+    Triangle { leeds, acme, .. } = first_label()
     set_clock(hour(1))
     reply = leeds.upload_raw([
       `{"key":"1","number":"A1","kind":"arrived","scanned_at":"0000-00-00"}`,
@@ -345,7 +328,7 @@ test "one use of a number has room for 1,000 scans, and one that's refused keeps
 
 test "a recipient sees their own shipment's scans, and nothing of an earlier or later one's" {
   with_server(() => {
-    World { leeds, paris, acme, bolt } = reuse_number()
+    TwoUses { leeds, paris, acme, bolt } = two_uses()
     (ann, bo) = (recipient_of(acme, 1), recipient_of(bolt, 2))
     expect bo.get("/parcel").text_at("status") == "registered"
     paris.scan("new", hour(day_50 + 1), "departed")
@@ -369,7 +352,7 @@ test "a recipient sees their own shipment's scans, and nothing of an earlier or 
 
 test "a shipper sees and shares only their own shipment, and a new token ends the last" {
   with_server(() => {
-    World { acme, bolt, .. } = reuse_number()
+    TwoUses { acme, bolt, .. } = two_uses()
     ann = recipient_of(acme, 1)
     expect acme.get("/shipments/1").body == ann.get("/parcel").body
     expect admin().get("/shipments/1").body == ann.get("/parcel").body
@@ -384,7 +367,7 @@ test "a shipper sees and shares only their own shipment, and a new token ends th
 
 test "a travel time settles an undated scan, and a shorter one sends it back to review" {
   with_server(() => {
-    World { leeds, paris, bolt, .. } = reuse_number()
+    TwoUses { leeds, paris, bolt, .. } = two_uses()
     paris.scan("undated", none)
     expect places() == ["1", "ambiguous"]
 
@@ -400,7 +383,7 @@ test "a travel time settles an undated scan, and a shorter one sends it back to 
 
 test "a late scan can settle an undated one that was waiting" {
   with_server(() => {
-    World { leeds, paris, .. } = reuse_number()
+    TwoUses { leeds, paris, .. } = two_uses()
     _ = set_travel_time(leeds.depot_id, paris.depot_id, 4h)
     paris.scan("undated", none)
     expect places() == ["1", "ambiguous"]
@@ -411,7 +394,7 @@ test "a late scan can settle an undated one that was waiting" {
 
 test "a parcel that's seen after its delivery isn't ruled out by that delivery" {
   with_server(() => {
-    World { leeds, paris, bolt, .. } = reuse_number()
+    TwoUses { leeds, paris, bolt, .. } = two_uses()
     _ = set_travel_time(leeds.depot_id, paris.depot_id, 6h)
     paris.scan("came back", hour(48))
     if each(false, true) { expect assign(2, 1).status() == 204 }
@@ -446,18 +429,11 @@ test "a travel time applies between scans, and not from the origin" {
 
 // ## Origins
 
-// Uploads a scan at its own time.
-fn scan_on_time(site: Site, n: Int, kind: Str) {
-  set_clock(hour(n))
-  site.scan("{n}", hour(n), kind)
-}
-
 const day_48 = 24 * 48
 
 // Labels A1 again on day 48, from Leeds. An hour later, the parcel is handed in at York.
 fn Triangle.hand_in_at_york(self, scanned_at: Moment?) {
-  set_clock(hour(day_48))
-  expect register(@acme, "A1", @leeds.depot_id).int_at("id") == 2
+  reuse_at(hour(day_48), @acme, @leeds.depot_id)
   set_clock(hour(day_48 + 1))
   @york.scan("handed in", scanned_at, "collected")
 }
@@ -466,7 +442,7 @@ test "an undated scan far from the new label's origin isn't given to the earlier
   with_server(() => {
     world = triangle()
     _ = register(world.acme, "A1", world.york.depot_id)
-    scan_on_time(world.hull, 48, "delivered")
+    world.hull.scan_at(hour(48), "delivered")
     world.hand_in_at_york(none)
     expect places() == ["1", "ambiguous"]
     expect admin().get("/review").json_at("items.0.candidate_ids") == "[1,2]"
@@ -479,7 +455,7 @@ test "a dated scan far from the origin goes to its shipment, which still shows t
   with_server(() => {
     world = triangle()
     _ = register(world.acme, "A1", world.york.depot_id)
-    scan_on_time(world.hull, 48, "delivered")
+    world.hull.scan_at(hour(48), "delivered")
     world.hand_in_at_york(hour(day_48 + 1))
     parcel = recipient_of(world.acme, 2).get("/parcel")
     expect events(parcel) == ["collected in York at {day_48 + 1}"]
@@ -492,8 +468,8 @@ test "a parcel's scans can rule out a visit to its own label's origin" {
   with_server(() => {
     world = triangle()
     _ = register(world.acme, "A1", world.york.depot_id)
-    scan_on_time(world.leeds, 1, "collected")
-    scan_on_time(world.leeds, 3, "delivered")
+    world.leeds.scan_at(hour(1), "collected")
+    world.leeds.scan_at(hour(3), "delivered")
     expect places() == ["1", "1"]
     world.hand_in_at_york(none)
     expect places() == ["1", "1", "2"]
@@ -504,8 +480,8 @@ test "the origin doesn't settle which of two conflicting scans is right" {
   with_server(() => {
     Triangle { leeds, york, acme, .. } = triangle()
     _ = register(acme, "A1", leeds.depot_id)
-    scan_on_time(leeds, 1, "collected")
-    scan_on_time(york, 2, "arrived")
+    leeds.scan_at(hour(1), "collected")
+    york.scan_at(hour(2), "arrived")
     expect places() == ["conflicting", "conflicting"]
     expect admin().post("/scans/1/hold", "").status() == 204
     expect places() == ["held", "1"]
@@ -516,7 +492,7 @@ test "the origin doesn't settle which of two conflicting scans is right" {
 
 test "a period corrects scans from before and after it's recorded, until it's removed" {
   with_server(() => {
-    World { paris, leeds, bolt, .. } = reuse_number()
+    TwoUses { paris, leeds, bolt, .. } = two_uses()
     paris.scan("before", hour(day_50 + 2) - day * 20)
     leeds.scan("another scanner's", hour(day_50 + 9) - day * 20)
     expect places() == ["1", "no_fit", "no_fit"]
@@ -535,7 +511,7 @@ test "a period corrects scans from before and after it's recorded, until it's re
 
 test "a period takes a scan off the earlier shipment, and travel gives it to the later one" {
   with_server(() => {
-    World { leeds, paris, acme, bolt } = reuse_number()
+    TwoUses { leeds, paris, acme, bolt } = two_uses()
     paris.scan("slow", hour(2))
     expect places() == ["1", "1"]
 
@@ -551,7 +527,7 @@ test "a period takes a scan off the earlier shipment, and travel gives it to the
 
 test "a correction changes the time in a history, even if the scan stays where it is" {
   with_server(() => {
-    World { paris, leeds, bolt, .. } = reuse_number()
+    TwoUses { paris, leeds, bolt, .. } = two_uses()
     paris.scan("first", hour(day_50))
     leeds.scan("twice shown", hour(day_50 + 1))
     _ = leeds.add_period(hour(day_50 + 5), hour(day_50 + 10), -6h)
@@ -566,7 +542,7 @@ test "a correction changes the time in a history, even if the scan stays where i
 
 test "a reading that the clock can't have shown becomes undated" {
   with_server(() => {
-    paris = reuse_number().paris
+    paris = two_uses().paris
     paris.scan("skipped", hour(day_50 + 1))
     _ = paris.add_period(hour(day_50), hour(day_50 + 10), day * 20)
     expect places() == ["1", "ambiguous"]
@@ -602,7 +578,7 @@ test "the earliest and latest times and the largest errors are all handled" {
 
 test "a ruling outlasts later corrections, until it's withdrawn" {
   with_server(() => {
-    World { leeds, paris, acme, .. } = reuse_number()
+    TwoUses { leeds, paris, acme, .. } = two_uses()
     paris.scan("undated", none)
     expect acme.post("/scans/2/assign", `{"shipment_id":1}`).status() == 403
     expect assign(2, 1).status() == 204
@@ -617,10 +593,9 @@ test "a ruling outlasts later corrections, until it's withdrawn" {
 
 test "a parcel that outlives its label is taken for the next one, until a supervisor assigns it" {
   with_server(() => {
-    world = triangle()
-    _ = register(world.acme, "A1")
+    world = first_label()
     world.leeds.scan_at(hour(1), "collected")
-    world.reuse_at(hour(24 * 76))
+    reuse_at(hour(24 * 76), world.acme)
     world.york.scan_at(hour(24 * 77), "delivered")
     expect places() == ["1", "2"]
 
@@ -633,7 +608,7 @@ test "a parcel that outlives its label is taken for the next one, until a superv
 
 test "holding one of two conflicting scans releases the other" {
   with_server(() => {
-    World { leeds, paris, .. } = reuse_number()
+    TwoUses { leeds, paris, .. } = two_uses()
     _ = set_travel_time(leeds.depot_id, paris.depot_id, 6h)
     leeds.scan("here", hour(day_50 + 20))
     paris.scan("there", hour(day_50 + 21))
@@ -656,7 +631,7 @@ test "holding a false delivery keeps the number for longer" {
 
 test "a scan can't be assigned to another number, or to a reuse that came after its upload" {
   with_server(() => {
-    World { leeds, acme, .. } = reuse_number()
+    TwoUses { leeds, acme, .. } = two_uses()
     _ = leeds.upload([Sent { key: "early", number: "B2", scanned_at: none }])
     pass(1h)
     expect register(acme, "B2").int_at("id") == 3
@@ -682,7 +657,7 @@ fn is_refused(statement: sql.Statement) -> Bool {
 
 test "the database keeps each scan on one shipment of its number, or on the review list" {
   with_server(() => {
-    World { acme, .. } = reuse_number()
+    TwoUses { acme, .. } = two_uses()
     expect register(acme, "B2").int_at("id") == 3
     scans = access.all_scans()
     expect is_refused("update {scans} set shipment_id = null")
@@ -923,11 +898,11 @@ type Action =
 
 type Actions = List<Action> where it.size <= 8
 
-fn World.site(self, place: Place) -> Site {
+fn TwoUses.site(self, place: Place) -> Site {
   if place == :leeds { @leeds } else { @paris }
 }
 
-fn World.act(self, key: Str, action: Action) {
+fn TwoUses.act(self, key: Str, action: Action) {
   match action {
     :dated(number, place, slot, kind, is_second_use) => @site(place)
       .scan(key, hour(slot + if is_second_use { day_50 } else { 0 }), kind.name, number.code)
@@ -982,7 +957,7 @@ test "whatever is done, in turn or at once, no match is left out of date" (
 ) {
   set_time_limit(5m)
   with_server(() => {
-    world = reuse_number()
+    world = two_uses()
     if is_at_once {
       _ = tasks.map_index(actions.size, i => world.act("{i}", actions[i]))
     } else {
@@ -1063,7 +1038,7 @@ test "when a late scan races a reuse, either the label is refused or the scan ca
 test "a correction doesn't miss a scan that's being uploaded" {
   set_time_limit(5m)
   with_server(() => {
-    paris = reuse_number().paris
+    paris = two_uses().paris
     sent = Sent { key: "slow", scanned_at: hour(day_50 + 2) - day * 20 }
     _ = simulate(only: [:slow], () => tasks.map_index(2, i => if i == 0 {
       paris.upload([sent])
@@ -1081,7 +1056,7 @@ test "a correction doesn't miss a scan that's being uploaded" {
 test "a withdrawal doesn't miss a scan that's being uploaded, or lose another depot's" {
   set_time_limit(5m)
   with_server(() => {
-    World { leeds, paris, .. } = reuse_number()
+    TwoUses { leeds, paris, .. } = two_uses()
     _ = paris.check_in(hour(day_50 + 48))
     paris.scan("waiting", hour(day_50 + 2))
     (uploader, sent) = (each(leeds, paris), Sent { key: "late", scanned_at: hour(day_50 + 3) })
@@ -1116,7 +1091,7 @@ test "after any fault, a withdrawal has taken effect for every number or for non
 
 test "uploads that race from two depots are each kept once, and see each other" {
   with_server(() => {
-    World { leeds, paris, .. } = reuse_number()
+    TwoUses { leeds, paris, .. } = two_uses()
     _ = set_travel_time(leeds.depot_id, paris.depot_id, 6h)
     sites = [leeds, paris, leeds, paris]
     sent = Sent { key: "k", scanned_at: hour(day_50 + 20) }

@@ -9,15 +9,15 @@ import ./database
 import ./hours { hour, is_about }
 import ./main
 import ./scenes {
-  Triangle, assign, candidates, events, first_trip, free_at, hold, places, recipient_of, set_clock,
-  with_server,
+  Triangle, assign, candidates, events, first_trip, free_at, hold, places, recipient_of, reuse_at,
+  set_clock, with_server,
 }
 
 with scenarios, Keys, keys.KeyChecks = scenes.fake_keys()
 
 // An hour after the reuse, York uploads an undated delivery.
 fn Triangle.reuse_and_deliver(self, on_day: Int) {
-  @reuse_at(hour(24 * on_day))
+  reuse_at(hour(24 * on_day), @acme)
   set_clock(hour(24 * on_day + 1))
   @york.scan("undated", none, "delivered")
 }
@@ -75,7 +75,7 @@ test "a scan in the next label's grace, long after the first expired, shows no r
   with_server(() => {
     world = first_trip()
     reused_at = hour(24 * 50)
-    world.reuse_at(reused_at)
+    reuse_at(reused_at, world.acme)
     set_clock(reused_at + 10m)
     world.leeds.scan("slow", reused_at - 2m, "collected")
     set_clock(reused_at + 5h)

@@ -3,10 +3,12 @@ import json { Json }
 import keys { FakeKeys }
 import time
 import server/db { Schema }
-import server/scenarios { Reply, TestClient, as_user, checkpoint, kill, move_clock, start, wait }
+import server/scenarios {
+  Reply, TestClient, as_user, checkpoint, day, kill, move_clock, start, wait,
+}
 import server/test_db
 import ./database
-import ./hours { hour }
+import ./hours { day_50, hour }
 import ./main
 
 pub const admin_token: Str = "the admin's token for tests"
@@ -127,18 +129,40 @@ pub fn Site.scan_at(self, at: Moment, kind: Str) {
   @scan(kind, at, kind)
 }
 
-// A1 is registered at hour 0, and Leeds collects it at hour 1 and delivers it at hour 3.
-pub fn first_trip() -> Triangle {
+// A1 is registered at hour 0.
+pub fn first_label() -> Triangle {
   world = triangle()
   expect register(world.acme, "A1").status() == 201
+  world
+}
+
+// Leeds then collects it at hour 1, and delivers it at hour 3.
+pub fn first_trip() -> Triangle {
+  world = first_label()
   world.leeds.scan_at(hour(1), "collected")
   world.leeds.scan_at(hour(3), "delivered")
   world
 }
 
-pub fn Triangle.reuse_at(self, at: Moment) {
+// Registers A1 again, as shipment 2.
+pub fn reuse_at(at: Moment, shipper: TestClient, origin_id: Int = 1) {
   set_clock(at)
-  expect register(@acme, "A1").status() == 201
+  expect register(shipper, "A1", origin_id).int_at("id") == 2
+}
+
+pub data TwoUses { leeds: Site, paris: Site, acme: TestClient, bolt: TestClient }
+
+// Acme's A1 is registered an hour before hour 0, and delivered in Leeds at hour 4. Bolt's is
+// labeled from Paris 50 days after the first. This returns two days later, with no travel time set.
+pub fn two_uses() -> TwoUses {
+  (leeds, paris) = (add_site("Leeds"), add_site("Paris"))
+  (acme, bolt) = (add_account("acme", "shipper"), add_account("bolt", "shipper"))
+  expect register(acme, "A1", leeds.depot_id).int_at("id") == 1
+  pass(day)
+  leeds.scan("delivery", hour(4), "delivered")
+  reuse_at(hour(day_50 - 1), bolt, paris.depot_id)
+  pass(day * 2)
+  TwoUses { leeds, paris, acme, bolt }
 }
 
 pub fn hold(scan_id: Int) -> Reply { admin().post("/scans/{scan_id}/hold", "") }
