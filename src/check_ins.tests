@@ -3,18 +3,13 @@ import keys
 import server/scenarios { anonymous, day }
 import ./hours { day_50, hour, is_about }
 import ./scenes {
-  Sent, Site, Triangle, add_scanner, admin, assign, events, first_label, free_at, places,
+  Sent, Site, Triangle, admin, assign, events, first_label, free_at, listed_scans, places,
   recipient_of, register, reuse_at, set_clock, triangle, with_server,
 }
 
 with scenarios, Keys, keys.KeyChecks = scenes.fake_keys()
 
 fn path_of(site: Site) -> Text { "/scanners/{site.scanner_id}/check-ins" }
-
-// Another scanner at the same depot.
-fn add_gate(site: Site) -> Site {
-  Site { ..site, scanner_id: add_scanner(site.depot_id, "gate").int_at("id") }
-}
 
 fn listed_times(site: Site) -> List<Moment> {
   json.decode<List<CheckIn>>(admin().get(path_of(site)).json_at("items")).map(each => each.at)
@@ -88,7 +83,7 @@ test "only a scanner's depot checks it in, and only supervisors see that" {
 test "each scanner has check-ins of its own, which are listed oldest first and in pages" {
   with_server(() => {
     york = triangle().york
-    gate = add_gate(york)
+    gate = york.add_gate()
     for n in 1..=3 { _ = york.check_in(hour(n)) }
     at = gate.check_in(hour(4))
     expect listed_times(gate) == [at] and checked_in_at(york) == listed_times(york)[2]
@@ -111,12 +106,6 @@ test "a check-in that's sent again under its idempotency key keeps its first tim
 }
 
 // ## Matching
-
-data Listed is Json { not_before: Moment?, possible_times: List<Moment>, candidate_ids: List<Int> }
-
-fn listed_scans(path: Str = "/numbers/A1/scans") -> List<Listed> {
-  json.decode<List<Listed>>(admin().get(path).json_at("items"))
-}
 
 fn not_befores() -> List<Moment?> { listed_scans().map(scan => scan.not_before) }
 
@@ -145,7 +134,7 @@ test "a check-in gives its scanner's undated scan to the later shipment, and not
     expect is_about(free_at(), 24 * 95 + 10)
 
     // Nor does it count for the depot's other scanner.
-    add_gate(world.york).scan("undated", none)
+    world.york.add_gate().scan("undated", none)
     expect places()[3] == "ambiguous" and not_befores()[3] is none
   })
 }
@@ -292,7 +281,7 @@ test "only supervisors withdraw, from a scanner that exists and in a span that h
 test "a span has its start and not its end, and leaves other scanners alone" {
   with_server(() => {
     york = triangle().york
-    gate = add_gate(york)
+    gate = york.add_gate()
     var times = List<Moment>(), gate_times = List<Moment>()
     for n in 1..=4 {
       times.push(york.check_in(hour(n)))

@@ -10,7 +10,8 @@ import ./hours { hour }
 import ./main
 import ./journeys { Kind }
 import ./scenes {
-  Site, Triangle, add_account, admin, places, register, set_clock, triangle, with_server,
+  Site, Triangle, add_account, admin, listed_scans, places, register, set_clock, triangle,
+  with_server,
 }
 
 with scenarios, Keys, keys.KeyChecks = scenes.fake_keys()
@@ -33,20 +34,15 @@ fn history(id: Int = 1) -> List<Event> {
 
 fn status() -> Text { admin().get("/shipments/1").text_at("status") }
 
-data Listed is Json { scanned_at: Moment, possible_times: List<Moment>, candidate_ids: List<Int> }
-
-fn listed() -> List<Listed> {
-  json.decode<List<Listed>>(admin().get("/numbers/A1/scans").json_at("items"))
-}
-
 test "customers see a slow scan at the registration, and supervisors see it as it was read" {
   with_server(() => {
     Triangle { leeds, acme, .. } = triangle()
     start = register_at(acme, hour(0))
     leeds.scan("a", start - 30s, "collected")
     expect status() == "in_transit" and history() == [event(:collected, start)]
-    expect listed()
-      == [Listed { scanned_at: start - 30s, possible_times: [start - 30s], candidate_ids: [1] }]
+    [listed] = listed_scans() else panic("there's one scan")
+    expect listed.scanned_at == start - 30s and listed.possible_times == [start - 30s]
+    expect listed.candidate_ids == [1]
     expect admin().get("/review").int_at("items.size") == 0
   })
 }
@@ -58,7 +54,7 @@ test "exactly five minutes is within the grace" {
     leeds.scan("a", start - 5m, "collected")
     leeds.scan("b", start - 5m - 1s)
     expect history() == [event(:collected, start)]
-    expect places() == ["1", "no_fit"] and listed()[1].candidate_ids.is_empty()
+    expect places() == ["1", "no_fit"] and listed_scans()[1].candidate_ids.is_empty()
   })
 }
 
@@ -83,7 +79,8 @@ test "the grace applies to a time that a clock period has corrected" {
     expect history() == [event(:collected, start + 57m)]
 
     expect leeds.add_period(hour(-2), hour(2), 1h).status() == 201
-    expect listed()[0].possible_times == [start - 3m] and history() == [event(:collected, start)]
+    expect listed_scans()[0].possible_times == [start - 3m]
+      and history() == [event(:collected, start)]
   })
 }
 

@@ -12,8 +12,8 @@ import ./journeys { Kind }
 import ./ledger
 import ./scenes {
   Sent, Site, Triangle, TwoUses, add_account, add_depot, add_scanner, add_site, admin, assign,
-  events, first_label, pass, places, recipient_of, register, reuse_at, set_clock, set_travel_time,
-  triangle, two_uses, with_server,
+  events, first_label, hold, pass, places, recipient_of, register, reuse_at, set_clock,
+  set_travel_time, triangle, two_uses, with_server,
 }
 
 with scenarios, Keys, KeyChecks = scenes.fake_keys()
@@ -184,7 +184,7 @@ test "a scan is kept once, and only its own depot can upload it" {
 test "a repeat has the same scanner, key, kind and reading, however its time is written" {
   with_server(() => {
     leeds = add_site("Leeds")
-    gate = Site { ..leeds, scanner_id: add_scanner(leeds.depot_id, "gate").int_at("id") }
+    gate = leeds.add_gate()
     for (site, kind, at, result) in [
       (leeds, "arrived", "2027-03-01T08:00:00.1234567Z", "saved"),
       (leeds, "arrived", "2027-03-01T08:00:00.1234567Z", "repeat"),
@@ -402,7 +402,7 @@ test "a parcel that's seen after its delivery isn't ruled out by that delivery" 
     expect places()[2] == "ambiguous"
     expect events(recipient_of(bolt, 2).get("/parcel")).is_empty()
 
-    expect admin().post("/scans/2/hold", "").status() == 204
+    expect hold(2).status() == 204
     expect places() == ["1", "held", "ambiguous"]
   })
 }
@@ -483,7 +483,7 @@ test "the origin doesn't settle which of two conflicting scans is right" {
     leeds.scan_at(hour(1), "collected")
     york.scan_at(hour(2), "arrived")
     expect places() == ["conflicting", "conflicting"]
-    expect admin().post("/scans/1/hold", "").status() == 204
+    expect hold(1).status() == 204
     expect places() == ["held", "1"]
   })
 }
@@ -613,7 +613,7 @@ test "holding one of two conflicting scans releases the other" {
     leeds.scan("here", hour(day_50 + 20))
     paris.scan("there", hour(day_50 + 21))
     expect places() == ["1", "conflicting", "conflicting"]
-    expect admin().post("/scans/3/hold", "").status() == 204
+    expect hold(3).status() == 204
     expect places() == ["1", "2", "held"]
   })
 }
@@ -624,7 +624,7 @@ test "holding a false delivery keeps the number for longer" {
     _ = register(add_account("acme", "shipper"), "A1")
     leeds.scan("false", none, "delivered")
     expect admin().get("/unsafe-numbers").text_at("items.0.free_at").starts_with("2027-04-15")
-    _ = admin().post("/scans/1/hold", "")
+    _ = hold(1)
     expect admin().get("/unsafe-numbers").text_at("items.0.free_at").starts_with("2027-05-15")
   })
 }
@@ -671,7 +671,7 @@ test "the database keeps each scan on one shipment of its number, or on the revi
 test "the database refuses a second copy of a scan, and takes one that differs in any way" {
   with_server(() => {
     leeds = add_site("Leeds")
-    _ = add_scanner(leeds.depot_id, "gate")
+    _ = leeds.add_gate()
     leeds.scan("for its number", none, number: "B2")
     reading: Moment? = each(none, some(hour(-2)))
     leeds.scan("k", reading)
@@ -917,7 +917,7 @@ fn TwoUses.act(self, key: Str, action: Action) {
       expect set_travel_time(@leeds.depot_id, @paris.depot_id, 1h * slot).status() == 204
     :assign(scan_id, shipment_id) =>
       expect assign(scan_id, shipment_id).status() is 204 | 400 | 404 | 409
-    :hold(scan_id) => expect admin().post("/scans/{scan_id}/hold", "").status() is 204 | 404
+    :hold(scan_id) => expect hold(scan_id).status() is 204 | 404
     :register_spare(place) => {
       reply = register(@bolt, "B2", @site(place).depot_id)
       expect reply.status() == 201 or reply.text_at("code") == "number_not_free"

@@ -65,6 +65,11 @@ pub fn add_site(name: Str) -> Site {
   Site { client: add_account(name, "depot", depot_id), depot_id, scanner_id }
 }
 
+// Another scanner at the same depot.
+pub fn Site.add_gate(self) -> Site {
+  Site { ..self, scanner_id: add_scanner(@depot_id, "gate").int_at("id") }
+}
+
 pub data Sent is Json {
   key: Text,
   number: Text = "A1",
@@ -185,10 +190,25 @@ pub fn places(number: Str = "A1") -> List<Text> {
   })
 }
 
-// The shipments that A1's scan fits. Its scans are counted from 0, in order of upload.
-pub fn candidates(index: Int) -> List<Int> {
-  json.decode<List<Int>>(admin().get("/numbers/A1/scans").json_at("items.{index}.candidate_ids"))
+// A scan as supervisors see it, without what differs from one server to another.
+pub data ListedScan is Json {
+  number: Text,
+  kind: Text,
+  scanner_id: Int,
+  scanned_at: Moment?,
+  not_before: Moment?,
+  possible_times: List<Moment>,
+  candidate_ids: List<Int>,
+  shipment_id: Int?,
+  review_reason: Text?,
 }
+
+pub fn listed_scans(path: Str = "/numbers/A1/scans") -> List<ListedScan> {
+  json.decode<List<ListedScan>>(admin().get(path).json_at("items"))
+}
+
+// The shipments that A1's scan fits. Its scans are counted from 0, in order of upload.
+pub fn candidates(index: Int) -> List<Int> { listed_scans()[index].candidate_ids }
 
 pub fn free_at() -> Moment {
   json.decode<Moment>(admin().get("/unsafe-numbers?number=A1").json_at("items.0.free_at"))

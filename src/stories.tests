@@ -8,10 +8,10 @@ import server/scenarios { TestClient, day }
 import ./clocks { Period }
 import ./hours { hour }
 import ./journeys { Kind, Label, Ruling, Scan }
-import ./matching { Match, Reason }
+import ./matching { Match }
 import ./scenes {
-  Sent, Site, add_account, add_site, admin, assign, events, recipient_of, register, set_clock,
-  set_travel_time, with_server,
+  ListedScan, Sent, Site, add_account, add_site, admin, assign, events, hold, listed_scans,
+  recipient_of, register, set_clock, set_travel_time, with_server,
 }
 import ./travel { Network }
 
@@ -215,14 +215,6 @@ data Listener {
   network: Network = Network {},
 }
 
-data Placed is Json {
-  not_before: Moment?,
-  possible_times: List<Moment>,
-  candidate_ids: List<Int>,
-  shipment_id: Int?,
-  review_reason: Reason?,
-}
-
 fn Listener.saved_of(self, number: Str) -> List<Saved> {
   @saved.filter(each => each.upload.number == number)
 }
@@ -235,7 +227,7 @@ fn Listener.rule(edit self, key: Int, ruling: Ruling?) {
   id = admin().get("/numbers/{number}/scans").int_at("items.{position}.id")
   reply = match ruling {
     some(:assigned(shipment_id)) => assign(id, shipment_id)
-    some(:held) => admin().post("/scans/{id}/hold", "")
+    some(:held) => hold(id)
     none => admin().delete("/scans/{id}/ruling")
   }
 
@@ -290,18 +282,18 @@ fn Listener.tell(edit self, era: Int, step: Step) {
 }
 
 // What supervisors see of each scan, by its key, and what each shipment's recipient sees.
-data View { scans: Map<Int, Placed> = Map(), histories: Map<Int, List<Text>> = Map() }
+data View { scans: Map<Int, ListedScan> = Map(), histories: Map<Int, List<Text>> = Map() }
 
 fn Listener.view(self) -> View {
   var view = View {}
   for number in numbers {
-    listed = json.decode<List<Placed>>(admin().get("/numbers/{number}/scans").json_at("items"))
+    listed = listed_scans("/numbers/{number}/scans")
     saved = @saved_of(number)
     expect listed.size == saved.size
     for i, placed in listed {
       // A check-in's time is a moment after the story's.
       not_before = placed.not_before.map(at => Moment.from_seconds(at.seconds()))
-      view.scans[saved[i].upload.key] = Placed { ..placed, not_before }
+      view.scans[saved[i].upload.key] = ListedScan { ..placed, not_before }
     }
   }
 
@@ -377,12 +369,16 @@ fn Listener.expected_view(self) -> View {
   var view = View {}
   for shipment in @shipments { view.histories[shipment.label.id] = [] }
   for (saved, found) in numbers.flat_map(number => @matches_of(number)) {
-    view.scans[saved.upload.key] = Placed {
+    view.scans[saved.upload.key] = ListedScan {
+      number: saved.upload.number,
+      kind: saved.upload.kind.name,
+      scanner_id: @sites[saved.upload.depot_id - 1].scanner_id,
+      scanned_at: saved.upload.reading,
       not_before: @scan_of(saved).not_before,
       possible_times: @scan_of(saved).times,
       candidate_ids: found.candidate_ids,
       shipment_id: if found.outcome is :shipment(id) { id } else { none },
-      review_reason: if found.outcome is :review(reason) { reason } else { none },
+      review_reason: if found.outcome is :review(reason) { reason.name } else { none },
     }
 
     :shipment(id) = found.outcome else continue

@@ -4,7 +4,7 @@ import random { Rng }
 import server/scenarios
 import server/test_db
 import ./hours { hour }
-import ./scenes { Site, add_account, add_scanner, add_site, admin, register, with_server }
+import ./scenes { Site, add_account, add_site, admin, listed_scans, register, with_server }
 
 with scenarios, Keys, keys.KeyChecks = scenes.fake_keys()
 
@@ -172,15 +172,13 @@ fn Entry.expected(self, scanner_id: Int, edit saved: List<(Int, scenes.Sent)>) -
 data DrawnUpload { is_gate: Bool, entries: List<Entry> } where entries.size <= 20
 type DrawnUploads = List<DrawnUpload> where it.size <= 5
 
-data Kept is Json { scanner_id: Int, number: Text, kind: Text, scanned_at: Moment? }
-
 test "each scan is kept exactly once, whatever its key, its neighbors and how often it's sent" (
   uploads: DrawnUploads,
 ) {
   set_time_limit(5m)
   with_server(() => {
     dock = add_site("Leeds")
-    gate = Site { ..dock, scanner_id: add_scanner(dock.depot_id, "gate").int_at("id") }
+    gate = dock.add_gate()
     var saved = List<(Int, scenes.Sent)>()
     for drawn in uploads + uploads {
       site = if drawn.is_gate { gate } else { dock }
@@ -190,13 +188,12 @@ test "each scan is kept exactly once, whatever its key, its neighbors and how of
     }
 
     // With no label, each of them is in review.
-    expect json.decode<List<Kept>>(admin().get("/review?limit=100").json_at("items"))
-      == saved.map(((scanner_id, sent)) => Kept {
-        scanner_id,
-        number: sent.number,
-        kind: sent.kind,
-        scanned_at: sent.scanned_at,
-      })
+    listed = listed_scans("/review?limit=100")
+    expect listed.size == saved.size
+    for i, (scanner_id, sent) in saved {
+      expect listed[i].scanner_id == scanner_id and listed[i].number == sent.number
+      expect listed[i].kind == sent.kind and listed[i].scanned_at == sent.scanned_at
+    }
   })
 }
 
@@ -247,7 +244,7 @@ test "an entry with no reading is kept once for each use, and only its first is 
   set_time_limit(5m)
   with_server(() => {
     (dock, acme) = (add_site("Leeds"), add_account("acme", "shipper"))
-    gate = Site { ..dock, scanner_id: add_scanner(dock.depot_id, "gate").int_at("id") }
+    gate = dock.add_gate()
     var memory = Memory {}, rng = random.new(seed)
 
     // Every number is free by the start of an era. Each but the first begins with a label for one.
