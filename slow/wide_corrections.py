@@ -10,7 +10,7 @@ from concurrent.futures import ThreadPoolExecutor
 from datetime import timedelta
 
 sys.path.append("test")
-from largest import ADMIN, BATCH, Site, account, call, now, register, scan, server, timed
+from harness import ADMIN, BATCH, Site, account, call, now, register, scan, server, timed
 
 NUMBERS = int(os.environ.get("NUMBERS", 200_000))
 CHECK_INS = int(os.environ.get("CHECK_INS", 1_000_000))

@@ -1,20 +1,10 @@
 #!/usr/bin/env python3
 """A number that was full in each of its uses takes the longest to match, and still has to work."""
-import time
 from datetime import datetime, timedelta
 
-from largest import ADMIN, FULL, Site, account, call, register, scan, server, timed
+from harness import ADMIN, FULL, Site, account, call, register_when_free, scan, server, timed
 
 USES = 10
-
-
-def register_when_free(shipper, site):
-    deadline = time.monotonic() + 60
-    while "id" not in (label := register(shipper, "BUSY", site, expected=(201, 409))):
-        assert time.monotonic() < deadline
-        time.sleep(0.1)
-    return label
-
 
 with server(LABEL_LIFETIME="1s", QUIET_PERIOD="1s"):
     shipper, leeds, york = account("shipper"), Site("Leeds"), Site("York")
@@ -22,12 +12,12 @@ with server(LABEL_LIFETIME="1s", QUIET_PERIOD="1s"):
     call(ADMIN, "PUT", "/travel-times", travel)
     york.upload([scan("before any label", "BUSY", None)])
     for use in range(USES):
-        began = datetime.fromisoformat(register_when_free(shipper, leeds)["registered_at"])
+        began = datetime.fromisoformat(register_when_free(shipper, "BUSY", leeds)["registered_at"])
         times = [began + timedelta(microseconds=n) for n in range(FULL)]
         leeds.upload([scan(f"{use} {n}", "BUSY", at) for n, at in enumerate(times)])
 
     with timed(f"a label after {USES} full uses"):
-        register_when_free(shipper, leeds)
+        register_when_free(shipper, "BUSY", leeds)
 
     period = {
         "starts_at": began.isoformat(),

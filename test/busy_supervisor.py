@@ -4,7 +4,7 @@ import time
 from concurrent.futures import ThreadPoolExecutor
 from datetime import timedelta
 
-from largest import ADMIN, Site, call, now, scan, server, timed
+from harness import ADMIN, Site, call, now, scan, server, timed
 
 NUMBERS = 20_000
 reading = now() - timedelta(days=2)
