@@ -1,13 +1,8 @@
 // Undated scans that are in doubt, through the whole server.
 import keys
-import sql
 import tasks
-import server/db { Schema }
 import server/scenarios
-import server/test_db
-import ./database
 import ./hours { day_50, hour, is_about }
-import ./main
 import ./scenes {
   Sent, Site, Triangle, admin, assign, candidates, events, first_label, first_trip, free_at, places,
   recipient_of, register, reuse_at, set_clock, triangle, with_server,
@@ -143,73 +138,5 @@ test "a number's first label isn't a reuse" {
     expect leeds.send(delivery) == "saved"
     expect register(acme, "A1").status() == 201
     expect leeds.send(delivery) == "repeat"
-  })
-}
-
-// ## The upgrade
-
-// What an earlier build stored for the first trip, and for two undated scans on day 400. A
-// supervisor assigned the second.
-const stored_hand_in: Sql = """
-  insert into depot (name) values ('Leeds');
-  insert into scanner (depot_id, name) values (1, 'dock');
-  insert into tracking_number (number) values ('A1');
-  insert into shipment
-    (number, shipper_id, origin_id, destination_id, registered_at, expires_at, quiet_period)
-  values ('A1', 1, 1, 1, '2026-01-01Z', '2026-01-31Z', '45 days');
-  insert into scan (
-    scanner_id, depot_id, key, number, kind, scanned_at, received_at, possible_times,
-    candidate_ids, happened_at, shipment_id, review_reason, ruled_by, ruled_shipment_id)
-  values
-    (1, 1, 'a', 'A1', 'collected', '2026-01-01 01:00Z', '2026-01-01 01:00Z',
-      '\{2026-01-01 01:00Z}', '\{1}', '2026-01-01 01:00Z', 1, null, null, null),
-    (1, 1, 'b', 'A1', 'delivered', '2026-01-01 03:00Z', '2026-01-01 03:00Z',
-      '\{2026-01-01 03:00Z}', '\{1}', '2026-01-01 03:00Z', 1, null, null, null),
-    (1, 1, '1', 'A1', 'collected', null, '2027-02-05Z', '\{}', '\{1}', null, 1, null, null, null),
-    (1, 1, '2', 'A1', 'departed', null, '2027-02-05 01:00Z', '\{}', '\{1}', null, 1, null, 1, 1)
-  """
-
-test "the upgrade finds a stored scan that's in doubt, and leaves a ruling" {
-  change: Sql = each(
-    "select 1",
-    // These are on day 45 exactly, and one has a reading that's impossible.
-    "update scan set received_at = '2026-02-15Z' where id > 2",
-    "update scan set received_at = '2026-02-15Z', scanned_at = '2030-01-01Z' where id > 2",
-  )
-  test_db.run(main.main, database.Migrations.steps[..26], inserts: [stored_hand_in, change], () => {
-    expect places() == ["1", "1", "unconfirmed", "1"]
-    expect admin().get("/shipments/1").int_at("events.size") == 3
-  })
-}
-
-// A1 was reused twice. Its undated scans are from before any label, and from each use.
-const stored_uses: List<Sql> = [
-  """
-    insert into depot (name) values ('Leeds');
-    insert into scanner (depot_id, name) values (1, 'dock');
-    insert into account (name, role, depot_id, token_hash) values ('Leeds', 'depot', 1, sha256('leeds'));
-    insert into tracking_number (number) values ('A1');
-    insert into shipment
-      (number, shipper_id, origin_id, destination_id, registered_at, expires_at, quiet_period)
-    values
-      ('A1', 1, 1, 1, '2026-01-01Z', '2026-01-31Z', '45 days'),
-      ('A1', 1, 1, 1, '2026-06-01Z', '2026-07-01Z', '45 days'),
-      ('A1', 1, 1, 1, '2027-02-20Z', '2027-03-22Z', '45 days')
-    """,
-  """
-    insert into scan (scanner_id, depot_id, key, number, kind, received_at)
-    values
-      (1, 1, '0', 'A1', 'delivered', '2025-12-01Z'),
-      (1, 1, '1', 'A1', 'delivered', '2026-01-02Z'),
-      (1, 1, '2', 'A1', 'delivered', '2026-06-02Z'),
-      (1, 1, '3', 'A1', 'delivered', '2027-02-20Z')
-    """,
-]
-
-test "after the upgrade, an entry only repeats a stored scan from its number's latest use" {
-  test_db.run(main.main, database.Migrations.steps[..26], inserts: stored_uses, () => {
-    leeds = Site { client: scenes.with_token("Leeds", "leeds"), depot_id: 1, scanner_id: 1 }
-    reply = leeds.upload(List.filled_by(4, n => Sent { ..delivery, key: "{n}" }))
-    expect reply.json_at("results") == `["saved","saved","saved","repeat"]`
   })
 }

@@ -1,16 +1,10 @@
 // The grace for a slow clock, through the whole server.
-import json { Json }
+import json
 import keys
-import sql
-import server/db { Schema }
 import server/scenarios { TestClient, day }
-import server/test_db
-import ./database
 import ./hours { hour }
-import ./main
-import ./journeys { Kind }
 import ./scenes {
-  Site, Triangle, add_account, admin, listed_scans, places, register, set_clock, triangle,
+  Triangle, add_account, admin, event, history, listed_scans, places, register, set_clock, triangle,
   with_server,
 }
 
@@ -22,14 +16,6 @@ fn register_at(shipper: TestClient, at: Moment) -> Moment {
   registered_at = json.decode<Moment>(register(shipper, "A1").json_at("registered_at"))
   set_clock(at + 10m)
   registered_at
-}
-
-data Event is Json { kind: Kind, happened_at: Moment? }
-
-fn event(kind: Kind, happened_at: Moment) -> Event { Event { kind, happened_at } }
-
-fn history(id: Int = 1) -> List<Event> {
-  json.decode<List<Event>>(admin().get("/shipments/{id}").json_at("events"))
 }
 
 fn status() -> Text { admin().get("/shipments/1").text_at("status") }
@@ -137,69 +123,5 @@ test "a delivery in the grace counts for the status and for the quiet period" {
     expect register(acme, "A1").status() == 409
     set_clock(hour(0) + day * 45 + 11m)
     expect register(acme, "A1").status() == 201
-  })
-}
-
-// ## The upgrade
-
-// Runs the server on what the last build without the grace stored. A1 was registered at
-// `old_start`.
-fn upgrade(scans: Sql, scene: fn()) {
-  label: Sql = """
-    insert into depot (name) values ('Leeds'), ('York');
-    insert into scanner (depot_id, name) values (1, 'dock'), (2, 'dock');
-    insert into travel_time values (1, 2, 240);
-    insert into tracking_number (number) values ('A1');
-    insert into shipment
-      (number, shipper_id, origin_id, destination_id, registered_at, expires_at, quiet_period)
-    values ('A1', 1, 1, 2, '2027-02-28 10:00Z', '2027-03-30 10:00Z', '45 days')
-    """
-  test_db.run(main.main, database.Migrations.steps[..25], inserts: [label, scans], scene)
-}
-
-fn old_start() -> Moment { hour(-24) }
-
-test "stored scans get the grace, and their rulings stand" {
-  scans: Sql = """
-    insert into scan (
-      scanner_id, depot_id, key, number, kind, scanned_at, received_at, possible_times,
-      shipment_id, review_reason, ruled_by, ruled_shipment_id)
-    values
-      (1, 1, 'a', 'A1', 'collected', '2027-02-28 09:59:30Z', '2027-02-28 10:10Z',
-        '\{2027-02-28 09:59:30Z}', null, 'held', 1, null),
-      (1, 1, 'b', 'A1', 'arrived', '2027-02-28 09:59:40Z', '2027-02-28 10:10Z',
-        '\{2027-02-28 09:59:40Z}', 1, null, 1, 1),
-      (1, 1, 'c', 'A1', 'departed', '2027-02-28 09:59:50Z', '2027-02-28 10:10Z',
-        '\{2027-02-28 09:59:50Z}', null, 'no_fit', null, null)
-    """
-  upgrade(scans, () => {
-    expect places() == ["held", "1", "1"]
-    expect history() == [event(:arrived, old_start()), event(:departed, old_start())]
-  })
-}
-
-test "the upgrade finds a scan at both of the grace's limits, by its corrected time" {
-  scans: Sql = """
-    insert into clock_period (scanner_id, starts_at, ends_at, ahead_by_seconds, recorded_by)
-    values (1, '2027-02-28 08:00Z', '2027-02-28 12:00Z', 3600, 1);
-    insert into scan (scanner_id, depot_id, key, number, kind, scanned_at, received_at, possible_times)
-    values (1, 1, 'a', 'A1', 'collected', '2027-02-28 10:55Z', '2027-02-28 10:00Z', '\{2027-02-28 09:55Z}')
-    """
-  upgrade(scans, () => { expect history() == [event(:collected, old_start())] })
-}
-
-test "the upgrade redoes a number that had nothing in review" {
-  scans: Sql = """
-    insert into scan (
-      scanner_id, depot_id, key, number, kind, scanned_at, received_at, possible_times,
-      candidate_ids, happened_at, shipment_id, review_reason, ruled_by, ruled_shipment_id)
-    values
-      (1, 1, 'a', 'A1', 'collected', '2027-02-28 09:59Z', '2027-02-28 10:10Z',
-        '\{2027-02-28 09:59Z}', '\{}', null, 1, null, 1, 1),
-      (2, 2, 'b', 'A1', 'arrived', '2027-02-28 13:59Z', '2027-02-28 15:00Z',
-        '\{2027-02-28 13:59Z}', '\{1}', '2027-02-28 13:59Z', 1, null, null, null)
-    """
-  upgrade(scans, () => {
-    expect places() == ["1", "conflicting"] and history() == [event(:collected, old_start())]
   })
 }

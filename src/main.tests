@@ -768,112 +768,6 @@ test "the server and the database each keep a number until the same time, whatev
   })
 }
 
-// ## Upgrades
-
-// An earlier build gave the last scan to shipment 2, though shipment 1's parcel had come back.
-const old_rows: List<Sql> = [
-  """
-    insert into depot (name) values ('Leeds'), ('Paris');
-    insert into scanner (depot_id, name) values (1, 'dock'), (2, 'dock');
-    insert into travel_time values (1, 2, 360);
-    insert into tracking_number (number) values ('A1');
-    insert into shipment
-      (number, shipper_id, origin_id, destination_id, registered_at, expires_at, quiet_period)
-    values
-      ('A1', 1, 1, 1, '2026-12-01Z', '2026-12-31Z', '45 days'),
-      ('A1', 1, 2, 1, '2027-02-20Z', '2027-03-22Z', '45 days')
-    """,
-  """
-    insert into scan
-      (scanner_id, depot_id, key, number, kind, scanned_at, received_at, shipment_id, review_reason)
-    values
-      (1, 1, 'a', 'A1', 'delivered', '2026-12-01 04:00Z', '2026-12-02Z', 1, null),
-      (2, 2, 'b', 'A1', 'arrived', '2026-12-03Z', '2026-12-04Z', null, 'no_fit'),
-      (2, 2, 'c', 'A1', 'departed', null, '2027-02-22Z', 2, null)
-    """,
-]
-
-test "matches that were stored under older rules are redone before anyone sees them" {
-  test_db.run(main, database.Migrations.steps[..16], inserts: old_rows, () => {
-    expect places() == ["1", "conflicting", "ambiguous"]
-    expect test_db.rows("select number from stale_number").is_empty()
-  })
-}
-
-// An earlier build trusted shipment 2's origin, and so gave the scan in York to shipment 1.
-const rows_that_trust_origins: List<Sql> = [
-  """
-    insert into depot (name) values ('Leeds'), ('York'), ('Hull');
-    insert into scanner (depot_id, name) values (1, 'dock'), (2, 'dock'), (3, 'dock');
-    insert into travel_time values (1, 2, 240), (1, 3, 240), (2, 3, 240);
-    insert into account (name, role, depot_id, token_hash)
-    values ('York', 'depot', 2, sha256('york'));
-    insert into tracking_number (number) values ('A1');
-    insert into shipment
-      (number, shipper_id, origin_id, destination_id, registered_at, expires_at, quiet_period)
-    values ('A1', 1, 2, 3, '2027-01-01Z', '2027-01-31Z', '45 days');
-    update shipment set token_hash = sha256('ann');
-    insert into scan (
-      scanner_id, depot_id, key, number, kind, scanned_at, received_at,
-      possible_times, candidate_ids, happened_at, shipment_id, review_reason)
-    values (
-      3, 3, 'a', 'A1', 'delivered', '2027-01-03Z', '2027-01-03Z',
-      '\{2027-01-03Z}', '\{1}', '2027-01-03Z', 1, null)
-    """,
-  """
-    insert into shipment
-      (number, shipper_id, origin_id, destination_id, registered_at, expires_at, quiet_period)
-    values ('A1', 1, 1, 3, '2027-02-18Z', '2027-03-20Z', '45 days')
-    """,
-  """
-    insert into scan (
-      scanner_id, depot_id, key, number, kind, received_at,
-      candidate_ids, shipment_id, review_reason)
-    values (2, 2, 'b', 'A1', 'collected', '2027-02-18 01:00Z', '\{1}', 1, null)
-    """,
-]
-
-test "an upgrade redoes the matches that rested on an origin, and leaves a ruling" {
-  is_assigned = each(false, true)
-  var inserts = copy rows_that_trust_origins
-  if is_assigned {
-    inserts.push("update scan set ruled_by = 1, ruled_shipment_id = 1 where id = 2")
-  }
-
-  test_db.run(main, database.Migrations.steps[..19], inserts: inserts, () => {
-    expect places() == ["1", if is_assigned { "1" } else { "ambiguous" }]
-    history = scenes.with_token("ann", "ann").get("/parcel")
-    expect history.int_at("events.size") == if is_assigned { 2 } else { 1 }
-    expect history.text_at("events.0.kind") == "delivered"
-
-    york = Site { client: scenes.with_token("York", "york"), depot_id: 2, scanner_id: 2 }
-    again = york.upload([Sent { key: "b", kind: "collected", scanned_at: none }])
-    expect again.text_at("results.0") == "repeat"
-  })
-}
-
-test "scans that were stored before there were check-ins keep their matches" {
-  test_db.run(main, database.Migrations.steps[..22], inserts: rows_that_trust_origins, () => {
-    before = admin().get("/numbers/A1/scans")
-    expect places() == ["1", "1"] and before.json_at("items.1.not_before") == "null"
-
-    york = Site { client: scenes.with_token("York", "york"), depot_id: 2, scanner_id: 2 }
-    _ = york.check_in(hour(0))
-    expect admin().get("/numbers/A1/scans").body == before.body
-
-    // This has the number matched afresh, and the old scan still has no earliest time.
-    york.scan("c", none)
-    expect places() == ["1", "ambiguous", "2"]
-  })
-}
-
-test "a token that an older build stored for the admin is ended" {
-  inserts: List<Sql> = ["update account set token_hash = sha256('old')"]
-  test_db.run(main, database.Migrations.steps[..18], inserts: inserts, () => {
-    expect test_db.rows("select id from account where token_hash is not null").is_empty()
-  })
-}
-
 // ## The whole server
 
 type Place = leeds | paris

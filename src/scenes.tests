@@ -9,6 +9,7 @@ import server/scenarios {
 import server/test_db
 import ./database
 import ./hours { day_50, hour }
+import ./journeys { Kind }
 import ./main
 
 pub const admin_token: Str = "the admin's token for tests"
@@ -230,4 +231,13 @@ pub fn events(history: Reply) -> List<Text> {
 
     "{history.text_at("events.{i}.kind")} in {history.text_at("events.{i}.depot")} at {at}"
   })
+}
+
+// An event with its exact time, where `events` only has the hour.
+pub data Event is Json { kind: Kind, happened_at: Moment? }
+
+pub fn event(kind: Kind, happened_at: Moment) -> Event { Event { kind, happened_at } }
+
+pub fn history(id: Int = 1) -> List<Event> {
+  json.decode<List<Event>>(admin().get("/shipments/{id}").json_at("events"))
 }
