@@ -1,9 +1,7 @@
 // These tests run the real server beside an empty database, on a simulated network and clock.
-import json
 import sql
 import tasks
 import time
-import server/access_test { Customer }
 import server/db { Schema }
 import server/scenarios { TestClient, anonymous, day, kill, start }
 import server/test_db
@@ -23,46 +21,6 @@ test "a supervisor adds depots, each with a name of its own" {
     expect anonymous().post("/depots", `{"name":"Leeds"}`).status() == 401
     expect admin().post("/depots", `{"name":"Leeds"}`).text_at("name") == "Leeds"
     expect admin().post("/depots", `{"name":"Leeds"}`).text_at("code") == "name_taken"
-  })
-}
-
-test "only supervisors hand out tokens, and a new token ends the last one" {
-  with_server(() => {
-    shipper = add_account("acme", "shipper")
-    expect shipper.get("/depots").status() == 200 and anonymous().get("/depots").status() == 401
-    expect shipper.post("/accounts/2/token", "").status() == 403
-    expect add_account("sue", "supervisor").post("/accounts/2/token", "").status() == 201
-    expect shipper.get("/depots").status() == 401
-  })
-}
-
-test "the admin's token is a setting, and no route can replace it" {
-  with_server(() => {
-    refusal = admin().post("/accounts/1/token", "")
-    expect refusal.status() == 409 and refusal.text_at("code") == "admin_token"
-    expect admin().get("/accounts").status() == 200
-  })
-}
-
-test "no account ever has two tokens that work" {
-  with_server(() => {
-    clients = [
-      admin(),
-      add_account("acme", "shipper"),
-      add_site("Leeds").client,
-      add_account("sue", "supervisor"),
-    ]
-
-    boss = add_account("boss", "supervisor")
-    for index, last in clients {
-      reply = boss.post("/accounts/{index + 1}/token", "")
-      var tokens: List<TestClient> = [last]
-      if reply.status() == 201 {
-        tokens.push(scenes.with_token("new", reply.text_at("token")))
-      }
-
-      expect tokens.count(client => client.get("/depots").status() == 200) == 1
-    }
   })
 }
 
@@ -168,112 +126,6 @@ test "a late scan goes to the earlier shipment, and one that fits both or neithe
   })
 }
 
-test "a scan is kept once, and only its own depot can upload it" {
-  with_server(() => {
-    (leeds, paris) = (add_site("Leeds"), add_site("Paris"))
-    sent = Sent { key: "k", scanned_at: hour(-5) }
-    other = Sent { ..sent, number: "B2" }
-    expect leeds.upload([sent, sent, other]).json_at("results") == `["saved","repeat","saved"]`
-    expect leeds.upload([other, sent]).json_at("results") == `["repeat","repeat"]`
-    expect places() == ["no_fit"] and places("B2") == ["no_fit"]
-    expect Site { ..leeds, client: paris.client }.upload([sent]).status() == 404
-    expect Site { ..leeds, client: admin() }.upload([sent]).status() == 403
-  })
-}
-
-test "a repeat has the same scanner, key, kind and reading, however its time is written" {
-  with_server(() => {
-    leeds = add_site("Leeds")
-    gate = leeds.add_gate()
-    for (site, kind, at, result) in [
-      (leeds, "arrived", "2027-03-01T08:00:00.1234567Z", "saved"),
-      (leeds, "arrived", "2027-03-01T08:00:00.1234567Z", "repeat"),
-      (leeds, "arrived", "2027-03-01T09:00:00.1234567+01:00", "repeat"),
-      (leeds, "arrived", "2027-03-01T08:00:01Z", "saved"),
-      (leeds, "departed", "2027-03-01T08:00:00.1234567Z", "saved"),
-      (gate, "arrived", "2027-03-01T08:00:00.1234567Z", "saved"),
-      (leeds, "arrived", "2027-03-01T08:00:00.1234569Z", "repeat"),
-      (leeds, "arrived", "2027-03-01T08:00:00.123457Z", "saved"),
-      (leeds, "arrived", "0000-01-01T00:00:00Z", "saved"),
-      (leeds, "arrived", "0000-01-01T01:00:00+01:00", "repeat"),
-      (leeds, "arrived", "9999-12-31T23:59:59-23:59", "saved"),
-      (leeds, "arrived", "9999-12-31T23:59:59-23:59", "repeat"),
-    ] {
-      scan =
-        json.object().put("key", "k").put("number", "A1").put("kind", kind).put("scanned_at", at)
-      reply =
-        site.client.post("/scanners/{site.scanner_id}/scans", `{"scans":[` + scan.finish() + "]\}")
-      expect reply.text_at("results.0") == result
-    }
-
-    expect places().size == 7
-  })
-}
-
-test "a key that comes round again doesn't lose a scan, and each is still kept once" {
-  with_server(() => {
-    Triangle { leeds, acme, .. } = triangle()
-    for number in ["A1", "B2"] { _ = register(acme, number) }
-    scans = [
-      Sent { key: "1", number: "A1", kind: "collected", scanned_at: hour(1) },
-      Sent { key: "1", number: "B2", kind: "delivered", scanned_at: hour(2) },
-      Sent { key: "1", number: "A1", kind: "departed", scanned_at: hour(3) },
-    ]
-
-    for index, sent in scans {
-      set_clock(hour(index + 1))
-      expect leeds.upload([sent]).json_at("results") == `["saved"]`
-    }
-
-    set_clock(hour(10))
-    expect leeds.upload(scans).json_at("results") == `["repeat","repeat","repeat"]`
-    expect events(acme.get("/shipments/1")) == ["collected in Leeds at 1", "departed in Leeds at 3"]
-    expect events(acme.get("/shipments/2")) == ["delivered in Leeds at 2"]
-    expect acme.get("/shipments/2").text_at("status") == "delivered"
-    free_at = admin().get("/unsafe-numbers?number=B2").text_at("items.0.free_at")
-    expect free_at.starts_with("2027-04-15T12:00:00")
-  })
-}
-
-test "a bad entry gets a result of its own, and the scans beside it are saved" {
-  with_server(() => {
-    Triangle { leeds, acme, .. } = first_label()
-    entries: List<Text> = [
-      `{"key":"1","number":"A1","kind":"collected"}`,
-      `{"key":"2","number":"ab 12?","kind":"arrived"}`,
-      `{"key":"3","number":"A1","kind":"weighed"}`,
-      `{"key":"4\u0000","number":"A1","kind":"arrived"}`,
-      `7`,
-      `{"key":"6","number":"A1","kind":"departed"}`,
-    ]
-
-    for good in ["saved", "repeat"] {
-      reply = leeds.upload_raw(entries)
-      expect reply.status() == 200
-      expect reply.json_at("results")
-        == json.encode([good, "invalid", "invalid", "invalid", "invalid", good])
-    }
-
-    expect acme.get("/shipments/1").int_at("events.size") == 2
-    expect admin().get("/review").int_at("items.size") == 0
-  })
-}
-
-test "a scan whose reading isn't a time is saved as undated" {
-  with_server(() => {
-    Triangle { leeds, acme, .. } = first_label()
-    set_clock(hour(1))
-    reply = leeds.upload_raw([
-      `{"key":"1","number":"A1","kind":"arrived","scanned_at":"0000-00-00"}`,
-      `{"key":"2","number":"A1","kind":"arrived","scanned_at":0}`,
-      `{"key":"3","number":"A1","kind":"arrived","scanned_at":"0000-01-01T00:00:00+01:00"}`,
-      `{"key":"1","number":"A1","kind":"arrived"}`,
-    ])
-    expect reply.json_at("results") == `["saved_undated","saved_undated","saved_undated","repeat"]`
-    expect events(acme.get("/shipments/1")) == List.filled(3, "arrived in Leeds at an unknown hour")
-  })
-}
-
 test "a delivery starts the quiet period, a late scan starts it again, and a repeat doesn't" {
   with_server(() => {
     (leeds, acme) = (add_site("Leeds"), add_account("acme", "shipper"))
@@ -290,37 +142,6 @@ test "a delivery starts the quiet period, a late scan starts it again, and a rep
     expect register(acme, "A1").status() == 409
     pass(1m)
     expect register(acme, "A1").status() == 201
-  })
-}
-
-test "one use of a number has room for 1,000 scans, and one that's refused keeps it from reuse" {
-  set_time_limit(2m)
-  with_server(() => {
-    (leeds, acme) = (add_site("Leeds"), add_account("acme", "shipper"))
-    _ = register(acme, "A1")
-    leeds.scan("first", none)
-    _ = leeds.upload(List.filled_by(500, i => Sent { key: "a{i}", scanned_at: none }))
-    filled = leeds.upload(List.filled_by(500, i => Sent { key: "b{i}", scanned_at: none }))
-    expect filled.text_at("results.498") == "saved"
-      and filled.text_at("results.499") == "number_full"
-
-    pass(day * 70)
-    batch = [Sent { key: "c", scanned_at: none }, Sent { key: "d", number: "B2", scanned_at: none }]
-    expect leeds.upload(batch).json_at("results") == `["number_full","saved"]`
-    misdated = `{"key":"c","number":"A1","kind":"arrived","scanned_at":0}`
-    expect leeds.upload_raw([misdated]).text_at("results.0") == "number_full"
-    pass(day * 44)
-    expect register(acme, "A1").status() == 409
-
-    // Neither of these starts the quiet period again.
-    reply = leeds.upload_raw([
-      `{"key":"first","number":"A1","kind":"arrived","scanned_at":0}`,
-      `{"key":"e","number":"A1","kind":"weighed"}`,
-    ])
-    expect reply.json_at("results") == `["repeat","invalid"]`
-    pass(day * 2)
-    expect register(acme, "A1").status() == 201
-    leeds.scan("c", none)
   })
 }
 
@@ -389,21 +210,6 @@ test "a late scan can settle an undated one that was waiting" {
     expect places() == ["1", "ambiguous"]
     leeds.scan("late", hour(2))
     expect places() == ["1", "2", "1"]
-  })
-}
-
-test "a parcel that's seen after its delivery isn't ruled out by that delivery" {
-  with_server(() => {
-    TwoUses { leeds, paris, bolt, .. } = two_uses()
-    _ = set_travel_time(leeds.depot_id, paris.depot_id, 6h)
-    paris.scan("came back", hour(48))
-    if each(false, true) { expect assign(2, 1).status() == 204 }
-    paris.scan("undated", none, "departed")
-    expect places()[2] == "ambiguous"
-    expect events(recipient_of(bolt, 2).get("/parcel")).is_empty()
-
-    expect hold(2).status() == 204
-    expect places() == ["1", "held", "ambiguous"]
   })
 }
 
@@ -1016,50 +822,4 @@ test "a label that's sent again under its idempotency key is registered once" {
     expect register(acme, "A1").status() == 201
     expect acme.get("/shipments").int_at("items.size") == 1
   })
-}
-
-// A shipper, with a recipient and a depot of their own.
-fn set_up_customer(name: Str) -> Customer {
-  (site, shipper) = (add_site("depot {Random.below(1_000_000)}"), add_account(name, "shipper"))
-  number = name.upper_ascii()
-  _ = add_account("supervisor", "supervisor")
-  id = register(shipper, number).int_at("id")
-  _ = register(shipper, "{number}2")
-  _ = shipper.get("/shipments?after={shipper.get("/shipments?limit=1").text_at("next")}")
-  _ = site.upload([Sent { key: name, number, scanned_at: none }])
-  _ = site.client.post("/scanners/{site.scanner_id}/check-ins", `{}`)
-  Customer {
-    people: [shipper, recipient_of(shipper, id), site.client],
-    staff: [admin()],
-    staff_only: [
-      "/accounts/*",
-      "POST /depots",
-      "/travel-times",
-      "GET /scanners",
-      "POST /scanners",
-      "/scanners/:id/clock-periods",
-      "GET /scanners/:id/check-ins",
-      "/scanners/:id/check-ins/withdraw",
-      "/clock-periods/*",
-      "/unsafe-numbers",
-      "/review",
-      "/numbers/*",
-      "/scans/*",
-    ],
-  }
-}
-
-// This finds each route by itself, and fails if one customer can see or change another's data, or
-// use a supervisor's route.
-test "each route keeps customers apart" {
-  set_time_limit(10m)
-  access_test.run(with_server, set_up_customer, [
-    // This would sign the recipient out. "a shipper sees and shares only their own…" tests it.
-    :untested("POST /shipments/:id/recipient-token"),
-    // This needs a supervisor to add the scanner first. "a scan is kept once…" tests it.
-    :untested("POST /scanners/:id/scans"),
-    // This works once for each number. The tests of labels and histories cover it.
-    :untested("POST /shipments"),
-    :shared("GET /depots"),
-  ])
 }

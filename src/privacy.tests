@@ -1,15 +1,19 @@
-// Rule 4. Each test runs the server in two worlds that differ only in someone else's use of a
-// number. A shipper and their recipient then try every route, and have to be sent the same bytes.
+// Rule 4, and who may use each route.
 import keys
+import server/access_test { Customer }
 import server/scenarios { Reply, TestClient, anonymous, day }
 import server/two_worlds
 import ./hours { hour }
 import ./scenes {
-  Sent, Site, add_account, add_site, events, recipient_of, register, set_clock, set_travel_time,
-  with_server,
+  Sent, Site, add_account, add_site, admin, events, recipient_of, register, set_clock,
+  set_travel_time, with_server,
 }
 
 with scenarios, Keys, keys.KeyChecks = scenes.fake_keys()
+
+// ## Two worlds
+// Each of these runs the server in two worlds that differ only in someone else's use of a number.
+// A shipper and their recipient then try every route, and have to be sent the same bytes.
 
 // Acme is the customer, and what its rival does is the secret.
 data Carrier { leeds: Site, paris: Site, acme: TestClient, rival: TestClient }
@@ -143,4 +147,52 @@ test "nobody can tell from a refusal how far another's parcel has got" {
     set_clock(hour(25))  // Each world set its clock at a different point above.
     expect register(carrier.acme.with_header("idempotency-key", "k"), "A1").status() == 409
   })
+}
+
+// ## Every route
+
+// A shipper, with a recipient and a depot of their own.
+fn set_up_customer(name: Str) -> Customer {
+  (site, shipper) = (add_site("depot {Random.below(1_000_000)}"), add_account(name, "shipper"))
+  number = name.upper_ascii()
+  _ = add_account("supervisor", "supervisor")
+  id = register(shipper, number).int_at("id")
+  _ = register(shipper, "{number}2")
+  _ = shipper.get("/shipments?after={shipper.get("/shipments?limit=1").text_at("next")}")
+  _ = site.upload([Sent { key: name, number, scanned_at: none }])
+  _ = site.client.post("/scanners/{site.scanner_id}/check-ins", `{}`)
+  Customer {
+    people: [shipper, recipient_of(shipper, id), site.client],
+    staff: [admin()],
+    staff_only: [
+      "/accounts/*",
+      "POST /depots",
+      "/travel-times",
+      "GET /scanners",
+      "POST /scanners",
+      "/scanners/:id/clock-periods",
+      "GET /scanners/:id/check-ins",
+      "/scanners/:id/check-ins/withdraw",
+      "/clock-periods/*",
+      "/unsafe-numbers",
+      "/review",
+      "/numbers/*",
+      "/scans/*",
+    ],
+  }
+}
+
+// This finds each route by itself, and fails if one customer can see or change another's data, or
+// use a supervisor's route.
+test "each route keeps customers apart" {
+  set_time_limit(10m)
+  access_test.run(with_server, set_up_customer, [
+    // This would sign the recipient out. "a shipper sees and shares only their own…" tests it.
+    :untested("POST /shipments/:id/recipient-token"),
+    // This needs a supervisor to add the scanner first. "a scan is kept once…" tests it.
+    :untested("POST /scanners/:id/scans"),
+    // This works once for each number. The tests of labels and histories cover it.
+    :untested("POST /shipments"),
+    :shared("GET /depots"),
+  ])
 }

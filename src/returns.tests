@@ -3,8 +3,8 @@ import keys
 import server/scenarios
 import ./hours { hour, is_about }
 import ./scenes {
-  Triangle, assign, candidates, events, first_trip, free_at, hold, places, recipient_of, reuse_at,
-  set_clock, with_server,
+  Triangle, TwoUses, assign, candidates, events, first_trip, free_at, hold, places, recipient_of,
+  reuse_at, set_clock, set_travel_time, two_uses, with_server,
 }
 
 with scenarios, Keys, keys.KeyChecks = scenes.fake_keys()
@@ -41,6 +41,21 @@ test "a scan from after the label expired shows a return" {
     expect places() == ["1", "1", "no_fit", "ambiguous"]
     expect assign(3, 1).status() == 204
     expect places() == ["1", "1", "1", "ambiguous"]
+  })
+}
+
+test "a parcel that's seen after its delivery isn't ruled out by that delivery" {
+  with_server(() => {
+    TwoUses { leeds, paris, bolt, .. } = two_uses()
+    _ = set_travel_time(leeds.depot_id, paris.depot_id, 6h)
+    paris.scan("came back", hour(48))
+    if each(false, true) { expect assign(2, 1).status() == 204 }
+    paris.scan("undated", none, "departed")
+    expect places()[2] == "ambiguous"
+    expect events(recipient_of(bolt, 2).get("/parcel")).is_empty()
+
+    expect hold(2).status() == 204
+    expect places() == ["1", "held", "ambiguous"]
   })
 }
 

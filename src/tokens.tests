@@ -1,12 +1,52 @@
-// Replacing a token while it's in use.
+// Handing out tokens, and replacing one while it's in use.
 import keys
 import tasks
 import server/db
-import server/scenarios { TestClient }
+import server/scenarios { TestClient, anonymous }
 import server/test_db
-import ./scenes { add_account, admin, first_trip, recipient_of, with_server, with_token }
+import ./scenes { add_account, add_site, admin, first_trip, recipient_of, with_server, with_token }
 
 with scenarios, Keys, keys.KeyChecks = scenes.fake_keys()
+
+test "only supervisors hand out tokens, and a new token ends the last one" {
+  with_server(() => {
+    shipper = add_account("acme", "shipper")
+    expect shipper.get("/depots").status() == 200 and anonymous().get("/depots").status() == 401
+    expect shipper.post("/accounts/2/token", "").status() == 403
+    expect add_account("sue", "supervisor").post("/accounts/2/token", "").status() == 201
+    expect shipper.get("/depots").status() == 401
+  })
+}
+
+test "the admin's token is a setting, and no route can replace it" {
+  with_server(() => {
+    refusal = admin().post("/accounts/1/token", "")
+    expect refusal.status() == 409 and refusal.text_at("code") == "admin_token"
+    expect admin().get("/accounts").status() == 200
+  })
+}
+
+test "no account ever has two tokens that work" {
+  with_server(() => {
+    clients = [
+      admin(),
+      add_account("acme", "shipper"),
+      add_site("Leeds").client,
+      add_account("sue", "supervisor"),
+    ]
+
+    boss = add_account("boss", "supervisor")
+    for index, last in clients {
+      reply = boss.post("/accounts/{index + 1}/token", "")
+      var tokens: List<TestClient> = [last]
+      if reply.status() == 201 { tokens.push(with_token("new", reply.text_at("token"))) }
+
+      expect tokens.count(client => client.get("/depots").status() == 200) == 1
+    }
+  })
+}
+
+// ## While it's in use
 
 // The database keeps a row from being deleted while a write that refers to it is under way. This
 // does that to every account and shipment, as if each kind of write were running.

@@ -1,23 +1,157 @@
-// Drawn uploads, against a plain list of what each scanner has sent.
+// Uploads, through the whole server. Drawn ones are checked against a plain list of what each
+// scanner has sent.
 import keys
 import random { Rng }
-import server/scenarios
+import server/scenarios { day }
 import server/test_db
 import ./hours { hour }
-import ./scenes { Site, add_account, add_site, admin, listed_scans, register, with_server }
+import ./scenes {
+  Site, Triangle, add_account, add_site, admin, events, first_label, listed_scans, pass, places,
+  register, set_clock, triangle, with_server,
+}
 
 with scenarios, Keys, keys.KeyChecks = scenes.fake_keys()
 
-// Each part has few values, so that scans are often alike in all but one.
-data Drawn { is_key_1: Bool, is_a1: Bool, is_delivery: Bool, is_late: Bool? }
+// ## Repeats, bad entries and full numbers
 
-fn Drawn.sent(self) -> scenes.Sent {
-  scenes.Sent {
-    key: if @is_key_1 { "1" } else { "2" },
-    number: if @is_a1 { "A1" } else { "B2" },
-    kind: if @is_delivery { "delivered" } else { "arrived" },
-    scanned_at: @is_late.map(is_late => hour(if is_late { -2 } else { -3 })),
-  }
+test "a scan is kept once, and only its own depot can upload it" {
+  with_server(() => {
+    (leeds, paris) = (add_site("Leeds"), add_site("Paris"))
+    sent = scenes.Sent { key: "k", scanned_at: hour(-5) }
+    other = scenes.Sent { ..sent, number: "B2" }
+    expect leeds.upload([sent, sent, other]).json_at("results") == `["saved","repeat","saved"]`
+    expect leeds.upload([other, sent]).json_at("results") == `["repeat","repeat"]`
+    expect places() == ["no_fit"] and places("B2") == ["no_fit"]
+    expect Site { ..leeds, client: paris.client }.upload([sent]).status() == 404
+    expect Site { ..leeds, client: admin() }.upload([sent]).status() == 403
+  })
+}
+
+test "a repeat has the same scanner, key, kind and reading, however its time is written" {
+  with_server(() => {
+    leeds = add_site("Leeds")
+    gate = leeds.add_gate()
+    for (site, kind, at, result) in [
+      (leeds, "arrived", "2027-03-01T08:00:00.1234567Z", "saved"),
+      (leeds, "arrived", "2027-03-01T08:00:00.1234567Z", "repeat"),
+      (leeds, "arrived", "2027-03-01T09:00:00.1234567+01:00", "repeat"),
+      (leeds, "arrived", "2027-03-01T08:00:01Z", "saved"),
+      (leeds, "departed", "2027-03-01T08:00:00.1234567Z", "saved"),
+      (gate, "arrived", "2027-03-01T08:00:00.1234567Z", "saved"),
+      (leeds, "arrived", "2027-03-01T08:00:00.1234569Z", "repeat"),
+      (leeds, "arrived", "2027-03-01T08:00:00.123457Z", "saved"),
+      (leeds, "arrived", "0000-01-01T00:00:00Z", "saved"),
+      (leeds, "arrived", "0000-01-01T01:00:00+01:00", "repeat"),
+      (leeds, "arrived", "9999-12-31T23:59:59-23:59", "saved"),
+      (leeds, "arrived", "9999-12-31T23:59:59-23:59", "repeat"),
+    ] {
+      scan =
+        json.object().put("key", "k").put("number", "A1").put("kind", kind).put("scanned_at", at)
+      reply =
+        site.client.post("/scanners/{site.scanner_id}/scans", `{"scans":[` + scan.finish() + "]\}")
+      expect reply.text_at("results.0") == result
+    }
+
+    expect places().size == 7
+  })
+}
+
+test "a key that comes round again doesn't lose a scan, and each is still kept once" {
+  with_server(() => {
+    Triangle { leeds, acme, .. } = triangle()
+    for number in ["A1", "B2"] { _ = register(acme, number) }
+    scans = [
+      scenes.Sent { key: "1", number: "A1", kind: "collected", scanned_at: hour(1) },
+      scenes.Sent { key: "1", number: "B2", kind: "delivered", scanned_at: hour(2) },
+      scenes.Sent { key: "1", number: "A1", kind: "departed", scanned_at: hour(3) },
+    ]
+
+    for index, sent in scans {
+      set_clock(hour(index + 1))
+      expect leeds.upload([sent]).json_at("results") == `["saved"]`
+    }
+
+    set_clock(hour(10))
+    expect leeds.upload(scans).json_at("results") == `["repeat","repeat","repeat"]`
+    expect events(acme.get("/shipments/1")) == ["collected in Leeds at 1", "departed in Leeds at 3"]
+    expect events(acme.get("/shipments/2")) == ["delivered in Leeds at 2"]
+    expect acme.get("/shipments/2").text_at("status") == "delivered"
+    free_at = admin().get("/unsafe-numbers?number=B2").text_at("items.0.free_at")
+    expect free_at.starts_with("2027-04-15T12:00:00")
+  })
+}
+
+test "a bad entry gets a result of its own, and the scans beside it are saved" {
+  with_server(() => {
+    Triangle { leeds, acme, .. } = first_label()
+    entries: List<Text> = [
+      `{"key":"1","number":"A1","kind":"collected"}`,
+      `{"key":"2","number":"ab 12?","kind":"arrived"}`,
+      `{"key":"3","number":"A1","kind":"weighed"}`,
+      `{"key":"4\u0000","number":"A1","kind":"arrived"}`,
+      `7`,
+      `{"key":"6","number":"A1","kind":"departed"}`,
+    ]
+
+    for good in ["saved", "repeat"] {
+      reply = leeds.upload_raw(entries)
+      expect reply.status() == 200
+      expect reply.json_at("results")
+        == json.encode([good, "invalid", "invalid", "invalid", "invalid", good])
+    }
+
+    expect acme.get("/shipments/1").int_at("events.size") == 2
+    expect admin().get("/review").int_at("items.size") == 0
+  })
+}
+
+test "a scan whose reading isn't a time is saved as undated" {
+  with_server(() => {
+    Triangle { leeds, acme, .. } = first_label()
+    set_clock(hour(1))
+    reply = leeds.upload_raw([
+      `{"key":"1","number":"A1","kind":"arrived","scanned_at":"0000-00-00"}`,
+      `{"key":"2","number":"A1","kind":"arrived","scanned_at":0}`,
+      `{"key":"3","number":"A1","kind":"arrived","scanned_at":"0000-01-01T00:00:00+01:00"}`,
+      `{"key":"1","number":"A1","kind":"arrived"}`,
+    ])
+    expect reply.json_at("results") == `["saved_undated","saved_undated","saved_undated","repeat"]`
+    expect events(acme.get("/shipments/1")) == List.filled(3, "arrived in Leeds at an unknown hour")
+  })
+}
+
+test "one use of a number has room for 1,000 scans, and one that's refused keeps it from reuse" {
+  set_time_limit(2m)
+  with_server(() => {
+    (leeds, acme) = (add_site("Leeds"), add_account("acme", "shipper"))
+    _ = register(acme, "A1")
+    leeds.scan("first", none)
+    _ = leeds.upload(List.filled_by(500, i => scenes.Sent { key: "a{i}", scanned_at: none }))
+    filled = leeds.upload(List.filled_by(500, i => scenes.Sent { key: "b{i}", scanned_at: none }))
+    expect filled.text_at("results.498") == "saved"
+      and filled.text_at("results.499") == "number_full"
+
+    pass(day * 70)
+    batch = [
+      scenes.Sent { key: "c", scanned_at: none },
+      scenes.Sent { key: "d", number: "B2", scanned_at: none },
+    ]
+    expect leeds.upload(batch).json_at("results") == `["number_full","saved"]`
+    misdated = `{"key":"c","number":"A1","kind":"arrived","scanned_at":0}`
+    expect leeds.upload_raw([misdated]).text_at("results.0") == "number_full"
+    pass(day * 44)
+    expect register(acme, "A1").status() == 409
+
+    // Neither of these starts the quiet period again.
+    reply = leeds.upload_raw([
+      `{"key":"first","number":"A1","kind":"arrived","scanned_at":0}`,
+      `{"key":"e","number":"A1","kind":"weighed"}`,
+    ])
+    expect reply.json_at("results") == `["repeat","invalid"]`
+    pass(day * 2)
+    expect register(acme, "A1").status() == 201
+    leeds.scan("c", none)
+  })
 }
 
 // ## What can be wrong with an entry
@@ -132,12 +266,24 @@ test "a body that isn't a list of up to 500 entries is refused whole" {
     too_many = leeds.upload_raw(List.filled(501, good))
     expect too_many.body == `{"error":"scans: can have at most 500 scans","field":"scans"}`
     expect leeds.upload_raw(List.filled(500, "7") + [good]).status() == 400
-    expect scenes.places().is_empty()
+    expect places().is_empty()
     expect leeds.upload_raw(List.filled(499, "7") + [good]).text_at("results.499") == "saved"
   })
 }
 
 // ## Drawn uploads
+
+// Each part has few values, so that scans are often alike in all but one.
+data Drawn { is_key_1: Bool, is_a1: Bool, is_delivery: Bool, is_late: Bool? }
+
+fn Drawn.sent(self) -> scenes.Sent {
+  scenes.Sent {
+    key: if @is_key_1 { "1" } else { "2" },
+    number: if @is_a1 { "A1" } else { "B2" },
+    kind: if @is_delivery { "delivered" } else { "arrived" },
+    scanned_at: @is_late.map(is_late => hour(if is_late { -2 } else { -3 })),
+  }
+}
 
 // A faulty entry picks one of the forms above.
 type Entry = good(Drawn) | bad_reading(Drawn, form: u8) | invalid(Drawn, form: u8)
@@ -266,7 +412,7 @@ test "an entry with no reading is kept once for each use, and only its first is 
     }
 
     for number in ["A1", "B2"] {
-      expect scenes.places(number)
+      expect places(number)
         == memory.scans.filter(each => each.sent.number == number).map(each => each.place)
     }
   })
