@@ -1,6 +1,8 @@
-// Helpers for the tests that run the whole server.
+// Helpers for the tests that run the real server, beside an empty database and on a simulated
+// network and clock.
 import json { Json }
 import keys { FakeKeys }
+import sql
 import time
 import server/db { Schema }
 import server/scenarios {
@@ -240,4 +242,13 @@ pub fn event(kind: Kind, happened_at: Moment) -> Event { Event { kind, happened_
 
 pub fn history(id: Int = 1) -> List<Event> {
   json.decode<List<Event>>(admin().get("/shipments/{id}").json_at("events"))
+}
+
+// Sends a statement that no route would.
+pub fn is_refused(statement: sql.Statement) -> Bool {
+  with db.Pool = db.new_pool(), db.Db = test_db.of_scene() {
+    _ = db.execute(statement) catch _ { return true }
+  }
+
+  false
 }
