@@ -36,6 +36,21 @@ test "an undated scan long after its number's last label waits for a supervisor"
   })
 }
 
+test "a scan in doubt keeps its number from reuse, and can't be assigned to the next label" {
+  with_server(() => {
+    Triangle { leeds, acme, .. } = first_trip()
+    set_clock(hour(24 * 400))
+    leeds.scan("1", none, "collected")
+    refusal = register(acme, "A1")
+    expect refusal.status() == 409 and refusal.text_at("code") == "number_not_free"
+
+    reuse_at(hour(24 * 446), acme)
+    expect places() == ["1", "1", "unconfirmed"]
+    ruling = assign(3, 2)
+    expect ruling.status() == 409 and ruling.text_at("code") == "before_reuse"
+  })
+}
+
 test "an undated scan isn't in doubt until the label is its quiet period old" {
   with_server(() => {
     first_trip().hand_in(on_day: 44)

@@ -44,6 +44,16 @@ test "exactly five minutes is within the grace" {
   })
 }
 
+test "scans in the grace are listed in order of upload, whatever they read" {
+  with_server(() => {
+    Triangle { leeds, acme, .. } = triangle()
+    start = register_at(acme, hour(0))
+    leeds.scan("a", start - 10s, "departed")
+    leeds.scan("b", start - 50s, "collected")
+    expect history() == [event(:departed, start), event(:collected, start)]
+  })
+}
+
 test "a scan that was uploaded before the label gets no grace, even if it's sent again" {
   with_server(() => {
     Triangle { leeds, acme, .. } = triangle()

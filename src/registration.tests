@@ -3,7 +3,10 @@ import keys
 import tasks
 import server/scenarios { day }
 import ./hours { hour }
-import ./scenes { Sent, add_account, add_depot, add_site, admin, pass, register, with_server }
+import ./scenes {
+  Sent, Triangle, add_account, add_depot, add_site, admin, pass, register, set_clock, triangle,
+  with_server,
+}
 
 with scenarios, Keys, keys.KeyChecks = scenes.fake_keys()
 
@@ -37,6 +40,27 @@ test "an unused label's number is free 45 days after it expires, and is listed t
     expect register(bolt, "A1").status() == 201
     expect admin().get("/shipments?number=A1").int_at("items.size") == 2
     expect bolt.get("/shipments?number=A1").int_at("items.size") == 1
+  })
+}
+
+fn unsafe_numbers() -> List<Text> {
+  listed = admin().get("/unsafe-numbers")
+  List.filled_by(listed.int_at("items.size"), i => listed.text_at("items.{i}.number"))
+}
+
+test "the unsafe numbers are listed with the soonest to be free first" {
+  with_server(() => {
+    Triangle { leeds, acme, .. } = triangle()
+    for number in ["B2", "A1"] { expect register(acme, number).status() == 201 }
+    leeds.scan_at(hour(1), "collected")
+    leeds.scan_at(hour(3), "delivered")
+    set_clock(hour(24))
+    expect register(acme, "C3").status() == 201
+    expect unsafe_numbers() == ["A1", "B2", "C3"]
+
+    set_clock(hour(24 * 32))
+    leeds.scan("late", hour(24 * 32), number: "B2")
+    expect unsafe_numbers() == ["A1", "C3", "B2"]
   })
 }
 

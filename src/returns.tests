@@ -1,10 +1,10 @@
 // Parcels that come back after their delivery, through the whole server.
 import keys
 import server/scenarios
-import ./hours { hour, is_about }
+import ./hours { day_50, hour, is_about }
 import ./scenes {
-  Triangle, TwoUses, assign, candidates, events, first_trip, free_at, hold, places, recipient_of,
-  reuse_at, set_clock, set_travel_time, two_uses, with_server,
+  Triangle, TwoUses, assign, candidates, event, events, first_trip, free_at, history, hold, places,
+  recipient_of, reuse_at, set_clock, set_travel_time, two_uses, with_server,
 }
 
 with scenarios, Keys, keys.KeyChecks = scenes.fake_keys()
@@ -90,5 +90,38 @@ test "a scan in the next label's grace, long after the first expired, shows no r
     set_clock(reused_at + 5h)
     world.york.scan("undated", none, "delivered")
     expect places() == ["1", "1", "2", "2"]
+  })
+}
+
+test "a scan from just before the next label's grace shows a return, until it's assigned there" {
+  with_server(() => {
+    Triangle { leeds, york, acme, .. } = first_trip()
+    reused_at = hour(day_50)
+    reuse_at(reused_at, acme)
+    set_clock(reused_at + 10m)
+    leeds.scan("too slow", reused_at - 6m, "collected")
+    set_clock(reused_at + 5h)
+    york.scan("undated", none, "delivered")
+    expect places() == ["1", "1", "no_fit", "ambiguous"]
+    expect hold(3).status() == 204
+    expect places() == ["1", "1", "held", "ambiguous"]
+
+    expect assign(3, 2).status() == 204
+    expect places() == ["1", "1", "2", "2"]
+    expect acme.get("/shipments/2").text_at("status") == "delivered"
+    expect history(2) == [event(:collected, none), event(:delivered, none)]
+  })
+}
+
+test "a second delivery shows a return once it's held" {
+  with_server(() => {
+    Triangle { leeds, york, acme, .. } = first_trip()
+    leeds.scan_at(hour(5), "delivered")
+    reuse_at(hour(day_50), acme)
+    set_clock(hour(day_50 + 1))
+    york.scan("undated", none)
+    expect places() == ["1", "1", "1", "2"]
+    expect hold(3).status() == 204
+    expect places() == ["1", "1", "held", "ambiguous"]
   })
 }

@@ -155,7 +155,8 @@ pub fn first_trip() -> Triangle {
 // Registers A1 again, as shipment 2.
 pub fn reuse_at(at: Moment, shipper: TestClient, origin_id: Int = 1) {
   set_clock(at)
-  expect register(shipper, "A1", origin_id).int_at("id") == 2
+  label = register(shipper, "A1", origin_id)
+  expect label.status() == 201 and label.int_at("id") == 2
 }
 
 pub data TwoUses { leeds: Site, paris: Site, acme: TestClient, bolt: TestClient }
@@ -238,7 +239,7 @@ pub fn events(history: Reply) -> List<Text> {
 // An event with its exact time, where `events` only has the hour.
 pub data Event is Json { kind: Kind, happened_at: Moment? }
 
-pub fn event(kind: Kind, happened_at: Moment) -> Event { Event { kind, happened_at } }
+pub fn event(kind: Kind, happened_at: Moment?) -> Event { Event { kind, happened_at } }
 
 pub fn history(id: Int = 1) -> List<Event> {
   json.decode<List<Event>>(admin().get("/shipments/{id}").json_at("events"))

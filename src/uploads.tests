@@ -4,10 +4,10 @@ import keys
 import random { Rng }
 import server/scenarios { day }
 import server/test_db
-import ./hours { hour }
+import ./hours { day_50, hour }
 import ./scenes {
-  Site, Triangle, add_account, add_site, admin, events, first_label, listed_scans, pass, places,
-  register, set_clock, triangle, with_server,
+  Site, Triangle, add_account, add_site, admin, event, events, first_label, first_trip, history,
+  listed_scans, pass, places, register, reuse_at, set_clock, triangle, with_server,
 }
 
 with scenarios, Keys, keys.KeyChecks = scenes.fake_keys()
@@ -120,6 +120,17 @@ test "a scan whose reading isn't a time is saved as undated" {
   })
 }
 
+test "a scan that's sent again with its reading mended shows twice" {
+  with_server(() => {
+    leeds = first_label().leeds
+    set_clock(hour(4))
+    misread = `{"key":"1","number":"A1","kind":"delivered","scanned_at":"yesterday"}`
+    expect leeds.upload_raw([misread]).text_at("results.0") == "saved_undated"
+    leeds.scan("1", hour(3), "delivered")
+    expect history() == [event(:delivered, hour(3)), event(:delivered, none)]
+  })
+}
+
 test "one use of a number has room for 1,000 scans, and one that's refused keeps it from reuse" {
   set_time_limit(2m)
   with_server(() => {
@@ -151,6 +162,27 @@ test "one use of a number has room for 1,000 scans, and one that's refused keeps
     pass(day * 2)
     expect register(acme, "A1").status() == 201
     leeds.scan("c", none)
+  })
+}
+
+test "an old parcel's late scans use up the new one's 1,000" {
+  set_time_limit(2m)
+  with_server(() => {
+    Triangle { leeds, york, acme, .. } = first_trip()
+    reuse_at(hour(day_50), acme)
+    set_clock(hour(24 * 51))
+    for half in ["a", "b"] {
+      late = List.filled_by(500, i => scenes.Sent { key: "{half}{i}", scanned_at: hour(2) })
+      expect leeds.upload(late).json_at("results") == json.encode(List.filled(500, "saved"))
+    }
+
+    expect acme.get("/shipments/1").int_at("events.size") == 1002
+
+    set_clock(hour(24 * 52))
+    delivery = scenes.Sent { key: "1", kind: "delivered", scanned_at: hour(24 * 52) }
+    expect york.upload([delivery]).text_at("results.0") == "number_full"
+    second = acme.get("/shipments/2")
+    expect second.text_at("status") == "registered" and events(second).is_empty()
   })
 }
 
