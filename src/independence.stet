@@ -12,8 +12,8 @@ pub proof fn order_is_ignored(
   i: Size,
   j: Size,
 ) {
-  require every scan in one { scan.times.is_empty() or other.has(scan) }
-  require every scan in other { scan.times.is_empty() or one.has(scan) }
+  require every scan in one { scan.timing is not :dated(_) or other.has(scan) }
+  require every scan in other { scan.timing is not :dated(_) or one.has(scan) }
   require i < one.size, j < other.size, one[i] == other[j]
   claim match_all(labels, one, network)[i] == match_all(labels, other, network)[j]
 
@@ -32,7 +32,7 @@ pub proof fn order_is_ignored(
 
 // Whether the scan has a possible time in the label's dates, or in its grace.
 spec fn touches(scan: Scan, label: Label) -> Bool {
-  any time in scan.times {
+  any time in scan.times() {
     label.registered_at
       <= journeys.counted_time(time, scan, label.registered_at)
       <= label.expires_at
@@ -40,12 +40,12 @@ spec fn touches(scan: Scan, label: Label) -> Bool {
 }
 
 spec fn is_before_reuse(scan: Scan, label: Label, labels: [Label]) -> Bool {
-  every time in scan.times { journeys.precedes_reuse(time, scan, label, labels) }
+  every time in scan.times() { journeys.precedes_reuse(time, scan, label, labels) }
 }
 
 // Whether the scan touches the label, or is from between its expiry and the next label.
 spec fn bears_on(scan: Scan, label: Label, labels: [Label]) -> Bool {
-  is_late = not scan.times.is_empty() and every time in scan.times { time > label.expires_at }
+  is_late = scan.timing is :dated(_) and every time in scan.times() { time > label.expires_at }
   touches(scan, label) or (is_late and is_before_reuse(scan, label, labels))
 }
 

@@ -17,27 +17,48 @@ pub Kind is Row
 // A supervisor's decision about a scan.
 pub type Ruling = assigned(shipment_id: Int) | held
 
-// `times` has each time at which the scan may have happened. It's empty if the scan is undated, or
-// if it `is_before_check_in`, which means that all of its times were earlier than `not_before`.
+pub type Times = List<Moment> where not it.is_empty()
+
+// What's known of when a scan was made. A dated one has each time at which it may have been. One
+// that's `before_check_in` had some, but all were earlier than its `not_before`.
+pub type Timing = dated(Times) | undated | before_check_in
+
+// A scan whose clock gives it no possible time is undated.
+pub fn Timing.of(take times: List<Moment>) -> Timing {
+  claim result.times() == times
+  claim (result is :undated) == times.is_empty() and result is not :before_check_in
+
+  if times.is_empty() { :undated } else { :dated(times) }
+}
+
+// To ask why a scan has none, match on its case.
+pub fn Timing.times(self) -> [Moment] {
+  claim if self is :dated(times) { result == times } else { result.is_empty() }
+
+  if self is :dated(times) { times } else { [] }
+}
+
 // It `may_be_resent` if its scanner sent one just like it before the number was reused.
 pub data Scan {
   depot_id: Int,
   kind: Kind,
-  times: List<Moment>,
+  timing: Timing,
   received_at: Moment,
   ruling: Ruling? = none,
   not_before: Moment? = none,
-  is_before_check_in: Bool = false,
   may_be_resent: Bool = false,
-} where times.all(at => at <= received_at) and (times.is_empty() or not is_before_check_in)
+} where timing.times().all(at => at <= received_at)
+
+pub fn Scan.times(self) -> [Moment] { @timing.times() }
 
 // Rules out the times that a check-in says are too early.
 pub fn Scan.since(self, not_before: Moment?) -> Scan {
-  proved require @not_before is none and not @is_before_check_in
-  spec is_too_early = not_before is some(earliest) and every at in @times { at < earliest }
-  claim result.is_before_check_in == (not @times.is_empty() and is_too_early)
-  claim result.times
-    == if not_before is some(earliest) { @times.filter(at => at >= earliest) } else { @times }
+  proved require @not_before is none and @timing is not :before_check_in
+  spec is_too_early = not_before is some(earliest) and every at in @times() { at < earliest }
+  claim (result.timing is :before_check_in) == (@timing is :dated(_) and is_too_early)
+  claim (result.timing is :undated) == (@timing is :undated)
+  claim result.times()
+    == if not_before is some(earliest) { @times().filter(at => at >= earliest) } else { @times() }
 
   claim result.not_before == not_before and result.received_at == @received_at
   claim result.depot_id == @depot_id and result.kind == @kind and result.ruling == @ruling
@@ -50,8 +71,9 @@ pub fn Scan.since(self, not_before: Moment?) -> Scan {
   }
 
   earliest = not_before else return self
-  times = @times.filter(at => at >= earliest)
-  Scan { ..self, times, not_before, is_before_check_in: times.is_empty() and not @times.is_empty() }
+  :dated(times) = @timing else return Scan { ..self, not_before }
+  left = times.filter(at => at >= earliest)
+  Scan { ..self, not_before, timing: if left.is_empty() { :before_check_in } else { :dated(left) } }
 }
 
 // A clock that's a little slow is ordinary, and makes a parcel's first scans seem to come before
@@ -72,7 +94,7 @@ pub fn Scan.with_grace(self, time: Moment, registered_at: Moment) -> Moment {
 pub fn Scan.is_in_doubt(self, labels: [Label]) -> Bool {
   claim result == is_doubtful(self, labels)
 
-  if not @times.is_empty() or @is_before_check_in { return false }
+  if @timing is not :undated { return false }
   if @may_be_resent { return true }
   latest = labels.map(label => label.registered_at).filter(at => at <= @received_at).max()
   labels.any(label => {
@@ -105,9 +127,9 @@ fn Scan.sure_time(self, label: Label, labels: [Label]) -> Moment? {
     (result == some(at)) == is_sure_time(at, self, label, labels)
   }
 
-  first = try @times.first_where(time => @time_in(label, time) is not none)
+  first = try @times().first_where(time => @time_in(label, time) is not none)
   at = try @time_in(label, first)
-  is_only = @times.all(time => labels.all(each => (@time_in(each, time) else at) == at))
+  is_only = @times().all(time => labels.all(each => (@time_in(each, time) else at) == at))
   if is_only { at } else { none }
 }
 
@@ -140,7 +162,7 @@ fn possible_deliveries(label: Label, scans: [Scan]) -> List<Moment> {
 
   scans
     .filter(scan => scan.kind == :delivered)
-    .flat_map(scan => scan.times.filter_map(time => scan.time_in(label, time)))
+    .flat_map(scan => scan.times().filter_map(time => scan.time_in(label, time)))
 }
 
 // Whether the scan suggests that this label's parcel came back from a delivery at that time. That
@@ -158,10 +180,10 @@ fn Scan.is_return(self, delivered_at: Moment, label: Label, labels: [Label]) -> 
   if sighted_at is some(at) and at > delivered_at { return true }
 
   // The next label's grace may be all that keeps this from being a sighting.
-  if @times is [at] and at > delivered_at and label.covers(at) { return true }
+  if @times() is [at] and at > delivered_at and label.covers(at) { return true }
 
-  not @times.is_empty()
-    and @times.all(
+  @timing is :dated(times)
+    and times.all(
       time => time > delivered_at and labels.all(each => {
         each.registered_at <= label.registered_at
           or @with_grace(time, each.registered_at) < each.registered_at
@@ -227,11 +249,11 @@ pub fn Journey.fits_by(self, last: Moment, scan: Scan, network: Network) -> Bool
       and network.is_open(@trail, scan.depot_id, at)
   }
 
-  if scan.times.is_empty() and not scan.is_before_check_in {
+  if scan.timing is :undated {
     from = max(@from, scan.not_before else @from)
     network.allows_visit(@trail, scan.depot_id, from, min(min(last, @until), scan.received_at))
   } else {
-    scan.times.any(time => {
+    scan.times().any(time => {
       at = scan.with_grace(time, @from)
       at <= last and @allows(scan.depot_id, at, network)
     })
@@ -246,7 +268,7 @@ pub fn Journey.disputes(self, scan: Scan, network: Network) -> Bool {
       seen.depot_id == scan.depot_id and is_dated(seen.at, scan, @from)
     }) or (@sure_until < @until and not @fits_by(@sure_until, scan, network)))
 
-  is_disputed = scan.times.any(time => {
+  is_disputed = scan.times().any(time => {
     @disputed.has(Sighting { depot_id: scan.depot_id, at: scan.with_grace(time, @from) })
   })
 
@@ -258,9 +280,11 @@ pub fn Journey.disputes(self, scan: Scan, network: Network) -> Bool {
 
 // Whether the scan may have been made then.
 pub spec fn may_be_from(at: Moment, scan: Scan) -> Bool {
-  if scan.is_before_check_in { return false }
-  if not scan.times.is_empty() { return scan.times.has(at) }
-  at <= scan.received_at and if scan.not_before is some(earliest) { earliest <= at }
+  match scan.timing {
+    :dated(times) => times.has(at)
+    :undated => at <= scan.received_at and if scan.not_before is some(earliest) { earliest <= at }
+    :before_check_in => false
+  }
 }
 
 // A time up to five minutes before a registration counts as that moment, unless the scan was
@@ -272,12 +296,12 @@ pub spec fn counted_time(time: Moment, scan: Scan, registered_at: Moment) -> Mom
 
 // Whether one of the scan's possible times counts as `at`, for a label with that registration.
 pub spec fn is_dated(at: Moment, scan: Scan, registered_at: Moment) -> Bool {
-  any time in scan.times { counted_time(time, scan, registered_at) == at }
+  any time in scan.times() { counted_time(time, scan, registered_at) == at }
 }
 
 // An undated scan has no grace.
 pub spec fn may_count_as(at: Moment, scan: Scan, registered_at: Moment) -> Bool {
-  if scan.times.is_empty() { may_be_from(at, scan) } else { is_dated(at, scan, registered_at) }
+  if scan.timing is :undated { may_be_from(at, scan) } else { is_dated(at, scan, registered_at) }
 }
 
 // It's undated, and either it may be resent, or at its upload the latest label had expired and was
@@ -292,7 +316,7 @@ pub spec fn is_doubtful(scan: Scan, labels: [Label]) -> Bool {
       }
   }
 
-  scan.times.is_empty() and not scan.is_before_check_in and (scan.may_be_resent or is_late)
+  scan.timing is :undated and (scan.may_be_resent or is_late)
 }
 
 // Whether the label's dates, and any ruling, let the scan be of its parcel at that time.
@@ -303,12 +327,14 @@ pub spec fn admits(label: Label, scan: Scan, at: Moment) -> Bool {
 
 // The label admits this time of the scan's, and no label admits another.
 pub spec fn is_sure_time(at: Moment, scan: Scan, label: Label, labels: [Label]) -> Bool {
-  is_dated(at, scan, label.registered_at) and admits(label, scan, at) and every time in scan.times {
-    every each in labels {
-      counted = counted_time(time, scan, each.registered_at)
-      if admits(each, scan, counted) { counted == at }
+  is_dated(at, scan, label.registered_at)
+    and admits(label, scan, at)
+    and every time in scan.times() {
+      every each in labels {
+        counted = counted_time(time, scan, each.registered_at)
+        if admits(each, scan, counted) { counted == at }
+      }
     }
-  }
 }
 
 // Whether a scan with a sure time saw the label's parcel there.
@@ -374,10 +400,10 @@ pub spec fn shows_return(scan: Scan, delivered_at: Moment, label: Label, labels:
     at > delivered_at and is_sure_time(at, unheld, label, labels)
   }
 
-  is_in_dates = scan.times.size == 1
-    and scan.times[0] > delivered_at
-    and label.registered_at <= scan.times[0] <= label.expires_at
-  is_before_reuse = not scan.times.is_empty() and every time in scan.times {
+  is_in_dates = scan.times().size == 1
+    and scan.times()[0] > delivered_at
+    and label.registered_at <= scan.times()[0] <= label.expires_at
+  is_before_reuse = scan.timing is :dated(_) and every time in scan.times() {
     time > delivered_at and precedes_reuse(time, scan, label, labels)
   }
 

@@ -24,14 +24,14 @@ fn is_back(scan: Scan) -> Bool {
 test "a scan shows a return if all of its times are between the delivery and the next grace" {
   ruling = each(none, some(Ruling.held), some(Ruling.assigned(first.id)))
   scan = Scan { ..scan_in(york, []), ruling }
-  expect is_back(Scan { ..scan, times: [hour(5) + 1us, hour(9), hour(200) - 5m - 1us] })
-  expect not is_back(Scan { ..scan, times: [hour(5), hour(9)] })
-  expect not is_back(Scan { ..scan, times: [hour(150), hour(200) - 5m] })
-  expect not is_back(Scan { ..scan, times: [hour(each(250, 350))] })
+  expect is_back(Scan { ..scan, timing: :dated([hour(5) + 1us, hour(9), hour(200) - 5m - 1us]) })
+  expect not is_back(Scan { ..scan, timing: :dated([hour(5), hour(9)]) })
+  expect not is_back(Scan { ..scan, timing: :dated([hour(150), hour(200) - 5m]) })
+  expect not is_back(Scan { ..scan, timing: :dated([hour(each(250, 350))]) })
   expect not is_back(scan)
 
   // This was uploaded too soon for the grace.
-  expect is_back(Scan { ..scan, times: [hour(200) - 1m], received_at: hour(200) - 1us })
+  expect is_back(Scan { ..scan, timing: :dated([hour(200) - 1m]), received_at: hour(200) - 1us })
 }
 
 test "a held sighting shows a return, and one that's assigned to another shipment doesn't" {

@@ -5,7 +5,7 @@ import server/db { Tx }
 import server/http
 import ./access
 import ./clocks { Period }
-import ./journeys { Kind, Label, Ruling, Scan }
+import ./journeys { Kind, Label, Ruling, Scan, Timing }
 import ./matching { Match, Reason }
 import ./reuse { LastUse }
 import ./travel { Network }
@@ -117,14 +117,14 @@ data Placement is Row {
 
 fn Placement.of(scan: Scan, found: Match) -> Placement {
   claim result.happened_at == found.happened_at
-  claim result.possible_times == scan.times and result.candidate_ids == found.candidate_ids
+  claim result.possible_times == scan.times() and result.candidate_ids == found.candidate_ids
   claim match found.outcome {
     :shipment(id) => result.shipment_id == id and result.review_reason is none
     :review(reason) => result.review_reason == reason and result.shipment_id is none
   }
 
   Placement {
-    possible_times: scan.times,
+    possible_times: scan.times(),
     candidate_ids: found.candidate_ids,
     happened_at: found.happened_at,
     shipment_id: if found.outcome is :shipment(id) { id } else { none },
@@ -155,10 +155,10 @@ fn StoredScan.ruling(self) -> Ruling? {
 fn StoredScan.corrected(self, periods: Map<Int, List<Period>>) -> Scan {
   claim result.depot_id == @depot_id and result.kind == @kind and result.received_at == @received_at
   spec times = clocks.possible_times(@scanned_at, @received_at, periods.get(@scanner_id) else [])
-  claim result.times
+  claim result.times()
     == if @not_before is some(earliest) { times.filter(at => at >= earliest) } else { times }
   claim result.not_before == @not_before and result.may_be_resent == @may_be_resent
-  claim result.is_before_check_in == (result.times.is_empty() and not times.is_empty())
+  claim (result.timing is :undated) == times.is_empty()
   claim match result.ruling {
     none => @ruled_by is none
     some(:held) => @ruled_by is not none and @ruled_shipment_id is none
@@ -168,7 +168,9 @@ fn StoredScan.corrected(self, periods: Map<Int, List<Period>>) -> Scan {
   Scan {
     depot_id: @depot_id,
     kind: @kind,
-    times: clocks.possible_times(@scanned_at, @received_at, periods.get(@scanner_id) else []),
+    timing: Timing.of(
+      clocks.possible_times(@scanned_at, @received_at, periods.get(@scanner_id) else [])
+    ),
     received_at: @received_at,
     ruling: @ruling(),
     may_be_resent: @may_be_resent,

@@ -22,7 +22,8 @@ pub fn decide(scan: Scan, is_in_doubt: Bool, known: [Journey], network: Network)
   claim (result == :review(:held)) == (scan.ruling is some(:held))
 
   // Without one, nobody guesses whether a clock or a check-in is wrong.
-  claim (result == :review(:before_check_in)) == (scan.ruling is none and scan.is_before_check_in)
+  claim (result == :review(:before_check_in))
+    == (scan.ruling is none and scan.timing is :before_check_in)
 
   // Otherwise a scan goes to the only shipment that it fits, unless another scan contradicts it or
   // it's in doubt.
@@ -56,7 +57,7 @@ pub fn decide(scan: Scan, is_in_doubt: Bool, known: [Journey], network: Network)
   match scan.ruling {
     some(:assigned(id)) => :shipment(id)
     some(:held) => :review(:held)
-    none if scan.is_before_check_in => :review(:before_check_in)
+    none if scan.timing is :before_check_in => :review(:before_check_in)
     none => match known.filter(journey => journey.fits(scan, network)) {
       [] => :review(:no_fit)
       [only] => if only.disputes(scan, network) {
@@ -109,13 +110,13 @@ fn time_on(journey: Journey, scan: Scan, network: Network) -> Moment? {
 
   // The harm: a customer is told one time, when their parcel could have been there at another.
   claim if result is some(shown) {
-    every time in scan.times {
+    every time in scan.times() {
       at = journeys.counted_time(time, scan, journey.from)
       if journey.allows(scan.depot_id, at, network) { at == shown }
     }
   }
 
-  times = scan.times.map(time => scan.with_grace(time, journey.from))
+  times = scan.times().map(time => scan.with_grace(time, journey.from))
   only_time(times.filter(at => at >= journey.from))
     else only_time(times.filter(at => journey.allows(scan.depot_id, at, network)))
 }
@@ -170,15 +171,15 @@ pub fn match_all(labels: [Label], scans: [Scan], network: Network) -> List<Match
       any label in labels {
         label.id == id
           and label.registered_at <= scan.received_at
-          and (scan.times.is_empty()
-            or scan.times.any(at => label.registered_at - at <= 5m and at <= label.expires_at))
+          and (scan.timing is :undated
+            or scan.times().any(at => label.registered_at - at <= 5m and at <= label.expires_at))
       }
     }
   }
 
   // Nor an undated one whose earliest time is after their label expired.
   claim every i, scan in scans {
-    if scan.ruling is none and scan.times.is_empty() and result[i].outcome is :shipment(id) {
+    if scan.ruling is none and scan.timing is not :dated(_) and result[i].outcome is :shipment(id) {
       any label in labels {
         label.id == id and if scan.not_before is some(earliest) { earliest <= label.expires_at }
       }
@@ -194,7 +195,7 @@ pub fn match_all(labels: [Label], scans: [Scan], network: Network) -> List<Match
 
   // A scan that's from before a check-in fits nothing, and has no time to show.
   claim every i, scan in scans {
-    if scan.is_before_check_in {
+    if scan.timing is :before_check_in {
       result[i].candidate_ids.is_empty() and result[i].happened_at is none
     }
   }
@@ -206,8 +207,8 @@ pub fn match_all(labels: [Label], scans: [Scan], network: Network) -> List<Match
       any label in labels {
         result[i].outcome == :shipment(label.id)
           and label.registered_at <= at <= scan.received_at
-          and (scan.times.has(at)
-            or (at == label.registered_at and scan.times.any(time => 0s < at - time <= 5m)))
+          and (scan.times().has(at)
+            or (at == label.registered_at and scan.times().any(time => 0s < at - time <= 5m)))
       }
     }
   }

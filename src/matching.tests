@@ -1,6 +1,6 @@
 import random
 import ./hours { hour }
-import ./journeys { Kind, Ruling }
+import ./journeys { Kind, Ruling, Timing }
 import ./clocks { Period }
 import ./samples { first, leeds, network, paris, scan_in, second, york }
 
@@ -120,7 +120,7 @@ test "a scan that loses all of its times fits nothing and is no evidence, whatev
 // ## Grace
 
 fn scan_before(label: Label, leads: [Duration], kind: Kind = :arrived) -> Scan {
-  Scan { ..scan_in(leeds, [], kind), times: leads.map(lead => label.registered_at - lead) }
+  Scan { ..scan_in(leeds, [], kind), timing: :dated(leads.map(lead => label.registered_at - lead)) }
 }
 
 fn shown_at_registration(label: Label) -> Match {
@@ -313,7 +313,7 @@ fn Trip.truths(self, label: Label, periods: [Period]) -> List<Truth> {
     scan = Scan {
       depot_id,
       kind: if is_delivery { :delivered } else { :arrived },
-      times: clocks.possible_times(reading, received_at, periods),
+      timing: Timing.of(clocks.possible_times(reading, received_at, periods)),
       received_at,
     }
 
@@ -343,8 +343,8 @@ test "if every fault is recorded or in the grace, and each check-in is true, no 
     expect found[index].candidate_ids.has(truth.label.id)
     if found[index].candidate_ids.size > 1 {
       expect found[index].outcome == :review(:ambiguous)
-      expect truth.scan.times.size != 1
-    } else if truth.scan.times.is_empty() and is_number_stale(truth.scan.received_at, labels) {
+      expect truth.scan.times().size != 1
+    } else if truth.scan.timing is :undated and is_number_stale(truth.scan.received_at, labels) {
       expect found[index].outcome == :review(:unconfirmed)
     } else {
       expect found[index].outcome == :shipment(truth.label.id)
@@ -373,7 +373,7 @@ fn Trip.truths_of_return(self, label: Label, back: Return) -> List<Truth> {
   scan = Scan {
     depot_id: @start_id,
     kind: :arrived,
-    times,
+    timing: :dated(times),
     received_at: times.max() else at,
     ruling: back.is_held.map(is_held => if is_held { Ruling.held } else { :assigned(label.id) }),
   }

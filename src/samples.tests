@@ -1,6 +1,6 @@
 // A small carrier, and a number that it has used twice, for the tests of the rules.
 import ./hours { hour }
-import ./journeys { Kind, Label, Scan }
+import ./journeys { Kind, Label, Scan, Timing }
 import ./travel { Network, Sighting }
 
 pub const leeds = 1
@@ -25,5 +25,5 @@ pub fn seen(depot_id: Int, n: Int) -> Sighting { Sighting { depot_id, at: hour(n
 // A scan that was uploaded after both labels had expired, and before the second was its quiet
 // period old.
 pub fn scan_in(depot_id: Int, hours: [Int], kind: Kind = :arrived) -> Scan {
-  Scan { depot_id, kind, times: hours.map(n => hour(n)), received_at: hour(400) }
+  Scan { depot_id, kind, timing: Timing.of(hours.map(n => hour(n))), received_at: hour(400) }
 }

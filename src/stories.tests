@@ -7,7 +7,7 @@ import random { Rng }
 import server/scenarios { TestClient, day }
 import ./clocks { Period }
 import ./hours { hour }
-import ./journeys { Kind, Label, Ruling, Scan }
+import ./journeys { Kind, Label, Ruling, Scan, Timing }
 import ./matching { Match }
 import ./scenes {
   ListedScan, Sent, Site, add_account, add_site, admin, assign, events, hold, listed_scans,
@@ -344,15 +344,15 @@ fn Listener.scan_of(self, saved: Saved) -> Scan {
   ahead = @check_ins.filter(each => each.depot_id == depot_id and not each.after.has(key))
   not_before = ahead.last().map(last => last.at - 1h)
   times = corrected.filter(at => at >= (not_before else at))
-  Scan {
-    depot_id,
-    kind,
-    times,
-    received_at: saved.received_at,
-    ruling: saved.ruling,
-    not_before,
-    is_before_check_in: times.is_empty() and not corrected.is_empty(),
+  timing: Timing = if corrected.is_empty() {
+    :undated
+  } else if times.is_empty() {
+    :before_check_in
+  } else {
+    :dated(times)
   }
+
+  Scan { depot_id, kind, timing, received_at: saved.received_at, ruling: saved.ruling, not_before }
 }
 
 fn Listener.labels_of(self, number: Str) -> List<Label> {
@@ -375,7 +375,7 @@ fn Listener.expected_view(self) -> View {
       scanner_id: @sites[saved.upload.depot_id - 1].scanner_id,
       scanned_at: saved.upload.reading,
       not_before: @scan_of(saved).not_before,
-      possible_times: @scan_of(saved).times,
+      possible_times: @scan_of(saved).times(),
       candidate_ids: found.candidate_ids,
       shipment_id: if found.outcome is :shipment(id) { id } else { none },
       review_reason: if found.outcome is :review(reason) { reason.name } else { none },

@@ -8,12 +8,12 @@ pub data Truth { scan: Scan, label: Label, at: Moment }
 fn Truth.seen(self) -> Sighting { Sighting { depot_id: @scan.depot_id, at: @at } }
 
 fn Truth.is_dated_delivery(self) -> Bool {
-  @scan.kind == :delivered and not @scan.times.is_empty() and @scan.ruling != some(:held)
+  @scan.kind == :delivered and @scan.timing is :dated(_) and @scan.ruling != some(:held)
 }
 
 // Whether the scan has that time, or one that the label's grace moves there.
 fn may_mean(scan: Scan, at: Moment, label: Label) -> Bool {
-  scan.times.any(time => scan.with_grace(time, label.registered_at) == at)
+  scan.times().any(time => scan.with_grace(time, label.registered_at) == at)
 }
 
 // The scan was made within its label's dates, any fault of its clock is recorded or made good by
@@ -21,9 +21,8 @@ fn may_mean(scan: Scan, at: Moment, label: Label) -> Bool {
 fn Truth.is_recorded(self) -> Bool {
   @label.registered_at <= @at <= @label.expires_at
     and @at <= @scan.received_at
-    and (@scan.times.is_empty() or may_mean(@scan, @at, @label))
+    and (@scan.timing is :undated or may_mean(@scan, @at, @label))
     and @at >= (@scan.not_before else @at)
-    and not @scan.is_before_check_in
     and not (@scan.ruling is some(:assigned(id)) and id != @label.id)
 }
 
@@ -59,7 +58,7 @@ fn Reality.has_dated_delivery(self, label: Label) -> Bool {
 // Whether none of the scan's times is in the dates or the grace of a label after this one.
 fn Reality.is_before_reuse(self, scan: Scan, label: Label) -> Bool {
   @labels.all(
-    later => later.registered_at <= label.registered_at or scan.times.all(time => {
+    later => later.registered_at <= label.registered_at or scan.times().all(time => {
       scan.with_grace(time, later.registered_at) < later.registered_at
     })
   )
@@ -68,7 +67,7 @@ fn Reality.is_before_reuse(self, scan: Scan, label: Label) -> Bool {
 // Whether the time is after every delivery of this parcel that the scans could mean.
 fn Reality.is_after_deliveries(self, seen_at: Moment, label: Label) -> Bool {
   @scans.all(scan => {
-    scan.kind != :delivered or scan.ruling == some(:held) or scan.times.all(time => {
+    scan.kind != :delivered or scan.ruling == some(:held) or scan.times().all(time => {
       at = scan.with_grace(time, label.registered_at)
       at < seen_at or at > label.expires_at
     })
@@ -78,9 +77,9 @@ fn Reality.is_after_deliveries(self, seen_at: Moment, label: Label) -> Bool {
 // Whether a dated scan, held or not, shows that the parcel was still on its way after its
 // deliveries, whichever of its times is right.
 fn Reality.is_return(self, scan: Scan, label: Label) -> Bool {
-  not scan.times.is_empty()
-    and (scan.times.size == 1 or @is_before_reuse(scan, label))
-    and scan.times.all(time => @is_after_deliveries(time, label))
+  scan.timing is :dated(_)
+    and (scan.times().size == 1 or @is_before_reuse(scan, label))
+    and scan.times().all(time => @is_after_deliveries(time, label))
 }
 
 fn Reality.shows_return(self, label: Label) -> Bool {
@@ -154,7 +153,7 @@ pub proof fn free_number_takes_no_undated_scan(
   latest: Label,
   last: LastUse,
 ) {
-  require index < scans.size, scans[index].times.is_empty(), scans[index].ruling is none
+  require index < scans.size, scans[index].timing is not :dated(_), scans[index].ruling is none
   require labels.has(latest), latest.registered_at <= scans[index].received_at
   require every label in labels {
     label == latest
@@ -170,7 +169,7 @@ pub proof fn free_number_takes_no_undated_scan(
 // A scan that needs the grace takes five minutes of the hour that a true check-in leaves to spare.
 spec fn Truth.is_no_earlier_than(self, not_before: Moment?) -> Bool {
   earliest = not_before else return true
-  needs_grace = not @scan.times.is_empty() and not @scan.times.has(@at)
+  needs_grace = @scan.timing is :dated(_) and not @scan.times().has(@at)
   @at - earliest >= if needs_grace { 5m } else { 0s }
 }
 
@@ -185,7 +184,7 @@ pub proof fn true_check_ins_are_safe(plain: Reality, bounded: Reality) {
 
   require every truth in bounded.truths { bounded.scans.has(truth.scan) }
   require every truth in plain.truths {
-    truth.scan.not_before is none and not truth.scan.is_before_check_in
+    truth.scan.not_before is none and truth.scan.timing is not :before_check_in
   }
 
   require bounded.truths.size == plain.truths.size,
@@ -203,8 +202,8 @@ pub proof fn true_check_ins_are_safe(plain: Reality, bounded: Reality) {
     truth.is_recorded()
       and truth.seen() == was.seen()
       and truth.is_dated_delivery() == was.is_dated_delivery()
-      and truth.scan.times.is_empty() == was.scan.times.is_empty()
-      and (was.scan.times.size != 1 or truth.scan.times.size == 1)
+      and (truth.scan.timing is :undated) == (was.scan.timing is :undated)
+      and (was.scan.times().size != 1 or truth.scan.times().size == 1)
   } by {
     check_in_keeps_the_truth(plain.truths[i], truth)
   }
@@ -214,7 +213,7 @@ pub proof fn true_check_ins_are_safe(plain: Reality, bounded: Reality) {
       was.kind == scan.kind
         and was.ruling == scan.ruling
         and was.received_at == scan.received_at
-        and every time in scan.times { was.times.has(time) }
+        and every time in scan.times() { was.times().has(time) }
     }
   }
 
@@ -251,7 +250,7 @@ proof fn check_in_keeps_the_truth(plain: Truth, bounded: Truth) {
   require bounded.scan == plain.scan.since(bounded.scan.not_before)
   require plain.is_no_earlier_than(bounded.scan.not_before)
   claim bounded.is_recorded()
-  claim bounded.scan.times.is_empty() == plain.scan.times.is_empty()
+  claim (bounded.scan.timing is :undated) == (plain.scan.timing is :undated)
 }
 
 proof fn match_is_right(
@@ -320,8 +319,8 @@ proof fn return_is_seen(real: Reality, label: Label, delivered_at: Moment) {
 
   // A scan that's later than a delivery is later than the registration, so it had no grace.
   prove every back in real.truths {
-    if back.label == label and back.scan.times.size == 1 and back.at > delivered_at {
-      back.scan.times[0] == back.at
+    if back.label == label and back.scan.times().size == 1 and back.at > delivered_at {
+      back.scan.times()[0] == back.at
     }
   }
 }
