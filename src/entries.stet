@@ -4,7 +4,7 @@ import error
 import json { Json }
 import sql { Row }
 import ./inputs { Name, Number }
-import ./journeys { Kind }
+import ./scans { Kind }
 
 // `key` is the scanner's own name for the scan, and `scanned_at` is what its clock showed. A key
 // can come round again, so a scan can only repeat another if they're alike in every field.

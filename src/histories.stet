@@ -8,7 +8,7 @@ import server/db { Tx }
 import server/http
 import server/verbs { Verbs }
 import ./access { Bearer, Recipient, Shipments, Shipper, ShipperOrSupervisor }
-import ./journeys { Kind }
+import ./scans { Kind }
 
 pub fn add_routes(edit router: http.Router<Bearer>) {
   router.read("GET /shipments/:id", show_shipment)

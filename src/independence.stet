@@ -27,20 +27,18 @@ pub proof fn order_is_ignored(
     )
   }
 
-  alike_give_same_match(one[i], one[i].is_in_doubt(labels), first, second, network)
+  alike_give_same_match(one[i], doubts.is_in_doubt(one[i], labels), first, second, network)
 }
 
 // Whether the scan has a possible time in the label's dates, or in its grace.
 spec fn touches(scan: Scan, label: Label) -> Bool {
   any time in scan.times() {
-    label.registered_at
-      <= journeys.counted_time(time, scan, label.registered_at)
-      <= label.expires_at
+    label.registered_at <= grace.counted_time(time, scan, label.registered_at) <= label.expires_at
   }
 }
 
 spec fn is_before_reuse(scan: Scan, label: Label, labels: [Label]) -> Bool {
-  every time in scan.times() { journeys.precedes_reuse(time, scan, label, labels) }
+  every time in scan.times() { returns.precedes_reuse(time, scan, label, labels) }
 }
 
 // Whether the scan touches the label, or is from between its expiry and the next label.
@@ -87,14 +85,14 @@ pub proof fn other_uses_are_ignored(
 
   prove every scan in own_scans {
     every at: Moment {
-      journeys.shows_return(scan, at, label, labels)
-        == journeys.shows_return(scan, at, label, [label])
+      returns.shows_return(scan, at, label, labels)
+        == returns.shows_return(scan, at, label, [label])
     }
   }
 
   prove every scan in scans {
     every at: Moment {
-      if at >= label.registered_at and journeys.shows_return(scan, at, label, labels) {
+      if at >= label.registered_at and returns.shows_return(scan, at, label, labels) {
         bears_on(scan, label, labels)
       }
     }
@@ -127,7 +125,7 @@ spec fn are_alike(one: Journey, other: Journey) -> Bool {
 
 spec fn is_as_sure(scan: Scan, label: Label, one: [Label], other: [Label]) -> Bool {
   every at: Moment {
-    journeys.is_sure_time(at, scan, label, one) == journeys.is_sure_time(at, scan, label, other)
+    sightings.is_sure_time(at, scan, label, one) == sightings.is_sure_time(at, scan, label, other)
   }
 }
 
@@ -135,7 +133,7 @@ spec fn is_as_sure(scan: Scan, label: Label, one: [Label], other: [Label]) -> Bo
 // each return that `one` does.
 spec fn has_evidence_of(one: Facts, other: Facts) -> Bool {
   has_returns = every at: Moment {
-    if at >= one.label.registered_at and one.is_seen_after(at) { other.is_seen_after(at) }
+    if at >= one.label.registered_at and one.shows_return_after(at) { other.shows_return_after(at) }
   }
 
   one.label == other.label

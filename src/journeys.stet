@@ -1,137 +1,11 @@
 // Works out each shipment's lifetime and trail from the scans of its number, and says which scans
 // fit it.
-import json { Json }
-import sql { Row }
+import ./grace { is_dated, may_count_as, with_grace }
+import ./labels { Label }
+import ./returns { is_return, shows_return }
+import ./scans { Scan }
+import ./sightings { admits, is_sure_time, sure_time, time_in }
 import ./travel { Network, Sighting }
-
-// One use of a tracking number. Its origin isn't here, since a parcel may be handed in anywhere.
-pub data Label { id: Int, registered_at: Moment, expires_at: Moment, quiet_period: Duration }
-pub Label is Row
-
-fn Label.covers(self, at: Moment) -> Bool { @registered_at <= at <= @expires_at }
-
-pub type Kind = collected | arrived | departed | out_for_delivery | delivered
-pub Kind is Json
-pub Kind is Row
-
-// A supervisor's decision about a scan.
-pub type Ruling = assigned(shipment_id: Int) | held
-
-pub type Times = List<Moment> where not it.is_empty()
-
-// What's known of when a scan was made. A dated one has each time at which it may have been. One
-// that's `before_check_in` had some, but all were earlier than its `not_before`.
-pub type Timing = dated(Times) | undated | before_check_in
-
-// A scan whose clock gives it no possible time is undated.
-pub fn Timing.of(take times: List<Moment>) -> Timing {
-  claim result.times() == times
-  claim (result is :undated) == times.is_empty() and result is not :before_check_in
-
-  if times.is_empty() { :undated } else { :dated(times) }
-}
-
-// To ask why a scan has none, match on its case.
-pub fn Timing.times(self) -> [Moment] {
-  claim if self is :dated(times) { result == times } else { result.is_empty() }
-
-  if self is :dated(times) { times } else { [] }
-}
-
-// It `may_be_resent` if its scanner sent one just like it before the number was reused.
-pub data Scan {
-  depot_id: Int,
-  kind: Kind,
-  timing: Timing,
-  received_at: Moment,
-  ruling: Ruling? = none,
-  not_before: Moment? = none,
-  may_be_resent: Bool = false,
-} where timing.times().all(at => at <= received_at)
-
-pub fn Scan.times(self) -> [Moment] { @timing.times() }
-
-// Rules out the times that a check-in says are too early.
-pub fn Scan.since(self, not_before: Moment?) -> Scan {
-  proved require @not_before is none and @timing is not :before_check_in
-  spec is_too_early = not_before is some(earliest) and every at in @times() { at < earliest }
-  claim (result.timing is :before_check_in) == (@timing is :dated(_) and is_too_early)
-  claim (result.timing is :undated) == (@timing is :undated)
-  claim result.times()
-    == if not_before is some(earliest) { @times().filter(at => at >= earliest) } else { @times() }
-
-  claim result.not_before == not_before and result.received_at == @received_at
-  claim result.depot_id == @depot_id and result.kind == @kind and result.ruling == @ruling
-  claim result.may_be_resent == @may_be_resent
-
-  // The harm: a scan loses a time that the check-in allows, or gains one, as it would if it passed
-  // for undated.
-  claim every at: Moment {
-    may_be_from(at, result) == (may_be_from(at, self) and at >= (not_before else at))
-  }
-
-  earliest = not_before else return self
-  :dated(times) = @timing else return Scan { ..self, not_before }
-  left = times.filter(at => at >= earliest)
-  Scan { ..self, not_before, timing: if left.is_empty() { :before_check_in } else { :dated(left) } }
-}
-
-// A clock that's a little slow is ordinary, and makes a parcel's first scans seem to come before
-// its label.
-const grace = 5m
-
-// Returns what one of the scan's times counts as, for a label that was registered at that moment.
-// It's never later than the upload.
-pub fn Scan.with_grace(self, time: Moment, registered_at: Moment) -> Moment {
-  claim result == counted_time(time, self, registered_at)
-
-  has_grace = time < registered_at <= @received_at and registered_at - time <= grace
-  if has_grace { registered_at } else { time }
-}
-
-// Whether an undated scan may be an earlier parcel's that was sent again, or of a parcel that has
-// no label yet. The second is so once the latest label is old enough that its number could be free.
-pub fn Scan.is_in_doubt(self, labels: [Label]) -> Bool {
-  claim result == is_doubtful(self, labels)
-
-  if @timing is not :undated { return false }
-  if @may_be_resent { return true }
-  latest = labels.map(label => label.registered_at).filter(at => at <= @received_at).max()
-  labels.any(label => {
-    label.registered_at == latest
-      and @received_at >= max(label.expires_at, label.registered_at + label.quiet_period)
-  })
-}
-
-fn Scan.may_join(self, label: Label) -> Bool {
-  match @ruling else return true {
-    :assigned(shipment_id) => shipment_id == label.id
-    :held => false
-  }
-}
-
-// Returns what one of the scan's times counts as, if the scan could then be of this label's parcel.
-fn Scan.time_in(self, label: Label, time: Moment) -> Moment? {
-  spec counted = counted_time(time, self, label.registered_at)
-  claim result == if admits(label, self, counted) { some(counted) } else { none }
-
-  at = @with_grace(time, label.registered_at)
-  if label.covers(at) and @may_join(label) { at } else { none }
-}
-
-// Returns the scan's time, if the labels' dates alone leave it only one, and that's in this
-// label's.
-fn Scan.sure_time(self, label: Label, labels: [Label]) -> Moment? {
-  proved require labels.has(label)
-  claim every at: Moment {
-    (result == some(at)) == is_sure_time(at, self, label, labels)
-  }
-
-  first = try @times().first_where(time => @time_in(label, time) is not none)
-  at = try @time_in(label, first)
-  is_only = @times().all(time => labels.all(each => (@time_in(each, time) else at) == at))
-  if is_only { at } else { none }
-}
 
 // What's known of one shipment. It lives from `from` to `until`. `sure_until` is the same, unless
 // the parcel may have been seen after its delivery, and is then that delivery's time. `disputed`
@@ -152,7 +26,7 @@ fn find_reports(label: Label, labels: [Label], scans: [Scan]) -> List<Sighting> 
   claim every seen: Sighting { result.has(seen) == is_sighting(seen, label, labels, scans) }
 
   scans.filter_map(scan => {
-    Sighting { depot_id: scan.depot_id, at: try scan.sure_time(label, labels) }
+    Sighting { depot_id: scan.depot_id, at: try sure_time(scan, label, labels) }
   })
 }
 
@@ -162,33 +36,7 @@ fn possible_deliveries(label: Label, scans: [Scan]) -> List<Moment> {
 
   scans
     .filter(scan => scan.kind == :delivered)
-    .flat_map(scan => scan.times().filter_map(time => scan.time_in(label, time)))
-}
-
-// Whether the scan suggests that this label's parcel came back from a delivery at that time. That
-// takes less than a sighting does, since a return only ever sends scans to review.
-fn Scan.is_return(self, delivered_at: Moment, label: Label, labels: [Label]) -> Bool {
-  proved require labels.has(label)
-  claim result == shows_return(self, delivered_at, label, labels)
-
-  sighted_at = match @ruling {
-    some(:assigned(id)) if id != label.id => return false
-    some(:held) => Scan { ..self, ruling: none }.sure_time(label, labels)
-    else => @sure_time(label, labels)
-  }
-
-  if sighted_at is some(at) and at > delivered_at { return true }
-
-  // The next label's grace may be all that keeps this from being a sighting.
-  if @times() is [at] and at > delivered_at and label.covers(at) { return true }
-
-  @timing is :dated(times)
-    and times.all(
-      time => time > delivered_at and labels.all(each => {
-        each.registered_at <= label.registered_at
-          or @with_grace(time, each.registered_at) < each.registered_at
-      })
-    )
+    .flat_map(scan => scan.times().filter_map(time => time_in(scan, label, time)))
 }
 
 // Only the scans' own times and rulings count as evidence. So no match rests on another that was
@@ -206,7 +54,7 @@ pub fn trace(label: Label, labels: [Label], scans: [Scan], network: Network) -> 
   // It takes a sure delivery to end a lifetime, but a later one that's unsure may be real too.
   is_delivered = scans.any(scan => {
     scan.kind == :delivered
-      and scan.sure_time(label, labels) is some(at)
+      and sure_time(scan, label, labels) is some(at)
       and agreed.has(Sighting { depot_id: scan.depot_id, at })
   })
 
@@ -216,7 +64,7 @@ pub fn trace(label: Label, labels: [Label], scans: [Scan], network: Network) -> 
   sure_until = if is_delivered and last_delivery is some(at) { at } else { label.expires_at }
 
   // A parcel that's seen after its delivery may have come back, and gone anywhere since.
-  may_be_back = scans.any(scan => scan.is_return(sure_until, label, labels))
+  may_be_back = scans.any(scan => is_return(scan, sure_until, label, labels))
   until = if may_be_back { label.expires_at } else { sure_until }
   var trail = agreed.filter(seen => seen.at <= sure_until)
   trail.sort_by(seen => seen.at)
@@ -254,7 +102,7 @@ pub fn Journey.fits_by(self, last: Moment, scan: Scan, network: Network) -> Bool
     network.allows_visit(@trail, scan.depot_id, from, min(min(last, @until), scan.received_at))
   } else {
     scan.times().any(time => {
-      at = scan.with_grace(time, @from)
+      at = with_grace(time, scan, @from)
       at <= last and @allows(scan.depot_id, at, network)
     })
   }
@@ -269,73 +117,14 @@ pub fn Journey.disputes(self, scan: Scan, network: Network) -> Bool {
     }) or (@sure_until < @until and not @fits_by(@sure_until, scan, network)))
 
   is_disputed = scan.times().any(time => {
-    @disputed.has(Sighting { depot_id: scan.depot_id, at: scan.with_grace(time, @from) })
+    @disputed.has(Sighting { depot_id: scan.depot_id, at: with_grace(time, scan, @from) })
   })
 
   is_disputed or (@sure_until < @until and not @fits_by(@sure_until, scan, network))
 }
 
 // ## The claims' terms
-// These share no helper with the code above, so that one slip can't change both.
-
-// Whether the scan may have been made then.
-pub spec fn may_be_from(at: Moment, scan: Scan) -> Bool {
-  match scan.timing {
-    :dated(times) => times.has(at)
-    :undated => at <= scan.received_at and if scan.not_before is some(earliest) { earliest <= at }
-    :before_check_in => false
-  }
-}
-
-// A time up to five minutes before a registration counts as that moment, unless the scan was
-// uploaded before it.
-pub spec fn counted_time(time: Moment, scan: Scan, registered_at: Moment) -> Moment {
-  if scan.received_at < registered_at { return time }
-  if 0 <= registered_at.micros() - time.micros() <= 300_000_000 { registered_at } else { time }
-}
-
-// Whether one of the scan's possible times counts as `at`, for a label with that registration.
-pub spec fn is_dated(at: Moment, scan: Scan, registered_at: Moment) -> Bool {
-  any time in scan.times() { counted_time(time, scan, registered_at) == at }
-}
-
-// An undated scan has no grace.
-pub spec fn may_count_as(at: Moment, scan: Scan, registered_at: Moment) -> Bool {
-  if scan.timing is :undated { may_be_from(at, scan) } else { is_dated(at, scan, registered_at) }
-}
-
-// It's undated, and either it may be resent, or at its upload the latest label had expired and was
-// its quiet period old.
-pub spec fn is_doubtful(scan: Scan, labels: [Label]) -> Bool {
-  is_late = any label in labels {
-    label.registered_at <= scan.received_at
-      and label.expires_at <= scan.received_at
-      and label.registered_at + label.quiet_period <= scan.received_at
-      and every other in labels {
-        other.registered_at <= label.registered_at or other.registered_at > scan.received_at
-      }
-  }
-
-  scan.timing is :undated and (scan.may_be_resent or is_late)
-}
-
-// Whether the label's dates, and any ruling, let the scan be of its parcel at that time.
-pub spec fn admits(label: Label, scan: Scan, at: Moment) -> Bool {
-  label.registered_at <= at <= label.expires_at
-    and (scan.ruling is none or scan.ruling == some(:assigned(label.id)))
-}
-
-// The label admits this time of the scan's, and no label admits another.
-pub spec fn is_sure_time(at: Moment, scan: Scan, label: Label, labels: [Label]) -> Bool {
-  is_dated(at, scan, label.registered_at)
-    and admits(label, scan, at)
-    and every time in scan.times() {
-      every each in labels {
-        counted = counted_time(time, scan, each.registered_at)
-        if admits(each, scan, counted) { counted == at }
-      }
-    }
-}
+// These share no helper with the code that they check, so that one slip can't change both.
 
 // Whether a scan with a sure time saw the label's parcel there.
 spec fn is_sighting(seen: Sighting, label: Label, labels: [Label], scans: [Scan]) -> Bool {
@@ -383,34 +172,8 @@ pub spec fn Facts.ends_way_at(self, until: Moment) -> Bool {
   }
 }
 
-// Whether the time is before each label that came after this one, even with the grace.
-pub spec fn precedes_reuse(time: Moment, scan: Scan, label: Label, labels: [Label]) -> Bool {
-  every later in labels {
-    if later.registered_at > label.registered_at {
-      counted_time(time, scan, later.registered_at) < later.registered_at
-    }
-  }
-}
-
-// Whether the scan shows the label's parcel coming back from a delivery at that time.
-pub spec fn shows_return(scan: Scan, delivered_at: Moment, label: Label, labels: [Label]) -> Bool {
-  if scan.ruling is some(:assigned(id)) and id != label.id { return false }
-  unheld = if scan.ruling is some(:held) { Scan { ..scan, ruling: none } } else { scan }
-  is_sighted = any at: Moment {
-    at > delivered_at and is_sure_time(at, unheld, label, labels)
-  }
-
-  is_in_dates = scan.times().size == 1
-    and scan.times()[0] > delivered_at
-    and label.registered_at <= scan.times()[0] <= label.expires_at
-  is_before_reuse = scan.timing is :dated(_) and every time in scan.times() {
-    time > delivered_at and precedes_reuse(time, scan, label, labels)
-  }
-
-  is_sighted or is_in_dates or is_before_reuse
-}
-
-pub spec fn Facts.is_seen_after(self, at: Moment) -> Bool {
+// Whether some scan shows the parcel coming back from a delivery at that time.
+pub spec fn Facts.shows_return_after(self, at: Moment) -> Bool {
   any scan in @scans { shows_return(scan, at, @label, @labels) }
 }
 
@@ -429,7 +192,11 @@ pub spec fn Facts.lead_to(self, journey: Journey) -> Bool {
     and journey.sure_until <= journey.until <= @label.expires_at
     and @ends_way_at(journey.sure_until)
     and journey.until
-      == (if @is_seen_after(journey.sure_until) { @label.expires_at } else { journey.sure_until })
+      == (if @shows_return_after(journey.sure_until) {
+        @label.expires_at
+      } else {
+        journey.sure_until
+      })
     and has_trail
     and has_disputes
 }

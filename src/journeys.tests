@@ -1,5 +1,6 @@
 import ./hours { hour }
 import ./samples { first, leeds, network, paris, scan_in, second, seen, york }
+import ./scans { Ruling }
 
 fn first_journey(scans: [Scan]) -> Journey { trace(first, [first, second], scans, network) }
 

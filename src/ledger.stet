@@ -5,9 +5,10 @@ import server/db { Tx }
 import server/http
 import ./access
 import ./clocks { Period }
-import ./journeys { Kind, Label, Ruling, Scan, Timing }
+import ./labels { Label }
 import ./matching { Match, Reason }
 import ./reuse { LastUse }
+import ./scans { Kind, Ruling, Scan, Timing }
 import ./travel { Network }
 
 // For each route that calls `rematch`. One busy number can take longer than a route usually may.

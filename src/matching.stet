@@ -3,8 +3,14 @@ part independence, truth
 
 import json { Json }
 import sql { Row }
-import ./journeys { Facts, Journey, Label, Scan }
+import ./doubts
+import ./grace { with_grace }
+import ./journeys { Facts, Journey }
+import ./labels { Label }
+import ./returns
 import ./reuse { LastUse }
+import ./scans { Scan }
+import ./sightings
 import ./travel { Network, Sighting }
 
 // Why a scan is on the review list.
@@ -91,32 +97,32 @@ fn only_time(times: [Moment]) -> Moment? {
 fn time_on(journey: Journey, scan: Scan, network: Network) -> Moment? {
   claim every shown: Moment {
     is_only_since_label = shown >= journey.from and every at: Moment {
-      if journeys.is_dated(at, scan, journey.from) and at >= journey.from { at == shown }
+      if grace.is_dated(at, scan, journey.from) and at >= journey.from { at == shown }
     }
 
     is_only_fit = journey.allows(scan.depot_id, shown, network) and every at: Moment {
-      if journeys.is_dated(at, scan, journey.from) and journey.allows(scan.depot_id, at, network) {
+      if grace.is_dated(at, scan, journey.from) and journey.allows(scan.depot_id, at, network) {
         at == shown
       }
     }
 
     (result == some(shown))
-      == (journeys.is_dated(shown, scan, journey.from) and (is_only_since_label or is_only_fit))
+      == (grace.is_dated(shown, scan, journey.from) and (is_only_since_label or is_only_fit))
   }
 
   claim if result is some(shown) {
-    journeys.is_dated(shown, scan, journey.from) and shown >= journey.from
+    grace.is_dated(shown, scan, journey.from) and shown >= journey.from
   }
 
   // The harm: a customer is told one time, when their parcel could have been there at another.
   claim if result is some(shown) {
     every time in scan.times() {
-      at = journeys.counted_time(time, scan, journey.from)
+      at = grace.counted_time(time, scan, journey.from)
       if journey.allows(scan.depot_id, at, network) { at == shown }
     }
   }
 
-  times = scan.times().map(time => scan.with_grace(time, journey.from))
+  times = scan.times().map(time => with_grace(time, scan, journey.from))
   only_time(times.filter(at => at >= journey.from))
     else only_time(times.filter(at => journey.allows(scan.depot_id, at, network)))
 }
@@ -136,7 +142,7 @@ fn match_one(scan: Scan, is_in_doubt: Bool, known: [Journey], network: Network) 
     any journey in known {
       result.outcome == :shipment(journey.shipment_id)
         and journey.from <= at
-        and journeys.is_dated(at, scan, journey.from)
+        and grace.is_dated(at, scan, journey.from)
     }
   }
 
@@ -160,8 +166,12 @@ fn trace_all(labels: [Label], scans: [Scan], network: Network) -> List<Journey> 
 pub fn match_all(labels: [Label], scans: [Scan], network: Network) -> List<Match> {
   claim result.size == scans.size
   claim every i, scan in scans {
-    result[i]
-      == match_one(scan, scan.is_in_doubt(labels), trace_all(labels, scans, network), network)
+    result[i] == match_one(
+      scan,
+      doubts.is_in_doubt(scan, labels),
+      trace_all(labels, scans, network),
+      network,
+    )
   }
 
   // The harm: nobody is given a scan that was uploaded before their label was registered, or is
@@ -188,9 +198,7 @@ pub fn match_all(labels: [Label], scans: [Scan], network: Network) -> List<Match
 
   // Without a ruling, a scan in doubt is in nobody's history.
   claim every i, scan in scans {
-    if scan.ruling is none and journeys.is_doubtful(scan, labels) {
-      result[i].outcome is :review(_)
-    }
+    if scan.ruling is none and doubts.is_doubtful(scan, labels) { result[i].outcome is :review(_) }
   }
 
   // A scan that's from before a check-in fits nothing, and has no time to show.
@@ -214,5 +222,5 @@ pub fn match_all(labels: [Label], scans: [Scan], network: Network) -> List<Match
   }
 
   known = trace_all(labels, scans, network)
-  scans.map(scan => match_one(scan, scan.is_in_doubt(labels), known, network))
+  scans.map(scan => match_one(scan, doubts.is_in_doubt(scan, labels), known, network))
 }

@@ -1,8 +1,8 @@
 import random
 import ./hours { hour }
-import ./journeys { Kind, Ruling, Timing }
 import ./clocks { Period }
 import ./samples { first, leeds, network, paris, scan_in, second, york }
+import ./scans { Kind, Ruling, Timing }
 
 fn matches(scans: [Scan]) -> List<Match> { match_all([first, second], scans, network) }
 fn outcomes(scans: [Scan]) -> List<Outcome> { matches(scans).map(found => found.outcome) }
@@ -229,7 +229,8 @@ test "an undated scan is in doubt once its label has both expired and been its q
 test "doubt goes by the latest label at the upload, and by that label's own terms" {
   labels = [Label { ..first, quiet_period: 150h }, second]
   for (n, expected) in [(199, true), (200, false), (449, false), (450, true)] {
-    expect Scan { ..scan_in(york, []), received_at: hour(n) }.is_in_doubt(labels) == expected
+    expect doubts.is_in_doubt(Scan { ..scan_in(york, []), received_at: hour(n) }, labels)
+      == expected
   }
 }
 

@@ -5,8 +5,8 @@ import server/db
 import server/scenarios { day, start }
 import server/test_db
 import ./hours { day_50, hour }
-import ./journeys { Kind }
 import ./ledger
+import ./scans { Kind }
 import ./scenes {
   Sent, Site, TwoUses, add_account, add_site, admin, assign, hold, places, register, set_clock,
   set_travel_time, two_uses, with_server,

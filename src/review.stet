@@ -7,9 +7,9 @@ import server/http
 import server/verbs { Verbs }
 import ./access { Bearer, Supervisor }
 import ./inputs { Number, Paging }
-import ./journeys { Kind }
 import ./ledger
 import ./matching { Reason }
+import ./scans { Kind }
 
 pub fn add_routes(edit router: http.Router<Bearer>) {
   router.read("GET /review", list_review)

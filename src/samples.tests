@@ -1,6 +1,7 @@
 // A small carrier, and a number that it has used twice, for the tests of the rules.
 import ./hours { hour }
-import ./journeys { Kind, Label, Scan, Timing }
+import ./labels { Label }
+import ./scans { Kind, Scan, Timing }
 import ./travel { Network, Sighting }
 
 pub const leeds = 1

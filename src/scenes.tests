@@ -11,8 +11,8 @@ import server/scenarios {
 import server/test_db
 import ./database
 import ./hours { day_50, hour }
-import ./journeys { Kind }
 import ./main
+import ./scans { Kind }
 
 pub const admin_token: Str = "the admin's token for tests"
 

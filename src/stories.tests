@@ -7,8 +7,9 @@ import random { Rng }
 import server/scenarios { TestClient, day }
 import ./clocks { Period }
 import ./hours { hour }
-import ./journeys { Kind, Label, Ruling, Scan, Timing }
+import ./labels { Label }
 import ./matching { Match }
+import ./scans { Kind, Ruling, Scan, Timing }
 import ./scenes {
   ListedScan, Sent, Site, add_account, add_site, admin, assign, events, hold, listed_scans,
   recipient_of, register, set_clock, set_travel_time, with_server,

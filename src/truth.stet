@@ -13,7 +13,7 @@ fn Truth.is_dated_delivery(self) -> Bool {
 
 // Whether the scan has that time, or one that the label's grace moves there.
 fn may_mean(scan: Scan, at: Moment, label: Label) -> Bool {
-  scan.times().any(time => scan.with_grace(time, label.registered_at) == at)
+  scan.times().any(time => with_grace(time, scan, label.registered_at) == at)
 }
 
 // The scan was made within its label's dates, any fault of its clock is recorded or made good by
@@ -59,7 +59,7 @@ fn Reality.has_dated_delivery(self, label: Label) -> Bool {
 fn Reality.is_before_reuse(self, scan: Scan, label: Label) -> Bool {
   @labels.all(
     later => later.registered_at <= label.registered_at or scan.times().all(time => {
-      scan.with_grace(time, later.registered_at) < later.registered_at
+      with_grace(time, scan, later.registered_at) < later.registered_at
     })
   )
 }
@@ -68,7 +68,7 @@ fn Reality.is_before_reuse(self, scan: Scan, label: Label) -> Bool {
 fn Reality.is_after_deliveries(self, seen_at: Moment, label: Label) -> Bool {
   @scans.all(scan => {
     scan.kind != :delivered or scan.ruling == some(:held) or scan.times().all(time => {
-      at = scan.with_grace(time, label.registered_at)
+      at = with_grace(time, scan, label.registered_at)
       at < seen_at or at > label.expires_at
     })
   })
@@ -121,7 +121,7 @@ pub proof fn no_match_is_wrong(real: Reality, index: Size, truth: Truth) {
 
   spec found = match_all(real.labels, real.scans, real.network)[index]
   spec has_come_back = real.shows_return(truth.label)
-  spec is_in_doubt = journeys.is_doubtful(truth.scan, real.labels)
+  spec is_in_doubt = doubts.is_doubtful(truth.scan, real.labels)
   claim truth.agrees_with(found, is_in_doubt, has_come_back)
 
   known = trace_all(real.labels, real.scans, real.network)
@@ -315,7 +315,7 @@ proof fn journey_allows_the_truth(real: Reality, truth: Truth, journey: Journey)
 proof fn return_is_seen(real: Reality, label: Label, delivered_at: Moment) {
   require real.is_recorded(), real.shows_return(label)
   require journeys.may_be_delivered(delivered_at, label, real.scans)
-  claim real.facts(label).is_seen_after(delivered_at)
+  claim real.facts(label).shows_return_after(delivered_at)
 
   // A scan that's later than a delivery is later than the registration, so it had no grace.
   prove every back in real.truths {
