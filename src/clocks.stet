@@ -53,7 +53,7 @@ pub fn possible_times(reading: Moment?, received_at: Moment, periods: [Period]) 
     }
   }
 
-  // Supervisors see these times, so one that was listed twice would pass for a doubt.
+  // Supervisors see these times, so one that was listed twice would pass for two.
   claim every at in result { result.count_of(at) == 1 }
 
   real = real_times(reading else return [], periods)

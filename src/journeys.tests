@@ -41,7 +41,7 @@ test "a held sighting shows a return, and one that's assigned to another shipmen
   expect not is_back(Scan { ..sighting, ruling: :assigned(second.id) })
 }
 
-test "a delivery that's in doubt can lengthen a lifetime, and never shortens it" {
+test "a delivery whose time is unsure can lengthen a lifetime, and never shortens it" {
   (sure, unsure) = (scan_in(york, [2], :delivered), scan_in(york, [9, 12, 250], :delivered))
   expect first_journey([sure, unsure]).until == hour(12)
   expect first_journey([sure, scan_in(paris, [4, 5], :delivered)]).until == hour(5)

@@ -92,8 +92,8 @@ fn only_time(times: [Moment]) -> Moment? {
   if times.all(at => at == first) { first } else { none }
 }
 
-// A time is shown only if there's no doubt about it. A scan that a supervisor assigned may have
-// none that fits, as when the parcel outlived its label.
+// A time is shown only if it's the only one that the scan can have on this shipment. A scan that a
+// supervisor assigned may have none that fits, as when the parcel outlived its label.
 fn time_on(journey: Journey, scan: Scan, network: Network) -> Moment? {
   claim every shown: Moment {
     is_only_since_label = shown >= journey.from and every at: Moment {

@@ -42,7 +42,7 @@ test "travel settles an undated scan, since the first parcel had no time to visi
   expect outcomes(known + [scan_in(york, [13], :delivered)])[0] == :review(:ambiguous)
 }
 
-test "a doubt about a second delivery doesn't hand a scan to the later shipment" {
+test "an unsure second delivery doesn't hand a scan to the later shipment" {
   (undated, delivery) = (scan_in(paris, []), scan_in(york, [5], :delivered))
   again = scan_in(york, [20], :delivered)
   expect outcomes([undated, delivery, again])[0] == :review(:ambiguous)
@@ -153,7 +153,7 @@ test "times that count as the same registration are one time, and so are evidenc
   expect outcomes([twice, scan_in(paris, [1])]) == [:review(:conflicting), :review(:conflicting)]
 }
 
-test "a time in the grace is a doubt beside a later one, or one on another label" {
+test "a time in the grace is unsure beside a later one, or one on another label" {
   expect matches([scan_before(first, [1m, -1h])])
     == [Match { outcome: :shipment(1), candidate_ids: [1], happened_at: none }]
   expect matches([scan_before(first, [1m, -10h]), scan_in(paris, [10])])[0]
