@@ -318,11 +318,11 @@ fn Drawn.sent(self) -> scenes.Sent {
 }
 
 // A faulty entry picks one of the forms above.
-type Entry = good(Drawn) | bad_reading(Drawn, form: u8) | invalid(Drawn, form: u8)
+type DrawnEntry = good(Drawn) | bad_reading(Drawn, form: u8) | invalid(Drawn, form: u8)
 
 fn pick(forms: [Text], form: u8) -> Text { forms[Int(form) % forms.size] }
 
-fn Entry.written(self) -> Text {
+fn DrawnEntry.written(self) -> Text {
   match self {
     :good(drawn) => json.encode(drawn.sent())
     :bad_reading(drawn, form) => pick(forms_with_bad_reading(drawn.sent()), form)
@@ -331,7 +331,7 @@ fn Entry.written(self) -> Text {
 }
 
 // Returns the entry's scan, and the result that it gets if that's new.
-fn Entry.read(self) -> (scenes.Sent, Text)? {
+fn DrawnEntry.read(self) -> (scenes.Sent, Text)? {
   match self {
     :good(drawn) => (drawn.sent(), "saved")
     :bad_reading(drawn, _) => (scenes.Sent { ..drawn.sent(), scanned_at: none }, "saved_undated")
@@ -340,14 +340,14 @@ fn Entry.read(self) -> (scenes.Sent, Text)? {
 }
 
 // Returns the result that the entry should get, and lists its scan if that's new.
-fn Entry.expected(self, scanner_id: Int, edit saved: List<(Int, scenes.Sent)>) -> Text {
+fn DrawnEntry.expected(self, scanner_id: Int, edit saved: List<(Int, scenes.Sent)>) -> Text {
   (sent, if_new) = @read() else return "invalid"
   if saved.has((scanner_id, sent)) { return "repeat" }
   saved.push((scanner_id, sent))
   if_new
 }
 
-data DrawnUpload { is_gate: Bool, entries: List<Entry> } where entries.size <= 20
+data DrawnUpload { is_gate: Bool, entries: List<DrawnEntry> } where entries.size <= 20
 type DrawnUploads = List<DrawnUpload> where it.size <= 5
 
 test "each scan is kept exactly once, whatever its key, its neighbors and how often it's sent" (
@@ -378,7 +378,7 @@ test "each scan is kept exactly once, whatever its key, its neighbors and how of
 // ## Drawn uploads and reuses
 
 // Generated lists are too short for many entries to be alike, so these are drawn from a seed.
-fn draw_entry(edit rng: Rng) -> Entry {
+fn draw_entry(edit rng: Rng) -> DrawnEntry {
   drawn = Drawn {
     is_key_1: rng.below(2) == 0,
     is_a1: rng.below(2) == 0,
@@ -396,7 +396,7 @@ data Remembered { scanner_id: Int, sent: scenes.Sent, reuses: Int, place: Text }
 data Memory { labels: List<Text> = [], scans: List<Remembered> = [] }
 
 // Returns the result that the entry should get, just after a check-in.
-fn Memory.take_in(edit self, scanner_id: Int, entry: Entry) -> Text {
+fn Memory.take_in(edit self, scanner_id: Int, entry: DrawnEntry) -> Text {
   (sent, if_new) = entry.read() else return "invalid"
   reuses = max(@labels.count(number => number == sent.number) - 1, 0)
   alike = @scans.filter(each => each.scanner_id == scanner_id and each.sent == sent)
@@ -435,7 +435,7 @@ test "an entry with no reading is kept once for each use, and only its first is 
       }
 
       for site in [dock, gate, dock] {
-        var entries = List<Entry>()
+        var entries = List<DrawnEntry>()
         for _ in 0..5 { entries.push(draw_entry(edit rng)) }
         expected = entries.map(entry => memory.take_in(site.scanner_id, entry))
         reply = site.upload_raw(entries.map(entry => entry.written()))
