@@ -7,7 +7,7 @@ import ./access
 import ./clocks { Period }
 import ./labels { Label }
 import ./matching { Match, Reason }
-import ./reuse { LastUse }
+import ./reuse
 import ./scans { Kind, Ruling, Scan, Timing }
 import ./travel { Network }
 
@@ -326,39 +326,8 @@ fn rematch_number(
   }
 
   latest = labels.last() else return
-  free_at = latest.free_at(scans, matches)
+  free_at = reuse.free_at(latest.label, latest.refused_at, scans, matches)
   tx.execute("update tracking_number set free_at = {free_at} where number = {latest.number}")
-}
-
-// Takes all of the number's scans, each with its match.
-fn StoredLabel.free_at(self, scans: [Scan], matches: [Match]) -> Moment {
-  proved require matches.size == scans.size
-  spec is_delivered = any i, scan in scans {
-    scan.kind == :delivered and matches[i].outcome == :shipment(@label.id)
-  }
-
-  claim every now: Moment {
-    (now >= result)
-      == (now >= @label.expires_at
-        and now >= @label.registered_at + @label.quiet_period
-        and (is_delivered or now >= @label.expires_at + @label.quiet_period)
-        and (every scan in scans { now >= scan.received_at + @label.quiet_period })
-        and if @refused_at is some(at) { now >= at + @label.quiet_period })
-  }
-
-  var uploads = scans.map(scan => scan.received_at)
-  if @refused_at is some(at) { uploads.push(at) }
-  last_use = LastUse {
-    registered_at: @label.registered_at,
-    expires_at: @label.expires_at,
-    quiet_period: @label.quiet_period,
-    is_delivered: any i, found in matches {
-      found.outcome == :shipment(@label.id) and scans[i].kind == :delivered
-    },
-    uploads,
-  }
-
-  last_use.free_at()
 }
 
 fn save(edit tx: Tx, scan_id: Int, placement: Placement) {

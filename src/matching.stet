@@ -8,7 +8,6 @@ import ./grace { with_grace }
 import ./journeys { Facts, Journey }
 import ./labels { Label }
 import ./returns
-import ./reuse { LastUse }
 import ./scans { Scan }
 import ./sightings
 import ./travel { Network, Sighting }

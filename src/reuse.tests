@@ -1,9 +1,7 @@
 import ./hours { hour }
 
 const lost = LastUse {
-  registered_at: hour(0),
-  expires_at: hour(100),
-  quiet_period: 50h,
+  label: Label { id: 1, registered_at: hour(0), expires_at: hour(100), quiet_period: 50h },
   is_delivered: false,
   uploads: [],
 }

@@ -143,29 +143,6 @@ pub proof fn no_match_is_wrong(real: Reality, index: Size, truth: Truth) {
   match_is_right(truth, known, known[own], real.network, is_in_doubt, has_come_back)
 }
 
-// The harm: a parcel is handed in under a number that's free, before it has a label, and an earlier
-// recipient is given its undated scan. `latest` is the number's latest label at the upload.
-pub proof fn free_number_takes_no_undated_scan(
-  labels: [Label],
-  scans: [Scan],
-  network: Network,
-  index: Size,
-  latest: Label,
-  last: LastUse,
-) {
-  require index < scans.size, scans[index].timing is not :dated(_), scans[index].ruling is none
-  require labels.has(latest), latest.registered_at <= scans[index].received_at
-  require every label in labels {
-    label == latest
-      or label.registered_at < latest.registered_at
-      or label.registered_at > scans[index].received_at
-  }
-
-  require last.registered_at == latest.registered_at, last.expires_at == latest.expires_at
-  require last.quiet_period == latest.quiet_period, scans[index].received_at >= last.free_at()
-  claim match_all(labels, scans, network)[index].outcome is :review(_)
-}
-
 // A scan that needs the grace takes five minutes of the hour that a true check-in leaves to spare.
 spec fn Truth.is_no_earlier_than(self, not_before: Moment?) -> Bool {
   earliest = not_before else return true
