@@ -207,7 +207,7 @@ pub fn scans_of(shipments: sql.Rows<Shipments>, id: Int) -> sql.Rows<Scans> {
 pub fn scans_for(_: Supervisor) -> sql.Writable<Scans, sql.Everyone> { Scans.rows() }
 
 // ## Rows with no caller
-// Matching needs all of a number's rows. package.stet lets only ledger.stet call these.
+// Matching needs all of a number's rows. package.stet says which modules may call each of these.
 
 pub fn all_depots() -> sql.Writable<Depots, sql.Everyone> { Depots.rows() }
 pub fn all_shipments() -> sql.Rows<Shipments> { Shipments.rows().read_only() }

@@ -11,7 +11,8 @@ import ./access { Bearer, Depot, Supervisor }
 import ./clocks
 import ./entries
 import ./inputs { Paging }
-import ./ledger { Locked }
+import ./ledger
+import ./locks { Locked }
 
 pub fn add_routes(edit router: http.Router<Bearer>) {
   router.change("POST /scanners/:id/check-ins", check_in)
@@ -32,11 +33,11 @@ fn find_scanner(supervisor: Supervisor, edit tx: Tx, id: Int) -> Scanner {
 
 // The depot's lock puts a scanner's check-ins and uploads in one order, which the ids then follow.
 fn check_in(depot: Depot, edit tx: Tx, id: Int, body: http.Body) -> Created<CheckIn> {
-  claim before Tx.execute_one<CheckIn> { ledger.has_locked_depot(depot.id) }
+  claim before Tx.execute_one<CheckIn> { locks.has_locked_depot(depot.id) }
 
   clock = entries.read_clock(body.bytes)
   scanner = error.found(tx.find<Scanner>(access.own_scanners(depot), id))
-  ledger.lock_depots(edit tx, [depot.id])
+  locks.lock_depots(edit tx, [depot.id])
   at = Clock.now()
   Created(row.required(tx.execute_one<CheckIn>("""
     insert into check_in (scanner_id, at, ahead_by_seconds)
@@ -101,14 +102,14 @@ fn find_runs(edit tx: Tx, scanner_id: Int, span: Span) -> List<Run> {
 
 fn withdraw(supervisor: Supervisor, edit tx: Tx, id: Int, span: Span) -> Withdrawal {
   claim before find_runs {
-    any find_scanner returned found { ledger.has_locked_depot(found.depot_id) }
+    any find_scanner returned found { locks.has_locked_depot(found.depot_id) }
   }
 
   claim if succeeds and result.withdrawn > 0 { ledger.change_all returned _ }
 
   scanner = find_scanner(supervisor, edit tx, id)
   error.check(span.starts_at < span.ends_at, "A span has to end after it starts.")
-  ledger.lock_depots(edit tx, [scanner.depot_id])
+  locks.lock_depots(edit tx, [scanner.depot_id])
   runs = find_runs(edit tx, id, span)
   if runs.is_empty() { return Withdrawal { withdrawn: 0 } }
 

@@ -9,6 +9,7 @@ import server/verbs { Verbs }
 import ./access { Bearer, Supervisor }
 import ./inputs { Paging }
 import ./ledger
+import ./locks
 
 pub fn add_routes(edit router: http.Router<Bearer>) {
   router.query("GET /scanners/:id/clock-periods", list_periods)
@@ -47,14 +48,14 @@ fn list_periods(supervisor: Supervisor, edit tx: Tx, id: Int, paging: Paging) ->
 
 fn add_period(supervisor: Supervisor, edit tx: Tx, id: Int, new: NewPeriod) -> Created<Period> {
   claim before rematch_affected {
-    any find_scanner returned found { ledger.has_locked_depot(found.depot_id) }
+    any find_scanner returned found { locks.has_locked_depot(found.depot_id) }
   }
 
   claim if succeeds { ledger.rematch_all returned _ }
 
   error.check(new.starts_at < new.ends_at, "A period has to end after it starts.")
   scanner = find_scanner(supervisor, edit tx, id)
-  ledger.lock_depots(edit tx, [scanner.depot_id])
+  locks.lock_depots(edit tx, [scanner.depot_id])
   overlapping = tx.all<Int>("""
     select id from clock_period
     where scanner_id = {id} and starts_at < {new.ends_at} and ends_at > {new.starts_at}
@@ -75,14 +76,14 @@ fn add_period(supervisor: Supervisor, edit tx: Tx, id: Int, new: NewPeriod) -> C
 
 fn remove_period(supervisor: Supervisor, edit tx: Tx, id: Int) {
   claim before rematch_affected {
-    any find_scanner returned found { ledger.has_locked_depot(found.depot_id) }
+    any find_scanner returned found { locks.has_locked_depot(found.depot_id) }
   }
 
   claim if succeeds { ledger.rematch_all returned _ }
 
   period = error.found(tx.one<Period>("select * from clock_period where id = {id}"))
   scanner = find_scanner(supervisor, edit tx, period.scanner_id)
-  ledger.lock_depots(edit tx, [scanner.depot_id])
+  locks.lock_depots(edit tx, [scanner.depot_id])
   tx.must_change("delete from clock_period where id = {id}")
   rematch_affected(supervisor, edit tx, period)
 }

@@ -9,6 +9,7 @@ import server/verbs { Verbs }
 import ./access { Bearer, Depots, Supervisor }
 import ./inputs { Name, Paging }
 import ./ledger
+import ./locks
 
 pub fn add_routes(edit router: http.Router<Bearer>) {
   router.change("POST /depots", add_depot)
@@ -50,7 +51,7 @@ fn list_travel_times(_: Supervisor, paging: Paging) -> Page<TravelTime> {
 
 fn set_travel_time(supervisor: Supervisor, edit tx: Tx, new: TravelTime) {
   claim before ledger.rematch_all {
-    ledger.has_locked_depot(new.from_id) and ledger.has_locked_depot(new.to_id)
+    locks.has_locked_depot(new.from_id) and locks.has_locked_depot(new.to_id)
   }
 
   claim if succeeds { ledger.rematch_all returned _ }
@@ -59,7 +60,7 @@ fn set_travel_time(supervisor: Supervisor, edit tx: Tx, new: TravelTime) {
   check_exists(edit tx, "to_id", new.to_id)
   error.check(new.from_id != new.to_id, "A travel time is between two different depots.")
   (low, high) = (min(new.from_id, new.to_id), max(new.from_id, new.to_id))
-  ledger.lock_depots(edit tx, [low, high])
+  locks.lock_depots(edit tx, [low, high])
   tx.execute("""
     insert into travel_time (low_id, high_id, minutes) values ({low}, {high}, {new.minutes})
     on conflict (low_id, high_id) do update set minutes = excluded.minutes

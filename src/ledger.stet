@@ -1,11 +1,11 @@
 // Keeps what's stored about each tracking number in step with its labels and scans.
-import error
 import sql { Row }
 import server/db { Tx }
 import server/http
 import ./access
 import ./clocks { Period }
 import ./labels { Label }
+import ./locks { Locked, max_locked }
 import ./matching { Match, Reason }
 import ./reuse
 import ./scans { Kind, Ruling, Scan, Timing }
@@ -17,93 +17,15 @@ pub const matching_cpu = 5s
 // A correction matches again every number that it affects, in its own transaction.
 pub const correction_limits = http.Options { time_limit: 30m, cpu: matching_cpu }
 
-// Keeps these depots from uploading until the commit, so that a correction can't miss a scan that's
-// on its way in. Lock depots before numbers.
-pub fn lock_depots(edit tx: Tx, ids: [Int]) {
-  _ = tx.all<Int>(
-    "select id from {access.all_depots()} where id = any({ids}) order by id for no key update"
-  )
-}
-
-pub spec fn has_locked_depot(id: Int) -> Bool {
-  any lock_depots(_, ids) returned _ { ids.has(id) }
-}
-
-// Numbers whose rows this transaction has locked. Whatever writes a number's labels or scans takes
-// that lock first, and ends with `rematch`.
-pub check Locked { pub readonly numbers: List<Text> }
-
-pub spec fn has_locked(number: Str) -> Bool {
-  any lock(_, numbers) returned _ { numbers.has(number) }
-}
-
 // Whether a change has matched afresh whatever numbers it locked.
 spec fn has_rematched_each() -> Bool {
-  after lock(_, _) returned locked { rematch(_, locked) returned _ }
+  after locks.lock(_, _) returned locked { rematch(_, locked) returned _ }
 }
 
 // Whether a change has locked some numbers, and then matched them afresh.
-pub spec fn has_rematched() -> Bool { lock returned _ and has_rematched_each() }
-
-// However many numbers a change affects, it only works on this many at a time.
-const max_locked = 500
-
-// Adds the numbers that are new. They're locked in order, so that two callers can't deadlock.
-pub fn lock(edit tx: Tx, numbers: [Text]) -> Locked {
-  proved require numbers.size <= max_locked
-
-  sorted = Set.of(numbers).keys().sorted()
-  tx.execute("""
-    insert into tracking_number (number) select unnest({sorted}::text[]) on conflict do nothing
-    """)
-  Locked {
-    numbers: tx.all<Text>("""
-      select number from tracking_number where number = any({sorted}) order by number for no key update
-      """),
-  }
-}
-
-// Fails with 409 unless each of the numbers may be used at `now`. It doesn't say when one will be
-// free, which would tell the caller about someone else's parcel.
-pub fn check_free(edit tx: Tx, locked: Locked, now: Moment) {
-  taken = tx.all<Text>(
-    "select number from tracking_number where number = any({locked.numbers}) and free_at > {now}"
-  )
-  if not taken.is_empty() {
-    fail error.conflict("That number isn't yet safe to use again.", code: "number_not_free")
-  }
-}
+pub spec fn has_rematched() -> Bool { locks.lock returned _ and has_rematched_each() }
 
 data Count is Row { number: Text, scans: Int }
-
-// Returns how many scans each number has had since its latest label, unless that's none.
-pub fn count_recent_scans(edit tx: Tx, locked: Locked) -> Map<Text, Int> {
-  counts = tx.all<Count>("""
-    select number, count(*) as scans from {access.all_scans()}
-    where number = any({locked.numbers}) and not exists (
-      select 1 from {access.all_shipments()}
-      where shipment.number = scan.number and shipment.registered_at > scan.received_at)
-    group by number
-    """)
-  Map.of(counts, count => (copy count.number, count.scans))
-}
-
-data Reused is Row { number: Text, reuses: Int }
-
-// Returns how often each number has been reused, unless that's never. A first label isn't a reuse.
-pub fn count_reuses(edit tx: Tx, numbers: [Text]) -> Map<Text, Int> {
-  if numbers.is_empty() { return Map() }
-  counts = tx.all<Reused>("""
-    select number, count(*) - 1 as reuses from {access.all_shipments()}
-    where number = any({numbers}) group by number having count(*) > 1
-    """)
-  Map.of(counts, count => (copy count.number, count.reuses))
-}
-
-// A scan that there was no room for still shows that its number isn't quiet.
-pub fn note_refusals(edit tx: Tx, numbers: [Text], now: Moment) {
-  tx.execute("update tracking_number set refused_at = {now} where number = any({numbers})")
-}
 
 data StoredLabel is Row { label: Label, number: Text, refused_at: Moment? }
 
@@ -216,7 +138,7 @@ pub fn change_all(
       "select number from {affected} where number > {done_to} order by number limit {page_size}"
     )
     for numbers in page.chunks(max_locked) {
-      locked = lock(edit tx, numbers)
+      locked = locks.lock(edit tx, numbers)
       change(edit tx, locked)
       rematch(edit tx, locked)
     }
@@ -233,7 +155,7 @@ pub fn rematch_stale() {
     if page.is_empty() { return }
     for numbers in page.chunks(max_locked) {
       db.transaction(tx => {
-        locked = lock(edit tx, numbers)
+        locked = locks.lock(edit tx, numbers)
         rematch(edit tx, locked)
         tx.execute("delete from stale_number where number = any({numbers})")
       })

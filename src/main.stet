@@ -51,7 +51,7 @@ pub fn main() {
   http_config.validate(host)
 
   // An upload reads hundreds of numbers, so at the serializable level nearly any two would
-  // conflict. Writers take locks instead (ledger.stet).
+  // conflict. Writers take locks instead (locks.stet).
   var opened = db.open_from_settings(db.all_read_committed())
   opened.migrate<database.Migrations>()
   with Db = opened { ledger.rematch_stale() }

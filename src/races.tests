@@ -6,6 +6,7 @@ import server/scenarios { day, start }
 import server/test_db
 import ./hours { day_50, hour }
 import ./ledger
+import ./locks
 import ./scans { Kind }
 import ./scenes {
   Sent, Site, TwoUses, add_account, add_site, admin, assign, hold, places, register, set_clock,
@@ -75,7 +76,7 @@ fn expect_up_to_date() {
   before = paths.map(path => admin().get(path).body)
   with db.Pool = db.new_pool(), db.Db = test_db.of_scene() {
     db.transaction(tx => {
-      locked = ledger.lock(edit tx, ["A1", "B2"])
+      locked = locks.lock(edit tx, ["A1", "B2"])
       ledger.rematch(edit tx, locked)
     })
   }

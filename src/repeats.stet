@@ -2,8 +2,8 @@
 import sql { Row }
 import server/db { Tx }
 import ./access { Depot }
+import ./counts
 import ./entries { Sent }
-import ./ledger
 
 // A scan is a repeat if its scanner has a saved one with the same identity. With no reading, one
 // parcel's scan can be just like the last one's, so `reuses` is how often its number had been
@@ -14,7 +14,7 @@ pub Identity is Row
 // Returns the identity that each of these scans would have, if it were saved now.
 pub fn identify(edit tx: Tx, scans: [Sent]) -> List<Identity> {
   unread = scans.filter(sent => sent.scanned_at is none)
-  reuses = ledger.count_reuses(edit tx, unread.map(sent => copy sent.number))
+  reuses = counts.reuses(edit tx, unread.map(sent => copy sent.number))
   scans.map(sent => Identity {
     sent,
     reuses: if sent.scanned_at is none { reuses.get(sent.number) else 0 } else { 0 },
@@ -31,8 +31,7 @@ pub fn Earlier.may_be_resent(self, sent: Sent) -> Bool { @alike.has(sent) and no
 // The caller has locked the depot, so the scanner's saved scans can't change. It hasn't locked the
 // numbers, so that a repeat waits for none, and one of them may be reused at any moment. The answer
 // is still safe to act on:
-// - A reuse never turns a scan into a repeat, since the count only moves further from the saved
-//   one.
+// - A reuse never turns a scan into a repeat, since no saved scan has the new count.
 // - A repeat writes nothing and doesn't delay a reuse, so it's as if it came just before that.
 pub fn look_up(depot: Depot, edit tx: Tx, scanner_id: Int, scans: [Sent]) -> Earlier {
   saved = Set.of(find_saved(depot, edit tx, scanner_id, scans))

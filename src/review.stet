@@ -8,6 +8,7 @@ import server/verbs { Verbs }
 import ./access { Bearer, Supervisor }
 import ./inputs { Number, Paging }
 import ./ledger
+import ./locks
 import ./matching { Reason }
 import ./scans { Kind }
 
@@ -100,10 +101,10 @@ fn withdraw_ruling(supervisor: Supervisor, edit tx: Tx, id: Int) {
 }
 
 fn rule(supervisor: Supervisor, edit tx: Tx, scan: Scan, ruled_by: Int?, shipment_id: Int?) {
-  claim before Tx.must_change { ledger.has_locked(scan.number) }
+  claim before Tx.must_change { locks.has_locked(scan.number) }
   claim if succeeds { ledger.has_rematched() }
 
-  locked = ledger.lock(edit tx, [scan.number])
+  locked = locks.lock(edit tx, [scan.number])
   tx.must_change("""
     update {access.scans_for(supervisor)}
     set ruled_by = {ruled_by}, ruled_shipment_id = {shipment_id} where id = {scan.id}

@@ -1,4 +1,5 @@
 // Shippers register labels.
+import error
 import json { Json }
 import settings
 import sql { Row }
@@ -12,6 +13,7 @@ import ./access { Bearer, Shipments, Shipper, ShipperOrSupervisor, Supervisor }
 import ./depots
 import ./inputs { Number, Paging }
 import ./ledger
+import ./locks { Locked }
 
 pub fn add_routes(edit router: http.Router<Bearer>) {
   router.with(http.Options { cpu: ledger.matching_cpu }, group => {
@@ -49,20 +51,31 @@ data Shipment is Json, Row {
   expires_at: Moment,
 }
 
+// Fails with 409 unless each of the numbers may be used at `now`. It doesn't say when one will be
+// free, which would tell the caller about someone else's parcel.
+fn check_free(edit tx: Tx, locked: Locked, now: Moment) {
+  taken = tx.all<Text>(
+    "select number from tracking_number where number = any({locked.numbers}) and free_at > {now}"
+  )
+  if not taken.is_empty() {
+    fail error.conflict("That number isn't yet safe to use again.", code: "number_not_free")
+  }
+}
+
 fn register(shipper: Shipper, edit tx: Tx, new: NewShipment) -> Created<Shipment> {
   claim before Tx.execute_one<Shipment> {
-    any ledger.lock returned held { ledger.check_free(_, held) returned _ }
+    any locks.lock returned held { check_free(_, held) returned _ }
   }
 
-  claim before ledger.check_free { ledger.has_locked(new.number) }
+  claim before check_free { locks.has_locked(new.number) }
   claim if succeeds { ledger.has_rematched() }
 
   depots.check_exists(edit tx, "origin_id", new.origin_id)
   depots.check_exists(edit tx, "destination_id", new.destination_id)
   terms = settings.Given<Terms>.get()
-  locked = ledger.lock(edit tx, [new.number])
+  locked = locks.lock(edit tx, [new.number])
   now = Clock.now()
-  ledger.check_free(edit tx, locked, now)
+  check_free(edit tx, locked, now)
   shipment = row.required(tx.execute_one<Shipment>("""
     insert into {access.own_shipments(shipper)}
       (number, shipper_id, origin_id, destination_id, registered_at, expires_at, quiet_period)

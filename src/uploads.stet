@@ -7,8 +7,10 @@ import server/http
 import server/verbs { Verbs }
 import ./access { Bearer, Depot }
 import ./check_ins { Bound }
+import ./counts
 import ./entries { Entry, Sent }
 import ./ledger
+import ./locks
 import ./repeats { Earlier, Identity }
 
 pub fn add_routes(edit router: http.Router<Bearer>) {
@@ -42,19 +44,19 @@ const max_scans_per_use = 1000
 // Each entry's result, the scans to save, and the numbers that had no room, all in order.
 data Intake { results: List<Status> = [], kept: Set<Sent> = Set(), full_numbers: List<Text> = [] }
 
-// `counts` has how many scans each number's latest use has had.
-fn take_in(batch: [Entry], earlier: Earlier, take counts: Map<Text, Int>) -> Intake {
+// `scan_counts` has how many scans each number's latest use has had.
+fn take_in(batch: [Entry], earlier: Earlier, take scan_counts: Map<Text, Int>) -> Intake {
   var intake = Intake {}
   for entry in batch {
     result: Status = match entry {
       :invalid => :invalid
       :scan(sent, _) if earlier.is_repeat(sent) or intake.kept.has(sent) => :repeat
-      :scan(sent, _) if (counts.get(sent.number) else 0) >= max_scans_per_use => {
+      :scan(sent, _) if (scan_counts.get(sent.number) else 0) >= max_scans_per_use => {
         intake.full_numbers.push(sent.number)
         :number_full
       }
       :scan(sent, has_bad_reading) => {
-        counts.increment(sent.number)
+        scan_counts.increment(sent.number)
         intake.kept.add(sent)
         if has_bad_reading { :saved_undated } else { :saved }
       }
@@ -66,27 +68,31 @@ fn take_in(batch: [Entry], earlier: Earlier, take counts: Map<Text, Int>) -> Int
   intake
 }
 
+// A scan that there was no room for still shows that its number isn't quiet.
+fn note_refusals(edit tx: Tx, numbers: [Text], now: Moment) {
+  tx.execute("update tracking_number set refused_at = {now} where number = any({numbers})")
+}
+
 fn upload(depot: Depot, edit tx: Tx, id: Int, body: http.Body) -> Receipt {
-  claim before Tx.all<Identity> { ledger.has_locked_depot(depot.id) }
-  claim before check_ins.latest_bound { ledger.has_locked_depot(depot.id) }
-  claim before ledger.lock { ledger.has_locked_depot(depot.id) }
+  claim before Tx.all<Identity> { locks.has_locked_depot(depot.id) }
+  claim before check_ins.latest_bound { locks.has_locked_depot(depot.id) }
+  claim before locks.lock { locks.has_locked_depot(depot.id) }
   claim if succeeds { ledger.has_rematched() }
 
   batch = entries.read(body.bytes)
   scanner = error.found(tx.find<Scanner>(access.own_scanners(depot), id))
-  ledger.lock_depots(edit tx, [depot.id])
+  locks.lock_depots(edit tx, [depot.id])
   bound = check_ins.latest_bound(edit tx, scanner.id)
 
   scans = batch.filter_map(entry => if entry is :scan(sent, _) { copy sent } else { none })
   earlier = repeats.look_up(depot, edit tx, scanner.id, scans)
   numbers = scans.filter(sent => not earlier.is_repeat(sent)).map(sent => copy sent.number)
-  locked = ledger.lock(edit tx, numbers)
+  locked = locks.lock(edit tx, numbers)
   received_at = Clock.now()
-  intake = take_in(batch, earlier, ledger.count_recent_scans(edit tx, locked))
+  intake = take_in(batch, earlier, counts.recent_scans(edit tx, locked))
 
-  // A number may have been reused since `look_up`, and a scan has to be saved under the use that
-  // it came in, or it would be kept again when it's next sent. So this counts again, under the
-  // lock.
+  // A number may have been reused since `look_up`, so its reuses are counted again under the lock.
+  // A scan that was saved with the old count would be kept twice if it was sent again.
   added = repeats.identify(edit tx, intake.kept.keys()).map(identity => NewScan {
     identity,
     may_be_resent: earlier.may_be_resent(identity.sent),
@@ -97,9 +103,7 @@ fn upload(depot: Depot, edit tx: Tx, id: Int, body: http.Body) -> Receipt {
   })
 
   _ = tx.insert_all(access.own_scans(depot), added)
-  if not intake.full_numbers.is_empty() {
-    ledger.note_refusals(edit tx, intake.full_numbers, received_at)
-  }
+  if not intake.full_numbers.is_empty() { note_refusals(edit tx, intake.full_numbers, received_at) }
 
   ledger.rematch(edit tx, locked)
   Receipt { results: intake.results }
