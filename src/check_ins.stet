@@ -9,15 +9,15 @@ import server/row
 import server/verbs { Verbs }
 import ./access { Bearer, Depot, Supervisor }
 import ./clocks
+import ./corrections
 import ./entries
 import ./inputs { Paging }
-import ./ledger
 import ./locks { Locked }
 
 pub fn add_routes(edit router: http.Router<Bearer>) {
   router.change("POST /scanners/:id/check-ins", check_in)
   router.query("GET /scanners/:id/check-ins", list_check_ins)
-  router.with(ledger.correction_limits, group => {
+  router.with(corrections.limits, group => {
     group.change("POST /scanners/:id/check-ins/withdraw", withdraw)
   })
 }
@@ -105,7 +105,7 @@ fn withdraw(supervisor: Supervisor, edit tx: Tx, id: Int, span: Span) -> Withdra
     any find_scanner returned found { locks.has_locked_depot(found.depot_id) }
   }
 
-  claim if succeeds and result.withdrawn > 0 { ledger.change_all returned _ }
+  claim if succeeds and result.withdrawn > 0 { corrections.change_all returned _ }
 
   scanner = find_scanner(supervisor, edit tx, id)
   error.check(span.starts_at < span.ends_at, "A span has to end after it starts.")
@@ -117,12 +117,12 @@ fn withdraw(supervisor: Supervisor, edit tx: Tx, id: Int, span: Span) -> Withdra
     delete from check_in
     where scanner_id = {id} and at >= {span.starts_at} and at < {span.ends_at}
     """)
-  affected: sql.Rows<ledger.Affected> = """
+  affected: sql.Rows<corrections.Affected> = """
     select distinct number from {access.scans_for(supervisor)}
     where scanner_id = {id}
       and check_in_id between {runs[0].first_id} and {runs[runs.size - 1].last_id}
     """
-  ledger.change_all(edit tx, affected, (same, locked) => {
+  corrections.change_all(edit tx, affected, (same, locked) => {
     for run in runs { fall_back(supervisor, edit same, id, run, locked) }
   })
 

@@ -7,13 +7,13 @@ import server/http { Created }
 import server/row
 import server/verbs { Verbs }
 import ./access { Bearer, Supervisor }
+import ./corrections
 import ./inputs { Paging }
-import ./ledger
 import ./locks
 
 pub fn add_routes(edit router: http.Router<Bearer>) {
   router.query("GET /scanners/:id/clock-periods", list_periods)
-  router.with(ledger.correction_limits, group => {
+  router.with(corrections.limits, group => {
     group.change("POST /scanners/:id/clock-periods", add_period)
     group.change("DELETE /clock-periods/:id", remove_period)
   })
@@ -51,7 +51,7 @@ fn add_period(supervisor: Supervisor, edit tx: Tx, id: Int, new: NewPeriod) -> C
     any find_scanner returned found { locks.has_locked_depot(found.depot_id) }
   }
 
-  claim if succeeds { ledger.rematch_all returned _ }
+  claim if succeeds { corrections.rematch_all returned _ }
 
   error.check(new.starts_at < new.ends_at, "A period has to end after it starts.")
   scanner = find_scanner(supervisor, edit tx, id)
@@ -79,7 +79,7 @@ fn remove_period(supervisor: Supervisor, edit tx: Tx, id: Int) {
     any find_scanner returned found { locks.has_locked_depot(found.depot_id) }
   }
 
-  claim if succeeds { ledger.rematch_all returned _ }
+  claim if succeeds { corrections.rematch_all returned _ }
 
   period = error.found(tx.one<Period>("select * from clock_period where id = {id}"))
   scanner = find_scanner(supervisor, edit tx, period.scanner_id)
@@ -92,11 +92,11 @@ fn remove_period(supervisor: Supervisor, edit tx: Tx, id: Int) {
 // right clock would have shown.
 fn rematch_affected(supervisor: Supervisor, edit tx: Tx, period: Period) {
   ahead_by = 1s * period.ahead_by_seconds
-  affected: sql.Rows<ledger.Affected> = """
+  affected: sql.Rows<corrections.Affected> = """
     select distinct number from {access.scans_for(supervisor)}
     where scanner_id = {period.scanner_id} and (
       scanned_at between {period.starts_at} and {period.ends_at}
       or scanned_at between {period.starts_at + ahead_by} and {period.ends_at + ahead_by})
     """
-  ledger.rematch_all(edit tx, affected)
+  corrections.rematch_all(edit tx, affected)
 }

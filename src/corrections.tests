@@ -5,7 +5,6 @@ import server/db
 import server/scenarios
 import server/test_db
 import ./access
-import ./ledger
 import ./scenes { Sent, add_site, is_refused, places, with_server }
 
 with scenarios, Keys, keys.KeyChecks = scenes.fake_keys()
@@ -18,8 +17,8 @@ test "a correction reaches each number that it affects, wherever its pages end" 
     expect not is_refused("update {access.all_scans()} set review_reason = 'held'")
     page_size = each(1, 2, 5, 6)
     with db.Pool = db.new_pool(), db.Db = test_db.of_scene() {
-      affected: sql.Rows<ledger.Affected> = "select number from tracking_number where number <> 'Z'"
-      db.transaction(tx => ledger.rematch_all(edit tx, affected, page_size))
+      affected: sql.Rows<Affected> = "select number from tracking_number where number <> 'Z'"
+      db.transaction(tx => rematch_all(edit tx, affected, page_size))
     }
 
     expect numbers.flat_map(number => places(number))

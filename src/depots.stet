@@ -7,15 +7,15 @@ import server/http { Created, SignedIn }
 import server/row_ids { Id }
 import server/verbs { Verbs }
 import ./access { Bearer, Depots, Supervisor }
+import ./corrections
 import ./inputs { Name, Paging }
-import ./ledger
 import ./locks
 
 pub fn add_routes(edit router: http.Router<Bearer>) {
   router.change("POST /depots", add_depot)
   router.read("GET /depots", list_depots)
   router.read("GET /travel-times", list_travel_times)
-  router.with(ledger.correction_limits, group => group.change("PUT /travel-times", set_travel_time))
+  router.with(corrections.limits, group => group.change("PUT /travel-times", set_travel_time))
 }
 
 data NewDepot is Json { name: Name }
@@ -50,11 +50,11 @@ fn list_travel_times(_: Supervisor, paging: Paging) -> Page<TravelTime> {
 }
 
 fn set_travel_time(supervisor: Supervisor, edit tx: Tx, new: TravelTime) {
-  claim before ledger.rematch_all {
+  claim before corrections.rematch_all {
     locks.has_locked_depot(new.from_id) and locks.has_locked_depot(new.to_id)
   }
 
-  claim if succeeds { ledger.rematch_all returned _ }
+  claim if succeeds { corrections.rematch_all returned _ }
 
   check_exists(edit tx, "from_id", new.from_id)
   check_exists(edit tx, "to_id", new.to_id)
@@ -67,9 +67,9 @@ fn set_travel_time(supervisor: Supervisor, edit tx: Tx, new: TravelTime) {
     """)
 
   // It matters to a number that was scanned at both ends.
-  affected: sql.Rows<ledger.Affected> = """
+  affected: sql.Rows<corrections.Affected> = """
     select number from {access.scans_for(supervisor)} where depot_id in ({low}, {high})
     group by number having min(depot_id) <> max(depot_id)
     """
-  ledger.rematch_all(edit tx, affected)
+  corrections.rematch_all(edit tx, affected)
 }

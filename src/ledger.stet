@@ -1,11 +1,10 @@
 // Keeps what's stored about each tracking number in step with its labels and scans.
 import sql { Row }
 import server/db { Tx }
-import server/http
 import ./access
 import ./clocks { Period }
 import ./labels { Label }
-import ./locks { Locked, max_locked }
+import ./locks { Locked }
 import ./matching { Match, Reason }
 import ./reuse
 import ./scans { Kind, Ruling, Scan, Timing }
@@ -14,11 +13,8 @@ import ./travel { Network }
 // For each route that calls `rematch`. One busy number can take longer than a route usually may.
 pub const matching_cpu = 5s
 
-// A correction matches again every number that it affects, in its own transaction.
-pub const correction_limits = http.Options { time_limit: 30m, cpu: matching_cpu }
-
 // Whether a change has matched afresh whatever numbers it locked.
-spec fn has_rematched_each() -> Bool {
+pub spec fn has_rematched_each() -> Bool {
   after locks.lock(_, _) returned locked { rematch(_, locked) returned _ }
 }
 
@@ -107,60 +103,6 @@ pub fn rematch(edit tx: Tx, locked: Locked) {
     from unnest({locked.numbers}::text[]) wanted (number)
     """)
   for batch in batches(counts, max_scans: 2000) { rematch_batch(edit tx, batch) }
-}
-
-// A number that a correction affects.
-pub data Affected is Row { number: Text }
-
-// Locks the numbers and matches them afresh.
-pub fn rematch_all(edit tx: Tx, affected: sql.Rows<Affected>, page_size: Int = max_page_size) {
-  claim if succeeds { has_rematched_each() }
-
-  change_all(edit tx, affected, (_, _) => {}, page_size)
-}
-
-const max_page_size = 50_000
-
-// Locks the numbers, lets `change` write their scans, and matches them afresh. There may be more
-// than fit in memory, so they're read a page at a time. The pages are in order, and so the locks
-// are too.
-pub fn change_all(
-  edit tx: Tx,
-  affected: sql.Rows<Affected>,
-  change: fn(edit Tx, Locked),
-  page_size: Int = max_page_size,
-) {
-  claim if succeeds { has_rematched_each() }
-
-  var done_to = ""
-  loop {
-    page = tx.all<Text>(
-      "select number from {affected} where number > {done_to} order by number limit {page_size}"
-    )
-    for numbers in page.chunks(max_locked) {
-      locked = locks.lock(edit tx, numbers)
-      change(edit tx, locked)
-      rematch(edit tx, locked)
-    }
-
-    if page.size < page_size { return }
-    done_to = page.last() else return
-  }
-}
-
-// Matches afresh the numbers that a migration listed. If it's stopped, the next start carries on.
-pub fn rematch_stale() {
-  loop {
-    page = db.all<Text>("select number from stale_number order by number limit 50000")
-    if page.is_empty() { return }
-    for numbers in page.chunks(max_locked) {
-      db.transaction(tx => {
-        locked = locks.lock(edit tx, numbers)
-        rematch(edit tx, locked)
-        tx.execute("delete from stale_number where number = any({numbers})")
-      })
-    }
-  }
 }
 
 // Splits the numbers so that only a few thousand scans are loaded, or matched without a wait, at a

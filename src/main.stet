@@ -15,10 +15,10 @@ import ./clock_periods
 import ./database
 import ./depots
 import ./histories
-import ./ledger
 import ./review
 import ./scanners
 import ./shipments
+import ./upgrades
 import ./uploads
 
 fn add_routes(edit router: http.Router<Bearer>) {
@@ -54,7 +54,7 @@ pub fn main() {
   // conflict. Writers take locks instead (locks.stet).
   var opened = db.open_from_settings(db.all_read_committed())
   opened.migrate<database.Migrations>()
-  with Db = opened { ledger.rematch_stale() }
+  with Db = opened { upgrades.rematch_stale() }
 
   // Uploads that wait behind a long correction mustn't keep every connection from other depots.
   opened.lock_timeout = 10s

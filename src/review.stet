@@ -6,6 +6,7 @@ import server/db { Page, Tx }
 import server/http
 import server/verbs { Verbs }
 import ./access { Bearer, Supervisor }
+import ./corrections
 import ./inputs { Number, Paging }
 import ./ledger
 import ./locks
@@ -15,7 +16,10 @@ import ./scans { Kind }
 pub fn add_routes(edit router: http.Router<Bearer>) {
   router.read("GET /review", list_review)
   router.read("GET /numbers/:number/scans", list_scans)
-  router.with(ledger.correction_limits, group => {
+
+  // A ruling matches just one number. It has a correction's limits because a busy number takes as
+  // much CPU time at a stretch, and because it may have to queue behind a correction for the lock.
+  router.with(corrections.limits, group => {
     group.change("POST /scans/:id/assign", assign)
     group.change("POST /scans/:id/hold", hold)
     group.change("DELETE /scans/:id/ruling", withdraw_ruling)
