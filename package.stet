@@ -8,5 +8,5 @@ limits src/main.stet
   // One file says which rows a statement can reach.
   only src/access may use server/tables
   only src/locks may use src/access.all_depots
-  only src/counts, src/ledger may use src/access.all_shipments, src/access.all_scans
+  only src/counts, src/rows may use src/access.all_shipments, src/access.all_scans
   nobody may use db.unchecked
