@@ -13,6 +13,7 @@ import ./corrections
 import ./entries
 import ./inputs { Paging }
 import ./locks { Locked }
+import ./scanners
 
 pub fn add_routes(edit router: http.Router<Bearer>) {
   router.change("POST /scanners/:id/check-ins", check_in)
@@ -25,23 +26,17 @@ pub fn add_routes(edit router: http.Router<Bearer>) {
 data CheckIn is Row { id: Int, at: Moment, ahead_by_seconds: Int? }
 CheckIn is Json { writes_null = true }
 
-data Scanner is Row { id: Int, depot_id: Int }
-
-fn find_scanner(supervisor: Supervisor, edit tx: Tx, id: Int) -> Scanner {
-  error.found(tx.find<Scanner>(access.scanners_for(supervisor), id))
-}
-
 // The depot's lock puts a scanner's check-ins and uploads in one order, which the ids then follow.
 fn check_in(depot: Depot, edit tx: Tx, id: Int, body: http.Body) -> Created<CheckIn> {
   claim before Tx.execute_one<CheckIn> { locks.has_locked_depot(depot.id) }
 
   clock = entries.read_clock(body.bytes)
-  scanner = error.found(tx.find<Scanner>(access.own_scanners(depot), id))
+  scanners.check_own(depot, edit tx, id)
   locks.lock_depots(edit tx, [depot.id])
   at = Clock.now()
   Created(row.required(tx.execute_one<CheckIn>("""
     insert into check_in (scanner_id, at, ahead_by_seconds)
-    values ({scanner.id}, {at}, {clock.map(shown => seconds_ahead(shown, at))})
+    values ({id}, {at}, {clock.map(shown => seconds_ahead(shown, at))})
     returning *
     """)))
 }
@@ -70,7 +65,7 @@ pub fn latest_bound(edit tx: Tx, scanner_id: Int) -> Bound {
 }
 
 fn list_check_ins(supervisor: Supervisor, edit tx: Tx, id: Int, paging: Paging) -> Page<CheckIn> {
-  _ = find_scanner(supervisor, edit tx, id)
+  _ = scanners.find(supervisor, edit tx, id)
   rows: sql.Rows<CheckIn> = "select * from check_in where scanner_id = {id}"
   tx.page<CheckIn>(rows, "id", paging.page())
 }
@@ -102,12 +97,12 @@ fn find_runs(edit tx: Tx, scanner_id: Int, span: Span) -> List<Run> {
 
 fn withdraw(supervisor: Supervisor, edit tx: Tx, id: Int, span: Span) -> Withdrawal {
   claim before find_runs {
-    any find_scanner returned found { locks.has_locked_depot(found.depot_id) }
+    any scanners.find returned found { locks.has_locked_depot(found.depot_id) }
   }
 
   claim if succeeds and result.withdrawn > 0 { corrections.change_all returned _ }
 
-  scanner = find_scanner(supervisor, edit tx, id)
+  scanner = scanners.find(supervisor, edit tx, id)
   error.check(span.starts_at < span.ends_at, "A span has to end after it starts.")
   locks.lock_depots(edit tx, [scanner.depot_id])
   runs = find_runs(edit tx, id, span)

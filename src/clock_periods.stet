@@ -10,6 +10,7 @@ import ./access { Bearer, Supervisor }
 import ./corrections
 import ./inputs { Paging }
 import ./locks
+import ./scanners
 
 pub fn add_routes(edit router: http.Router<Bearer>) {
   router.query("GET /scanners/:id/clock-periods", list_periods)
@@ -34,27 +35,21 @@ data Period is Json, Row {
   recorded_by: Int,
 }
 
-data Scanner is Row { id: Int, depot_id: Int }
-
-fn find_scanner(supervisor: Supervisor, edit tx: Tx, id: Int) -> Scanner {
-  error.found(tx.find<Scanner>(access.scanners_for(supervisor), id))
-}
-
 fn list_periods(supervisor: Supervisor, edit tx: Tx, id: Int, paging: Paging) -> Page<Period> {
-  _ = find_scanner(supervisor, edit tx, id)
+  _ = scanners.find(supervisor, edit tx, id)
   rows: sql.Rows<Period> = "select * from clock_period where scanner_id = {id}"
   tx.page<Period>(rows, "starts_at, id", paging.page())
 }
 
 fn add_period(supervisor: Supervisor, edit tx: Tx, id: Int, new: NewPeriod) -> Created<Period> {
   claim before rematch_affected {
-    any find_scanner returned found { locks.has_locked_depot(found.depot_id) }
+    any scanners.find returned found { locks.has_locked_depot(found.depot_id) }
   }
 
   claim if succeeds { corrections.rematch_all returned _ }
 
   error.check(new.starts_at < new.ends_at, "A period has to end after it starts.")
-  scanner = find_scanner(supervisor, edit tx, id)
+  scanner = scanners.find(supervisor, edit tx, id)
   locks.lock_depots(edit tx, [scanner.depot_id])
   overlapping = tx.all<Int>("""
     select id from clock_period
@@ -76,13 +71,13 @@ fn add_period(supervisor: Supervisor, edit tx: Tx, id: Int, new: NewPeriod) -> C
 
 fn remove_period(supervisor: Supervisor, edit tx: Tx, id: Int) {
   claim before rematch_affected {
-    any find_scanner returned found { locks.has_locked_depot(found.depot_id) }
+    any scanners.find returned found { locks.has_locked_depot(found.depot_id) }
   }
 
   claim if succeeds { corrections.rematch_all returned _ }
 
   period = error.found(tx.one<Period>("select * from clock_period where id = {id}"))
-  scanner = find_scanner(supervisor, edit tx, period.scanner_id)
+  scanner = scanners.find(supervisor, edit tx, period.scanner_id)
   locks.lock_depots(edit tx, [scanner.depot_id])
   tx.must_change("delete from clock_period where id = {id}")
   rematch_affected(supervisor, edit tx, period)

@@ -1,4 +1,4 @@
-// Supervisors list each depot's scanners.
+// Supervisors add and list each depot's scanners, and other routes find theirs here.
 import error
 import json { Json }
 import sql { Row }
@@ -6,7 +6,7 @@ import server/db { Page, Tx }
 import server/http { Created }
 import server/row_ids { Id }
 import server/verbs { Verbs }
-import ./access { Bearer, Scanners, Supervisor }
+import ./access { Bearer, Depot, Scanners, Supervisor }
 import ./depots
 import ./inputs { Name, Paging }
 
@@ -15,8 +15,21 @@ pub fn add_routes(edit router: http.Router<Bearer>) {
   router.read("GET /scanners", list_scanners)
 }
 
+pub data Scanner { id: Id<Scanners>, depot_id: Int, name: Text }
+pub Scanner is Json
+pub Scanner is Row
+
+// Fails with 404 unless there's such a scanner.
+pub fn find(supervisor: Supervisor, edit tx: Tx, id: Int) -> Scanner {
+  error.found(tx.find<Scanner>(access.scanners_for(supervisor), id))
+}
+
+// Fails with 404 unless the scanner is this depot's.
+pub fn check_own(depot: Depot, edit tx: Tx, id: Int) {
+  _ = error.found(tx.find<Scanner>(access.own_scanners(depot), id))
+}
+
 data NewScanner is Json { depot_id: Int, name: Name }
-data Scanner is Json, Row { id: Id<Scanners>, depot_id: Int, name: Text }
 
 fn add_scanner(supervisor: Supervisor, edit tx: Tx, new: NewScanner) -> Created<Scanner> {
   depots.check_exists(edit tx, "depot_id", new.depot_id)

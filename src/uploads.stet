@@ -1,5 +1,4 @@
 // Depots upload their scanners' scans.
-import error
 import json { Json }
 import sql { Row }
 import server/db { Tx }
@@ -12,6 +11,7 @@ import ./entries { Entry, Sent }
 import ./ledger
 import ./locks
 import ./repeats { Earlier, Identity }
+import ./scanners
 
 pub fn add_routes(edit router: http.Router<Bearer>) {
   router.with(
@@ -35,8 +35,6 @@ data NewScan is Row {
   received_at: Moment,
   bound: Bound,
 }
-
-data Scanner is Row { id: Int }
 
 // For one use of a number. A label that's stuck under a scanner mustn't slow every match of it.
 const max_scans_per_use = 1000
@@ -80,12 +78,12 @@ fn upload(depot: Depot, edit tx: Tx, id: Int, body: http.Body) -> Receipt {
   claim if succeeds { ledger.has_rematched() }
 
   batch = entries.read(body.bytes)
-  scanner = error.found(tx.find<Scanner>(access.own_scanners(depot), id))
+  scanners.check_own(depot, edit tx, id)
   locks.lock_depots(edit tx, [depot.id])
-  bound = check_ins.latest_bound(edit tx, scanner.id)
+  bound = check_ins.latest_bound(edit tx, id)
 
   scans = batch.filter_map(entry => if entry is :scan(sent, _) { copy sent } else { none })
-  earlier = repeats.look_up(depot, edit tx, scanner.id, scans)
+  earlier = repeats.look_up(depot, edit tx, id, scans)
   numbers = scans.filter(sent => not earlier.is_repeat(sent)).map(sent => copy sent.number)
   locked = locks.lock(edit tx, numbers)
   received_at = Clock.now()
@@ -96,7 +94,7 @@ fn upload(depot: Depot, edit tx: Tx, id: Int, body: http.Body) -> Receipt {
   added = repeats.identify(edit tx, intake.kept.keys()).map(identity => NewScan {
     identity,
     may_be_resent: earlier.may_be_resent(identity.sent),
-    scanner_id: scanner.id,
+    scanner_id: id,
     depot_id: depot.id,
     received_at,
     bound,
