@@ -18,16 +18,27 @@ pub type Role = recipient | shipper | depot | supervisor
 pub Role is Json
 pub Role is Row
 
-// Whoever sent a token. `token_hash` is that token's, unless it's the admin's.
-pub type Bearer { name: Text, pub readonly token_hash: [u8; 32]? = none }
+// Whoever sent a token. `row_id` is their account's id, or a recipient's shipment's. `token_hash`
+// is the token's, unless it's the admin's.
+pub type Bearer {
+  row_id: Int,
+  is_recipient: Bool = false,
+  pub readonly token_hash: [u8; 32]? = none,
+}
+
+// What the library knows a caller by. A recipient mustn't be taken for an account. The replies to
+// idempotency keys are stored under this, so it can't change.
+fn Bearer.library_id(self) -> Text {
+  if @is_recipient { "shipment:{@row_id}" } else { "{@row_id}" }
+}
+
+expect Bearer { row_id: 7 }.library_id() == "7"
+expect Bearer { row_id: 7, is_recipient: true }.library_id() == "shipment:7"
 
 pub type Supervisor = Staff<Bearer>
 
 // The migrations add this account, which is a supervisor's.
 pub const admin_id = 1
-
-// A recipient goes by their shipment's id, after this, so that they aren't taken for an account.
-const recipient_prefix: Str = "shipment:"
 
 data Account is Row { id: Int, role: Role, depot_id: Int? }
 data Shipment is Row { id: Int }
@@ -41,22 +52,22 @@ pub fn sign_in(request: http.SignInRequest, admin_token: keys.Key) -> auth.SignI
   if proof is not none {
     return auth.by_proof_lookup_with_id(
       proof,
-      _ => :found(Bearer { name: "{admin_id}" }, Int(Role.supervisor)),
-      bearer => bearer.name,
+      _ => :found(Bearer { row_id: admin_id }, Int(Role.supervisor)),
+      bearer => bearer.library_id(),
     )
   }
 
-  auth.by_hash_with_id(request.bearer(), hash => find_bearer(hash), bearer => bearer.name)
+  auth.by_hash_with_id(request.bearer(), hash => find_bearer(hash), bearer => bearer.library_id())
 }
 
 fn find_bearer(token_hash: [u8; 32]) -> auth.LookupResult<Bearer> {
   if Accounts.whole().find_by_token<Account>("token_hash", token_hash) is some(account) {
-    return :found(Bearer { name: "{account.id}", token_hash }, Int(account.role))
+    return :found(Bearer { row_id: account.id, token_hash }, Int(account.role))
   }
 
   shipment =
     Shipments.whole().find_by_token<Shipment>("token_hash", token_hash) else return :unknown
-  :found(Bearer { name: "{recipient_prefix}{shipment.id}", token_hash }, Int(Role.recipient))
+  :found(Bearer { row_id: shipment.id, is_recipient: true, token_hash }, Int(Role.recipient))
 }
 
 // Returns the `checks` of a caller who has to have one of these roles.
@@ -67,12 +78,10 @@ fn refused_unless(allowed: [Role]) -> List<Str> {
 // Fails with 403 unless the caller has the role. Returns the id that `sign_in` found.
 fn id_as(by: SignedIn<Bearer>, role: Role) -> Int {
   if by.role != Int(role) { fail error.forbidden() }
-  by.id.name.trim_prefix(recipient_prefix).to_int() else panic("sign_in gives each caller a number")
+  by.id.row_id
 }
 
-pub fn account_id(supervisor: Supervisor) -> Int {
-  supervisor.id.name.to_int() else panic("sign_in gives each caller a number")
-}
+pub fn account_id(supervisor: Supervisor) -> Int { supervisor.id.row_id }
 
 pub check Shipper { pub readonly id: Int }
 
