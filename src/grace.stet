@@ -25,7 +25,8 @@ pub spec fn counted_time(time: Moment, scan: Scan, registered_at: Moment) -> Mom
 
 // Whether one of the scan's possible times counts as `at`, for a label with that registration.
 pub spec fn is_dated(at: Moment, scan: Scan, registered_at: Moment) -> Bool {
-  any time in scan.times() { counted_time(time, scan, registered_at) == at }
+  scan.timing is :dated(times)
+    and any time in times { counted_time(time, scan, registered_at) == at }
 }
 
 // An undated scan has no grace.

@@ -65,15 +65,16 @@ pub spec fn precedes_reuse(time: Moment, scan: Scan, label: Label, labels: [Labe
 // Whether the scan shows the label's parcel coming back from a delivery at that time.
 pub spec fn shows_return(scan: Scan, delivered_at: Moment, label: Label, labels: [Label]) -> Bool {
   if scan.ruling is some(:assigned(id)) and id != label.id { return false }
+  :dated(times) = scan.timing else return false
   unheld = if scan.ruling is some(:held) { Scan { ..scan, ruling: none } } else { scan }
   is_sighted = any at: Moment {
     at > delivered_at and is_sure_time(at, unheld, label, labels)
   }
 
-  is_in_dates = scan.times().size == 1
-    and scan.times()[0] > delivered_at
-    and label.registered_at <= scan.times()[0] <= label.expires_at
-  is_before_reuse = scan.timing is :dated(_) and every time in scan.times() {
+  is_in_dates = times.size == 1
+    and times[0] > delivered_at
+    and label.registered_at <= times[0] <= label.expires_at
+  is_before_reuse = every time in times {
     time > delivered_at and precedes_reuse(time, scan, label, labels)
   }
 

@@ -41,7 +41,11 @@ pub data Scan {
   may_be_resent: Bool = false,
 } where timing.times().all(at => at <= received_at)
 
-pub fn Scan.times(self) -> [Moment] { @timing.times() }
+pub fn Scan.times(self) -> [Moment] {
+  claim if @timing is :dated(times) { result == times } else { result.is_empty() }
+
+  @timing.times()
+}
 
 // Rules out the times that a check-in says are too early.
 pub fn Scan.since(self, not_before: Moment?) -> Scan {

@@ -44,12 +44,11 @@ pub spec fn admits(label: Label, scan: Scan, at: Moment) -> Bool {
 
 // The label admits this time of the scan's, and no label admits another.
 pub spec fn is_sure_time(at: Moment, scan: Scan, label: Label, labels: [Label]) -> Bool {
-  is_dated(at, scan, label.registered_at)
-    and admits(label, scan, at)
-    and every time in scan.times() {
-      every each in labels {
-        counted = counted_time(time, scan, each.registered_at)
-        if admits(each, scan, counted) { counted == at }
-      }
+  :dated(times) = scan.timing else return false
+  is_dated(at, scan, label.registered_at) and admits(label, scan, at) and every time in times {
+    every each in labels {
+      counted = counted_time(time, scan, each.registered_at)
+      if admits(each, scan, counted) { counted == at }
     }
+  }
 }
