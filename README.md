@@ -1,58 +1,95 @@
 # Tracking Numbers Used Again
 
-A parcel tracking service, on Postgres, that gives late and undated scans to the right shipment when a tracking number has been used more than once. Shippers register labels, depots upload scans and say when a scanner has none left, and supervisors record when a scanner's clock was off. Customers see their own parcel's history. Supervisors see the scans that couldn't be matched, and the numbers that aren't yet safe to reuse.
+A parcel carrier uses each tracking number again and again, and its depots' scanners sometimes upload days late, with the wrong time or none. This service works out which parcel each scan was of. When it can't tell, it asks a supervisor and doesn't guess.
 
-## Running it
-Postgres 14 or later has to be installed. This starts a development database, with terms short enough to watch a number being reused:
+It's an HTTP service that keeps its data in Postgres. Shippers register labels, depots upload scans, and supervisors record when a scanner's clock was off. A shipper gives each recipient a token, which shows that one parcel's history. Supervisors see the scans that couldn't be matched, and the numbers that aren't yet safe to reuse.
+
+## Trying it
+You need Stet, Postgres 14 or later, curl and jq. This builds the service and starts it on a new database, with terms so short that a number can be reused within seconds:
 
     stet build
-    export ADMIN_TOKEN=choose-a-long-secret
+    export ADMIN_TOKEN=choose-a-long-secret DATA=$(mktemp -d)
     LABEL_LIFETIME=2s QUIET_PERIOD=2s kit/bin/with-database tmp/main
 
-For production, build with `stet release`, and run what it writes to out/. Several copies can share a database, if their clocks agree. Stop them all before an upgrade that changes the rules, since the new build redoes the stored matches once, as it starts. Rulings stand. On four cores, that took 7 seconds for 20,000 numbers. Don't go back to an older build, which can't read a newer one's reasons for review.
+Once it's listening, paste the rest into another shell. First set up two depots that are an hour apart, with a scanner each, and a shipper:
+
+    admin=choose-a-long-secret
+    call() { curl -s -X "$2" "127.0.0.1:8080$3" -H "Authorization: Bearer $1" ${4:+--json} ${4:+"$4"}; }
+    account() { call $admin POST "/accounts/$(call $admin POST /accounts "$1" | jq .id)/token" | jq -r .token; }
+
+    call $admin POST /depots '{"name": "Leeds"}' | jq -c
+    call $admin POST /depots '{"name": "York"}' | jq -c
+    call $admin PUT /travel-times '{"from_id": 1, "to_id": 2, "minutes": 60}'
+    call $admin POST /scanners '{"depot_id": 1, "name": "Dock"}' | jq -c
+    call $admin POST /scanners '{"depot_id": 2, "name": "Dock"}' | jq -c
+    leeds=$(account '{"name": "Leeds", "role": "depot", "depot_id": 1}')
+    york=$(account '{"name": "York", "role": "depot", "depot_id": 2}')
+    shipper=$(account '{"name": "Acme", "role": "shipper"}')
+
+Now use one number for two shipments. The try in between is refused with `number_not_free`:
+
+    label='{"number": "AB123", "origin_id": 1, "destination_id": 2}'
+    first=$(call $shipper POST /shipments "$label" | jq .registered_at)
+    call $shipper POST /shipments "$label" | jq -c
+    sleep 5
+    second=$(call $shipper POST /shipments "$label" | jq .registered_at)
+
+York uploads two scans, one of them with no time. Only then does Leeds upload its scan of the first parcel:
+
+    call $york POST /scanners/2/scans '{"scans": [
+      {"key": "1", "number": "AB123", "kind": "collected", "scanned_at": '$second'},
+      {"key": "2", "number": "AB123", "kind": "departed"}]}' | jq -c
+    call $leeds POST /scanners/1/scans '{"scans": [
+      {"key": "1", "number": "AB123", "kind": "collected", "scanned_at": '$first'}]}' | jq -c
+    call $shipper GET /shipments/1 | jq -c .events
+    call $admin GET /review | jq -c '.items[] | {id, review_reason, candidate_ids}'
+
+The late scan from Leeds is in the first shipment's history. It can't be the second parcel's, even on a slow clock, because that one was in York. The scan with no time could be either's, so it's `ambiguous` and waits for a supervisor. Assign it to the second shipment, and that recipient sees York's two scans and nothing from Leeds:
+
+    call $admin POST /scans/2/assign '{"shipment_id": 2}'
+    recipient=$(call $shipper POST /shipments/2/recipient-token | jq -r .token)
+    call $recipient GET /parcel | jq -c .events
+
+## Running it in production
+Build it with `stet release`, and run what that writes to out/, with these settings.
 
 | Setting | Meaning |
 |-|-|
 | `DATABASE_URL` | The Postgres database |
 | `ADMIN_TOKEN` | The first supervisor's token, of 16 bytes or more |
-| `LABEL_LIFETIME`, `QUIET_PERIOD` | `30d` and `45d` by default. A label keeps the terms that it was registered under |
+| `LABEL_LIFETIME`, `QUIET_PERIOD` | `30d` and `45d` by default, and each from `1s` to `3650d`. A label keeps the terms that it was registered under |
 | `HOST`, `PORT`, `HOSTS` | Where it listens (127.0.0.1:8080), and the names that it answers to |
 
-Then, in another shell:
-
-    admin=choose-a-long-secret
-    get() { curl -s "127.0.0.1:8080$2" -H "Authorization: Bearer $1"; echo; }
-    post() { curl -s "127.0.0.1:8080$2" -H "Authorization: Bearer $1" --json "$3"; echo; }
-
-    post $admin /depots '{"name": "Leeds"}'
-    post $admin /scanners '{"depot_id": 1, "name": "Dock 1"}'
-    post $admin /accounts '{"name": "Acme", "role": "shipper"}'
-    post $admin /accounts '{"name": "Leeds", "role": "depot", "depot_id": 1}'
-    shipper=$(post $admin /accounts/2/token '' | jq -r .token)
-    depot=$(post $admin /accounts/3/token '' | jq -r .token)
-
-    label='{"number": "AB123", "origin_id": 1, "destination_id": 1}'
-    first=$(post $shipper /shipments "$label" | jq .registered_at)
-    post $shipper /shipments "$label"    # refused, since the number isn't free
-    sleep 305                            # past the next label's five minutes' grace
-    post $shipper /shipments "$label"    # shipment 2
-
-    post $depot /scanners/1/scans '{"scans": [
-      {"key": "1", "number": "AB123", "kind": "collected", "scanned_at": '$first'},
-      {"key": "2", "number": "AB123", "kind": "arrived"}]}'
-    get $shipper /shipments/1            # has the late scan
-    get $admin /review                   # has the undated one, which fits both
-    post $admin /scans/2/assign '{"shipment_id": 2}'
-    recipient=$(post $shipper /shipments/2/recipient-token '' | jq -r .token)
-    get $recipient /parcel               # has only the undated one
+Several copies can share a database, if their clocks agree. Stop them all before an upgrade that changes the rules, since the new build redoes the stored matches once, as it starts. Supervisors' decisions stand. On four cores, that took 7 seconds for 20,000 numbers. Don't go back to an older build, which can't read a newer one's reasons for review.
 
 ## How a scan is matched
-1. **Its time is corrected** by its scanner's clock periods. A clock that was set back showed some readings twice, so a scan can have several possible times. A scan with no reading, or an impossible one, is undated, and may be from any time before its upload. If its scanner had checked in, no time before its `not_before` is possible, whether it's dated or not. For each label, a possible time in its grace (below) then counts as its registration.
-2. **Each shipment gets a lifetime and a trail.** A scan is a sighting of it if the labels' dates and any ruling leave the scan just one possible time, and that's in this label's dates. It lives from its registration until its label expires. But if a delivery is among the sightings that contradict no other, it lives only until the last time at which a dated scan may show it being delivered. If a scan shows a return (below), it lives until its label expires after all. Its trail is the sightings up to that delivery that contradict no other. A label's origin and destination are only shown, and play no part.
-3. **A scan fits a shipment** if, at one of its possible times in that lifetime, the parcel could have been at its depot, given the travel time to and from each point on the trail.
-4. **If it fits exactly one, it goes there.** Otherwise it's on the review list as `ambiguous` or `no_fit`. But sightings that put one parcel in two places are `conflicting`, and so are scans that only fit it after its delivery. Scans that aren't sightings, such as undated ones, aren't checked against each other. A dated scan whose times are all before its `not_before` is `before_check_in`, until a clock period or a withdrawal releases it. A scan in doubt (below) that would have gone to a shipment is `unconfirmed`. One that a supervisor has set aside is `held`.
+Each use of a number is a *shipment*, and has a label. A label's *dates* run from its registration to its expiry. Its origin and destination are only shown, and play no part in matching. A supervisor may assign a scan to a shipment, or hold it for review. Either is a *ruling*, and overrides the result of these steps.
 
-A number is matched afresh whenever something about it changes. It's free again once its label has expired, and a quiet period has passed since its registration and its last upload that was saved or `number_full`. If no delivery is matched to its shipment, the quiet period can't start before the label expires.
+1. **The scan's time is corrected.** Its *reading* is what its scanner's clock showed, and supervisors record the periods when that clock was off. A clock that was set back showed some readings twice, so a scan can have several *possible times*. One that's up to five minutes after the upload counts as the upload's time, and a later one is impossible.
+2. **A scan with no possible time is *undated*.** It has no reading, or an impossible one. An upload may be any amount late, so the scan may be from any time before that.
+3. **A check-in rules out early times.** A depot *checks in* a scanner that has nothing left to send. What that scanner uploads afterwards, dated or not, can't be from more than an hour before the check-in.
+4. **A slightly slow clock is forgiven.** A possible time in the five minutes before a label was registered counts as its registration. That's the label's *grace*.
+5. **The surest scans become evidence.** A scan is a *sighting* of a shipment if the labels' dates and any ruling leave it just one possible time, and that's in this shipment's dates. Two sightings *conflict* if the parcel had no time to travel from one to the other. Other scans, such as undated ones, aren't checked against each other.
+6. **Each shipment gets a *lifetime*.** That's its label's dates, unless a sighting that conflicts with no other is a delivery. It then ends at the last time at which a dated scan may show the parcel being delivered.
+7. **A *return* undoes that.** If a later scan shows that the parcel came back, the lifetime is the label's dates after all.
+8. **Each shipment gets a *trail*.** That's its sightings that conflict with no other, up to the delivery if step 6 found one.
+9. **The scan goes to the one shipment that it *fits*.** It fits if, at one of its possible times in that lifetime, the parcel could have been at its depot, given the travel time to and from each point on the trail.
+
+A scan that doesn't go to a shipment is on the review list, for one of these reasons.
+
+| Reason | Meaning |
+|-|-|
+| `ambiguous` | It fits more than one shipment |
+| `no_fit` | It fits none |
+| `conflicting` | It fits one, but it's a sighting that conflicts with another, or it only fits after that parcel's delivery |
+| `before_check_in` | It had possible times, and a check-in ruled them all out. It's no evidence about other scans, and waits until a clock period explains it or the check-in is withdrawn |
+| `unconfirmed` | It would have gone to a shipment, but it's *in doubt*: it's undated, and may really be of another parcel, as "Scans in doubt" explains |
+| `held` | A supervisor has set it aside |
+
+A number is matched afresh whenever something about it changes. The sections below give the details of returns, doubt, the grace and check-ins.
+
+## When a number is free
+A number can be used again once its label has expired, and a quiet period has passed since its registration. Each upload of one of its scans starts the quiet period again, whatever the scanner's clock says. That includes a scan that's refused as `number_full`, but not a `repeat` or an `invalid` entry. If no delivery is matched to the shipment, the quiet period can't start before the label expires.
 
 ## Returns
 A parcel may have come back after its delivery, and gone anywhere since. A dated scan shows that in any of three ways:
@@ -70,14 +107,14 @@ An undated scan is in doubt in either of two cases:
 Where such a scan would have gone to a shipment without a ruling, it's `unconfirmed`, with that shipment as its candidate, until a supervisor rules on it. In all else it's an ordinary undated scan.
 
 ## Five minutes' grace
-A parcel is often scanned within seconds of being labelled, so on a clock that's a little slow the scan seems to come first. A dated scan whose time is up to five minutes before a label's `registered_at`, or exactly five, is treated for that label as if it was made at the registration. It counts for the status and as evidence, and travel times run from then. That goes for every kind of scan and every label, and for scans that were stored before there was a grace.
+A parcel is often scanned within seconds of being labelled, so on a clock that's a little slow the scan seems to come first. A dated scan whose time is up to five minutes before a label's `registered_at`, or exactly five, is treated for that label as if it was made at the registration. It counts for the status and as evidence, and travel times run from then. That goes for every kind of scan and every label.
 - Customers see `registered_at` as its time. Supervisors see its own `scanned_at` and `possible_times`.
-- The grace comes after clock periods and `not_before`, so a time that a check-in rules out stays ruled out.
+- The grace comes after clock periods and check-ins, so a time that a check-in rules out stays ruled out.
 - A scan that was uploaded before the label was registered gets none, and nor does an undated one. Rulings stand.
-- If a number is reused within five minutes of its label's expiry, which the default terms don't allow, a scan can fit both shipments. It's then `ambiguous`.
+- If a number is reused within five minutes of its label's expiry, which the default terms don't allow, a scan can fit both shipments. It's then `ambiguous`. The first parcel's delivery doesn't settle that, since the scan shows a return.
 
 ## Check-ins
-A scan's `not_before` is an hour before its scanner's last check-in ahead of the upload that saved it, or null if there's none. Without one, an undated scan could be months old, so on a reused number it nearly always goes to review.
+A scan's earliest time is its `not_before`. That's an hour before its scanner's last check-in ahead of the upload that saved it, or null if there's none. Without one, an undated scan could be months old, so on a reused number it nearly always goes to review.
 
 **Depots: check a scanner in only when every scan that it has made has been uploaded and answered.** Do that each time its queue empties, and every few minutes while it stays empty, if you like.
 - Don't check in while an upload is unanswered or has failed, or while you mean to send an `invalid` or `number_full` entry again.
@@ -127,51 +164,57 @@ A clock period, a travel time or a withdrawal takes effect before its reply. On 
 - **A scan can go to the wrong shipment if a parcel comes back and no dated scan shows it.** Until one does, its delivery is final, so an undated scan can go to another of the number's shipments. A scan doesn't show it just by being assigned to that shipment, as when it's dated in the next label's grace or later.
 - **A false return is believed too,** such as a misread number, or the next parcel's dated scan from before its label. The next shipment's undated scans may then be `ambiguous`. Holding the scan doesn't release them, so assign them, or correct its time with a clock period if that's the fault.
 - **A parcel with no label is only doubted once the last label has expired and is its quiet period old.** Before that, which is day 45 on the default terms, its undated scan can go to the last recipient. After it, even the old parcel's late scan waits for a supervisor. Either upload restarts the quiet period, so the new parcel's shipper is refused the number, and the scan can't be assigned to a later label.
-- **An entry with no reading that's resent after a reuse is kept twice.** The copy waits in review, and shows as a second event if it's assigned, so hold it. Until the number is reused, a new parcel's entry that's just like the old one's is still a `repeat`, and is lost. An upgrade can't bring back an entry that an earlier build took for a repeat, so send that again.
+- **An entry with no reading that's resent after a reuse is kept twice.** The copy waits in review, and shows as a second event if it's assigned, so hold it. It counts toward the number's 1,000, and restarts its quiet period. Until the number is reused, a new parcel's entry that's just like the old one's is still a `repeat`, and is lost. An upgrade can't bring back an entry that an earlier build took for a repeat, so send that again.
 - **A scan can go to the wrong shipment while a clock's fault is unrecorded.** That lasts until the period is recorded or the scan is held.
-- **Replacing a token doesn't stop calls that have begun,** unless one is for that account's own new token. It doesn't wait for them, but does need a database connection, so whatever holds up every write holds it up too. Nor does it undo what a supervisor did, so check the accounts and tokens that they could have made.
+- **Replacing a token doesn't stop calls that have begun,** unless one is for that account's own new token, which gets 401. It doesn't wait for them, but does need a database connection, so whatever holds up every write holds it up too. Nor does it undo what a supervisor did, so check the accounts and tokens that they could have made.
 - **The grace can't tell a slow clock from an earlier parcel.** If one outlives its label, is scanned in the five minutes before its number is reused, and that's uploaded after the reuse, the scan can go to the new shipment.
 - **A check-in is believed until it's withdrawn,** so a false one can send an undated scan to the wrong shipment, as it can a scan whose clock showed its reading twice. If that's a delivery, the number may be freed early, and a withdrawal doesn't undo a reuse.
 
 ## What's proved, and what isn't
+`stet prove` checks the proofs, and `stet test --scripts` runs the tests. The proofs are about the rules, given a number's labels, scans, clock periods and travel times. That the server gives the rules the right rows, saves their answers and puts them in a reply is only tested.
+
 **Proved, for every input**
-- Before any check-in is applied, a scan's possible times are exactly those at which its clock showed its reading, up to its upload. One in the next five minutes counts as the upload's time.
-- A `not_before` rules out just the times before it, for dated and undated scans alike. A dated scan that's left with none fits nothing and shows no time, and is `before_check_in` unless it has a ruling.
-- The grace moves just the times that are up to five minutes before a label, in a dated scan that wasn't uploaded before it, and moves them to its registration.
-- Each lifetime and trail is just what step 2 and "Returns" say, so once a scan shows a return, the delivery no longer ends that lifetime. Which scans conflict is just what step 4 says. "Fits" means just what step 3 says.
-- Unless a supervisor has ruled on it, a scan goes only to a shipment that it alone fits, and one that fits two goes to review. One that fits just one goes there, unless it's conflicting or in doubt. A ruling always stands.
-- Without a ruling, a scan in doubt goes to no shipment, and nor does an undated one that was uploaded while its number was free. Which scans are in doubt is just what's said above, given which were kept again after a reuse. Finding those is only tested.
-- Without a ruling, a scan never goes to a label that was registered after its upload, nor a dated scan to a label if each of its possible times is over five minutes before that label or after its expiry, nor an undated one to a label that expired before its `not_before`.
-- A history's time is one of the scan's possible times, after the grace. Even with a ruling, it isn't before the label or after the upload. If just one time fits the shipment, that's the one, and if several do, none is chosen.
-- The order in which a number's scans are matched makes no difference, though the time of a scan's upload can. Once they're saved, a scan that's undated or `before_check_in` makes no difference to any other.
-- The time at which a number is free is exactly as described above, given its latest label, its scans and their matches.
-- A label, an upload, a ruling, a correction or a withdrawal succeeds only after it has asked for the numbers that it locked to be matched afresh. A label or a ruling locks its own number, and the others lock their depots first, as does a check-in. Numbers are locked in batches of at most 500, but all stay locked until the change ends.
 
-**Proved, under conditions**
+Unless a supervisor has ruled on the scan:
+- It's never guessed. If it fits two shipments, it goes to review. If it fits just one, it goes there, unless it's conflicting or in doubt.
+- Nobody is given a scan that was uploaded before their label was registered.
+- Nobody is given a dated scan that can only be from over five minutes before their label, or from after it expired. Nor are they given an undated one that a check-in puts after their label expired.
+- Nobody is given a scan in doubt, or an undated scan that was uploaded while its number was free. The scans in doubt are just the ones described above, though finding those that were sent again after a reuse is only tested.
 
-No scan goes to the wrong parcel or gets a wrong time. Each goes to its own, unless it's ambiguous, held or in doubt, or its parcel came back (src/truth.stet). This assumes all of the following, for every scan of the number, even one that's held. If one scan breaks an assumption, none of that number's scans is covered.
+Whether or not there's a ruling:
+- A supervisor's ruling always stands.
+- A customer is never shown a time that's made up. It's one of the scan's possible times, after the grace, and is neither before their label nor after the upload. If just one of those fits their shipment, they see it, and if several do, they see none.
+- Clocks are corrected as step 1 says, so no possible time is missed or added. A `not_before` takes away just the times before it, and the grace moves just the times described above. A dated scan that loses all of its times fits nothing and shows no time, and is `before_check_in` unless it has a ruling.
+- Sightings, conflicts, lifetimes, trails and fits are just what steps 5 to 9 and "Returns" say. So once a scan shows that a parcel came back, its delivery no longer ends its lifetime.
+- The order in which a number's scans are matched makes no difference, though the time of a scan's upload can. Once it's saved, a scan that's undated or `before_check_in` never moves another.
+- The time at which a number is free is just as described above, neither sooner nor later, given its latest label, its scans and their matches.
+- A label, an upload, a ruling, a correction or a withdrawal can't succeed without asking for the numbers that it locked to be matched afresh. A label or a ruling locks its own number, and the others lock their depots first, as a check-in does. No more than 500 numbers are locked at a step, though all stay locked until the change ends. That it picks the right numbers, and saves its change before they're matched, is only tested.
+
+**Proved, if the service is told the truth**
+
+No scan goes to the wrong parcel or gets a wrong time. Each goes to its own, unless it's ambiguous, held or in doubt, or its parcel came back (src/truth.stet). All of the following has to be true of every scan of the number, even one that's held. If one scan breaks an assumption, none of that number's scans is covered.
 - The scan is really of a parcel with this number, and was made within the dates of that parcel's label. No two of the number's labels share a moment.
-- Its clock's fault, if any, is recorded, however small it is. The one exception is a scan that's made at the very moment of registration, and gets the grace. So ordinary drift isn't covered, though the service accepts it.
-- No assignment is wrong, and no parcel beats a travel time between two scans.
-- If a parcel is scanned after its last dated delivery, an uploaded scan shows that beyond doubt. Each of that scan's possible times is later than any time that a delivery could count as, leaving out held ones. If it has several, they're all before any later label, even with the grace. A return that's only shown after the label expired breaks the first assumption, so that's only tested.
+- Any fault of its clock is recorded, however small it is. The one exception is a scan that's made at the very moment of registration, and gets the grace. So ordinary drift isn't covered, though the service accepts it.
+- No supervisor has assigned it to the wrong shipment, and no parcel travels faster than the travel times say.
+- If a parcel is scanned after its last dated delivery, an uploaded scan shows that for certain. Each of that scan's possible times has to be later than any time that a delivery could count as, leaving out held ones. If it has several, they all have to be before any later label's grace. A return that's only shown after the label expired breaks the first assumption, so that's only tested.
 - The scan wasn't made before its `not_before`, or within five minutes after that if it needs the grace. True check-ins ensure this, and it's proved that they then break no other assumption.
 
-The scans that have a possible time in a label's dates or grace, or only have times between its expiry and any later label's grace, are matched as if the number had no other label and no other scan (src/independence.stet). This assumes that none of them also has a time in another label's dates or grace, or after a later label, and leaves out any that's assigned to another shipment.
+**Proved, if a number's uses are far enough apart**
 
-**Where all the proofs stop.** They cover the rules, given a number's labels, scans, clock periods and travel times. They don't show that the server gives the rules the right rows, saves their answers or puts them in a reply. Nor do they show that an upload, a correction or a withdrawal picks the right numbers, or that a change is saved before it's matched. Those are only tested.
+A shipment's dated scans are matched just as if its number had never had another label or any other scan (src/independence.stet). That covers each scan with a possible time in the label's dates or grace, and each whose times are all between its expiry and any later label's grace. It assumes that none of them also has a time in another label's dates or grace, or after a later label. It says nothing of a scan that's assigned to another shipment.
 
 **Checked by the database**
 - A scan is on one shipment of its own number or on the review list, and is never deleted, or stored twice with the same scanner, key, number, kind and reading. One with no reading may be stored once more after each reuse, as the server counts those.
 - A label can't be added until its number is free. The database works that out for itself, and is tested to agree with the server.
 
 **Only tested**
-- Loading and saving, and finding the numbers that a correction affects. Drawn stories of labels, scans, deliveries, check-ins, withdrawals, corrections and rulings are told to two servers in different orders and with different origins, and checked against plain lists after each step (src/stories.tests).
-- Which check-in gives a scan its `not_before`, and the hour between them. That a check-in leaves saved scans alone, and that a withdrawal leaves things as if its check-ins had never been made (those stories, and src/check_ins.tests).
-- That the upgrade finds the stored scans that get the grace, and that the routes show them as described (src/grace.tests).
-- That the upgrade finds the stored returns and scans in doubt, and knows which stored scans came before a reuse (src/returns.tests and src/doubts.tests).
-- Which scans are repeats, which are kept again after a reuse, and that a bad entry doesn't affect the others. Drawn uploads are checked against a plain list (src/uploads.tests).
-- That a busy account can't stop its token being replaced (src/tokens.tests and test/busy_supervisor.py).
-- That matches stay up to date, a withdrawal happens whole or not at all, and a repeated scan is kept once, through races and crashes.
-- Who may see what. A shipper and a recipient try every route, and get the same replies and refusals whether or not their number has an earlier or a later use (src/privacy.tests). NOTES.md says what they can still infer.
+- The server loads and saves the right rows, and finds the numbers that a correction affects. Random stories of labels, scans, check-ins, withdrawals, corrections and rulings are told to two servers, in different orders and with different origins. Each step is also checked against plain lists (src/stories.tests).
+- A scan's `not_before` is an hour before the right check-in. A check-in leaves saved scans alone, and a withdrawal leaves things as if its check-ins had never been made (those stories, and src/check_ins.tests).
+- The routes show the grace as described (src/grace.tests).
+- An upgrade finds the stored scans that get the grace, show a return or are in doubt, and knows which came before a reuse (src/upgrades.tests).
+- The right entries are taken for repeats or kept again after a reuse, and a bad entry doesn't affect the others. Random uploads are checked against a plain list (src/uploads.tests).
+- A busy account can't stop its token being replaced (src/tokens.tests and test/busy_supervisor.py).
+- Through races and crashes, matches stay up to date, a withdrawal happens whole or not at all, and a repeated scan is kept once (src/races.tests).
+- Customers see only their own parcels. A shipper and a recipient try every route, and get the same replies and refusals whether or not their number has an earlier or a later use (src/privacy.tests). NOTES.md says what they can still infer.
 
-NOTES.md has the rules.
+NOTES.md has the rules that must always hold, and the finer ones that this page leaves out.
