@@ -158,6 +158,8 @@ A clock period, a travel time or a withdrawal takes effect before its reply. On 
 
 ## Limits
 - **A scan that's `number_full` isn't kept,** even if it's the delivery. Only its depot is told.
+- **An old parcel's late scans use up the new one's 1,000.** The limit counts the scans that were uploaded since the latest label, whichever shipment they go to. So a new shipment with no events can have its delivery refused.
+- **A number with dozens of full uses gets slow, and then gets 503,** since each upload that has it matches all of its scans again. With about 1,000 scans in each use, half of them undated, an upload took a second by the 30th use, and got 503 in the 66th.
 - **Whoever first labels a number gets its later scans,** even if it had scans before. That matters if parcels are on their way when the service starts.
 - **A parcel that outlives its label is taken for the next one.** If it's lost, and turns up after its number is reused, nothing can tell the two apart. Its scans can go to the new shipment, whose recipient sees them, and nothing is put in review. A supervisor who hears of it can find them in `GET /numbers/:number/scans`, and assign each to the earlier shipment or hold it. Either takes it out of the new history.
 - **A supervisor's assignment is believed,** even to an earlier shipment, when the scan is dated in a later one's life. The earlier recipient then sees its depot and time.
@@ -165,7 +167,10 @@ A clock period, a travel time or a withdrawal takes effect before its reply. On 
 - **A false return is believed too,** such as a misread number, or the next parcel's dated scan from before its label. The next shipment's undated scans may then be `ambiguous`. Holding the scan doesn't release them, so assign them, or correct its time with a clock period if that's the fault.
 - **A parcel with no label is only doubted once the last label has expired and is its quiet period old.** Before that, which is day 45 on the default terms, its undated scan can go to the last recipient. After it, even the old parcel's late scan waits for a supervisor. Either upload restarts the quiet period, so the new parcel's shipper is refused the number, and the scan can't be assigned to a later label.
 - **An entry with no reading that's resent after a reuse is kept twice.** The copy waits in review, and shows as a second event if it's assigned, so hold it. It counts toward the number's 1,000, and restarts its quiet period. Until the number is reused, a new parcel's entry that's just like the old one's is still a `repeat`, and is lost. An upgrade can't bring back an entry that an earlier build took for a repeat, so send that again.
+- **A scan that's sent again with its reading mended shows twice.** Its reading differs, so it isn't a `repeat`. Depots shouldn't resend an entry that was `saved_undated`. If one does, a supervisor can hold the undated copy.
 - **A scan can go to the wrong shipment while a clock's fault is unrecorded.** That lasts until the period is recorded or the scan is held.
+- **A clock that restarts from the same time each day makes each correction slower.** Each day's period affects every earlier scan with those readings, and holds up the depot's uploads meanwhile. At 2,000 scans a day, recording one took 18 seconds on day 90, and 97 on day 365.
+- **The service's own clock mustn't be set back across a reuse.** The new parcel's scans then seem to have been uploaded before its label, so they never reach its shipment, and a supervisor can't assign them there. They usually wait in review. But if the clock goes back to before the last label had expired and was its quiet period old, an undated one can go to the earlier recipient.
 - **Replacing a token doesn't stop calls that have begun,** unless one is for that account's own new token, which gets 401. It doesn't wait for them, but does need a database connection, so whatever holds up every write holds it up too. Nor does it undo what a supervisor did, so check the accounts and tokens that they could have made.
 - **The grace can't tell a slow clock from an earlier parcel.** If one outlives its label, is scanned in the five minutes before its number is reused, and that's uploaded after the reuse, the scan can go to the new shipment.
 - **A check-in is believed until it's withdrawn,** so a false one can send an undated scan to the wrong shipment, as it can a scan whose clock showed its reading twice. If that's a delivery, the number may be freed early, and a withdrawal doesn't undo a reuse.

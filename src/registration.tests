@@ -2,10 +2,10 @@
 import keys
 import tasks
 import server/scenarios { day }
-import ./hours { hour }
+import ./hours { day_50, hour }
 import ./scenes {
-  Sent, Triangle, add_account, add_depot, add_site, admin, pass, register, set_clock, triangle,
-  with_server,
+  Sent, Triangle, add_account, add_depot, add_site, admin, assign, first_trip, pass, places,
+  register, reuse_at, set_clock, triangle, with_server,
 }
 
 with scenarios, Keys, keys.KeyChecks = scenes.fake_keys()
@@ -101,5 +101,20 @@ test "a label that's sent again under its idempotency key is registered once" {
     _ = simulate(only: [:lost_reply], () => register(acme, "A1"))
     expect register(acme, "A1").status() == 201
     expect acme.get("/shipments").int_at("items.size") == 1
+  })
+}
+
+test "if the service's clock is set back across a reuse, the new parcel's scans can't reach it" {
+  // The number is free three hours into day 45.
+  (reused_at, set_back, undated_place) =
+    each((hour(day_50), 30s, "unconfirmed"), (hour(24 * 45 + 4), 5h, "1"))
+  with_server(() => {
+    Triangle { leeds, acme, .. } = first_trip()
+    reuse_at(reused_at, acme)
+    set_clock(reused_at - set_back)
+    leeds.scan("undated", none, "collected")
+    leeds.scan("dated", reused_at - set_back, "departed")
+    expect places() == ["1", "1", undated_place, "no_fit"]
+    for id in [3, 4] { expect assign(id, 2).text_at("code") == "before_reuse" }
   })
 }
